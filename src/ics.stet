@@ -1,0 +1,136 @@
+// The syntax of an iCalendar file (RFC 5545, section 3.1): folded lines that hold properties, in
+// nested BEGIN and END blocks. Other modules say what the properties mean.
+
+// Why an export is refused.
+pub data Invalid { line: Int, reason: Text }
+
+// The names of properties, parameters and components are kept in upper case.
+pub data Property { line: Int, name: Text, parameters: Map<Text, Text>, value: Text }
+
+pub data Component {
+  line: Int,
+  name: Text,
+  properties: List<Property> = [],
+  children: List<Component> = [],
+}
+
+// The standard nests three deep. This only keeps a damaged file from exhausting the stack.
+const max_depth = 100
+
+pub fn Property.invalid(self, reason: Str) -> Invalid {
+  Invalid { line: @line, reason: "{@name} {reason}" }
+}
+
+// The value of a property that holds text, without its escapes.
+pub fn Property.text(self) -> Text {
+  var text = "", is_escaped = false
+  for char in @value.chars {
+    if char == '\\' and not is_escaped {
+      is_escaped = true
+      continue
+    }
+
+    text.push_char(if is_escaped and char is 'n' | 'N' { '\n' } else { char })
+    is_escaped = false
+  }
+
+  text
+}
+
+pub fn Component.every_property(self, name: Str) -> List<Property> {
+  @properties.filter(property => property.name == name)
+}
+
+// Refuses a repeated property, since there's no telling which one was meant.
+pub fn Component.optional(self, name: Str) -> Property? {
+  var found = @every_property(name)
+  if found.size > 1 { fail found[1].invalid("appears twice") }
+  found.pop()
+}
+
+pub fn Component.required(self, name: Str) -> Property {
+  @optional(name) else fail Invalid { line: @line, reason: "{@name} has no {name}" }
+}
+
+data Line { number: Int, bytes: List<u8> }
+
+// This works on bytes, since some programs fold a line in the middle of a character.
+fn unfold(file: [u8]) -> List<Line> {
+  var lines = List<Line>(), number = 0
+  for raw in (file.strip_prefix("\u{feff}") else file).split('\n') {
+    number += 1
+    bytes = raw.strip_suffix("\r") else raw
+    if bytes.is_empty() { continue }
+    if bytes[0] is ' ' | '\t' and edit lines.last() is some(last) {
+      last.bytes.extend(bytes[1..])
+    } else {
+      lines.push(Line { number, bytes: copy bytes })
+    }
+  }
+
+  lines
+}
+
+// Reads NAME;PARAMETER=VALUE:VALUE, where quotes protect a parameter's colons and semicolons.
+fn parse_property(line: Line) -> Property {
+  text = line.bytes.utf8() else fail Invalid { line: line.number, reason: "this isn't UTF-8" }
+  var fields = List<Str>(), start = 0, is_quoted = false
+  for at, byte in text.bytes {
+    if byte == '"' { is_quoted = not is_quoted }
+    if is_quoted or byte is not (';' | ':') { continue }
+    fields.push(text[start..at])
+    start = at + 1
+    if byte == ':' {
+      return Property {
+        line: line.number,
+        name: fields[0].upper_ascii(),
+        parameters: Map.of(fields[1..], parse_parameter),
+        value: text[start..].trim(),
+      }
+    }
+  }
+
+  fail Invalid { line: line.number, reason: "expected an iCalendar line, such as NAME:VALUE" }
+}
+
+fn parse_parameter(field: Str) -> (Text, Text) {
+  (name, value) = field.cut('=')
+  (name.upper_ascii(), (value else "").replace("\"", ""))
+}
+
+// Returns the file's VCALENDAR blocks. A file that was cut short is refused.
+pub fn parse(file: [u8]) -> List<Component> {
+  var calendars = List<Component>(), open = List<Component>()
+  for line in unfold(file) {
+    property = parse_property(line)
+    is_begin = property.name == "BEGIN"
+    if open.is_empty() and not (is_begin and property.value.upper_ascii() == "VCALENDAR") {
+      fail Invalid { line: line.number, reason: "expected BEGIN:VCALENDAR" }
+    }
+
+    if is_begin {
+      if open.size == max_depth { fail property.invalid("is nested too deeply") }
+      open.push(Component { line: line.number, name: property.value.upper_ascii() })
+    } else if property.name == "END" {
+      closed = open.remove(open.size - 1)
+      if closed.name != property.value.upper_ascii() {
+        fail Invalid { line: line.number, reason: "expected END:{closed.name}" }
+      }
+
+      if edit open.last() is some(parent) {
+        parent.children.push(closed)
+      } else {
+        calendars.push(closed)
+      }
+    } else {
+      open[open.size - 1].properties.push(property)
+    }
+  }
+
+  if open.last() is some(unclosed) {
+    fail Invalid { line: unclosed.line, reason: "the file ends before END:{unclosed.name}" }
+  }
+
+  if calendars.is_empty() { fail Invalid { line: 1, reason: "the file is empty" } }
+  calendars
+}

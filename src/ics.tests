@@ -1,0 +1,34 @@
+fn only_property(lines: [u8]) -> Property {
+  parse(concat(["BEGIN:VCALENDAR\r\n", lines, "\r\nEND:VCALENDAR\r\n"]))[0].properties[0]
+}
+
+test "quotes protect a parameter's colons and semicolons" {
+  property = only_property(`dtstart;tzid="(UTC+01:00) Bern; Rome";X=1:20270105T100000`)
+  expect property.name == "DTSTART"
+  expect property.parameters.get("TZID") == "(UTC+01:00) Bern; Rome"
+  expect property.value == "20270105T100000"
+}
+
+test "a line may be folded anywhere, even inside a character" {
+  line = "SUMMARY:Café für alle".bytes
+  at = each(1..line.size)
+  expect only_property(concat([line[..at], "\r\n ", line[at..]])).text() == "Café für alle"
+}
+
+expect only_property(`SUMMARY:a\, b\; c\\n\nd`).text() == "a, b; c\\n\nd"
+
+test "blocks nest, and a file may hold several calendars" {
+  calendar = "BEGIN:VCALENDAR\nBEGIN:VEVENT\nBEGIN:VALARM\nEND:VALARM\nEND:VEVENT\nEND:VCALENDAR\n"
+  calendars = parse("\u{feff}{calendar}\n{calendar}")
+  expect calendars.size == 2
+  expect calendars[1].children[0].children == [Component { line: 10, name: "VALARM" }]
+}
+
+test "a file that's cut short anywhere is refused" {
+  file = "BEGIN:VCALENDAR\nBEGIN:VEVENT\nUID:a\nEND:VEVENT\nEND:VCALENDAR"
+  expect parse(file[..each(0..file.size)]) fails Invalid { .. }
+}
+
+expect parse("Subject,Start\n") fails Invalid { line: 1, .. }
+expect parse("BEGIN:VCALENDAR\nBEGIN:VEVENT\nEND:VCALENDAR") fails Invalid { line: 3, .. }
+expect parse("BEGIN:VCALENDAR\n".repeat(101)) fails Invalid { line: 101, .. }
