@@ -1,0 +1,4 @@
+// The seconds from `start` up to, but not including, `end`.
+pub data Span { start: Int, end: Int }
+
+pub fn Span.has(self, second: Int) -> Bool { @start <= second < @end }
