@@ -1,0 +1,28 @@
+// Pieces of exports, for the tests of several modules.
+import ./values
+
+fn block(name: Str, lines: Str) -> Text {
+  "BEGIN:{name}\n{lines.replace(" | ", "\n")}\nEND:{name}\n"
+}
+
+fn observance(kind: Str, start: Str, from: Str, to: Str, rule: Str) -> Text {
+  block(kind, "DTSTART:{start} | TZOFFSETFROM:{from} | TZOFFSETTO:{to} | RRULE:FREQ=YEARLY;{rule}")
+}
+
+// As Outlook writes a table, with rules that start in 1601.
+pub fn london() -> Text {
+  summer = observance("DAYLIGHT", "16010101T010000", "+0000", "+0100", "BYMONTH=3;BYDAY=-1SU")
+  winter = observance("STANDARD", "16010101T020000", "+0100", "+0000", "BYMONTH=10;BYDAY=-1SU")
+  block("VTIMEZONE", "TZID:London\n{summer}{winter}")
+}
+
+pub fn new_york() -> Text {
+  summer = observance("DAYLIGHT", "20070311T020000", "-0500", "-0400", "BYMONTH=3;BYDAY=2SU")
+  winter = observance("STANDARD", "20071104T020000", "-0400", "-0500", "BYMONTH=11;BYDAY=1SU")
+  block("VTIMEZONE", "TZID:New York\n{summer}{winter}")
+}
+
+pub fn export(blocks: [Text]) -> Text { block("VCALENDAR", blocks.join("")) }
+
+// The seconds since 1970 of a time such as 20270105T100000.
+pub fn at(text: Str) -> Int { (values.parse_stamp(text) else panic("that's a time")).wall }
