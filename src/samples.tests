@@ -26,3 +26,6 @@ pub fn export(blocks: [Text]) -> Text { block("VCALENDAR", blocks.join("")) }
 
 // The seconds since 1970 of a time such as 20270105T100000.
 pub fn at(text: Str) -> Int { (values.parse_stamp(text) else panic("that's a time")).wall }
+
+// An event's lines may be separated by " | ".
+pub fn event(lines: Str) -> Text { block("VEVENT", lines) }

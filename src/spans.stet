@@ -2,3 +2,5 @@
 pub data Span { start: Int, end: Int }
 
 pub fn Span.has(self, second: Int) -> Bool { @start <= second < @end }
+
+pub fn Span.overlaps(self, other: Span) -> Bool { @start < other.end and other.start < @end }

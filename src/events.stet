@@ -1,0 +1,134 @@
+// One VEVENT, with its times tied to their zones.
+import unicode
+import ./days { day_of, day_seconds, midnight }
+import ./ics { Component, Invalid, Property }
+import ./recurrence { Rule }
+import ./spans { Span }
+import ./values { Anchor, Length }
+import ./zones { Zone }
+
+pub data Time { wall: Int, anchor: Anchor, zone: Frozen<Zone> }
+
+pub fn Time.instant(self) -> Int { @zone.instant_of(@wall) }
+
+pub fn Time.lasting(self, length: Length) -> Span {
+  end = @zone.instant_of(@wall + length.days * day_seconds) + length.seconds
+  Span { start: @instant(), end }
+}
+
+// Reads a time that refers to the series which starts at self, such as one of its exceptions.
+// Exports often write those differently from the start.
+pub fn Time.in_series(self, other: Time) -> Time {
+  if @anchor is :date {
+    local = @zone.wall_of(other.instant())
+    wall = if local == midnight(day_of(local)) { local } else { midnight(day_of(other.wall)) }
+    return Time { ..self, wall }
+  }
+
+  match other.anchor {
+    :date => Time { ..self, wall: other.wall + @wall.floor_mod(day_seconds) }
+    :floating => Time { ..self, wall: other.wall }
+    :utc | :zoned(_) => other
+  }
+}
+
+// A calendar's zones. `home` is for dates and for times that have no zone.
+pub data Clocks { by_name: Map<Text, Frozen<Zone>>, home: Frozen<Zone> }
+
+fn Clocks.time_in(self, property: Property, text: Str) -> Time {
+  stamp = values.stamp_in(property, text)
+  zone = match stamp.anchor {
+    :date | :floating => @home
+    :utc => Frozen.of(zones.utc())
+    :zoned(name) => @by_name.get(name)
+      else fail property.invalid("is in the time zone \"{name}\", which has no VTIMEZONE")
+  }
+
+  Time { wall: stamp.wall, anchor: stamp.anchor, zone }
+}
+
+fn Clocks.time_of(self, property: Property) -> Time { @time_in(property, property.value) }
+
+// An occurrence that's listed, and not made by a rule. It may have its own length.
+pub data Extra { start: Time, length: Length? }
+
+pub data Event {
+  line: Int,
+  uid: Text?,
+  title: Text?,
+  place: Text?,
+  is_cancelled: Bool,
+  start: Time,
+  length: Length?,
+  rules: List<Rule>,
+  extras: List<Extra>,
+  exceptions: List<Time>,
+}
+
+fn length_until(start: Time, end: Time, property: Property) -> Length {
+  if start.anchor is :date and end.anchor is :date and end.wall >= start.wall {
+    // Some programs end an all-day event on the day that it starts.
+    return Length { days: max(day_of(end.wall - start.wall), 1) }
+  }
+
+  end_instant = if end.anchor is :floating {
+    start.zone.instant_of(end.wall)
+  } else {
+    end.instant()
+  }
+
+  if end_instant < start.instant() { fail property.invalid("ends the event before it starts") }
+  Length { seconds: end_instant - start.instant() }
+}
+
+fn duration_in(property: Property, text: Str) -> Length {
+  values.parse_length(text) else fail property.invalid("has \"{text}\", which isn't a duration")
+}
+
+fn read_length(block: Component, start: Time, clocks: Clocks) -> Length? {
+  if block.optional("DTEND") is some(end) { return length_until(start, clocks.time_of(end), end) }
+  duration = try block.optional("DURATION")
+  duration_in(duration, duration.value)
+}
+
+// Reads START, START/END or START/DURATION.
+fn read_extra(property: Property, text: Str, first: Time, clocks: Clocks) -> Extra {
+  (start_text, rest) = text.cut('/')
+  start = first.in_series(clocks.time_in(property, start_text))
+  end = rest else return Extra { start, length: none }
+  if end.contains("P") { return Extra { start, length: duration_in(property, end) } }
+  Extra { start, length: length_until(start, clocks.time_in(property, end), property) }
+}
+
+// The trimmed text of a property that may be missing.
+pub fn text_in(block: Component, name: Str) -> Text? {
+  text = (try block.optional(name)).text()
+  copy unicode.trim(text)
+}
+
+pub fn read_event(block: Component, clocks: Clocks) -> Event {
+  if block.optional("EXRULE") is some(rule) { fail rule.invalid("isn't supported") }
+  start = clocks.time_of(block.required("DTSTART"))
+
+  var extras = List<Extra>(), exceptions = List<Time>()
+  for property in block.every_property("RDATE") {
+    for text in property.value.split(',') { extras.push(read_extra(property, text, start, clocks)) }
+  }
+
+  for property in block.every_property("EXDATE") {
+    for text in property.value.split(',') { exceptions.push(clocks.time_in(property, text)) }
+  }
+
+  Event {
+    line: block.line,
+    uid: text_in(block, "UID"),
+    title: text_in(block, "SUMMARY"),
+    place: text_in(block, "LOCATION"),
+    is_cancelled: (text_in(block, "STATUS") else "").upper_ascii() == "CANCELLED",
+    start,
+    length: read_length(block, start, clocks),
+    rules: block.every_property("RRULE").map(recurrence.parse),
+    extras,
+    exceptions,
+  }
+}

@@ -1,0 +1,81 @@
+import time
+import ./ics { Invalid }
+import ./samples { at }
+import ./zones
+
+const year = Span { start: at("20270101"), end: at("20280101") }
+
+fn expand(lines: Str, window: Span = year) -> List<Occurrence> {
+  calendar =
+    ics.parse(samples.export([samples.event(lines), samples.london(), samples.new_york()]))[0]
+  var cache = zones.Cache()
+  by_name = cache.zones_in(calendar)
+  clocks = events.Clocks { by_name, home: by_name["London"] }
+  occurrences(events.read_event(calendar.children[0], clocks), window)
+}
+
+// Each occurrence's start in UTC and its minutes, as in "03-26T09:00 60".
+fn times(lines: Str, window: Span = year) -> Text {
+  found = expand(lines, window).sorted_by(occurrence => occurrence.span.start)
+  found
+    .map(occurrence => {
+      Span { start, end } = occurrence.span
+      "{time.format(Moment.from_seconds(start))[5..16]} {(end - start) / 60}"
+    })
+    .join(", ")
+}
+
+const fridays = "DTSTART;TZID=London:20270319T090000 | DURATION:PT1H | RRULE:FREQ=WEEKLY;COUNT=3"
+
+test "a series keeps its wall time when the clocks change" {
+  expect times(fridays) == "03-19T09:00 60, 03-26T09:00 60, 04-02T08:00 60"
+}
+
+test "an exception may be written in any zone, in none, or as a date" {
+  exception = each(
+    ";TZID=London:20270402T090000",
+    ";TZID=New York:20270402T040000",
+    ":20270402T080000Z",
+    ":20270402T090000",
+    ";VALUE=DATE:20270402",
+  )
+  expect times("{fridays} | EXDATE{exception}") == "03-19T09:00 60, 03-26T09:00 60"
+}
+
+test "an exception at another time removes nothing" {
+  expect times("{fridays} | EXDATE:20270402T090000Z") == times(fridays)
+}
+
+test "listed dates join the rule's, and count once" {
+  listed = "RDATE:20270326T090000Z | RDATE;VALUE=DATE:20270601"
+  periods = "RDATE;VALUE=PERIOD:20270701T100000Z/PT5M,20270702T100000Z/20270702T101000Z"
+  expect times("{fridays} | {listed} | {periods}")
+    == "{times(fridays)}, 06-01T08:00 60, 07-01T10:00 5, 07-02T10:00 10"
+}
+
+test "a day follows the wall clock, and 24 hours don't" {
+  expect times("DTSTART;VALUE=DATE:20270328") == "03-28T00:00 1380"
+  expect times("DTSTART:20270327T120000 | DURATION:P1D") == "03-27T12:00 1380"
+  expect times("DTSTART:20270327T120000 | DURATION:PT24H") == "03-27T12:00 1440"
+}
+
+test "an all-day series may have exceptions at midnight" {
+  exception = each(":20270602", ":20270601T230000Z", ":20270602T000000Z")
+  expect times("DTSTART:20270601 | RRULE:FREQ=DAILY;COUNT=2 | EXDATE{exception}")
+    == "05-31T23:00 1440"
+}
+
+test "an occurrence that only reaches into the window is included" {
+  window = Span { start: at("20270110"), end: at("20270111") }
+  expect times("DTSTART:20261228T090000Z | DURATION:P6D | RRULE:FREQ=WEEKLY", window)
+    == "01-04T09:00 8640"
+}
+
+expect times("{fridays} | STATUS:CANCELLED") == ""
+
+test "an event that can't be understood is refused" {
+  expect times("SUMMARY:When?") fails Invalid { line: 2, reason: "VEVENT has no DTSTART" }
+  expect times("DTSTART;TZID=Mars:20270101T090000") fails Invalid { line: 3, .. }
+  line = each("DTEND:20270101T080000Z", "DTSTART:20270102", "EXRULE:FREQ=DAILY", "EXDATE:soon")
+  expect times("DTSTART:20270101T090000Z | {line}") fails Invalid { line: 4, .. }
+}
