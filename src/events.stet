@@ -52,9 +52,14 @@ fn Clocks.time_of(self, property: Property) -> Time { @time_in(property, propert
 // An occurrence that's listed, and not made by a rule. It may have its own length.
 pub data Extra { start: Time, length: Length? }
 
+// The occurrence that an event stands in for, by its original start.
+pub data Replaced { start: Time, and_later: Bool }
+
 pub data Event {
   line: Int,
   uid: Text?,
+  revision: Int,
+  replaces: Replaced?,
   title: Text?,
   place: Text?,
   is_cancelled: Bool,
@@ -106,9 +111,30 @@ pub fn text_in(block: Component, name: Str) -> Text? {
   copy unicode.trim(text)
 }
 
+fn read_revision(block: Component) -> Int {
+  property = block.optional("SEQUENCE") else return 0
+  property.value.to_int() else fail property.invalid("isn't a number")
+}
+
+fn read_replaced(block: Component, clocks: Clocks) -> Replaced? {
+  property = try block.optional("RECURRENCE-ID")
+  start = clocks.time_of(property)
+  range = property.parameters.get("RANGE") else return Replaced { start, and_later: false }
+  if range.upper_ascii() != "THISANDFUTURE" or block.optional("RRULE") is not none {
+    fail property.invalid("may only have RANGE=THISANDFUTURE, and then no RRULE")
+  }
+
+  Replaced { start, and_later: true }
+}
+
 pub fn read_event(block: Component, clocks: Clocks) -> Event {
   if block.optional("EXRULE") is some(rule) { fail rule.invalid("isn't supported") }
-  start = clocks.time_of(block.required("DTSTART"))
+  replaces = read_replaced(block, clocks)
+  start = if replaces is some(original) and block.optional("DTSTART") is none {
+    original.start
+  } else {
+    clocks.time_of(block.required("DTSTART"))
+  }
 
   var extras = List<Extra>(), exceptions = List<Time>()
   for property in block.every_property("RDATE") {
@@ -122,6 +148,8 @@ pub fn read_event(block: Component, clocks: Clocks) -> Event {
   Event {
     line: block.line,
     uid: text_in(block, "UID"),
+    revision: read_revision(block),
+    replaces,
     title: text_in(block, "SUMMARY"),
     place: text_in(block, "LOCATION"),
     is_cancelled: (text_in(block, "STATUS") else "").upper_ascii() == "CANCELLED",

@@ -1,6 +1,6 @@
 // Expands a series into its occurrences. Nothing after this step can tell how a series was written.
 import ./days { day_of, day_seconds }
-import ./events { Event, Extra }
+import ./events { Event, Extra, Time }
 import ./spans { Span }
 import ./values { Length, Stamp }
 
@@ -9,12 +9,18 @@ pub data Label { uid: Text, title: Text, place: Text }
 
 pub data Occurrence { span: Span, label: Frozen<Label> }
 
-fn label_of(event: Event) -> Frozen<Label> {
-  Frozen.of(Label {
-    uid: event.uid else "",
-    title: event.title else "",
-    place: event.place else "",
-  })
+// The events that share a UID. Each change replaces one of the main event's occurrences, and may
+// apply to the later ones too. An export may have the changes alone.
+pub data Series { main: Event?, changes: List<Event> }
+
+fn label_of(event: Event, default_place: Str) -> Frozen<Label> {
+  place = if event.place is some(named) and not named.is_empty() {
+    named[..]
+  } else {
+    default_place
+  }
+
+  Frozen.of(Label { uid: event.uid else "", title: event.title else "", place })
 }
 
 fn length_of(event: Event) -> Length {
@@ -28,20 +34,20 @@ fn possible_starts(window: Span, length: Length) -> Span {
   Span { start: window.start - longest - day_seconds, end: window.end + day_seconds }
 }
 
-// The starts that the event lists, and those that its rules make among `walls`, less its
+// The starts that the event lists, and those that its rules make among `walls`, less the
 // exceptions. A start that's given twice counts once.
-fn starts_of(event: Event, walls: Span) -> List<Extra> {
+fn starts_of(event: Event, exceptions: [Time], walls: Span) -> List<Extra> {
   first = event.start
   var starts = event.extras + [Extra { start: first, length: none }]
   for rule in event.rules {
     stamp = Stamp { wall: first.wall, anchor: first.anchor }
     for wall in rule.repeats(stamp, walls, wall => first.zone.instant_of(wall)) {
-      starts.push(Extra { start: events.Time { ..first, wall }, length: none })
+      starts.push(Extra { start: Time { ..first, wall }, length: none })
     }
   }
 
   var taken = Set<Int>(), days_off = Set<Int>()
-  for time in event.exceptions {
+  for time in exceptions {
     taken.add(first.in_series(time).instant())
     if time.anchor is :date { days_off.add(day_of(time.wall)) }
   }
@@ -54,12 +60,66 @@ fn starts_of(event: Event, walls: Span) -> List<Extra> {
   starts
 }
 
-// The occurrences that reach into `window`.
-pub fn occurrences(event: Event, window: Span) -> List<Occurrence> {
-  if event.is_cancelled { return [] }
-  label = label_of(event)
-  length = length_of(event)
-  starts_of(event, possible_starts(window, length))
-    .map(extra => Occurrence { span: extra.start.lasting(extra.length else length), label })
-    .filter(occurrence => occurrence.span.overlaps(window))
+// A change keeps what it doesn't restate.
+fn Series.completed(self, change: Event) -> Event {
+  main = @main else return change
+  Event {
+    ..change,
+    title: change.title else main.title,
+    place: change.place else main.place,
+    length: change.length else if change.start.anchor is :date { none } else { main.length },
+  }
+}
+
+// From the instant `from` on, the main event's occurrences look like `model`, and start `shift`
+// seconds later by the wall clock.
+data Stretch { from: Int, model: Event, shift: Int = 0 }
+
+fn Series.stretches(self, main: Event) -> List<Stretch> {
+  var stretches: List<Stretch> = [Stretch { from: Int.min_value(), model: main }]
+  for change in @changes {
+    if change.replaces is some(replaced) and replaced.and_later {
+      from = main.start.in_series(replaced.start).instant()
+      shift = main.start.zone.wall_of(change.start.instant()) - main.start.zone.wall_of(from)
+      stretches.push(Stretch { from, model: @completed(change), shift })
+    }
+  }
+
+  stretches.sorted_by(stretch => stretch.from)
+}
+
+// The main event's occurrences near `window`, apart from those that were replaced.
+fn Series.regular(self, main: Event, window: Span, default_place: Str) -> List<Occurrence> {
+  exceptions = main.exceptions + @changes.filter_map(change => change.replaces?.start)
+  stretches = @stretches(main)
+  var found = List<Occurrence>()
+  for index, stretch in stretches {
+    if stretch.model.is_cancelled { continue }
+    until = stretches.get(index + 1)?.from else Int.max_value()
+    label = label_of(stretch.model, default_place)
+    length = length_of(stretch.model)
+    walls = possible_starts(window, length).shifted(-stretch.shift)
+    for extra in starts_of(main, exceptions, walls) {
+      if not (stretch.from <= extra.start.instant() < until) { continue }
+      start = Time { ..extra.start, wall: extra.start.wall + stretch.shift }
+      found.push(Occurrence { span: start.lasting(extra.length else length), label })
+    }
+  }
+
+  found
+}
+
+// The occurrences that reach into `window`. Those that name no place are at `default_place`.
+pub fn Series.occurrences(self, window: Span, default_place: Str) -> List<Occurrence> {
+  var found = List<Occurrence>()
+  if @main is some(main) { found = @regular(main, window, default_place) }
+  for change in @changes {
+    if change.is_cancelled { continue }
+    event = @completed(change)
+    span = event.start.lasting(length_of(event))
+    found.push(Occurrence { span, label: label_of(event, default_place) })
+  }
+
+  found.retain(occurrence => occurrence.span.overlaps(window))
+  found
 }

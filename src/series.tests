@@ -1,22 +1,24 @@
 import time
+import ./calendars
 import ./ics { Invalid }
 import ./samples { at }
 import ./zones
 
 const year = Span { start: at("20270101"), end: at("20280101") }
 
+// Events are separated by " || ".
 fn expand(lines: Str, window: Span = year) -> List<Occurrence> {
-  calendar =
-    ics.parse(samples.export([samples.event(lines), samples.london(), samples.new_york()]))[0]
+  blocks = lines.split_text(" || ").map(samples.event) + [samples.london(), samples.new_york()]
+  block = ics.parse(samples.export(blocks))[0]
   var cache = zones.Cache()
-  by_name = cache.zones_in(calendar)
-  clocks = events.Clocks { by_name, home: by_name["London"] }
-  occurrences(events.read_event(calendar.children[0], clocks), window)
+  by_name = cache.zones_in(block)
+  calendar = calendars.read(block, events.Clocks { by_name, home: by_name["London"] })
+  calendar.meetings(window).sorted_by(occurrence => occurrence.span.start)
 }
 
 // Each occurrence's start in UTC and its minutes, as in "03-26T09:00 60".
 fn times(lines: Str, window: Span = year) -> Text {
-  found = expand(lines, window).sorted_by(occurrence => occurrence.span.start)
+  found = expand(lines, window)
   found
     .map(occurrence => {
       Span { start, end } = occurrence.span
@@ -79,3 +81,44 @@ test "an event that can't be understood is refused" {
   line = each("DTEND:20270101T080000Z", "DTSTART:20270102", "EXRULE:FREQ=DAILY", "EXDATE:soon")
   expect times("DTSTART:20270101T090000Z | {line}") fails Invalid { line: 4, .. }
 }
+
+const review = "UID:r | SUMMARY:Review | LOCATION:Oak | {fridays}"
+const second_review = "UID:r | RECURRENCE-ID:20270326T090000Z"
+
+test "a moved occurrence keeps what it doesn't restate" {
+  moved = "{second_review} | DTSTART:20270325T150000Z | LOCATION:Elm || {review}"
+  expect times(moved) == "03-19T09:00 60, 03-25T15:00 60, 04-02T08:00 60"
+  expect expand(moved).map(each => "{each.label.title} {each.label.place}")
+    == ["Review Oak", "Review Elm", "Review Oak"]
+}
+
+test "an occurrence may move into the window, or out of it" {
+  moved = "{review} || {second_review} | DTSTART:20271201T150000Z"
+  expect times(moved, Span { start: at("20271201"), end: at("20271202") }) == "12-01T15:00 60"
+  expect times(moved, Span { start: at("20270326"), end: at("20270327") }) == ""
+}
+
+test "one occurrence may be cancelled, or all from there on" {
+  cancelled = "{review} || {second_review} | STATUS:CANCELLED"
+  expect times(cancelled) == "03-19T09:00 60, 04-02T08:00 60"
+  expect times(cancelled.replace("-ID", "-ID;RANGE=THISANDFUTURE")) == "03-19T09:00 60"
+}
+
+test "a change to this and later occurrences moves them by the wall clock" {
+  range = second_review.replace("-ID", "-ID;RANGE=THISANDFUTURE")
+  moved = "{review} || {range} | DTSTART;TZID=London:20270330T140000 | DURATION:PT30M"
+  expect times(moved) == "03-19T09:00 60, 03-30T13:00 30, 04-06T13:00 30"
+  expect times(moved, Span { start: at("20270406"), end: at("20270407") }) == "04-06T13:00 30"
+}
+
+expect times("{second_review} | DTSTART:20270325T150000Z | DURATION:PT1H") == "03-25T15:00 60"
+
+test "of an event's versions, the latest counts, and a tie is refused" {
+  shorter = review.replace("COUNT=3", "COUNT=1")
+  expect times("{shorter} | SEQUENCE:1 || {review}") == "03-19T09:00 60"
+  expect times("{review} || {review}") == times(review)
+  expect times("{review} || {shorter}") fails Invalid { line: 10, .. }
+  expect times("{review} || {shorter} || {review} | SEQUENCE:1") == times(review)
+}
+
+expect expand("{fridays} || {fridays}").size == 6

@@ -1,0 +1,61 @@
+// One VCALENDAR, with its events gathered into series.
+import ./events { Clocks, Event }
+import ./ics { Component, Invalid }
+import ./series { Occurrence, Series }
+import ./spans { Span }
+
+pub type Calendar { name: Text, series: List<Series> }
+
+// An export may hold several versions of one event.
+fn latest(versions: [Event]) -> Event {
+  newest = versions.max_by(event => event.revision) else panic("there's at least one version")
+  for event in versions {
+    if event.revision == newest.revision and Event { ..event, line: newest.line } != newest {
+      fail Invalid {
+        line: max(event.line, newest.line),
+        reason: "the event at line {min(event.line, newest.line)} has the same UID and SEQUENCE",
+      }
+    }
+  }
+
+  newest
+}
+
+// The instant of the occurrence that `change` replaces, or none if it's not a change.
+fn replaced_instant(change: Event, main: Event?) -> Int? {
+  start = try change.replaces?.start
+  if main is some(event) { event.start.in_series(start).instant() } else { start.instant() }
+}
+
+fn series_of(members: [Event]) -> Series {
+  mains = members.filter(event => event.replaces is none)
+  main: Event? = if mains.is_empty() { none } else { latest(mains) }
+  changes = members.filter(event => event.replaces is not none)
+  versions = changes.group_by(change => replaced_instant(change, main))
+  Series { main, changes: versions.values().map(each => latest(each)) }
+}
+
+pub fn read(block: Component, clocks: Clocks) -> Calendar {
+  var all_series = List<Series>(), by_uid = Map<Text, List<Event>>()
+  for child in block.children {
+    if child.name != "VEVENT" { continue }
+    event = events.read_event(child, clocks)
+    if event.uid is some(uid) and not uid.is_empty() {
+      by_uid.get_or_insert(uid, []).push(event)
+    } else {
+      all_series.push(series_of([event]))
+    }
+  }
+
+  for _, members in by_uid { all_series.push(series_of(members)) }
+  Calendar { name: events.text_in(block, "X-WR-CALNAME") else "", series: all_series }
+}
+
+pub fn Calendar.meetings(self, window: Span) -> List<Occurrence> {
+  @series.flat_map(each => each.occurrences(window, ""))
+}
+
+// A room's own calendar is named after it, and needn't repeat that in each booking.
+pub fn Calendar.bookings(self, window: Span) -> List<Occurrence> {
+  @series.flat_map(each => each.occurrences(window, @name))
+}
