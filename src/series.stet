@@ -1,11 +1,9 @@
 // Expands a series into its occurrences. Nothing after this step can tell how a series was written.
 import ./days { day_of, day_seconds }
 import ./events { Event, Extra, Time }
+import ./labels { Label }
 import ./spans { Span }
 import ./values { Length, Stamp }
-
-// What a calendar says about an occurrence, besides its time. What it doesn't say is empty.
-pub data Label { uid: Text, title: Text, place: Text }
 
 pub data Occurrence { span: Span, label: Frozen<Label> }
 
@@ -20,7 +18,7 @@ fn label_of(event: Event, default_place: Str) -> Frozen<Label> {
     default_place
   }
 
-  Frozen.of(Label { uid: event.uid else "", title: event.title else "", place })
+  Frozen.of(Label(event.uid else "", event.title else "", place))
 }
 
 fn length_of(event: Event) -> Length {

@@ -1,0 +1,41 @@
+// What a calendar says about an occurrence besides its time, and how two such labels compare.
+import unicode
+
+// What the calendar doesn't say is empty. The keys are the same names, in a form for comparing.
+pub type Label {
+  pub readonly uid: Text,
+  pub readonly title: Text,
+  pub readonly place: Text,
+  pub readonly title_key: Text,
+  pub readonly place_key: Text,
+  place_parts: List<Text>,
+}
+
+const separators = ascii_set(";,\n")
+
+pub fn Label.new(uid: Str, title: Str, place: Str) -> Label {
+  var place_parts = place.split_in(separators).map(part => unicode.name_key(part))
+  place_key = unicode.name_key(place)
+  place_parts.push_unique(place_key)
+  place_parts.retain(part => not part.is_empty())
+  Label { uid, title, place, title_key: unicode.name_key(title), place_key, place_parts }
+}
+
+pub fn Label.shares_uid(self, other: Label) -> Bool { not @uid.is_empty() and @uid == other.uid }
+
+pub fn Label.shares_title(self, other: Label) -> Bool {
+  not @title_key.is_empty() and @title_key == other.title_key
+}
+
+// Either place may be a list, such as "Oak; Video call".
+pub fn Label.shares_room(self, other: Label) -> Bool {
+  @place_parts.has(other.place_key) or other.place_parts.has(@place_key)
+}
+
+// Whether this meeting names one of the office's rooms, but not the booking's. `rooms` holds place
+// keys. Any other place may be a link, or a room that's spelled differently, so it tells nothing.
+pub fn Label.is_elsewhere_than(self, booking: Label, rooms: Set<Text>) -> Bool {
+  not booking.place_key.is_empty()
+    and not @shares_room(booking)
+    and @place_parts.any(part => rooms.has(part))
+}
