@@ -1,0 +1,62 @@
+import ./pairing
+import ./sketches { Sketch, drawn, held, hours, office_rooms }
+
+// The meetings' problems, and the bookings'.
+fn judged(meetings: [Occurrence], bookings: [Occurrence]) -> (List<Problem?>, List<Problem?>) {
+  pairs = pairing.pair_up(meetings, bookings, pairing.Policy { rooms: office_rooms() })
+  (of_meetings(meetings, bookings, pairs), of_bookings(meetings, bookings, pairs, office_rooms()))
+}
+
+test "what's left unpaired is a meeting with no room, or an unused booking" {
+  (of_meeting, of_booking) = judged([held(9, 10)], [held(10, 11)])
+  expect of_meeting[0] == :no_room and of_booking[0] == :unused
+}
+
+test "a meeting that moved by an hour lacks one hour, and leaves one spare" {
+  booking = held(9, 11, "Plan", "Oak")
+  (of_meeting, of_booking) = judged([held(10, 12, "Plan")], [booking])
+  expect of_meeting[0] == :short([hours(11, 12)], booking.label)
+  expect of_booking[0] == :spare([hours(9, 10)])
+}
+
+test "one long occurrence agrees with two that fill the same time" {
+  (whole, halves) = ([held(9, 11, "Plan")], [held(9, 10, "Plan"), held(10, 11, "Plan")])
+  (of_meeting, of_booking) = each(judged(whole, halves), judged(halves, whole))
+  expect (of_meeting + of_booking).all(problem => problem is none)
+}
+
+test "a booking whose meeting names another room is kept, and pointed out" {
+  meeting = held(9, 10, "Plan", "Elm")
+  (of_meeting, of_booking) = judged([meeting], [held(9, 10, "Plan", "Oak")])
+  expect of_meeting[0] is none and of_booking[0] == :elsewhere(meeting.label)
+}
+
+// The bookings as they'd be if the manager released and shortened all that she's told to.
+fn after_advice(bookings: [Occurrence], problems: [Problem?]) -> List<Occurrence> {
+  var kept = List<Occurrence>()
+  for at, booking in bookings {
+    match problems[at] {
+      some(:unused) => {}
+      some(:spare(parts)) => for span in booking.span.without(parts) {
+        kept.push(Occurrence { ..booking, span })
+      }
+      else => kept.push(booking)
+    }
+  }
+
+  kept
+}
+
+test "a room that a meeting names is still held after the advice is followed" (
+  wanted: List<Sketch>,
+  booked: List<Sketch>,
+) {
+  (meetings, bookings) = (drawn(wanted), drawn(booked))
+  kept = after_advice(bookings, judged(meetings, bookings).1)
+  for meeting in meetings.filter(meeting => meeting.label.place != "") {
+    for second in meeting.span.start..meeting.span.end by 3600 {
+      had = bookings.any(it => it.label.place == meeting.label.place and it.span.has(second))
+      expect had == kept.any(it => it.label.place == meeting.label.place and it.span.has(second))
+    }
+  }
+}
