@@ -1,0 +1,75 @@
+// Reads all the exports of an office, and settles which time zone the office is in.
+import ./calendars { Calendar }
+import ./events { Clocks }
+import ./ics { Component, Invalid }
+import ./zones { Zone }
+
+pub data Export { name: Text, bytes: List<u8> }
+
+pub type Refusal = invalid(export: Text, Invalid) | unknown_zone(Text)
+
+pub data Office { zone: Frozen<Zone>, meetings: List<Calendar>, bookings: List<Calendar> }
+
+// A VCALENDAR whose events can't be read until the office's zone is known.
+data Source { export: Text, block: Component, zones: Map<Text, Frozen<Zone>> }
+
+fn sources_in(export: Export, edit cache: zones.Cache) -> List<Source> {
+  var sources = List<Source>()
+  {
+    for block in take ics.parse(export.bytes) {
+      sources.push(Source { export: export.name, zones: cache.zones_in(block), block })
+    }
+  } catch invalid {
+    fail Refusal.invalid(export.name, invalid)
+  }
+
+  sources
+}
+
+// The zone that most events start in, of those with a table. A tie goes to the first one met.
+fn commonest_zone(sources: [Source]) -> Text? {
+  var counts = Map<Text, Int>()
+  for source in sources {
+    for event in source.block.children.filter(child => child.name == "VEVENT") {
+      for start in event.every_property("DTSTART") {
+        name = start.parameters.get("TZID") else continue
+        if source.zones.has(name) { counts.increment(name) }
+      }
+    }
+  }
+
+  counts.entry_list().min_by(entry => -entry.value)?.key
+}
+
+fn zone_named(name: Str, sources: [Source]) -> Frozen<Zone>? {
+  (try sources.first_where(source => source.zones.has(name))).zones[name]
+}
+
+fn Source.calendar(self, home: Frozen<Zone>) -> Calendar {
+  calendars.read(@block, Clocks { by_name: @zones, home }) catch invalid {
+    fail Refusal.invalid(@export, invalid)
+  }
+}
+
+pub fn read(meetings: Export, bookings: [Export], zone_name: Str?) -> Office {
+  var cache = zones.Cache(), of_bookings = List<Source>()
+  of_meetings = sources_in(meetings, edit cache)
+  for export in bookings { of_bookings.append(sources_in(export, edit cache)) }
+
+  // The bookings come first, since meetings are often arranged from elsewhere.
+  name = if zone_name is some(given) {
+    copy given
+  } else {
+    commonest_zone(of_bookings) else commonest_zone(of_meetings) else "UTC"
+  }
+
+  zone = zone_named(name, of_bookings)
+    else zone_named(name, of_meetings)
+    else fail Refusal.unknown_zone(name)
+
+  Office {
+    zone,
+    meetings: of_meetings.map(source => source.calendar(zone)),
+    bookings: of_bookings.map(source => source.calendar(zone)),
+  }
+}

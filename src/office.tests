@@ -1,0 +1,32 @@
+import ./samples
+
+fn export_of(name: Str, starts: [Str]) -> Export {
+  blocks = starts.map(start => samples.event("DTSTART{start}"))
+  Export {
+    name,
+    bytes: samples.export(blocks + [samples.london(), samples.new_york()]).into_bytes(),
+  }
+}
+
+const in_london = ";TZID=London:20270105T090000"
+const in_new_york = ";TZID=New York:20270105T090000"
+const in_utc = ":20270105T090000Z"
+
+fn zone_for(meetings: [Str], bookings: [Str], given: Str? = none) -> Text {
+  read(export_of("m", meetings), [export_of("b", bookings)], given).zone.name
+}
+
+test "the office is where most bookings are, or else most meetings, or else in UTC" {
+  expect zone_for([in_new_york], [in_new_york, in_london, in_london]) == "London"
+  expect zone_for([in_new_york], [in_utc]) == "New York"
+  expect zone_for([in_utc], []) == "UTC"
+}
+
+test "a zone that's asked for needs a table" {
+  expect zone_for([], [in_london], "New York") == "New York"
+  expect zone_for([], [in_london], "Paris") fails Refusal.unknown_zone("Paris")
+}
+
+test "a refusal names the export" {
+  expect zone_for([in_utc], [":soon"]) fails Refusal.invalid("b", Invalid { line: 3, .. })
+}
