@@ -55,6 +55,17 @@ pub fn Calendar.meetings(self, window: Span) -> List<Occurrence> {
   @series.flat_map(each => each.occurrences(window, ""))
 }
 
+// Every place that the calendar mentions, whenever that is.
+pub fn Calendar.places(self) -> List<Text> {
+  var places: List<Text> = [@name]
+  for each in @series {
+    if each.main?.place is some(place) { places.push(place) }
+    places.append(each.changes.filter_map(change => change.place))
+  }
+
+  places
+}
+
 // A room's own calendar is named after it, and needn't repeat that in each booking.
 pub fn Calendar.bookings(self, window: Span) -> List<Occurrence> {
   @series.flat_map(each => each.occurrences(window, @name))

@@ -1,4 +1,5 @@
-// What's wrong with each booking and each meeting, once they're paired.
+// What's wrong with each booking and each meeting, once they're paired. `known` is the time that
+// the calendars were expanded over. Nothing is said about time outside it.
 import ./labels { Label }
 import ./pairing { Pair }
 import ./series { Occurrence }
@@ -11,13 +12,18 @@ pub type Problem =
   | no_room                                           // This meeting has no booking.
   | short(spans: List<Span>, booking: Frozen<Label>)  // It has no room for these parts.
 
-fn booking_problem(booking: Occurrence, users: [Occurrence], rooms: Set<Text>) -> Problem? {
-  if users.is_empty() { return :unused }
+fn booking_problem(
+  booking: Occurrence,
+  users: [Occurrence],
+  rooms: Set<Text>,
+  known: Span,
+) -> Problem? {
+  if users.is_empty() and known.covers(booking.span) { return :unused }
   if users.first_where(user => user.label.is_elsewhere_than(booking.label, rooms)) is some(user) {
     return :elsewhere(user.label)
   }
 
-  spare = booking.span.without(users.map(user => user.span))
+  spare = booking.span.shared_with(known).without(users.map(user => user.span))
   if spare.is_empty() { none } else { :spare(spare) }
 }
 
@@ -27,15 +33,21 @@ pub fn of_bookings(
   bookings: [Occurrence],
   pairs: [Pair],
   rooms: Set<Text>,
+  known: Span,
 ) -> List<Problem?> {
   var users = List.filled(bookings.size, List<Occurrence>())
   for pair in pairs { users[pair.booking].push(meetings[pair.meeting]) }
-  List.filled_by(bookings.size, at => booking_problem(bookings[at], users[at], rooms))
+  List.filled_by(bookings.size, at => booking_problem(bookings[at], users[at], rooms, known))
 }
 
-fn meeting_problem(meeting: Occurrence, pairs: [Pair], bookings: [Occurrence]) -> Problem? {
+fn meeting_problem(
+  meeting: Occurrence,
+  pairs: [Pair],
+  bookings: [Occurrence],
+  known: Span,
+) -> Problem? {
   first = pairs.first() else return :no_room
-  missing = meeting.span.without(pairs.flat_map(pair => pair.spans))
+  missing = meeting.span.shared_with(known).without(pairs.flat_map(pair => pair.spans))
   if missing.is_empty() { none } else { :short(missing, bookings[first.booking].label) }
 }
 
@@ -44,8 +56,9 @@ pub fn of_meetings(
   meetings: [Occurrence],
   bookings: [Occurrence],
   pairs: [Pair],
+  known: Span,
 ) -> List<Problem?> {
   var own = List.filled(meetings.size, List<Pair>())
   for pair in pairs { own[pair.meeting].push(pair) }
-  List.filled_by(meetings.size, at => meeting_problem(meetings[at], own[at], bookings))
+  List.filled_by(meetings.size, at => meeting_problem(meetings[at], own[at], bookings, known))
 }

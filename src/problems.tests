@@ -4,7 +4,11 @@ import ./sketches { Sketch, drawn, held, hours, office_rooms }
 // The meetings' problems, and the bookings'.
 fn judged(meetings: [Occurrence], bookings: [Occurrence]) -> (List<Problem?>, List<Problem?>) {
   pairs = pairing.pair_up(meetings, bookings, pairing.Policy { rooms: office_rooms() })
-  (of_meetings(meetings, bookings, pairs), of_bookings(meetings, bookings, pairs, office_rooms()))
+  known = hours(0, 24)
+  (
+    of_meetings(meetings, bookings, pairs, known),
+    of_bookings(meetings, bookings, pairs, office_rooms(), known),
+  )
 }
 
 test "what's left unpaired is a meeting with no room, or an unused booking" {
@@ -29,6 +33,10 @@ test "a booking whose meeting names another room is kept, and pointed out" {
   meeting = held(9, 10, "Plan", "Elm")
   (of_meeting, of_booking) = judged([meeting], [held(9, 10, "Plan", "Oak")])
   expect of_meeting[0] is none and of_booking[0] == :elsewhere(meeting.label)
+}
+
+test "a booking that runs past what's known isn't called unused" {
+  expect judged([], [held(20, 30)]).1[0] == :spare([hours(20, 24)])
 }
 
 // The bookings as they'd be if the manager released and shortened all that she's told to.

@@ -29,3 +29,10 @@ pub fn at(text: Str) -> Int { (values.parse_stamp(text) else panic("that's a tim
 
 // An event's lines may be separated by " | ".
 pub fn event(lines: Str) -> Text { block("VEVENT", lines) }
+
+// An export of these events, with the tables for London and New York.
+pub fn calendar(events: [Text]) -> Text {
+  export(events.map(lines => event(lines)) + [london(), new_york()])
+}
+
+pub fn day(text: Str) -> Int { at(text) / 86_400 }

@@ -1,0 +1,81 @@
+// Compares an office's calendars over a period, occurrence by occurrence.
+import unicode
+import ./days { Day, day_seconds, midnight }
+import ./office { Office }
+import ./pairing { Policy }
+import ./problems { Problem }
+import ./series { Occurrence }
+import ./spans { Span }
+
+// Both days are included. They're days in the office's time zone.
+pub data Period { first: Day, last: Day } where first <= last
+
+pub data Mismatch { occurrence: Occurrence, problem: Problem }
+
+// These are about the occurrences that reach into the period.
+pub data Comparison {
+  mismatches: List<Mismatch>,
+  meeting_count: Size,
+  booking_count: Size,
+  paired_by_time_alone: Size,
+  left_out: Size,  // Those that take no time, such as reminders.
+}
+
+// The calendars are expanded this far around the period, since an occurrence that crosses its edge
+// may be paired with one outside it.
+const margin = 31 * day_seconds
+
+// Sorts by what the occurrences are, so that ties don't depend on how the exports were written.
+// Copies of one invitation, as in two people's calendars, count once.
+fn arranged(take all: List<Occurrence>) -> List<Occurrence> {
+  all.retain(it => not it.span.is_empty())
+  all.sort_by(
+    it => (it.span.start, it.span.end, it.label.place[..], it.label.title[..], it.label.uid[..])
+  )
+  var seen = Set<(Span, Text, Text)>()
+  all.retain(it => it.label.uid.is_empty() or seen.put((it.span, it.label.uid, it.label.place_key)))
+  all
+}
+
+fn mismatches_in(period: Span, occurrences: [Occurrence], found: [Problem?]) -> List<Mismatch> {
+  var mismatches = List<Mismatch>()
+  for at, occurrence in occurrences {
+    if found[at] is some(problem) and occurrence.span.overlaps(period) {
+      mismatches.push(Mismatch { occurrence, problem })
+    }
+  }
+
+  mismatches
+}
+
+pub fn compare(office: Office, period: Period, allows_time_alone: Bool) -> Comparison {
+  span = Span {
+    start: office.zone.instant_of(midnight(period.first)),
+    end: office.zone.instant_of(midnight(period.last + 1)),
+  }
+
+  known = Span { start: span.start - margin, end: span.end + margin }
+
+  all_meetings = office.meetings.flat_map(calendar => calendar.meetings(known))
+  all_bookings = office.bookings.flat_map(calendar => calendar.bookings(known))
+  left_out = all_meetings.count(it => it.span.is_empty() and span.has(it.span.start))
+    + all_bookings.count(it => it.span.is_empty() and span.has(it.span.start))
+  (meetings, bookings) = (arranged(all_meetings), arranged(all_bookings))
+
+  places = office.bookings.flat_map(calendar => calendar.places())
+  rooms = Set.of(places.map(place => unicode.name_key(place)))
+  pairs = pairing.pair_up(meetings, bookings, Policy { rooms, allows_time_alone })
+  of_meetings = problems.of_meetings(meetings, bookings, pairs, known)
+  of_bookings = problems.of_bookings(meetings, bookings, pairs, rooms, known)
+
+  Comparison {
+    mismatches: mismatches_in(span, meetings, of_meetings)
+      + mismatches_in(span, bookings, of_bookings),
+    meeting_count: meetings.count(meeting => meeting.span.overlaps(span)),
+    booking_count: bookings.count(booking => booking.span.overlaps(span)),
+    paired_by_time_alone: pairs.count(pair => {
+      pair.tie is :time_alone and meetings[pair.meeting].span.overlaps(span)
+    }),
+    left_out,
+  }
+}

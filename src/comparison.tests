@@ -1,0 +1,75 @@
+import ./office { Export }
+import ./samples { at, day }
+
+fn compared(meetings: [Text], bookings: [Text]) -> Comparison {
+  both = office.read(
+    Export { name: "m", bytes: samples.calendar(meetings).into_bytes() },
+    [Export { name: "b", bytes: samples.calendar(bookings).into_bytes() }],
+    "London",
+  )
+  compare(both, Period { first: day("20270301"), last: day("20270430") }, true)
+}
+
+fn from(start: Str, zone: Str = "London") -> Text { "DTSTART;TZID={zone}:{start} | DURATION:PT1H" }
+
+test "differently written series agree" {
+  first = from("20270309T100000")
+  in_utc = "DTSTART:20270309T100000Z | DTEND:20270309T110000Z"
+  weekly = "{first} | RRULE:FREQ=WEEKLY"
+
+  // Each of these is 10:00 in London on 9 and 23 March, and on 6 and 20 April.
+  ways: List<List<Text>> = [
+    ["{weekly};INTERVAL=2"],
+    [
+      "{from("20200107T100000")} | RRULE:FREQ=DAILY;INTERVAL=14;UNTIL=20270101",
+      "{first} | RRULE:FREQ=DAILY;INTERVAL=14",
+    ],
+    ["{weekly};COUNT=7 | EXDATE:20270316T100000Z,20270330T090000Z,20270413T090000Z"],
+    ["{in_utc} | RDATE:20270323T100000Z,20270406T090000Z,20270420T090000Z"],
+    [
+      "{first} | RRULE:FREQ=MONTHLY;BYDAY=2TU,4TU;COUNT=2",
+      "{from("20270406T050000", "New York")} | RRULE:FREQ=MONTHLY;BYMONTHDAY=6,20",
+    ],
+    [
+      "UID:a | {weekly};INTERVAL=3;COUNT=3",
+      "UID:a | RECURRENCE-ID:20270330T090000Z | {from("20270323T100000")}",
+      from("20270406T100000"),
+    ],
+  ]
+
+  meetings = ways[each(0..ways.size)]
+  bookings = ways[each(0..ways.size)]
+  result = compared(meetings, bookings)
+  expect result.mismatches.is_empty() and result.meeting_count == 4 and result.booking_count == 4
+}
+
+test "series in two zones part for the weeks between their clock changes" {
+  result = compared(
+    ["{from("20270302T050000", "New York")} | RRULE:FREQ=WEEKLY"],
+    ["{from("20270302T100000")} | RRULE:FREQ=WEEKLY"],
+  )
+  starts = ["20270316T090000", "20270323T090000", "20270316T100000", "20270323T100000"]
+  expect result.mismatches.map(it => it.occurrence.span.start) == starts.map(start => at(start))
+}
+
+test "a booking isn't released when its meeting is just outside the period" {
+  result = compared(
+    ["SUMMARY:Launch | {from("20270501T000000")}"],
+    ["SUMMARY:Launch | DTSTART:20270430T230000 | DURATION:PT2H"],
+  )
+  expect result.mismatches.size == 1 and result.mismatches[0].problem is :spare(_)
+}
+
+test "a room is known even if it has no booking near the period" {
+  start = from("20270309T100000")
+  bookings = ["LOCATION:Elm | {start}", "LOCATION:Oak | {from("20200107T100000")}"]
+  expect compared(["LOCATION:Oak | {start}"], bookings).mismatches.size == 2
+}
+
+test "copies of an invitation count once, and a reminder doesn't count" {
+  start = from("20270309T100000")
+  meetings = samples.calendar(["UID:a | {start}", "DTSTART:20270309T100000Z"]).repeat(2)
+  both = office.read(Export { name: "m", bytes: meetings.into_bytes() }, [], none)
+  result = compare(both, Period { first: day("20270309"), last: day("20270309") }, true)
+  expect result.meeting_count == 1 and result.mismatches.size == 1 and result.left_out == 2
+}
