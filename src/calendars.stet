@@ -6,19 +6,20 @@ import ./spans { Span }
 
 pub type Calendar { name: Text, series: List<Series> }
 
+fn says_the_same(a: Event, b: Event) -> Bool {
+  a.line == b.line or Event { ..a, line: b.line } == b
+}
+
 // An export may hold several versions of one event.
 fn latest(versions: [Event]) -> Event {
   newest = versions.max_by(event => event.revision) else panic("there's at least one version")
-  for event in versions {
-    if event.revision == newest.revision and Event { ..event, line: newest.line } != newest {
-      fail Invalid {
-        line: max(event.line, newest.line),
-        reason: "the event at line {min(event.line, newest.line)} has the same UID and SEQUENCE",
-      }
-    }
+  rival = versions.first_where(
+    it => it.revision == newest.revision and not says_the_same(it, newest)
+  ) else return newest
+  fail Invalid {
+    line: max(rival.line, newest.line),
+    reason: "the event at line {min(rival.line, newest.line)} has the same UID and SEQUENCE",
   }
-
-  newest
 }
 
 // The instant of the occurrence that `change` replaces, or none if it's not a change.

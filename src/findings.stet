@@ -1,0 +1,72 @@
+// Gathers the mismatches that differ only in their day.
+import printf
+import ./comparison { Mismatch }
+import ./days { Day }
+import ./labels { Label }
+import ./schedules { Schedule }
+import ./spans { Span }
+import ./wording
+import ./zones { Zone }
+
+pub table Action | heading: Str {
+  release        | "RELEASE: bookings that no meeting uses"
+  extend         | "EXTEND: bookings that fall short of their meetings"
+  book           | "BOOK: meetings that have no room"
+  shorten        | "SHORTEN: bookings to keep, which are longer than their meetings"
+  check          | "CHECK: bookings to keep, whose meetings name another room"
+}
+
+// All that's said about a mismatch, apart from its day.
+pub data Subject { action: Action, text: Text }
+
+pub data Entry { subject: Subject, day: Day }
+
+pub data Finding { subject: Subject, count: Size, schedule: Schedule }
+
+// Anyone who sends an invitation can choose its words, so they mustn't reach a terminal as they
+// are.
+pub fn printable(text: Str) -> Text { printf.replace_control_chars(text.replace("\n", " ")) }
+
+fn named(label: Label) -> Text {
+  title = if label.title.is_empty() { "Untitled" } else { "\"{printable(label.title)}\"" }
+  if label.place.is_empty() { title } else { "{title} ({printable(label.place)})" }
+}
+
+fn action_for(mismatch: Mismatch) -> Action {
+  match mismatch.problem {
+    :unused => :release
+    :spare(_) => :shorten
+    :elsewhere(_) => :check
+    :no_room => :book
+    :short(_, _) => :extend
+  }
+}
+
+fn parts_of(spans: [Span], zone: Zone, day: Day) -> Text {
+  wording.list(spans.map(span => wording.times(zone, span, day)))
+}
+
+pub fn entry_for(mismatch: Mismatch, zone: Zone) -> Entry {
+  (span, label) = (mismatch.occurrence.span, mismatch.occurrence.label)
+  day = Day(days.day_of(zone.wall_of(span.start)))
+  detail = match mismatch.problem {
+    :unused | :no_room => ""
+    :spare(spans) => ": unused {parts_of(spans, zone, day)}"
+    :elsewhere(meeting) => ": the meeting is {named(meeting)}"
+    :short(spans, booking) => ": extend {named(booking)} to cover {parts_of(spans, zone, day)}"
+  }
+
+  text = "{named(label)}, {wording.times(zone, span, day)}{detail}"
+  Entry { subject: Subject { action: action_for(mismatch), text }, day }
+}
+
+// The findings come in the order of their first entries.
+pub fn gather(entries: [Entry]) -> List<Finding> {
+  var by_subject = Map<Subject, List<Day>>()
+  for entry in entries { by_subject.get_or_insert(entry.subject, []).push(entry.day) }
+  by_subject.map((subject, all) => Finding {
+    subject,
+    count: all.size,
+    schedule: schedules.condense(all),
+  })
+}
