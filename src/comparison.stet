@@ -1,6 +1,8 @@
 // Compares an office's calendars over a period, occurrence by occurrence.
 import unicode
 import ./days { Day, day_seconds, midnight }
+import ./hints
+import ./labels { Label }
 import ./office { Office }
 import ./pairing { Policy }
 import ./problems { Problem }
@@ -10,7 +12,8 @@ import ./spans { Span }
 // Both days are included. They're days in the office's time zone.
 pub data Period { first: Day, last: Day } where first <= last
 
-pub data Mismatch { occurrence: Occurrence, problem: Problem }
+// `related` is a booking that changes the advice. See hints.stet.
+pub data Mismatch { occurrence: Occurrence, problem: Problem, related: Frozen<Label>? }
 
 // These are about the occurrences that reach into the period.
 pub data Comparison {
@@ -37,11 +40,16 @@ fn arranged(take all: List<Occurrence>) -> List<Occurrence> {
   all
 }
 
-fn mismatches_in(period: Span, occurrences: [Occurrence], found: [Problem?]) -> List<Mismatch> {
+fn mismatches_in(
+  period: Span,
+  occurrences: [Occurrence],
+  found: [Problem?],
+  related: Map<Int, Frozen<Label>>,
+) -> List<Mismatch> {
   var mismatches = List<Mismatch>()
   for at, occurrence in occurrences {
     if found[at] is some(problem) and occurrence.span.overlaps(period) {
-      mismatches.push(Mismatch { occurrence, problem })
+      mismatches.push(Mismatch { occurrence, problem, related: related.get(at) })
     }
   }
 
@@ -67,10 +75,12 @@ pub fn compare(office: Office, period: Period, allows_time_alone: Bool) -> Compa
   pairs = pairing.pair_up(meetings, bookings, Policy { rooms, allows_time_alone })
   of_meetings = problems.of_meetings(meetings, bookings, pairs, known)
   of_bookings = problems.of_bookings(meetings, bookings, pairs, rooms, known)
+  lapsed = hints.lapsed_bookings(meetings, bookings, pairs, office.zone)
+  twins = hints.twins_in_use(bookings, pairs)
 
   Comparison {
-    mismatches: mismatches_in(span, meetings, of_meetings)
-      + mismatches_in(span, bookings, of_bookings),
+    mismatches: mismatches_in(span, meetings, of_meetings, lapsed)
+      + mismatches_in(span, bookings, of_bookings, twins),
     meeting_count: meetings.count(meeting => meeting.span.overlaps(span)),
     booking_count: bookings.count(booking => booking.span.overlaps(span)),
     paired_by_time_alone: pairs.count(pair => {

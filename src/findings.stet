@@ -37,7 +37,7 @@ fn action_for(mismatch: Mismatch) -> Action {
     :unused => :release
     :spare(_) => :shorten
     :elsewhere(_) => :check
-    :no_room => :book
+    :no_room => if mismatch.related is none { :book } else { :extend }
     :short(_, _) => :extend
   }
 }
@@ -50,7 +50,12 @@ pub fn entry_for(mismatch: Mismatch, zone: Zone) -> Entry {
   (span, label) = (mismatch.occurrence.span, mismatch.occurrence.label)
   day = Day(days.day_of(zone.wall_of(span.start)))
   detail = match mismatch.problem {
-    :unused | :no_room => ""
+    :unused => if mismatch.related is some(twin) { ": a double, so keep {named(twin)}" } else { "" }
+    :no_room => if mismatch.related is some(lapsed) {
+      ": extend {named(lapsed)}, which has run out"
+    } else {
+      ""
+    }
     :spare(spans) => ": unused {parts_of(spans, zone, day)}"
     :elsewhere(meeting) => ": the meeting is {named(meeting)}"
     :short(spans, booking) => ": extend {named(booking)} to cover {parts_of(spans, zone, day)}"

@@ -32,6 +32,24 @@ test "a room that's still held for a meeting that ended is to be released" with 
   })
 }
 
+test "a booking that ran out is to be extended, and a hole in one is to be booked" with scenarios {
+  with_tool(() => {
+    ended = "{booking};UNTIL=20270401 | EXDATE:20270309T100000Z"
+    expect run_on(["SUMMARY:Design | {tuesdays}"], [ended], "--list").stdout.lines() == [
+      `2027-03-09 book "Design", 10:00-11:00`,
+      `2027-04-06 extend "Design", 10:00-11:00: extend "Review" (Oak), which has run out`,
+      `2027-04-20 extend "Design", 10:00-11:00: extend "Review" (Oak), which has run out`,
+    ]
+  })
+}
+
+test "of a room that's booked twice over, one booking is to be kept" with scenarios {
+  with_tool(() => {
+    expect run_on([booking], [booking, booking], "--list").stdout.lines()[0]
+      == `2027-03-09 release "Review" (Oak), 10:00-11:00: a double, so keep "Review" (Oak)`
+  })
+}
+
 test "equal times agree, unless --strict is given" with scenarios {
   with_tool(() => {
     stdout = """

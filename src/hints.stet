@@ -1,0 +1,63 @@
+// Bookings that are worth naming beside a mismatch. They change its wording, and never whether it's
+// reported. Each function maps the position of an unpaired occurrence to such a booking.
+import ./days { day_seconds }
+import ./labels { Label }
+import ./pairing { Pair }
+import ./series { Occurrence }
+import ./zones { Zone }
+
+// Meetings with the same slot are one series to their users, however the export splits them.
+data Slot { title: Text, place: Text, time_of_day: Int, length: Int }
+
+fn slot_of(meeting: Occurrence, zone: Zone) -> Slot {
+  Slot {
+    title: meeting.label.title_key,
+    place: meeting.label.place_key,
+    time_of_day: zone.wall_of(meeting.span.start).floor_mod(day_seconds),
+    length: meeting.span.end - meeting.span.start,
+  }
+}
+
+// For a meeting whose series had a room, but never has one again, the last booking that it had.
+pub fn lapsed_bookings(
+  meetings: [Occurrence],
+  bookings: [Occurrence],
+  pairs: [Pair],
+  zone: Zone,
+) -> Map<Int, Frozen<Label>> {
+  var last_booked = Map<Slot, (Int, Size)>()
+  for pair in pairs {
+    meeting = meetings[pair.meeting]
+    edit last =
+      last_booked.get_or_insert(slot_of(meeting, zone), (meeting.span.start, pair.booking))
+    if meeting.span.start > last.0 { last = (meeting.span.start, pair.booking) }
+  }
+
+  var lapsed = Map<Int, Frozen<Label>>()
+  for at, meeting in meetings {
+    if meeting.label.title_key.is_empty() { continue }
+    (start, booking) = last_booked.get(slot_of(meeting, zone)) else continue
+    if start < meeting.span.start { lapsed[at] = bookings[booking].label }
+  }
+
+  lapsed
+}
+
+// For an unused booking, one of the same room and times that's in use. The two may look alike, so
+// a bare "release" could cost the meeting both.
+pub fn twins_in_use(bookings: [Occurrence], pairs: [Pair]) -> Map<Int, Frozen<Label>> {
+  used = Set.of(pairs.map(pair => Int(pair.booking)))
+  by_slot = Map.of(pairs, pair => {
+    booking = bookings[pair.booking]
+    ((booking.span, copy booking.label.place_key), pair.booking)
+  })
+
+  var twins = Map<Int, Frozen<Label>>()
+  for at, booking in bookings {
+    if used.has(at) or booking.label.place_key.is_empty() { continue }
+    twin = by_slot.get((booking.span, booking.label.place_key)) else continue
+    twins[at] = bookings[twin].label
+  }
+
+  twins
+}
