@@ -98,19 +98,37 @@ fn candidates(upcoming: [Day]) -> List<Cadence> {
   all
 }
 
-// A fit scores a point for each day that it explains, and loses these for each exception.
-const exception_cost = 2
+// A fit scores these points for each day that it explains, and loses twice that for an exception.
+const day_points = 2
+const exception_cost = 2 * day_points
 
 // Once the score has dropped this far, what follows reads better as a pattern of its own.
 const longest_drop = 5 * exception_cost
 
+// The first pass charges for each wanted day that a cadence steps over. Otherwise a stray day could
+// start a sparse pattern that picks holes in a dense one. The second finds those that interleave.
+pub table Pass | step_over_cost: Int {
+  dense        | 1
+  sparse       | 0
+}
+
 pub data Fit { cadence: Cadence, last: Day, score: Int }
 
-fn best_fit_of(cadence: Cadence, first: Day, end: Day, is_wanted: fn(Day) -> Bool) -> Fit {
+fn best_fit_of(
+  cadence: Cadence,
+  first: Day,
+  end: Day,
+  pass: Pass,
+  is_wanted: fn(Day) -> Bool,
+) -> Fit {
   var best = Fit { cadence, last: first, score: 0 }, score = 0
   for day in first..=end {
-    if not cadence.has(first, day) { continue }
-    score += if is_wanted(day) { 1 } else { -exception_cost }
+    if cadence.has(first, day) {
+      score += if is_wanted(day) { day_points } else { -exception_cost }
+    } else if is_wanted(day) {
+      score -= pass.step_over_cost
+    }
+
     if score > best.score {
       best.score = score
       best.last = day
@@ -123,7 +141,7 @@ fn best_fit_of(cadence: Cadence, first: Day, end: Day, is_wanted: fn(Day) -> Boo
 }
 
 // Fewer days than this are a coincidence, and are better listed.
-fn Cadence.least_score(self) -> Int {
+fn Cadence.fewest_days(self) -> Int {
   match self {
     :daily(step) => if step == 1 { 3 } else { 4 }
     :weekly(_, weekdays) => if weekdays == working_days { 3 } else { max(3, 2 * weekdays.size) }
@@ -132,11 +150,11 @@ fn Cadence.least_score(self) -> Int {
 }
 
 // The cadence that best explains the wanted days, from the first of `sorted` on.
-pub fn propose(sorted: [Day], is_wanted: fn(Day) -> Bool) -> Fit? {
+pub fn propose(sorted: [Day], pass: Pass, is_wanted: fn(Day) -> Bool) -> Fit? {
   if sorted.size < 3 or not is_wanted(sorted[0]) { return none }
   upcoming = sorted.first_items(30).filter(is_wanted)
   candidates(upcoming)
-    .map(cadence => best_fit_of(cadence, sorted[0], sorted[sorted.size - 1], is_wanted))
-    .filter(fit => fit.score >= fit.cadence.least_score())
+    .map(cadence => best_fit_of(cadence, sorted[0], sorted[sorted.size - 1], pass, is_wanted))
+    .filter(fit => fit.score >= fit.cadence.fewest_days() * day_points)
     .min_by(fit => -fit.score)
 }

@@ -37,10 +37,14 @@ pub fn condense(all: [Day]) -> Schedule {
   for day in sorted { tally[day] = times_in(tally, day) + 1 }
 
   var patterns = List<Pattern>()
-  for at, first in sorted {
-    fit = cadences.propose(sorted[at..], day => times_in(tally, day) > 0) else continue
-    patterns.push(take_pattern(edit tally, fit.cadence, first, fit.last))
+  for pass in cadences.Pass.all {
+    for at, first in sorted {
+      fit = cadences.propose(sorted[at..], pass, day => times_in(tally, day) > 0) else continue
+      patterns.push(take_pattern(edit tally, fit.cadence, first, fit.last))
+    }
   }
+
+  patterns.sort_by(pattern => pattern.first)
 
   var others = List<Day>()
   for day in sorted {

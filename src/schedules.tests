@@ -46,6 +46,17 @@ test "a long break, a change of pace or a double booking makes two patterns" {
   expect cadences_of(mondays + mondays) == [weekly, weekly]
 }
 
+test "a stray day doesn't pick holes in a daily pattern" {
+  stray = dates("20280311")
+  schedule = condense(stray + every_nth("20280411", 1, 80))
+  expect schedule.patterns.map(it => it.cadence) == [:daily(1)] and schedule.others == stray
+}
+
+test "interleaved series are told apart" {
+  expect cadences_of(every_nth("20270104", 7, 30) + every_nth("20270106", 21, 10))
+    == [:weekly(1, [:monday]), :weekly(3, [:wednesday])]
+}
+
 test "a few days are just listed" {
   all = dates(each("", "20270104", "20270104 20270111", "20270104 20270106 20270108"))
   expect condense(all) == Schedule { patterns: [], others: all }
