@@ -1,0 +1,51 @@
+#!/usr/bin/env python3
+"""Runs the built program on a large office, and over the longest period that dates allow."""
+import os
+import subprocess
+from datetime import date, timedelta
+
+ROOMS, HOURS, MONDAY = 100, range(9, 17), date(2027, 1, 4)
+
+
+def save(path, events):
+    with open(path, "w") as file:
+        file.write("BEGIN:VCALENDAR\n")
+        for event in events:
+            file.write("\n".join(["BEGIN:VEVENT", *event, "END:VEVENT\n"]))
+        file.write("END:VCALENDAR\n")
+
+
+def event(room, day, hour, *more):
+    return [f"SUMMARY:Team {room} at {hour}", f"LOCATION:Room {room}",
+            f"DTSTART:{day:%Y%m%d}T{hour:02}0000Z", "DURATION:PT1H", *more]
+
+
+def report(first, last):
+    command = [os.environ["PROGRAM"], "meetings.ics", "bookings.ics", "--from", first, "--to", last]
+    run = subprocess.run(command, capture_output=True, text=True)
+    assert run.returncode == 1 and run.stderr == "", run
+    return run.stdout
+
+
+# Every room is booked all day for a year, one booking at a time. The meetings are series, and those
+# in the odd rooms end after 10 weeks.
+weekdays = [MONDAY + timedelta(n) for n in range(364) if n % 7 < 5]
+rule = "RRULE:FREQ=WEEKLY;BYDAY=MO,TU,WE,TH,FR"
+save("meetings.ics", (event(room, MONDAY, hour, rule + ";COUNT=50" * (room % 2))
+                      for room in range(ROOMS) for hour in HOURS))
+save("bookings.ics", (event(room, day, hour, f"UID:{room}-{day}-{hour}")
+                      for room in range(ROOMS) for day in weekdays for hour in HOURS))
+text = report("2027-01-01", "2027-12-31")
+assert "Compared 124,000 meetings with 208,000 bookings." in text, text[:500]
+assert "no meeting uses (84,000)" in text, text[:500]
+assert text.count("every weekday since 15 March 2027\n") == 400 and len(text.splitlines()) == 804
+
+# A series with no end, over every date there is.
+save("meetings.ics", [])
+save("bookings.ics", [event(1, MONDAY, 9, "RRULE:FREQ=WEEKLY")])
+assert report("0000-01-01", "9999-12-31").endswith("every Monday since 4 January 2027\n")
+
+# A hold with no end doesn't make the program expand the meetings to the year 9999.
+save("meetings.ics", (event(room, MONDAY, 9, "RRULE:FREQ=DAILY") for room in range(ROOMS)))
+save("bookings.ics", [["LOCATION:Store", "DTSTART:00010101", "DTEND:99991231"]])
+assert "SHORTEN" in report("2027-01-01", "2027-12-31")
