@@ -97,6 +97,12 @@ pub fn pattern(it: Pattern, period_end: Day) -> Text {
   "{cadence(it.cadence)} {range}{exceptions}"
 }
 
+// A near day is told by its distance, which is the same for each occurrence of a series.
+fn other_day(other: Int, day: Day) -> Text {
+  if other - day > 7 and Day.of(other) is some(far) { return date(far) }
+  "{if other > day { "+" } else { "" }}{(other - day).with_noun("day", "days")}"
+}
+
 // A time on the clock, as seen from `day`. An end at midnight is 24:00 of the day before.
 fn clock(zone: Zone, instant: Int, day: Day, is_end: Bool) -> Text {
   wall = zone.wall_of(instant)
@@ -104,10 +110,7 @@ fn clock(zone: Zone, instant: Int, day: Day, is_end: Bool) -> Text {
   seconds = wall - midnight(own_day)
   var text = "{(seconds / 3600).zero_pad(2)}:{(seconds / 60 % 60).zero_pad(2)}"
   if seconds % 60 != 0 { text += ":{(seconds % 60).zero_pad(2)}" }
-  if own_day != day {
-    text += " ({if own_day > day { "+" } else { "" }}{(own_day - day).with_noun("day", "days")})"
-  }
-
+  if own_day != day { text += " ({other_day(own_day, day)})" }
   if zone.instant_of(wall) != instant { text += " (after the clocks go back)" }
   text
 }

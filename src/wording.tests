@@ -44,6 +44,7 @@ test "times name their instants exactly" {
   expect in_london("20270601T090000Z", "20270601T100005Z") == "10:00-11:00:05"
   expect in_london("20270531T230000Z", "20270601T230000Z") == "00:00-24:00"
   expect in_london("20270101T220000Z", "20270103T010000Z") == "22:00-01:00 (+2 days)"
+  expect in_london("20270101T220000Z", "20270203T010000Z") == "22:00-01:00 (3 February 2027)"
   expect in_london("20271031T003000Z", "20271031T013000Z")
     == "01:30-01:30 (after the clocks go back)"
 }
