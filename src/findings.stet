@@ -33,6 +33,9 @@ fn named(label: Label) -> Text {
 }
 
 fn action_for(mismatch: Mismatch) -> Action {
+  claim (result == :release) == (mismatch.problem is :unused)
+  claim (result == :shorten) == (mismatch.problem is :spare(_))
+
   match mismatch.problem {
     :unused => :release
     :spare(_) => :shorten

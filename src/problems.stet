@@ -12,12 +12,30 @@ pub type Problem =
   | no_room                                           // This meeting has no booking.
   | short(spans: List<Span>, booking: Frozen<Label>)  // It has no room for these parts.
 
+// Whether the report would have the manager give up this second of a booking.
+pub spec fn gives_up(problem: Problem?, booking: Span, second: Int) -> Bool {
+  match problem {
+    some(:unused) => booking.has(second)
+    some(:spare(parts)) => parts.any(part => part.has(second))
+    else => false
+  }
+}
+
 fn booking_problem(
   booking: Occurrence,
   users: [Occurrence],
   rooms: Set<Text>,
   known: Span,
 ) -> Problem? {
+  claim (result is some(:unused)) == (users.is_empty() and known.covers(booking.span))
+  claim every second: Int {
+    result is some(:elsewhere(_))
+      or gives_up(result, booking.span, second)
+        == (booking.span.has(second)
+          and known.has(second)
+          and not users.any(it => it.span.has(second)))
+  }
+
   if users.is_empty() and known.covers(booking.span) { return :unused }
   if users.first_where(user => user.label.is_elsewhere_than(booking.label, rooms)) is some(user) {
     return :elsewhere(user.label)
@@ -35,8 +53,53 @@ pub fn of_bookings(
   rooms: Set<Text>,
   known: Span,
 ) -> List<Problem?> {
+  claim result.size == bookings.size
+
+  // A booking is released exactly when it's paired with no meeting.
+  claim every at in 0..bookings.size {
+    (result[at] is some(:unused))
+      == (known.covers(bookings[at].span) and not pairs.any(pair => pair.booking == at))
+  }
+
+  // No second of a booking is given up, by releasing or shortening it, during a paired meeting.
+  claim every pair in pairs {
+    every second: Int {
+      not (meetings[pair.meeting].span.has(second)
+        and gives_up(result[pair.booking], bookings[pair.booking].span, second))
+    }
+  }
+
+  // If nothing is said of a booking, a paired meeting is on at each known second of it.
+  claim every at in 0..bookings.size {
+    every second: Int {
+      if result[at] is none and bookings[at].span.has(second) and known.has(second) {
+        pairs.any(pair => pair.booking == at and meetings[pair.meeting].span.has(second))
+      }
+    }
+  }
+
   var users = List.filled(bookings.size, List<Occurrence>())
-  for pair in pairs { users[pair.booking].push(meetings[pair.meeting]) }
+  for done, pair in pairs {
+    invariant users.size == bookings.size
+    invariant every at in 0..users.size {
+      users[at].is_empty() == not pairs[..done].any(it => it.booking == at)
+    }
+
+    invariant every it in pairs[..done] {
+      it.booking < users.size
+        and it.meeting < meetings.size
+        and users[it.booking].any(user => user.span == meetings[it.meeting].span)
+    }
+
+    invariant every at in 0..users.size {
+      every user in users[at] {
+        pairs[..done].any(it => it.booking == at and meetings[it.meeting].span == user.span)
+      }
+    }
+
+    users[pair.booking].push(meetings[pair.meeting])
+  }
+
   List.filled_by(bookings.size, at => booking_problem(bookings[at], users[at], rooms, known))
 }
 
@@ -58,7 +121,35 @@ pub fn of_meetings(
   pairs: [Pair],
   known: Span,
 ) -> List<Problem?> {
+  claim result.size == meetings.size
+
+  // A meeting is said to have no room exactly when it's paired with no booking.
+  claim every at in 0..meetings.size {
+    (result[at] is some(:no_room)) == not pairs.any(pair => pair.meeting == at)
+  }
+
+  // If nothing is said of a meeting, it has a room for each known second.
+  claim every at in 0..meetings.size {
+    every second: Int {
+      if result[at] is none and meetings[at].span.has(second) and known.has(second) {
+        pairs.any(pair => pair.meeting == at and pair.spans.any(span => span.has(second)))
+      }
+    }
+  }
+
   var own = List.filled(meetings.size, List<Pair>())
-  for pair in pairs { own[pair.meeting].push(pair) }
+  for done, pair in pairs {
+    invariant own.size == meetings.size
+    invariant every at in 0..own.size {
+      own[at].is_empty() == not pairs[..done].any(it => it.meeting == at)
+    }
+
+    invariant every at in 0..own.size {
+      every it in own[at] { it.meeting == at and pairs.has(it) }
+    }
+
+    own[pair.meeting].push(pair)
+  }
+
   List.filled_by(meetings.size, at => meeting_problem(meetings[at], own[at], bookings, known))
 }

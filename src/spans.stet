@@ -19,8 +19,22 @@ pub fn Span.shared_with(self, other: Span) -> Span {
 
 // The parts of this span that are in none of the others, in order.
 pub fn Span.without(self, others: [Span]) -> List<Span> {
+  claim every second: Int {
+    result.any(part => part.has(second)) == (@has(second) and not others.any(it => it.has(second)))
+  }
+
+  claim every part in result { part.start < part.end }
+
+  sorted = others.sorted_by(other => other.start)
   var parts = List<Span>(), from = @start
-  for other in others.sorted_by(other => other.start) {
+  for at, other in sorted {
+    invariant from >= @start and every part in parts { part.start < part.end }
+    invariant every i in 0..at { sorted[i].is_empty() or sorted[i].end <= from }
+    invariant every second: Int {
+      parts.any(part => part.has(second))
+        == (@has(second) and second < from and not sorted.any(it => it.has(second)))
+    }
+
     if other.is_empty() { continue }
     gap = Span { start: from, end: min(other.start, @end) }
     if not gap.is_empty() { parts.push(gap) }
