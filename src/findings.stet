@@ -70,11 +70,34 @@ pub fn entry_for(mismatch: Mismatch, zone: Zone) -> Entry {
 
 // The findings come in the order of their first entries.
 pub fn gather(entries: [Entry]) -> List<Finding> {
+  // Each entry's subject has one finding, which expands to exactly that subject's days.
+  claim every entry in entries { result.any(finding => finding.subject == entry.subject) }
+  claim every a in 0..result.size {
+    every b in 0..a { result[a].subject != result[b].subject }
+  }
+
+  claim every finding in result {
+    every day: Day {
+      finding.schedule.times(day)
+        == entries.count(it => it.subject == finding.subject and it.day == day)
+    }
+  }
+
   var by_subject = Map<Subject, List<Day>>()
-  for entry in entries { by_subject.get_or_insert(entry.subject, []).push(entry.day) }
-  by_subject.map((subject, all) => Finding {
-    subject,
-    count: all.size,
-    schedule: schedules.condense(all),
+  for at, entry in entries {
+    invariant every it in entries[..at] { by_subject.has(it.subject) }
+    invariant every subject, all in by_subject {
+      every day: Day {
+        all.count_of(day) == entries[..at].count(it => it.subject == subject and it.day == day)
+      }
+    }
+
+    by_subject.get_or_insert(entry.subject, []).push(entry.day)
+  }
+
+  by_subject.entry_list().map(it => Finding {
+    subject: it.key,
+    count: it.value.size,
+    schedule: schedules.condense(it.value),
   })
 }

@@ -8,6 +8,15 @@ pub data Pattern { cadence: Cadence, first: Day, last: Day, skipped: List<Day> }
 // `others` are the days that fit no pattern.
 pub data Schedule { patterns: List<Pattern>, others: List<Day> }
 
+spec fn Pattern.has(self, day: Day) -> Bool {
+  @first <= day <= @last and @cadence.has(@first, day) and not @skipped.has(day)
+}
+
+// How often a day comes up when the schedule is expanded.
+pub spec fn Schedule.times(self, day: Day) -> Int {
+  @patterns.count(pattern => pattern.has(day)) + @others.count_of(day)
+}
+
 // How many times each day still has to be told.
 type Tally = Map<Day, Size>
 
@@ -22,8 +31,19 @@ fn take_one(edit tally: Tally, day: Day) -> Bool {
 
 // Takes the cadence's days out of the tally, and skips those that aren't in it.
 fn take_pattern(edit tally: Tally, cadence: Cadence, first: Day, last: Day) -> Pattern {
+  claim every day: Day {
+    times_in(tally, day) == times_in(old tally, day) - if result.has(day) { 1 } else { 0 }
+  }
+
   var skipped = List<Day>()
   for day in first..last + 1 {
+    invariant every it in skipped { it < day }
+    invariant every it: Day {
+      times_in(tally, it)
+        == times_in(old tally, it)
+          - if first <= it < day and cadence.has(first, it) and not skipped.has(it) { 1 } else { 0 }
+    }
+
     if cadence.has(first, day) and not take_one(edit tally, day) { skipped.push(day) }
   }
 
@@ -32,13 +52,27 @@ fn take_pattern(edit tally: Tally, cadence: Cadence, first: Day, last: Day) -> P
 
 // A day may be given more than once, as when a room is booked twice over.
 pub fn condense(all: [Day]) -> Schedule {
+  claim every day: Day { result.times(day) == all.count_of(day) }
+
   sorted = all.sorted()
   var tally = Tally()
-  for day in sorted { tally[day] = times_in(tally, day) + 1 }
+  for at, day in sorted {
+    invariant every it: Day { times_in(tally, it) == sorted[..at].count_of(it) }
+
+    tally[day] = times_in(tally, day) + 1
+  }
 
   var patterns = List<Pattern>()
   for pass in cadences.Pass.all {
+    invariant every it: Day {
+      times_in(tally, it) + patterns.count(pattern => pattern.has(it)) == sorted.count_of(it)
+    }
+
     for at, first in sorted {
+      invariant every it: Day {
+        times_in(tally, it) + patterns.count(pattern => pattern.has(it)) == sorted.count_of(it)
+      }
+
       fit = cadences.propose(sorted[at..], pass, day => times_in(tally, day) > 0) else continue
       patterns.push(take_pattern(edit tally, fit.cadence, first, fit.last))
     }
@@ -47,7 +81,13 @@ pub fn condense(all: [Day]) -> Schedule {
   patterns.sort_by(pattern => pattern.first)
 
   var others = List<Day>()
-  for day in sorted {
+  for at, day in sorted {
+    invariant every it: Day { times_in(tally, it) <= sorted[at..].count_of(it) }
+    invariant every it: Day {
+      times_in(tally, it) + patterns.count(pattern => pattern.has(it)) + others.count_of(it)
+        == sorted.count_of(it)
+    }
+
     if take_one(edit tally, day) { others.push(day) }
   }
 
