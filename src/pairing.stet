@@ -33,6 +33,36 @@ pub data Policy { rooms: Set<Text>, allows_time_alone: Bool = true }
 // The meeting and the booking are positions in their lists. The meeting has the room for `spans`.
 pub data Pair { meeting: Size, booking: Size, tie: Tie, spans: List<Span> }
 
+pub spec fn Pair.holds(self, second: Int) -> Bool { @spans.any(span => span.has(second)) }
+
+// A pair only holds time in which its meeting is on and its room is booked.
+pub spec fn are_within_bounds(
+  pairs: [Pair],
+  meetings: [Occurrence],
+  bookings: [Occurrence],
+) -> Bool {
+  every pair in pairs {
+    pair.meeting < meetings.size and pair.booking < bookings.size and every second: Int {
+      if pair.holds(second) {
+        meetings[pair.meeting].span.has(second) and bookings[pair.booking].span.has(second)
+      }
+    }
+  }
+}
+
+// No second of a booking is given out twice.
+pub spec fn are_exclusive(pairs: [Pair]) -> Bool {
+  every a in 0..pairs.size {
+    every b in 0..a {
+      every second: Int {
+        not (pairs[a].booking == pairs[b].booking
+          and pairs[a].holds(second)
+          and pairs[b].holds(second))
+      }
+    }
+  }
+}
+
 fn tie_between(meeting: Occurrence, booking: Occurrence, policy: Policy) -> Tie? {
   if meeting.label.shares_uid(booking.label) { return :uid }
   has_title = meeting.label.shares_title(booking.label)
@@ -79,6 +109,20 @@ data Candidate { meeting: Size, booking: Size, tie: Tie }
 // The pairs so far, and the positions of those that each meeting and each booking is in.
 data Ledger { pairs: List<Pair>, by_meeting: List<List<Size>>, by_booking: List<List<Size>> }
 
+spec fn Ledger.is_indexed(self) -> Bool {
+  every at, pair in @pairs {
+    pair.booking < @by_booking.size and @by_booking[pair.booking].has(at)
+  }
+}
+
+spec fn Ledger.has_spans_in(self, spans: [Span], positions: [Size]) -> Bool {
+  every at, pair in @pairs {
+    if positions.has(at) {
+      every span in pair.spans { spans.has(span) }
+    }
+  }
+}
+
 fn Ledger.add(edit self, candidate: Candidate, take spans: List<Span>) {
   Candidate { meeting, booking, tie } = candidate
   @by_meeting[meeting].push(@pairs.size)
@@ -94,14 +138,32 @@ fn Ledger.available(
   meetings: [Occurrence],
   bookings: [Occurrence],
 ) -> List<Span> {
+  require candidate.meeting < meetings.size, candidate.booking < bookings.size
+  claim every second: Int {
+    if result.any(span => span.has(second)) {
+      meetings[candidate.meeting].span.has(second)
+        and bookings[candidate.booking].span.has(second)
+        and every at, pair in @pairs {
+          not (@by_booking[candidate.booking].has(at) and pair.holds(second))
+        }
+    }
+  }
+
   booking = bookings[candidate.booking]
   held = @by_meeting[candidate.meeting]
   given = @by_booking[candidate.booking]
   if candidate.tie is :time_alone and not (held.is_empty() and given.is_empty()) { return [] }
 
   var taken = List<Span>()
-  for position in given { taken.extend(@pairs[position].spans) }
+  for done, position in given {
+    invariant @has_spans_in(taken, given[..done])
+
+    taken.extend(@pairs[position].spans)
+  }
+
   for position in held {
+    invariant @has_spans_in(taken, given)
+
     // A meeting has one room at a time, unless it was invited to more or names more.
     is_enough = match candidate.tie {
       :uid => false
@@ -121,6 +183,8 @@ pub fn pair_up(meetings: [Occurrence], bookings: [Occurrence], policy: Policy) -
   require meetings.is_sorted_by(meeting => meeting.span.start)
   require bookings.is_sorted_by(booking => booking.span.start)
 
+  claim are_within_bounds(result, meetings, bookings) and are_exclusive(result)
+
   var rounds = List.filled(round_count, List<Candidate>())
   each_overlap(meetings, bookings, (meeting, booking) => {
     tie = tie_between(meetings[meeting], bookings[booking], policy) else return
@@ -135,9 +199,21 @@ pub fn pair_up(meetings: [Occurrence], bookings: [Occurrence], policy: Policy) -
   }
 
   for round in rounds {
+    invariant ledger.is_indexed()
+      and are_within_bounds(ledger.pairs, meetings, bookings)
+      and are_exclusive(ledger.pairs)
+
     // In a round, each meeting gets one room before any gets a second.
     for allows_extra_room in [false, true] {
+      invariant ledger.is_indexed()
+        and are_within_bounds(ledger.pairs, meetings, bookings)
+        and are_exclusive(ledger.pairs)
+
       for candidate in round {
+        invariant ledger.is_indexed()
+          and are_within_bounds(ledger.pairs, meetings, bookings)
+          and are_exclusive(ledger.pairs)
+
         spans = ledger.available(candidate, allows_extra_room, meetings, bookings)
         if not spans.is_empty() { ledger.add(candidate, spans) }
       }
