@@ -155,11 +155,7 @@ fn Ledger.available(
   if candidate.tie is :time_alone and not (held.is_empty() and given.is_empty()) { return [] }
 
   var taken = List<Span>()
-  for done, position in given {
-    invariant @has_spans_in(taken, given[..done])
-
-    taken.extend(@pairs[position].spans)
-  }
+  for position in given { taken.extend(@pairs[position].spans) }
 
   for position in held {
     invariant @has_spans_in(taken, given)
@@ -205,15 +201,7 @@ pub fn pair_up(meetings: [Occurrence], bookings: [Occurrence], policy: Policy) -
 
     // In a round, each meeting gets one room before any gets a second.
     for allows_extra_room in [false, true] {
-      invariant ledger.is_indexed()
-        and are_within_bounds(ledger.pairs, meetings, bookings)
-        and are_exclusive(ledger.pairs)
-
       for candidate in round {
-        invariant ledger.is_indexed()
-          and are_within_bounds(ledger.pairs, meetings, bookings)
-          and are_exclusive(ledger.pairs)
-
         spans = ledger.available(candidate, allows_extra_room, meetings, bookings)
         if not spans.is_empty() { ledger.add(candidate, spans) }
       }

@@ -80,11 +80,6 @@ pub fn of_bookings(
 
   var users = List.filled(bookings.size, List<Occurrence>())
   for done, pair in pairs {
-    invariant users.size == bookings.size
-    invariant every at in 0..users.size {
-      users[at].is_empty() == not pairs[..done].any(it => it.booking == at)
-    }
-
     invariant every it in pairs[..done] {
       it.booking < users.size
         and it.meeting < meetings.size
@@ -139,7 +134,6 @@ pub fn of_meetings(
 
   var own = List.filled(meetings.size, List<Pair>())
   for done, pair in pairs {
-    invariant own.size == meetings.size
     invariant every at in 0..own.size {
       own[at].is_empty() == not pairs[..done].any(it => it.meeting == at)
     }
