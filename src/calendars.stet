@@ -39,6 +39,10 @@ fn series_of(members: [Event]) -> Series {
 pub fn read(block: Component, clocks: Clocks) -> Calendar {
   var all_series = List<Series>(), by_uid = Map<Text, List<Event>>()
   for child in block.children {
+    if child.name == "VFREEBUSY" {
+      fail Invalid { line: child.line, reason: "this holds free and busy times, and not events" }
+    }
+
     if child.name != "VEVENT" { continue }
     event = events.read_event(child, clocks)
     if event.uid is some(uid) and not uid.is_empty() {

@@ -30,3 +30,11 @@ test "a zone that's asked for needs a table" {
 test "a refusal names the export" {
   expect zone_for([in_utc], [":soon"]) fails Refusal.invalid("b", Invalid { line: 3, .. })
 }
+
+test "an export of free and busy times isn't taken for an empty calendar" {
+  bytes = samples.export(["BEGIN:VFREEBUSY\nEND:VFREEBUSY\n"]).into_bytes()
+  expect read(Export { name: "m", bytes }, [], none) fails Refusal.invalid("m", Invalid {
+    line: 2,
+    ..,
+  })
+}
