@@ -107,3 +107,30 @@ test "trouble prints no findings, and exits with 2" with scenarios {
     expect backward.exit_code == 2 and backward.stderr.contains("--from is after --to")
   })
 }
+
+const example_meetings: [u8] = embed "../examples/meetings.ics"
+const example_bookings: [u8] = embed "../examples/bookings.ics"
+const readme: [u8] = embed "../README.md"
+
+test "the README shows the example's report" with scenarios {
+  with_tool(() => {
+    write_file("m.ics", example_meetings)
+    write_file("b.ics", example_bookings)
+    result = run_command("m.ics b.ics --from 2027-01-01 --to 2027-06-30")
+    expect result.exit_code == 1 and readme.contains("```\n{result.stdout}```")
+  })
+}
+
+test "a damaged export is refused or compared, and never crashes" (position: u16, new_byte: u8) {
+  var bytes = copy example_meetings
+  at = Int(position) * 37 % bytes.size
+
+  // A digit that becomes another usually leaves the file valid, and so reaches further in.
+  bytes[at] = if bytes[at].is_digit() { '0' + new_byte % 10 } else { new_byte }
+  bookings = Export { name: "b", bytes: copy example_bookings }
+  both = office.read(Export { name: "m", bytes }, [bookings], none) catch _ { return }
+  period = Period { first: samples.day("20270101"), last: samples.day("20270630") }
+  result = comparison.compare(both, period, allows_time_alone: true)
+  expect report.as_list(result, both.zone).lines().size == result.mismatches.size
+  expect report.as_patterns(result, period, both.zone).contains("159 bookings")
+}
