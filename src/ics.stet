@@ -17,6 +17,12 @@ pub data Component {
 // The standard nests three deep. This only keeps a damaged file from exhausting the stack.
 const max_depth = 100
 
+// The standard has no _ or . in a name, but some programs use them in names of their own.
+fn is_name(text: Str) -> Bool {
+  not text.is_empty()
+    and text.bytes.all(byte => byte.is_letter() or byte.is_digit() or byte is '-' | '_' | '.')
+}
+
 pub fn Property.invalid(self, reason: Str) -> Invalid {
   Invalid { line: @line, reason: "{@name} {reason}" }
 }
@@ -80,6 +86,7 @@ fn parse_property(line: Line) -> Property {
     if is_quoted or byte is not (';' | ':') { continue }
     fields.push(text[start..at])
     start = at + 1
+    if not is_name(fields[0]) { break }
     if byte == ':' {
       return Property {
         line: line.number,
@@ -110,7 +117,13 @@ pub fn parse(file: [u8]) -> List<Component> {
 
     if is_begin {
       if open.size == max_depth { fail property.invalid("is nested too deeply") }
-      open.push(Component { line: line.number, name: property.value.upper_ascii() })
+      name = property.value.upper_ascii()
+      if name == "VEVENT" and open.size > 1 {
+        outer = open[open.size - 1]
+        fail property.invalid("puts an event inside the {outer.name} at line {outer.line}")
+      }
+
+      open.push(Component { line: line.number, name })
     } else if property.name == "END" {
       closed = open.remove(open.size - 1)
       if closed.name != property.value.upper_ascii() {

@@ -32,3 +32,16 @@ test "a file that's cut short anywhere is refused" {
 expect parse("Subject,Start\n") fails Invalid { line: 1, .. }
 expect parse("BEGIN:VCALENDAR\nBEGIN:VEVENT\nEND:VCALENDAR") fails Invalid { line: 3, .. }
 expect parse("BEGIN:VCALENDAR\n".repeat(101)) fails Invalid { line: 101, .. }
+
+test "an event is refused anywhere but directly in its calendar, where it would be missed" {
+  outer = each("VCALENDAR", "VEVENT", "VTIMEZONE", "X-FOLDER")
+  file = "BEGIN:VCALENDAR\nBEGIN:{outer}\nBEGIN:VEVENT\nEND:VEVENT\nEND:{outer}\nEND:VCALENDAR"
+  expect parse(file) fails Invalid { line: 3, .. }
+}
+
+test "a damaged name is refused, and isn't skipped as an unknown one" {
+  name = each("RRULE ", "RRULE\u{a0}", "\u{feff}RRULE", "RRULE=", "")
+  expect only_property("{name}:FREQ=DAILY") fails Invalid { line: 2, .. }
+}
+
+expect only_property("x-Vendor_2.id;FLAG:1").name == "X-VENDOR_2.ID"
