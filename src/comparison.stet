@@ -30,11 +30,22 @@ const margin = 31 * day_seconds
 
 // Sorts by what the occurrences are, so that ties don't depend on how the exports were written.
 // Copies of one invitation, as in two people's calendars, count once.
-fn arranged(take all: List<Occurrence>) -> List<Occurrence> {
+//
+// Those that name a room come first. Otherwise a meeting that could have any booking might take the
+// one with no room, which is the only one that suits a meeting that names a room.
+fn arranged(take all: List<Occurrence>, rooms: Set<Text>) -> List<Occurrence> {
   all.retain(it => not it.span.is_empty())
   all.sort_by(
-    it => (it.span.start, it.span.end, it.label.place[..], it.label.title[..], it.label.uid[..])
+    it => (
+      it.span.start,
+      it.span.end,
+      not it.label.names_room(rooms),
+      it.label.place[..],
+      it.label.title[..],
+      it.label.uid[..],
+    )
   )
+
   var seen = Set<(Span, Text, Text)>()
   all.retain(it => it.label.uid.is_empty() or seen.put((it.span, it.label.uid, it.label.place_key)))
   all
@@ -68,10 +79,10 @@ pub fn compare(office: Office, period: Period, allows_time_alone: Bool) -> Compa
   all_bookings = office.bookings.flat_map(calendar => calendar.bookings(known))
   left_out = all_meetings.count(it => it.span.is_empty() and span.has(it.span.start))
     + all_bookings.count(it => it.span.is_empty() and span.has(it.span.start))
-  (meetings, bookings) = (arranged(all_meetings), arranged(all_bookings))
 
   places = office.bookings.flat_map(calendar => calendar.places())
   rooms = Set.of(places.map(place => unicode.name_key(place)))
+  (meetings, bookings) = (arranged(all_meetings, rooms), arranged(all_bookings, rooms))
   pairs = pairing.pair_up(meetings, bookings, Policy { rooms, allows_time_alone })
   of_meetings = problems.of_meetings(meetings, bookings, pairs, known)
   of_bookings = problems.of_bookings(meetings, bookings, pairs, rooms, known)

@@ -73,3 +73,29 @@ test "copies of an invitation count once, and a reminder doesn't count" {
   result = compare(both, Period { first: day("20270309"), last: day("20270309") }, true)
   expect result.meeting_count == 1 and result.mismatches.size == 1 and result.left_out == 2
 }
+
+// This is much quicker to read than an export with tables.
+fn without_zones(name: Str, events: [Text]) -> Export {
+  Export { name, bytes: samples.export(events.map(lines => samples.event(lines))).into_bytes() }
+}
+
+// A meeting's place and its booking's, which don't contradict each other.
+table Places | meeting: Str | booking: Str {
+  neither    | ""           | ""
+  booked     | ""           | "Elm"
+  online     | "Call"       | "Pine"
+  named      | "Oak"        | ""
+  both       | "Ash"        | "Ash"
+}
+
+test "simultaneous meetings agree with their bookings, whichever of them say the room" {
+  all = [each(Places.all), each(Places.all), each(Places.all)]
+  title = each("", "Plan")
+  start = "SUMMARY:{title} | DTSTART:20270309T100000Z | DURATION:PT1H"
+  long_ago = "LOCATION:Oak | DTSTART:20200107T100000Z"
+  meetings = all.map(it => "LOCATION:{it.meeting} | {start}")
+  bookings = all.map(it => "LOCATION:{it.booking} | {start}") + [long_ago]
+  both = office.read(without_zones("m", meetings), [without_zones("b", bookings)], none)
+  result = compare(both, Period { first: day("20270309"), last: day("20270309") }, true)
+  expect result.mismatches == [] and result.meeting_count == 3
+}

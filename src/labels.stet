@@ -32,10 +32,13 @@ pub fn Label.shares_room(self, other: Label) -> Bool {
   @place_parts.has(other.place_key) or other.place_parts.has(@place_key)
 }
 
-// Whether this meeting names one of the office's rooms, but not the booking's. `rooms` holds place
-// keys. Any other place may be a link, or a room that's spelled differently, so it tells nothing.
+// Whether the place has one of the office's rooms in it. `rooms` holds place keys. Any other place
+// may be a link, or a room that's spelled differently, so it tells nothing.
+pub fn Label.names_room(self, rooms: Set<Text>) -> Bool {
+  @place_parts.any(part => rooms.has(part))
+}
+
+// Whether this meeting names one of the office's rooms, but not the booking's.
 pub fn Label.is_elsewhere_than(self, booking: Label, rooms: Set<Text>) -> Bool {
-  not booking.place_key.is_empty()
-    and not @shares_room(booking)
-    and @place_parts.any(part => rooms.has(part))
+  not booking.place_key.is_empty() and not @shares_room(booking) and @names_room(rooms)
 }
