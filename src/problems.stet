@@ -21,6 +21,11 @@ pub spec fn gives_up(problem: Problem?, booking: Span, second: Int) -> Bool {
   }
 }
 
+// A list of parts that's reported has something in it, and so does each part.
+spec fn are_real(parts: [Span]) -> Bool {
+  parts.size > 0 and every part in parts { part.start < part.end }
+}
+
 fn booking_problem(
   booking: Occurrence,
   users: [Occurrence],
@@ -34,6 +39,16 @@ fn booking_problem(
         == (booking.span.has(second)
           and known.has(second)
           and not users.any(it => it.span.has(second)))
+  }
+
+  claim (result is some(:elsewhere(_)))
+    == users.any(it => it.label.is_elsewhere_than(booking.label, rooms))
+  claim match result {
+    some(:elsewhere(label)) =>
+      label.is_elsewhere_than(booking.label, rooms) and users.any(it => it.label == label)
+    some(:spare(parts)) => are_real(parts)
+    some(:no_room | :short(_, _)) => false
+    some(:unused) | none => true
   }
 
   if users.is_empty() and known.covers(booking.span) { return :unused }
@@ -78,17 +93,50 @@ pub fn of_bookings(
     }
   }
 
+  // A booking is to be checked exactly when a meeting that's paired with it names another room.
+  claim every at in 0..bookings.size {
+    (result[at] is some(:elsewhere(_))) == pairs.any(pair => {
+      pair.booking == at
+        and meetings[pair.meeting].label.is_elsewhere_than(bookings[at].label, rooms)
+    })
+  }
+
+  // The meeting that's then named is such a one. A booking never gets a meeting's problem.
+  claim every at in 0..bookings.size {
+    match result[at] {
+      some(:elsewhere(label)) => label.is_elsewhere_than(bookings[at].label, rooms)
+        and pairs.any(pair => pair.booking == at and meetings[pair.meeting].label == label)
+      some(:spare(parts)) => are_real(parts)
+      some(:no_room | :short(_, _)) => false
+      some(:unused) | none => true
+    }
+  }
+
+  // The parts to shorten a booking by are exactly its known seconds with no paired meeting.
+  claim every at in 0..bookings.size {
+    if result[at] is some(:spare(parts)) {
+      every second: Int {
+        parts.any(part => part.has(second))
+          == (bookings[at].span.has(second)
+            and known.has(second)
+            and not pairs.any(
+              pair => pair.booking == at and meetings[pair.meeting].span.has(second)
+            ))
+      }
+    }
+  }
+
   var users = List.filled(bookings.size, List<Occurrence>())
   for done, pair in pairs {
     invariant every it in pairs[..done] {
       it.booking < users.size
         and it.meeting < meetings.size
-        and users[it.booking].any(user => user.span == meetings[it.meeting].span)
+        and users[it.booking].any(user => user == meetings[it.meeting])
     }
 
     invariant every at in 0..users.size {
       every user in users[at] {
-        pairs[..done].any(it => it.booking == at and meetings[it.meeting].span == user.span)
+        pairs[..done].any(it => it.booking == at and meetings[it.meeting] == user)
       }
     }
 
@@ -104,6 +152,21 @@ fn meeting_problem(
   bookings: [Occurrence],
   known: Span,
 ) -> Problem? {
+  claim (result is some(:no_room)) == pairs.is_empty()
+  claim match result {
+    some(:short(parts, label)) => are_real(parts) and label == bookings[pairs[0].booking].label
+    some(:unused | :spare(_) | :elsewhere(_)) => false
+    some(:no_room) | none => true
+  }
+
+  claim every second: Int {
+    pairs.is_empty()
+      or (result is some(:short(parts, _)) and parts.any(part => part.has(second)))
+        == (meeting.span.has(second)
+          and known.has(second)
+          and not pairs.any(it => it.holds(second)))
+  }
+
   first = pairs.first() else return :no_room
   missing = meeting.span.shared_with(known).without(pairs.flat_map(pair => pair.spans))
   if missing.is_empty() { none } else { :short(missing, bookings[first.booking].label) }
@@ -132,6 +195,28 @@ pub fn of_meetings(
     }
   }
 
+  // The parts that a meeting is short of are exactly its known seconds with no room.
+  claim every at in 0..meetings.size {
+    if result[at] is some(:short(parts, _)) {
+      every second: Int {
+        parts.any(part => part.has(second))
+          == (meetings[at].span.has(second)
+            and known.has(second)
+            and not pairs.any(pair => pair.meeting == at and pair.holds(second)))
+      }
+    }
+  }
+
+  // The booking to extend is one of the meeting's own. A meeting never gets a booking's problem.
+  claim every at in 0..meetings.size {
+    match result[at] {
+      some(:short(parts, label)) => are_real(parts)
+        and pairs.any(pair => pair.meeting == at and bookings.get(pair.booking)?.label == label)
+      some(:unused | :spare(_) | :elsewhere(_)) => false
+      some(:no_room) | none => true
+    }
+  }
+
   var own = List.filled(meetings.size, List<Pair>())
   for done, pair in pairs {
     invariant every at in 0..own.size {
@@ -141,6 +226,8 @@ pub fn of_meetings(
     invariant every at in 0..own.size {
       every it in own[at] { it.meeting == at and pairs.has(it) }
     }
+
+    invariant every it in pairs[..done] { it.meeting < own.size and own[it.meeting].has(it) }
 
     own[pair.meeting].push(pair)
   }
