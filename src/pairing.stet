@@ -1,8 +1,12 @@
 // Decides which meeting uses which booking. It gives out each booking's time, first to the meetings
 // with the best evidence, so a booking may serve several meetings in turn, and a meeting may move
 // through several bookings.
+import ./evidence
 import ./series { Occurrence }
 import ./spans { Span }
+import ./sweeps { Sweep }
+
+part proofs/pairing
 
 // What suggests that a booking is for a meeting that it overlaps.
 pub type Tie = uid | title_and_room | room | title | title_elsewhere | time_alone
@@ -86,42 +90,39 @@ fn fit_of(meeting: Span, booking: Span) -> Fit {
   if meeting == booking { :exact } else if booking.covers(meeting) { :covers } else { :partial }
 }
 
-// Visits the positions of each meeting and booking that overlap. Both lists are sorted by start.
-fn each_overlap(meetings: [Occurrence], bookings: [Occurrence], visit: fn(Size, Size)) {
-  var running = List<Size>(), next: Size = 0
-  for position, meeting in meetings {
-    while next < bookings.size and bookings[next].span.start <= meeting.span.start {
-      running.push(next)
-      next += 1
-    }
-
-    running.retain(booking => bookings[booking].span.end > meeting.span.start)
-    for booking in running { visit(position, booking) }
-    for booking in next..bookings.size {
-      if bookings[booking].span.start >= meeting.span.end { break }
-      visit(position, booking)
-    }
-  }
-}
+// What's to be paired. Both lists are sorted by start.
+pub data Contest { meetings: [Occurrence], bookings: [Occurrence], policy: read Policy }
 
 data Candidate { meeting: Size, booking: Size, tie: Tie }
 
-// The pairs so far, and the positions of those that each meeting and each booking is in.
-data Ledger { pairs: List<Pair>, by_meeting: List<List<Size>>, by_booking: List<List<Size>> }
+// The meetings and bookings that may be paired, by the round in which they choose.
+fn Contest.rounds(self) -> List<List<Candidate>> {
+  proved require @meetings.is_sorted_by(meeting => meeting.span.start)
+  proved require @bookings.is_sorted_by(booking => booking.span.start)
+  claim @are_sound(result) and @are_complete(result, @meetings.size)
 
-spec fn Ledger.is_indexed(self) -> Bool {
-  every at, pair in @pairs {
-    pair.booking < @by_booking.size and @by_booking[pair.booking].has(at)
-  }
-}
+  var rounds = List.filled(round_count, List<Candidate>()), sweep = Sweep()
+  for position, meeting in @meetings {
+    invariant @are_sound(rounds) and @are_complete(rounds, position)
+    invariant position == @meetings.size
+      or sweep.can_serve(@meetings[position].span.start, @bookings)
 
-spec fn Ledger.has_spans_in(self, spans: [Span], positions: [Size]) -> Bool {
-  every at, pair in @pairs {
-    if positions.has(at) {
-      every span in pair.spans { spans.has(span) }
+    overlapping = sweep.overlapping(meeting.span, @bookings)
+    for done, booking in overlapping {
+      invariant @are_sound(rounds) and @are_complete(rounds, position)
+      invariant every it in overlapping[..done] { @is_listed(rounds, position, it) }
+
+      tie = tie_between(meeting, @bookings[booking], @policy) else continue
+      fit = fit_of(meeting.span, @bookings[booking].span)
+      rounds[round_of(tie, fit)].push(Candidate { meeting: position, booking, tie })
     }
   }
+
+  rounds
 }
+
+// The pairs so far, and the positions of those that each meeting and each booking is in.
+data Ledger { pairs: List<Pair>, by_meeting: List<List<Size>>, by_booking: List<List<Size>> }
 
 fn Ledger.add(edit self, candidate: Candidate, take spans: List<Span>) {
   Candidate { meeting, booking, tie } = candidate
@@ -135,21 +136,22 @@ fn Ledger.available(
   self,
   candidate: Candidate,
   allows_extra_room: Bool,
-  meetings: [Occurrence],
-  bookings: [Occurrence],
+  contest: Contest,
 ) -> List<Span> {
-  require candidate.meeting < meetings.size, candidate.booking < bookings.size
+  require candidate.meeting < contest.meetings.size, candidate.booking < contest.bookings.size
   claim every second: Int {
     if result.any(span => span.has(second)) {
-      meetings[candidate.meeting].span.has(second)
-        and bookings[candidate.booking].span.has(second)
+      contest.meetings[candidate.meeting].span.has(second)
+        and contest.bookings[candidate.booking].span.has(second)
         and every at, pair in @pairs {
           not (@by_booking[candidate.booking].has(at) and pair.holds(second))
         }
     }
   }
 
-  booking = bookings[candidate.booking]
+  claim every span in result { span.start < span.end }
+
+  booking = contest.bookings[candidate.booking]
   held = @by_meeting[candidate.meeting]
   given = @by_booking[candidate.booking]
   if candidate.tie is :time_alone and not (held.is_empty() and given.is_empty()) { return [] }
@@ -163,15 +165,30 @@ fn Ledger.available(
     // A meeting has one room at a time, unless it was invited to more or names more.
     is_enough = match candidate.tie {
       :uid => false
-      :title_and_room | :room => bookings[@pairs[position].booking].label.shares_room(booking.label)
+      :title_and_room | :room =>
+        contest.bookings[@pairs[position].booking].label.shares_room(booking.label)
       :title | :title_elsewhere | :time_alone => true
     }
 
     if is_enough or not allows_extra_room { taken.extend(@pairs[position].spans) }
   }
 
-  wanted = meetings[candidate.meeting].span.shared_with(booking.span)
+  wanted = contest.meetings[candidate.meeting].span.shared_with(booking.span)
   wanted.without(taken.filter(span => span.overlaps(wanted)))
+}
+
+// Gives each of a round's candidates, in turn, the time that's available to it.
+fn Ledger.play(edit self, round: [Candidate], allows_extra_room: Bool, contest: Contest) {
+  proved require @is_sound(contest) and every it in round { contest.admits(it) }
+  claim @is_sound(contest)
+
+  for candidate in round {
+    invariant @is_sound(contest)
+
+    spans = @available(candidate, allows_extra_room, contest)
+    prove if spans.first() is some(first) { first.has(first.start) }
+    if not spans.is_empty() { @add(candidate, spans) }
+  }
 }
 
 // Between equal claims, the earlier meeting or booking in its list wins.
@@ -180,32 +197,21 @@ pub fn pair_up(meetings: [Occurrence], bookings: [Occurrence], policy: Policy) -
   require bookings.is_sorted_by(booking => booking.span.start)
 
   claim are_within_bounds(result, meetings, bookings) and are_exclusive(result)
+  claim evidence.supports(result, Contest { meetings, bookings, policy })
 
-  var rounds = List.filled(round_count, List<Candidate>())
-  each_overlap(meetings, bookings, (meeting, booking) => {
-    tie = tie_between(meetings[meeting], bookings[booking], policy) else return
-    fit = fit_of(meetings[meeting].span, bookings[booking].span)
-    rounds[round_of(tie, fit)].push(Candidate { meeting, booking, tie })
-  })
-
+  contest = Contest { meetings, bookings, policy }
   var ledger = Ledger {
     pairs: [],
     by_meeting: List.filled(meetings.size, List<Size>()),
     by_booking: List.filled(bookings.size, List<Size>()),
   }
 
-  for round in rounds {
-    invariant ledger.is_indexed()
-      and are_within_bounds(ledger.pairs, meetings, bookings)
-      and are_exclusive(ledger.pairs)
+  for round in contest.rounds() {
+    invariant ledger.is_sound(contest)
 
     // In a round, each meeting gets one room before any gets a second.
-    for allows_extra_room in [false, true] {
-      for candidate in round {
-        spans = ledger.available(candidate, allows_extra_room, meetings, bookings)
-        if not spans.is_empty() { ledger.add(candidate, spans) }
-      }
-    }
+    ledger.play(round, allows_extra_room: false, contest)
+    ledger.play(round, allows_extra_room: true, contest)
   }
 
   take ledger.pairs
