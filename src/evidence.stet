@@ -17,11 +17,70 @@ pub spec fn may_pair(meeting: Occurrence, booking: Occurrence, policy: Policy) -
 }
 
 // Each pair may be one, and is counted as by equal times alone exactly when it shares no name.
+// Such a pair has all of its time.
 pub spec fn supports(pairs: [Pair], contest: Contest) -> Bool {
   every pair in pairs {
     contest.meetings.get(pair.meeting) is some(meeting)
       and contest.bookings.get(pair.booking) is some(booking)
       and may_pair(meeting, booking, contest.policy)
       and (pair.tie is :time_alone) != share_a_name(meeting.label, booking.label)
+      and (pair.tie is not :time_alone
+        or every second: Int { pair.holds(second) == meeting.span.has(second) })
+  }
+}
+
+// A UID counts most, then a room and a title, then either, each with equal times before others.
+pub spec fn strength(meeting: Occurrence, booking: Occurrence, policy: Policy) -> Int {
+  (ours, theirs) = (meeting.label, booking.label)
+  for_times = if meeting.span == booking.span { 1 } else { 0 }
+  if ours.shares_uid(theirs) { return 6 + for_times }
+  if ours.shares_room(theirs) and ours.shares_title(theirs) { return 4 + for_times }
+  if ours.shares_room(theirs) { return 2 + for_times }
+  if not ours.shares_title(theirs) { return 0 }
+  if ours.is_elsewhere_than(theirs, policy.rooms) { 1 } else { 2 + for_times }
+}
+
+// A meeting that has one booking still wants another that has its UID, or another room that it
+// names.
+pub spec fn wants_too(meeting: Label, had: Label, other: Label) -> Bool {
+  meeting.shares_uid(other) or (meeting.shares_room(other) and not had.shares_room(other))
+}
+
+// Whether `pair` settles what the meeting at `m` and the booking at `b` could do with this second.
+// It's their own pair, or one that's as strong and has the booking, or gives the meeting its room.
+// If they share no name, it's enough that the pair has either of them.
+pub spec fn settles(pair: Pair, m: Int, b: Int, second: Int, contest: Contest) -> Bool {
+  opaque
+  meeting = contest.meetings.get(m) else return false
+  booking = contest.bookings.get(b) else return false
+  user = contest.meetings.get(pair.meeting) else return false
+  used = contest.bookings.get(pair.booking) else return false
+  if strength(user, used, contest.policy) < strength(meeting, booking, contest.policy) {
+    return false
+  }
+
+  if not share_a_name(meeting.label, booking.label) {
+    return pair.meeting == m or pair.booking == b
+  }
+
+  pair.holds(second)
+    and (pair.booking == b
+      or (pair.meeting == m and not wants_too(meeting.label, used.label, booking.label)))
+}
+
+pub spec fn is_settled(pairs: [Pair], m: Int, b: Int, contest: Contest) -> Bool {
+  every second: Int {
+    if contest.meetings[m].span.has(second) and contest.bookings[b].span.has(second) {
+      any pair in pairs { settles(pair, m, b, second, contest) }
+    }
+  }
+}
+
+// No pair that could be made is passed over, unless one that's as strong is in its way.
+pub spec fn passes_none_over(pairs: [Pair], contest: Contest) -> Bool {
+  every m, meeting in contest.meetings {
+    every b, booking in contest.bookings {
+      if may_pair(meeting, booking, contest.policy) { is_settled(pairs, m, b, contest) }
+    }
   }
 }

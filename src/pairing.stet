@@ -138,18 +138,13 @@ fn Ledger.available(
   allows_extra_room: Bool,
   contest: Contest,
 ) -> List<Span> {
-  require candidate.meeting < contest.meetings.size, candidate.booking < contest.bookings.size
-  claim every second: Int {
-    if result.any(span => span.has(second)) {
-      contest.meetings[candidate.meeting].span.has(second)
-        and contest.bookings[candidate.booking].span.has(second)
-        and every at, pair in @pairs {
-          not (@by_booking[candidate.booking].has(at) and pair.holds(second))
-        }
-    }
-  }
-
+  proved require @is_sound(contest) and contest.admits(candidate)
   claim every span in result { span.start < span.end }
+  claim every second: Int {
+    result.any(span => span.has(second))
+      == (contest.has_both(candidate, second)
+        and not @pairs.any(pair => pair.blocks(candidate, second, allows_extra_room, contest)))
+  }
 
   booking = contest.bookings[candidate.booking]
   held = @by_meeting[candidate.meeting]
@@ -157,10 +152,22 @@ fn Ledger.available(
   if candidate.tie is :time_alone and not (held.is_empty() and given.is_empty()) { return [] }
 
   var taken = List<Span>()
-  for position in given { taken.extend(@pairs[position].spans) }
+  for done, position in given {
+    invariant every second: Int {
+      taken.any(span => span.has(second)) == given[..done].any(at => @pairs[at].holds(second))
+    }
 
-  for position in held {
-    invariant @has_spans_in(taken, given)
+    taken.extend(@pairs[position].spans)
+  }
+
+  for done, position in held {
+    invariant every second: Int {
+      taken.any(span => span.has(second))
+        == (given.any(at => @pairs[at].holds(second))
+          or held[..done].any(
+            at => @pairs[at].blocks(candidate, second, allows_extra_room, contest)
+          ))
+    }
 
     // A meeting has one room at a time, unless it was invited to more or names more.
     is_enough = match candidate.tie {
@@ -177,17 +184,44 @@ fn Ledger.available(
   wanted.without(taken.filter(span => span.overlaps(wanted)))
 }
 
-// Gives each of a round's candidates, in turn, the time that's available to it.
-fn Ledger.play(edit self, round: [Candidate], allows_extra_room: Bool, contest: Contest) {
-  proved require @is_sound(contest) and every it in round { contest.admits(it) }
-  claim @is_sound(contest)
+// Gives the candidate the time that's available to it.
+fn Ledger.serve(edit self, candidate: Candidate, allows_extra_room: Bool, contest: Contest) {
+  proved require @is_sound(contest) and contest.admits(candidate)
+  claim @is_sound(contest) and @has_served(candidate, allows_extra_room, contest)
+  claim (old @pairs).is_prefix_of(@pairs)
+  claim every pair in @pairs[old @pairs.size..] {
+    pair.meeting == candidate.meeting and pair.booking == candidate.booking
+  }
 
-  for candidate in round {
-    invariant @is_sound(contest)
+  spans = @available(candidate, allows_extra_room, contest)
+  prove if spans.first() is some(first) {
+    first.has(first.start) and contest.has_both(candidate, first.start)
+  }
 
-    spans = @available(candidate, allows_extra_room, contest)
-    prove if spans.first() is some(first) { first.has(first.start) }
-    if not spans.is_empty() { @add(candidate, spans) }
+  if not spans.is_empty() { @add(candidate, spans) }
+}
+
+fn Ledger.play(
+  edit self,
+  round: [Candidate],
+  number: Int,
+  allows_extra_room: Bool,
+  contest: Contest,
+) {
+  proved require @is_sound(contest)
+    and contest.is_round(round, number)
+    and @is_as_strong_as(number, contest)
+  claim @is_sound(contest) and @is_as_strong_as(number, contest)
+  claim (old @pairs).is_prefix_of(@pairs)
+  claim every it in round { @has_served(it, allows_extra_room, contest) }
+
+  for done, candidate in round {
+    invariant @is_sound(contest) and @is_as_strong_as(number, contest)
+    invariant (old @pairs).is_prefix_of(@pairs)
+    invariant every it in round[..done] { @has_served(it, allows_extra_room, contest) }
+
+    proof rounds_follow_strength(contest, candidate.meeting, candidate.booking)
+    @serve(candidate, allows_extra_room, contest)
   }
 }
 
@@ -198,6 +232,7 @@ pub fn pair_up(meetings: [Occurrence], bookings: [Occurrence], policy: Policy) -
 
   claim are_within_bounds(result, meetings, bookings) and are_exclusive(result)
   claim evidence.supports(result, Contest { meetings, bookings, policy })
+  claim evidence.passes_none_over(result, Contest { meetings, bookings, policy })
 
   contest = Contest { meetings, bookings, policy }
   var ledger = Ledger {
@@ -206,13 +241,21 @@ pub fn pair_up(meetings: [Occurrence], bookings: [Occurrence], policy: Policy) -
     by_booking: List.filled(bookings.size, List<Size>()),
   }
 
-  for round in contest.rounds() {
-    invariant ledger.is_sound(contest)
+  rounds = contest.rounds()
+  for number, round in rounds {
+    invariant ledger.is_sound(contest) and ledger.is_as_strong_as(number, contest)
+    invariant every earlier in rounds[..number] { ledger.has_settled(earlier, contest) }
 
     // In a round, each meeting gets one room before any gets a second.
-    ledger.play(round, allows_extra_room: false, contest)
-    ledger.play(round, allows_extra_room: true, contest)
+    ledger.play(round, number, allows_extra_room: false, contest)
+    ledger.play(round, number, allows_extra_room: true, contest)
+    prove every it in round {
+      evidence.is_settled(ledger.pairs, it.meeting, it.booking, contest)
+    } by {
+      served_is_settled(ledger, it, number, contest)
+    }
   }
 
+  proof none_is_passed_over(ledger, rounds, contest)
   take ledger.pairs
 }

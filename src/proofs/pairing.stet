@@ -36,22 +36,110 @@ spec fn Contest.are_complete(self, rounds: [List<Candidate>], count: Int) -> Boo
 }
 
 spec fn Ledger.is_indexed(self) -> Bool {
-  every at, pair in @pairs {
-    pair.booking < @by_booking.size and @by_booking[pair.booking].has(at)
+  (every at, pair in @pairs {
+    pair.booking < @by_booking.size
+      and @by_booking[pair.booking].has(at)
+      and pair.meeting < @by_meeting.size
+      and @by_meeting[pair.meeting].has(at)
+  })
+    and (every m, held in @by_meeting {
+      every at in held { at < @pairs.size and @pairs[at].meeting == m }
+    })
+    and every b, given in @by_booking {
+      every at in given { at < @pairs.size and @pairs[at].booking == b }
+    }
+}
+
+spec fn Ledger.is_sound(self, contest: Contest) -> Bool {
+  @by_meeting.size == contest.meetings.size
+    and @by_booking.size == contest.bookings.size
+    and @is_indexed()
+    and are_within_bounds(@pairs, contest.meetings, contest.bookings)
+    and are_exclusive(@pairs)
+    and evidence.supports(@pairs, contest)
+}
+
+spec fn Contest.strength(self, meeting: Int, booking: Int) -> Int {
+  evidence.strength(@meetings[meeting], @bookings[booking], @policy)
+}
+
+// The strength of the candidates in a round.
+spec fn strength_in(round: Int) -> Int {
+  if round <= 4 { 7 - round } else if round == 5 { 3 } else if round <= 8 { 2 } else { 10 - round }
+}
+
+proof fn rounds_follow_strength(contest: Contest, m: Int, b: Int) {
+  require 0 <= m < contest.meetings.size, 0 <= b < contest.bookings.size
+  claim if evidence.may_pair(contest.meetings[m], contest.bookings[b], contest.policy) {
+    contest.round_for(m, b) is not none
+  }
+
+  claim if contest.round_for(m, b) is some(round) {
+    0 <= round < round_count and contest.strength(m, b) == strength_in(round)
   }
 }
 
-spec fn Ledger.has_spans_in(self, spans: [Span], positions: [Size]) -> Bool {
-  every at, pair in @pairs {
-    if positions.has(at) {
-      every span in pair.spans { spans.has(span) }
+spec fn Ledger.is_as_strong_as(self, round: Int, contest: Contest) -> Bool {
+  every pair in @pairs {
+    contest.strength(pair.meeting, pair.booking) >= strength_in(round)
+  }
+}
+
+// Whether this pair keeps the candidate from having this second.
+spec fn Pair.blocks(
+  self,
+  it: Candidate,
+  second: Int,
+  allows_extra_room: Bool,
+  contest: Contest,
+) -> Bool {
+  if it.tie is :time_alone { return @meeting == it.meeting or @booking == it.booking }
+  @holds(second)
+    and (@booking == it.booking
+      or (@meeting == it.meeting
+        and not (allows_extra_room
+          and evidence.wants_too(
+            contest.meetings[it.meeting].label,
+            contest.bookings[@booking].label,
+            contest.bookings[it.booking].label,
+          ))))
+}
+
+spec fn Contest.has_both(self, it: Candidate, second: Int) -> Bool {
+  @meetings[it.meeting].span.has(second) and @bookings[it.booking].span.has(second)
+}
+
+// Whether the candidate has had its turn, so that there's no time left for it.
+spec fn Ledger.has_served(self, it: Candidate, allows_extra_room: Bool, contest: Contest) -> Bool {
+  every second: Int {
+    if contest.has_both(it, second) {
+      any pair in @pairs { pair.blocks(it, second, allows_extra_room, contest) }
     }
   }
 }
 
-spec fn Ledger.is_sound(self, contest: Contest) -> Bool {
-  @is_indexed()
-    and are_within_bounds(@pairs, contest.meetings, contest.bookings)
-    and are_exclusive(@pairs)
-    and evidence.supports(@pairs, contest)
+proof fn served_is_settled(ledger: Ledger, it: Candidate, round: Int, contest: Contest) {
+  require ledger.is_sound(contest), ledger.is_as_strong_as(round, contest)
+  require contest.admits(it), contest.round_for(it.meeting, it.booking) == round
+  require ledger.has_served(it, true, contest)
+  claim evidence.is_settled(ledger.pairs, it.meeting, it.booking, contest)
+
+  rounds_follow_strength(contest, it.meeting, it.booking)
+  prove every pair in ledger.pairs {
+    every second: Int {
+      if pair.blocks(it, second, true, contest) {
+        evidence.settles(pair, it.meeting, it.booking, second, contest)
+      }
+    }
+  }
+}
+
+spec fn Ledger.has_settled(self, round: [Candidate], contest: Contest) -> Bool {
+  every it in round { evidence.is_settled(@pairs, it.meeting, it.booking, contest) }
+}
+
+proof fn none_is_passed_over(ledger: Ledger, rounds: [List<Candidate>], contest: Contest) {
+  require contest.are_sound(rounds), contest.are_complete(rounds, contest.meetings.size)
+  require every round in rounds { ledger.has_settled(round, contest) }
+  claim evidence.passes_none_over(ledger.pairs, contest)
 }
