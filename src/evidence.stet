@@ -84,3 +84,42 @@ pub spec fn passes_none_over(pairs: [Pair], contest: Contest) -> Bool {
     }
   }
 }
+
+// Whether the first two labels share no kind of name that the other two don't.
+pub spec fn share_no_more(meeting: Label, booking: Label, than: Label, with_own: Label) -> Bool {
+  (than.shares_uid(with_own) or not meeting.shares_uid(booking))
+    and (than.shares_room(with_own) or not meeting.shares_room(booking))
+    and (than.shares_title(with_own) or not meeting.shares_title(booking))
+}
+
+// The two lists have the same times, one for one, and no name says that any of them belongs to
+// another. The names needn't be the same, and nor need there be any.
+pub spec fn line_up(contest: Contest) -> Bool {
+  opaque
+  (meetings, bookings) = (contest.meetings, contest.bookings)
+  meetings.size == bookings.size and every m, meeting in meetings {
+    meeting.span == bookings[m].span
+      and may_pair(meeting, bookings[m], contest.policy)
+      and not meeting.label.is_elsewhere_than(bookings[m].label, contest.policy.rooms)
+      and every b, booking in bookings {
+        if meeting.span.overlaps(booking.span) {
+          share_no_more(meeting.label, booking.label, meeting.label, bookings[m].label)
+            and share_no_more(meeting.label, booking.label, meetings[b].label, booking.label)
+        }
+      }
+  }
+}
+
+pub spec fn has_own_room(pairs: [Pair], at: Int, contest: Contest) -> Bool {
+  every second: Int {
+    if contest.meetings[at].span.has(second) {
+      any pair in pairs { pair.meeting == at and pair.holds(second) }
+    }
+  }
+}
+
+// Each meeting has the booking at its own position throughout, and no other.
+pub spec fn pair_off(pairs: [Pair], contest: Contest) -> Bool {
+  pairs.all(pair => pair.meeting == pair.booking)
+    and every at in 0..contest.meetings.size { has_own_room(pairs, at, contest) }
+}

@@ -6,7 +6,7 @@ import ./series { Occurrence }
 import ./spans { Span }
 import ./sweeps { Sweep }
 
-part proofs/pairing
+part proofs/lining_up, proofs/pairing
 
 // What suggests that a booking is for a meeting that it overlaps.
 pub type Tie = uid | title_and_room | room | title | title_elsewhere | time_alone
@@ -100,16 +100,19 @@ fn Contest.rounds(self) -> List<List<Candidate>> {
   proved require @meetings.is_sorted_by(meeting => meeting.span.start)
   proved require @bookings.is_sorted_by(booking => booking.span.start)
   claim @are_sound(result) and @are_complete(result, @meetings.size)
+  claim every round in result { is_in_order(round) }
 
   var rounds = List.filled(round_count, List<Candidate>()), sweep = Sweep()
   for position, meeting in @meetings {
     invariant @are_sound(rounds) and @are_complete(rounds, position)
+    invariant all_come_before(rounds, position, 0)
     invariant position == @meetings.size
       or sweep.can_serve(@meetings[position].span.start, @bookings)
 
     overlapping = sweep.overlapping(meeting.span, @bookings)
     for done, booking in overlapping {
       invariant @are_sound(rounds) and @are_complete(rounds, position)
+      invariant all_come_before(rounds, position, overlapping.get(done) else @bookings.size)
       invariant every it in overlapping[..done] { @is_listed(rounds, position, it) }
 
       tie = tie_between(meeting, @bookings[booking], @policy) else continue
@@ -189,6 +192,7 @@ fn Ledger.serve(edit self, candidate: Candidate, allows_extra_room: Bool, contes
   proved require @is_sound(contest) and contest.admits(candidate)
   claim @is_sound(contest) and @has_served(candidate, allows_extra_room, contest)
   claim (old @pairs).is_prefix_of(@pairs)
+  claim if (old self).has_served(candidate, allows_extra_room, contest) { @pairs == old @pairs }
   claim every pair in @pairs[old @pairs.size..] {
     pair.meeting == candidate.meeting and pair.booking == candidate.booking
   }
@@ -211,18 +215,32 @@ fn Ledger.play(
   proved require @is_sound(contest)
     and contest.is_round(round, number)
     and @is_as_strong_as(number, contest)
-  claim @is_sound(contest) and @is_as_strong_as(number, contest)
+  proved require is_in_order(round)
+    and contest.has_own_pairs(round, number)
+    and @is_in_step(number + Int(allows_extra_room), contest)
+  claim @is_sound(contest)
+    and @is_as_strong_as(number, contest)
+    and @is_in_step(number + 1, contest)
   claim (old @pairs).is_prefix_of(@pairs)
   claim every it in round { @has_served(it, allows_extra_room, contest) }
 
   for done, candidate in round {
     invariant @is_sound(contest) and @is_as_strong_as(number, contest)
+    invariant @is_in_step(number + Int(allows_extra_room), contest)
     invariant (old @pairs).is_prefix_of(@pairs)
     invariant every it in round[..done] { @has_served(it, allows_extra_room, contest) }
 
     proof rounds_follow_strength(contest, candidate.meeting, candidate.booking)
+    prove if evidence.line_up(contest) and candidate.meeting != candidate.booking {
+      @has_served(candidate, allows_extra_room, contest)
+    } by {
+      strangers_come_too_late(self, round, done, number, allows_extra_room, contest)
+    }
+
     @serve(candidate, allows_extra_room, contest)
   }
+
+  proof round_keeps_step(self, round, number, allows_extra_room, contest)
 }
 
 // Between equal claims, the earlier meeting or booking in its list wins.
@@ -233,6 +251,9 @@ pub fn pair_up(meetings: [Occurrence], bookings: [Occurrence], policy: Policy) -
   claim are_within_bounds(result, meetings, bookings) and are_exclusive(result)
   claim evidence.supports(result, Contest { meetings, bookings, policy })
   claim evidence.passes_none_over(result, Contest { meetings, bookings, policy })
+  claim if evidence.line_up(Contest { meetings, bookings, policy }) {
+    evidence.pair_off(result, Contest { meetings, bookings, policy })
+  }
 
   contest = Contest { meetings, bookings, policy }
   var ledger = Ledger {
@@ -242,7 +263,9 @@ pub fn pair_up(meetings: [Occurrence], bookings: [Occurrence], policy: Policy) -
   }
 
   rounds = contest.rounds()
+  proof rounds_have_own_pairs(rounds, contest)
   for number, round in rounds {
+    invariant ledger.is_in_step(number, contest)
     invariant ledger.is_sound(contest) and ledger.is_as_strong_as(number, contest)
     invariant every earlier in rounds[..number] { ledger.has_settled(earlier, contest) }
 

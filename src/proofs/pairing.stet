@@ -13,6 +13,22 @@ spec fn Contest.admits(self, it: Candidate) -> Bool {
     and tie_between(@meetings[it.meeting], @bookings[it.booking], @policy) == it.tie
 }
 
+spec fn Candidate.is_before(self, meeting: Int, booking: Int) -> Bool {
+  @meeting < meeting or (@meeting == meeting and @booking < booking)
+}
+
+spec fn is_in_order(round: [Candidate]) -> Bool {
+  every at, later in round {
+    every earlier in 0..at { round[earlier].is_before(later.meeting, later.booking) }
+  }
+}
+
+spec fn all_come_before(rounds: [List<Candidate>], meeting: Int, booking: Int) -> Bool {
+  every round in rounds {
+    is_in_order(round) and every it in round { it.is_before(meeting, booking) }
+  }
+}
+
 spec fn Contest.is_round(self, round: [Candidate], number: Int) -> Bool {
   every it in round { @admits(it) and @round_for(it.meeting, it.booking) == number }
 }

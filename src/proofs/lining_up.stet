@@ -1,0 +1,107 @@
+// Why lists that line up are paired off. When a meeting and another's booking get their turn, one
+// of the two has had a turn with its own partner already, so there's no time left for them.
+part of pairing
+
+spec fn Contest.own_round(self, at: Int) -> Int { @round_for(at, at) else round_count }
+
+// Whether the round has every meeting and its own booking that it should.
+spec fn Contest.has_own_pairs(self, round: [Candidate], number: Int) -> Bool {
+  if evidence.line_up(self) {
+    every at in 0..@meetings.size {
+      if @own_round(at) == number { round.any(it => it.meeting == at and it.booking == at) }
+    }
+  }
+}
+
+// If the lists line up, there are only their own pairs, and all of those from before this round.
+spec fn Ledger.is_in_step(self, round: Int, contest: Contest) -> Bool {
+  if evidence.line_up(contest) {
+    @pairs.all(pair => pair.meeting == pair.booking) and every at in 0..contest.meetings.size {
+      if contest.own_round(at) < round { evidence.has_own_room(@pairs, at, contest) }
+    }
+  }
+}
+
+proof fn own_rounds_come_first(contest: Contest, it: Candidate, number: Int) {
+  require evidence.line_up(contest),
+    contest.admits(it),
+    contest.round_for(it.meeting, it.booking) == number
+  require contest.meetings[it.meeting].span.overlaps(contest.bookings[it.booking].span)
+  claim contest.meetings.size == contest.bookings.size
+  claim contest.own_round(it.meeting) <= number and contest.own_round(it.booking) <= number
+}
+
+proof fn own_turn_gives_room(
+  ledger: Ledger,
+  it: Candidate,
+  allows_extra_room: Bool,
+  contest: Contest,
+) {
+  require evidence.line_up(contest),
+    ledger.is_sound(contest),
+    contest.admits(it),
+    it.meeting == it.booking
+  require ledger.pairs.all(pair => pair.meeting == pair.booking),
+    ledger.has_served(it, allows_extra_room, contest)
+  claim evidence.has_own_room(ledger.pairs, it.meeting, contest)
+}
+
+proof fn strangers_come_too_late(
+  ledger: Ledger,
+  round: [Candidate],
+  turn: Int,
+  number: Int,
+  allows_extra_room: Bool,
+  contest: Contest,
+) {
+  require evidence.line_up(contest), ledger.is_sound(contest)
+  require contest.is_round(round, number), is_in_order(round), contest.has_own_pairs(round, number)
+  require ledger.is_in_step(number + Int(allows_extra_room), contest)
+  require 0 <= turn < round.size, round[turn].meeting != round[turn].booking
+  require every it in round[..turn] { ledger.has_served(it, allows_extra_room, contest) }
+  claim ledger.has_served(round[turn], allows_extra_room, contest)
+
+  it = round[turn]
+  if contest.meetings[it.meeting].span.overlaps(contest.bookings[it.booking].span) {
+    own_rounds_come_first(contest, it, number)
+    first = if allows_extra_room { it.booking } else { min(it.meeting, it.booking) }
+    prove contest.meetings[first].span == contest.bookings[first].span
+    if contest.own_round(first) == number and not allows_extra_room {
+      if round.find_where(own => own.meeting == first and own.booking == first) is some(at) {
+        prove at < turn
+        own_turn_gives_room(ledger, round[at], allows_extra_room, contest)
+      }
+    }
+
+    prove evidence.has_own_room(ledger.pairs, first, contest)
+  }
+}
+
+proof fn round_keeps_step(
+  ledger: Ledger,
+  round: [Candidate],
+  number: Int,
+  allows_extra_room: Bool,
+  contest: Contest,
+) {
+  require ledger.is_sound(contest), ledger.is_in_step(number, contest)
+  require contest.is_round(round, number), contest.has_own_pairs(round, number)
+  require every it in round { ledger.has_served(it, allows_extra_room, contest) }
+  claim ledger.is_in_step(number + 1, contest)
+
+  prove every it in round {
+    if evidence.line_up(contest) and it.meeting == it.booking {
+      evidence.has_own_room(ledger.pairs, it.meeting, contest)
+    }
+  } by {
+    own_turn_gives_room(ledger, it, allows_extra_room, contest)
+  }
+}
+
+proof fn rounds_have_own_pairs(rounds: [List<Candidate>], contest: Contest) {
+  require contest.are_sound(rounds), contest.are_complete(rounds, contest.meetings.size)
+  claim every number, round in rounds { contest.has_own_pairs(round, number) }
+  claim if evidence.line_up(contest) {
+    every at in 0..contest.meetings.size { 0 <= contest.own_round(at) < round_count }
+  }
+}
