@@ -4,10 +4,11 @@ import ./days { Day, day_seconds, midnight }
 import ./hints
 import ./labels { Label }
 import ./office { Office }
-import ./pairing { Policy }
+import ./pairing { Contest, Policy }
 import ./problems { Problem }
 import ./series { Occurrence }
 import ./spans { Span }
+import ./verdicts { Verdict }
 
 // Both days are included. They're days in the office's time zone.
 pub data Period { first: Day, last: Day } where first <= last
@@ -83,9 +84,9 @@ pub fn compare(office: Office, period: Period, allows_time_alone: Bool) -> Compa
   places = office.bookings.flat_map(calendar => calendar.places())
   rooms = Set.of(places.map(place => unicode.name_key(place)))
   (meetings, bookings) = (arranged(all_meetings, rooms), arranged(all_bookings, rooms))
-  pairs = pairing.pair_up(meetings, bookings, Policy { rooms, allows_time_alone })
-  of_meetings = problems.of_meetings(meetings, bookings, pairs, known)
-  of_bookings = problems.of_bookings(meetings, bookings, pairs, rooms, known)
+  policy = Policy { rooms, allows_time_alone }
+  Verdict { pairs, of_meetings, of_bookings } =
+    verdicts.reach(Contest { meetings, bookings, policy }, known)
   lapsed = hints.lapsed_bookings(meetings, bookings, pairs, office.zone)
   twins = hints.twins_in_use(bookings, pairs)
 

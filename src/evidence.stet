@@ -16,13 +16,15 @@ pub spec fn may_pair(meeting: Occurrence, booking: Occurrence, policy: Policy) -
         and not meeting.label.is_elsewhere_than(booking.label, policy.rooms)))
 }
 
-// Each pair may be one, and is counted as by equal times alone exactly when it shares no name.
-// Such a pair has all of its time.
+// Each pair may be one, and holds some time. It's counted as by equal times alone exactly when it
+// shares no name, and then it holds all of its time.
 pub spec fn supports(pairs: [Pair], contest: Contest) -> Bool {
   every pair in pairs {
     contest.meetings.get(pair.meeting) is some(meeting)
       and contest.bookings.get(pair.booking) is some(booking)
       and may_pair(meeting, booking, contest.policy)
+      and pair.spans.first() is some(first)
+      and pair.holds(first.start)
       and (pair.tie is :time_alone) != share_a_name(meeting.label, booking.label)
       and (pair.tie is not :time_alone
         or every second: Int { pair.holds(second) == meeting.span.has(second) })
@@ -85,6 +87,19 @@ pub spec fn passes_none_over(pairs: [Pair], contest: Contest) -> Bool {
   }
 }
 
+// The two may be paired, and any other that either could be paired with has a weaker claim.
+pub spec fn are_unrivaled(m: Int, b: Int, contest: Contest) -> Bool {
+  (meeting, booking, policy) = (contest.meetings[m], contest.bookings[b], contest.policy)
+  own = strength(meeting, booking, policy)
+  may_pair(meeting, booking, policy)
+    and (every at, other in contest.meetings {
+      at == m or not may_pair(other, booking, policy) or strength(other, booking, policy) < own
+    })
+    and every at, other in contest.bookings {
+      at == b or not may_pair(meeting, other, policy) or strength(meeting, other, policy) < own
+    }
+}
+
 // Whether the first two labels share no kind of name that the other two don't.
 pub spec fn share_no_more(meeting: Label, booking: Label, than: Label, with_own: Label) -> Bool {
   (than.shares_uid(with_own) or not meeting.shares_uid(booking))
@@ -122,4 +137,21 @@ pub spec fn has_own_room(pairs: [Pair], at: Int, contest: Contest) -> Bool {
 pub spec fn pair_off(pairs: [Pair], contest: Contest) -> Bool {
   pairs.all(pair => pair.meeting == pair.booking)
     and every at in 0..contest.meetings.size { has_own_room(pairs, at, contest) }
+}
+
+// Whether each occurrence could be paired with a copy of itself. With --strict, that takes a name.
+pub spec fn are_pairable(all: [Occurrence], policy: Policy) -> Bool {
+  every it in all {
+    it.span.start < it.span.end
+      and (policy.allows_time_alone
+        or it.label.uid != ""
+        or it.label.title_key != ""
+        or it.label.place_key != "")
+  }
+}
+
+pub proof fn equal_lists_line_up(contest: Contest) {
+  claim if contest.meetings == contest.bookings and are_pairable(contest.meetings, contest.policy) {
+    line_up(contest)
+  }
 }

@@ -10,14 +10,20 @@ pub type Label {
   pub readonly place_key: Text,
   place_parts: List<Text>,
 }
+  // So a place shares a room with itself, and a missing one shares none.
+  claim not @place_parts.has("")
+  claim if @place_key.is_empty() { @place_parts.is_empty() } else { @place_parts.has(@place_key) }
 
 const separators = ascii_set(";,\n")
 
 pub fn Label.new(uid: Str, title: Str, place: Str) -> Label {
+  claim result.uid == uid and result.title == title and result.place == place
+  claim result.title_key == unicode.name_key(title) and result.place_key == unicode.name_key(place)
+
   var place_parts = place.split_in(separators).map(part => unicode.name_key(part))
   place_key = unicode.name_key(place)
   place_parts.push_unique(place_key)
-  place_parts.retain(part => not part.is_empty())
+  place_parts.retain(part => not part.is_empty() and not place_key.is_empty())
   Label { uid, title, place, title_key: unicode.name_key(title), place_key, place_parts }
 }
 

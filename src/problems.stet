@@ -26,6 +26,38 @@ spec fn are_real(parts: [Span]) -> Bool {
   parts.size > 0 and every part in parts { part.start < part.end }
 }
 
+// Whether the meeting at this position has a room throughout.
+pub spec fn is_housed(at: Int, meeting: Span, pairs: [Pair]) -> Bool {
+  meeting.start < meeting.end and every second: Int {
+    if meeting.has(second) { pairs.any(pair => pair.meeting == at and pair.holds(second)) }
+  }
+}
+
+// Whether paired meetings fill the booking at this position, and none of them names another room.
+pub spec fn is_filled(
+  at: Int,
+  booking: Occurrence,
+  meetings: [Occurrence],
+  pairs: [Pair],
+  rooms: Set<Text>,
+) -> Bool {
+  booking.span.start < booking.span.end
+    and (every second: Int {
+      if booking.span.has(second) {
+        pairs.any(
+          pair => pair.booking == at
+            and meetings.get(pair.meeting) is some(it)
+            and it.span.has(second)
+        )
+      }
+    })
+    and not pairs.any(
+      pair => pair.booking == at
+        and meetings.get(pair.meeting) is some(it)
+        and it.label.is_elsewhere_than(booking.label, rooms)
+    )
+}
+
 fn booking_problem(
   booking: Occurrence,
   users: [Occurrence],
@@ -126,6 +158,10 @@ pub fn of_bookings(
     }
   }
 
+  claim every at, booking in bookings {
+    if is_filled(at, booking, meetings, pairs, rooms) { result[at] is none }
+  }
+
   var users = List.filled(bookings.size, List<Occurrence>())
   for done, pair in pairs {
     invariant every it in pairs[..done] {
@@ -143,7 +179,14 @@ pub fn of_bookings(
     users[pair.booking].push(meetings[pair.meeting])
   }
 
-  List.filled_by(bookings.size, at => booking_problem(bookings[at], users[at], rooms, known))
+  found =
+    List.filled_by(bookings.size, at => booking_problem(bookings[at], users[at], rooms, known))
+  prove every at, booking in bookings {
+    (booking.span.is_empty() or booking.span.has(booking.span.start))
+      and if found[at] is some(:spare(parts)) { parts[0].has(parts[0].start) }
+  }
+
+  found
 }
 
 fn meeting_problem(
@@ -217,6 +260,10 @@ pub fn of_meetings(
     }
   }
 
+  claim every at, meeting in meetings {
+    if is_housed(at, meeting.span, pairs) { result[at] is none }
+  }
+
   var own = List.filled(meetings.size, List<Pair>())
   for done, pair in pairs {
     invariant every at in 0..own.size {
@@ -232,5 +279,20 @@ pub fn of_meetings(
     own[pair.meeting].push(pair)
   }
 
-  List.filled_by(meetings.size, at => meeting_problem(meetings[at], own[at], bookings, known))
+  found =
+    List.filled_by(meetings.size, at => meeting_problem(meetings[at], own[at], bookings, known))
+  prove every at, meeting in meetings {
+    if is_housed(at, meeting.span, pairs) { found[at] is none }
+  } by {
+    prove meeting.span.has(meeting.span.start)
+    prove pairs.any(pair => pair.meeting == at and pair.holds(meeting.span.start))
+    prove not own[at].is_empty()
+    if found[at] is some(:short(parts, _)) {
+      prove parts[0].has(parts[0].start)
+      prove meeting.span.has(parts[0].start)
+      prove own[at].any(it => it.holds(parts[0].start))
+    }
+  }
+
+  found
 }
