@@ -5,7 +5,8 @@ import cli
 import io
 import system
 import time { Date }
-import ./comparison { Period }
+import ./comparison
+import ./expansions { Period }
 import ./office { Export, Office }
 import ./report
 

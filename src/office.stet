@@ -1,7 +1,10 @@
 // Reads all the exports of an office, and settles which time zone the office is in.
+import unicode
 import ./calendars { Calendar }
 import ./events { Clocks }
 import ./ics { Component, Invalid }
+import ./series { Occurrence }
+import ./spans { Span }
 import ./zones { Zone }
 
 pub data Export { name: Text, bytes: List<u8> }
@@ -9,6 +12,19 @@ pub data Export { name: Text, bytes: List<u8> }
 pub type Refusal = invalid(export: Text, Invalid) | unknown_zone(Text)
 
 pub data Office { zone: Frozen<Zone>, meetings: List<Calendar>, bookings: List<Calendar> }
+
+pub fn Office.meetings_in(self, window: Span) -> List<Occurrence> {
+  @meetings.flat_map(calendar => calendar.meetings(window))
+}
+
+pub fn Office.bookings_in(self, window: Span) -> List<Occurrence> {
+  @bookings.flat_map(calendar => calendar.bookings(window))
+}
+
+// The key of each place that the bookings mention, whenever that is.
+pub fn Office.rooms(self) -> Set<Text> {
+  Set.of(@bookings.flat_map(calendar => calendar.places()).map(place => unicode.name_key(place)))
+}
 
 // A VCALENDAR whose events can't be read until the office's zone is known.
 data Source { export: Text, block: Component, zones: Map<Text, Frozen<Zone>> }

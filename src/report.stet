@@ -1,6 +1,7 @@
 // What the command prints.
 import time { Date }
-import ./comparison { Comparison, Period }
+import ./comparison { Comparison }
+import ./expansions { Period }
 import ./findings { Action, Entry, Finding }
 import ./wording
 import ./zones { Zone }

@@ -1,0 +1,118 @@
+// An office's meetings and bookings around a period, as two plain lists.
+import ./days { Day, day_seconds, midnight }
+import ./office { Office }
+import ./series { Occurrence }
+import ./spans { Span }
+
+// Both days are included. They're days in the office's time zone.
+pub data Period { first: Day, last: Day } where first <= last
+
+// `known` is the time that the lists cover, and `rooms` has the place key of each of the office's.
+pub data Expansion {
+  period: Span,
+  known: Span,
+  meetings: List<Occurrence>,
+  bookings: List<Occurrence>,
+  rooms: Set<Text>,
+  left_out: Size,  // Those in the period that take no time, such as reminders.
+}
+
+// The calendars are expanded this far around the period, since an occurrence that crosses its edge
+// may be paired with one outside it.
+const margin = 31 * day_seconds
+
+// Copies of one invitation, as in two people's calendars, count once.
+pub spec fn are_copies(a: Occurrence, b: Occurrence) -> Bool {
+  a.label.shares_uid(b.label) and a.span == b.span and a.label.place_key == b.label.place_key
+}
+
+// `kept` has each of `all` that takes any time, in some order, but only one of a set of copies.
+pub spec fn stands_for(kept: [Occurrence], all: [Occurrence]) -> Bool {
+  (every it in kept { all.has(it) and not it.span.is_empty() })
+    and (every it in all {
+      it.span.is_empty()
+        or if it.label.uid.is_empty() {
+          kept.count_of(it) == all.count_of(it)
+        } else {
+          kept.any(other => are_copies(it, other))
+        }
+    })
+    and every a in 0..kept.size {
+      every b in 0..a { not are_copies(kept[a], kept[b]) }
+    }
+}
+
+fn copy_key(it: Occurrence) -> (Span, Text, Text) { (it.span, it.label.uid, it.label.place_key) }
+
+fn without_copies(all: [Occurrence]) -> List<Occurrence> {
+  claim stands_for(result, all)
+
+  var kept = List<Occurrence>(), seen = Set<(Span, Text, Text)>()
+  for at, it in all {
+    invariant stands_for(kept, all[..at])
+    invariant every other in kept { other.label.uid.is_empty() or seen.has(copy_key(other)) }
+    invariant every key in seen { kept.any(other => copy_key(other) == key) }
+
+    if not it.span.is_empty() and (it.label.uid.is_empty() or seen.put(copy_key(it))) {
+      kept.push(it)
+    }
+  }
+
+  kept
+}
+
+// Sorts by what the occurrences are, so that ties don't depend on how the exports were written.
+//
+// Those that name a room come first. Otherwise a meeting that could have any booking might take the
+// one with no room, which is the only one that suits a meeting that names a room.
+fn arranged(take all: List<Occurrence>, rooms: Set<Text>) -> List<Occurrence> {
+  claim stands_for(result, old all)
+
+  all.sort_by(
+    it => (
+      it.span.start,
+      it.span.end,
+      not it.label.names_room(rooms),
+      it.label.place[..],
+      it.label.title[..],
+      it.label.uid[..],
+    )
+  )
+
+  without_copies(all)
+}
+
+pub fn expand(office: Office, period: Period) -> Expansion {
+  claim result.period.start == office.zone.instant_of(period.first * 86_400)
+  claim result.period.end == office.zone.instant_of((period.last + 1) * 86_400)
+  claim result.known.start == result.period.start - 31 * 86_400
+  claim result.known.end == result.period.end + 31 * 86_400
+
+  // No occurrence of the calendars' series is lost, and none is added.
+  claim stands_for(result.meetings, office.meetings_in(result.known))
+  claim stands_for(result.bookings, office.bookings_in(result.known))
+  claim if office.meetings_in(result.known) == office.bookings_in(result.known) {
+    result.meetings == result.bookings
+  }
+
+  span = Span {
+    start: office.zone.instant_of(midnight(period.first)),
+    end: office.zone.instant_of(midnight(period.last + 1)),
+  }
+
+  known = Span { start: span.start - margin, end: span.end + margin }
+  meetings = office.meetings_in(known)
+  bookings = office.bookings_in(known)
+  left_out = meetings.count(it => it.span.is_empty() and span.has(it.span.start))
+    + bookings.count(it => it.span.is_empty() and span.has(it.span.start))
+
+  rooms = office.rooms()
+  Expansion {
+    period: span,
+    known,
+    meetings: arranged(meetings, rooms),
+    bookings: arranged(bookings, rooms),
+    rooms,
+    left_out,
+  }
+}
