@@ -1,4 +1,5 @@
 // Compares an office's calendars over a period, occurrence by occurrence.
+import ./evidence
 import ./expansions { Expansion, Period }
 import ./hints
 import ./labels { Label }
@@ -21,14 +22,44 @@ pub data Comparison {
   left_out: Size,  // Those that take no time, such as reminders.
 }
 
+// Each occurrence that has a mark and reaches into the period, with its mark.
+pub spec fn marked(all: [Occurrence], marks: [Problem?], period: Span) -> [(Occurrence, Problem)] {
+  claim if marks.all(it => it is none) { result.size == 0 }
+
+  last = all.last() else return []
+  earlier = marked(all[..all.size - 1], marks, period)
+  some(some(problem)) = marks.get(all.size - 1) else return earlier
+  if last.span.start < period.end and period.start < last.span.end {
+    earlier + [(last, problem)]
+  } else {
+    earlier
+  }
+}
+
+pub spec fn without_hints(mismatches: [Mismatch]) -> [(Occurrence, Problem)] {
+  mismatches.map(it => (it.occurrence, it.problem))
+}
+
+pub spec fn contest_in(all: Expansion, allows_time_alone: Bool) -> Contest {
+  Contest {
+    meetings: all.meetings,
+    bookings: all.bookings,
+    policy: Policy { rooms: all.rooms, allows_time_alone },
+  }
+}
+
 fn mismatches_in(
   period: Span,
   occurrences: [Occurrence],
   found: [Problem?],
   related: Map<Int, Frozen<Label>>,
 ) -> List<Mismatch> {
+  claim without_hints(result) == marked(occurrences, found, period)
+
   var mismatches = List<Mismatch>()
   for at, occurrence in occurrences {
+    invariant without_hints(mismatches) == marked(occurrences[..at], found, period)
+
     if found[at] is some(problem) and occurrence.span.overlaps(period) {
       mismatches.push(Mismatch { occurrence, problem, related: related.get(at) })
     }
@@ -38,6 +69,23 @@ fn mismatches_in(
 }
 
 pub fn compare(office: Office, period: Period, allows_time_alone: Bool) -> Comparison {
+  // The mismatches are exactly the verdict's marks in the period, so its claims hold of them.
+  claim if expansions.expand(office, period) returns all {
+    if verdicts.reach(contest_in(all, allows_time_alone), all.known) returns verdict {
+      without_hints(result.mismatches)
+        == marked(all.meetings, verdict.of_meetings, all.period)
+          + marked(all.bookings, verdict.of_bookings, all.period)
+    }
+  }
+
+  // Series that expand to the same occurrences agree, as do any others whose times line up.
+  claim if expansions.expand(office, period) returns all {
+    if (allows_time_alone and office.meetings_in(all.known) == office.bookings_in(all.known))
+        or evidence.line_up(contest_in(all, allows_time_alone)) {
+      result.mismatches.is_empty()
+    }
+  }
+
   Expansion { period: span, known, meetings, bookings, rooms, left_out } =
     take expansions.expand(office, period)
   policy = Policy { rooms, allows_time_alone }
