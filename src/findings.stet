@@ -23,6 +23,11 @@ pub data Entry { subject: Subject, day: Day }
 
 pub data Finding { subject: Subject, count: Size, schedule: Schedule }
 
+// How often this subject comes up on this day, when the findings are expanded.
+pub spec fn times_in(all: [Finding], subject: Subject, day: Day) -> Int {
+  all.sum(it => if it.subject == subject { it.schedule.times(day) } else { 0 })
+}
+
 // Anyone who sends an invitation can choose its words, so they mustn't reach a terminal as they
 // are.
 pub fn printable(text: Str) -> Text { printf.replace_control_chars(text.replace("\n", " ")) }
@@ -32,9 +37,11 @@ fn named(label: Label) -> Text {
   if label.place.is_empty() { title } else { "{title} ({printable(label.place)})" }
 }
 
-fn action_for(mismatch: Mismatch) -> Action {
+pub fn action_for(mismatch: Mismatch) -> Action {
   claim (result == :release) == (mismatch.problem is :unused)
   claim (result == :shorten) == (mismatch.problem is :spare(_))
+  claim (result == :check) == (mismatch.problem is :elsewhere(_))
+  claim (result == :book) == (mismatch.problem is :no_room and mismatch.related is none)
 
   match mismatch.problem {
     :unused => :release
@@ -50,6 +57,9 @@ fn parts_of(spans: [Span], zone: Zone, day: Day) -> Text {
 }
 
 pub fn entry_for(mismatch: Mismatch, zone: Zone) -> Entry {
+  claim result.subject.action == action_for(mismatch)
+  claim 0 <= zone.wall_of(mismatch.occurrence.span.start) - result.day * 86_400 < 86_400
+
   (span, label) = (mismatch.occurrence.span, mismatch.occurrence.label)
   day = Day(days.day_of(zone.wall_of(span.start)))
   detail = match mismatch.problem {
@@ -68,6 +78,20 @@ pub fn entry_for(mismatch: Mismatch, zone: Zone) -> Entry {
   Entry { subject: Subject { action: action_for(mismatch), text }, day }
 }
 
+// If the findings have different subjects, at most one of them counts toward a subject's times.
+proof fn one_finding_counts(all: [Finding], subject: Subject, day: Day) {
+  require every a in 0..all.size {
+    every b in 0..a { all[a].subject != all[b].subject }
+  }
+
+  claim if not all.any(it => it.subject == subject) { times_in(all, subject, day) == 0 }
+  claim every it in all {
+    if it.subject == subject { times_in(all, subject, day) == it.schedule.times(day) }
+  }
+
+  if all.size > 0 { one_finding_counts(all[..all.size - 1], subject, day) }
+}
+
 // The findings come in the order of their first entries.
 pub fn gather(entries: [Entry]) -> List<Finding> {
   // Each entry's subject has one finding, which expands to exactly that subject's days.
@@ -83,6 +107,18 @@ pub fn gather(entries: [Entry]) -> List<Finding> {
     }
   }
 
+  claim every finding in result {
+    finding.count == entries.count(it => it.subject == finding.subject) and finding.count > 0
+  }
+
+  claim every subject: Subject {
+    every day: Day {
+      times_in(result, subject, day) == entries.count(it => it.subject == subject and it.day == day)
+    }
+  } by {
+    one_finding_counts(result, subject, day)
+  }
+
   var by_subject = Map<Subject, List<Day>>()
   for at, entry in entries {
     invariant every it in entries[..at] { by_subject.has(it.subject) }
@@ -90,6 +126,10 @@ pub fn gather(entries: [Entry]) -> List<Finding> {
       every day: Day {
         all.count_of(day) == entries[..at].count(it => it.subject == subject and it.day == day)
       }
+    }
+
+    invariant every subject, all in by_subject {
+      all.size == entries[..at].count(it => it.subject == subject) and all.size > 0
     }
 
     by_subject.get_or_insert(entry.subject, []).push(entry.day)
