@@ -53,23 +53,45 @@ fn read_office(options: Options) -> Office {
 
 // Returns whether the calendars agree.
 fn run(options: Options) -> Bool {
+  // All that's printed is the report of the comparison that the options ask for.
+  claim if succeeds {
+    any read_office(_) returned exports {
+      asked = Period { first: options.from.day_number(), last: options.to.day_number() }
+      found = comparison.compare(exports, asked, allows_time_alone: not options.strict)
+      result == found.mismatches.is_empty()
+        and io.printed()
+          == if options.list {
+            report.as_list(found, exports.zone).bytes
+          } else {
+            report.as_patterns(found, asked, exports.zone).bytes
+          }
+    }
+  }
+
+  // If an export is refused, nothing is printed.
+  claim before io.with_stdout(_) { read_office returned _ }
+
   both = read_office(options)
   period = Period { first: options.from.day_number(), last: options.to.day_number() }
-  result = comparison.compare(both, period, allows_time_alone: not options.strict)
+  outcome = comparison.compare(both, period, allows_time_alone: not options.strict)
   text = if options.list {
-    report.as_list(result, both.zone)
+    report.as_list(outcome, both.zone)
   } else {
-    report.as_patterns(result, period, both.zone)
+    report.as_patterns(outcome, period, both.zone)
   }
 
   io.with_stdout(add => add(text)) catch e {
     fail Trouble { message: "the report is incomplete: {e}" }
   }
 
-  result.mismatches.is_empty()
+  outcome.mismatches.is_empty()
 }
 
 fn main() -> u8 {
+  claim if run returned true { result == 0 }
+  claim if run returned false { result == 1 }
+  claim if run failed _ { result == 2 }
+
   options = cli.read<Options>("roomcheck") catch e { return cli.report(e) }
   is_agreed = run(options) catch trouble {
     return io.report(2, "roomcheck: {system.unquoted_line(trouble.message)}")
