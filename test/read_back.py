@@ -1,51 +1,20 @@
 #!/usr/bin/env python3
 """Reads the report's English back into occurrences, and compares them with the true mismatches.
 
-The offices are random. What their series mean is worked out by dateutil and the system's time zone
-data, and what the report means is worked out here, so neither shares any code with the program.
+The offices are random. What their series mean is worked out in plain.py, and what the report means
+is worked out here, so neither shares any code with the program.
 """
 import calendar
 import os
 import random
 import re
 import subprocess
-import sys
 from datetime import date, datetime, timedelta, timezone
 
-try:
-    from zoneinfo import ZoneInfo
-    from dateutil.rrule import rrulestr
-    OFFICE = ZoneInfo("Europe/London")
-except (ImportError, KeyError) as error:
-    with open(os.environ["SKIP_FILE"], "w") as skip:
-        skip.write(f"needs dateutil and time zone data: {error}")
-    sys.exit(0)
+from plain import CODES, TABLES, ZONES, check_zones, expand, save
 
+OFFICE = ZONES["Europe/London"]
 FIRST, LAST = date(2027, 1, 1), date(2028, 6, 30)
-CODES = ["MO", "TU", "WE", "TH", "FR", "SA", "SU"]
-
-# Each change's month, Sunday, hour, and offsets before and after.
-TABLES = {
-    "Europe/London": [(3, -1, 1, "+0000", "+0100"), (10, -1, 2, "+0100", "+0000")],
-    "America/New_York": [(3, 2, 2, "-0500", "-0400"), (11, 1, 2, "-0400", "-0500")],
-    "Australia/Sydney": [(10, 1, 2, "+1000", "+1100"), (4, 1, 3, "+1100", "+1000")],
-}
-
-
-def save(path, events):
-    lines = ["BEGIN:VCALENDAR"]
-    for name, changes in TABLES.items():
-        lines += ["BEGIN:VTIMEZONE", f"TZID:{name}"]
-        for month, sunday, hour, before, after in changes:
-            kind = "DAYLIGHT" if int(after) > int(before) else "STANDARD"
-            lines += [f"BEGIN:{kind}", f"DTSTART:2010{month:02}01T{hour:02}0000",
-                      f"RRULE:FREQ=YEARLY;BYMONTH={month};BYDAY={sunday}SU",
-                      f"TZOFFSETFROM:{before}", f"TZOFFSETTO:{after}", f"END:{kind}"]
-        lines.append("END:VTIMEZONE")
-    for event in events:
-        lines += ["BEGIN:VEVENT", *event, "DURATION:PT45M", "END:VEVENT"]
-    with open(path, "w") as file:
-        file.write("\r\n".join(lines + ["END:VCALENDAR", ""]))
 
 
 def random_rule(rng):
@@ -108,9 +77,9 @@ def make_office(rng):
     meetings, bookings, mismatches = [], [], []
     for number in range(40):
         title, rule = f"T{number}", random_rule(rng)
-        zone = ZoneInfo(rng.choice(list(TABLES)))
+        zone = ZONES[rng.choice(list(TABLES))]
         first = datetime(2026, 1, 1, rng.randint(5, 20), tzinfo=zone) + timedelta(rng.randrange(600))
-        starts = list(rrulestr(f"{rule};UNTIL=20290101T000000Z", dtstart=first))
+        starts = expand(rule, first, 2028)
         meeting_events, met = write_part(rng, title, rule, starts)
         booking_events, booked = write_part(rng, title, rule, starts)
         meetings += meeting_events
@@ -122,7 +91,7 @@ def make_office(rng):
                 mismatches.append((title, start in booked, local.date(), time))
     for path, events in [("meetings.ics", meetings), ("bookings.ics", bookings)]:
         rng.shuffle(events)
-        save(path, events)
+        save(path, [event + ["DURATION:PT45M"] for event in events])
     return mismatches
 
 
@@ -187,6 +156,7 @@ def read_report(text):
     return told
 
 
+check_zones()
 for seed in range(int(os.environ.get("OFFICES", 20))):
     expected = make_office(random.Random(seed))
     run = subprocess.run(
