@@ -88,8 +88,25 @@ def check_zones():
             assert (a.isoformat(), a.fold) == (b.isoformat(), b.fold), (key, moment)
 
 
+@lru_cache(None)
 def days_of(year, month):
     return [date(year, month, n + 1) for n in range(calendar.monthrange(year, month)[1])]
+
+
+def random_rule(rng):
+    days = ",".join(rng.sample(CODES, rng.randint(1, 3)))
+    nth = rng.choice([1, 2, 3, 4, -1, -2])
+    return rng.choice([
+        "FREQ=DAILY", "FREQ=WEEKLY", "FREQ=MONTHLY", "FREQ=YEARLY",
+        "FREQ=DAILY;BYDAY=MO,TU,WE,TH,FR",
+        f"FREQ=WEEKLY;BYDAY={days};WKST={rng.choice(CODES)}",
+        f"FREQ=MONTHLY;BYDAY={nth}{rng.choice(CODES)}",
+        f"FREQ=MONTHLY;BYMONTHDAY={rng.choice([1, 15, 31, -1, -9])}",
+        f"FREQ=MONTHLY;BYDAY=MO,TU,WE,TH,FR;BYSETPOS={nth}",
+        f"FREQ=YEARLY;BYMONTH=2,5,11;BYDAY={nth}{rng.choice(CODES)}",
+        f"FREQ=YEARLY;BYDAY={nth * 9}{rng.choice(CODES)}",
+        "FREQ=YEARLY;BYYEARDAY=60,200,-1",
+    ]) + f";INTERVAL={rng.choice([1, 1, 1, 2, 2, 3, 5])}"
 
 
 def expand(rule, first, last_year):
