@@ -19,7 +19,7 @@ Reading:
 - All-day events and times with no zone are in the office's zone. If no booking has a zone, the office's is the one that most meetings use, or else UTC.
 - A time that a clock change skips or repeats takes the offset from before the change. The report marks the second pass through a repeated hour.
 - A series' start is always an occurrence, even if its rule wouldn't make it.
-- A changed occurrence keeps the series' title, place and length unless it gives its own. It stands even if the series is cancelled, or has no such occurrence.
+- A changed occurrence keeps the series' title, place and length unless it gives its own. It stands even if the series is cancelled, or has no such occurrence. A rule or a list of dates of its own is ignored.
 - Of events with the same UID and RECURRENCE-ID in one calendar, the highest SEQUENCE counts. A tie between two that differ is refused.
 - Occurrences with the same UID, place and times count once. Cancelled events don't count, and those of no length are left out, with a line in the report.
 - A booking's room is its LOCATION, or else its calendar's name (X-WR-CALNAME).

@@ -1,5 +1,6 @@
 import ./office { Export }
 import ./samples { at, day }
+import ./sketches { Sketch }
 
 fn compared(meetings: [Text], bookings: [Text]) -> Comparison {
   both = office.read(
@@ -98,4 +99,33 @@ test "simultaneous meetings agree with their bookings, whichever of them say the
   both = office.read(without_zones("m", meetings), [without_zones("b", bookings)], none)
   result = compare(both, Period { first: day("20270309"), last: day("20270309") }, true)
   expect result.mismatches == [] and result.meeting_count == 3
+}
+
+type Sketches = List<Sketch> where it.size <= 8
+
+// Each is in its own calendar, since they may share a UID.
+fn export_of(name: Str, all: [Sketch]) -> Export {
+  calendars = all.map(it => {
+    names = "SUMMARY:{it.title.text} | LOCATION:{it.place.room} | UID:{it.uid.text}"
+    times = "DTSTART:20270309T0{it.start}0000Z | DURATION:PT{it.length}H"
+    samples.export([samples.event("{names} | {times}")])
+  })
+
+  Export { name, bytes: (samples.export([]) + calendars.join("")).into_bytes() }
+}
+
+fn mismatches_of(meetings: [Sketch], bookings: [Sketch]) -> List<Mismatch> {
+  both = office.read(export_of("m", meetings), [export_of("b", bookings)], none)
+  compare(both, Period { first: day("20270309"), last: day("20270309") }, true).mismatches
+}
+
+test "the order of the events changes nothing" (meetings: Sketches, bookings: Sketches) {
+  expect mismatches_of(meetings.reversed(), bookings.reversed())
+    == mismatches_of(meetings, bookings)
+  expect mismatches_of(meetings, meetings.reversed()) == []
+}
+
+test "a booking of no length is counted as left out, if it's in the period" {
+  result = compared([], ["DTSTART:20270309T100000Z", "DTSTART:20270228T100000Z"])
+  expect result.mismatches.is_empty() and result.booking_count == 0 and result.left_out == 1
 }

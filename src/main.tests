@@ -50,6 +50,20 @@ test "of a room that's booked twice over, one booking is to be kept" with scenar
   })
 }
 
+test "a meeting that moved by half an hour, or to another room, keeps its booking" with scenarios {
+  with_tool(() => {
+    later = booking.replace("T100000", "T103000")
+    expect run_on([later], [booking], "--list").stdout.lines()[..2] == [
+      `2027-03-09 extend "Review" (Oak), 10:30-11:30: extend "Review" (Oak) to cover 11:00-11:30`,
+      `2027-03-09 shorten "Review" (Oak), 10:00-11:00: unused 10:00-10:30`,
+    ]
+
+    elm = "LOCATION:Elm | DTSTART:20200101"
+    expect run_on([booking.replace("Oak", "Elm")], [booking, elm], "--list").stdout.lines()[0]
+      == `2027-03-09 check "Review" (Oak), 10:00-11:00: the meeting is "Review" (Elm)`
+  })
+}
+
 test "equal times agree, unless --strict is given" with scenarios {
   with_tool(() => {
     stdout = """

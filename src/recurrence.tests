@@ -71,3 +71,11 @@ test "a rule that can't be followed is refused" {
   expect rule_of("FREQ=WEEKLY;{part}") fails ics.Invalid { line: 7, .. }
   expect rule_of(each("FREQ=HOURLY", "COUNT=3")) fails ics.Invalid { line: 7, .. }
 }
+
+test "seconds may be listed, but a series of dates has no times" {
+  rule = rule_of("FREQ=DAILY;BYHOUR=1;BYMINUTE=2;BYSECOND=30,5;COUNT=3")
+  expect rule.repeats(stamp("19700101T010205"), always, wall => wall) == [3750, 90_125]
+  expect rule.repeats(stamp("19700101"), always, wall => wall) == [86_400, 172_800]
+}
+
+expect dates("20270104", "FREQ=DAILY;X-NAME=1;COUNT=2;") == "2027-01-05"

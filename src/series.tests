@@ -122,3 +122,34 @@ test "of an event's versions, the latest counts, and a tie is refused" {
 }
 
 expect expand("{fridays} || {fridays}").size == 6
+
+test "an all-day event ends before its DTEND, but lasts at least a day" {
+  expect times("DTSTART:20270327 | DTEND:20270330") == "03-27T00:00 4260"
+  expect times("DTSTART:20270105 | DTEND:{each("20270105", "20270106")}") == "01-05T00:00 1440"
+  expect times("DTSTART:20270105 | DTEND:20270104") fails Invalid { line: 4, .. }
+}
+
+test "an end with no zone is in the start's" {
+  expect times("DTSTART;TZID=New York:20270105T090000 | DTEND:20270105T100000") == "01-05T14:00 60"
+}
+
+test "an occurrence that's changed to a date takes the whole day" {
+  expect times("{review} || {second_review} | DTSTART:20270325")
+    == "03-19T09:00 60, 03-25T00:00 1440, 04-02T08:00 60"
+}
+
+test "a changed occurrence is only one, even if it repeats its series' rule" {
+  moved = "{review} || {second_review} | DTSTART:20270325T150000Z"
+  expect times("{moved} | RRULE:FREQ=WEEKLY;COUNT=3") == times(moved)
+}
+
+test "a length, a version or a range that can't be understood is refused" {
+  line = each(
+    "DURATION:1H",
+    "RDATE:20270102T090000Z/PT",
+    "SEQUENCE:two",
+    "RECURRENCE-ID;RANGE=THISANDPRIOR:20270101T090000Z",
+    "RECURRENCE-ID;RANGE=THISANDFUTURE:20270101T090000Z | RRULE:FREQ=DAILY",
+  )
+  expect times("DTSTART:20270101T090000Z | {line}") fails Invalid { line: 4, .. }
+}

@@ -58,3 +58,11 @@ test "a damaged or contradicted table is refused" {
   expect zone_in(listed + listed.replace("0420", "0421"), "Island") fails Invalid { line: 17, .. }
   expect zone_in(listed + listed, "Island").name == "Island"
 }
+
+test "a table may give a change's time in UTC" {
+  zone = zone_in(listed.replace("20270420T000000", "20270420T000000Z"), "Island")
+  expect zone.wall_of(at("20270419T235959Z")) == at("20270420T102959")
+  expect zone.wall_of(at("20270420T000000Z")) == at("20270420T110000")
+}
+
+expect zone_in("BEGIN:VTIMEZONE\nTZID:A\nEND:VTIMEZONE\n", "A") fails Invalid { line: 2, .. }

@@ -38,5 +38,11 @@ expect_text out 'on 9 March 2027'
 expect_exit 2 "$PROGRAM" missing.ics one.ics --from 2027-01-01 --to 2027-12-31
 expect_text err 'no such file or folder'
 
+# A report that couldn't be written mustn't pass for one in which the calendars agree.
+if [ -w /dev/full ]; then
+  expect_exit 2 sh -c '"$PROGRAM" one.ics one.ics --from 2027-01-01 --to 2027-12-31 > /dev/full'
+  expect_text err 'the report is incomplete'
+fi
+
 expect_exit 0 "$PROGRAM" --help
 expect_text out usage
