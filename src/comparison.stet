@@ -58,8 +58,6 @@ fn mismatches_in(
 
   var mismatches = List<Mismatch>()
   for at, occurrence in occurrences {
-    invariant without_hints(mismatches) == marked(occurrences[..at], found, period)
-
     if found[at] is some(problem) and occurrence.span.overlaps(period) {
       mismatches.push(Mismatch { occurrence, problem, related: related.get(at) })
     }

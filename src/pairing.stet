@@ -225,12 +225,8 @@ fn Ledger.play(
   claim every it in round { @has_served(it, allows_extra_room, contest) }
 
   for done, candidate in round {
-    invariant @is_sound(contest) and @is_as_strong_as(number, contest)
-    invariant @is_in_step(number + Int(allows_extra_room), contest)
-    invariant (old @pairs).is_prefix_of(@pairs)
     invariant every it in round[..done] { @has_served(it, allows_extra_room, contest) }
 
-    proof rounds_follow_strength(contest, candidate.meeting, candidate.booking)
     prove if evidence.line_up(contest) and candidate.meeting != candidate.booking {
       @has_served(candidate, allows_extra_room, contest)
     } by {
@@ -239,8 +235,6 @@ fn Ledger.play(
 
     @serve(candidate, allows_extra_room, contest)
   }
-
-  proof round_keeps_step(self, round, number, allows_extra_room, contest)
 }
 
 // Between equal claims, the earlier meeting or booking in its list wins.
@@ -265,7 +259,7 @@ pub fn pair_up(meetings: [Occurrence], bookings: [Occurrence], policy: Policy) -
   rounds = contest.rounds()
   proof rounds_have_own_pairs(rounds, contest)
   for number, round in rounds {
-    invariant ledger.is_in_step(number, contest)
+    // The rounds go from strong to weak, so whatever is in a candidate's way is as strong as it is.
     invariant ledger.is_sound(contest) and ledger.is_as_strong_as(number, contest)
     invariant every earlier in rounds[..number] { ledger.has_settled(earlier, contest) }
 

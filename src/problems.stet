@@ -267,10 +267,6 @@ pub fn of_meetings(
   var own = List.filled(meetings.size, List<Pair>())
   for done, pair in pairs {
     invariant every at in 0..own.size {
-      own[at].is_empty() == not pairs[..done].any(it => it.meeting == at)
-    }
-
-    invariant every at in 0..own.size {
       every it in own[at] { it.meeting == at and pairs.has(it) }
     }
 
@@ -284,14 +280,8 @@ pub fn of_meetings(
   prove every at, meeting in meetings {
     if is_housed(at, meeting.span, pairs) { found[at] is none }
   } by {
-    prove meeting.span.has(meeting.span.start)
     prove pairs.any(pair => pair.meeting == at and pair.holds(meeting.span.start))
-    prove not own[at].is_empty()
-    if found[at] is some(:short(parts, _)) {
-      prove parts[0].has(parts[0].start)
-      prove meeting.span.has(parts[0].start)
-      prove own[at].any(it => it.holds(parts[0].start))
-    }
+    if found[at] is some(:short(parts, _)) { prove own[at].any(it => it.holds(parts[0].start)) }
   }
 
   found

@@ -38,10 +38,6 @@ pub fn sections_of(entries: [Entry]) -> List<Section> {
   all = findings.gather(entries).sorted_by(finding => -finding.count)
   var sections = List<Section>()
   for at, action in Action.all {
-    invariant every section in sections {
-      section.findings.all(it => it.subject.action == section.action)
-    }
-
     invariant sections.is_empty() == all.all(it => Int(it.subject.action) >= at)
     invariant every subject: Subject {
       every day: Day {

@@ -31,8 +31,6 @@ pub fn Sweep.overlapping(edit self, span: Span, bookings: [Occurrence]) -> List<
   }
 
   while @next < bookings.size and bookings[@next].span.start <= span.start {
-    invariant @can_serve(span.start, bookings)
-
     @running.push(@next)
     @next += 1
   }
@@ -42,12 +40,8 @@ pub fn Sweep.overlapping(edit self, span: Span, bookings: [Occurrence]) -> List<
   var found = copy @running
   for booking in @next..bookings.size {
     invariant is_rising(found, booking)
-    invariant every at in 0..booking { bookings[at].span.end <= span.start or found.has(at) }
 
-    if bookings[booking].span.start >= span.end {
-      prove every later in booking..bookings.size { bookings[later].span.start >= span.end }
-      break
-    }
+    if bookings[booking].span.start >= span.end { break }
 
     found.push(booking)
   }

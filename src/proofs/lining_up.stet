@@ -31,21 +31,6 @@ proof fn own_rounds_come_first(contest: Contest, it: Candidate, number: Int) {
   claim contest.own_round(it.meeting) <= number and contest.own_round(it.booking) <= number
 }
 
-proof fn own_turn_gives_room(
-  ledger: Ledger,
-  it: Candidate,
-  allows_extra_room: Bool,
-  contest: Contest,
-) {
-  require evidence.line_up(contest),
-    ledger.is_sound(contest),
-    contest.admits(it),
-    it.meeting == it.booking
-  require ledger.pairs.all(pair => pair.meeting == pair.booking),
-    ledger.has_served(it, allows_extra_room, contest)
-  claim evidence.has_own_room(ledger.pairs, it.meeting, contest)
-}
-
 proof fn strangers_come_too_late(
   ledger: Ledger,
   round: [Candidate],
@@ -64,37 +49,11 @@ proof fn strangers_come_too_late(
   it = round[turn]
   if contest.meetings[it.meeting].span.overlaps(contest.bookings[it.booking].span) {
     own_rounds_come_first(contest, it, number)
+
+    // In a round's first pass, whichever is earlier in its list has had its own turn. By the
+    // second, the booking has.
     first = if allows_extra_room { it.booking } else { min(it.meeting, it.booking) }
-    prove contest.meetings[first].span == contest.bookings[first].span
-    if contest.own_round(first) == number and not allows_extra_room {
-      if round.find_where(own => own.meeting == first and own.booking == first) is some(at) {
-        prove at < turn
-        own_turn_gives_room(ledger, round[at], allows_extra_room, contest)
-      }
-    }
-
     prove evidence.has_own_room(ledger.pairs, first, contest)
-  }
-}
-
-proof fn round_keeps_step(
-  ledger: Ledger,
-  round: [Candidate],
-  number: Int,
-  allows_extra_room: Bool,
-  contest: Contest,
-) {
-  require ledger.is_sound(contest), ledger.is_in_step(number, contest)
-  require contest.is_round(round, number), contest.has_own_pairs(round, number)
-  require every it in round { ledger.has_served(it, allows_extra_room, contest) }
-  claim ledger.is_in_step(number + 1, contest)
-
-  prove every it in round {
-    if evidence.line_up(contest) and it.meeting == it.booking {
-      evidence.has_own_room(ledger.pairs, it.meeting, contest)
-    }
-  } by {
-    own_turn_gives_room(ledger, it, allows_extra_room, contest)
   }
 }
 

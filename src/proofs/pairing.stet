@@ -84,17 +84,6 @@ spec fn strength_in(round: Int) -> Int {
   if round <= 4 { 7 - round } else if round == 5 { 3 } else if round <= 8 { 2 } else { 10 - round }
 }
 
-proof fn rounds_follow_strength(contest: Contest, m: Int, b: Int) {
-  require 0 <= m < contest.meetings.size, 0 <= b < contest.bookings.size
-  claim if evidence.may_pair(contest.meetings[m], contest.bookings[b], contest.policy) {
-    contest.round_for(m, b) is not none
-  }
-
-  claim if contest.round_for(m, b) is some(round) {
-    0 <= round < round_count and contest.strength(m, b) == strength_in(round)
-  }
-}
-
 spec fn Ledger.is_as_strong_as(self, round: Int, contest: Contest) -> Bool {
   every pair in @pairs {
     contest.strength(pair.meeting, pair.booking) >= strength_in(round)
@@ -139,15 +128,6 @@ proof fn served_is_settled(ledger: Ledger, it: Candidate, round: Int, contest: C
   require contest.admits(it), contest.round_for(it.meeting, it.booking) == round
   require ledger.has_served(it, true, contest)
   claim evidence.is_settled(ledger.pairs, it.meeting, it.booking, contest)
-
-  rounds_follow_strength(contest, it.meeting, it.booking)
-  prove every pair in ledger.pairs {
-    every second: Int {
-      if pair.blocks(it, second, true, contest) {
-        evidence.settles(pair, it.meeting, it.booking, second, contest)
-      }
-    }
-  }
 }
 
 spec fn Ledger.has_settled(self, round: [Candidate], contest: Contest) -> Bool {

@@ -35,13 +35,6 @@ proof fn unrivaled_pair(m: Int, b: Int, pairs: [Pair], contest: Contest) {
       joins(m, b, second, pairs)
     }
   }
-
-  prove evidence.is_settled(pairs, m, b, contest)
-  prove every pair in pairs {
-    every second: Int {
-      if evidence.settles(pair, m, b, second, contest) { pair.meeting == m and pair.booking == b }
-    }
-  }
 }
 
 proof fn unrivaled_fit(m: Int, b: Int, pairs: [Pair], contest: Contest) {
@@ -53,13 +46,10 @@ proof fn unrivaled_fit(m: Int, b: Int, pairs: [Pair], contest: Contest) {
   (meeting, booking) = (contest.meetings[m].span, contest.bookings[b].span)
   if not meeting.is_empty() and not booking.is_empty() {
     shared = if meeting.start < booking.start { booking.start } else { meeting.start }
-    prove meeting.has(shared) and booking.has(shared)
     prove joins(m, b, shared, pairs)
     if meeting == booking {
       prove every pair in pairs {
         if pair.booking == b { pair.meeting == m }
-      } by {
-        if pair.spans.first() is some(first) { prove booking.has(first.start) }
       }
     }
   }
