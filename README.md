@@ -52,18 +52,37 @@ Advice is only for the dates shown, and "since" means up to the end of the perio
 
 ## What's proved, and what's tested
 
-Proved, for all inputs:
+The proofs start from the occurrences that the series expand to, and end at the findings that are put into words. They hold for all inputs, in any run that finishes. They take as given whether two UIDs, titles or rooms match, and they say nothing of time that's more than 31 days outside the period.
 
-- Expanding the patterns and dates of the findings gives exactly the mismatches that were gathered into them, with none added, lost or repeated.
-- No second of a booking is marked for release or shortening while a meeting that's paired with it is on.
-- A booking is marked for release exactly when no meeting is paired with it and it lies within 31 days of the period. A meeting is marked as having no room exactly when no booking is paired with it.
-- If a booking isn't marked at all, paired meetings fill it. If a meeting isn't, it has a room throughout. Both hold up to 31 days beyond the period.
-- No second of a booking is given to two meetings, or to a meeting that isn't on.
+Proved of the pairs:
+
+- A meeting and a booking are paired only as "Reading the report" says. No second of a booking is given to two meetings, or to a meeting that isn't on.
+- No possible pair is passed over, unless one with evidence at least as strong has the booking or gives the meeting its room.
+- So if a meeting and a booking could be paired, and every rival has weaker evidence, the booking isn't released and the meeting isn't said to have no room. If their times are equal too, and the meeting doesn't name another room, nothing is said of either.
+- Calendars that expand to the same occurrences in the same order have no mismatch, without `--strict`. Nor do those whose sorted occurrences have the same times and could be paired one for one, if no meeting names another room than its partner's, and none shares a kind of name with another's booking that the two don't each share with their own partners.
+
+Proved of the advice:
+
+- No second of a booking is released or shortened while a meeting that's paired with it is on.
+- If a booking has a meeting's UID, room or title, then for each second that they share, the advice leaves it or another such booking in place. For a UID it's that very booking, and for a room it's one of the same room.
+- A booking is released exactly when no meeting is paired with it and it lies within 31 days of the period. A meeting is said to have no room exactly when no booking is paired with it.
+- A booking is under CHECK exactly when a paired meeting names another room, and the meeting that's named is such a one.
+- Any other booking is under SHORTEN for exactly its time with no paired meeting. Any other meeting is said to be short of exactly its time with no room, and the booking to extend is one of its own.
+
+Proved of the report:
+
+- Each occurrence that takes any time is compared once, except that copies of an invitation count as one. Every mismatch that reaches into the period is reported, and no other, under the day on which it starts.
+- Expanding the patterns and dates under the headings gives exactly those mismatches, with none added, lost or repeated. `--list` has each of them once.
+- A run that succeeds prints that report and nothing else, for the period and the `--strict` that were asked for. It exits with 0 if there's no mismatch, and otherwise with 1. If an export is refused, it exits with 2.
 
 Only tested:
 
-- Reading the exports, time zones and expanding series, and so that differently written series agree.
-- That the right meetings are paired, and that the marks which fall in the period are the ones reported.
-- That the printed words mean what the patterns do, and that the patterns are short.
+- Reading the exports, refusing damaged ones, time zones and expanding series. So it's only tested that differently written series expand to the same times.
+- Which names match, and which places are rooms.
+- Who wins between equal claims, and so that simultaneous occurrences agree in the cases that the proofs leave out. Also that the order of an export's events doesn't matter.
+- Whether a meeting with no room is under BOOK or EXTEND, and which booking is named as having run out, or as the one of a double to keep.
+- That the printed names, times, dates and patterns say what the findings do, that the counts are right, and that the patterns are short.
 
-For the first and the last of those, test/read_back.py makes random offices, works out their mismatches with Python's dateutil, and expands the report's English to compare. test/large.py compares 124,000 meetings with 208,000 bookings, which takes about 2 seconds and 500 MB.
+It's checked on every run, and not proved, that the lists are sorted by start when they're paired, and that no index or sum is out of range.
+
+Two scripts make random offices, and expand the printed English to compare it with their true mismatches. test/read_back.py tries series that are written in many ways. test/read_back_rooms.py tries all five headings and `--list`, with and without `--strict`, for teams that don't compete for a room. Both need only Python, and where dateutil is installed, it checks their own expansion of the rules. test/large.py compares 124,000 meetings with 208,000 bookings, which takes about 2 seconds and 500 MB.
