@@ -73,7 +73,7 @@ Proved of the report:
 
 - Each occurrence that takes any time is compared once, except that copies of an invitation count as one. Every mismatch that reaches into the period is reported, and no other, under the day on which it starts.
 - Expanding the patterns and dates under the headings gives exactly those mismatches, with none added, lost or repeated. `--list` has each of them once.
-- A run that succeeds prints that report and nothing else, for the period and the `--strict` that were asked for. It exits with 0 if there's no mismatch, and otherwise with 1. If an export is refused, it exits with 2.
+- Once the exports have been read, the command prints that report, for the period and the `--strict` that were asked for. It exits with 0 if there's no mismatch and with 1 if there is, or with 2 if reading or printing failed.
 
 Only tested:
 

@@ -88,6 +88,12 @@ fn run(options: Options) -> Bool {
 }
 
 fn main() -> u8 {
+  claim if cli.read<Options> returned _ { run.calls.size == 1 }
+  claim cli.read<Options> called
+  claim before run(given) {
+    any cli.read<Options>(_, _, _, _, _) returned read { read == given }
+  }
+
   claim if run returned true { result == 0 }
   claim if run returned false { result == 1 }
   claim if run failed _ { result == 2 }

@@ -111,7 +111,7 @@ fn entry_text(entry: Entry) -> Text {
 }
 
 fn by_date(entries: [Entry]) -> List<Entry> {
-  claim is_permutation(result, entries)
+  claim is_permutation(result, entries) and result.is_sorted_by(entry => entry.day)
 
   entries.sorted_by(entry => entry.day)
 }
