@@ -129,3 +129,11 @@ test "a booking of no length is counted as left out, if it's in the period" {
   result = compared([], ["DTSTART:20270309T100000Z", "DTSTART:20270228T100000Z"])
   expect result.mismatches.is_empty() and result.booking_count == 0 and result.left_out == 1
 }
+
+fn held_in(place: Str) -> Text { "LOCATION:{place} | {from("20270309T100000")}" }
+
+test "a meeting keeps the rooms that it lists, with commas in their names or in another order" {
+  both = held_in("Oak, Floor 2; Elm, Floor 2")
+  expect compared([both], [held_in("Oak, Floor 2"), held_in("Elm, Floor 2")]).mismatches == []
+  expect compared([held_in("Oak, Elm")], [held_in("Elm; Oak")]).paired_by_time_alone == 0
+}
