@@ -37,3 +37,35 @@ test is_elsewhere {
   "", "Oak"                => false
   "Elm", ""                => false
 }
+
+table Room | text: Str {
+  oak      | "Oak"
+  elm      | "Elm, Floor 2"
+  first    | "Room 1, Floor 2"
+  second   | "Room 2, Floor 2"
+  upstairs | "Room 1, Floor 3, 12 High Street, London"
+}
+
+table Separator | text: Str {
+  comma         | ", "
+  tight         | ","
+  semicolon     | "; "
+  line          | "\n"
+}
+
+fn listing(rooms: [Room], separator: Separator) -> Label {
+  at(rooms.map(room => room.text).join(separator.text))
+}
+
+test "a list has just its own rooms, however it's ordered or separated" (
+  rooms: List<Room>,
+  separator: Separator,
+  other: Separator,
+) {
+  list = listing(rooms, separator)
+  expect list.shares_room(listing(rooms.reversed(), other)) == not rooms.is_empty()
+  for room in Room.all {
+    expect list.shares_room(at(room.text)) == rooms.has(room)
+    expect list.names_room(Set.of([at(room.text).place_key])) == rooms.has(room)
+  }
+}
