@@ -8,7 +8,8 @@ pub type Label {
   pub readonly place: Text,
   pub readonly title_key: Text,
   pub readonly place_key: Text,
-  place_parts: List<Text>,
+  pub readonly place_names: List<Text>,  // What stands between its separators, sorted.
+  place_parts: List<Text>,               // The key of each place that this one may list.
 }
   // So a place shares a room with itself, and a missing one shares none.
   claim not @place_parts.has("")
@@ -16,15 +17,47 @@ pub type Label {
 
 const separators = ascii_set(";,\n")
 
+// A room in a list may have this many names, which is enough for a postal address. With no limit, a
+// long list would take memory by the cube of its length.
+const max_room_names = 8
+
+fn names_in(place: Str) -> List<Text> {
+  place.split_in(separators).map(name => unicode.name_key(name)).filter(name => not name.is_empty())
+}
+
+pub fn place_key_of(place: Str) -> Text { names_in(place).join(",") }
+
+// A room may have several names, as "Oak, Floor 2" does, so any run of names could be one.
+fn runs_in(names: [Text]) -> List<Text> {
+  var runs = List<Text>()
+  for start in 0..names.size {
+    for end in start + 1..=min(start + max_room_names, names.size) {
+      runs.push(names[start..end].join(","))
+    }
+  }
+
+  runs
+}
+
 pub fn Label.new(uid: Str, title: Str, place: Str) -> Label {
   claim result.uid == uid and result.title == title and result.place == place
-  claim result.title_key == unicode.name_key(title) and result.place_key == unicode.name_key(place)
+  claim result.title_key == unicode.name_key(title) and result.place_key == place_key_of(place)
 
-  var place_parts = place.split_in(separators).map(part => unicode.name_key(part))
-  place_key = unicode.name_key(place)
+  names = names_in(place)
+  var place_names = names.sorted(), place_parts = runs_in(names)
+  place_names.dedup()
+  place_key = place_key_of(place)
   place_parts.push_unique(place_key)
   place_parts.retain(part => not part.is_empty() and not place_key.is_empty())
-  Label { uid, title, place, title_key: unicode.name_key(title), place_key, place_parts }
+  Label {
+    uid,
+    title,
+    place,
+    title_key: unicode.name_key(title),
+    place_key,
+    place_names,
+    place_parts,
+  }
 }
 
 pub fn Label.shares_uid(self, other: Label) -> Bool { not @uid.is_empty() and @uid == other.uid }
@@ -33,9 +66,11 @@ pub fn Label.shares_title(self, other: Label) -> Bool {
   not @title_key.is_empty() and @title_key == other.title_key
 }
 
-// Either place may be a list, such as "Oak; Video call".
+// Either place may be a list, such as "Oak; Video call". Two lists match in any order.
 pub fn Label.shares_room(self, other: Label) -> Bool {
-  @place_parts.has(other.place_key) or other.place_parts.has(@place_key)
+  @place_parts.has(other.place_key)
+    or other.place_parts.has(@place_key)
+    or (@place_key != "" and other.place_key != "" and @place_names == other.place_names)
 }
 
 // Whether the place has one of the office's rooms in it. `rooms` holds place keys. Any other place

@@ -1,8 +1,8 @@
 // Reads all the exports of an office, and settles which time zone the office is in.
-import unicode
 import ./calendars { Calendar }
 import ./events { Clocks }
 import ./ics { Component, Invalid }
+import ./labels
 import ./series { Occurrence }
 import ./spans { Span }
 import ./zones { Zone }
@@ -23,7 +23,7 @@ pub fn Office.bookings_in(self, window: Span) -> List<Occurrence> {
 
 // The key of each place that the bookings mention, whenever that is.
 pub fn Office.rooms(self) -> Set<Text> {
-  Set.of(@bookings.flat_map(calendar => calendar.places()).map(place => unicode.name_key(place)))
+  Set.of(@bookings.flat_map(calendar => calendar.places()).map(place => labels.place_key_of(place)))
 }
 
 // A VCALENDAR whose events can't be read until the office's zone is known.
