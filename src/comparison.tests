@@ -137,3 +137,9 @@ test "a meeting keeps the rooms that it lists, with commas in their names or in 
   expect compared([both], [held_in("Oak, Floor 2"), held_in("Elm, Floor 2")]).mismatches == []
   expect compared([held_in("Oak, Elm")], [held_in("Elm; Oak")]).paired_by_time_alone == 0
 }
+
+test "an online meeting doesn't use a room whose booking is online too" {
+  call = "LOCATION:Microsoft Teams Meeting | {from("20270309T103000")}"
+  result = compared([call], [held_in("Microsoft Teams Meeting; Oak")])
+  expect result.mismatches.map(it => it.problem) == [:no_room, :unused]
+}
