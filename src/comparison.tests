@@ -1,3 +1,4 @@
+import ./findings { Action }
 import ./office { Export }
 import ./samples { at, day }
 import ./sketches { Sketch }
@@ -142,4 +143,26 @@ test "an online meeting doesn't use a room whose booking is online too" {
   call = "LOCATION:Microsoft Teams Meeting | {from("20270309T103000")}"
   result = compared([call], [held_in("Microsoft Teams Meeting; Oak")])
   expect result.mismatches.map(it => it.problem) == [:no_room, :unused]
+}
+
+// What's found, without the names, if these words are added to every place. The bookings are in
+// Ash's own calendar.
+fn found_with(words: Str, meetings: [Sketch], bookings: [Sketch]) -> List<(Span, Action)> {
+  exports = [meetings, bookings].map(all => {
+    events = all.map(it => {
+      times = "DTSTART:20270309T0{it.start}0000Z | DURATION:PT{it.length}H"
+      samples.event("SUMMARY:{it.title.text} | LOCATION:{words}{it.place.room} | {times}")
+    })
+
+    Export { name: "", bytes: samples.export(events + ["X-WR-CALNAME:Ash\n"]).into_bytes() }
+  })
+
+  both = office.read(exports[0], [exports[1]], none)
+  result = compare(both, Period { first: day("20270309"), last: day("20270309") }, true)
+  result.mismatches.map(it => (it.occurrence.span, findings.action_for(it)))
+}
+
+test "holding every meeting online too changes nothing" (meetings: Sketches, bookings: Sketches) {
+  words = each("Microsoft Teams Meeting; ", "zoom meeting, ")
+  expect found_with(words, meetings, bookings) == found_with("", meetings, bookings)
 }
