@@ -23,6 +23,7 @@ Reading:
 - Of events with the same UID and RECURRENCE-ID in one calendar, the highest SEQUENCE counts. A tie between two that differ is refused.
 - Occurrences with the same UID, place and times count once. Cancelled events don't count, and those of no length are left out, with a line in the report.
 - A booking's room is its LOCATION, or else its calendar's name (X-WR-CALNAME).
+- These parts of a place are ignored: Microsoft Teams Meeting, Skype Meeting, Zoom Meeting, Webex Meeting and Google Meet.
 
 Pairing:
 - A shared UID pairs first, then a shared room and title, then either of those, with equal times before overlapping ones.

@@ -21,8 +21,18 @@ const separators = ascii_set(";,\n")
 // long list would take memory by the cube of its length.
 const max_room_names = 8
 
+// Calendar programs put these in the place of every online meeting, so they tell nothing.
+const online_names: List<Text> = [
+  "microsoft teams meeting",
+  "skype meeting",
+  "zoom meeting",
+  "webex meeting",
+  "google meet",
+]
+
 fn names_in(place: Str) -> List<Text> {
-  place.split_in(separators).map(name => unicode.name_key(name)).filter(name => not name.is_empty())
+  names = place.split_in(separators).map(name => unicode.name_key(name))
+  names.filter(name => not name.is_empty() and not online_names.has(name))
 }
 
 pub fn place_key_of(place: Str) -> Text { names_in(place).join(",") }

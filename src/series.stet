@@ -12,12 +12,9 @@ pub data Occurrence { span: Span, label: Frozen<Label> }
 pub data Series { main: Event?, changes: List<Event> }
 
 fn label_of(event: Event, default_place: Str) -> Frozen<Label> {
-  place = if event.place is some(named) and not named.is_empty() {
-    named[..]
-  } else {
-    default_place
-  }
-
+  named: Str = event.place else ""
+  is_default = not default_place.is_empty() and labels.place_key_of(named).is_empty()
+  place = if is_default { default_place } else { named }
   Frozen.of(Label(event.uid else "", event.title else "", place))
 }
 
