@@ -148,3 +148,14 @@ test "a damaged export is refused or compared, and never crashes" (position: u16
   expect report.as_list(result, both.zone).lines().size == result.mismatches.size
   expect report.as_patterns(result, period, both.zone).contains("159 bookings")
 }
+
+test "the name of a calendar of other rooms isn't taken for a room" with scenarios {
+  with_tool(() => {
+    write_file("all.ics", samples.export([
+      "X-WR-CALNAME:Head office\n",
+      samples.event(booking),
+      samples.london(),
+    ]))
+    expect run_on(["LOCATION:Head office | {tuesdays}"], [], "all.ics --list") == CommandResult {}
+  })
+}
