@@ -38,3 +38,18 @@ test "an export of free and busy times isn't taken for an empty calendar" {
     ..,
   })
 }
+
+type Place = missing | oak | elm
+
+test "a calendar is a room's own unless it has bookings, and all are elsewhere" (all: List<Place>) {
+  events = all.map(it => {
+    samples.event(
+      "DTSTART:20270105{if it is :missing { "" } else { " | LOCATION:{it.name}, Floor 2" }}"
+    )
+  })
+
+  bytes = samples.export(events + ["X-WR-CALNAME:Oak\n"]).into_bytes()
+  export = Export { name: "b", bytes }
+  expect read(export, [export], none).rooms().has("oak")
+    == (all.is_empty() or all.any(it => it != :elm))
+}
