@@ -1,6 +1,7 @@
 // One VCALENDAR, with its events gathered into series.
 import ./events { Clocks, Event }
 import ./ics { Component, Invalid }
+import ./labels { Label }
 import ./series { Occurrence, Series }
 import ./spans { Span }
 
@@ -60,15 +61,23 @@ pub fn Calendar.meetings(self, window: Span) -> List<Occurrence> {
   @series.flat_map(each => each.occurrences(window, ""))
 }
 
-// Every place that the calendar mentions, whenever that is.
+// Whether a booking with this place is in the room that the calendar is named after.
+fn Calendar.is_named_after(self, place: Str) -> Bool {
+  label = Label("", "", place)
+  label.place_key.is_empty() or label.shares_room(Label("", "", @name))
+}
+
+// Every place that the calendar's bookings are in, whenever that is. Its name is one too, unless it
+// only has bookings of other rooms.
 pub fn Calendar.places(self) -> List<Text> {
-  var places: List<Text> = [@name]
+  var places = Set<Text>()
   for each in @series {
-    if each.main?.place is some(place) { places.push(place) }
-    places.append(each.changes.filter_map(change => change.place))
+    if each.main is some(main) { places.add(main.place else "") }
+    for change in each.changes { places.add(change.place else each.main?.place else "") }
   }
 
-  places
+  if places.is_empty() or places.any(place => @is_named_after(place)) { places.add(@name) }
+  places.keys()
 }
 
 // A room's own calendar is named after it, and needn't repeat that in each booking.
