@@ -68,3 +68,8 @@ test "a room that a meeting names is still held after the advice is followed" (
     }
   }
 }
+
+test "a booking of two rooms is kept, though the meeting has one of them already" {
+  bookings = [held(9, 10, "Plan", "Oak"), held(9, 10, "Plan", "Oak, Elm")]
+  expect judged([held(9, 10, "Plan", "Oak, Elm")], bookings).1[1] is none
+}
