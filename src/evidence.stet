@@ -45,7 +45,11 @@ pub spec fn strength(meeting: Occurrence, booking: Occurrence, policy: Policy) -
 // A meeting that has one booking still wants another that has its UID, or another room that it
 // names.
 pub spec fn wants_too(meeting: Label, had: Label, other: Label) -> Bool {
-  meeting.shares_uid(other) or (meeting.shares_room(other) and not had.shares_room(other))
+  adds_room = not had.shares_room(other) or any name in other.place_names {
+    meeting.place_names.has(name) and not had.place_names.has(name)
+  }
+
+  meeting.shares_uid(other) or (meeting.shares_room(other) and adds_room)
 }
 
 // Whether `pair` settles what the meeting at `m` and the booking at `b` could do with this second.

@@ -83,6 +83,12 @@ pub fn Label.shares_room(self, other: Label) -> Bool {
     or (@place_key != "" and other.place_key != "" and @place_names == other.place_names)
 }
 
+// Whether this booking gives the meeting every room that the other one would.
+pub fn Label.stands_in_for(self, other: Label, meeting: Label) -> Bool {
+  @shares_room(other)
+    and other.place_names.all(name => @place_names.has(name) or not meeting.place_names.has(name))
+}
+
 // Whether the place has one of the office's rooms in it. `rooms` holds place keys. Any other place
 // may be a link, or a room that's spelled differently, so it tells nothing.
 pub fn Label.names_room(self, rooms: Set<Text>) -> Bool {

@@ -149,6 +149,7 @@ fn Ledger.available(
         and not @pairs.any(pair => pair.blocks(candidate, second, allows_extra_room, contest)))
   }
 
+  meeting = contest.meetings[candidate.meeting]
   booking = contest.bookings[candidate.booking]
   held = @by_meeting[candidate.meeting]
   given = @by_booking[candidate.booking]
@@ -176,14 +177,14 @@ fn Ledger.available(
     is_enough = match candidate.tie {
       :uid => false
       :title_and_room | :room =>
-        contest.bookings[@pairs[position].booking].label.shares_room(booking.label)
+        contest.bookings[@pairs[position].booking].label.stands_in_for(booking.label, meeting.label)
       :title | :title_elsewhere | :time_alone => true
     }
 
     if is_enough or not allows_extra_room { taken.extend(@pairs[position].spans) }
   }
 
-  wanted = contest.meetings[candidate.meeting].span.shared_with(booking.span)
+  wanted = meeting.span.shared_with(booking.span)
   wanted.without(taken.filter(span => span.overlaps(wanted)))
 }
 
