@@ -159,3 +159,21 @@ test "the name of a calendar of other rooms isn't taken for a room" with scenari
     expect run_on(["LOCATION:Head office | {tuesdays}"], [], "all.ics --list") == CommandResult {}
   })
 }
+
+test "a meeting that's crowded out of its booking isn't told to extend it" with scenarios {
+  with_tool(() => {
+    later = "SUMMARY:Plan | LOCATION:Oak | {tuesdays.replace("T100000", "T103000")}"
+    expect run_on([booking, later], [booking.replace("PT1H", "PT90M")], "--list").stdout.lines()[0]
+      == `2027-03-09 book "Plan" (Oak), 10:30-11:30: no room for 10:30-11:00, `
+        + `and another meeting uses "Review" (Oak)`
+  })
+}
+
+test "a booking that's still there isn't said to have run out" with scenarios {
+  with_tool(() => {
+    // The review takes one day off, so the call has its room that once.
+    meetings = ["{booking} | EXDATE:20270309T100000Z", "SUMMARY:Call | {tuesdays}"]
+    expect run_on(meetings, [booking], "--list").stdout.lines()[0]
+      == `2027-03-23 book "Call", 10:00-11:00`
+  })
+}
