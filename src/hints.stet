@@ -25,6 +25,15 @@ pub fn lapsed_bookings(
   pairs: [Pair],
   zone: Zone,
 ) -> Map<Int, Frozen<Label>> {
+  // No booking is said to have run out while one with its title and room is on.
+  claim every at, label in result {
+    meetings.get(at) is some(meeting) and not bookings.any(it => {
+      it.span.overlaps(meeting.span)
+        and it.label.title_key == label.title_key
+        and it.label.place_key == label.place_key
+    })
+  }
+
   var last_booked = Map<Slot, (Int, Size)>()
   for pair in pairs {
     meeting = meetings[pair.meeting]

@@ -260,6 +260,13 @@ pub fn of_meetings(
     }
   }
 
+  // A meeting is never told to extend a booking over time that one of its bookings has already.
+  claim every pair in pairs {
+    if result[pair.meeting] is some(:short(parts, _)) {
+      not parts.any(part => part.overlaps(bookings[pair.booking].span))
+    }
+  }
+
   claim every at, meeting in meetings {
     if is_housed(at, meeting.span, pairs) { result[at] is none }
   }
