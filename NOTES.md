@@ -35,7 +35,7 @@ Pairing:
 - The calendars are expanded 31 days beyond each end of the period. An unused booking that runs past that is listed to shorten, and not to release.
 
 Advice:
-- A meeting with no room is listed under EXTEND if an earlier one with its title, place, time of day and length had a room, and no later one has. Only the expanded time is searched.
+- A meeting with no room is listed under EXTEND if an earlier one with its title, place, time of day and length had a room, no later one has, and that booking isn't still on at the meeting's time. Only the expanded time is searched.
 - Advice to extend or book doesn't check that the room is free.
 - An unused booking with the same room and times as one in use is called a double, and the report names the one to keep.
 - A booking under CHECK isn't also listed under SHORTEN.

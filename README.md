@@ -44,7 +44,7 @@ A meeting is paired with a booking that overlaps it and has the same UID, room o
 
 - **RELEASE:** no meeting is paired with the booking.
 - **EXTEND:** the booking's series ran out before the meeting's, or it covers only part of the meeting.
-- **BOOK:** the meeting has no room.
+- **BOOK:** the meeting has no room, or another meeting has its booking for part of the time.
 - **SHORTEN:** part of the booking is unused. Keep the rest.
 - **CHECK:** the booking seems to be the meeting's, but the meeting names another room.
 

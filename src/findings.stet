@@ -41,7 +41,9 @@ pub fn action_for(mismatch: Mismatch) -> Action {
   claim (result == :release) == (mismatch.problem is :unused)
   claim (result == :shorten) == (mismatch.problem is :spare(_))
   claim (result == :check) == (mismatch.problem is :elsewhere(_))
-  claim (result == :book) == (mismatch.problem is :no_room and mismatch.related is none)
+  claim (result == :book)
+    == (mismatch.problem is :crowded(_, _)
+      or (mismatch.problem is :no_room and mismatch.related is none))
 
   match mismatch.problem {
     :unused => :release
@@ -49,6 +51,7 @@ pub fn action_for(mismatch: Mismatch) -> Action {
     :elsewhere(_) => :check
     :no_room => if mismatch.related is none { :book } else { :extend }
     :short(_, _) => :extend
+    :crowded(_, _) => :book
   }
 }
 
@@ -72,6 +75,8 @@ pub fn entry_for(mismatch: Mismatch, zone: Zone) -> Entry {
     :spare(spans) => ": unused {parts_of(spans, zone, day)}"
     :elsewhere(meeting) => ": the meeting is {named(meeting)}"
     :short(spans, booking) => ": extend {named(booking)} to cover {parts_of(spans, zone, day)}"
+    :crowded(spans, booking) =>
+      ": no room for {parts_of(spans, zone, day)}, and another meeting uses {named(booking)}"
   }
 
   text = "{named(label)}, {wording.times(zone, span, day)}{detail}"

@@ -4,6 +4,7 @@ import ./days { day_seconds }
 import ./labels { Label }
 import ./pairing { Pair }
 import ./series { Occurrence }
+import ./sweeps { Sweep }
 import ./zones { Zone }
 
 // Meetings with the same slot are one series to their users, however the export splits them.
@@ -25,6 +26,9 @@ pub fn lapsed_bookings(
   pairs: [Pair],
   zone: Zone,
 ) -> Map<Int, Frozen<Label>> {
+  require meetings.is_sorted_by(meeting => meeting.span.start)
+  require bookings.is_sorted_by(booking => booking.span.start)
+
   // No booking is said to have run out while one with its title and room is on.
   claim every at, label in result {
     meetings.get(at) is some(meeting) and not bookings.any(it => {
@@ -42,11 +46,21 @@ pub fn lapsed_bookings(
     if meeting.span.start > last.0 { last = (meeting.span.start, pair.booking) }
   }
 
-  var lapsed = Map<Int, Frozen<Label>>()
+  var lapsed = Map<Int, Frozen<Label>>(), sweep = Sweep()
   for at, meeting in meetings {
+    invariant at == meetings.size or sweep.can_serve(meetings[at].span.start, bookings)
+
     if meeting.label.title_key.is_empty() { continue }
     (start, booking) = last_booked.get(slot_of(meeting, zone)) else continue
-    if start < meeting.span.start { lapsed[at] = bookings[booking].label }
+    if start >= meeting.span.start { continue }
+
+    label = bookings[booking].label
+    is_still_on = sweep.overlapping(meeting.span, bookings).any(other => {
+      bookings[other].label.title_key == label.title_key
+        and bookings[other].label.place_key == label.place_key
+    })
+
+    if not is_still_on { lapsed[at] = label }
   }
 
   lapsed

@@ -6,11 +6,12 @@ import ./series { Occurrence }
 import ./spans { Span }
 
 pub type Problem =
-  | unused                                            // No meeting uses this booking.
-  | spare(spans: List<Span>)                          // Its meetings leave these parts unused.
-  | elsewhere(meeting: Frozen<Label>)                 // Its meeting names another room.
-  | no_room                                           // This meeting has no booking.
-  | short(spans: List<Span>, booking: Frozen<Label>)  // It has no room for these parts.
+  | unused                                              // No meeting uses this booking.
+  | spare(spans: List<Span>)                            // Its meetings leave these parts unused.
+  | elsewhere(meeting: Frozen<Label>)                   // Its meeting names another room.
+  | no_room                                             // This meeting has no booking.
+  | short(spans: List<Span>, booking: Frozen<Label>)    // It has no room for these parts.
+  | crowded(spans: List<Span>, booking: Frozen<Label>)  // The same, as others use its booking.
 
 // Whether the report would have the manager give up this second of a booking.
 pub spec fn gives_up(problem: Problem?, booking: Span, second: Int) -> Bool {
@@ -79,7 +80,7 @@ fn booking_problem(
     some(:elsewhere(label)) =>
       label.is_elsewhere_than(booking.label, rooms) and users.any(it => it.label == label)
     some(:spare(parts)) => are_real(parts)
-    some(:no_room | :short(_, _)) => false
+    some(:no_room | :short(_, _) | :crowded(_, _)) => false
     some(:unused) | none => true
   }
 
@@ -139,7 +140,7 @@ pub fn of_bookings(
       some(:elsewhere(label)) => label.is_elsewhere_than(bookings[at].label, rooms)
         and pairs.any(pair => pair.booking == at and meetings[pair.meeting].label == label)
       some(:spare(parts)) => are_real(parts)
-      some(:no_room | :short(_, _)) => false
+      some(:no_room | :short(_, _) | :crowded(_, _)) => false
       some(:unused) | none => true
     }
   }
@@ -197,14 +198,22 @@ fn meeting_problem(
 ) -> Problem? {
   claim (result is some(:no_room)) == pairs.is_empty()
   claim match result {
-    some(:short(parts, label)) => are_real(parts) and label == bookings[pairs[0].booking].label
+    some(:short(parts, label)) => are_real(parts)
+      and label == bookings[pairs[0].booking].label
+      and not pairs.any(
+        it => bookings.get(it.booking) is some(own) and own.span.overlaps_any(parts)
+      )
+    some(:crowded(parts, label)) => are_real(parts) and pairs.any(it => {
+      bookings.get(it.booking) is some(own) and own.label == label and own.span.overlaps_any(parts)
+    })
     some(:unused | :spare(_) | :elsewhere(_)) => false
     some(:no_room) | none => true
   }
 
   claim every second: Int {
     pairs.is_empty()
-      or (result is some(:short(parts, _)) and parts.any(part => part.has(second)))
+      or (result is some(:short(parts, _) | :crowded(parts, _))
+          and parts.any(part => part.has(second)))
         == (meeting.span.has(second)
           and known.has(second)
           and not pairs.any(it => it.holds(second)))
@@ -212,6 +221,10 @@ fn meeting_problem(
 
   first = pairs.first() else return :no_room
   missing = meeting.span.shared_with(known).without(pairs.flat_map(pair => pair.spans))
+  if pairs.first_where(it => bookings[it.booking].span.overlaps_any(missing)) is some(shared) {
+    return :crowded(missing, bookings[shared.booking].label)
+  }
+
   if missing.is_empty() { none } else { :short(missing, bookings[first.booking].label) }
 }
 
@@ -240,7 +253,7 @@ pub fn of_meetings(
 
   // The parts that a meeting is short of are exactly its known seconds with no room.
   claim every at in 0..meetings.size {
-    if result[at] is some(:short(parts, _)) {
+    if result[at] is some(:short(parts, _) | :crowded(parts, _)) {
       every second: Int {
         parts.any(part => part.has(second))
           == (meetings[at].span.has(second)
@@ -250,11 +263,17 @@ pub fn of_meetings(
     }
   }
 
-  // The booking to extend is one of the meeting's own. A meeting never gets a booking's problem.
+  // The booking that's named is one of the meeting's own. A meeting never gets a booking's problem.
   claim every at in 0..meetings.size {
     match result[at] {
       some(:short(parts, label)) => are_real(parts)
         and pairs.any(pair => pair.meeting == at and bookings.get(pair.booking)?.label == label)
+      some(:crowded(parts, label)) => are_real(parts) and pairs.any(pair => {
+        pair.meeting == at
+          and bookings.get(pair.booking) is some(own)
+          and own.label == label
+          and parts.any(part => part.overlaps(own.span))
+      })
       some(:unused | :spare(_) | :elsewhere(_)) => false
       some(:no_room) | none => true
     }
@@ -288,7 +307,9 @@ pub fn of_meetings(
     if is_housed(at, meeting.span, pairs) { found[at] is none }
   } by {
     prove pairs.any(pair => pair.meeting == at and pair.holds(meeting.span.start))
-    if found[at] is some(:short(parts, _)) { prove own[at].any(it => it.holds(parts[0].start)) }
+    if found[at] is some(:short(parts, _) | :crowded(parts, _)) {
+      prove own[at].any(it => it.holds(parts[0].start))
+    }
   }
 
   found

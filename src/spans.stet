@@ -5,6 +5,8 @@ pub fn Span.has(self, second: Int) -> Bool { @start <= second < @end }
 
 pub fn Span.overlaps(self, other: Span) -> Bool { @start < other.end and other.start < @end }
 
+pub fn Span.overlaps_any(self, others: [Span]) -> Bool { others.any(other => other.overlaps(self)) }
+
 pub fn Span.shifted(self, by_seconds: Int) -> Span {
   Span { start: @start + by_seconds, end: @end + by_seconds }
 }
