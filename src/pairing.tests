@@ -98,3 +98,13 @@ test "calendars with the same times pair off exactly" (all: List<Sketch>, keeps_
 
 expect hours(1, 9).without([hours(6, 7), hours(0, 2), hours(3, 5), hours(4, 5)])
   == [hours(2, 3), hours(5, 6), hours(7, 9)]
+
+test "a booking goes to the meeting that it covers, and not to an earlier one that it overlaps" {
+  interviews = [held(8, 11, "Interview"), held(10, 12, "Interview")]
+  expect paired(interviews, [held(10, 13, "Interview", "Oak")]) == [(1, 0)]
+}
+
+test "a meeting takes the booking that covers it, and not an earlier one that overlaps it" {
+  bookings = [held(8, 11, "Plan", "Oak"), held(9, 13, "Plan", "Elm")]
+  expect paired([held(10, 12, "Plan")], bookings) == [(0, 1)]
+}
