@@ -31,15 +31,18 @@ pub spec fn supports(pairs: [Pair], contest: Contest) -> Bool {
   }
 }
 
-// A UID counts most, then a room and a title, then either, each with equal times before others.
+// A UID counts most, then a room and a title, then either. For each, equal times come first, and
+// then a booking that covers the meeting.
 pub spec fn strength(meeting: Occurrence, booking: Occurrence, policy: Policy) -> Int {
   (ours, theirs) = (meeting.label, booking.label)
-  for_times = if meeting.span == booking.span { 1 } else { 0 }
-  if ours.shares_uid(theirs) { return 6 + for_times }
-  if ours.shares_room(theirs) and ours.shares_title(theirs) { return 4 + for_times }
-  if ours.shares_room(theirs) { return 2 + for_times }
+  is_exact = meeting.span == booking.span
+  for_times = if is_exact { 2 } else if booking.span.covers(meeting.span) { 1 } else { 0 }
+  if ours.shares_uid(theirs) { return 12 + for_times }
+  if ours.shares_room(theirs) and ours.shares_title(theirs) { return 9 + for_times }
+  if ours.shares_room(theirs) { return if is_exact { 8 } else { 4 + for_times } }
   if not ours.shares_title(theirs) { return 0 }
-  if ours.is_elsewhere_than(theirs, policy.rooms) { 1 } else { 2 + for_times }
+  if ours.is_elsewhere_than(theirs, policy.rooms) { return 1 + for_times }
+  if is_exact { 8 } else { 6 + for_times }
 }
 
 // A meeting that has one booking still wants another that has its UID, or another room that it
