@@ -26,7 +26,7 @@ Reading:
 - These parts of a place are ignored: Microsoft Teams Meeting, Skype Meeting, Zoom Meeting, Webex Meeting and Google Meet.
 
 Pairing:
-- A shared UID pairs first, then a shared room and title, then either of those, with equal times before overlapping ones.
+- A shared UID pairs first, then a shared room and title, then either of those. For each, equal times come first, then a booking that covers the meeting, and then one that only overlaps it.
 - Between equal claims, the earlier occurrence wins, then the shorter, and then one that names a room.
 - Names are compared without regard to case. A place may list rooms, with commas or semicolons. A place that the bookings never mention isn't taken for a room, and nor is the name of a calendar whose bookings are all elsewhere.
 - A meeting uses one room at a time, unless it names more or shares their UID. It isn't reported while it has any room, even if it names others too.

@@ -39,7 +39,10 @@ pub spec fn strength(meeting: Occurrence, booking: Occurrence, policy: Policy) -
   for_times = if is_exact { 2 } else if booking.span.covers(meeting.span) { 1 } else { 0 }
   if ours.shares_uid(theirs) { return 12 + for_times }
   if ours.shares_room(theirs) and ours.shares_title(theirs) { return 9 + for_times }
-  if ours.shares_room(theirs) { return if is_exact { 8 } else { 4 + for_times } }
+  if ours.shares_room(theirs) {
+    return if is_exact { 8 } else { 4 + for_times }
+  }
+
   if not ours.shares_title(theirs) { return 0 }
   if ours.is_elsewhere_than(theirs, policy.rooms) { return 1 + for_times }
   if is_exact { 8 } else { 6 + for_times }

@@ -14,21 +14,26 @@ pub type Tie = uid | title_and_room | room | title | title_elsewhere | time_alon
 // How the booking's time compares with the meeting's.
 type Fit = exact | covers | partial
 
-const round_count = 11
+const round_count = 16
 
 // Earlier rounds choose first.
 table round_of(tie: Tie, fit: Fit) -> Size {
   :uid             | :exact   => 0
-  :uid             | _        => 1
-  :title_and_room  | :exact   => 2
-  :title_and_room  | _        => 3
-  :room            | :exact   => 4
-  :title           | :exact   => 5
-  :title           | _        => 6
-  :room            | :covers  => 7
-  :room            | :partial => 8
-  :title_elsewhere | _        => 9
-  :time_alone      | _        => 10
+  :uid             | :covers  => 1
+  :uid             | :partial => 2
+  :title_and_room  | :exact   => 3
+  :title_and_room  | :covers  => 4
+  :title_and_room  | :partial => 5
+  :room            | :exact   => 6
+  :title           | :exact   => 7
+  :title           | :covers  => 8
+  :title           | :partial => 9
+  :room            | :covers  => 10
+  :room            | :partial => 11
+  :title_elsewhere | :exact   => 12
+  :title_elsewhere | :covers  => 13
+  :title_elsewhere | :partial => 14
+  :time_alone      | _        => 15
 }
 
 // `rooms` has the place key of each of the office's rooms.

@@ -81,7 +81,7 @@ spec fn Contest.strength(self, meeting: Int, booking: Int) -> Int {
 
 // The strength of the candidates in a round.
 spec fn strength_in(round: Int) -> Int {
-  if round <= 4 { 7 - round } else if round == 5 { 3 } else if round <= 8 { 2 } else { 10 - round }
+  if round <= 6 { 14 - round } else { 15 - round }
 }
 
 spec fn Ledger.is_as_strong_as(self, round: Int, contest: Contest) -> Bool {
