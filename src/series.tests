@@ -7,12 +7,12 @@ import ./zones
 const year = Span { start: at("20270101"), end: at("20280101") }
 
 // Events are separated by " || ".
-fn expand(lines: Str, window: Span = year) -> List<Occurrence> {
+fn expand(lines: Str, window: Span = year, home: Str = "London") -> List<Occurrence> {
   blocks = lines.split_text(" || ").map(samples.event) + [samples.london(), samples.new_york()]
   block = ics.parse(samples.export(blocks))[0]
   var cache = zones.Cache()
   by_name = cache.zones_in(block)
-  calendar = calendars.read(block, events.Clocks { by_name, home: by_name["London"] })
+  calendar = calendars.read(block, events.Clocks { by_name, home: by_name[home] })
   calendar.meetings(window).sorted_by(occurrence => occurrence.span.start)
 }
 
@@ -152,4 +152,16 @@ test "a length, a version or a range that can't be understood is refused" {
     "RECURRENCE-ID;RANGE=THISANDFUTURE:20270101T090000Z | RRULE:FREQ=DAILY",
   )
   expect times("DTSTART:20270101T090000Z | {line}") fails Invalid { line: 4, .. }
+}
+
+const course = "DTSTART;VALUE=DATE:20270405"
+
+test "an all-day series whose end is written in UTC ends on that day" {
+  expect expand("{course} | RRULE:FREQ=DAILY;UNTIL=20270409T000000Z", home: "New York").size == 5
+  expect expand("{course} | RRULE:FREQ=DAILY;UNTIL=20270409T235959Z").size == 5
+}
+
+test "a period that's added to an all-day series keeps its times" {
+  expect times("{course} | RDATE;VALUE=PERIOD:20270409T140000Z/PT2H")
+    == "04-04T23:00 1440, 04-09T14:00 120"
 }
