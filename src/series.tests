@@ -165,3 +165,23 @@ test "a period that's added to an all-day series keeps its times" {
   expect times("{course} | RDATE;VALUE=PERIOD:20270409T140000Z/PT2H")
     == "04-04T23:00 1440, 04-09T14:00 120"
 }
+
+type DayCount = Int where 1 <= it <= 360
+
+test "an all-day series has the same days in any zone, however its end is written" (
+  count: DayCount,
+) {
+  last = "{time.Date.from_day_number(samples.day("20270101") + count)}".replace("-", "")
+  until = last + each("", "T000000", "T235959", "T000000Z", "T235959Z")
+  home = each("London", "New York", "UTC")
+  expect expand("DTSTART:20270102 | RRULE:FREQ=DAILY;UNTIL={until}", home: home).size == count
+}
+
+test "a period has its own times, whatever kind of series it's added to" {
+  start =
+    each(":20270405", ":20270405T090000", ":20270405T090000Z", ";TZID=New York:20270405T090000")
+  from = "20270409T{each("00", "14")}0000Z"
+  span = Span { start: at(from), end: at("20270409T160000Z") }
+  end = each("20270409T160000Z", "PT{span.end - span.start}S")
+  expect expand("DTSTART{start} | RDATE;VALUE=PERIOD:{from}/{end}").last()?.span == span
+}
