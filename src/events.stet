@@ -99,8 +99,11 @@ fn read_length(block: Component, start: Time, clocks: Clocks) -> Length? {
 // Reads START, START/END or START/DURATION.
 fn read_extra(property: Property, text: Str, first: Time, clocks: Clocks) -> Extra {
   (start_text, rest) = text.cut('/')
-  start = first.in_series(clocks.time_in(property, start_text))
-  end = rest else return Extra { start, length: none }
+  written = clocks.time_in(property, start_text)
+  end = rest else return Extra { start: first.in_series(written), length: none }
+
+  // A period keeps its time of day, even in an all-day series.
+  start = if first.anchor is :date { written } else { first.in_series(written) }
   if end.contains("P") { return Extra { start, length: duration_in(property, end) } }
   Extra { start, length: length_until(start, clocks.time_in(property, end), property) }
 }

@@ -112,6 +112,15 @@ fn Rule.completed(take self, first: Stamp) -> Rule {
   if @hours.is_empty() or first.anchor is :date { @hours = [time / 3600] }
   if @minutes.is_empty() or first.anchor is :date { @minutes = [time / 60 % 60] }
   if @seconds.is_empty() or first.anchor is :date { @seconds = [time % 60] }
+
+  // Some programs write an all-day series' last day as its first or last second in UTC.
+  if first.anchor is :date and @until is some(until) {
+    wall = midnight(day_of(until.wall))
+    if until.wall == wall or until.wall == wall + day_seconds - 1 {
+      @until = Stamp { wall, anchor: :date }
+    }
+  }
+
   self
 }
 
@@ -207,7 +216,7 @@ pub fn Rule.repeats(self, first: Stamp, window: Span, instant_of: fn(Int) -> Int
   for step in 0..=(@cycle_of(to_day) - first_cycle) / @interval {
     for wall in rule.starts_in_cycle(first_cycle + step * @interval, times) {
       if wall <= first.wall { continue }
-      if @count == total or @is_over(wall, instant_of) { return repeats }
+      if @count == total or rule.is_over(wall, instant_of) { return repeats }
       total += 1
       if window.has(wall) { repeats.push(wall) }
     }
