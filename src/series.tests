@@ -185,3 +185,13 @@ test "a period has its own times, whatever kind of series it's added to" {
   end = each("20270409T160000Z", "PT{span.end - span.start}S")
   expect expand("DTSTART{start} | RDATE;VALUE=PERIOD:{from}/{end}").last()?.span == span
 }
+
+test "a moved occurrence of several days keeps them all" {
+  series = "UID:c | {course} | DTEND:20270408"
+  expect times("{series} || UID:c | RECURRENCE-ID:20270405 | DTSTART:20270406")
+    == "04-05T23:00 4320"
+}
+
+test "an occurrence that only changes its room keeps its time" {
+  expect times("{review} || UID:r | RECURRENCE-ID:20270326 | LOCATION:Elm") == times(review)
+}
