@@ -195,3 +195,14 @@ test "a moved occurrence of several days keeps them all" {
 test "an occurrence that only changes its room keeps its time" {
   expect times("{review} || UID:r | RECURRENCE-ID:20270326 | LOCATION:Elm") == times(review)
 }
+
+test "a change that says nothing new changes nothing" {
+  start =
+    each(":20270405", ":20270405T090000", ":20270405T090000Z", ";TZID=New York:20270405T090000")
+  length = each("PT1H", "P3D")
+  series = "UID:c | SUMMARY:Course | LOCATION:Oak | DTSTART{start} | DURATION:{length}"
+  change = "UID:c | RECURRENCE-ID{each(start, ":20270405", ":20270405T090000")}"
+    + each("", " | DTSTART{start}")
+    + each("", " | DURATION:{length}")
+  expect expand("{series} || {change}") == expand(series)
+}
