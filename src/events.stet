@@ -64,6 +64,7 @@ pub data Event {
   place: Text?,
   is_cancelled: Bool,
   start: Time,
+  has_own_start: Bool,  // If not, `start` is that of the occurrence that it replaces.
   length: Length?,
   rules: List<Rule>,
   extras: List<Extra>,
@@ -133,7 +134,8 @@ fn read_replaced(block: Component, clocks: Clocks) -> Replaced? {
 pub fn read_event(block: Component, clocks: Clocks) -> Event {
   if block.optional("EXRULE") is some(rule) { fail rule.invalid("isn't supported") }
   replaces = read_replaced(block, clocks)
-  start = if replaces is some(original) and block.optional("DTSTART") is none {
+  has_own_start = block.optional("DTSTART") is not none
+  start = if replaces is some(original) and not has_own_start {
     original.start
   } else {
     clocks.time_of(block.required("DTSTART"))
@@ -157,6 +159,7 @@ pub fn read_event(block: Component, clocks: Clocks) -> Event {
     place: text_in(block, "LOCATION"),
     is_cancelled: (text_in(block, "STATUS") else "").upper_ascii() == "CANCELLED",
     start,
+    has_own_start,
     length: read_length(block, start, clocks),
     rules: block.every_property("RRULE").map(recurrence.parse),
     extras,

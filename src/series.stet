@@ -58,11 +58,14 @@ fn starts_of(event: Event, exceptions: [Time], walls: Span) -> List<Extra> {
 // A change keeps what it doesn't restate.
 fn Series.completed(self, change: Event) -> Event {
   main = @main else return change
+  start = if change.has_own_start { change.start } else { main.start.in_series(change.start) }
+  becomes_all_day = start.anchor is :date and main.start.anchor is not :date
   Event {
     ..change,
+    start,
     title: change.title else main.title,
     place: change.place else main.place,
-    length: change.length else if change.start.anchor is :date { none } else { main.length },
+    length: change.length else if becomes_all_day { none } else { main.length },
   }
 }
 
@@ -75,8 +78,9 @@ fn Series.stretches(self, main: Event) -> List<Stretch> {
   for change in @changes {
     if change.replaces is some(replaced) and replaced.and_later {
       from = main.start.in_series(replaced.start).instant()
-      shift = main.start.zone.wall_of(change.start.instant()) - main.start.zone.wall_of(from)
-      stretches.push(Stretch { from, model: @completed(change), shift })
+      model = @completed(change)
+      shift = main.start.zone.wall_of(model.start.instant()) - main.start.zone.wall_of(from)
+      stretches.push(Stretch { from, model, shift })
     }
   }
 
