@@ -166,3 +166,22 @@ test "holding every meeting online too changes nothing" (meetings: Sketches, boo
   words = each("Microsoft Teams Meeting; ", "zoom meeting, ")
   expect found_with(words, meetings, bookings) == found_with("", meetings, bookings)
 }
+
+const plans =
+  "UID:p | LOCATION:Oak | DTSTART:20270301T100000Z | DURATION:PT1H | RRULE:FREQ=DAILY;COUNT=5"
+
+// An export with a VCALENDAR for each event.
+fn one_by_one(events: [Text]) -> Export {
+  Export { name: "apart", bytes: events.flat_map(lines => without_zones("", [lines]).bytes) }
+}
+
+fn in_march(meetings: Export, bookings: [Export]) -> Comparison {
+  both = office.read(meetings, bookings, none)
+  compare(both, Period { first: day("20270301"), last: day("20270331") }, true)
+}
+
+test "an occurrence may be cancelled in a VCALENDAR of its own" {
+  meetings = one_by_one([plans, "UID:p | RECURRENCE-ID:20270302T100000Z | STATUS:CANCELLED"])
+  result = in_march(meetings, [without_zones("b", [plans])])
+  expect result.mismatches.map(it => it.problem) == [:unused]
+}
