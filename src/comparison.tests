@@ -185,3 +185,39 @@ test "an occurrence may be cancelled in a VCALENDAR of its own" {
   result = in_march(meetings, [without_zones("b", [plans])])
   expect result.mismatches.map(it => it.problem) == [:unused]
 }
+
+table Change | lines: Str {
+  cancelled  | "STATUS:CANCELLED"
+  moved      | "DTSTART:20270320T150000Z"
+  longer     | "DURATION:PT2H"
+  rehoused   | "LOCATION:Elm"
+}
+
+type Changes = List<Change> where it.size <= 5
+
+test "a series is the same in one VCALENDAR as in one for each event" (changes: Changes) {
+  var events: List<Text> = [plans]
+  for index, change in changes {
+    events.push("UID:p | RECURRENCE-ID:2027030{index + 1}T100000Z | {change.lines}")
+  }
+
+  (together, apart) =
+    (without_zones("together", events), one_by_one(each(events, events.reversed())))
+  result = if each(true, false) { in_march(together, [apart]) } else { in_march(apart, [together]) }
+  expect result.mismatches == [] and result.meeting_count == result.booking_count
+}
+
+test "a change in one room's calendar leaves another room's booking alone" {
+  moved = "UID:p | RECURRENCE-ID:20270302T100000Z | DURATION:PT1H | LOCATION:Elm"
+  named = samples.export(["X-WR-CALNAME:Oak\n", samples.event(plans)])
+    + samples.export(["X-WR-CALNAME:Elm\n", samples.event(moved)])
+  bookings: List<Export> = if each(true, false) {
+    [Export { name: "both", bytes: named.into_bytes() }]
+  } else {
+    [without_zones("oak", [plans]), without_zones("elm", [moved])]
+  }
+
+  result = in_march(without_zones("m", [plans, moved]), bookings)
+  expect result.mismatches.map(it => (findings.action_for(it), copy it.occurrence.label.place))
+    == [(:check, "Oak")]
+}
