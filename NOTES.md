@@ -21,6 +21,7 @@ Reading:
 - An all-day series whose UNTIL is at 00:00:00 or 23:59:59 UTC ends on that date. Any other time in UTC is read on the office's clock.
 - A series' start is always an occurrence, even if its rule wouldn't make it.
 - A changed occurrence keeps the series' title, place, start and length unless it gives its own. It stands even if the series is cancelled, or has no such occurrence. A rule or a list of dates of its own is ignored.
+- A change whose own VCALENDAR lacks its series applies to that series in the export's other calendars of the same name, unless they change that occurrence themselves.
 - Of events with the same UID and RECURRENCE-ID in one calendar, the highest SEQUENCE counts. A tie between two that differ is refused.
 - Occurrences with the same UID, place and times count once. Cancelled events don't count, and those of no length are left out, with a line in the report.
 - A booking's room is its LOCATION, or else its calendar's name (X-WR-CALNAME).

@@ -57,6 +57,42 @@ pub fn read(block: Component, clocks: Clocks) -> Calendar {
   Calendar { name: events.text_in(block, "X-WR-CALNAME") else "", series: all_series }
 }
 
+// Whether this is a whole series that has no change of its own for the same occurrence.
+fn can_adopt(whole: Series, change: Event) -> Bool {
+  instant = replaced_instant(change, whole.main)
+  whole.main is not none
+    and not whole.changes.any(own => replaced_instant(own, whole.main) == instant)
+}
+
+// Some exports have a VCALENDAR for each event, which parts a change from its series. This gives
+// such a change to the series with its UID, in those of one export's calendars that have its name.
+pub fn with_changes_joined(all: [Calendar]) -> List<Calendar> {
+  var homes = Map<(Text, Text), List<(Size, Size)>>()
+  for at, calendar in all {
+    for index, each in calendar.series {
+      if each.main?.uid is some(uid) and not uid.is_empty() {
+        homes.get_or_insert((calendar.name, uid), []).push((at, index))
+      }
+    }
+  }
+
+  var joined = copy all
+  for at, calendar in all {
+    for index, each in calendar.series {
+      if each.main is not none { continue }
+      joined[at].series[index].changes.clear()
+      for change in each.changes {
+        possible = homes.get((calendar.name, change.uid else "")) else []
+        var takers = possible.filter(((c, s)) => can_adopt(all[c].series[s], change))
+        if takers.is_empty() { takers.push((at, index)) }
+        for (c, s) in takers { joined[c].series[s].changes.push(change) }
+      }
+    }
+  }
+
+  joined
+}
+
 pub fn Calendar.meetings(self, window: Span) -> List<Occurrence> {
   @series.flat_map(each => each.occurrences(window, ""))
 }

@@ -67,6 +67,13 @@ fn Source.calendar(self, home: Frozen<Zone>) -> Calendar {
   }
 }
 
+fn calendars_in(sources: [Source], home: Frozen<Zone>) -> List<Calendar> {
+  sources.chunks_by(source => source.export[..]).flat_map(export => {
+    all = export.map(source => source.calendar(home))
+    if all.size == 1 { all } else { calendars.with_changes_joined(all) }
+  })
+}
+
 pub fn read(meetings: Export, bookings: [Export], zone_name: Str?) -> Office {
   var cache = zones.Cache(), of_bookings = List<Source>()
   of_meetings = sources_in(meetings, edit cache)
@@ -85,7 +92,7 @@ pub fn read(meetings: Export, bookings: [Export], zone_name: Str?) -> Office {
 
   Office {
     zone,
-    meetings: of_meetings.map(source => source.calendar(zone)),
-    bookings: of_bookings.map(source => source.calendar(zone)),
+    meetings: calendars_in(of_meetings, zone),
+    bookings: calendars_in(of_bookings, zone),
   }
 }
