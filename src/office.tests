@@ -53,3 +53,19 @@ test "a calendar is a room's own unless it has bookings, and all are elsewhere" 
   expect read(export, [export], none).rooms().has("oak")
     == (all.is_empty() or all.any(it => it != :elm))
 }
+
+// London's table for one year, as programs write it that only cover their own events.
+fn london_in(year: Int) -> Export {
+  table = samples.london().replace("1601", "{year}").replace("YEARLY", "YEARLY;UNTIL={year}1231")
+  Export { name: "{year}", bytes: samples.export([table]).into_bytes() }
+}
+
+fn summer_offset(office: Office, year: Int) -> Int {
+  noon = samples.at("{year}0701T120000")
+  office.zone.wall_of(noon) - noon
+}
+
+test "the office's clocks still change if the first export's table ended years ago" {
+  whole = export_of("b", [in_london])
+  expect summer_offset(read(whole, [london_in(2020), whole], none), 2027) == 3600
+}
