@@ -69,3 +69,14 @@ test "the office's clocks still change if the first export's table ended years a
   whole = export_of("b", [in_london])
   expect summer_offset(read(whole, [london_in(2020), whole], none), 2027) == 3600
 }
+
+type Year = Int where 2020 <= it <= 2030
+type Years = List<Year> where it.size <= 6
+
+test "the office's clock is right in each year that any export has a table for" (
+  of_meetings: Year,
+  of_bookings: Years,
+) {
+  office = read(london_in(of_meetings), of_bookings.map(year => london_in(year)), "London")
+  for year in of_bookings + [of_meetings] { expect summer_offset(office, year) == 3600 }
+}
