@@ -57,10 +57,6 @@ fn commonest_zone(sources: [Source]) -> Text? {
   counts.entry_list().min_by(entry => -entry.value)?.key
 }
 
-fn zone_named(name: Str, sources: [Source]) -> Frozen<Zone>? {
-  (try sources.first_where(source => source.zones.has(name))).zones[name]
-}
-
 fn Source.calendar(self, home: Frozen<Zone>) -> Calendar {
   calendars.read(@block, Clocks { by_name: @zones, home }) catch invalid {
     fail Refusal.invalid(@export, invalid)
@@ -86,10 +82,7 @@ pub fn read(meetings: Export, bookings: [Export], zone_name: Str?) -> Office {
     commonest_zone(of_bookings) else commonest_zone(of_meetings) else "UTC"
   }
 
-  zone = zone_named(name, of_bookings)
-    else zone_named(name, of_meetings)
-    else fail Refusal.unknown_zone(name)
-
+  zone = Frozen.of(cache.combined(name) else fail Refusal.unknown_zone(name))
   Office {
     zone,
     meetings: calendars_in(of_meetings, zone),

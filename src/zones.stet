@@ -12,6 +12,9 @@ data Change { at: Int, before: Int, after: Int }
 // The changes are in order.
 pub type Zone { pub readonly name: Text, changes: List<Change> }
 
+// These need no table.
+const utc_names: List<Text> = ["UTC", "Etc/UTC", "GMT"]
+
 pub fn utc() -> Zone { Zone { name: "UTC", changes: [] } }
 
 fn Zone.offset_after(self, change_count: Int) -> Int {
@@ -93,9 +96,23 @@ pub fn Cache.zones_in(edit self, calendar: Component) -> Map<Text, Frozen<Zone>>
     zones[name] = zone
   }
 
-  for name in ["UTC", "Etc/UTC", "GMT"] {
+  for name in utc_names {
     if not zones.has(name) { zones[name] = Frozen.of(utc()) }
   }
 
   zones
+}
+
+// The zone with the changes of all the tables of this name, since each may cover only a few years.
+pub fn Cache.combined(self, name: Str) -> Zone? {
+  var changes = Set<Change>()
+  for _, zone in @by_contents {
+    if zone.name == name { changes.extend(zone.changes) }
+  }
+
+  if changes.is_empty() {
+    return if utc_names.has(name) { utc() } else { none }
+  }
+
+  Zone { name, changes: changes.keys().sorted_by(it => (it.at, it.before, it.after)) }
 }
