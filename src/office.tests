@@ -80,3 +80,12 @@ test "the office's clock is right in each year that any export has a table for" 
   office = read(london_in(of_meetings), of_bookings.map(year => london_in(year)), "London")
   for year in of_bookings + [of_meetings] { expect summer_offset(office, year) == 3600 }
 }
+
+fn read_block(name: Str) -> Office {
+  block = samples.event("DTSTART{in_utc}").replace("VEVENT", name)
+  read(Export { name: "m", bytes: samples.export([block]).into_bytes() }, [], none)
+}
+
+test "an event whose block has a damaged name is refused, and isn't skipped" {
+  expect read_block("VEVENT\u{a0}") fails Refusal.invalid("m", Invalid { line: 2, .. })
+}
