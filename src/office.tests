@@ -89,3 +89,14 @@ fn read_block(name: Str) -> Office {
 test "an event whose block has a damaged name is refused, and isn't skipped" {
   expect read_block("VEVENT\u{a0}") fails Refusal.invalid("m", Invalid { line: 2, .. })
 }
+
+test "no stray character in VEVENT loses the event" (stray: Char) {
+  at = each(0..=6)
+  office = read_block("{"VEVENT"[..at]}{stray}{"VEVENT"[at..]}") catch _ { return }
+  expect office.meetings_in(Span { start: 0, end: samples.at("20280101") }).size == 1
+}
+
+test "a block that's known not to be an event is skipped" {
+  office = read_block(each("VTODO", "VJOURNAL", "VAVAILABILITY", "X-NOTE"))
+  expect office.meetings_in(Span { start: 0, end: samples.at("20280101") }).is_empty()
+}
