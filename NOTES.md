@@ -15,7 +15,7 @@
 
 ## Other rules
 Reading:
-- These are refused: hourly and finer rules, BYWEEKNO, EXRULE, RSCALE, free/busy exports, text that isn't UTF-8, a property whose name has a space or another stray character, an event that isn't directly inside an outermost VCALENDAR, and a time zone with no table in its calendar, other than UTC.
+- These are refused: hourly and finer rules, BYWEEKNO, EXRULE, RSCALE, free/busy exports, text that isn't UTF-8, a property whose name has a space or another stray character, an event that isn't directly inside an outermost VCALENDAR, an unknown block that has a DTSTART and no X- name, and a time zone with no table in its calendar, other than UTC.
 - All-day events and times with no zone are in the office's zone. If no booking has a zone, the office's is the one that most meetings use, or else UTC.
 - A time that a clock change skips or repeats takes the offset from before the change. The report marks the second pass through a repeated hour.
 - An all-day series whose UNTIL is at 00:00:00 or 23:59:59 UTC ends on that date. Any other time in UTC is read on the office's clock.

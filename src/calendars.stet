@@ -37,6 +37,11 @@ fn series_of(members: [Event]) -> Series {
   Series { main, changes: versions.values().map(each => latest(each)) }
 }
 
+fn may_be_damaged_event(other: Component) -> Bool {
+  is_known = other.name is "VTODO" | "VJOURNAL" | "VAVAILABILITY" or other.name.starts_with("X-")
+  not is_known and not other.every_property("DTSTART").is_empty()
+}
+
 pub fn read(block: Component, clocks: Clocks) -> Calendar {
   var all_series = List<Series>(), by_uid = Map<Text, List<Event>>()
   for child in block.children {
@@ -44,7 +49,11 @@ pub fn read(block: Component, clocks: Clocks) -> Calendar {
       fail Invalid { line: child.line, reason: "this holds free and busy times, and not events" }
     }
 
-    if child.name != "VEVENT" { continue }
+    if child.name != "VEVENT" {
+      if not may_be_damaged_event(child) { continue }
+      fail Invalid { line: child.line, reason: "this has a DTSTART, but isn't a VEVENT" }
+    }
+
     event = events.read_event(child, clocks)
     if event.uid is some(uid) and not uid.is_empty() {
       by_uid.get_or_insert(uid, []).push(event)
