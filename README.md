@@ -64,10 +64,11 @@ Proved of the pairs:
 Proved of the advice:
 
 - No second of a booking is released or shortened while a meeting that's paired with it is on.
-- If a booking has a meeting's UID, room or title, then for each second that they share, the advice leaves it or another such booking in place. For a UID it's that very booking, and for a room it's one of the same room.
+- If a booking has a meeting's UID, room or title, then for each second that they share, the advice leaves it or another such booking in place. For a UID it's that very booking, and for a room it's one with each of its rooms that the meeting names. Another meeting may have first claim on it.
 - A booking is released exactly when no meeting is paired with it and it lies within 31 days of the period. A meeting is said to have no room exactly when no booking is paired with it.
 - A booking is under CHECK exactly when a paired meeting names another room, and the meeting that's named is such a one.
-- Any other booking is under SHORTEN for exactly its time with no paired meeting. Any other meeting is said to be short of exactly its time with no room, and the booking to extend is one of its own.
+- Any other booking is under SHORTEN for exactly its time with no paired meeting. Any other meeting is said to be short of exactly its time with no room, and the booking that's named is one of its own.
+- A meeting isn't told to extend a booking over time that its bookings already have. Nor is a booking said to have run out while one with its title and room overlaps the meeting.
 
 Proved of the report:
 
