@@ -5,6 +5,16 @@
 - **Are equal times enough to pair a meeting with a booking?** The spec says that series with the same times agree, so they are, unless the meeting names another room. But an abandoned booking can then hide behind an unrelated meeting that has no room. So the report counts such pairs, and `--strict` doesn't make them.
 - **Is a mere overlap enough?** No. With no UID, room or title in common, a booking from 09:45 to 11:00 isn't paired with a meeting from 10:00 to 11:00. One is listed to release, and the other to book.
 - **Does every meeting need a room?** The spec doesn't exempt any, so online and all-day events are reported too.
+- **Should the office supply a list of its rooms?** Without one, they're guessed from the bookings' places. So "Oak; catering" doesn't match "Oak; bring laptop", and that booking is listed to release unless it has the meeting's UID or title. A meeting in "Elm" can be paired with Oak by equal times, if Elm is only ever booked as "Elm, Floor 2".
+- **Is each export of bookings one room's?** It isn't assumed, so a LOCATION beats the calendar's name. If Oak's and Elm's exports each have a booking at "Oak, Elm", with different UIDs, one is called a double.
+- **Should a few minutes with a shared title beat equal times?** They do. If a "1:1" overlaps the spare minutes of the next "1:1" booking, it's told to extend that, and its own room, booked under a person's name, is listed to release.
+- **How many rooms does a meeting need?** One. A meeting in "Oak, Elm" with only Oak booked isn't reported, and an overflow room that shares only the meeting's title is listed to release.
+- **Should a changed occurrence with a rule of its own be refused?** The rule is ignored, since it may only be a copy of the series'. If it was meant, its repeats are lost and their rooms are listed to release, against rule 5 below.
+- **Should a carriage return inside a line be refused?** It's kept as text, since a description may have one. If it was meant to end the line, the next property can be lost, against rule 5 too.
+- **Does cancelling a series cancel all of it?** A changed occurrence still stands, and so does an older version in another VCALENDAR of the export. Their rooms aren't listed to release.
+- **Is an invitation that the room declined a booking?** It is, since attendees aren't read. So that meeting isn't listed to book.
+- **Are 31 days around the period enough?** An unused hold of many months is listed to shorten, and a meeting whose booking ran out earlier is listed to book. Looking further would take longer.
+- **What if two tables for the office's zone contradict each other?** Its clock makes the changes of both, since a table that only covers a few years looks like one whose rules have ended.
 
 ## Rules that must always hold
 1. The dates in the findings are exactly the mismatched occurrences. None is added, lost or told twice.
