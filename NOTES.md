@@ -40,7 +40,7 @@ Reading:
 Pairing:
 - A shared UID pairs first, then a shared room and title, then either of those. For each, equal times come first, then a booking that covers the meeting, and then one that only overlaps it.
 - Between equal claims, the earlier occurrence wins, then the shorter, and then one that names a room.
-- Names are compared without regard to case. A place may list rooms, with commas or semicolons. A place that the bookings never mention isn't taken for a room, and nor is the name of a calendar whose bookings are all elsewhere.
+- Names are compared without regard to case. A place may list rooms, with commas or semicolons, in any order, and a listed room's own name may have up to eight such parts. A place that the bookings never mention isn't taken for a room, and nor is the name of a calendar whose bookings are all elsewhere.
 - A meeting uses one room at a time, unless it names more or shares their UID. It isn't reported while it has any room, even if it names others too.
 - A second booking of a room is kept if it adds any part of the meeting's place, as "Oak, Elm" or "Oak, Floor 2" may add to "Oak".
 - An occurrence is reported if any of it is in the period, under the day that it starts.
