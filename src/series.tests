@@ -166,15 +166,19 @@ test "a period that's added to an all-day series keeps its times" {
     == "04-04T23:00 1440, 04-09T14:00 120"
 }
 
-type DayCount = Int where 1 <= it <= 360
+test "an all-day series has the same days in any zone, however its end is written" {
+  time_of_day = each("", "T000000", "T235959", "T000000Z", "T235959Z")
 
-test "an all-day series has the same days in any zone, however its end is written" (
-  count: DayCount,
-) {
-  last = "{time.Date.from_day_number(samples.day("20270101") + count)}".replace("-", "")
-  until = last + each("", "T000000", "T235959", "T000000Z", "T235959Z")
+  // There's a series for each last day, whose UID is its number of days.
+  var all = List<Text>(), counts = Map<Text, Int>()
+  for count in 1..=360 {
+    last = "{time.Date.from_day_number(samples.day("20270101") + count)}".replace("-", "")
+    all.push("UID:{count} | DTSTART:20270102 | RRULE:FREQ=DAILY;UNTIL={last}{time_of_day}")
+  }
+
   home = each("London", "New York", "UTC")
-  expect expand("DTSTART:20270102 | RRULE:FREQ=DAILY;UNTIL={until}", home: home).size == count
+  for it in expand(all.join(" || "), home: home) { counts.increment(it.label.uid) }
+  for count in 1..=360 { expect counts.get("{count}") == count }
 }
 
 test "a period has its own times, whatever kind of series it's added to" {
