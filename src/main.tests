@@ -1,6 +1,6 @@
 // These tests run the real main on a simulated machine.
 import server/scenarios { CommandResult, run_command, write_file }
-import ./samples
+import ./samples { attendee }
 
 // Runs the command on exports of these events, over March and April 2027.
 fn run_on(meetings: [Text], bookings: [Text], options: Str = "") -> CommandResult {
@@ -175,5 +175,59 @@ test "a booking that's still there isn't said to have run out" with scenarios {
     meetings = ["{booking} | EXDATE:20270309T100000Z", "SUMMARY:Call | {tuesdays}"]
     expect run_on(meetings, [booking], "--list").stdout.lines()[0]
       == `2027-03-23 book "Call", 10:00-11:00`
+  })
+}
+
+// Lists the mismatches in March 2027, between these meetings and these exports of bookings.
+fn list_march(meetings: [Text], exports: [Text], options: Str = "") -> CommandResult {
+  write_file("m.ics", samples.named("", meetings))
+  var files = "m.ics"
+  for at, export in exports {
+    write_file("b{at}.ics", export)
+    files += " b{at}.ics"
+  }
+
+  run_command("{files} --from 2027-03-01 --to 2027-03-31 --list {options}")
+}
+
+fn found(lines: [Str]) -> CommandResult {
+  CommandResult { exit_code: 1, stdout: "{lines.join("\n")}\n" }
+}
+
+// From 10:00 to 11:00 on this day of March 2027.
+fn on(day: Int) -> Text { "DTSTART:202703{day.zero_pad(2)}T100000Z | DURATION:PT1H" }
+
+fn weekly(count: Int) -> Text { "RRULE:FREQ=WEEKLY;COUNT={count}" }
+
+test "a week that the room declined is to be booked, whatever others answer" with scenarios {
+  with_tool(() => {
+    plan = "UID:p | SUMMARY:Plan | {on(2)} | {weekly(4)}"
+    answers = [
+      attendee("ROOM", "Oak", "ACCEPTED"),
+      attendee("INDIVIDUAL", "Pat", "DECLINED"),
+      attendee("RESOURCE", "Projector", "DECLINED"),
+    ]
+
+    second = "UID:p | SUMMARY:Plan | {on(9)} | RECURRENCE-ID:20270309T100000Z"
+    declined = attendee("ROOM", "oak", "DECLINED")
+    oak = samples.named("Oak", ["{plan} | {answers.join(" | ")}", "{second} | {declined}"])
+    expect list_march(["{plan} | LOCATION:Oak | {declined}"], [oak])
+      == found([`2027-03-09 book "Plan" (Oak), 10:00-11:00`])
+  })
+}
+
+test "of a series that the room declined, only a week that it accepted is booked" with scenarios {
+  with_tool(() => {
+    sales = "SUMMARY:Sales | LOCATION:Elm"
+    (no, yes) = (attendee("RESOURCE", "Elm", "DECLINED"), attendee("RESOURCE", "Elm", "ACCEPTED"))
+    bookings = samples.named("", [
+      "UID:b | {sales} | {on(2)} | {weekly(4)} | {no}",
+      "UID:b | {sales} | {on(9)} | RECURRENCE-ID:20270309T100000Z",
+      "UID:b | {sales} | {on(16)} | RECURRENCE-ID:20270316T100000Z | {yes}",
+    ])
+    expect list_march(["UID:s | {sales} | {on(2)} | {weekly(3)}"], [bookings]) == found([
+      `2027-03-02 book "Sales" (Elm), 10:00-11:00`,
+      `2027-03-09 book "Sales" (Elm), 10:00-11:00`,
+    ])
   })
 }

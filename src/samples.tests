@@ -36,3 +36,14 @@ pub fn calendar(events: [Text]) -> Text {
 }
 
 pub fn day(text: Str) -> Int { at(text) / 86_400 }
+
+// An export of these events with no tables, which is much quicker to read. It may have a name.
+pub fn named(name: Str, events: [Text]) -> Text {
+  heading = if name.is_empty() { "" } else { "X-WR-CALNAME:{name}\n" }
+  export([heading] + events.map(lines => event(lines)))
+}
+
+// An attendee's line. Its answer is a PARTSTAT.
+pub fn attendee(kind: Str, name: Str, answer: Str) -> Text {
+  "ATTENDEE;CUTYPE={kind};CN=\"{name}\";PARTSTAT={answer}:mailto:someone@example.com"
+}
