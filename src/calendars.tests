@@ -1,0 +1,128 @@
+// These read whole exports, since a change may be in another VCALENDAR than its series.
+import ./office { Export }
+import ./samples { at, attendee }
+
+const march = Span { start: at("20270301"), end: at("20270401") }
+
+fn exported(text: Str) -> Export { Export { name: "x", bytes: copy text.bytes } }
+
+fn meetings_in(text: Str) -> List<Occurrence> {
+  office.read(exported(text), [], none).meetings_in(march)
+}
+
+fn bookings_in(text: Str) -> List<Occurrence> {
+  office.read(exported(samples.export([])), [exported(text)], none).bookings_in(march)
+}
+
+// The events in one VCALENDAR, or in one each.
+fn laid_out(name: Str, events: [Text], are_apart: Bool) -> Text {
+  if not are_apart { return samples.named(name, events) }
+  events.map(lines => samples.named(name, [lines])).join("")
+}
+
+const daily = "UID:p | DTSTART:20270301T100000Z | DURATION:PT1H | RRULE:FREQ=DAILY;COUNT=5"
+
+fn change_of(day: Int) -> Text { "UID:p | RECURRENCE-ID:2027030{day}T100000Z" }
+
+// A name as a calendar or a place has it, and as an attendee does.
+table Name | text: Str      | invited: Str {
+  missing  | ""             | ""
+  oak      | "Oak"          | "OAK"
+  elm      | "Elm, Floor 2" | "elm, floor 2"
+  list     | "Oak, Ash"     | "Oak, Ash"
+}
+
+table Kind | text: Str {
+  room     | "ROOM"
+  resource | "resource"
+  person   | "INDIVIDUAL"
+}
+
+table Answer | text: Str {
+  declined   | "Declined"
+  accepted   | "ACCEPTED"
+  unanswered | "NEEDS-ACTION"
+}
+
+data Guest { kind: Kind, name: Name, answer: Answer }
+
+type Guests = List<Guest> where it.size <= 4
+
+data Invitation { place: Name, guests: Guests }
+
+type Invitations = List<Invitation> where it.size <= 4
+
+fn Invitation.place_line(self) -> Text {
+  if @place is :missing { "" } else { " | LOCATION:{@place.text}" }
+}
+
+fn Invitation.lines(self) -> Text {
+  guests = @guests.map(it => " | {attendee(it.kind.text, it.name.invited, it.answer.text)}")
+  @place_line() + guests.join("")
+}
+
+// The same with no attendees, and cancelled if its room declined it. `whole` is its series.
+fn Invitation.plain_lines(self, whole: Invitation, calendar: Name) -> Text {
+  guests = if @guests.is_empty() { whole.guests } else { @guests }
+  rooms = guests.filter(it => it.kind != :person and it.name != :missing)
+  place = if @place is :missing { whole.place } else { @place }
+  room = if rooms.any(it => it.name == calendar) { calendar } else { place }
+  is_declined = rooms.any(it => it.name == room and it.answer == :declined)
+  @place_line() + if is_declined { " | STATUS:CANCELLED" } else { "" }
+}
+
+test "a booking is as if cancelled just when its own room declined, and a meeting never is" (
+  calendar: Name,
+  whole: Invitation,
+  changes: Invitations,
+  are_apart: Bool,
+  is_last_for_later: Bool,
+) {
+  var heads: List<Text> = [daily]
+  for day in 1..=changes.size {
+    range = if is_last_for_later and day == changes.size { ";RANGE=THISANDFUTURE" } else { "" }
+    heads.push(change_of(day).replace("-ID", "-ID{range}"))
+  }
+
+  var invited = List<Text>(), plain = List<Text>(), bare = List<Text>()
+  for index, it in List.filled(1, whole) + changes {
+    invited.push(heads[index] + it.lines())
+    plain.push(heads[index] + it.plain_lines(whole, calendar))
+    bare.push(heads[index] + it.place_line())
+  }
+
+  export = laid_out(calendar.text, invited, are_apart)
+  expect bookings_in(export) == bookings_in(laid_out(calendar.text, plain, are_apart))
+  expect meetings_in(export) == meetings_in(laid_out(calendar.text, bare, are_apart))
+}
+
+// An answer doesn't raise an event's SEQUENCE, so such ties are common.
+test "tied versions of a booking are refused just when one is declined and the other isn't" (
+  calendar: Name,
+  whole: Invitation,
+  guests: (Guests, Guests),
+  is_change: Bool,
+  are_apart: Bool,
+) {
+  versions = [guests.0, guests.1].map(it => Invitation {
+    place: if is_change { :missing } else { whole.place },
+    guests: it,
+  })
+
+  series = if is_change { whole } else { Invitation { ..whole, guests: [] } }
+  head: Text = if is_change { change_of(2) } else { daily }
+  before: List<Text> = if is_change { [daily + whole.lines()] } else { [] }
+  tied = versions.map(it => head + it.lines())
+  export = if are_apart {
+    samples.named(calendar.text, before) + samples.named(calendar.text, tied)
+  } else {
+    samples.named(calendar.text, before + tied)
+  }
+
+  expect meetings_in(export).size == 5
+  if versions[0].plain_lines(series, calendar) == versions[1].plain_lines(series, calendar) {
+    expect bookings_in(export) == bookings_in(samples.named(calendar.text, before + [tied[0]]))
+  } else {
+    expect bookings_in(export) fails office.Refusal.invalid("x", Invalid { .. })
+  }
+}
