@@ -12,7 +12,6 @@
 - **Should a changed occurrence with a rule of its own be refused?** The rule is ignored, since it may only be a copy of the series'. If it was meant, its repeats are lost and their rooms are listed to release, against rule 5 below.
 - **Should a carriage return inside a line be refused?** It's kept as text, since a description may have one. If it was meant to end the line, the next property can be lost, against rule 5 too.
 - **Does cancelling a series cancel all of it?** A changed occurrence still stands, and so does an older version in another VCALENDAR of the export. Their rooms aren't listed to release.
-- **Is an invitation that the room declined a booking?** It is, since attendees aren't read. So that meeting isn't listed to book.
 - **Are 31 days around the period enough?** An unused hold of many months is listed to shorten, and a meeting whose booking ran out earlier is listed to book. Looking further would take longer.
 - **What if two tables for the office's zone contradict each other?** Its clock makes the changes of both, since a table that only covers a few years looks like one whose rules have ended.
 
@@ -22,6 +21,7 @@
 3. Series that produce the same times agree, however they're written or split, and in whichever time zone, unless their rooms, titles or UIDs say that they belong to others.
 4. Every booking that no meeting uses, and every meeting without a room, is reported. A booking serves one meeting at a time.
 5. An export that can't be understood is refused, with its line. It's never half read, since a lost meeting would make its booking look unused.
+6. A booking that its room declined never gives a meeting a room, and is never listed to release.
 
 ## Other rules
 Reading:
@@ -30,9 +30,10 @@ Reading:
 - A time that a clock change skips or repeats takes the offset from before the change. The report marks the second pass through a repeated hour.
 - An all-day series whose UNTIL is at 00:00:00 or 23:59:59 UTC ends on that date. Any other time in UTC is read on the office's clock.
 - A series' start is always an occurrence, even if its rule wouldn't make it.
-- A changed occurrence keeps the series' title, place, start and length unless it gives its own. It stands even if the series is cancelled, or has no such occurrence. A rule or a list of dates of its own is ignored.
+- A changed occurrence keeps the series' title, place, start, length and attendees unless it gives its own. It stands even if the series is cancelled, or has no such occurrence. A rule or a list of dates of its own is ignored.
 - A change whose own VCALENDAR lacks its series applies to that series in the export's other calendars of the same name, unless they change that occurrence themselves.
-- Of events with the same UID and RECURRENCE-ID in one calendar, the highest SEQUENCE counts. A tie between two that differ is refused.
+- Of events with the same UID and RECURRENCE-ID in one calendar, the highest SEQUENCE counts. A tie between two that differ is refused. Their attendees may differ, so long as both are declined or neither is.
+- A booking that its room declined counts as cancelled. The room is the attendee with a CUTYPE of ROOM or RESOURCE whose CN is the calendar's name or, failing that, the booking's whole place. A CN is compared as a place is. If the room is listed twice, one DECLINED is enough. Nobody else's answer matters, and nor does any in the meetings' export.
 - Occurrences with the same UID, place and times count once. Cancelled events don't count, and those of no length are left out, with a line in the report.
 - A booking's room is its LOCATION, or else its calendar's name (X-WR-CALNAME).
 - These parts of a place are ignored: Microsoft Teams Meeting, Skype Meeting, Zoom Meeting, Webex Meeting and Google Meet.

@@ -27,7 +27,7 @@ BOOK: meetings that have no room (5)
 
 The stand-up isn't mentioned, since its two booking series add up to the same times.
 
-Give one export of meetings, and then one or more of bookings. Make sure that they cover the whole period.
+Give one export of meetings, and then one or more of bookings. Make sure that they cover the whole period. A booking that its room declined counts as cancelled.
 
 | Option | Meaning |
 |-|-|
@@ -78,7 +78,7 @@ Proved of the report:
 
 Only tested:
 
-- Reading the exports, refusing damaged ones, time zones and expanding series. So it's only tested that differently written series expand to the same times.
+- Reading the exports, refusing damaged ones, leaving out declined bookings, time zones and expanding series. So it's only tested that differently written series expand to the same times.
 - Which names match, and which places are rooms.
 - Who wins between equal claims, and so that simultaneous occurrences agree in the cases that the proofs leave out. Also that the order of an export's events doesn't matter.
 - Whether a meeting with no room is under BOOK or EXTEND, and which booking is named as having run out, or as the one of a double to keep.

@@ -1,4 +1,5 @@
 // One VCALENDAR, with its events gathered into series.
+import ./attendees { Attendee }
 import ./events { Clocks, Event }
 import ./ics { Component, Invalid }
 import ./labels { Label }
@@ -7,20 +8,29 @@ import ./spans { Span }
 
 pub type Calendar { name: Text, series: List<Series> }
 
+// An answer doesn't raise the SEQUENCE, so the attendees are left to `cancel_declined`.
 fn says_the_same(a: Event, b: Event) -> Bool {
-  a.line == b.line or Event { ..a, line: b.line } == b
+  a.line == b.line or Event { ..a, line: b.line, attendees: b.attendees } == b
+}
+
+fn tie_between(a: Event, b: Event) -> Invalid {
+  Invalid {
+    line: max(a.line, b.line),
+    reason: "the event at line {min(a.line, b.line)} has the same UID and SEQUENCE",
+  }
 }
 
 // An export may hold several versions of one event.
 fn latest(versions: [Event]) -> Event {
   newest = versions.max_by(event => event.revision) else panic("there's at least one version")
-  rival = versions.first_where(
-    it => it.revision == newest.revision and not says_the_same(it, newest)
-  ) else return newest
-  fail Invalid {
-    line: max(rival.line, newest.line),
-    reason: "the event at line {min(rival.line, newest.line)} has the same UID and SEQUENCE",
+  var rivals = List<Event>()
+  for other in versions {
+    if other.revision != newest.revision { continue }
+    if not says_the_same(other, newest) { fail tie_between(other, newest) }
+    if other.attendees != newest.attendees { rivals.push(other) }
   }
+
+  Event { ..newest, rivals }
 }
 
 // The instant of the occurrence that `change` replaces, or none if it's not a change.
@@ -66,6 +76,11 @@ pub fn read(block: Component, clocks: Clocks) -> Calendar {
   Calendar { name: events.text_in(block, "X-WR-CALNAME") else "", series: all_series }
 }
 
+// A change has its series' attendees, unless it lists any itself.
+fn attendees_of(event: Event, main: Event?) -> List<Attendee> {
+  if event.attendees.is_empty() { main?.attendees else [] } else { event.attendees }
+}
+
 // Whether this is a whole series that has no change of its own for the same occurrence.
 fn can_adopt(whole: Series, change: Event) -> Bool {
   instant = replaced_instant(change, whole.main)
@@ -92,14 +107,50 @@ pub fn with_changes_joined(all: [Calendar]) -> List<Calendar> {
       joined[at].series[index].changes.clear()
       for change in each.changes {
         possible = homes.get((calendar.name, change.uid else "")) else []
-        var takers = possible.filter(((c, s)) => can_adopt(all[c].series[s], change))
-        if takers.is_empty() { takers.push((at, index)) }
+        takers = possible.filter(((c, s)) => can_adopt(all[c].series[s], change))
         for (c, s) in takers { joined[c].series[s].changes.push(change) }
+        if not takers.is_empty() { continue }
+
+        // It stands alone, but a room that declined its series has still declined it.
+        main = possible.first().map(((c, s)) => all[c].series[s].main) else none
+        alone = Event { ..change, attendees: attendees_of(change, main) }
+        joined[at].series[index].changes.push(alone)
       }
     }
   }
 
   joined
+}
+
+// Whether this booking's room declined it. `main` is its series, if it's a change. Tied versions
+// that would give different answers are refused.
+fn is_declined(event: Event, main: Event?, calendar_name: Str) -> Bool {
+  place: Str = event.place else main?.place else ""
+  answer = attendees.has_room_declined(attendees_of(event, main), calendar_name, place)
+  for rival in event.rivals {
+    if is_declined(rival, main, calendar_name) != answer { fail tie_between(rival, event) }
+  }
+
+  if main is some(whole) {
+    for rival in whole.rivals {
+      if is_declined(event, rival, calendar_name) != answer { fail tie_between(rival, whole) }
+    }
+  }
+
+  answer
+}
+
+// Cancels each booking that its room declined. The changes have to be joined first.
+pub fn Calendar.cancel_declined(edit self) {
+  for edit each in @series {
+    if edit each.main is some(main) {
+      main.is_cancelled = main.is_cancelled or is_declined(main, none, @name)
+    }
+
+    for edit change in each.changes {
+      change.is_cancelled = change.is_cancelled or is_declined(change, each.main, @name)
+    }
+  }
 }
 
 pub fn Calendar.meetings(self, window: Span) -> List<Occurrence> {

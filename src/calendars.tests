@@ -126,3 +126,19 @@ test "tied versions of a booking are refused just when one is declined and the o
     expect bookings_in(export) fails office.Refusal.invalid("x", Invalid { .. })
   }
 }
+
+test "a change's older version in another VCALENDAR is declined with its series" {
+  answer = each(Answer.declined, Answer.accepted)
+  change = "{change_of(2)} | DURATION:PT1H"
+  whole = ["{daily} | {attendee("ROOM", "Oak", answer.text)}", "{change} | SEQUENCE:1"]
+  export = samples.named("Oak", whole) + samples.named("Oak", [change])
+  expect bookings_in(export).is_empty() == (answer == :declined)
+}
+
+test "a tie is refused if it decides whether a change to another room was declined" {
+  versions = ["ACCEPTED", "DECLINED"].map(answer => "{daily} | {attendee("ROOM", "Elm", answer)}")
+  expect bookings_in(samples.named("Oak", versions)).size == 5
+  expect bookings_in(
+    samples.named("Oak", versions + ["{change_of(2)} | LOCATION:Elm"])
+  ) fails office.Refusal.invalid("x", Invalid { line: 10, .. })
+}

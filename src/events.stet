@@ -1,5 +1,6 @@
 // One VEVENT, with its times tied to their zones.
 import unicode
+import ./attendees { Attendee }
 import ./days { day_of, day_seconds, midnight }
 import ./ics { Component, Invalid, Property }
 import ./recurrence { Rule }
@@ -69,6 +70,8 @@ pub data Event {
   rules: List<Rule>,
   extras: List<Extra>,
   exceptions: List<Time>,
+  attendees: List<Attendee>,
+  rivals: List<Event> = [],  // Versions with the same SEQUENCE that differ only in their attendees.
 }
 
 fn length_until(start: Time, end: Time, property: Property) -> Length {
@@ -164,5 +167,6 @@ pub fn read_event(block: Component, clocks: Clocks) -> Event {
     rules: block.every_property("RRULE").map(recurrence.parse),
     extras,
     exceptions,
+    attendees: attendees.read(block),
   }
 }

@@ -57,16 +57,25 @@ fn commonest_zone(sources: [Source]) -> Text? {
   counts.entry_list().min_by(entry => -entry.value)?.key
 }
 
-fn Source.calendar(self, home: Frozen<Zone>) -> Calendar {
-  calendars.read(@block, Clocks { by_name: @zones, home }) catch invalid {
-    fail Refusal.invalid(@export, invalid)
+fn calendars_of_export(
+  sources: [Source],
+  home: Frozen<Zone>,
+  are_bookings: Bool,
+) -> List<Calendar> {
+  var all = sources.map(it => calendars.read(it.block, Clocks { by_name: it.zones, home }))
+  if all.size > 1 { all = calendars.with_changes_joined(all) }
+  if are_bookings {
+    for edit calendar in all { calendar.cancel_declined() }
   }
+
+  all
 }
 
-fn calendars_in(sources: [Source], home: Frozen<Zone>) -> List<Calendar> {
+fn calendars_in(sources: [Source], home: Frozen<Zone>, are_bookings: Bool) -> List<Calendar> {
   sources.chunks_by(source => source.export[..]).flat_map(export => {
-    all = export.map(source => source.calendar(home))
-    if all.size == 1 { all } else { calendars.with_changes_joined(all) }
+    calendars_of_export(export, home, are_bookings) catch invalid {
+      fail Refusal.invalid(export[0].export, invalid)
+    }
   })
 }
 
@@ -85,7 +94,7 @@ pub fn read(meetings: Export, bookings: [Export], zone_name: Str?) -> Office {
   zone = Frozen.of(cache.combined(name) else fail Refusal.unknown_zone(name))
   Office {
     zone,
-    meetings: calendars_in(of_meetings, zone),
-    bookings: calendars_in(of_bookings, zone),
+    meetings: calendars_in(of_meetings, zone, are_bookings: false),
+    bookings: calendars_in(of_bookings, zone, are_bookings: true),
   }
 }
