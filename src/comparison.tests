@@ -221,3 +221,63 @@ test "a change in one room's calendar leaves another room's booking alone" {
   expect result.mismatches.map(it => (findings.action_for(it), copy it.occurrence.label.place))
     == [(:check, "Oak")]
 }
+
+table Part | text: Str {
+  oak      | "Oak"
+  elm      | "Elm"
+  ash      | "Ash, East wing"
+  floor    | "Floor 2"
+}
+
+type Parts = List<Part> where it.size <= 3
+
+// The ways in which an export can mention a place, and whether it's then a booking's whole place.
+table Mention    | is_booked: Bool {
+  location       | true
+  calendar       | true
+  moved_to       | true
+  moved_alone    | true
+  in_list        | false
+  empty_calendar | false
+  cancelled      | false
+  declined       | false
+}
+
+fn Mention.export(self, place: Str) -> Text {
+  long_ago = "UID:old | DTSTART:20200107T100000Z | DURATION:PT1H"
+  change = "UID:old | RECURRENCE-ID:20200107T100000Z"
+  match self {
+    :location => samples.named("", ["{long_ago} | LOCATION:{place.upper_ascii()}"])
+    :calendar => samples.named(place, [long_ago])
+    :moved_to => samples.named("", ["{long_ago} | LOCATION:Yew", "{change} | LOCATION:{place}"])
+    :moved_alone => samples.named("", ["{long_ago} | LOCATION:{place} | STATUS:CANCELLED", change])
+    :in_list => samples.named(place, ["{long_ago} | LOCATION:{place}; tea"])
+    :empty_calendar => samples.named(place, [])
+    :cancelled => samples.named(place, ["{long_ago} | STATUS:CANCELLED"])
+    :declined =>
+      samples.named(place, ["{long_ago} | {samples.attendee("ROOM", place, "DECLINED")}"])
+  }
+}
+
+type Mentions = List<(Part, Mention)> where it.size <= 4
+
+fn listed(parts: [Part]) -> Text { parts.map(it => it.text).join("; ") }
+
+test "two lists agree just when both have some booking's whole place" (
+  wanted: Parts,
+  booked: Parts,
+  mentions: Mentions,
+) {
+  // Neither place is the other's, or a part of it.
+  start = "DTSTART:20270309T100000Z | DURATION:PT1H"
+  meetings = without_zones("m", ["LOCATION:{listed(wanted)}; catering | {start}"])
+  var bookings: List<Export> = [without_zones("b", ["LOCATION:laptop; {listed(booked)} | {start}"])]
+  for at, (part, mention) in mentions {
+    bookings.push(Export { name: "{at}", bytes: mention.export(part.text).into_bytes() })
+  }
+
+  both = office.read(meetings, bookings, none)
+  result = compare(both, Period { first: day("20270309"), last: day("20270309") }, false)
+  is_shared = mentions.any(((part, how)) => how.is_booked and wanted.has(part) and booked.has(part))
+  expect result.mismatches.size == if is_shared { 0 } else { 2 }
+}
