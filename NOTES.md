@@ -5,7 +5,7 @@
 - **Are equal times enough to pair a meeting with a booking?** The spec says that series with the same times agree, so they are, unless the meeting names another room. But an abandoned booking can then hide behind an unrelated meeting that has no room. So the report counts such pairs, and `--strict` doesn't make them.
 - **Is a mere overlap enough?** No. With no UID, room or title in common, a booking from 09:45 to 11:00 isn't paired with a meeting from 10:00 to 11:00. One is listed to release, and the other to book.
 - **Does every meeting need a room?** The spec doesn't exempt any, so online and all-day events are reported too.
-- **Should the office supply a list of its rooms?** Without one, they're guessed from the bookings' places. So "Oak; catering" doesn't match "Oak; bring laptop", and that booking is listed to release unless it has the meeting's UID or title. A meeting in "Elm" can be paired with Oak by equal times, if Elm is only ever booked as "Elm, Floor 2".
+- **Should the office supply a list of its rooms?** Without one, they're guessed from the bookings' places. A meeting in "Elm" can be paired with Oak by equal times, if Elm is only ever booked as "Elm, Floor 2".
 - **Is each export of bookings one room's?** It isn't assumed, so a LOCATION beats the calendar's name. If Oak's and Elm's exports each have a booking at "Oak, Elm", with different UIDs, one is called a double.
 - **Should a few minutes with a shared title beat equal times?** They do. If a "1:1" overlaps the spare minutes of the next "1:1" booking, it's told to extend that, and its own room, booked under a person's name, is listed to release.
 - **How many rooms does a meeting need?** One. A meeting in "Oak, Elm" with only Oak booked isn't reported, and an overflow room that shares only the meeting's title is listed to release.
@@ -42,6 +42,7 @@ Pairing:
 - A shared UID pairs first, then a shared room and title, then either of those. For each, equal times come first, then a booking that covers the meeting, and then one that only overlaps it.
 - Between equal claims, the earlier occurrence wins, then the shorter, and then one that names a room.
 - Names are compared without regard to case. A place may list rooms, with commas or semicolons, in any order, and a listed room's own name may have up to eight such parts. A place that the bookings never mention isn't taken for a room, and nor is the name of a calendar whose bookings are all elsewhere.
+- Two places also share a room when both list one that's the whole place of some booking, at any date: its LOCATION, or else its calendar's name. A cancelled or declined booking doesn't count for that.
 - A meeting uses one room at a time, unless it names more or shares their UID. It isn't reported while it has any room, even if it names others too.
 - A second booking of a room is kept if it adds any part of the meeting's place, as "Oak, Elm" or "Oak, Floor 2" may add to "Oak".
 - An occurrence is reported if any of it is in the period, under the day that it starts.

@@ -153,8 +153,8 @@ pub fn Calendar.cancel_declined(edit self) {
   }
 }
 
-pub fn Calendar.meetings(self, window: Span) -> List<Occurrence> {
-  @series.flat_map(each => each.occurrences(window, ""))
+pub fn Calendar.meetings(self, window: Span, booked: Set<Text>) -> List<Occurrence> {
+  @series.flat_map(each => each.occurrences(window, "", booked))
 }
 
 // Whether a booking with this place is in the room that the calendar is named after.
@@ -176,7 +176,21 @@ pub fn Calendar.places(self) -> List<Text> {
   places.keys()
 }
 
+// The key of the whole place of each booking that stands, whenever that is.
+pub fn Calendar.booked_places(self) -> List<Text> {
+  var places = Set<Text>()
+  for each in @series {
+    if each.main is some(main) and not main.is_cancelled { places.add(main.place else "") }
+    for change in each.changes {
+      if not change.is_cancelled { places.add(change.place else each.main?.place else "") }
+    }
+  }
+
+  keys = places.map(place => labels.place_key_of(place))
+  keys.map(key => if key.is_empty() { labels.place_key_of(@name) } else { key })
+}
+
 // A room's own calendar is named after it, and needn't repeat that in each booking.
-pub fn Calendar.bookings(self, window: Span) -> List<Occurrence> {
-  @series.flat_map(each => each.occurrences(window, @name))
+pub fn Calendar.bookings(self, window: Span, booked: Set<Text>) -> List<Occurrence> {
+  @series.flat_map(each => each.occurrences(window, @name, booked))
 }

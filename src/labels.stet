@@ -10,9 +10,10 @@ pub type Label {
   pub readonly place_key: Text,
   pub readonly place_names: List<Text>,  // What stands between its separators, sorted.
   place_parts: List<Text>,               // The key of each place that this one may list.
+  booked_parts: List<Text>,              // Those of them that are some booking's whole place.
 }
   // So a place shares a room with itself, and a missing one shares none.
-  claim not @place_parts.has("")
+  claim not @place_parts.has("") and every part in @booked_parts { @place_parts.has(part) }
   claim if @place_key.is_empty() { @place_parts.is_empty() } else { @place_parts.has(@place_key) }
 
 const separators = ascii_set(";,\n")
@@ -49,7 +50,8 @@ fn runs_in(names: [Text]) -> List<Text> {
   runs
 }
 
-pub fn Label.new(uid: Str, title: Str, place: Str) -> Label {
+// `booked` has the key of each place that's the whole of some booking's.
+pub fn Label.new(uid: Str, title: Str, place: Str, booked: Set<Text> = Set()) -> Label {
   claim result.uid == uid and result.title == title and result.place == place
   claim result.title_key == unicode.name_key(title) and result.place_key == place_key_of(place)
 
@@ -66,6 +68,7 @@ pub fn Label.new(uid: Str, title: Str, place: Str) -> Label {
     title_key: unicode.name_key(title),
     place_key,
     place_names,
+    booked_parts: place_parts.filter(part => booked.has(part)),
     place_parts,
   }
 }
@@ -76,10 +79,12 @@ pub fn Label.shares_title(self, other: Label) -> Bool {
   not @title_key.is_empty() and @title_key == other.title_key
 }
 
-// Either place may be a list, such as "Oak; Video call". Two lists match in any order.
+// Either place may be a list, such as "Oak; Video call". Two lists match in any order, or by a
+// part that's booked by itself. Any other part that they share may only be a floor or a note.
 pub fn Label.shares_room(self, other: Label) -> Bool {
   @place_parts.has(other.place_key)
     or other.place_parts.has(@place_key)
+    or @booked_parts.any(part => other.booked_parts.has(part))
     or (@place_key != "" and other.place_key != "" and @place_names == other.place_names)
 }
 

@@ -11,14 +11,19 @@ pub data Export { name: Text, bytes: List<u8> }
 
 pub type Refusal = invalid(export: Text, Invalid) | unknown_zone(Text)
 
-pub data Office { zone: Frozen<Zone>, meetings: List<Calendar>, bookings: List<Calendar> }
+pub data Office {
+  zone: Frozen<Zone>,
+  meetings: List<Calendar>,
+  bookings: List<Calendar>,
+  booked: Set<Text>,  // The key of each place that's the whole of some booking's.
+}
 
 pub fn Office.meetings_in(self, window: Span) -> List<Occurrence> {
-  @meetings.flat_map(calendar => calendar.meetings(window))
+  @meetings.flat_map(calendar => calendar.meetings(window, @booked))
 }
 
 pub fn Office.bookings_in(self, window: Span) -> List<Occurrence> {
-  @bookings.flat_map(calendar => calendar.bookings(window))
+  @bookings.flat_map(calendar => calendar.bookings(window, @booked))
 }
 
 // The key of each place that the bookings mention, whenever that is.
@@ -92,9 +97,12 @@ pub fn read(meetings: Export, bookings: [Export], zone_name: Str?) -> Office {
   }
 
   zone = Frozen.of(cache.combined(name) else fail Refusal.unknown_zone(name))
+  meeting_calendars = calendars_in(of_meetings, zone, are_bookings: false)
+  booking_calendars = calendars_in(of_bookings, zone, are_bookings: true)
   Office {
     zone,
-    meetings: calendars_in(of_meetings, zone, are_bookings: false),
-    bookings: calendars_in(of_bookings, zone, are_bookings: true),
+    booked: Set.of(booking_calendars.flat_map(calendar => calendar.booked_places())),
+    meetings: meeting_calendars,
+    bookings: booking_calendars,
   }
 }

@@ -11,11 +11,11 @@ pub data Occurrence { span: Span, label: Frozen<Label> }
 // apply to the later ones too. An export may have the changes alone.
 pub data Series { main: Event?, changes: List<Event> }
 
-fn label_of(event: Event, default_place: Str) -> Frozen<Label> {
+fn label_of(event: Event, default_place: Str, booked: Set<Text>) -> Frozen<Label> {
   named: Str = event.place else ""
   is_default = not default_place.is_empty() and labels.place_key_of(named).is_empty()
   place = if is_default { default_place } else { named }
-  Frozen.of(Label(event.uid else "", event.title else "", place))
+  Frozen.of(Label(event.uid else "", event.title else "", place, booked))
 }
 
 fn length_of(event: Event) -> Length {
@@ -88,14 +88,20 @@ fn Series.stretches(self, main: Event) -> List<Stretch> {
 }
 
 // The main event's occurrences near `window`, apart from those that were replaced.
-fn Series.regular(self, main: Event, window: Span, default_place: Str) -> List<Occurrence> {
+fn Series.regular(
+  self,
+  main: Event,
+  window: Span,
+  default_place: Str,
+  booked: Set<Text>,
+) -> List<Occurrence> {
   exceptions = main.exceptions + @changes.filter_map(change => change.replaces?.start)
   stretches = @stretches(main)
   var found = List<Occurrence>()
   for index, stretch in stretches {
     if stretch.model.is_cancelled { continue }
     until = stretches.get(index + 1)?.from else Int.max_value()
-    label = label_of(stretch.model, default_place)
+    label = label_of(stretch.model, default_place, booked)
     length = length_of(stretch.model)
     walls = possible_starts(window, length).shifted(-stretch.shift)
     for extra in starts_of(main, exceptions, walls) {
@@ -109,14 +115,19 @@ fn Series.regular(self, main: Event, window: Span, default_place: Str) -> List<O
 }
 
 // The occurrences that reach into `window`. Those that name no place are at `default_place`.
-pub fn Series.occurrences(self, window: Span, default_place: Str) -> List<Occurrence> {
+pub fn Series.occurrences(
+  self,
+  window: Span,
+  default_place: Str,
+  booked: Set<Text>,
+) -> List<Occurrence> {
   var found = List<Occurrence>()
-  if @main is some(main) { found = @regular(main, window, default_place) }
+  if @main is some(main) { found = @regular(main, window, default_place, booked) }
   for change in @changes {
     if change.is_cancelled { continue }
     event = @completed(change)
     span = event.start.lasting(length_of(event))
-    found.push(Occurrence { span, label: label_of(event, default_place) })
+    found.push(Occurrence { span, label: label_of(event, default_place, booked) })
   }
 
   found.retain(occurrence => occurrence.span.overlaps(window))
