@@ -252,3 +252,27 @@ test "two lists share a room that's booked by itself, and not a floor" with scen
     ])
   })
 }
+
+fn town_hall(uid: Str, day: Int) -> Text {
+  "UID:{uid} | SUMMARY:Town hall | LOCATION:Oak\\, Elm | {on(day)}"
+}
+
+test "one booking in two rooms' calendars counts once, under either UID" with scenarios {
+  with_tool(() => {
+    meetings = [town_hall("m1", 2), "UID:e3 | SUMMARY:All hands | {on(16)}"]
+    oak = samples.named("Oak", [town_hall("o1", 2), town_hall("o2", 9), town_hall("a3", 16)])
+    elm = samples.named("Elm", [town_hall("e1", 2), town_hall("e2", 9), town_hall("e3", 16)])
+    expect list_march(meetings, [oak, elm], "--strict")
+      == found([`2027-03-09 release "Town hall" (Oak, Elm), 10:00-11:00`])
+  })
+}
+
+test "two bookings of two rooms in one calendar are still a double" with scenarios {
+  with_tool(() => {
+    oak = samples.named("Oak", [town_hall("o1", 2), town_hall("o2", 2)])
+    elm = samples.named("Elm", [town_hall("e1", 2)])
+    expect list_march([town_hall("m1", 2)], [oak, elm]) == found([
+      `2027-03-02 release "Town hall" (Oak, Elm), 10:00-11:00: a double, so keep "Town hall" (Oak, Elm)`,
+    ])
+  })
+}
