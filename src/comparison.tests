@@ -281,3 +281,65 @@ test "two lists agree just when both have some booking's whole place" (
   is_shared = mentions.any(((part, how)) => how.is_booked and wanted.has(part) and booked.has(part))
   expect result.mismatches.size == if is_shared { 0 } else { 2 }
 }
+
+// A calendar, by its name and the room that it's named after.
+table Desk | title: Str       | room: Str {
+  oak      | "Oak"            | "oak"
+  also_oak | "OAK"            | "oak"
+  elm      | "Elm"            | "elm"
+  ash      | "Ash, East wing" | "ash"
+  general  | "All rooms"      | "all"
+  unnamed  | ""               | "none"
+}
+
+table Hall | text: Str                  | rooms: Str {
+  two      | "Oak, Elm"                 | "oak elm"
+  turned   | "elm; oak"                 | "oak elm"
+  three    | "Oak, Elm, Ash, East wing" | "oak elm ash"
+  one      | "Oak, tea"                 | "oak"
+}
+
+data Held { desk: Desk, hall: Hall, is_party: Bool, is_long: Bool, has_uid: Bool }
+
+type Holds = List<Held> where it.size <= 8
+
+fn Held.times(self) -> Text { "DTSTART:20270309T100000Z | DURATION:PT{1 + Int(@is_long)}H" }
+
+// Each booking's UID is its position, if it has one.
+fn by_desk(all: [Held]) -> List<Export> {
+  Desk.all.map(desk => {
+    var events = List<Text>()
+    for at, it in all {
+      if it.desk != desk { continue }
+      names = "SUMMARY:{if it.is_party { "Party" } else { "Talk" }} | LOCATION:{it.hall.text}"
+      events.push("{names} | {it.times()}{if it.has_uid { " | UID:{at}" } else { "" }}")
+    }
+
+    Export { name: desk.name, bytes: samples.named(desk.title, events).into_bytes() }
+  })
+}
+
+// Of bookings that look alike, there are as many as the fullest of their rooms' calendars has.
+fn bookings_among(all: [Held]) -> Int {
+  own = all.filter(it => it.hall.rooms.contains(it.desk.room))
+  alike = own.group_by(it => (copy it.hall.rooms, it.is_party, it.is_long)).values()
+  all.size - own.size + alike.sum(group => {
+    group.map(it => group.count(other => other.desk.room == it.desk.room)).max() else 0
+  })
+}
+
+test "a booking counts once however many of its rooms' calendars have it" (all: Holds) {
+  result = in_march(without_zones("m", []), by_desk(all))
+  expect result.booking_count == bookings_among(all)
+  expect in_march(without_zones("m", []), by_desk(all).reversed()) == result
+}
+
+test "a meeting with only a booking's UID keeps it, whichever calendar that's from" (all: Holds) {
+  for at, it in all {
+    if not it.has_uid { continue }
+    both = office.read(without_zones("m", ["UID:{at} | {it.times()}"]), by_desk(all), none)
+    result = compare(both, Period { first: day("20270309"), last: day("20270309") }, false)
+    expect result.mismatches.map(other => other.problem)
+      == List.filled(bookings_among(all) - 1, Problem.unused)
+  }
+}
