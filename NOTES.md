@@ -6,7 +6,6 @@
 - **Is a mere overlap enough?** No. With no UID, room or title in common, a booking from 09:45 to 11:00 isn't paired with a meeting from 10:00 to 11:00. One is listed to release, and the other to book.
 - **Does every meeting need a room?** The spec doesn't exempt any, so online and all-day events are reported too.
 - **Should the office supply a list of its rooms?** Without one, they're guessed from the bookings' places. A meeting in "Elm" can be paired with Oak by equal times, if Elm is only ever booked as "Elm, Floor 2".
-- **Is each export of bookings one room's?** It isn't assumed, so a LOCATION beats the calendar's name. If Oak's and Elm's exports each have a booking at "Oak, Elm", with different UIDs, one is called a double.
 - **Should a few minutes with a shared title beat equal times?** They do. If a "1:1" overlaps the spare minutes of the next "1:1" booking, it's told to extend that, and its own room, booked under a person's name, is listed to release.
 - **How many rooms does a meeting need?** One. A meeting in "Oak, Elm" with only Oak booked isn't reported, and an overflow room that shares only the meeting's title is listed to release.
 - **Should a changed occurrence with a rule of its own be refused?** The rule is ignored, since it may only be a copy of the series'. If it was meant, its repeats are lost and their rooms are listed to release, against rule 5 below.
@@ -35,7 +34,9 @@ Reading:
 - Of events with the same UID and RECURRENCE-ID in one calendar, the highest SEQUENCE counts. A tie between two that differ is refused. Their attendees may differ, so long as both are declined or neither is.
 - A booking that its room declined counts as cancelled. The room is the attendee with a CUTYPE of ROOM or RESOURCE whose CN is the calendar's name or, failing that, the booking's whole place. A CN is compared as a place is. If the room is listed twice, one DECLINED is enough. Nobody else's answer matters, and nor does any in the meetings' export.
 - Occurrences with the same UID, place and times count once. Cancelled events don't count, and those of no length are left out, with a line in the report.
-- A booking's room is its LOCATION, or else its calendar's name (X-WR-CALNAME).
+- An export of bookings needn't be one room's. A booking's room is its LOCATION, or else its calendar's name (X-WR-CALNAME).
+- Bookings with the same title, place and times count once if they're in differently named calendars and the place lists each of those names, in any order. A meeting with any of their UIDs keeps that booking. Two in one calendar, or in calendars of one name, are still a double.
+- Two such bookings stay apart if each has a meeting of its own, with its UID and exactly its times. By rule 3 those agree, and as one booking they'd leave a meeting without a room.
 - These parts of a place are ignored: Microsoft Teams Meeting, Skype Meeting, Zoom Meeting, Webex Meeting and Google Meet.
 
 Pairing:

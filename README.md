@@ -59,7 +59,7 @@ Proved of the pairs:
 - A meeting and a booking are paired only as "Reading the report" says. No second of a booking is given to two meetings, or to a meeting that isn't on.
 - No possible pair is passed over, unless one with evidence at least as strong has the booking or gives the meeting its room.
 - So if a meeting and a booking could be paired, and every rival has weaker evidence, the booking isn't released and the meeting isn't said to have no room. If their times are equal too, and the meeting doesn't name another room, nothing is said of either.
-- Calendars that expand to the same occurrences in the same order have no mismatch, without `--strict`. Nor do those whose sorted occurrences have the same times and could be paired one for one, if no meeting names another room than its partner's, and none shares a kind of name with another's booking that the two don't each share with their own partners.
+- Calendars that expand to the same occurrences in the same order have no mismatch, without `--strict`, if no booking's place lists two calendars' names. Nor do those whose sorted occurrences have the same times and could be paired one for one, if no meeting names another room than its partner's, and none shares a kind of name with another's booking that the two don't each share with their own partners.
 
 Proved of the advice:
 
@@ -72,14 +72,15 @@ Proved of the advice:
 
 Proved of the report:
 
-- Each occurrence that takes any time is compared once, except that copies of an invitation count as one. Every mismatch that reaches into the period is reported, and no other, under the day on which it starts.
+- Each occurrence that takes any time is compared once, except that copies of an invitation count as one, and so may bookings whose place lists two calendars' names. Each of those is still compared, as part of a booking with its times, its rooms and its UID.
+- Every mismatch that reaches into the period is reported, and no other, under the day on which it starts.
 - Expanding the patterns and dates under the headings gives exactly those mismatches, with none added, lost or repeated. `--list` has each of them once.
 - Once the exports have been read, the command prints that report, for the period and the `--strict` that were asked for. It exits with 0 if there's no mismatch and with 1 if there is, or with 2 if reading or printing failed.
 
 Only tested:
 
 - Reading the exports, refusing damaged ones, leaving out declined bookings, time zones and expanding series. So it's only tested that differently written series expand to the same times.
-- Which names match, and which places are rooms.
+- Which names match, which places are rooms, and which bookings of several rooms count as one.
 - Who wins between equal claims, and so that simultaneous occurrences agree in the cases that the proofs leave out. Also that the order of an export's events doesn't matter.
 - Whether a meeting with no room is under BOOK or EXTEND, and which booking is named as having run out, or as the one of a double to keep.
 - That the printed names, times, dates and patterns say what the findings do, that the counts are right, and that the patterns are short.

@@ -153,6 +153,8 @@ pub fn Calendar.cancel_declined(edit self) {
   }
 }
 
+pub fn Calendar.name_key(self) -> Text { labels.place_key_of(@name) }
+
 pub fn Calendar.meetings(self, window: Span, booked: Set<Text>) -> List<Occurrence> {
   @series.flat_map(each => each.occurrences(window, "", booked))
 }
@@ -187,7 +189,7 @@ pub fn Calendar.booked_places(self) -> List<Text> {
   }
 
   keys = places.map(place => labels.place_key_of(place))
-  keys.map(key => if key.is_empty() { labels.place_key_of(@name) } else { key })
+  keys.map(key => if key.is_empty() { @name_key() } else { key })
 }
 
 // A room's own calendar is named after it, and needn't repeat that in each booking.

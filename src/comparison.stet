@@ -2,6 +2,7 @@
 import ./evidence
 import ./expansions { Expansion, Period }
 import ./hints
+import ./joints
 import ./labels { Label }
 import ./office { Office }
 import ./pairing { Contest, Policy }
@@ -76,9 +77,12 @@ pub fn compare(office: Office, period: Period, allows_time_alone: Bool) -> Compa
     }
   }
 
-  // Series that expand to the same occurrences agree, as do any others whose times line up.
+  // Series that expand to the same occurrences agree, unless some of the bookings may count as one.
+  // So do any others whose times line up.
   claim if expansions.expand(office, period) returns all {
-    if (allows_time_alone and office.meetings_in(all.known) == office.bookings_in(all.known))
+    if (allows_time_alone
+          and office.meetings_in(all.known) == office.bookings_in(all.known)
+          and joints.are_absent(office.bookings_in(all.known), office.calendar_names()))
         or evidence.line_up(contest_in(all, allows_time_alone)) {
       result.mismatches.is_empty()
     }

@@ -343,3 +343,43 @@ test "a meeting with only a booking's UID keeps it, whichever calendar that's fr
       == List.filled(bookings_among(all) - 1, Problem.unused)
   }
 }
+
+fn hall(uid: Str, title: Str = "Town hall", place: Str = "Oak, Elm") -> Text {
+  "UID:{uid} | SUMMARY:{title} | LOCATION:{place} | DTSTART:20270309T100000Z | DURATION:PT2H"
+}
+
+// The problems with these meetings, and these bookings in Oak's and Elm's calendars.
+fn in_halls(meetings: [Text], oak: [Text], elm: [Text]) -> List<Problem> {
+  exports = [("Oak", oak), ("Elm", elm)].map(((name, events)) => {
+    Export { name, bytes: samples.named(name, events).into_bytes() }
+  })
+
+  in_march(without_zones("m", meetings), exports).mismatches.map(it => it.problem)
+}
+
+test "a booking of two rooms serves meetings in turn, each by another of its UIDs" {
+  first = "UID:o | DTSTART:20270309T100000Z | DURATION:PT1H"
+  second = "UID:e | DTSTART:20270309T110000Z | DURATION:PT1H"
+  expect in_halls([first, second], [hall("o")], [hall("e")]) == []
+}
+
+test "two meetings at once can't share a booking of two rooms, unless each made its own" {
+  expect in_halls([hall(each("m", "o", "e")), hall("n")], [hall("o")], [hall("e")]) == [:no_room]
+  expect in_halls([hall("o"), hall("e")], [hall("o")], [hall("e")]) == []
+}
+
+test "an invitation that both rooms have doesn't hide a double in one of them" {
+  (both, single) =
+    ([hall("m"), hall(each("a", "z"))], [hall("m", place: each("Oak, Elm", "Elm, Oak"))])
+  expect in_halls([hall("m")], both, single) == [:unused]
+  expect in_halls([hall("m")], single, both) == [:unused]
+}
+
+test "a copy in another calendar, with another title, doesn't keep two rooms' bookings apart" {
+  exports = [
+    ("Oak", hall("o")),
+    ("Elm", hall("e")),
+    ("All rooms", hall(each("o", "e"), "Busy")),
+  ].map(((name, event)) => Export { name, bytes: samples.named(name, [event]).into_bytes() })
+  expect in_march(without_zones("m", []), exports).booking_count == 1
+}

@@ -1,6 +1,7 @@
 // An office's meetings and bookings around a period, as two plain lists.
 import ./days { Day, day_seconds, midnight }
-import ./office { Office }
+import ./joints
+import ./office { Office, bookings_of }
 import ./series { Occurrence }
 import ./spans { Span }
 
@@ -23,7 +24,10 @@ const margin = 31 * day_seconds
 
 // Copies of one invitation, as in two people's calendars, count once.
 pub spec fn are_copies(a: Occurrence, b: Occurrence) -> Bool {
-  a.label.shares_uid(b.label) and a.span == b.span and a.label.place_key == b.label.place_key
+  a.label.uid != ""
+    and a.label.uid == b.label.uid
+    and a.span == b.span
+    and a.label.place_key == b.label.place_key
 }
 
 // `kept` has each of `all` that takes any time, in some order, but only one of a set of copies.
@@ -90,9 +94,15 @@ pub fn expand(office: Office, period: Period) -> Expansion {
 
   // No occurrence of the calendars' series is lost, and none is added.
   claim stands_for(result.meetings, office.meetings_in(result.known))
-  claim stands_for(result.bookings, office.bookings_in(result.known))
-  claim if office.meetings_in(result.known) == office.bookings_in(result.known) {
-    result.meetings == result.bookings
+  claim if arranged(office.bookings_in(result.known), result.rooms) returns apart {
+    stands_for(apart, office.bookings_in(result.known))
+      and joints.stands_for(result.bookings, apart, office.calendar_names())
+  }
+
+  claim if office.bookings_in(result.known) returns all {
+    if office.meetings_in(result.known) == all and joints.are_absent(all, office.calendar_names()) {
+      result.meetings == result.bookings
+    }
   }
 
   span = Span {
@@ -102,16 +112,18 @@ pub fn expand(office: Office, period: Period) -> Expansion {
 
   known = Span { start: span.start - margin, end: span.end + margin }
   meetings = office.meetings_in(known)
-  bookings = office.bookings_in(known)
+  diaries = office.diaries_in(known)
+  bookings = bookings_of(diaries)
   left_out = meetings.count(it => it.span.is_empty() and span.has(it.span.start))
     + bookings.count(it => it.span.is_empty() and span.has(it.span.start))
 
   rooms = office.rooms()
+  in_order = arranged(meetings, rooms)
   Expansion {
     period: span,
     known,
-    meetings: arranged(meetings, rooms),
-    bookings: arranged(bookings, rooms),
+    bookings: joints.joined(arranged(bookings, rooms), diaries, office.calendar_names(), in_order),
+    meetings: in_order,
     rooms,
     left_out,
   }

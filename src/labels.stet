@@ -4,6 +4,7 @@ import unicode
 // What the calendar doesn't say is empty. The keys are the same names, in a form for comparing.
 pub type Label {
   pub readonly uid: Text,
+  other_uids: List<Text> = [],  // A booking of several rooms may have one in each room's calendar.
   pub readonly title: Text,
   pub readonly place: Text,
   pub readonly title_key: Text,
@@ -12,6 +13,9 @@ pub type Label {
   place_parts: List<Text>,               // The key of each place that this one may list.
   booked_parts: List<Text>,              // Those of them that are some booking's whole place.
 }
+  // So a label with any UID shares one with itself.
+  claim @other_uids.is_empty() or not @uid.is_empty()
+
   // So a place shares a room with itself, and a missing one shares none.
   claim not @place_parts.has("") and every part in @booked_parts { @place_parts.has(part) }
   claim if @place_key.is_empty() { @place_parts.is_empty() } else { @place_parts.has(@place_key) }
@@ -73,7 +77,14 @@ pub fn Label.new(uid: Str, title: Str, place: Str, booked: Set<Text> = Set()) ->
   }
 }
 
-pub fn Label.shares_uid(self, other: Label) -> Bool { not @uid.is_empty() and @uid == other.uid }
+pub fn Label.with_uid(self, uid: Str) -> Label {
+  if @uid.is_empty() { return Label { ..self, uid } }
+  Label { ..self, other_uids: @other_uids + [copy uid] }
+}
+
+pub fn Label.shares_uid(self, booking: Label) -> Bool {
+  not @uid.is_empty() and (@uid == booking.uid or booking.other_uids.has(@uid))
+}
 
 pub fn Label.shares_title(self, other: Label) -> Bool {
   not @title_key.is_empty() and @title_key == other.title_key
@@ -98,6 +109,12 @@ pub fn Label.stands_in_for(self, other: Label, meeting: Label) -> Bool {
 // may be a link, or a room that's spelled differently, so it tells nothing.
 pub fn Label.names_room(self, rooms: Set<Text>) -> Bool {
   @place_parts.any(part => rooms.has(part))
+}
+
+pub fn Label.lists(self, place_key: Str) -> Bool { @place_parts.has(place_key) }
+
+pub fn Label.lists_several(self, place_keys: Set<Text>) -> Bool {
+  @place_parts.size > 1 and @place_parts.count(part => place_keys.has(part)) > 1
 }
 
 // Whether this meeting names one of the office's rooms, but not the booking's.

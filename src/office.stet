@@ -22,9 +22,21 @@ pub fn Office.meetings_in(self, window: Span) -> List<Occurrence> {
   @meetings.flat_map(calendar => calendar.meetings(window, @booked))
 }
 
-pub fn Office.bookings_in(self, window: Span) -> List<Occurrence> {
-  @bookings.flat_map(calendar => calendar.bookings(window, @booked))
+// What one calendar of bookings expands to.
+pub data Diary { name_key: Text, bookings: List<Occurrence> }
+
+pub fn Office.diaries_in(self, window: Span) -> List<Diary> {
+  @bookings.map(it => Diary { name_key: it.name_key(), bookings: it.bookings(window, @booked) })
 }
+
+pub fn bookings_of(diaries: [Diary]) -> List<Occurrence> { diaries.flat_map(it => it.bookings) }
+
+pub fn Office.bookings_in(self, window: Span) -> List<Occurrence> {
+  bookings_of(@diaries_in(window))
+}
+
+// The key of each name that a calendar of bookings has.
+pub fn Office.calendar_names(self) -> Set<Text> { Set.of(@bookings.map(it => it.name_key())) }
 
 // The key of each place that the bookings mention, whenever that is.
 pub fn Office.rooms(self) -> Set<Text> {
