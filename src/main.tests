@@ -276,3 +276,19 @@ test "two bookings of two rooms in one calendar are still a double" with scenari
     ])
   })
 }
+
+const plan_in_oak = "SUMMARY:Plan | LOCATION:Oak"
+
+test "a changed occurrence with a rule of its own is refused" with scenarios {
+  with_tool(() => {
+    own_rule = "RRULE:FREQ=WEEKLY;BYDAY=WE;COUNT=3"
+    meetings = [
+      "UID:m | {plan_in_oak} | {on(2)} | {weekly(2)}",
+      "UID:m | {plan_in_oak} | {on(10)} | RECURRENCE-ID:20270309T100000Z | {own_rule}",
+    ]
+
+    bookings = ["UID:a | {plan_in_oak} | {on(2)}", "UID:b | {plan_in_oak} | {on(10)} | {own_rule}"]
+    expect list_march(meetings, [samples.named("", bookings)])
+      == trouble("m.ics, line 17: RRULE repeats a changed occurrence, and isn't its series' own")
+  })
+}
