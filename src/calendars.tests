@@ -142,3 +142,68 @@ test "a tie is refused if it decides whether a change to another room was declin
     samples.named("Oak", versions + ["{change_of(2)} | LOCATION:Elm"])
   ) fails office.Refusal.invalid("x", Invalid { line: 10, .. })
 }
+
+// A line that makes an event repeat, and the same in other words.
+table Repeat | line: Str                                 | restated: Str {
+  weekdays   | "RRULE:FREQ=WEEKLY;BYDAY=MO,TU"           | "rrule:BYDAY=TU,MO;INTERVAL=1;FREQ=WEEKLY"
+  thrice     | "RRULE:FREQ=DAILY;COUNT=3"                | "RRULE:COUNT=3;FREQ=DAILY"
+  dates      | "RDATE:20270320T100000Z,20270321T100000Z" | "RDATE:20270321T100000Z"
+  day        | "RDATE;VALUE=DATE:20270322"               | "RDATE:20270322T100000Z"
+  period     | "RDATE:20270320T100000Z/PT3H"             | "RDATE:20270320T100000Z/20270320T130000Z"
+}
+
+type Repeats = List<Repeat> where it.size <= 3
+
+// What becomes of a change. Only a room's answer in an export of bookings counts.
+type Fate = stands | cancelled | outdated | declined
+
+// Where the change's series is.
+type Home = beside | apart | other_calendar | changed_already | missing
+
+test "a change that stands is refused at the first repeat that its series lacks" (
+  of_series: Repeats,
+  of_change: Repeats,
+  is_restated: Bool,
+  fate: Fate,
+  home: Home,
+  are_bookings: Bool,
+) {
+  whole = "UID:p | DTSTART:20270301T100000Z | DURATION:PT1H"
+    + of_series.map(it => " | {it.line}").join("")
+  moved = "{change_of(2)} | DTSTART:20270305T150000Z" + match fate {
+    :cancelled => " | STATUS:CANCELLED"
+    :declined => " | {attendee("ROOM", "Oak", "DECLINED")}"
+    :stands | :outdated => ""
+  }
+
+  // The change comes first, with its repeats from line 4 on.
+  repeats = of_change.map(it => "{if is_restated { it.restated } else { it.line }} | ").join("")
+  exports = [repeats + moved, moved].map(change => {
+    var events: List<Text> = [change]
+    if fate is :outdated { events.push("{change_of(2)} | SEQUENCE:1") }
+    match home {
+      :beside => samples.named("Oak", events + [whole])
+      :apart => samples.named("Oak", events) + samples.named("Oak", [whole])
+      :other_calendar => samples.named("Oak", events) + samples.named("Elm", [whole])
+      :changed_already => samples.named("Oak", events) + samples.named("Oak", [whole, change_of(2)])
+      :missing => samples.named("Oak", events + [whole.replace("UID:p", "UID:q")])
+    }
+  })
+
+  stands = fate is :stands or (fate is :declined and not are_bookings)
+  if stands and of_change.find_where(it => home is :missing or not of_series.has(it)) is some(own) {
+    expect refused_line(exports[0], are_bookings) == 4 + own
+  } else if are_bookings {
+    expect bookings_in(exports[0]) == bookings_in(exports[1])
+  } else {
+    expect meetings_in(exports[0]) == meetings_in(exports[1])
+  }
+}
+
+fn refused_line(export: Str, are_bookings: Bool = false) -> Int? {
+  _ = (if are_bookings { bookings_in(export) } else { meetings_in(export) }) catch refusal {
+    return if refusal is :invalid(_, invalid) { invalid.line } else { none }
+  }
+
+  none
+}
