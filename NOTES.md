@@ -8,7 +8,6 @@
 - **Should the office supply a list of its rooms?** Without one, they're guessed from the bookings' places. A meeting in "Elm" can be paired with Oak by equal times, if Elm is only ever booked as "Elm, Floor 2".
 - **Should a few minutes with a shared title beat equal times?** They do. If a "1:1" overlaps the spare minutes of the next "1:1" booking, it's told to extend that, and its own room, booked under a person's name, is listed to release.
 - **How many rooms does a meeting need?** One. A meeting in "Oak, Elm" with only Oak booked isn't reported, and an overflow room that shares only the meeting's title is listed to release.
-- **Should a changed occurrence with a rule of its own be refused?** The rule is ignored, since it may only be a copy of the series'. If it was meant, its repeats are lost and their rooms are listed to release, against rule 5 below.
 - **Should a carriage return inside a line be refused?** It's kept as text, since a description may have one. If it was meant to end the line, the next property can be lost, against rule 5 too.
 - **Does cancelling a series cancel all of it?** A changed occurrence still stands, and so does an older version in another VCALENDAR of the export. Their rooms aren't listed to release.
 - **Are 31 days around the period enough?** An unused hold of many months is listed to shorten, and a meeting whose booking ran out earlier is listed to book. Looking further would take longer.
@@ -29,7 +28,8 @@ Reading:
 - A time that a clock change skips or repeats takes the offset from before the change. The report marks the second pass through a repeated hour.
 - An all-day series whose UNTIL is at 00:00:00 or 23:59:59 UTC ends on that date. Any other time in UTC is read on the office's clock.
 - A series' start is always an occurrence, even if its rule wouldn't make it.
-- A changed occurrence keeps the series' title, place, start, length and attendees unless it gives its own. It stands even if the series is cancelled, or has no such occurrence. A rule or a list of dates of its own is ignored.
+- A changed occurrence keeps the series' title, place, start, length and attendees unless it gives its own. It stands even if the series is cancelled, or has no such occurrence.
+- If a changed occurrence stands, and has an RRULE or RDATE that its series doesn't also have, or the export lacks the series, the export is refused with that property's line. A mere copy is ignored, in whatever order its parts are written, and so are some of the series' own dates. If the change's VCALENDAR lacks the series, a copy from any other in the export will do. RANGE=THISANDFUTURE is refused with any RRULE.
 - A change whose own VCALENDAR lacks its series applies to that series in the export's other calendars of the same name, unless they change that occurrence themselves.
 - Of events with the same UID and RECURRENCE-ID in one calendar, the highest SEQUENCE counts. A tie between two that differ is refused. Their attendees may differ, so long as both are declined or neither is.
 - A booking that its room declined counts as cancelled. The room is the attendee with a CUTYPE of ROOM or RESOURCE whose CN is the calendar's name or, failing that, the booking's whole place. A CN is compared as a place is. If the room is listed twice, one DECLINED is enough. Nobody else's answer matters, and nor does any in the meetings' export.

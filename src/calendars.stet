@@ -8,9 +8,11 @@ import ./spans { Span }
 
 pub type Calendar { name: Text, series: List<Series> }
 
-// An answer doesn't raise the SEQUENCE, so the attendees are left to `cancel_declined`.
+// An answer doesn't raise the SEQUENCE, so the attendees are left to `cancel_declined`. The repeats
+// have their lines, so they're compared as rules and extras.
 fn says_the_same(a: Event, b: Event) -> Bool {
-  a.line == b.line or Event { ..a, line: b.line, attendees: b.attendees } == b
+  a.line == b.line
+    or Event { ..a, line: b.line, own_repeats: b.own_repeats, attendees: b.attendees } == b
 }
 
 fn tie_between(a: Event, b: Event) -> Invalid {
@@ -44,7 +46,12 @@ fn series_of(members: [Event]) -> Series {
   main: Event? = if mains.is_empty() { none } else { latest(mains) }
   changes = members.filter(event => event.replaces is not none)
   versions = changes.group_by(change => replaced_instant(change, main))
-  Series { main, changes: versions.values().map(each => latest(each)) }
+  var newest = versions.values().map(each => latest(each))
+  if main is some(whole) {
+    for edit change in newest { change.drop_copied_repeats(whole) }
+  }
+
+  Series { main, changes: newest }
 }
 
 fn may_be_damaged_event(other: Component) -> Bool {
@@ -91,11 +98,11 @@ fn can_adopt(whole: Series, change: Event) -> Bool {
 // Some exports have a VCALENDAR for each event, which parts a change from its series. This gives
 // such a change to the series with its UID, in those of one export's calendars that have its name.
 pub fn with_changes_joined(all: [Calendar]) -> List<Calendar> {
-  var homes = Map<(Text, Text), List<(Size, Size)>>()
+  var homes = Map<Text, List<(Size, Size)>>()
   for at, calendar in all {
     for index, each in calendar.series {
       if each.main?.uid is some(uid) and not uid.is_empty() {
-        homes.get_or_insert((calendar.name, uid), []).push((at, index))
+        homes.get_or_insert(uid, []).push((at, index))
       }
     }
   }
@@ -105,8 +112,15 @@ pub fn with_changes_joined(all: [Calendar]) -> List<Calendar> {
     for index, each in calendar.series {
       if each.main is not none { continue }
       joined[at].series[index].changes.clear()
-      for change in each.changes {
-        possible = homes.get((calendar.name, change.uid else "")) else []
+      for stray in each.changes {
+        // A repeat is a mere copy if the series has it anywhere in the export.
+        anywhere = homes.get(stray.uid else "") else []
+        var change = copy stray
+        for (c, s) in anywhere {
+          if all[c].series[s].main is some(whole) { change.drop_copied_repeats(whole) }
+        }
+
+        possible = anywhere.filter(((c, _)) => all[c].name == calendar.name)
         takers = possible.filter(((c, s)) => can_adopt(all[c].series[s], change))
         for (c, s) in takers { joined[c].series[s].changes.push(change) }
         if not takers.is_empty() { continue }
@@ -149,6 +163,18 @@ pub fn Calendar.cancel_declined(edit self) {
 
     for edit change in each.changes {
       change.is_cancelled = change.is_cancelled or is_declined(change, each.main, @name)
+    }
+  }
+}
+
+// A change is one occurrence, so any repeats of its own would be lost. This comes last, when it's
+// known which changes stand.
+pub fn Calendar.refuse_own_repeats(self) {
+  for each in @series {
+    for change in each.changes {
+      if not change.is_cancelled and change.own_repeats?.properties.first() is some(own) {
+        fail own.invalid("repeats a changed occurrence, and isn't its series' own")
+      }
     }
   }
 }

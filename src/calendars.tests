@@ -207,3 +207,24 @@ fn refused_line(export: Str, are_bookings: Bool = false) -> Int? {
 
   none
 }
+
+test "a change may be given twice with a copy of its series' rule" {
+  change = "{change_of(2)} | RRULE:FREQ=DAILY;COUNT=5"
+  expect meetings_in(samples.named("", [daily, change, change])).size == 5
+}
+
+test "a change's rule isn't a copy for being in another version of its series" {
+  shorter = daily.replace("COUNT=5", "COUNT=3")
+  own = samples.named("", ["RRULE:FREQ=DAILY;COUNT=5 | {change_of(2)}", shorter])
+  expect refused_line(own + samples.named("", [daily])) == 3
+}
+
+test "a change to this and later occurrences is refused for dates or a rule of its own" {
+  range = change_of(2).replace("-ID", "-ID;RANGE=THISANDFUTURE")
+  expect refused_line(samples.named("", ["RDATE:20270320 | {range}", daily])) == 3
+  reason = "RECURRENCE-ID has RANGE=THISANDFUTURE, which can't go with the RRULE at line 3"
+  expect meetings_in(samples.named("", [
+    "RRULE:FREQ=WEEKLY | {range}",
+    daily,
+  ])) fails office.Refusal.invalid("x", Invalid { line: 5, reason })
+}

@@ -56,6 +56,9 @@ pub data Extra { start: Time, length: Length? }
 // The occurrence that an event stands in for, by its original start.
 pub data Replaced { start: Time, and_later: Bool }
 
+// A changed occurrence's RRULE and RDATE lines, and the zones to read them by.
+pub data Repeats { properties: List<Property>, clocks: Clocks }
+
 pub data Event {
   line: Int,
   uid: Text?,
@@ -70,6 +73,7 @@ pub data Event {
   rules: List<Rule>,
   extras: List<Extra>,
   exceptions: List<Time>,
+  own_repeats: Box<Repeats>?,  // For a change, those that aren't known to be its series' too.
   attendees: List<Attendee>,
   rivals: List<Event> = [],  // Versions with the same SEQUENCE that differ only in their attendees.
 }
@@ -112,6 +116,29 @@ fn read_extra(property: Property, text: Str, first: Time, clocks: Clocks) -> Ext
   Extra { start, length: length_until(start, clocks.time_in(property, end), property) }
 }
 
+// Leaves a change with the repeats that `main` doesn't have. Its dates are read as they would be in
+// `main`, so that a copy is the same though the occurrence has moved.
+pub fn Event.drop_copied_repeats(edit self, main: Event) {
+  edit repeats = @own_repeats else return
+  listed = Set.of(main.extras.map(extra => (extra.start.instant(), extra.length)))
+  repeats.properties = repeats.properties.filter(property => {
+    if property.name == "RRULE" {
+      rule = recurrence.parse(property)
+      return not main.rules.any(it => it.is_same_as(rule))
+    }
+
+    property.value.split(',').any(text => {
+      extra = read_extra(property, text, main.start, repeats.clocks)
+      not listed.has((extra.start.instant(), extra.length))
+    })
+  })
+}
+
+fn read_repeats(block: Component, clocks: Clocks) -> Box<Repeats>? {
+  properties = block.properties.filter(property => property.name is "RRULE" | "RDATE")
+  if properties.is_empty() { none } else { Box.of(Repeats { properties, clocks }) }
+}
+
 // The trimmed text of a property that may be missing.
 pub fn text_in(block: Component, name: Str) -> Text? {
   text = (try block.optional(name)).text()
@@ -127,8 +154,14 @@ fn read_replaced(block: Component, clocks: Clocks) -> Replaced? {
   property = try block.optional("RECURRENCE-ID")
   start = clocks.time_of(property)
   range = property.parameters.get("RANGE") else return Replaced { start, and_later: false }
-  if range.upper_ascii() != "THISANDFUTURE" or block.optional("RRULE") is not none {
+  if range.upper_ascii() != "THISANDFUTURE" {
     fail property.invalid("may only have RANGE=THISANDFUTURE, and then no RRULE")
+  }
+
+  if block.optional("RRULE") is some(rule) {
+    fail property.invalid(
+      "has RANGE=THISANDFUTURE, which can't go with the RRULE at line {rule.line}"
+    )
   }
 
   Replaced { start, and_later: true }
@@ -167,6 +200,7 @@ pub fn read_event(block: Component, clocks: Clocks) -> Event {
     rules: block.every_property("RRULE").map(recurrence.parse),
     extras,
     exceptions,
+    own_repeats: if replaces is none { none } else { read_repeats(block, clocks) },
     attendees: attendees.read(block),
   }
 }

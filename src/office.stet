@@ -81,8 +81,9 @@ fn calendars_of_export(
 ) -> List<Calendar> {
   var all = sources.map(it => calendars.read(it.block, Clocks { by_name: it.zones, home }))
   if all.size > 1 { all = calendars.with_changes_joined(all) }
-  if are_bookings {
-    for edit calendar in all { calendar.cancel_declined() }
+  for edit calendar in all {
+    if are_bookings { calendar.cancel_declined() }
+    calendar.refuse_own_repeats()
   }
 
   all

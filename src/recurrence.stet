@@ -99,6 +99,12 @@ pub fn parse(property: Property) -> Rule {
   rule
 }
 
+// Whether the two have the same parts. Only the weekdays are kept in the order that they're
+// written.
+pub fn Rule.is_same_as(self, other: Rule) -> Bool {
+  Set.of(@weekdays) == Set.of(other.weekdays) and Rule { ..self, weekdays: other.weekdays } == other
+}
+
 // Whatever a rule leaves unsaid is taken from the series' first occurrence.
 fn Rule.completed(take self, first: Stamp) -> Rule {
   day = day_of(first.wall)
