@@ -292,3 +292,27 @@ test "a changed occurrence with a rule of its own is refused" with scenarios {
       == trouble("m.ics, line 17: RRULE repeats a changed occurrence, and isn't its series' own")
   })
 }
+
+test "a carriage return that would swallow a rule is refused" with scenarios {
+  with_tool(() => {
+    meeting = "UID:m | {plan_in_oak} | {on(2)} | DESCRIPTION:Agenda\r{weekly(4)}"
+    bookings = samples.named("", ["UID:b | {plan_in_oak} | {on(2)} | {weekly(4)}"])
+    expect list_march([meeting], [bookings])
+      == trouble("m.ics, line 8: RRULE comes after a carriage return with no line feed")
+  })
+}
+
+test "a carriage return in a text, and a copy of a series' rule, are harmless" with scenarios {
+  with_tool(() => {
+    meetings = [
+      "UID:m | {plan_in_oak} | {on(2)} | {weekly(4)} | DESCRIPTION:Agenda\rFirst item: budget",
+      "UID:m | {plan_in_oak} | {on(10)} | RECURRENCE-ID:20270309T100000Z | {weekly(4)}",
+    ]
+
+    bookings = samples.named("", ["UID:b | {plan_in_oak} | {on(2)} | {weekly(4)}"])
+    expect list_march(meetings, [bookings]) == found([
+      `2027-03-09 release "Plan" (Oak), 10:00-11:00`,
+      `2027-03-10 book "Plan" (Oak), 10:00-11:00`,
+    ])
+  })
+}
