@@ -141,6 +141,8 @@ fn read_repeats(block: Component, clocks: Clocks) -> Box<Repeats>? {
 
 // The trimmed text of a property that may be missing.
 pub fn text_in(block: Component, name: Str) -> Text? {
+  proved require ics.is_read(name)
+
   text = (try block.optional(name)).text()
   copy unicode.trim(text)
 }

@@ -17,6 +17,15 @@ pub data Component {
 // The standard nests three deep. This only keeps a damaged file from exhausting the stack.
 const max_depth = 100
 
+// The name of each property that the program reads.
+const read_names: [Str; 18] = [
+  "ATTENDEE", "DTEND", "DTSTART", "DURATION", "EXDATE", "EXRULE", "LOCATION", "RDATE",
+  "RECURRENCE-ID", "RRULE", "SEQUENCE", "STATUS", "SUMMARY", "TZID", "TZOFFSETFROM", "TZOFFSETTO",
+  "UID", "X-WR-CALNAME",
+]
+
+pub fn is_read(name: Str) -> Bool { read_names.has(name) }
+
 // The standard has no _ or . in a name, but some programs use them in names of their own.
 fn is_name(text: Str) -> Bool {
   not text.is_empty()
@@ -44,17 +53,23 @@ pub fn Property.text(self) -> Text {
 }
 
 pub fn Component.every_property(self, name: Str) -> List<Property> {
+  proved require is_read(name)
+
   @properties.filter(property => property.name == name)
 }
 
 // Refuses a repeated property, since there's no telling which one was meant.
 pub fn Component.optional(self, name: Str) -> Property? {
+  proved require is_read(name)
+
   var found = @every_property(name)
   if found.size > 1 { fail found[1].invalid("appears twice") }
   found.pop()
 }
 
 pub fn Component.required(self, name: Str) -> Property {
+  proved require is_read(name)
+
   @optional(name) else fail Invalid { line: @line, reason: "{@name} has no {name}" }
 }
 

@@ -45,3 +45,16 @@ test "a damaged name is refused, and isn't skipped as an unknown one" {
 }
 
 expect only_property("x-Vendor_2.id;FLAG:1").name == "X-VENDOR_2.ID"
+
+test "a line that the program needs is never taken for the text before it" {
+  name = each(read_names.map(it => copy it) + ["BEGIN", "END"])
+  needed = "{each(name, name.lower_ascii())}{each(":", ";X=1:")}A"
+  note = each("DESCRIPTION:Agenda", "X-NOTE:", "COMMENT:a\rb", "COMMENT:a\r", "X-NOTE;X=\"a")
+  expect only_property("{note}\r{needed}") fails Invalid { line: 2, .. }
+}
+
+test "any other carriage return stays text" {
+  after =
+    each("", "First item: budget", "Status : open", "End", "Ending:", " UID:a", "COMMENT:a", "é")
+  expect only_property("DESCRIPTION:Agenda\r{after}.").value == "Agenda\r{after}."
+}
