@@ -8,7 +8,6 @@
 - **Should the office supply a list of its rooms?** Without one, they're guessed from the bookings' places. A meeting in "Elm" can be paired with Oak by equal times, if Elm is only ever booked as "Elm, Floor 2".
 - **Should a few minutes with a shared title beat equal times?** They do. If a "1:1" overlaps the spare minutes of the next "1:1" booking, it's told to extend that, and its own room, booked under a person's name, is listed to release.
 - **How many rooms does a meeting need?** One. A meeting in "Oak, Elm" with only Oak booked isn't reported, and an overflow room that shares only the meeting's title is listed to release.
-- **Should a carriage return inside a line be refused?** It's kept as text, since a description may have one. If it was meant to end the line, the next property can be lost, against rule 5 too.
 - **Does cancelling a series cancel all of it?** A changed occurrence still stands, and so does an older version in another VCALENDAR of the export. Their rooms aren't listed to release.
 - **Are 31 days around the period enough?** An unused hold of many months is listed to shorten, and a meeting whose booking ran out earlier is listed to book. Looking further would take longer.
 - **What if two tables for the office's zone contradict each other?** Its clock makes the changes of both, since a table that only covers a few years looks like one whose rules have ended.
@@ -24,6 +23,7 @@
 ## Other rules
 Reading:
 - These are refused: hourly and finer rules, BYWEEKNO, EXRULE, RSCALE, free/busy exports, text that isn't UTF-8, a property whose name has a space or another stray character, an event that isn't directly inside an outermost VCALENDAR, an unknown block that has a DTSTART and no X- name, and a time zone with no table in its calendar, other than UTC.
+- A carriage return inside a line is refused, with its line, if it's directly followed by BEGIN, END or the name of a property that the program reads, in either case, and then a colon or semicolon. That goes for the line once it's unfolded, in any block. Any other stays text.
 - All-day events and times with no zone are in the office's zone. If no booking has a zone, the office's is the one that most meetings use, or else UTC.
 - A time that a clock change skips or repeats takes the offset from before the change. The report marks the second pass through a repeated hour.
 - An all-day series whose UNTIL is at 00:00:00 or 23:59:59 UTC ends on that date. Any other time in UTC is read on the office's clock.

@@ -75,9 +75,28 @@ pub fn Component.required(self, name: Str) -> Property {
 
 data Line { number: Int, bytes: List<u8> }
 
+// A carriage return inside a line. It's on the file's line `number`, and at `at` in the unfolded
+// one at `index`.
+data Return { number: Int, index: Size, at: Size }
+
+const name_ends = ascii_set(":;\r")
+
+// If it was meant to end the line, then what follows mustn't be lost as text.
+fn refuse_if_it_hides(it: Return, line: Line) {
+  rest = line.bytes[it.at + 1..]
+  end = rest.find_in(name_ends) else return
+  name = rest[..end].utf8_lossy().upper_ascii()
+  if rest[end] == '\r' or not (name is "BEGIN" | "END" or is_read(name)) { return }
+  folded = if it.number == line.number { "" } else { ", in what starts at line {line.number}" }
+  fail Invalid {
+    line: it.number,
+    reason: "{name} comes after a carriage return with no line feed{folded}",
+  }
+}
+
 // This works on bytes, since some programs fold a line in the middle of a character.
 fn unfold(file: [u8]) -> List<Line> {
-  var lines = List<Line>(), number = 0
+  var lines = List<Line>(), returns = List<Return>(), number = 0
   for raw in (file.strip_prefix("\u{feff}") else file).split('\n') {
     number += 1
     bytes = raw.strip_suffix("\r") else raw
@@ -87,8 +106,17 @@ fn unfold(file: [u8]) -> List<Line> {
     } else {
       lines.push(Line { number, bytes: copy bytes })
     }
+
+    if not bytes.has('\r') { continue }
+    index = lines.size - 1
+    start = lines[index].bytes.size - bytes.size
+    for at, byte in bytes {
+      if byte == '\r' { returns.push(Return { number, index, at: start + at }) }
+    }
   }
 
+  // What follows one may be folded too.
+  for it in returns { refuse_if_it_hides(it, lines[it.index]) }
   lines
 }
 

@@ -58,3 +58,10 @@ test "any other carriage return stays text" {
     each("", "First item: budget", "Status : open", "End", "Ending:", " UID:a", "COMMENT:a", "é")
   expect only_property("DESCRIPTION:Agenda\r{after}.").value == "Agenda\r{after}."
 }
+
+test "a carriage return that hides a property is refused at its own line, wherever that's folded" {
+  line = "DESCRIPTION:Agenda\rRRULE:FREQ=DAILY"
+  at = each(1..line.size)
+  expected = if line[..at].has('\r') { 2 } else { 3 }
+  expect only_property("{line[..at]}\r\n {line[at..]}") fails Invalid { line: expected, .. }
+}
