@@ -11,7 +11,7 @@ pub type Label {
   pub readonly place_key: Text,
   pub readonly place_names: List<Text>,  // What stands between its separators, sorted.
   place_parts: List<Text>,               // The key of each place that this one may list.
-  booked_parts: List<Text>,              // Those of them that are some booking's whole place.
+  booked_parts: List<Text>,              // The shorter ones that are some booking's whole place.
 }
   // So a label with any UID shares one with itself.
   claim @other_uids.is_empty() or not @uid.is_empty()
@@ -72,7 +72,7 @@ pub fn Label.new(uid: Str, title: Str, place: Str, booked: Set<Text> = Set()) ->
     title_key: unicode.name_key(title),
     place_key,
     place_names,
-    booked_parts: place_parts.filter(part => booked.has(part)),
+    booked_parts: place_parts.filter(part => part != place_key and booked.has(part)),
     place_parts,
   }
 }
