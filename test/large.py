@@ -7,9 +7,10 @@ from datetime import date, timedelta
 ROOMS, HOURS, MONDAY = 100, range(9, 17), date(2027, 1, 4)
 
 
-def save(path, events):
-    with open(path, "w") as file:
-        file.write("BEGIN:VCALENDAR\n")
+def save(path, events, name=None):
+    """A calendar with a name is added to what the file has."""
+    with open(path, "a" if name else "w") as file:
+        file.write("BEGIN:VCALENDAR\n" + (f"X-WR-CALNAME:{name}\n" if name else ""))
         for event in events:
             file.write("\n".join(["BEGIN:VEVENT", *event, "END:VEVENT\n"]))
         file.write("END:VCALENDAR\n")
@@ -39,6 +40,19 @@ text = report("2027-01-01", "2027-12-31")
 assert "Compared 124,000 meetings with 208,000 bookings." in text, text[:500]
 assert "no meeting uses (84,000)" in text, text[:500]
 assert text.count("every weekday since 15 March 2027\n") == 400 and len(text.splitlines()) == 804
+
+# Each meeting has two rooms, and is in both their calendars under different UIDs.
+save("meetings.ics", (event(f"{room}, Room {room + 1}", MONDAY, hour, rule)
+                      for room in range(0, ROOMS, 2) for hour in HOURS))
+save("bookings.ics", [])
+for room in range(ROOMS):
+    both = f"{room // 2 * 2}, Room {room // 2 * 2 + 1}"
+    answer = f"ATTENDEE;CUTYPE=ROOM;CN=Room {room};PARTSTAT={'DECLINED' if room < 3 else 'ACCEPTED'}:x"
+    save("bookings.ics", (event(both, MONDAY, hour, rule, answer, f"UID:{room}-{hour}")
+                          for hour in HOURS), f"Room {room}")
+text = report("2027-01-01", "2027-12-31")
+assert "Compared 104,000 meetings with 101,920 bookings." in text, text[:500]
+assert "have no room (2,080)" in text and "RELEASE" not in text, text[:500]
 
 # A series with no end, over every date there is.
 save("meetings.ics", [])
