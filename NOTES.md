@@ -1,16 +1,8 @@
 # Notes
 
 ## Open questions
-- **Which format are the exports in?** The spec names none. The program reads iCalendar (.ics), whose VTIMEZONE blocks are the offset tables.
-- **Are equal times enough to pair a meeting with a booking?** The spec says that series with the same times agree, so they are, unless the meeting names another room. But an abandoned booking can then hide behind an unrelated meeting that has no room. So the report counts such pairs, and `--strict` doesn't make them.
-- **Is a mere overlap enough?** No. With no UID, room or title in common, a booking from 09:45 to 11:00 isn't paired with a meeting from 10:00 to 11:00. One is listed to release, and the other to book.
-- **Does every meeting need a room?** The spec doesn't exempt any, so online and all-day events are reported too.
-- **Should the office supply a list of its rooms?** Without one, they're guessed from the bookings' places. A meeting in "Elm" can be paired with Oak by equal times, if Elm is only ever booked as "Elm, Floor 2".
-- **Should a few minutes with a shared title beat equal times?** They do. If a "1:1" overlaps the spare minutes of the next "1:1" booking, it's told to extend that, and its own room, booked under a person's name, is listed to release.
-- **How many rooms does a meeting need?** One. A meeting in "Oak, Elm" with only Oak booked isn't reported, and an overflow room that shares only the meeting's title is listed to release.
-- **Does cancelling a series cancel all of it?** A changed occurrence still stands, and so does an older version in another VCALENDAR of the export. Their rooms aren't listed to release.
-- **Are 31 days around the period enough?** An unused hold of many months is listed to shorten, and a meeting whose booking ran out earlier is listed to book. Looking further would take longer.
-- **What if two tables for the office's zone contradict each other?** Its clock makes the changes of both, since a table that only covers a few years looks like one whose rules have ended.
+- **Should a booking of two rooms count once if two simultaneous meetings each have one of its UIDs?** It doesn't, if both have exactly its times. By rule 3 those agree, and as one booking it would leave one of them without a room.
+- **Does a cancelled or declined booking show that its place is a room which two lists can share?** It doesn't, since cancelled events don't count. So if plain "Oak" is only ever in those, "Oak; catering" doesn't match "Oak; bring laptop".
 
 ## Rules that must always hold
 1. The dates in the findings are exactly the mismatched occurrences. None is added, lost or told twice.
@@ -22,13 +14,15 @@
 
 ## Other rules
 Reading:
+- Exports are iCalendar (.ics), whose VTIMEZONE blocks are the offset tables.
 - These are refused: hourly and finer rules, BYWEEKNO, EXRULE, RSCALE, free/busy exports, text that isn't UTF-8, a property whose name has a space or another stray character, an event that isn't directly inside an outermost VCALENDAR, an unknown block that has a DTSTART and no X- name, and a time zone with no table in its calendar, other than UTC.
-- A carriage return inside a line is refused, with its line, if it's directly followed by BEGIN, END or the name of a property that the program reads, in either case, and then a colon or semicolon. That goes for the line once it's unfolded, in any block. Any other stays text.
+- A carriage return inside a line is refused, with its line, if it's directly followed by BEGIN, END or the name of a property that the program reads, in any case, and then a colon or semicolon. That goes for the line once it's unfolded, in any block. Any other stays text.
 - All-day events and times with no zone are in the office's zone. If no booking has a zone, the office's is the one that most meetings use, or else UTC.
+- The office's clock makes the changes of every table with its zone's name, even if they contradict each other.
 - A time that a clock change skips or repeats takes the offset from before the change. The report marks the second pass through a repeated hour.
 - An all-day series whose UNTIL is at 00:00:00 or 23:59:59 UTC ends on that date. Any other time in UTC is read on the office's clock.
 - A series' start is always an occurrence, even if its rule wouldn't make it.
-- A changed occurrence keeps the series' title, place, start, length and attendees unless it gives its own. It stands even if the series is cancelled, or has no such occurrence.
+- A changed occurrence keeps the series' title, place, start, length and attendees unless it gives its own. It stands even if the series is cancelled, or has no such occurrence. So does an event's older version in another VCALENDAR.
 - If a changed occurrence stands, and has an RRULE or RDATE that its series doesn't also have, or the export lacks the series, the export is refused with that property's line. A mere copy is ignored, in whatever order its parts are written, and so are some of the series' own dates. If the change's VCALENDAR lacks the series, a copy from any other in the export will do. RANGE=THISANDFUTURE is refused with any RRULE.
 - A change whose own VCALENDAR lacks its series applies to that series in the export's other calendars of the same name, unless they change that occurrence themselves.
 - Of events with the same UID and RECURRENCE-ID in one calendar, the highest SEQUENCE counts. A tie between two that differ is refused. Their attendees may differ, so long as both are declined or neither is.
@@ -36,18 +30,20 @@ Reading:
 - Occurrences with the same UID, place and times count once. Cancelled events don't count, and those of no length are left out, with a line in the report.
 - An export of bookings needn't be one room's. A booking's room is its LOCATION, or else its calendar's name (X-WR-CALNAME).
 - Bookings with the same title, place and times count once if they're in differently named calendars and the place lists each of those names, in any order. A meeting with any of their UIDs keeps that booking. Two in one calendar, or in calendars of one name, are still a double.
-- Two such bookings stay apart if each has a meeting of its own, with its UID and exactly its times. By rule 3 those agree, and as one booking they'd leave a meeting without a room.
 - These parts of a place are ignored: Microsoft Teams Meeting, Skype Meeting, Zoom Meeting, Webex Meeting and Google Meet.
 
 Pairing:
+- Every meeting needs a room, even if it's online or all day.
+- Rooms are guessed from the bookings' places. So a meeting in "Elm" can be paired with Oak by equal times, if Elm is only ever booked as "Elm, Floor 2".
+- Equal times alone pair, unless the meeting names another room or `--strict` is given, and the report counts such pairs. A mere overlap doesn't pair, and any overlap with a shared title beats equal times alone.
 - A shared UID pairs first, then a shared room and title, then either of those. For each, equal times come first, then a booking that covers the meeting, and then one that only overlaps it.
 - Between equal claims, the earlier occurrence wins, then the shorter, and then one that names a room.
 - Names are compared without regard to case. A place may list rooms, with commas or semicolons, in any order, and a listed room's own name may have up to eight such parts. A place that the bookings never mention isn't taken for a room, and nor is the name of a calendar whose bookings are all elsewhere.
-- Two places also share a room when both list one that's the whole place of some booking, at any date: its LOCATION, or else its calendar's name. A cancelled or declined booking doesn't count for that.
-- A meeting uses one room at a time, unless it names more or shares their UID. It isn't reported while it has any room, even if it names others too.
+- Two places also share a room when both list one that's the whole place of some booking, at any date: its LOCATION, or else its calendar's name.
+- A meeting uses one room at a time, unless it names more or shares their UID. It isn't reported while it has any room, even if it names others too. An overflow room that shares only its title is released.
 - A second booking of a room is kept if it adds any part of the meeting's place, as "Oak, Elm" or "Oak, Floor 2" may add to "Oak".
 - An occurrence is reported if any of it is in the period, under the day that it starts.
-- The calendars are expanded 31 days beyond each end of the period. An unused booking that runs past that is listed to shorten, and not to release.
+- The calendars are expanded 31 days beyond each end of the period. An unused booking that runs past that is listed to shorten, and not to release. A meeting whose booking ran out before that is listed to book.
 
 Advice:
 - A meeting with no room is listed under EXTEND if an earlier one with its title, place, time of day and length had a room, no later one has, and that booking isn't still on at the meeting's time. Only the expanded time is searched.
