@@ -50,6 +50,19 @@ A meeting is paired with a booking that overlaps it and has the same UID, room o
 
 Advice is only for the dates shown, and "since" means up to the end of the period. "Every second Tuesday" is fortnightly, and "the 2nd Tuesday of every month" is monthly. Weeks start on Monday, and a "weekday" is Monday to Friday.
 
+## Limits, and what to do about them
+
+- **Only iCalendar is read,** and an export is read whole or refused with its line. If a changed occurrence has repeats of its own, make them a new series. If a lone carriage return hides a property, make it a line break. An export needn't be one room's.
+- **Rooms are guessed from the bookings.** "Oak; catering" matches "Oak; bring laptop" only if something is booked in plain "Oak", at any date, so book each room once under its name alone. Don't book plain "Floor 2", or "Oak, Floor 2" will match "Elm, Floor 2".
+- **A booking in several rooms' calendars counts once** only if its title, place and times are the same in each, and the place lists each calendar's name. So name each calendar after its room, and write "Oak, Elm" in both. Two in one calendar are a double: release the extra one from that calendar alone.
+- **Equal times alone pair,** so an abandoned booking can hide behind a meeting with no room. Use `--strict` to see it.
+- **A mere overlap doesn't pair, and any overlap with a shared title beats equal times alone.** Name the room in the meeting, and give it and its booking a title of their own.
+- **Every meeting needs a room.** Leave online and all-day events out of the export if they don't.
+- **One room is enough.** A missing second room isn't reported, and an overflow room that shares only the title is released. To keep it, name both rooms in the meeting.
+- **A cancelled series' changed occurrence stands,** and so does an older version in another VCALENDAR. Cancel the occurrence too, and don't paste old exports in with new ones.
+- **Only 31 days around the period are looked at.** A longer unused hold is under SHORTEN, and a meeting whose booking ran out earlier is under BOOK. Choose a longer period.
+- **The tables for the office's zone are combined,** even if they contradict each other. If times are an hour out, export all the calendars afresh.
+
 ## What's proved, and what's tested
 
 The proofs start from the occurrences that the series expand to, and end at the findings that are put into words. They hold for all inputs, in any run that finishes. They take as given whether two UIDs, titles or rooms match, and they say nothing of time that's more than 31 days outside the period.
