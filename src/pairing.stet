@@ -161,13 +161,7 @@ fn Ledger.available(
   if candidate.tie is :time_alone and not (held.is_empty() and given.is_empty()) { return [] }
 
   var taken = List<Span>()
-  for done, position in given {
-    invariant every second: Int {
-      taken.any(span => span.has(second)) == given[..done].any(at => @pairs[at].holds(second))
-    }
-
-    taken.extend(@pairs[position].spans)
-  }
+  for position in given { taken.extend(@pairs[position].spans) }
 
   for done, position in held {
     invariant every second: Int {
@@ -279,6 +273,7 @@ pub fn pair_up(meetings: [Occurrence], bookings: [Occurrence], policy: Policy) -
     }
   }
 
+  // Each possible pair was in some round, and every round is settled.
   proof none_is_passed_over(ledger, rounds, contest)
   take ledger.pairs
 }

@@ -48,11 +48,14 @@ proof fn strangers_come_too_late(
 
   it = round[turn]
   if contest.meetings[it.meeting].span.overlaps(contest.bookings[it.booking].span) {
+    // Neither has a weaker tie with its own partner.
     own_rounds_come_first(contest, it, number)
 
     // In a round's first pass, whichever is earlier in its list has had its own turn. By the
     // second, the booking has.
     first = if allows_extra_room { it.booking } else { min(it.meeting, it.booking) }
+
+    // So it has no time left to give.
     prove evidence.has_own_room(ledger.pairs, first, contest)
   }
 }
