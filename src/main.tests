@@ -272,7 +272,8 @@ test "two bookings of two rooms in one calendar are still a double" with scenari
     oak = samples.named("Oak", [town_hall("o1", 2), town_hall("o2", 2)])
     elm = samples.named("Elm", [town_hall("e1", 2)])
     expect list_march([town_hall("m1", 2)], [oak, elm]) == found([
-      `2027-03-02 release "Town hall" (Oak, Elm), 10:00-11:00: a double, so keep "Town hall" (Oak, Elm)`,
+      `2027-03-02 release "Town hall" (Oak, Elm), 10:00-11:00: `
+        + `a double, so keep "Town hall" (Oak, Elm)`,
     ])
   })
 }

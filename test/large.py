@@ -47,7 +47,8 @@ save("meetings.ics", (event(f"{room}, Room {room + 1}", MONDAY, hour, rule)
 save("bookings.ics", [])
 for room in range(ROOMS):
     both = f"{room // 2 * 2}, Room {room // 2 * 2 + 1}"
-    answer = f"ATTENDEE;CUTYPE=ROOM;CN=Room {room};PARTSTAT={'DECLINED' if room < 3 else 'ACCEPTED'}:x"
+    status = "DECLINED" if room < 3 else "ACCEPTED"
+    answer = f"ATTENDEE;CUTYPE=ROOM;CN=Room {room};PARTSTAT={status}:mailto:room@example.com"
     save("bookings.ics", (event(both, MONDAY, hour, rule, answer, f"UID:{room}-{hour}")
                           for hour in HOURS), f"Room {room}")
 text = report("2027-01-01", "2027-12-31")
