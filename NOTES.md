@@ -1,8 +1,8 @@
 # Notes
 
 ## Open questions
-- **Should a booking of two rooms count once if two simultaneous meetings each have one of its UIDs?** It doesn't, if both have exactly its times. By rule 3 those agree, and as one booking it would leave one of them without a room.
-- **Does a cancelled or declined booking show that its place is a room which two lists can share?** It doesn't, since cancelled events don't count. So if plain "Oak" is only ever in those, "Oak; catering" doesn't match "Oak; bring laptop".
+- **If a meeting has a room for part of its time, and runs past the 31 days, does it need the time beyond them?** It doesn't. It needs just the parts that the report lists, which stop there, so it may be offered a room for those. A meeting with no booking at all needs its whole time, and is told that no room is free.
+- **Is a room refused if only cancelled or declined bookings mention it?** It isn't. Like an empty calendar with its name, they show that it's spelled right and was exported.
 
 ## Rules that must always hold
 1. The dates in the findings are exactly the mismatched occurrences. None is added, lost or told twice.
@@ -11,6 +11,9 @@
 4. Every booking that no meeting uses, and every meeting without a room, is reported. A booking serves one meeting at a time.
 5. An export that can't be understood is refused, with its line. It's never half read, since a lost meeting would make its booking look unused.
 6. A booking that its room declined never gives a meeting a room, and is never listed to release.
+7. If I follow all the advice, no offer shares a second of a room with another offer, or with a booking that I keep.
+8. I'm told that no room is free only if, after all the offers, no listed room with enough seats is free for that time.
+9. `--rooms` changes no pairing. The same occurrences are reported as without it, and RELEASE, SHORTEN and CHECK are unchanged.
 
 ## Other rules
 Reading:
@@ -26,10 +29,10 @@ Reading:
 - If a changed occurrence stands, and has an RRULE or RDATE that its series doesn't also have, or the export lacks the series, the export is refused with that property's line. A mere copy is ignored, in whatever order its parts are written, and so are some of the series' own dates. If the change's VCALENDAR lacks the series, a copy from any other in the export will do. RANGE=THISANDFUTURE is refused with any RRULE.
 - A change whose own VCALENDAR lacks its series applies to that series in the export's other calendars of the same name, unless they change that occurrence themselves.
 - Of events with the same UID and RECURRENCE-ID in one calendar, the highest SEQUENCE counts. A tie between two that differ is refused. Their attendees may differ, so long as both are declined or neither is.
-- A booking that its room declined counts as cancelled. The room is the attendee with a CUTYPE of ROOM or RESOURCE whose CN is the calendar's name or, failing that, the booking's whole place. A CN is compared as a place is. If the room is listed twice, one DECLINED is enough. Nobody else's answer matters, and nor does any in the meetings' export.
+- A booking that its room declined counts as cancelled. The room is the attendee with a CUTYPE of ROOM or RESOURCE whose CN is the calendar's name or, failing that, the booking's whole place. A CN is compared as a place is. If the room is listed twice, one DECLINED is enough. Nobody else's answer cancels anything, and nor does any in the meetings' export.
 - Occurrences with the same UID, place and times count once. Cancelled events don't count, and those of no length are left out, with a line in the report.
 - An export of bookings needn't be one room's. A booking's room is its LOCATION, or else its calendar's name (X-WR-CALNAME).
-- Bookings with the same title, place and times count once if they're in differently named calendars and the place lists each of those names, in any order. A meeting with any of their UIDs keeps that booking. Two in one calendar, or in calendars of one name, are still a double.
+- Bookings with the same title, place and times count once if they're in differently named calendars and the place lists each of those names, in any order. A meeting with any of their UIDs keeps that booking. Two in one calendar, or in calendars of one name, are still a double. They also stay apart if each has its own meeting, with its UID and exactly its times.
 - These parts of a place are ignored: Microsoft Teams Meeting, Skype Meeting, Zoom Meeting, Webex Meeting and Google Meet.
 
 Pairing:
@@ -39,7 +42,7 @@ Pairing:
 - A shared UID pairs first, then a shared room and title, then either of those. For each, equal times come first, then a booking that covers the meeting, and then one that only overlaps it.
 - Between equal claims, the earlier occurrence wins, then the shorter, and then one that names a room.
 - Names are compared without regard to case. A place may list rooms, with commas or semicolons, in any order, and a listed room's own name may have up to eight such parts. A place that the bookings never mention isn't taken for a room, and nor is the name of a calendar whose bookings are all elsewhere.
-- Two places also share a room when both list one that's the whole place of some booking, at any date: its LOCATION, or else its calendar's name.
+- Two places also share a room when both list one that's the whole place of some booking, at any date: its LOCATION, or else its calendar's name. A cancelled or declined booking doesn't count for this.
 - A meeting uses one room at a time, unless it names more or shares their UID. It isn't reported while it has any room, even if it names others too. An overflow room that shares only its title is released.
 - A second booking of a room is kept if it adds any part of the meeting's place, as "Oak, Elm" or "Oak, Floor 2" may add to "Oak".
 - An occurrence is reported if any of it is in the period, under the day that it starts.
@@ -47,7 +50,20 @@ Pairing:
 
 Advice:
 - A meeting with no room is listed under EXTEND if an earlier one with its title, place, time of day and length had a room, no later one has, and that booking isn't still on at the meeting's time. Only the expanded time is searched.
-- Advice to extend or book doesn't check that the room is free.
+- Without `--rooms`, advice to extend or book doesn't check that the room is free.
 - An unused booking with the same room and times as one in use is called a double, and the report names the one to keep.
 - A booking under CHECK isn't also listed under SHORTEN.
 - Occurrences form one finding only if their names and their times on the office's clock are the same. A pattern needs at least three dates.
+
+Offers, with `--rooms`:
+- The file is UTF-8, and has a line for each room: its seats in digits, a space or a tab, and its name. Blank lines are skipped. Names match as two places do in pairing.
+- A file with no rooms is refused. So is a line with no name or no whole number of seats above 0, a room that matches an earlier one, and a room that matches no place or calendar name in the bookings, at any date.
+- A booking's rooms are all that match its place, and all that match the name of any calendar that has it. If bookings with no UID have the same title, place and times, each is taken to be in all their calendars, since the report can't say which one to release.
+- A booking holds its rooms, except for time that this report lists to release or shorten. So an unused booking outside the period still holds them. An offer holds its rooms too, and no room is free beyond the 31 days.
+- An occurrence under BOOK or EXTEND needs all the time that it lacks, without changing rooms.
+- Its size is its number of ATTENDEE lines, less rooms, resources and those who declined. Where copies or tied versions differ, the largest counts. Of meetings with no UID and the same title, place and times, the largest are taken to be the ones that lack a room.
+- The findings are served as they'd be without the option: the one with the largest meeting first, then the one with the earliest start, then by text, in code point order. A finding's occurrences go by start, then largest first.
+- The first round offers each occurrence its own rooms, whatever their seats, if it has any and all are free. Under EXTEND they're the named booking's, and under BOOK those that match the meeting's place.
+- The second round chooses the room that's free and big enough for the most of a finding's remaining occurrences, then the one with fewer seats, then the earlier line. That's offered to each that it can still serve, and so on until no room helps.
+- An offer says "once released" if it uses any time that's listed to release or shorten in its rooms.
+- An occurrence that the first round doesn't serve goes under BOOK, and loses its advice to extend.
