@@ -6,7 +6,7 @@ import ./labels { Label }
 import ./series { Occurrence, Series }
 import ./spans { Span }
 
-pub type Calendar { name: Text, series: List<Series> }
+pub type Calendar { pub readonly name: Text, series: List<Series> }
 
 // An answer doesn't raise the SEQUENCE, so the attendees are left to `cancel_declined`. The repeats
 // have their lines, so they're compared as rules and extras.

@@ -7,8 +7,10 @@ import system
 import time { Date }
 import ./comparison
 import ./expansions { Period }
+import ./ics { Invalid }
 import ./office { Export, Office }
 import ./report
+import ./rooms { Room }
 
 type Files = List<cli.File> where it.size > 0
 
@@ -19,6 +21,7 @@ data Options {
   from: Date,          // the period's first day, such as 2027-01-01
   to: Date,            // the period's last day
   zone: Text?,         // the office's time zone, as the exports name it (default: the commonest)
+  rooms: cli.File?,    // offer free rooms from this list, which has lines such as "8 Oak"
   strict: Bool,        // don't pair by equal times alone, without a shared UID, title or room
   list: Bool,          // print a line for each mismatched occurrence, in place of patterns
 } where from <= to, "--from is after --to"
@@ -28,7 +31,8 @@ Options is cli.Cli {
   bookings as "BOOKINGS",
   from as "--from DATE",
   to as "--to DATE",
-  zone as "--zone NAME"
+  zone as "--zone NAME",
+  rooms as "--rooms FILE"
 }
 
 data Trouble { message: Text }
@@ -38,16 +42,26 @@ fn read_export(file: cli.File) -> Export {
   Export { name: file.text(), bytes }
 }
 
+fn at_line(file: Str, invalid: Invalid) -> Text { "{file}, line {invalid.line}: {invalid.reason}" }
+
 fn read_office(options: Options) -> Office {
   meetings = read_export(options.meetings)
   bookings = options.bookings.map(file => read_export(file))
   office.read(meetings, bookings, options.zone) catch refusal {
     message = match refusal {
-      :invalid(export, invalid) => "{export}, line {invalid.line}: {invalid.reason}"
+      :invalid(export, invalid) => at_line(export, invalid)
       :unknown_zone(name) => "no export has a table for the time zone \"{name}\""
     }
 
     fail Trouble { message }
+  }
+}
+
+// There are none without --rooms.
+fn read_rooms(options: Options, both: Office) -> List<Room> {
+  file = read_export(options.rooms else return [])
+  rooms.read(file.bytes, both) catch invalid {
+    fail Trouble { message: at_line(file.name, invalid) }
   }
 }
 
@@ -68,10 +82,11 @@ fn run(options: Options) -> Bool {
     }
   }
 
-  // If an export is refused, nothing is printed.
-  claim before io.with_stdout(_) { read_office returned _ }
+  // If an export or the list of rooms is refused, nothing is printed.
+  claim before io.with_stdout(_) { read_office returned _ and read_rooms returned _ }
 
   both = read_office(options)
+  _ = read_rooms(options, both)
   period = Period { first: options.from.day_number(), last: options.to.day_number() }
   outcome = comparison.compare(both, period, allows_time_alone: not options.strict)
   text = if options.list {

@@ -317,3 +317,25 @@ test "a carriage return in a text, and a copy of a series' rule, are harmless" w
     ])
   })
 }
+
+// The same as `list_march`, with this list of rooms.
+fn offer_march(meetings: [Text], exports: [Text], listed: Str) -> CommandResult {
+  write_file("rooms.txt", listed)
+  list_march(meetings, exports, "--rooms rooms.txt")
+}
+
+test "a list of rooms is refused with its line" with scenarios {
+  with_tool(() => {
+    meetings = ["UID:p | SUMMARY:Plan | {on(2)}"]
+    bookings = samples.named("", [
+      "UID:o | SUMMARY:Old | LOCATION:Oak\\, Floor 2 | {on(3)}",
+      "UID:e | SUMMARY:Old | LOCATION:Elm | {on(3)}",
+    ])
+    expect offer_march(meetings, [bookings], "8 Oak\n\n4 Elk\n")
+      == trouble(`rooms.txt, line 3: "Elk" matches no place or calendar name in the bookings`)
+    expect offer_march(meetings, [bookings], "8 Oak\n4 Elm\n8 oak, Floor 2\n")
+      == trouble(`rooms.txt, line 3: "oak, Floor 2" matches the earlier room "Oak"`)
+    expect list_march(meetings, [bookings], "--rooms x.txt")
+      == trouble(`"x.txt": no such file or folder`)
+  })
+}

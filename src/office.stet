@@ -2,7 +2,7 @@
 import ./calendars { Calendar }
 import ./events { Clocks }
 import ./ics { Component, Invalid }
-import ./labels
+import ./labels { Label }
 import ./series { Occurrence }
 import ./spans { Span }
 import ./zones { Zone }
@@ -41,6 +41,12 @@ pub fn Office.calendar_names(self) -> Set<Text> { Set.of(@bookings.map(it => it.
 // The key of each place that the bookings mention, whenever that is.
 pub fn Office.rooms(self) -> Set<Text> {
   Set.of(@bookings.flat_map(calendar => calendar.places()).map(place => labels.place_key_of(place)))
+}
+
+// Each place that the bookings mention, whenever that is, and each of their calendars' names.
+pub fn Office.booking_places(self) -> List<Label> {
+  places = Set.of(@bookings.flat_map(calendar => calendar.places() + [copy calendar.name]))
+  places.map(place => Label("", "", place, @booked))
 }
 
 // A VCALENDAR whose events can't be read until the office's zone is known.
