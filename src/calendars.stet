@@ -3,7 +3,7 @@ import ./attendees { Attendee }
 import ./events { Clocks, Event }
 import ./ics { Component, Invalid }
 import ./labels { Label }
-import ./series { Occurrence, Series }
+import ./series { Gathering, Occurrence, Series }
 import ./spans { Span }
 
 pub type Calendar { pub readonly name: Text, series: List<Series> }
@@ -12,7 +12,13 @@ pub type Calendar { pub readonly name: Text, series: List<Series> }
 // have their lines, so they're compared as rules and extras.
 fn says_the_same(a: Event, b: Event) -> Bool {
   a.line == b.line
-    or Event { ..a, line: b.line, own_repeats: b.own_repeats, attendees: b.attendees } == b
+    or Event {
+      ..a,
+      line: b.line,
+      own_repeats: b.own_repeats,
+      attendees: b.attendees,
+      headcount: b.headcount,
+    } == b
 }
 
 fn tie_between(a: Event, b: Event) -> Invalid {
@@ -25,14 +31,15 @@ fn tie_between(a: Event, b: Event) -> Invalid {
 // An export may hold several versions of one event.
 fn latest(versions: [Event]) -> Event {
   newest = versions.max_by(event => event.revision) else panic("there's at least one version")
-  var rivals = List<Event>()
+  var rivals = List<Event>(), headcount = newest.headcount
   for other in versions {
     if other.revision != newest.revision { continue }
     if not says_the_same(other, newest) { fail tie_between(other, newest) }
     if other.attendees != newest.attendees { rivals.push(other) }
+    headcount = max(headcount, other.headcount)
   }
 
-  Event { ..newest, rivals }
+  Event { ..newest, rivals, headcount }
 }
 
 // The instant of the occurrence that `change` replaces, or none if it's not a change.
@@ -125,7 +132,13 @@ pub fn with_changes_joined(all: [Calendar]) -> List<Calendar> {
         for (c, s) in takers { joined[c].series[s].changes.push(change) }
         if not takers.is_empty() { continue }
 
-        // It stands alone, but a room that declined its series has still declined it.
+        // It stands alone, but has its series' attendees, so a room that declined still has.
+        for (c, s) in possible {
+          if all[c].series[s].main is some(whole) {
+            change.headcount = change.headcount_under(whole)
+          }
+        }
+
         main = possible.first().map(((c, s)) => all[c].series[s].main) else none
         alone = Event { ..change, attendees: attendees_of(change, main) }
         joined[at].series[index].changes.push(alone)
@@ -183,6 +196,10 @@ pub fn Calendar.name_key(self) -> Text { labels.place_key_of(@name) }
 
 pub fn Calendar.meetings(self, window: Span, booked: Set<Text>) -> List<Occurrence> {
   @series.flat_map(each => each.occurrences(window, "", booked))
+}
+
+pub fn Calendar.gatherings(self, window: Span, booked: Set<Text>) -> List<Gathering> {
+  @series.flat_map(each => each.gatherings(window, "", booked))
 }
 
 // Whether a booking with this place is in the room that the calendar is named after.

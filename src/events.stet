@@ -75,7 +75,14 @@ pub data Event {
   exceptions: List<Time>,
   own_repeats: Box<Repeats>?,  // For a change, those that aren't known to be its series' too.
   attendees: List<Attendee>,
+  headcount: Size,           // The largest of its own and its rivals'.
   rivals: List<Event> = [],  // Versions with the same SEQUENCE that differ only in their attendees.
+}
+
+// The headcount of a change to `main`. Any version that lists no attendees has the series'.
+pub fn Event.headcount_under(self, main: Event) -> Size {
+  inherits = @attendees.is_empty() or @rivals.any(rival => rival.attendees.is_empty())
+  if inherits { max(@headcount, main.headcount) } else { @headcount }
 }
 
 fn length_until(start: Time, end: Time, property: Property) -> Length {
@@ -204,5 +211,6 @@ pub fn read_event(block: Component, clocks: Clocks) -> Event {
     exceptions,
     own_repeats: if replaces is none { none } else { read_repeats(block, clocks) },
     attendees: attendees.read(block),
+    headcount: attendees.headcount(block),
   }
 }

@@ -3,7 +3,7 @@ import ./calendars { Calendar }
 import ./events { Clocks }
 import ./ics { Component, Invalid }
 import ./labels { Label }
-import ./series { Occurrence }
+import ./series { Gathering, Occurrence }
 import ./spans { Span }
 import ./zones { Zone }
 
@@ -20,6 +20,11 @@ pub data Office {
 
 pub fn Office.meetings_in(self, window: Span) -> List<Occurrence> {
   @meetings.flat_map(calendar => calendar.meetings(window, @booked))
+}
+
+// The same meetings, with their sizes.
+pub fn Office.gatherings_in(self, window: Span) -> List<Gathering> {
+  @meetings.flat_map(calendar => calendar.gatherings(window, @booked))
 }
 
 // What one calendar of bookings expands to.

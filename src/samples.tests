@@ -47,3 +47,8 @@ pub fn named(name: Str, events: [Text]) -> Text {
 pub fn attendee(kind: Str, name: Str, answer: Str) -> Text {
   "ATTENDEE;CUTYPE={kind};CN=\"{name}\";PARTSTAT={answer}:mailto:someone@example.com"
 }
+
+// The lines of this many people who haven't answered, to add to an event's.
+pub fn people(count: Int) -> Text {
+  List.filled_by(count, at => " | ATTENDEE:mailto:p{at}@example.com").join("")
+}

@@ -7,6 +7,9 @@ import ./values { Length, Stamp }
 
 pub data Occurrence { span: Span, label: Frozen<Label> }
 
+// An occurrence and its size, which has no part in pairing.
+pub data Gathering { occurrence: Occurrence, headcount: Size }
+
 // The events that share a UID. Each change replaces one of the main event's occurrences, and may
 // apply to the later ones too. An export may have the changes alone.
 pub data Series { main: Event?, changes: List<Event> }
@@ -66,6 +69,7 @@ fn Series.completed(self, change: Event) -> Event {
     title: change.title else main.title,
     place: change.place else main.place,
     length: change.length else if becomes_all_day { none } else { main.length },
+    headcount: change.headcount_under(main),
   }
 }
 
@@ -94,10 +98,10 @@ fn Series.regular(
   window: Span,
   default_place: Str,
   booked: Set<Text>,
-) -> List<Occurrence> {
+) -> List<Gathering> {
   exceptions = main.exceptions + @changes.filter_map(change => change.replaces?.start)
   stretches = @stretches(main)
-  var found = List<Occurrence>()
+  var found = List<Gathering>()
   for index, stretch in stretches {
     if stretch.model.is_cancelled { continue }
     until = stretches.get(index + 1)?.from else Int.max_value()
@@ -107,7 +111,8 @@ fn Series.regular(
     for extra in starts_of(main, exceptions, walls) {
       if not (stretch.from <= extra.start.instant() < until) { continue }
       start = Time { ..extra.start, wall: extra.start.wall + stretch.shift }
-      found.push(Occurrence { span: start.lasting(extra.length else length), label })
+      occurrence = Occurrence { span: start.lasting(extra.length else length), label }
+      found.push(Gathering { occurrence, headcount: stretch.model.headcount })
     }
   }
 
@@ -115,21 +120,31 @@ fn Series.regular(
 }
 
 // The occurrences that reach into `window`. Those that name no place are at `default_place`.
+pub fn Series.gatherings(
+  self,
+  window: Span,
+  default_place: Str,
+  booked: Set<Text>,
+) -> List<Gathering> {
+  var found = List<Gathering>()
+  if @main is some(main) { found = @regular(main, window, default_place, booked) }
+  for change in @changes {
+    if change.is_cancelled { continue }
+    event = @completed(change)
+    span = event.start.lasting(length_of(event))
+    occurrence = Occurrence { span, label: label_of(event, default_place, booked) }
+    found.push(Gathering { occurrence, headcount: event.headcount })
+  }
+
+  found.retain(it => it.occurrence.span.overlaps(window))
+  found
+}
+
 pub fn Series.occurrences(
   self,
   window: Span,
   default_place: Str,
   booked: Set<Text>,
 ) -> List<Occurrence> {
-  var found = List<Occurrence>()
-  if @main is some(main) { found = @regular(main, window, default_place, booked) }
-  for change in @changes {
-    if change.is_cancelled { continue }
-    event = @completed(change)
-    span = event.start.lasting(length_of(event))
-    found.push(Occurrence { span, label: label_of(event, default_place, booked) })
-  }
-
-  found.retain(occurrence => occurrence.span.overlaps(window))
-  found
+  @gatherings(window, default_place, booked).map(it => it.occurrence)
 }
