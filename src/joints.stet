@@ -10,12 +10,19 @@ data Entry { calendar: Text, title: Text }
 
 // Copies of an invitation have the same identity, whatever their titles or the order of their
 // rooms.
-data Identity { span: Span, place: List<Text>, uid: Text, title: Text }
+pub data Identity { span: Span, place: List<Text>, uid: Text, title: Text }
 
-fn identity_of(booking: Occurrence) -> Identity {
+pub fn identity_of(booking: Occurrence) -> Identity {
   label = booking.label
   title: Text = if label.uid.is_empty() { label.title_key } else { "" }
   Identity { span: booking.span, place: label.place_names, uid: label.uid, title }
+}
+
+// One for each UID of a booking that may have been joined.
+pub fn identities_of(booking: Occurrence) -> List<Identity> {
+  first = identity_of(booking)
+  others = booking.label.other_uids.filter(uid => not uid.is_empty())
+  others.map(uid => Identity { ..first, uid }) + [first]
 }
 
 // The entries of the bookings that list several calendars' names, in an order of their own.
@@ -120,7 +127,8 @@ pub fn joined(
       edit joint = alike[index]
       joint.entries.extend(own.entries)
       joint.has_own_meeting = joint.has_own_meeting or own.has_own_meeting
-      kept[joint.position].label = Frozen.of(kept[joint.position].label.with_uid(uid))
+      calendars = joint.entries.map(it => it.calendar)
+      kept[joint.position].label = Frozen.of(kept[joint.position].label.joined(uid, calendars))
     } else {
       alike.push(own)
       kept.push(booking)

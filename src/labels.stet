@@ -4,7 +4,9 @@ import unicode
 // What the calendar doesn't say is empty. The keys are the same names, in a form for comparing.
 pub type Label {
   pub readonly uid: Text,
-  other_uids: List<Text> = [],  // A booking of several rooms may have one in each room's calendar.
+  // A booking of several rooms may be joined from each room's calendar, with a UID from each.
+  pub readonly other_uids: List<Text> = [],
+  pub readonly joined_calendars: List<Text> = [],
   pub readonly title: Text,
   pub readonly place: Text,
   pub readonly title_key: Text,
@@ -77,9 +79,9 @@ pub fn Label.new(uid: Str, title: Str, place: Str, booked: Set<Text> = Set()) ->
   }
 }
 
-pub fn Label.with_uid(self, uid: Str) -> Label {
-  if @uid.is_empty() { return Label { ..self, uid } }
-  Label { ..self, other_uids: @other_uids + [copy uid] }
+pub fn Label.joined(self, uid: Str, take joined_calendars: List<Text>) -> Label {
+  if @uid.is_empty() { return Label { ..self, uid, joined_calendars } }
+  Label { ..self, other_uids: @other_uids + [copy uid], joined_calendars }
 }
 
 pub fn Label.shares_uid(self, booking: Label) -> Bool {

@@ -1,0 +1,49 @@
+// Looks up which of the listed rooms a place or a booking has. It gives their positions, in order.
+import ./joints { Identity }
+import ./labels { Label }
+import ./office { Office }
+import ./rooms { Room }
+import ./series { Occurrence }
+import ./spans { Span }
+
+pub type Directory {
+  pub readonly rooms: List<Room>,
+  by_place: Map<Text, List<Size>>,  // By the key of a booking's place, or a calendar's name.
+  by_calendars: Map<Identity, List<Size>>,  // Those of the calendars that have each booking.
+}
+
+fn matching(listed: [Room], place: Label) -> List<Size> {
+  List.filled_by(listed.size, at => Size(at)).filter(at => listed[at].label.shares_room(place))
+}
+
+// It knows the bookings that reach into `window`.
+pub fn Directory.new(listed: [Room], office: Office, window: Span) -> Directory {
+  by_place = Map.of(office.booking_places(), it => (copy it.place_key, matching(listed, it)))
+  var by_calendars = Map<Identity, List<Size>>()
+  for diary in office.diaries_in(window) {
+    named = by_place[diary.name_key]
+    if named.is_empty() { continue }
+    for booking in diary.bookings {
+      by_calendars.get_or_insert(joints.identity_of(booking), []).extend(named)
+    }
+  }
+
+  Directory { rooms: listed, by_place, by_calendars }
+}
+
+pub fn Directory.rooms_at(self, place: Label) -> List<Size> {
+  if @by_place.get(place.place_key) is some(found) { copy found } else { matching(@rooms, place) }
+}
+
+// The rooms that match its place, or the name of any calendar that has it.
+pub fn Directory.rooms_of(self, booking: Occurrence) -> List<Size> {
+  var found = @rooms_at(booking.label)
+  for name in booking.label.joined_calendars { found.extend(@by_place[name]) }
+  for identity in joints.identities_of(booking) {
+    if @by_calendars.get(identity) is some(named) { found.extend(named) }
+  }
+
+  found.sort()
+  found.dedup()
+  found
+}
