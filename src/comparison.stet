@@ -3,7 +3,6 @@ import ./evidence
 import ./expansions { Expansion, Period }
 import ./hints
 import ./joints
-import ./labels { Label }
 import ./office { Office }
 import ./pairing { Contest, Policy }
 import ./problems { Problem }
@@ -12,7 +11,7 @@ import ./spans { Span }
 import ./verdicts { Verdict }
 
 // `related` is a booking that changes the advice. See hints.stet.
-pub data Mismatch { occurrence: Occurrence, problem: Problem, related: Frozen<Label>? }
+pub data Mismatch { occurrence: Occurrence, problem: Problem, related: Occurrence? }
 
 // These are about the occurrences that reach into the period.
 pub data Comparison {
@@ -53,7 +52,7 @@ fn mismatches_in(
   period: Span,
   occurrences: [Occurrence],
   found: [Problem?],
-  related: Map<Int, Frozen<Label>>,
+  related: Map<Int, Occurrence>,
 ) -> List<Mismatch> {
   claim without_hints(result) == marked(occurrences, found, period)
 

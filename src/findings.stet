@@ -66,15 +66,20 @@ pub fn entry_for(mismatch: Mismatch, zone: Zone) -> Entry {
   (span, label) = (mismatch.occurrence.span, mismatch.occurrence.label)
   day = Day(days.day_of(zone.wall_of(span.start)))
   detail = match mismatch.problem {
-    :unused => if mismatch.related is some(twin) { ": a double, so keep {named(twin)}" } else { "" }
+    :unused => if mismatch.related is some(twin) {
+      ": a double, so keep {named(twin.label)}"
+    } else {
+      ""
+    }
     :no_room => if mismatch.related is some(lapsed) {
-      ": extend {named(lapsed)}, which has run out"
+      ": extend {named(lapsed.label)}, which has run out"
     } else {
       ""
     }
     :spare(spans) => ": unused {parts_of(spans, zone, day)}"
     :elsewhere(meeting) => ": the meeting is {named(meeting)}"
-    :short(spans, booking) => ": extend {named(booking)} to cover {parts_of(spans, zone, day)}"
+    :short(spans, booking) =>
+      ": extend {named(booking.label)} to cover {parts_of(spans, zone, day)}"
     :crowded(spans, booking) =>
       ": no room for {parts_of(spans, zone, day)}, and another meeting uses {named(booking)}"
   }

@@ -1,7 +1,6 @@
 // Bookings that are worth naming beside a mismatch. They change its wording, and never whether it's
 // reported. Each function maps the position of an unpaired occurrence to such a booking.
 import ./days { day_seconds }
-import ./labels { Label }
 import ./pairing { Pair }
 import ./series { Occurrence }
 import ./sweeps { Sweep }
@@ -25,16 +24,16 @@ pub fn lapsed_bookings(
   bookings: [Occurrence],
   pairs: [Pair],
   zone: Zone,
-) -> Map<Int, Frozen<Label>> {
+) -> Map<Int, Occurrence> {
   require meetings.is_sorted_by(meeting => meeting.span.start)
   require bookings.is_sorted_by(booking => booking.span.start)
 
   // No booking is said to have run out while one with its title and room is on.
-  claim every at, label in result {
+  claim every at, named in result {
     meetings.get(at) is some(meeting) and not bookings.any(it => {
       it.span.overlaps(meeting.span)
-        and it.label.title_key == label.title_key
-        and it.label.place_key == label.place_key
+        and it.label.title_key == named.label.title_key
+        and it.label.place_key == named.label.place_key
     })
   }
 
@@ -46,7 +45,7 @@ pub fn lapsed_bookings(
     if meeting.span.start > last.0 { last = (meeting.span.start, pair.booking) }
   }
 
-  var lapsed = Map<Int, Frozen<Label>>(), sweep = Sweep()
+  var lapsed = Map<Int, Occurrence>(), sweep = Sweep()
   for at, meeting in meetings {
     invariant at == meetings.size or sweep.can_serve(meetings[at].span.start, bookings)
 
@@ -60,7 +59,7 @@ pub fn lapsed_bookings(
         and bookings[other].label.place_key == label.place_key
     })
 
-    if not is_still_on { lapsed[at] = label }
+    if not is_still_on { lapsed[at] = bookings[booking] }
   }
 
   lapsed
@@ -68,18 +67,18 @@ pub fn lapsed_bookings(
 
 // For an unused booking, one of the same room and times that's in use. The two may look alike, so
 // a bare "release" could cost the meeting both.
-pub fn twins_in_use(bookings: [Occurrence], pairs: [Pair]) -> Map<Int, Frozen<Label>> {
+pub fn twins_in_use(bookings: [Occurrence], pairs: [Pair]) -> Map<Int, Occurrence> {
   used = Set.of(pairs.map(pair => Int(pair.booking)))
   by_slot = Map.of(pairs, pair => {
     booking = bookings[pair.booking]
     ((booking.span, copy booking.label.place_key), pair.booking)
   })
 
-  var twins = Map<Int, Frozen<Label>>()
+  var twins = Map<Int, Occurrence>()
   for at, booking in bookings {
     if used.has(at) or booking.label.place_key.is_empty() { continue }
     twin = by_slot.get((booking.span, booking.label.place_key)) else continue
-    twins[at] = bookings[twin].label
+    twins[at] = bookings[twin]
   }
 
   twins

@@ -10,7 +10,7 @@ pub type Problem =
   | spare(spans: List<Span>)                            // Its meetings leave these parts unused.
   | elsewhere(meeting: Frozen<Label>)                   // Its meeting names another room.
   | no_room                                             // This meeting has no booking.
-  | short(spans: List<Span>, booking: Frozen<Label>)    // It has no room for these parts.
+  | short(spans: List<Span>, booking: Occurrence)       // It has no room for these parts.
   | crowded(spans: List<Span>, booking: Frozen<Label>)  // The same, as others use its booking.
 
 // Whether the report would have the manager give up this second of a booking.
@@ -198,8 +198,8 @@ fn meeting_problem(
 ) -> Problem? {
   claim (result is some(:no_room)) == pairs.is_empty()
   claim match result {
-    some(:short(parts, label)) => are_real(parts)
-      and label == bookings[pairs[0].booking].label
+    some(:short(parts, booking)) => are_real(parts)
+      and booking == bookings[pairs[0].booking]
       and not pairs.any(
         it => bookings.get(it.booking) is some(own) and own.span.overlaps_any(parts)
       )
@@ -225,7 +225,7 @@ fn meeting_problem(
     return :crowded(missing, bookings[shared.booking].label)
   }
 
-  if missing.is_empty() { none } else { :short(missing, bookings[first.booking].label) }
+  if missing.is_empty() { none } else { :short(missing, bookings[first.booking]) }
 }
 
 // Each meeting's problem, if it has one.
@@ -266,8 +266,8 @@ pub fn of_meetings(
   // The booking that's named is one of the meeting's own. A meeting never gets a booking's problem.
   claim every at in 0..meetings.size {
     match result[at] {
-      some(:short(parts, label)) => are_real(parts)
-        and pairs.any(pair => pair.meeting == at and bookings.get(pair.booking)?.label == label)
+      some(:short(parts, booking)) => are_real(parts)
+        and pairs.any(pair => pair.meeting == at and bookings.get(pair.booking) == booking)
       some(:crowded(parts, label)) => are_real(parts) and pairs.any(pair => {
         pair.meeting == at
           and bookings.get(pair.booking) is some(own)

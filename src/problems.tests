@@ -19,7 +19,7 @@ test "what's left unpaired is a meeting with no room, or an unused booking" {
 test "a meeting that moved by an hour lacks one hour, and leaves one spare" {
   booking = held(9, 11, "Plan", "Oak")
   (of_meeting, of_booking) = judged([held(10, 12, "Plan")], [booking])
-  expect of_meeting[0] == :short([hours(11, 12)], booking.label)
+  expect of_meeting[0] == :short([hours(11, 12)], booking)
   expect of_booking[0] == :spare([hours(9, 10)])
 }
 
