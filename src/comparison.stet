@@ -3,15 +3,23 @@ import ./evidence
 import ./expansions { Expansion, Period }
 import ./hints
 import ./joints
+import ./offers { Offer }
 import ./office { Office }
 import ./pairing { Contest, Policy }
 import ./problems { Problem }
+import ./rooms { Room }
 import ./series { Occurrence }
 import ./spans { Span }
 import ./verdicts { Verdict }
 
-// `related` is a booking that changes the advice. See hints.stet.
-pub data Mismatch { occurrence: Occurrence, problem: Problem, related: Occurrence? }
+// `related` is a booking that changes the advice. See hints.stet. Only a meeting has an `offer`,
+// and only if there's a list of rooms.
+pub data Mismatch {
+  occurrence: Occurrence,
+  problem: Problem,
+  related: Occurrence?,
+  offer: Offer? = none,
+}
 
 // These are about the occurrences that reach into the period.
 pub data Comparison {
@@ -66,7 +74,13 @@ fn mismatches_in(
   mismatches
 }
 
-pub fn compare(office: Office, period: Period, allows_time_alone: Bool) -> Comparison {
+// `listed` has the rooms to offer, if there are to be offers.
+pub fn compare(
+  office: Office,
+  period: Period,
+  allows_time_alone: Bool,
+  listed: [Room] = [],
+) -> Comparison {
   // The mismatches are exactly the verdict's marks in the period, so its claims hold of them.
   claim if expansions.expand(office, period) returns all {
     if verdicts.reach(contest_in(all, allows_time_alone), all.known) returns verdict {
@@ -87,17 +101,20 @@ pub fn compare(office: Office, period: Period, allows_time_alone: Bool) -> Compa
     }
   }
 
-  Expansion { period: span, known, meetings, bookings, rooms, left_out } =
-    take expansions.expand(office, period)
+  all = expansions.expand(office, period)
+  Expansion { period: span, known, meetings, bookings, rooms, left_out } = all
   policy = Policy { rooms, allows_time_alone }
   Verdict { pairs, of_meetings, of_bookings } =
     verdicts.reach(Contest { meetings, bookings, policy }, known)
   lapsed = hints.lapsed_bookings(meetings, bookings, pairs, office.zone)
   twins = hints.twins_in_use(bookings, pairs)
+  var lacking = mismatches_in(span, meetings, of_meetings, lapsed)
+  if not listed.is_empty() {
+    lacking = offers.added_to(lacking, listed, office, all, of_bookings)
+  }
 
   Comparison {
-    mismatches: mismatches_in(span, meetings, of_meetings, lapsed)
-      + mismatches_in(span, bookings, of_bookings, twins),
+    mismatches: lacking + mismatches_in(span, bookings, of_bookings, twins),
     meeting_count: meetings.count(meeting => meeting.span.overlaps(span)),
     booking_count: bookings.count(booking => booking.span.overlaps(span)),
     paired_by_time_alone: pairs.count(pair => {

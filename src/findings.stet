@@ -3,6 +3,7 @@ import printf
 import ./comparison { Mismatch }
 import ./days { Day }
 import ./labels { Label }
+import ./offers { Offer }
 import ./schedules { Schedule }
 import ./spans { Span }
 import ./wording
@@ -37,26 +38,38 @@ fn named(label: Label) -> Text {
   if label.place.is_empty() { title } else { "{title} ({printable(label.place)})" }
 }
 
+// A meeting isn't told to extend a booking unless that booking's rooms are free, or nobody looked.
+fn may_extend(mismatch: Mismatch) -> Bool { mismatch.offer?.is_own else true }
+
 pub fn action_for(mismatch: Mismatch) -> Action {
   claim (result == :release) == (mismatch.problem is :unused)
   claim (result == :shorten) == (mismatch.problem is :spare(_))
   claim (result == :check) == (mismatch.problem is :elsewhere(_))
   claim (result == :book)
     == (mismatch.problem is :crowded(_, _)
-      or (mismatch.problem is :no_room and mismatch.related is none))
+      or (mismatch.problem is :no_room and mismatch.related is none)
+      or (mismatch.problem is :no_room | :short(_, _)
+        and mismatch.offer is some(offer)
+        and not offer.is_own))
 
   match mismatch.problem {
     :unused => :release
     :spare(_) => :shorten
     :elsewhere(_) => :check
-    :no_room => if mismatch.related is none { :book } else { :extend }
-    :short(_, _) => :extend
+    :no_room => if mismatch.related is not none and may_extend(mismatch) { :extend } else { :book }
+    :short(_, _) => if may_extend(mismatch) { :extend } else { :book }
     :crowded(_, _) => :book
   }
 }
 
 fn parts_of(spans: [Span], zone: Zone, day: Day) -> Text {
   wording.list(spans.map(span => wording.times(zone, span, day)))
+}
+
+fn offer_text(offer: Offer) -> Text {
+  if offer.rooms.is_empty() { return "; no room is free" }
+  names = wording.list(offer.rooms.map(name => printable(name)))
+  "; take {names}{if offer.awaits_release { " once released" } else { "" }}"
 }
 
 pub fn entry_for(mismatch: Mismatch, zone: Zone) -> Entry {
@@ -71,20 +84,22 @@ pub fn entry_for(mismatch: Mismatch, zone: Zone) -> Entry {
     } else {
       ""
     }
-    :no_room => if mismatch.related is some(lapsed) {
+    :no_room => if mismatch.related is some(lapsed) and may_extend(mismatch) {
       ": extend {named(lapsed.label)}, which has run out"
     } else {
       ""
     }
     :spare(spans) => ": unused {parts_of(spans, zone, day)}"
     :elsewhere(meeting) => ": the meeting is {named(meeting)}"
+    :short(spans, _) if not may_extend(mismatch) => ": no room for {parts_of(spans, zone, day)}"
     :short(spans, booking) =>
       ": extend {named(booking.label)} to cover {parts_of(spans, zone, day)}"
     :crowded(spans, booking) =>
       ": no room for {parts_of(spans, zone, day)}, and another meeting uses {named(booking)}"
   }
 
-  text = "{named(label)}, {wording.times(zone, span, day)}{detail}"
+  var text = "{named(label)}, {wording.times(zone, span, day)}{detail}"
+  if mismatch.offer is some(offer) { text += offer_text(offer) }
   Entry { subject: Subject { action: action_for(mismatch), text }, day }
 }
 

@@ -70,15 +70,18 @@ fn run(options: Options) -> Bool {
   // All that's printed is the report of the comparison that the options ask for.
   claim if succeeds {
     any read_office(_) returned exports {
-      asked = Period { first: options.from.day_number(), last: options.to.day_number() }
-      found = comparison.compare(exports, asked, allows_time_alone: not options.strict)
-      result == found.mismatches.is_empty()
-        and io.printed()
-          == if options.list {
-            report.as_list(found, exports.zone).bytes
-          } else {
-            report.as_patterns(found, asked, exports.zone).bytes
-          }
+      any read_rooms(_, _) returned given {
+        asked = Period { first: options.from.day_number(), last: options.to.day_number() }
+        found =
+          comparison.compare(exports, asked, allows_time_alone: not options.strict, listed: given)
+        result == found.mismatches.is_empty()
+          and io.printed()
+            == if options.list {
+              report.as_list(found, exports.zone).bytes
+            } else {
+              report.as_patterns(found, asked, exports.zone).bytes
+            }
+      }
     }
   }
 
@@ -86,9 +89,9 @@ fn run(options: Options) -> Bool {
   claim before io.with_stdout(_) { read_office returned _ and read_rooms returned _ }
 
   both = read_office(options)
-  _ = read_rooms(options, both)
+  listed = read_rooms(options, both)
   period = Period { first: options.from.day_number(), last: options.to.day_number() }
-  outcome = comparison.compare(both, period, allows_time_alone: not options.strict)
+  outcome = comparison.compare(both, period, allows_time_alone: not options.strict, listed: listed)
   text = if options.list {
     report.as_list(outcome, both.zone)
   } else {

@@ -1,6 +1,6 @@
 // These tests run the real main on a simulated machine.
 import server/scenarios { CommandResult, run_command, write_file }
-import ./samples { attendee }
+import ./samples { attendee, people }
 
 // Runs the command on exports of these events, over March and April 2027.
 fn run_on(meetings: [Text], bookings: [Text], options: Str = "") -> CommandResult {
@@ -337,5 +337,164 @@ test "a list of rooms is refused with its line" with scenarios {
       == trouble(`rooms.txt, line 3: "oak, Floor 2" matches the earlier room "Oak"`)
     expect list_march(meetings, [bookings], "--rooms x.txt")
       == trouble(`"x.txt": no such file or folder`)
+  })
+}
+
+// From this day and time of March 2027, as in "02T1030", and for this long.
+fn from(start: Str, length: Str = "1H") -> Text { "DTSTART:202703{start}00Z | DURATION:PT{length}" }
+
+fn long_ago(place: Str) -> Text {
+  "SUMMARY:Old | LOCATION:{place} | DTSTART:20260601T100000Z | DURATION:PT1H"
+}
+
+test "a booking is extended while its room is free, and then another is offered" with scenarios {
+  with_tool(() => {
+    sales = "SUMMARY:Sales | {from("04T1400")}"
+    hiring = "SUMMARY:Hiring | DTSTART:20270408T140000Z | DURATION:PT1H | {weekly(4)}"
+    write_file("m.ics", samples.named("", [
+      "UID:s | {sales} | {weekly(9)}",
+      "UID:h | {hiring} | LOCATION:Elm",
+    ]))
+    write_file("elm.ics", samples.named("Elm", [
+      "UID:bs | {sales} | {weekly(2)}",
+      "UID:bh | {hiring}",
+    ]))
+    write_file("ash.ics", samples.named("Ash", []))
+    write_file("rooms.txt", "8 Elm\n4 Ash\n")
+    stdout = """
+      From 1 March 2027 to 30 April 2027, in the time zone UTC.
+      Compared 13 meetings with 6 bookings.
+
+      EXTEND: bookings that fall short of their meetings (3)
+        "Sales", 14:00-15:00: extend "Sales" (Elm), which has run out; take Elm
+            every Thursday from 18 March 2027 to 1 April 2027
+
+      BOOK: meetings that have no room (4)
+        "Sales", 14:00-15:00; take Ash
+            every Thursday since 8 April 2027
+
+      """
+    expect run_command("m.ics elm.ics ash.ics --from 2027-03-01 --to 2027-04-30 --rooms rooms.txt")
+      == CommandResult { exit_code: 1, stdout }
+  })
+}
+
+test "meetings get their own rooms first, and then the largest chooses first" with scenarios {
+  with_tool(() => {
+    absent = "{attendee("INDIVIDUAL", "Pat", "DECLINED")} | ATTENDEE;CUTYPE=RESOURCE;CN=Screen:s"
+    meetings: List<Text> = [
+      "UID:a | SUMMARY:Chat | {on(2)}{people(2)}",
+      "UID:b | SUMMARY:Review | {from("02T1030")}{people(5)}",
+      "UID:c | SUMMARY:Audit | {from("02T1000", "45M")}{people(2)}",
+      "UID:d | SUMMARY:Lunch | {from("03T1200")}{people(4)} | {absent}",
+      "UID:s | SUMMARY:Sync | {from("04T0900")} | {weekly(2)}{people(5)}",
+      "UID:s | SUMMARY:Sync | {from("11T1100")} | RECURRENCE-ID:20270311T090000Z",
+      "UID:e | SUMMARY:Plan | {on(16)}{people(5)}",
+      "UID:f | SUMMARY:Demo | LOCATION:oak | {from("16T1030")}{people(2)}",
+      "UID:g | SUMMARY:Class | LOCATION:Ash | {on(17)}{people(6)}",
+    ]
+
+    bookings = samples.named("", [long_ago("Oak"), long_ago("Ash\\, Floor 2")])
+    expect offer_march(meetings, [bookings], "8 Oak\r\n\r\n4 Ash\r\n") == found([
+      `2027-03-02 book "Audit", 10:00-10:45; take Ash`,
+      `2027-03-02 book "Chat", 10:00-11:00; no room is free`,
+      `2027-03-02 book "Review", 10:30-11:30; take Oak`,
+      `2027-03-03 book "Lunch", 12:00-13:00; take Ash`,
+      `2027-03-04 book "Sync", 09:00-10:00; take Oak`,
+      `2027-03-11 book "Sync", 11:00-12:00; take Oak`,
+      `2027-03-16 book "Plan", 10:00-11:00; no room is free`,
+      `2027-03-16 book "Demo" (oak), 10:30-11:30; take Oak`,
+      `2027-03-17 book "Class" (Ash), 10:00-11:00; take Ash`,
+    ])
+  })
+}
+
+fn course(room: Str, first: Str, others: [Int]) -> Text {
+  dates = others.map(day => "202703{day}T093000Z").join(",")
+  "UID:{room} | SUMMARY:Course {room} | LOCATION:{room} | {from("{first}T0930")} | RDATE:{dates}"
+}
+
+test "a series stays together in the room that's free for the most of it" with scenarios {
+  with_tool(() => {
+    courses: List<Text> = [
+      course("Ash", "09", [16, 30]),
+      course("Fir", "16", [23, 30]),
+      course("Elm", "02", [30]),
+      course("Oak", "02", [30]),
+    ]
+
+    meetings = courses + ["UID:p | SUMMARY:Plan | {on(2)} | {weekly(5)}{people(3)}"]
+    expect offer_march(meetings, [samples.named("", courses)], "12 Oak\n4 Fir\n4 Ash\n8 Elm\n")
+      == found([
+        `2027-03-02 book "Plan", 10:00-11:00; take Fir`,
+        `2027-03-09 book "Plan", 10:00-11:00; take Elm`,
+        `2027-03-16 book "Plan", 10:00-11:00; take Elm`,
+        `2027-03-23 book "Plan", 10:00-11:00; take Elm`,
+        `2027-03-30 book "Plan", 10:00-11:00; no room is free`,
+      ])
+  })
+}
+
+test "time to release or shorten is offered, unless a double or a check holds it" with scenarios {
+  with_tool(() => {
+    twice = "SUMMARY:Twice | LOCATION:Oak | {on(3)}"
+    meetings: List<Text> = [
+      "UID:n | SUMMARY:New | {from("01T1030", "30M")} | RRULE:FREQ=DAILY;COUNT=5",
+      "UID:m2 | SUMMARY:Short | LOCATION:Oak | {from("02T1000", "30M")}",
+      "UID:m3 | {twice}",
+      "UID:m4 | SUMMARY:Away | LOCATION:Elm | {from("04T1000", "30M")}",
+    ]
+
+    bookings = samples.named("", [
+      "UID:b1 | SUMMARY:Ended | LOCATION:Oak | {on(1)}",
+      "UID:m2 | SUMMARY:Short | LOCATION:Oak | {on(2)}",
+      "UID:m3 | {twice}",
+      "UID:b3 | {twice}",
+      "UID:m4 | SUMMARY:Away | LOCATION:Oak | {on(4)}",
+      "UID:b5 | SUMMARY:Refused | LOCATION:Oak | {on(5)} | {attendee("ROOM", "Oak", "DECLINED")}",
+      long_ago("Elm"),
+    ])
+    expect offer_march(meetings, [bookings], "8 Oak\n") == found([
+      `2027-03-01 book "New", 10:30-11:00; take Oak once released`,
+      `2027-03-01 release "Ended" (Oak), 10:00-11:00`,
+      `2027-03-02 book "New", 10:30-11:00; take Oak once released`,
+      `2027-03-02 shorten "Short" (Oak), 10:00-11:00: unused 10:30-11:00`,
+      `2027-03-03 book "New", 10:30-11:00; no room is free`,
+      `2027-03-03 release "Twice" (Oak), 10:00-11:00: a double, so keep "Twice" (Oak)`,
+      `2027-03-04 book "New", 10:30-11:00; no room is free`,
+      `2027-03-04 check "Away" (Oak), 10:00-11:00: the meeting is "Away" (Elm)`,
+      `2027-03-05 book "New", 10:30-11:00; take Oak`,
+    ])
+  })
+}
+
+test "a booking isn't extended into another that one of its rooms' calendars has" with scenarios {
+  with_tool(() => {
+    party = "UID:p | SUMMARY:Party | LOCATION:Upstairs | {from("11T1700")}"
+    talk = "UID:k | SUMMARY:Talk | LOCATION:Upstairs | {from("23T0930")}"
+    hall = "SUMMARY:Town hall | LOCATION:Elm\\, Oak | {from("09T1000", "2H")}"
+    board = "UID:b | SUMMARY:Board | {from("04T1500", "2H")} | {weekly(2)}"
+    longer = "{board.replace("PT2H", "PT3H")} | LOCATION:Oak"
+    meetings = [longer, party, "UID:t | {hall} | {weekly(3)}", talk]
+    oak = samples.named("Oak", [board, party, "UID:o | {hall}", talk])
+    elm = samples.named("Elm", ["UID:e | {hall}"])
+    expect offer_march(meetings, [oak, elm], "12 Oak\n8 Elm\n") == found([
+      `2027-03-04 extend "Board" (Oak), 15:00-18:00: `
+        + `extend "Board" (Oak) to cover 17:00-18:00; take Oak`,
+      `2027-03-11 book "Board" (Oak), 15:00-18:00: no room for 17:00-18:00; take Elm`,
+      `2027-03-16 extend "Town hall" (Elm, Oak), 10:00-12:00: `
+        + `extend "Town hall" (Elm, Oak), which has run out; take Oak and Elm`,
+      `2027-03-23 book "Town hall" (Elm, Oak), 10:00-12:00; take Elm`,
+    ])
+  })
+}
+
+test "an unused booking just outside the period still holds its room" with scenarios {
+  with_tool(() => {
+    meetings = ["UID:h | SUMMARY:Hackathon | {from("31T2200", "4H")}"]
+    oak = samples.named("Oak", ["SUMMARY:Cleaning | DTSTART:20270401T010000Z | DURATION:PT1H"])
+    elm = samples.named("Elm", ["SUMMARY:Cleaning | DTSTART:20270401T020000Z | DURATION:PT1H"])
+    expect offer_march(meetings, [oak, elm], "4 Oak\n8 Elm\n")
+      == found([`2027-03-31 book "Hackathon", 22:00-02:00 (+1 day); take Elm`])
   })
 }
