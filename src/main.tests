@@ -498,3 +498,111 @@ test "an unused booking just outside the period still holds its room" with scena
       == found([`2027-03-31 book "Hackathon", 22:00-02:00 (+1 day); take Elm`])
   })
 }
+
+fn empty_rooms(names: [Str]) -> List<Text> { names.map(name => samples.named(name, [])) }
+
+test "no room is free beyond the 31 days" with scenarios {
+  with_tool(() => {
+    meetings: List<Text> = [
+      "SUMMARY:Fits | DTSTART:20270331 | DTEND:20270502",
+      "SUMMARY:Late | DTSTART:20270331 | DTEND:20270502T000001Z",
+      "SUMMARY:Early | DTSTART:20270128T235959Z | DTEND:20270302T000000Z",
+      "SUMMARY:In time | DTSTART:20270129 | DTEND:20270302",
+    ]
+
+    lines = offer_march(meetings, empty_rooms(["Oak", "Elm"]), "4 Oak\n4 Elm").stdout.lines()
+    expect lines.map(line => copy line.cut(';').1 else "")
+      == [" no room is free", " take Oak", " take Oak", " no room is free"]
+  })
+}
+
+test "a meeting needs one room for all the parts that it lacks, and no more" with scenarios {
+  with_tool(() => {
+    busy: List<Text> = [
+      "UID:o | LOCATION:Oak | {from("02T0900")}",
+      "UID:e | LOCATION:Elm | {from("02T1100")}",
+    ]
+
+    bookings =
+      busy + ["UID:p | {plan_in_oak} | {on(2)}", "UID:a | SUMMARY:Ended | LOCATION:Ash | {on(2)}"]
+    meetings = busy + ["UID:p | SUMMARY:Plan | {from("02T0900", "3H")}"]
+    expect offer_march(meetings, [samples.named("", bookings)], "4 Oak\n4 Elm\n9 Ash") == found([
+      `2027-03-02 book "Plan", 09:00-12:00: no room for 09:00-10:00 and 11:00-12:00; take Ash`,
+      `2027-03-02 release "Ended" (Ash), 10:00-11:00`,
+    ])
+  })
+}
+
+test "a meeting that's crowded out keeps its words, and gets an offer" with scenarios {
+  with_tool(() => {
+    review = "SUMMARY:Review | LOCATION:Oak"
+    meetings = ["{review} | {on(2)}", "{plan_in_oak} | {from("02T1030")}"]
+    oak = samples.named("", ["{review} | {from("02T1000", "90M")}", long_ago("Elm")])
+    expect offer_march(meetings, [oak], "4 Oak\n4 Elm") == found([
+      `2027-03-02 book "Plan" (Oak), 10:30-11:30: no room for 10:30-11:00, `
+        + `and another meeting uses "Review" (Oak); take Elm`,
+    ])
+  })
+}
+
+test "a booking of no listed room isn't to be extended" with scenarios {
+  with_tool(() => {
+    bookings = samples.named("", ["SUMMARY:Plan | {on(2)}", long_ago("Oak")])
+    expect offer_march(["{plan_in_oak} | {on(2)} | {weekly(2)}"], [bookings], "4 Oak")
+      == found([`2027-03-09 book "Plan" (Oak), 10:00-11:00; take Oak`])
+  })
+}
+
+test "rooms are spelled and ordered as in the file, but can't send commands" with scenarios {
+  with_tool(() => {
+    exports = empty_rooms(["Oak", "Elm", "Ash"])
+    listed = "4 OAK\n4 elm\n4 Ash, \u{1b}[2J"
+    place = "Ash, \u{1b}[2J, Elm, Oak"
+    expect offer_march(["LOCATION:{place} | {on(2)}"], exports, listed).stdout
+      .ends_with("; take OAK, elm and Ash, \u{fffd}[2J\n")
+  })
+}
+
+test "a finding goes by its largest meeting, its first start and then its text" with scenarios {
+  with_tool(() => {
+    meetings: List<Text> = [
+      "SUMMARY:a | {on(2)}",
+      "SUMMARY:Z | {on(2)}",
+      "SUMMARY:Early | {on(3)} | {weekly(2)}",
+      "SUMMARY:Added | {from("10T0930")}",
+      "SUMMARY:Grows | {on(18)}{people(1)}",
+      "SUMMARY:Grows | {on(25)}{people(3)}",
+      "SUMMARY:First | {from("18T0930")}{people(2)}",
+    ]
+
+    expect offer_march(meetings, empty_rooms(["Oak"]), "4 Oak") == found([
+      `2027-03-02 book "Z", 10:00-11:00; take Oak`,
+      `2027-03-02 book "a", 10:00-11:00; no room is free`,
+      `2027-03-03 book "Early", 10:00-11:00; take Oak`,
+      `2027-03-10 book "Added", 09:30-10:30; no room is free`,
+      `2027-03-10 book "Early", 10:00-11:00; take Oak`,
+      `2027-03-18 book "First", 09:30-10:30; no room is free`,
+      `2027-03-18 book "Grows", 10:00-11:00; take Oak`,
+      `2027-03-25 book "Grows", 10:00-11:00; take Oak`,
+    ])
+  })
+}
+
+test "of a finding's meetings at one time, the largest goes first" with scenarios {
+  with_tool(() => {
+    // If the small one took Oak, the large one would have no room.
+    (small, large) = each(("a", "b"), ("b", "a"), ("", ""))
+    meetings = [
+      "UID:{small} | {plan_in_oak} | {on(2)}{people(2)}",
+      "UID:{large} | {plan_in_oak} | {on(2)}{people(6)}",
+    ]
+
+    expect offer_march(meetings, empty_rooms(["Oak", "Elm"]), "8 Oak\n4 Elm").stdout
+        .lines()
+        .sorted()
+      == [
+        `2027-03-02 book "Plan" (Oak), 10:00-11:00; take Elm`,
+        `2027-03-02 book "Plan" (Oak), 10:00-11:00; take Oak`,
+      ]
+  })
+}
