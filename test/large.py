@@ -21,9 +21,9 @@ def event(room, day, hour, *more):
             f"DTSTART:{day:%Y%m%d}T{hour:02}0000Z", "DURATION:PT1H", *more]
 
 
-def report(first, last):
+def report(first, last, *options):
     command = [os.environ["PROGRAM"], "meetings.ics", "bookings.ics", "--from", first, "--to", last]
-    run = subprocess.run(command, capture_output=True, text=True)
+    run = subprocess.run(command + list(options), capture_output=True, text=True)
     assert run.returncode == 1 and run.stderr == "", run
     return run.stdout
 
@@ -54,6 +54,20 @@ for room in range(ROOMS):
 text = report("2027-01-01", "2027-12-31")
 assert "Compared 104,000 meetings with 101,920 bookings." in text, text[:500]
 assert "have no room (2,080)" in text and "RELEASE" not in text, text[:500]
+
+# The meetings that both their rooms declined are offered those rooms, which nothing holds.
+with open("rooms.txt", "w") as file:
+    file.writelines(f"{4 + room % 9} Room {room}\n" for room in range(ROOMS))
+text = report("2027-01-01", "2027-12-31", "--rooms", "rooms.txt")
+assert "have no room (2,080)" in text and text.count("; take Room 0 and Room 1\n") == 8, text[:500]
+
+# Every booking is for a meeting that has ended. One meeting too many wants a room at each hour, and
+# they all look alike, so each room is chosen in turn.
+save("meetings.ics", ([f"UID:{n}-{hour}", f"DTSTART:{MONDAY:%Y%m%d}T{hour:02}0000Z", "DURATION:PT1H", rule]
+                      for n in range(ROOMS + 1) for hour in HOURS))
+save("bookings.ics", (event(room, MONDAY, hour, rule) for room in range(ROOMS) for hour in HOURS))
+text = report("2027-01-01", "2027-12-31", "--rooms", "rooms.txt", "--strict", "--list")
+assert text.count(" once released\n") == 208_000 and text.count("; no room is free\n") == 2_080
 
 # A series with no end, over every date there is.
 save("meetings.ics", [])
