@@ -14,6 +14,8 @@ pub fn Timetable.overlaps(self, span: Span) -> Bool {
   claim result == any second: Int { span.has(second) and @has(second) }
 
   next = @spans.get(@spans.partition_point(it => it.end <= span.start)) else return false
+  spec first = max(span.start, next.start)
+  prove if not span.is_empty() and next.start < span.end { span.has(first) and @has(first) }
   not span.is_empty() and next.start < span.end
 }
 
@@ -36,4 +38,18 @@ pub fn Timetable.add(edit self, span: Span) {
   }
 
   @spans.remove_range(from + 1, to)
+}
+
+pub fn Timetable.add_all(edit self, spans: [Span]) {
+  claim every second: Int {
+    @has(second) == ((old self).has(second) or spans.any(it => it.has(second)))
+  }
+
+  for done, span in spans {
+    invariant every second: Int {
+      @has(second) == ((old self).has(second) or spans[..done].any(it => it.has(second)))
+    }
+
+    @add(span)
+  }
 }
