@@ -63,6 +63,7 @@ fn mismatches_in(
   related: Map<Int, Occurrence>,
 ) -> List<Mismatch> {
   claim without_hints(result) == marked(occurrences, found, period)
+  claim every it in result { it.offer is none and found.has(it.problem) }
 
   var mismatches = List<Mismatch>()
   for at, occurrence in occurrences {
@@ -88,6 +89,12 @@ pub fn compare(
         == marked(all.meetings, verdict.of_meetings, all.period)
           + marked(all.bookings, verdict.of_bookings, all.period)
     }
+  }
+
+  // Given a list of rooms, each meeting that lacks one gets an offer, and nothing else ever does.
+  claim every it in result.mismatches {
+    (it.offer is not none)
+      == (not listed.is_empty() and it.problem is :no_room | :short(_, _) | :crowded(_, _))
   }
 
   // Series that expand to the same occurrences agree, unless some of the bookings may count as one.

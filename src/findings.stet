@@ -68,7 +68,7 @@ fn parts_of(spans: [Span], zone: Zone, day: Day) -> Text {
 
 fn offer_text(offer: Offer) -> Text {
   if offer.rooms.is_empty() { return "; no room is free" }
-  names = wording.list(offer.rooms.map(name => printable(name)))
+  names = wording.list(offer.names.map(name => printable(name)))
   "; take {names}{if offer.awaits_release { " once released" } else { "" }}"
 }
 

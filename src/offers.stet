@@ -6,94 +6,220 @@ import ./expansions { Expansion }
 import ./findings
 import ./headcounts
 import ./office { Office }
-import ./problems { Problem }
+import ./problems { Problem, gives_up }
 import ./rooms { Room }
 import ./series { Occurrence }
 import ./spans { Span }
 import ./timetables { Timetable }
 import ./zones { Zone }
 
-// `rooms` has the names of those to take, and is empty if none is free.
-pub data Offer { rooms: List<Text>, is_own: Bool, awaits_release: Bool }
+// The rooms to take, by their positions in the list and by name. There are none if none is free.
+pub data Offer { rooms: List<Size>, names: List<Text>, is_own: Bool, awaits_release: Bool }
 
-fn need_of(lacking: Mismatch, headcount: Size, directory: Directory) -> Need {
-  meeting = lacking.occurrence
-  named: Occurrence? = if lacking.problem is :short(_, booking) {
-    booking
-  } else if lacking.problem is :no_room {
-    lacking.related
-  } else {
-    none
+// Whether the report says that this meeting has no room for this second.
+spec fn lacks(mismatch: Mismatch, second: Int) -> Bool {
+  match mismatch.problem {
+    :short(parts, _) | :crowded(parts, _) => parts.any(part => part.has(second))
+    else => mismatch.occurrence.span.has(second)
+  }
+}
+
+// The booking that the meeting would be told to extend, if there were no offers.
+fn booking_to_extend(lacking: Mismatch) -> Occurrence? {
+  match lacking.problem {
+    :short(_, booking) => booking
+    :no_room => lacking.related
+    :crowded(_, _) | :unused | :spare(_) | :elsewhere(_) => none
+  }
+}
+
+fn own_rooms(lacking: Mismatch, directory: Directory) -> List<Size> {
+  booking = booking_to_extend(lacking) else return directory.rooms_at(lacking.occurrence.label)
+  directory.rooms_of(booking)
+}
+
+fn time_lacked(lacking: Mismatch) -> List<Span> {
+  claim every second: Int {
+    result.any(span => span.has(second)) == lacks(lacking, second)
   }
 
-  Need {
-    spans: if lacking.problem is :short(parts, _) | :crowded(parts, _) {
-      parts
-    } else {
-      [meeting.span]
-    },
-    headcount,
-    own_rooms: if named is some(booking) {
-      directory.rooms_of(booking)
-    } else {
-      directory.rooms_at(meeting.label)
-    },
-  }
+  if lacking.problem is :short(parts, _) | :crowded(parts, _) { return parts }
+  [lacking.occurrence.span]
 }
 
 // The positions of each finding's occurrences, all in the order in which they choose.
-fn in_turn(lacking: [Mismatch], needs: [Need], zone: Zone) -> List<List<Size>> {
-  positions = List
-    .filled_by(lacking.size, at => Size(at))
-    .sorted_by(at => (lacking[at].occurrence.span.start, -needs[at].headcount))
-  by_subject = positions.group_by(at => findings.entry_for(lacking[at], zone).subject)
-  ranked = by_subject.map((subject, all) => {
-    largest = all.map(at => needs[at].headcount).max() else panic("a finding has an occurrence")
-    ((-largest, lacking[all[0]].occurrence.span.start, copy subject.text), copy all)
-  })
+fn in_turn(lacking: [Mismatch], sizes: [Size], zone: Zone) -> List<List<Size>> {
+  claim every at in 0..lacking.size { result.any(finding => finding.has(at)) }
 
-  ranked.sorted_by(((rank, _)) => (rank.0, rank.1, rank.2[..])).map(((_, all)) => all)
+  starts = lacking.map(it => it.occurrence.span.start)
+  subjects = lacking.map(it => findings.entry_for(it, zone).subject)
+  var positions = List.filled_by(lacking.size, at => Size(at))
+  prove every at in 0..lacking.size { positions[at] == at and positions.has(at) }
+  positions.sort_by(at => (starts[at], -sizes[at]))
+  prove every at in 0..lacking.size { positions.has(at) }
+  groups = positions.group_by(at => subjects[at]).values()
+  prove every at in positions { groups.any(group => group.has(at)) }
+
+  var ranked = groups.map(group => (largest_of(group, sizes), copy group))
+  prove every at in positions { ranked.any(it => it.1.has(at)) }
+  ranked.sort_by(((largest, group)) => (-largest, starts[group[0]], subjects[group[0]].text[..]))
+  prove every at in positions { ranked.any(it => it.1.has(at)) }
+  ranked.map(((_, group)) => group)
 }
 
-// The parts of a booking that the report lists to release or shorten.
-fn given_up(booking: Span, problem: Problem?, period: Span) -> List<Span> {
-  if not booking.overlaps(period) { return [] }
-  match problem {
-    some(:unused) => [booking]
+fn largest_of(finding: [Size], sizes: [Size]) -> Size {
+  finding.map(at => sizes[at]).max() else panic("a finding has an occurrence")
+}
+
+// A booking, with its rooms and its problem, whether or not that's reported.
+data Hold { span: Span, rooms: List<Size>, problem: Problem? }
+
+// The report only has the bookings that reach into the period.
+spec fn Hold.frees(self, room: Size, second: Int, period: Span) -> Bool {
+  @rooms.has(room) and @span.overlaps(period) and gives_up(@problem, @span, second)
+}
+
+spec fn Hold.keeps(self, room: Size, second: Int, period: Span) -> Bool {
+  @rooms.has(room) and @span.has(second) and not @frees(room, second, period)
+}
+
+// The parts that the report lists to release or shorten.
+fn Hold.given_up(self, period: Span) -> List<Span> {
+  claim every second: Int {
+    result.any(span => span.has(second))
+      == (@span.overlaps(period) and gives_up(@problem, @span, second))
+  }
+
+  if not @span.overlaps(period) { return [] }
+  match @problem {
+    some(:unused) => [@span]
     some(:spare(parts)) => parts
     else => []
   }
 }
 
-// For each room, the time that isn't free, and the time that's listed to release or shorten.
-data Usage { held: List<Timetable>, released: List<Timetable> }
+// The time in which a room isn't free, and the time that's listed to release or shorten in it.
+data Usage { held: Timetable, released: Timetable }
 
-fn usage_of(all: Expansion, of_bookings: [Problem?], directory: Directory) -> Usage {
+fn usage_of(room: Size, holds: [Hold], period: Span, known: Span) -> Usage {
+  claim every second: Int {
+    result.released.has(second) == holds.any(it => it.frees(room, second, period))
+      and if second < Int.max_value() {
+        result.held.has(second)
+          == (not known.has(second) or holds.any(it => it.keeps(room, second, period)))
+      }
+  }
+
   // Bookings aren't known beyond the 31 days, so no room is free there.
-  var unknown = Timetable()
-  unknown.add(Span { start: Int.min_value(), end: all.known.start })
-  unknown.add(Span { start: all.known.end, end: Int.max_value() })
-
-  var held = List.filled(directory.rooms.size, unknown)
-  var released = List.filled(directory.rooms.size, Timetable())
-  for at, booking in all.bookings {
-    parts = given_up(booking.span, of_bookings[at], all.period)
-    kept = booking.span.without(parts)
-    for room in directory.rooms_of(booking) {
-      for span in kept { held[room].add(span) }
-      for span in parts { released[room].add(span) }
+  var held = Timetable(), released = Timetable()
+  held.add(Span { start: Int.min_value(), end: known.start })
+  held.add(Span { start: known.end, end: Int.max_value() })
+  for done, hold in holds {
+    invariant every second: Int {
+      released.has(second) == holds[..done].any(it => it.frees(room, second, period))
+        and if second < Int.max_value() {
+          held.has(second)
+            == (not known.has(second) or holds[..done].any(it => it.keeps(room, second, period)))
+        }
     }
+
+    if not hold.rooms.has(room) { continue }
+    parts = hold.given_up(period)
+    released.add_all(parts)
+    held.add_all(hold.span.without(parts))
   }
 
   Usage { held, released }
 }
 
-fn offer_of(grant: Grant, need: Need, listed: [Room], released: [Timetable]) -> Offer {
+fn offer_of(grant: Grant, need: Need, listed: [Room], usages: [Usage]) -> Offer {
   Offer {
-    rooms: grant.rooms.map(room => listed[room].label.place),
+    rooms: grant.rooms,
+    names: grant.rooms.map(room => listed[room].label.place),
     is_own: grant.is_own,
-    awaits_release: grant.rooms.any(room => need.spans.any(span => released[room].overlaps(span))),
+    awaits_release: grant.rooms.any(
+      room => need.spans.any(span => usages[room].released.overlaps(span))
+    ),
   }
+}
+
+// Whether the meeting at `at` is offered this second of the room.
+spec fn uses(offers: [Offer], lacking: [Mismatch], at: Int, room: Size, second: Int) -> Bool {
+  offers.get(at) is some(offer)
+    and lacking.get(at) is some(mismatch)
+    and offer.rooms.has(room)
+    and lacks(mismatch, second)
+}
+
+// An offer for each of `lacking`, which have these sizes.
+fn offers_for(
+  lacking: [Mismatch],
+  sizes: [Size],
+  holds: [Hold],
+  directory: Directory,
+  all: Expansion,
+  zone: Zone,
+) -> List<Offer> {
+  claim result.size == lacking.size
+
+  // No offer shares a second of a room with another, or with a booking that's kept, or goes beyond
+  // the time that's known.
+  claim every at in 0..result.size {
+    every room: Size {
+      every second: Int {
+        if uses(result, lacking, at, room, second) {
+          all.known.has(second)
+            and not holds.any(it => it.keeps(room, second, all.period))
+            and every other in 0..result.size {
+              other == at or not uses(result, lacking, other, room, second)
+            }
+        }
+      }
+    }
+  }
+
+  // No room is free only if each that's big enough is kept, offered or unknown for part of the
+  // time.
+  claim every at, offer in result {
+    every room, it in directory.rooms {
+      if offer.rooms.is_empty() and it.seats >= sizes[at] {
+        any second: Int {
+          lacks(lacking[at], second)
+            and (not all.known.has(second)
+              or holds.any(hold => hold.keeps(room, second, all.period))
+              or any other in 0..result.size { uses(result, lacking, other, room, second) })
+        }
+      }
+    }
+  }
+
+  // Unless they're the meeting's own, it's offered at most one room, which is big enough.
+  claim every at, offer in result {
+    offer.is_own
+      or (offer.rooms.size <= 1
+        and every room in offer.rooms { directory.rooms[room].seats >= sizes[at] })
+  }
+
+  // An offer awaits a release exactly when it uses time that's listed to release or shorten.
+  claim every at, offer in result {
+    offer.awaits_release == any room in offer.rooms {
+      any second: Int {
+        lacks(lacking[at], second) and holds.any(it => it.frees(room, second, all.period))
+      }
+    }
+  }
+
+  listed = directory.rooms
+  needs = List.filled_by(lacking.size, at => Need {
+    spans: time_lacked(lacking[at]),
+    headcount: sizes[at],
+    own_rooms: own_rooms(lacking[at], directory),
+  })
+
+  usages = List.filled_by(listed.size, room => usage_of(room, holds, all.period, all.known))
+  turns = in_turn(lacking, sizes, zone)
+  grants = allotment.allot(needs, turns, listed.map(it => it.seats), usages.map(it => it.held))
+  List.filled_by(lacking.size, at => offer_of(grants[at], needs[at], listed, usages))
 }
 
 // The meetings' mismatches, each with its offer. `of_bookings` has each booking's problem.
@@ -104,14 +230,18 @@ pub fn added_to(
   all: Expansion,
   of_bookings: [Problem?],
 ) -> List<Mismatch> {
+  claim result.size == lacking.size and every at, it in result {
+    it.offer is not none and it == Mismatch { ..lacking[at], offer: it.offer }
+  }
+
   directory = Directory(listed, office, all.known)
   sizes = headcounts.of(lacking.map(it => it.occurrence), office.gatherings_in(all.known))
-  needs = List.filled_by(lacking.size, at => need_of(lacking[at], sizes[at], directory))
-  usage = usage_of(all, of_bookings, directory)
-  turns = in_turn(lacking, needs, office.zone)
-  grants = allotment.allot(needs, turns, listed.map(room => room.seats), usage.held)
-  List.filled_by(lacking.size, at => Mismatch {
-    ..lacking[at],
-    offer: offer_of(grants[at], needs[at], listed, usage.released),
+  holds = List.filled_by(all.bookings.size, at => Hold {
+    span: all.bookings[at].span,
+    rooms: directory.rooms_of(all.bookings[at]),
+    problem: of_bookings[at],
   })
+
+  found = offers_for(lacking, sizes, holds, directory, all, office.zone)
+  List.filled_by(lacking.size, at => Mismatch { ..lacking[at], offer: found[at] })
 }
