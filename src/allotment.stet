@@ -64,16 +64,7 @@ fn Ledger.occupy(edit self, rooms: [Size], need: Need) {
     }
   }
 
-  for done, room in rooms {
-    invariant every it in 0..@taken.size {
-      every second: Int {
-        @taken[it].has(second)
-          == ((old @taken)[it].has(second) or (rooms[..done].has(it) and need.has(second)))
-      }
-    }
-
-    @taken[room].add_all(need.spans)
-  }
+  for room in rooms { @taken[room].add_all(need.spans) }
 }
 
 // Makes the grant, if the need has none yet and all its rooms are free.
@@ -117,10 +108,7 @@ fn Ledger.waiting_in(self, finding: [Size], demand: Demand) -> List<Waiting> {
   claim demand.admits(result) and every at in finding { @accounts_for(at, result, demand) }
 
   var waiting = List<Waiting>()
-  for done, at in finding {
-    invariant demand.admits(waiting)
-      and every it in finding[..done] { @accounts_for(it, waiting, demand) }
-
+  for at in finding {
     if not @grants[at].rooms.is_empty() { continue }
     suitable = @rooms_for(demand.needs[at], demand.seats)
     if not suitable.is_empty() { waiting.push(Waiting { at, rooms: suitable }) }
@@ -157,7 +145,6 @@ fn Ledger.offer_room(
 
   var left = List<Waiting>()
   for done, it in take waiting {
-    invariant @is_sound(demand) and @follows(old self) and demand.admits(left)
     invariant every earlier in (old waiting)[..done] {
       every other in earlier.rooms {
         @has_tried(earlier.at, other, demand) or is_listed(left, earlier.at, other)
@@ -222,11 +209,10 @@ pub fn allot(
   demand = Demand { needs, seats, held }
   var ledger = Ledger { taken: copy held, grants: List.filled(needs.size, Grant {}) }
   for finding in findings {
+    // In both rounds, what's taken is just what's held or granted.
     invariant ledger.is_sound(demand)
 
     for at in finding {
-      invariant ledger.is_sound(demand)
-
       own = needs[at].own_rooms
       if not own.is_empty() {
         ledger.try_grant(at, Grant { rooms: own, is_own: true }, demand)
@@ -235,7 +221,6 @@ pub fn allot(
   }
 
   for done, finding in findings {
-    invariant ledger.is_sound(demand)
     invariant every earlier in findings[..done] {
       every at in earlier { ledger.accounts_for(at, [], demand) }
     }

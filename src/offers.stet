@@ -114,15 +114,7 @@ fn usage_of(room: Size, holds: [Hold], period: Span, known: Span) -> Usage {
   var held = Timetable(), released = Timetable()
   held.add(Span { start: Int.min_value(), end: known.start })
   held.add(Span { start: known.end, end: Int.max_value() })
-  for done, hold in holds {
-    invariant every second: Int {
-      released.has(second) == holds[..done].any(it => it.frees(room, second, period))
-        and if second < Int.max_value() {
-          held.has(second)
-            == (not known.has(second) or holds[..done].any(it => it.keeps(room, second, period)))
-        }
-    }
-
+  for hold in holds {
     if not hold.rooms.has(room) { continue }
     parts = hold.given_up(period)
     released.add_all(parts)

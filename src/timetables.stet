@@ -45,11 +45,5 @@ pub fn Timetable.add_all(edit self, spans: [Span]) {
     @has(second) == ((old self).has(second) or spans.any(it => it.has(second)))
   }
 
-  for done, span in spans {
-    invariant every second: Int {
-      @has(second) == ((old self).has(second) or spans[..done].any(it => it.has(second)))
-    }
-
-    @add(span)
-  }
+  for span in spans { @add(span) }
 }
