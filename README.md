@@ -33,6 +33,7 @@ Give one export of meetings, and then one or more of bookings. Make sure that th
 |-|-|
 | `--from DATE`, `--to DATE` | The period, with both days included. |
 | `--zone NAME` | The office's time zone, as the exports name it. By default it's the one that most bookings use. |
+| `--rooms FILE` | Offer a free room from this list to each meeting that lacks one. |
 | `--strict` | Don't pair by equal times alone. |
 | `--list` | Print a line for each mismatched occurrence, in place of patterns. |
 
@@ -50,9 +51,40 @@ A meeting is paired with a booking that overlaps it and has the same UID, room o
 
 Advice is only for the dates shown, and "since" means up to the end of the period. "Every second Tuesday" is fortnightly, and "the 2nd Tuesday of every month" is monthly. Weeks start on Monday, and a "weekday" is Monday to Friday.
 
+## Finding free rooms
+
+Without `--rooms`, advice to book or extend doesn't check that any room is free. To be told what to take, list the rooms in a file, each with its seats and then its name:
+
+```
+12 Oak
+6 Elm
+```
+
+Add `--rooms examples/rooms.txt` to the example, and its report ends like this:
+
+```
+EXTEND: bookings that fall short of their meetings (13)
+  "Sales pipeline", 14:00-15:00: extend "Sales pipeline" (Elm), which has run out; take Elm
+      every Thursday since 8 April 2027
+  "Board" (Oak), 15:00-18:00: extend "Board" (Oak) to cover 17:00-18:00; take Oak
+      on 25 March 2027
+
+BOOK: meetings that have no room (5)
+  "New starters", 11:00-12:00; take Elm
+      the 1st Monday of every month since 1 February 2027
+```
+
+An offer is for all the time that the meeting lacks. "Take Oak once released" means that it uses time under RELEASE or SHORTEN, so do that first. If no listed room will do, the text ends with "no room is free".
+
+Meetings are first offered their own rooms, whatever their seats: those of the booking to extend, or else those that the meeting names. The rest go under BOOK, and are offered a room with a seat for each attendee, less rooms, resources and those who declined. The largest meetings choose first, and a series is kept in one room where it can be. NOTES.md has the exact rules.
+
+The file is refused if it has no rooms, if a line lacks its seats or its name, if two rooms match, or if a room matches no place or calendar name in the bookings. For a room that has never been booked, export its empty calendar.
+
 ## Limits, and what to do about them
 
 - **Only iCalendar is read,** and an export is read whole or refused with its line. If a changed occurrence has repeats of its own, make them a new series. If a lone carriage return hides a property, make it a line break. An export needn't be one room's.
+- **Offers know only the bookings that you exported.** A room looks free wherever its bookings are missing, so export each listed room's whole calendar, afresh.
+- **A booking with no place or calendar name holds nothing,** and nor does one whose place and calendar match no listed room. Its room may be offered to another meeting, so name the room in the booking, or name its calendar after the room.
 - **Rooms are guessed from the bookings.** "Oak; catering" matches "Oak; bring laptop" only if something is booked in plain "Oak", at any date, so book each room once under its name alone. Don't book plain "Floor 2", or "Oak, Floor 2" will match "Elm, Floor 2".
 - **A booking in several rooms' calendars counts once** only if its title, place and times are the same in each, and the place lists each calendar's name. So name each calendar after its room, and write "Oak, Elm" in both. Two in one calendar are a double: release the extra one from that calendar alone.
 - **Equal times alone pair,** so an abandoned booking can hide behind a meeting with no room. Use `--strict` to see it.
@@ -60,7 +92,7 @@ Advice is only for the dates shown, and "since" means up to the end of the perio
 - **Every meeting needs a room.** Leave online and all-day events out of the export if they don't.
 - **One room is enough.** A missing second room isn't reported, and an overflow room that shares only the title is released. To keep it, name both rooms in the meeting.
 - **A cancelled series' changed occurrence stands,** and so does an older version in another VCALENDAR. Cancel the occurrence too, and don't paste old exports in with new ones.
-- **Only 31 days around the period are looked at.** A longer unused hold is under SHORTEN, and a meeting whose booking ran out earlier is under BOOK. Choose a longer period.
+- **Only 31 days around the period are looked at.** A longer unused hold is under SHORTEN, and a meeting whose booking ran out earlier is under BOOK. No room is free beyond them. Choose a longer period.
 - **The tables for the office's zone are combined,** even if they contradict each other. If times are an hour out, export all the calendars afresh.
 
 ## What's proved, and what's tested
@@ -83,12 +115,20 @@ Proved of the advice:
 - Any other booking is under SHORTEN for exactly its time with no paired meeting. Any other meeting is said to be short of exactly its time with no room, and the booking that's named is one of its own.
 - A meeting isn't told to extend a booking over time that its bookings already have. Nor is a booking said to have run out while one with its title and room overlaps the meeting.
 
+Proved of the offers, taking as given which rooms each booking has and each meeting's size:
+
+- No offer shares a second of a room with another offer, or with a booking's time that isn't listed to release or shorten. Nor does one go beyond the 31 days.
+- A meeting is told that no room is free only if each listed room with enough seats is kept, offered or beyond the 31 days for some of the time that it lacks.
+- Unless it's offered its own rooms, a meeting is offered at most one room, which has enough seats, and it's under BOOK.
+- An offer is marked "once released" exactly when it uses time that's listed to release or shorten in its rooms.
+- With `--rooms`, the same occurrences have the same mismatches. Each under BOOK or EXTEND gets an answer, and no other does.
+
 Proved of the report:
 
 - Each occurrence that takes any time is compared once, except that copies of an invitation count as one, and so may bookings whose place lists two calendars' names. Each of those is still compared, as part of a booking with its times, its rooms and its UID.
 - Every mismatch that reaches into the period is reported, and no other, under the day on which it starts.
 - Expanding the patterns and dates under the headings gives exactly those mismatches, with none added, lost or repeated. `--list` has each of them once.
-- Once the exports have been read, the command prints that report, for the period and the `--strict` that were asked for. It exits with 0 if there's no mismatch and with 1 if there is, or with 2 if reading or printing failed.
+- Once the exports and any list of rooms have been read, the command prints that report, for those and for the period and the `--strict` that were asked for. It exits with 0 if there's no mismatch and with 1 if there is, or with 2 if reading or printing failed.
 
 Only tested:
 
@@ -96,8 +136,9 @@ Only tested:
 - Which names match, which places are rooms, and which bookings of several rooms count as one.
 - Who wins between equal claims, and so that simultaneous occurrences agree in the cases that the proofs leave out. Also that the order of an export's events doesn't matter.
 - Whether a meeting with no room is under BOOK or EXTEND, and which booking is named as having run out, or as the one of a double to keep.
+- Reading the list of rooms, meetings' sizes, which rooms a booking has or a meeting owns, and that each booking is handed to the offers with its rooms and its advice. Also who chooses first, and which of the free rooms is offered.
 - That the printed names, times, dates and patterns say what the findings do, that the counts are right, and that the patterns are short.
 
 It's checked on every run, and not proved, that the lists are sorted by start when they're paired, and that no index or sum is out of range.
 
-Two scripts make random offices, and expand the printed English to compare it with their true mismatches. test/read_back.py tries series that are written in many ways. test/read_back_rooms.py tries all five headings and `--list`, with and without `--strict`, for teams that don't compete for a room. Both need only Python, and where dateutil is installed, it checks their own expansion of the rules. test/large.py compares 124,000 meetings with 208,000 bookings, which takes about 2 seconds and 500 MB.
+Three scripts make random offices, and expand the printed English to compare it with their true mismatches. test/read_back.py tries series that are written in many ways. test/read_back_rooms.py tries all five headings and `--list`, with and without `--strict`, for teams that don't compete for a room. test/read_back_offers.py works out the offers for teams that do, and follows the printed advice to look for clashes. They need only Python, and where dateutil is installed, it checks their own expansion of the rules. test/large.py compares 124,000 meetings with 208,000 bookings, which takes about 2 seconds and 500 MB. It also offers 100 rooms to 210,000 meetings, which takes about 6 seconds.

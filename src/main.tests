@@ -124,6 +124,7 @@ test "trouble prints no findings, and exits with 2" with scenarios {
 
 const example_meetings: [u8] = embed "../examples/meetings.ics"
 const example_bookings: [u8] = embed "../examples/bookings.ics"
+const example_rooms: [u8] = embed "../examples/rooms.txt"
 const readme: [u8] = embed "../README.md"
 
 test "the README shows the example's report" with scenarios {
@@ -132,6 +133,18 @@ test "the README shows the example's report" with scenarios {
     write_file("b.ics", example_bookings)
     result = run_command("m.ics b.ics --from 2027-01-01 --to 2027-06-30")
     expect result.exit_code == 1 and readme.contains("```\n{result.stdout}```")
+  })
+}
+
+test "the README shows the example's rooms and offers" with scenarios {
+  with_tool(() => {
+    write_file("m.ics", example_meetings)
+    write_file("b.ics", example_bookings)
+    write_file("rooms.txt", example_rooms)
+    result = run_command("m.ics b.ics --from 2027-01-01 --to 2027-06-30 --rooms rooms.txt")
+    expect result.stdout.cut_text("\nEXTEND").1 is some(rest)
+      and readme.contains("```\nEXTEND{rest}```")
+    expect readme.contains(concat(["```\n", example_rooms, "```"]))
   })
 }
 

@@ -1,0 +1,2 @@
+12 Oak
+6 Elm
