@@ -185,11 +185,14 @@ fn offers_for(
     }
   }
 
-  // Unless they're the meeting's own, it's offered at most one room, which is big enough.
+  // A meeting is offered its own rooms, or else at most one, which is big enough.
   claim every at, offer in result {
-    offer.is_own
-      or (offer.rooms.size <= 1
-        and every room in offer.rooms { directory.rooms[room].seats >= sizes[at] })
+    if offer.is_own {
+      offer.rooms.size > 0 and offer.rooms == own_rooms(lacking[at], directory)
+    } else {
+      offer.rooms.size <= 1
+        and every room in offer.rooms { directory.rooms[room].seats >= sizes[at] }
+    }
   }
 
   // An offer awaits a release exactly when it uses time that's listed to release or shorten.
