@@ -1,19 +1,20 @@
 # Notes
 
 ## Open questions
-- **If a meeting has a room for part of its time, and runs past the 31 days, does it need the time beyond them?** It doesn't. It needs just the parts that the report lists, which stop there, so it may be offered a room for those. A meeting with no booking at all needs its whole time, and is told that no room is free.
-- **Is a room refused if only cancelled or declined bookings mention it?** It isn't. Like an empty calendar with its name, they show that it's spelled right and was exported.
+- **Does a skipped meeting keep a booking that has its UID, room or title?** It does, since it only loses one that "merely has the same times", and rule 2 protects the rest. So a lunch that's booked in Oak isn't released, and Oak isn't offered for that time. The booking may still be under SHORTEN or CHECK, and another meeting with no better claim to it may still be under BOOK.
+- **Is an invitation skipped if only some of its copies have a skipped title?** It isn't, so that `--skip Busy` can't hide a real meeting. It's paired and reported by a title that isn't skipped.
 
 ## Rules that must always hold
 1. The dates in the findings are exactly the mismatched occurrences. None is added, lost or told twice.
 2. I'm never told to release a booking, or any part of one, that a paired meeting uses.
-3. Series that produce the same times agree, however they're written or split, and in whichever time zone, unless their rooms, titles or UIDs say that they belong to others.
-4. Every booking that no meeting uses, and every meeting without a room, is reported. A booking serves one meeting at a time.
+3. Series that produce the same times agree, however they're written or split, and in whichever time zone, unless their rooms, titles or UIDs say that they belong to others, or a skipped meeting has nothing but its times in common with the booking.
+4. Every booking that no meeting uses, and every meeting without a room that isn't skipped, is reported. A booking serves one meeting at a time.
 5. An export that can't be understood is refused, with its line. It's never half read, since a lost meeting would make its booking look unused.
 6. A booking that its room declined never gives a meeting a room, and is never listed to release.
 7. If I follow all the advice, no offer shares a second of a room with another offer, or with a booking that I keep.
 8. I'm told that no room is free only if, after all the offers, no listed room with enough seats is free for that time.
 9. `--rooms` changes no pairing. The same occurrences are reported as without it, and RELEASE, SHORTEN and CHECK are unchanged.
+10. I'm never told to book or extend a room for a skipped meeting, and it's never offered one.
 
 ## Other rules
 Reading:
@@ -36,9 +37,9 @@ Reading:
 - These parts of a place are ignored: Microsoft Teams Meeting, Skype Meeting, Zoom Meeting, Webex Meeting and Google Meet.
 
 Pairing:
-- Every meeting needs a room, even if it's online or all day.
+- Every meeting that isn't skipped needs a room, even if it's online or all day.
 - Rooms are guessed from the bookings' places. So a meeting in "Elm" can be paired with Oak by equal times, if Elm is only ever booked as "Elm, Floor 2".
-- Equal times alone pair, unless the meeting names another room or `--strict` is given, and the report counts such pairs. A mere overlap doesn't pair, and any overlap with a shared title beats equal times alone.
+- Equal times alone pair, unless the meeting names another room, it's skipped or `--strict` is given, and the report counts such pairs. A mere overlap doesn't pair, and any overlap with a shared title beats equal times alone.
 - A shared UID pairs first, then a shared room and title, then either of those. For each, equal times come first, then a booking that covers the meeting, and then one that only overlaps it.
 - Between equal claims, the earlier occurrence wins, then the shorter, and then one that names a room.
 - Names are compared without regard to case. A place may list rooms, with commas or semicolons, in any order, and a listed room's own name may have up to eight such parts. A place that the bookings never mention isn't taken for a room, and nor is the name of a calendar whose bookings are all elsewhere.
@@ -55,12 +56,17 @@ Advice:
 - A booking under CHECK isn't also listed under SHORTEN.
 - Occurrences form one finding only if their names and their times on the office's clock are the same. A pattern needs at least three dates.
 
+Skipping, with `--skip`:
+- An occurrence of a meeting is skipped if its own whole title matches one that's given, as titles match in pairing. Bookings are never skipped.
+- A title that matches nothing is fine. A blank one is refused, so an untitled meeting can't be skipped.
+- The "Compared" line leaves out skipped meetings. If it would have counted any, the summary's last line counts them. One of no length is only counted as left out.
+
 Offers, with `--rooms`:
 - The file is UTF-8, and has a line for each room: its seats in digits, a space or a tab, and its name. Blank lines are skipped. Names match as two places do in pairing.
-- A file with no rooms is refused. So is a line with no name or no whole number of seats above 0, a room that matches an earlier one, and a room that matches no place or calendar name in the bookings, at any date.
+- A file with no rooms is refused. So is a line with no name or no whole number of seats above 0, a room that matches an earlier one, and a room that matches no place or calendar name in the bookings, at any date. A cancelled or declined booking is enough for that.
 - A booking's rooms are all that match its place, and all that match the name of any calendar that has it. If bookings with no UID have the same title, place and times, each is taken to be in all their calendars, since the report can't say which one to release.
 - A booking holds its rooms, except for time that this report lists to release or shorten. So an unused booking outside the period still holds them. An offer holds its rooms too, and no room is free beyond the 31 days.
-- An occurrence under BOOK or EXTEND needs all the time that it lacks, without changing rooms.
+- An occurrence under BOOK or EXTEND needs all the time that it lacks, without changing rooms. If it has a room for part of its time, that's just the parts that the report lists, which stop at the 31 days. With no booking at all, it's the whole meeting.
 - Its size is its number of ATTENDEE lines, less rooms, resources and those who declined. Where copies or tied versions differ, the largest counts. Of meetings with no UID and the same title, place and times, the largest are taken to be the ones that lack a room.
 - The findings are served as they'd be without the option: the one with the largest meeting first, then the one with the earliest start, then by text, in code point order. A finding's occurrences go by start, then largest first.
 - The first round offers each occurrence its own rooms, whatever their seats, if it has any and all are free. Under EXTEND they're the named booking's, and under BOOK those that match the meeting's place.
