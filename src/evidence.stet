@@ -13,6 +13,7 @@ pub spec fn may_pair(meeting: Occurrence, booking: Occurrence, policy: Policy) -
     and (share_a_name(meeting.label, booking.label)
       or (policy.allows_time_alone
         and meeting.span == booking.span
+        and not meeting.label.has_title_in(policy.skipped)
         and not meeting.label.is_elsewhere_than(booking.label, policy.rooms)))
 }
 

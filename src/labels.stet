@@ -92,6 +92,10 @@ pub fn Label.shares_title(self, other: Label) -> Bool {
   not @title_key.is_empty() and @title_key == other.title_key
 }
 
+pub fn Label.has_title_in(self, title_keys: Set<Text>) -> Bool {
+  not @title_key.is_empty() and title_keys.has(@title_key)
+}
+
 // Either place may be a list, such as "Oak; Video call". Two lists match in any order, or by a
 // part that's booked by itself. Any other part that they share may only be a floor or a note.
 pub fn Label.shares_room(self, other: Label) -> Bool {

@@ -36,8 +36,11 @@ table round_of(tie: Tie, fit: Fit) -> Size {
   :time_alone      | _        => 15
 }
 
-// `rooms` has the place key of each of the office's rooms.
-pub data Policy { rooms: Set<Text>, allows_time_alone: Bool = true }
+pub data Policy {
+  rooms: Set<Text>,  // The place key of each of the office's rooms.
+  allows_time_alone: Bool = true,
+  skipped: Set<Text> = Set(),  // The title key of each meeting that wants no room.
+}
 
 // The meeting and the booking are positions in their lists. The meeting has the room for `spans`.
 pub data Pair { meeting: Size, booking: Size, tie: Tie, spans: List<Span> }
@@ -88,7 +91,8 @@ fn tie_between(meeting: Occurrence, booking: Occurrence, policy: Policy) -> Tie?
     return if is_elsewhere { :title_elsewhere } else { :title }
   }
 
-  if is_elsewhere { none } else { :time_alone }
+  // A skipped meeting still keeps a booking that has one of its names, since it may be using it.
+  if is_elsewhere or meeting.label.has_title_in(policy.skipped) { none } else { :time_alone }
 }
 
 fn fit_of(meeting: Span, booking: Span) -> Fit {

@@ -15,6 +15,24 @@ test "equal times pair, unless the meeting names another room or that's turned o
   expect pair_up([held(9, 10, "Plan")], [booking], strict).is_empty()
 }
 
+fn skipping(title_key: Str) -> Policy { Policy { ..office(), skipped: Set.of([copy title_key]) } }
+
+test "a skipped meeting leaves a booking that only has its times to another meeting" {
+  (lunch, booking) = (held(12, 13, "Lunch"), held(12, 13, "Ann", "Oak"))
+  expect pair_up([lunch], [booking], skipping("lunch")).is_empty()
+  pairs = pair_up([lunch, held(12, 13, "Sales")], [booking], skipping("lunch"))
+  expect pairs.map(pair => Int(pair.meeting)) == [1]
+}
+
+test "skipping changes no pair that shares a name" (wanted: List<Sketch>, booked: List<Sketch>) {
+  (meetings, bookings) = (drawn(wanted), drawn(booked))
+  (usual, pairs) =
+    (pair_up(meetings, bookings, office()), pair_up(meetings, bookings, skipping("a")))
+  expect pairs.filter(it => it.tie is not :time_alone)
+    == usual.filter(it => it.tie is not :time_alone)
+  expect not pairs.any(it => it.tie is :time_alone and meetings[it.meeting].label.title == "a")
+}
+
 test "times that only overlap need a shared UID, title or room" {
   booking = held(9, 11, "Ann", "Oak", "1")
   expect paired([held(10, 12)], [booking]).is_empty()
