@@ -24,10 +24,11 @@ pub data Mismatch {
 // These are about the occurrences that reach into the period.
 pub data Comparison {
   mismatches: List<Mismatch>,
-  meeting_count: Size,
+  meeting_count: Size,  // Apart from those that are skipped.
   booking_count: Size,
   paired_by_time_alone: Size,
   left_out: Size,  // Those that take no time, such as reminders.
+  skipped_count: Size,
 }
 
 // Each occurrence that has a mark and reaches into the period, with its mark.
@@ -52,7 +53,7 @@ pub spec fn contest_in(all: Expansion, allows_time_alone: Bool) -> Contest {
   Contest {
     meetings: all.meetings,
     bookings: all.bookings,
-    policy: Policy { rooms: all.rooms, allows_time_alone },
+    policy: Policy { rooms: all.rooms, allows_time_alone, skipped: all.skipped },
   }
 }
 
@@ -75,18 +76,22 @@ fn mismatches_in(
   mismatches
 }
 
-// `listed` has the rooms to offer, if there are to be offers.
+// `listed` has the rooms to offer, if there are to be offers. `skip` has the titles of the meetings
+// that want none.
 pub fn compare(
   office: Office,
   period: Period,
   allows_time_alone: Bool,
   listed: [Room] = [],
+  skip: [Text] = [],
 ) -> Comparison {
-  // The mismatches are exactly the verdict's marks in the period, so its claims hold of them.
-  claim if expansions.expand(office, period) returns all {
+  // The mismatches are exactly the verdict's marks in the period, so its claims hold of them. Only
+  // those of skipped meetings are left out.
+  claim if expansions.expand(office, period, skip) returns all {
     if verdicts.reach(contest_in(all, allows_time_alone), all.known) returns verdict {
       without_hints(result.mismatches)
         == marked(all.meetings, verdict.of_meetings, all.period)
+            .filter(it => not it.0.label.has_title_in(all.skipped))
           + marked(all.bookings, verdict.of_bookings, all.period)
     }
   }
@@ -99,7 +104,7 @@ pub fn compare(
 
   // Series that expand to the same occurrences agree, unless some of the bookings may count as one.
   // So do any others whose times line up.
-  claim if expansions.expand(office, period) returns all {
+  claim if expansions.expand(office, period, skip) returns all {
     if (allows_time_alone
           and office.meetings_in(all.known) == office.bookings_in(all.known)
           and joints.are_absent(office.bookings_in(all.known), office.calendar_names()))
@@ -108,25 +113,28 @@ pub fn compare(
     }
   }
 
-  all = expansions.expand(office, period)
-  Expansion { period: span, known, meetings, bookings, rooms, left_out } = all
-  policy = Policy { rooms, allows_time_alone }
+  all = expansions.expand(office, period, skip)
+  Expansion { period: span, known, meetings, bookings, rooms, skipped, left_out } = all
+  policy = Policy { rooms, allows_time_alone, skipped }
   Verdict { pairs, of_meetings, of_bookings } =
     verdicts.reach(Contest { meetings, bookings, policy }, known)
   lapsed = hints.lapsed_bookings(meetings, bookings, pairs, office.zone)
   twins = hints.twins_in_use(bookings, pairs)
   var lacking = mismatches_in(span, meetings, of_meetings, lapsed)
+  lacking.retain(it => not it.occurrence.label.has_title_in(skipped))
   if not listed.is_empty() {
     lacking = offers.added_to(lacking, listed, office, all, of_bookings)
   }
 
+  skipped_count = meetings.count(it => it.span.overlaps(span) and it.label.has_title_in(skipped))
   Comparison {
     mismatches: lacking + mismatches_in(span, bookings, of_bookings, twins),
-    meeting_count: meetings.count(meeting => meeting.span.overlaps(span)),
+    meeting_count: meetings.count(meeting => meeting.span.overlaps(span)) - skipped_count,
     booking_count: bookings.count(booking => booking.span.overlaps(span)),
     paired_by_time_alone: pairs.count(pair => {
       pair.tie is :time_alone and meetings[pair.meeting].span.overlaps(span)
     }),
     left_out,
+    skipped_count,
   }
 }

@@ -1,4 +1,5 @@
 // An office's meetings and bookings around a period, as two plain lists.
+import unicode
 import ./days { Day, day_seconds, midnight }
 import ./joints
 import ./office { Office, bookings_of }
@@ -15,7 +16,8 @@ pub data Expansion {
   meetings: List<Occurrence>,
   bookings: List<Occurrence>,
   rooms: Set<Text>,
-  left_out: Size,  // Those in the period that take no time, such as reminders.
+  skipped: Set<Text>,  // The key of each title to skip. Those meetings are still in the list.
+  left_out: Size,      // Those in the period that take no time, such as reminders.
 }
 
 // The calendars are expanded this far around the period, since an occurrence that crosses its edge
@@ -86,7 +88,7 @@ fn arranged(take all: List<Occurrence>, rooms: Set<Text>) -> List<Occurrence> {
   without_copies(all)
 }
 
-pub fn expand(office: Office, period: Period) -> Expansion {
+pub fn expand(office: Office, period: Period, skip: [Text] = []) -> Expansion {
   claim result.period.start == office.zone.instant_of(period.first * 86_400)
   claim result.period.end == office.zone.instant_of((period.last + 1) * 86_400)
   claim result.known.start == result.period.start - 31 * 86_400
@@ -125,6 +127,7 @@ pub fn expand(office: Office, period: Period) -> Expansion {
     bookings: joints.joined(arranged(bookings, rooms), diaries, office.calendar_names(), in_order),
     meetings: in_order,
     rooms,
+    skipped: Set.of(skip.map(title => unicode.name_key(title))),
     left_out,
   }
 }

@@ -5,6 +5,7 @@ import cli
 import io
 import system
 import time { Date }
+import unicode
 import ./comparison
 import ./expansions { Period }
 import ./ics { Invalid }
@@ -13,6 +14,7 @@ import ./report
 import ./rooms { Room }
 
 type Files = List<cli.File> where it.size > 0
+type Titles = List<Text> where not it.any(title => unicode.trim(title).is_empty()), "can't be blank"
 
 // Compares meetings with room bookings, and reports the mismatches as recurring patterns.
 data Options {
@@ -22,6 +24,7 @@ data Options {
   to: Date,            // the period's last day
   zone: Text?,         // the office's time zone, as the exports name it (default: the commonest)
   rooms: cli.File?,    // offer free rooms from this list, which has lines such as "8 Oak"
+  skip: Titles,        // meetings with this whole title want no room (may be given several times)
   strict: Bool,        // don't pair by equal times alone, without a shared UID, title or room
   list: Bool,          // print a line for each mismatched occurrence, in place of patterns
 } where from <= to, "--from is after --to"
@@ -32,7 +35,8 @@ Options is cli.Cli {
   from as "--from DATE",
   to as "--to DATE",
   zone as "--zone NAME",
-  rooms as "--rooms FILE"
+  rooms as "--rooms FILE",
+  skip as "--skip TITLE"
 }
 
 data Trouble { message: Text }
@@ -72,8 +76,13 @@ fn run(options: Options) -> Bool {
     any read_office(_) returned exports {
       any read_rooms(_, _) returned given {
         asked = Period { first: options.from.day_number(), last: options.to.day_number() }
-        found =
-          comparison.compare(exports, asked, allows_time_alone: not options.strict, listed: given)
+        found = comparison.compare(
+          exports,
+          asked,
+          allows_time_alone: not options.strict,
+          listed: given,
+          skip: options.skip,
+        )
         result == found.mismatches.is_empty()
           and io.printed()
             == if options.list {
@@ -91,7 +100,13 @@ fn run(options: Options) -> Bool {
   both = read_office(options)
   listed = read_rooms(options, both)
   period = Period { first: options.from.day_number(), last: options.to.day_number() }
-  outcome = comparison.compare(both, period, allows_time_alone: not options.strict, listed: listed)
+  outcome = comparison.compare(
+    both,
+    period,
+    allows_time_alone: not options.strict,
+    listed: listed,
+    skip: options.skip,
+  )
   text = if options.list {
     report.as_list(outcome, both.zone)
   } else {

@@ -619,3 +619,140 @@ test "of a finding's meetings at one time, the largest goes first" with scenario
       ]
   })
 }
+
+const lunches = "UID:l | SUMMARY:Lunch | DTSTART:20270301T120000Z | DURATION:PT1H | "
+  + "RRULE:FREQ=WEEKLY;BYDAY=MO,TU,WE,TH,FR"
+
+// Compares these meetings with Oak's calendar, from 1 March 2027 to this day of that month.
+fn run_until(last: Int, meetings: [Text], oak: [Text], options: Str) -> CommandResult {
+  write_file("m.ics", samples.named("", meetings))
+  write_file("oak.ics", samples.named("Oak", oak))
+  run_command("m.ics oak.ics --from 2027-03-01 --to 2027-03-{last.zero_pad(2)} {options}")
+}
+
+test "the calendars agree if only skipped meetings lack a room" with scenarios {
+  with_tool(() => {
+    sales = "SUMMARY:Sales | {from("04T1400")} | RRULE:FREQ=WEEKLY"
+    stdout = """
+      From 1 March 2027 to 31 March 2027, in the time zone UTC.
+      Compared 4 meetings with 4 bookings.
+      Skipped 23 meetings by title.
+
+      The calendars agree.
+
+      """
+    expect run_until(31, [lunches, "UID:s | {sales}"], ["UID:bs | {sales}"], "--skip Lunch")
+      == CommandResult { stdout }
+  })
+}
+
+test "whole titles are skipped, in any case" with scenarios {
+  with_tool(() => {
+    meetings: List<Text> = [
+      lunches,
+      "UID:ll | SUMMARY:Lunch and learn | {from("03T1230")}",
+      "UID:a | SUMMARY:ANNUAL LEAVE | DTSTART;VALUE=DATE:20270304 | DURATION:P2D",
+    ]
+
+    expect run_until(5, meetings, [], "--skip lunch --skip 'Annual leave'") == found([
+      "From 1 March 2027 to 5 March 2027, in the time zone UTC.",
+      "Compared 1 meeting with 0 bookings.",
+      "Skipped 6 meetings by title.",
+      "",
+      "BOOK: meetings that have no room (1)",
+      `  "Lunch and learn", 12:30-13:30`,
+      "      on 3 March 2027",
+    ])
+  })
+}
+
+test "a skipped meeting doesn't hide a booking that merely has its times" with scenarios {
+  with_tool(() => {
+    meetings: List<Text> = [lunches, "UID:s | SUMMARY:Sales | {from("02T1200")}"]
+    oak = [
+      "UID:b | SUMMARY:Old project | {from("01T1200")}",
+      "UID:c | SUMMARY:Pat | {from("02T1200")}",
+    ]
+
+    expect run_until(5, meetings, oak, "--skip Lunch") == found([
+      "From 1 March 2027 to 5 March 2027, in the time zone UTC.",
+      "Compared 1 meeting with 2 bookings.",
+      "Paired 1 meeting by equal times alone, which --strict doesn't do.",
+      "Skipped 5 meetings by title.",
+      "",
+      "RELEASE: bookings that no meeting uses (1)",
+      `  "Old project" (Oak), 12:00-13:00`,
+      "      on 1 March 2027",
+    ])
+  })
+}
+
+test "a skipped meeting isn't offered a room that another needs" with scenarios {
+  with_tool(() => {
+    meetings = [
+      "UID:c | SUMMARY:Online call | {from("02T1000", "30M")} | RRULE:FREQ=DAILY;COUNT=3{people(5)}",
+      "UID:i | SUMMARY:Interview | {on(2)}{people(2)}",
+    ]
+
+    write_file("rooms.txt", "6 Oak\n")
+    expect run_until(5, meetings, [], "--skip 'Online call' --rooms rooms.txt --list")
+      == found([`2027-03-02 book "Interview", 10:00-11:00; take Oak`])
+  })
+}
+
+test "a change goes by its own title, and a booking is never skipped" with scenarios {
+  with_tool(() => {
+    change = "UID:l | RECURRENCE-ID:20270303T120000Z | SUMMARY:Client lunch | {from("03T1200")}"
+    unused = "UID:b | SUMMARY:Lunch | {from("06T1200")}"
+    expect run_until(7, [lunches, change], [unused], "--skip Lunch") == found([
+      "From 1 March 2027 to 7 March 2027, in the time zone UTC.",
+      "Compared 1 meeting with 1 booking.",
+      "Skipped 4 meetings by title.",
+      "",
+      "RELEASE: bookings that no meeting uses (1)",
+      `  "Lunch" (Oak), 12:00-13:00`,
+      "      on 6 March 2027",
+      "",
+      "BOOK: meetings that have no room (1)",
+      `  "Client lunch", 12:00-13:00`,
+      "      on 3 March 2027",
+    ])
+  })
+}
+
+test "a skipped meeting is counted once, and not if it has no length" with scenarios {
+  with_tool(() => {
+    reminder = "UID:z | SUMMARY:Lunch | {from("01T1145", "0M")}"
+    stdout = """
+      From 1 March 2027 to 1 March 2027, in the time zone UTC.
+      Compared 0 meetings with 0 bookings.
+      Left out 1 event of no length.
+      Skipped 1 meeting by title.
+
+      The calendars agree.
+
+      """
+    expect run_until(1, [lunches, reminder], [], "--skip Lunch --skip lunch")
+      == CommandResult { stdout }
+  })
+}
+
+test "a title to skip may match nothing, but can't be blank" with scenarios {
+  with_tool(() => {
+    meetings = ["UID:s | SUMMARY:Sales | {from("04T1400")} | RRULE:FREQ=WEEKLY"]
+    expect run_until(5, meetings, [], "--skip Lunch") == found([
+      "From 1 March 2027 to 5 March 2027, in the time zone UTC.",
+      "Compared 1 meeting with 0 bookings.",
+      "",
+      "BOOK: meetings that have no room (1)",
+      `  "Sales", 14:00-15:00`,
+      "      on 4 March 2027",
+    ])
+
+    for blank in [" ", "", "\t\u{a0}"] {
+      refused = run_until(5, meetings, [], "--skip Lunch --skip '{blank}'")
+      expect refused.exit_code == 2 and refused.stdout == ""
+      expect refused.stderr.contains("--skip: can't be blank")
+    }
+  })
+}

@@ -77,6 +77,10 @@ fn summary(outcome: Comparison, period: Period, zone: Zone) -> Text {
     text += "Left out {counted(outcome.left_out, "event")} of no length.\n"
   }
 
+  if outcome.skipped_count > 0 {
+    text += "Skipped {counted(outcome.skipped_count, "meeting")} by title.\n"
+  }
+
   text
 }
 
