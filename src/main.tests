@@ -756,3 +756,64 @@ test "a title to skip may match nothing, but can't be blank" with scenarios {
     }
   })
 }
+
+test "a skipped meeting keeps a booking that has its UID, title or room" with scenarios {
+  with_tool(() => {
+    meetings: List<Text> = [
+      "UID:a | SUMMARY:Lunch | {on(1)}",
+      "UID:b | SUMMARY:Lunch | {on(2)}",
+      "UID:c | SUMMARY:Lunch | LOCATION:Oak | {on(3)}",
+      "UID:s | SUMMARY:Sales | {on(1)} | RRULE:FREQ=DAILY;COUNT=3",
+    ]
+
+    oak = samples.named("Oak", [
+      "UID:a | SUMMARY:Pat | {on(1)}",
+      "SUMMARY:lunch | {on(2)}",
+      "SUMMARY:Pat | {on(3)}",
+    ])
+    write_file("rooms.txt", "6 Oak")
+    expect list_march(meetings, [oak], "--skip Lunch --rooms rooms.txt") == found([
+      `2027-03-01 book "Sales", 10:00-11:00; no room is free`,
+      `2027-03-02 book "Sales", 10:00-11:00; no room is free`,
+      `2027-03-03 book "Sales", 10:00-11:00; no room is free`,
+    ])
+  })
+}
+
+test "a skipped meeting's booking may be shortened or checked, but not extended" with scenarios {
+  with_tool(() => {
+    meetings: List<Text> = [
+      "SUMMARY:Lunch | {from("01T1000", "30M")}",
+      "SUMMARY:Lunch | LOCATION:Elm | {on(2)}",
+      "SUMMARY:Lunch | {from("03T1000", "2H")} | {weekly(2)}",
+    ]
+
+    booked = "SUMMARY:Lunch | {on(1)} | RRULE:FREQ=DAILY;COUNT=3"
+    oak = samples.named("Oak", [booked, long_ago("Elm")])
+    expect list_march(meetings, [oak]).stdout.count(" extend \"Lunch\", ") == 2
+    expect list_march(meetings, [oak], "--skip Lunch") == found([
+      `2027-03-01 shorten "Lunch" (Oak), 10:00-11:00: unused 10:30-11:00`,
+      `2027-03-02 check "Lunch" (Oak), 10:00-11:00: the meeting is "Lunch" (Elm)`,
+    ])
+  })
+}
+
+test "a booking that a skipped meeting hid is offered, once it's released" with scenarios {
+  with_tool(() => {
+    meetings = ["SUMMARY:Lunch | {on(2)}", "SUMMARY:Sales | {from("02T1030")}"]
+    oak = samples.named("Oak", ["SUMMARY:Ended | {on(2)}"])
+    write_file("rooms.txt", "6 Oak")
+    expect list_march(meetings, [oak], "--skip Lunch --rooms rooms.txt") == found([
+      `2027-03-02 book "Sales", 10:30-11:30; take Oak once released`,
+      `2027-03-02 release "Ended" (Oak), 10:00-11:00`,
+    ])
+  })
+}
+
+test "a title to skip is compared as titles are, and isn't a list" with scenarios {
+  with_tool(() => {
+    meetings = ["SUMMARY:Café\\, cake | {on(2)}", "SUMMARY:Cake | {on(3)}", on(4)]
+    expect list_march(meetings, empty_rooms(["Oak"]), "--skip ' CAFE\u{301}, cake '")
+      == found([`2027-03-03 book "Cake", 10:00-11:00`, "2027-03-04 book Untitled, 10:00-11:00"])
+  })
+}

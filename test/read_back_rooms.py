@@ -1,5 +1,5 @@
 #!/usr/bin/env python3
-"""Reads every kind of advice back from the report and from --list, with and without --strict.
+"""Reads every kind of advice back from the report and from --list, with --strict, --skip or neither.
 
 Each team of a random office has its own names, and meets at its own minute of the half hour. So no
 team competes with another, and its mismatches follow from its own times, with no search for pairs.
@@ -75,18 +75,18 @@ def uncovered(span, others):
     return " and ".join(stamp(*part) for part in parts)
 
 
-def advice_for(team, meetings, bookings, is_doubled, is_strict):
+def advice_for(team, meetings, bookings, is_doubled, is_strict, is_skipped):
     """What should be said of a team, and how many of its meetings are paired by time alone."""
     def partners(span, others):
         if team.shares_name:
             return [other for other in others if overlap(span, other)]
-        return [span] if span in others and not is_strict and not team.is_elsewhere else []
+        return [span] if span in others and not (is_strict or is_skipped or team.is_elsewhere) else []
 
     def slot(span):
         return span.start.astimezone(OFFICE).time(), span.end - span.start
 
     def say(action, label, span, detail=""):
-        if overlap(span, PERIOD):
+        if overlap(span, PERIOD) and not (is_skipped and action in ("BOOK", "EXTEND")):
             advice.append((action, f"{named(label)}, {stamp(*span)}{detail}"))
 
     advice, (meeting, booking, _, _) = [], team
@@ -133,17 +133,23 @@ def make_office(rng):
 
 def check(teams, options):
     """Returns the advice, once the program has given the same."""
-    answers = [advice_for(*team, is_strict=bool(options)) for team in teams]
+    def is_skipped(team):
+        return team.meeting.title.upper() in options
+
+    answers = [advice_for(*it, "--strict" in options, is_skipped(it[0])) for it in teams]
     expected = [it for advice, _ in answers for it in advice]
     text = report(*options)
     for told in [read_report(text), read_list(report("--list", *options))]:
         assert not differences(told, expected), differences(told, expected)[:10]
 
-    met = sum(overlap(span, PERIOD) for _, spans, _, _ in teams for span in spans)
+    in_period = [team for team, spans, _, _ in teams for span in spans if overlap(span, PERIOD)]
+    skipped = sum(map(is_skipped, in_period))
+    met = len(in_period) - skipped
     booked = sum(overlap(span, PERIOD) * (1 + is_doubled) for _, _, spans, is_doubled in teams for span in spans)
     by_time = sum(count for _, count in answers)
     assert f"Compared {met:,} meetings with {booked:,} bookings.\n" in text, text[:300]
     assert (f"Paired {by_time:,} meeting" in text) if by_time else ("Paired" not in text), text[:300]
+    assert (f"Skipped {skipped:,} meetings by title.\n\n" in text) if skipped else ("Skipped" not in text), text[:300]
     return expected + [("", "by time alone")] * by_time
 
 
@@ -152,6 +158,7 @@ for seed in range(int(os.environ.get("OFFICES", 8))):
     print("office", seed)
     teams = make_office(random.Random(seed))
     seen.update(f"{action} {words}" for options in [[], ["--strict"]] for action, words in check(teams, options))
+    check(teams, [word for n in range(1, 30, 2) for word in ["--skip", f"TEAM {n}"]])
 
 # The offices have to go on reaching each kind of advice.
 for kind in ["RELEASE", "a double", "BOOK", "has run out", "to cover", "SHORTEN", "CHECK", "> and <", "by time alone"]:
