@@ -102,12 +102,13 @@ pub fn compare(
       == (not listed.is_empty() and it.problem is :no_room | :short(_, _) | :crowded(_, _))
   }
 
-  // Series that expand to the same occurrences agree, unless some of the bookings may count as one.
-  // So do any others whose times line up.
+  // Series that expand to the same occurrences agree, unless some of the bookings may count as one,
+  // or only some copies of an invitation are skipped. So do any others whose times line up.
   claim if expansions.expand(office, period, skip) returns all {
     if (allows_time_alone
           and office.meetings_in(all.known) == office.bookings_in(all.known)
-          and joints.are_absent(office.bookings_in(all.known), office.calendar_names()))
+          and joints.are_absent(office.bookings_in(all.known), office.calendar_names())
+          and expansions.are_skipped_alike(office.meetings_in(all.known), all.skipped))
         or evidence.line_up(contest_in(all, allows_time_alone)) {
       result.mismatches.is_empty()
     }

@@ -115,15 +115,43 @@ fn export_of(name: Str, all: [Sketch]) -> Export {
   Export { name, bytes: (samples.export([]) + calendars.join("")).into_bytes() }
 }
 
-fn mismatches_of(meetings: [Sketch], bookings: [Sketch]) -> List<Mismatch> {
+fn comparison_of(meetings: [Sketch], bookings: [Sketch], skip: [Text]) -> Comparison {
   both = office.read(export_of("m", meetings), [export_of("b", bookings)], none)
-  compare(both, Period { first: day("20270309"), last: day("20270309") }, true).mismatches
+  compare(both, Period { first: day("20270309"), last: day("20270309") }, true, skip: skip)
+}
+
+fn mismatches_of(meetings: [Sketch], bookings: [Sketch], skip: [Text] = []) -> List<Mismatch> {
+  comparison_of(meetings, bookings, skip).mismatches
 }
 
 test "the order of the events changes nothing" (meetings: Sketches, bookings: Sketches) {
   expect mismatches_of(meetings.reversed(), bookings.reversed())
     == mismatches_of(meetings, bookings)
   expect mismatches_of(meetings, meetings.reversed()) == []
+}
+
+test "an invitation is skipped only if all its copies are" {
+  busy = Sketch { start: 1, length: 1, title: :first, place: :missing, uid: :first }
+  copies = [busy, Sketch { ..busy, title: :second }]
+  (skipped, other) = each(("a", "b"), ("b", "a"))
+  expect mismatches_of(copies, [], [skipped]).map(it => copy it.occurrence.label.title) == [other]
+  result = comparison_of(copies, [], ["a", "b"])
+  expect result.mismatches == [] and result.meeting_count == 0 and result.skipped_count == 1
+}
+
+test "skipping loses no other meeting, and equal calendars still agree" (drawn: Sketches) {
+  // Some of the invitations get a copy under another title.
+  all = drawn + drawn.filter(it => it.uid == :first).map(it => Sketch { ..it, title: :second })
+  others = all.filter(it => it.title != :first)
+  result = comparison_of(all, [], ["a"])
+  expected = mismatches_of(others, [])
+  expect (result.mismatches + expected).all(it => {
+    result.mismatches.count(other => other == it) == expected.count(other => other == it)
+  })
+
+  expect result.meeting_count == result.mismatches.size
+  expect result.meeting_count + result.skipped_count == comparison_of(all, [], []).meeting_count
+  expect mismatches_of(all, all.reversed(), ["a"]) == []
 }
 
 test "a booking of no length is counted as left out, if it's in the period" {

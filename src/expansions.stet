@@ -88,6 +88,32 @@ fn arranged(take all: List<Occurrence>, rooms: Set<Text>) -> List<Occurrence> {
   without_copies(all)
 }
 
+// Copies of an invitation may have different titles. One that isn't skipped takes the place of one
+// that is, so that skipping "Busy" can't hide a real meeting.
+fn with_wanted_copies(
+  take kept: List<Occurrence>,
+  all: [Occurrence],
+  skipped: Set<Text>,
+  rooms: Set<Text>,
+) -> List<Occurrence> {
+  if skipped.is_empty() { return kept }
+
+  invitations = all.filter(it => it.label.uid != "" and not it.label.has_title_in(skipped))
+  wanted = Map.of(arranged(invitations, rooms), it => (copy_key(it), copy it))
+  kept.map(it => if it.label.has_title_in(skipped) { wanted.get(copy_key(it)) else it } else { it })
+}
+
+// Whether the copies of each invitation are all skipped, or none is.
+pub spec fn are_skipped_alike(all: [Occurrence], skipped: Set<Text>) -> Bool {
+  every a in all {
+    every b in all {
+      if are_copies(a, b) {
+        a.label.has_title_in(skipped) == b.label.has_title_in(skipped)
+      }
+    }
+  }
+}
+
 pub fn expand(office: Office, period: Period, skip: [Text] = []) -> Expansion {
   claim result.period.start == office.zone.instant_of(period.first * 86_400)
   claim result.period.end == office.zone.instant_of((period.last + 1) * 86_400)
@@ -102,7 +128,9 @@ pub fn expand(office: Office, period: Period, skip: [Text] = []) -> Expansion {
   }
 
   claim if office.bookings_in(result.known) returns all {
-    if office.meetings_in(result.known) == all and joints.are_absent(all, office.calendar_names()) {
+    if office.meetings_in(result.known) == all
+        and joints.are_absent(all, office.calendar_names())
+        and are_skipped_alike(all, result.skipped) {
       result.meetings == result.bookings
     }
   }
@@ -120,14 +148,15 @@ pub fn expand(office: Office, period: Period, skip: [Text] = []) -> Expansion {
     + bookings.count(it => it.span.is_empty() and span.has(it.span.start))
 
   rooms = office.rooms()
-  in_order = arranged(meetings, rooms)
+  skipped = Set.of(skip.map(title => unicode.name_key(title)))
+  in_order = with_wanted_copies(arranged(meetings, rooms), meetings, skipped, rooms)
   Expansion {
     period: span,
     known,
     bookings: joints.joined(arranged(bookings, rooms), diaries, office.calendar_names(), in_order),
     meetings: in_order,
     rooms,
-    skipped: Set.of(skip.map(title => unicode.name_key(title))),
+    skipped,
     left_out,
   }
 }
