@@ -1,4 +1,5 @@
 // Compares an office's calendars over a period, occurrence by occurrence.
+import unicode
 import ./evidence
 import ./expansions { Expansion, Period }
 import ./hints
@@ -31,13 +32,19 @@ pub data Comparison {
   skipped_count: Size,
 }
 
-// Each occurrence that has a mark and reaches into the period, with its mark.
-pub spec fn marked(all: [Occurrence], marks: [Problem?], period: Span) -> [(Occurrence, Problem)] {
+// Each occurrence that has a mark, reaches into the period and isn't skipped, with its mark.
+pub spec fn marked(
+  all: [Occurrence],
+  marks: [Problem?],
+  period: Span,
+  skipped: Set<Text>,
+) -> [(Occurrence, Problem)] {
   claim if marks.all(it => it is none) { result.size == 0 }
 
   last = all.last() else return []
-  earlier = marked(all[..all.size - 1], marks, period)
+  earlier = marked(all[..all.size - 1], marks, period, skipped)
   some(some(problem)) = marks.get(all.size - 1) else return earlier
+  if last.label.has_title_in(skipped) { return earlier }
   if last.span.start < period.end and period.start < last.span.end {
     earlier + [(last, problem)]
   } else {
@@ -62,13 +69,25 @@ fn mismatches_in(
   occurrences: [Occurrence],
   found: [Problem?],
   related: Map<Int, Occurrence>,
+  skipped: Set<Text>,
 ) -> List<Mismatch> {
-  claim without_hints(result) == marked(occurrences, found, period)
-  claim every it in result { it.offer is none and found.has(it.problem) }
+  claim without_hints(result) == marked(occurrences, found, period, skipped)
+  claim every it in result {
+    it.offer is none and found.has(it.problem) and not it.occurrence.label.has_title_in(skipped)
+  }
+
+  claim every at, occurrence in occurrences {
+    if found[at] is some(problem)
+        and occurrence.span.overlaps(period)
+        and not occurrence.label.has_title_in(skipped) {
+      result.any(it => it.occurrence == occurrence and it.problem == problem)
+    }
+  }
 
   var mismatches = List<Mismatch>()
   for at, occurrence in occurrences {
-    if found[at] is some(problem) and occurrence.span.overlaps(period) {
+    problem = found[at] else continue
+    if occurrence.span.overlaps(period) and not occurrence.label.has_title_in(skipped) {
       mismatches.push(Mismatch { occurrence, problem, related: related.get(at) })
     }
   }
@@ -90,9 +109,29 @@ pub fn compare(
   claim if expansions.expand(office, period, skip) returns all {
     if verdicts.reach(contest_in(all, allows_time_alone), all.known) returns verdict {
       without_hints(result.mismatches)
-        == marked(all.meetings, verdict.of_meetings, all.period)
-            .filter(it => not it.0.label.has_title_in(all.skipped))
-          + marked(all.bookings, verdict.of_bookings, all.period)
+        == marked(all.meetings, verdict.of_meetings, all.period, all.skipped)
+          + marked(all.bookings, verdict.of_bookings, all.period, Set())
+    }
+  }
+
+  // Nothing is booked, extended or offered for a meeting with a title to skip.
+  claim every it in result.mismatches {
+    key = it.occurrence.label.title_key
+    if key != "" and skip.any(title => unicode.name_key(title) == key) {
+      it.offer is none and it.problem is :unused | :spare(_) | :elsewhere(_)
+    }
+  }
+
+  // Any other meeting in the period that could have no booking is reported.
+  claim if expansions.expand(office, period, skip) returns all {
+    every meeting in all.meetings {
+      if meeting.span.overlaps(all.period)
+          and not skip.any(title => unicode.name_key(title) == meeting.label.title_key)
+          and not all.bookings.any(
+            it => evidence.may_pair(meeting, it, contest_in(all, allows_time_alone).policy)
+          ) {
+        result.mismatches.any(it => it.occurrence == meeting and it.problem is :no_room)
+      }
     }
   }
 
@@ -121,15 +160,14 @@ pub fn compare(
     verdicts.reach(Contest { meetings, bookings, policy }, known)
   lapsed = hints.lapsed_bookings(meetings, bookings, pairs, office.zone)
   twins = hints.twins_in_use(bookings, pairs)
-  var lacking = mismatches_in(span, meetings, of_meetings, lapsed)
-  lacking.retain(it => not it.occurrence.label.has_title_in(skipped))
+  var lacking = mismatches_in(span, meetings, of_meetings, lapsed, skipped)
   if not listed.is_empty() {
     lacking = offers.added_to(lacking, listed, office, all, of_bookings)
   }
 
   skipped_count = meetings.count(it => it.span.overlaps(span) and it.label.has_title_in(skipped))
   Comparison {
-    mismatches: lacking + mismatches_in(span, bookings, of_bookings, twins),
+    mismatches: lacking + mismatches_in(span, bookings, of_bookings, twins, skipped: Set()),
     meeting_count: meetings.count(meeting => meeting.span.overlaps(span)) - skipped_count,
     booking_count: bookings.count(booking => booking.span.overlaps(span)),
     paired_by_time_alone: pairs.count(pair => {

@@ -88,6 +88,17 @@ fn arranged(take all: List<Occurrence>, rooms: Set<Text>) -> List<Occurrence> {
   without_copies(all)
 }
 
+// None of `kept` that's skipped stands for a copy that isn't.
+pub spec fn hides_none(kept: [Occurrence], all: [Occurrence], skipped: Set<Text>) -> Bool {
+  every it in kept {
+    every other in all {
+      if are_copies(it, other) and it.label.has_title_in(skipped) {
+        other.label.has_title_in(skipped)
+      }
+    }
+  }
+}
+
 // Copies of an invitation may have different titles. One that isn't skipped takes the place of one
 // that is, so that skipping "Busy" can't hide a real meeting.
 fn with_wanted_copies(
@@ -96,6 +107,10 @@ fn with_wanted_copies(
   skipped: Set<Text>,
   rooms: Set<Text>,
 ) -> List<Occurrence> {
+  proved require stands_for(kept, all)
+  claim stands_for(result, all) and hides_none(result, all, skipped)
+  claim if are_skipped_alike(all, skipped) { result == old kept }
+
   if skipped.is_empty() { return kept }
 
   invitations = all.filter(it => it.label.uid != "" and not it.label.has_title_in(skipped))
@@ -119,6 +134,13 @@ pub fn expand(office: Office, period: Period, skip: [Text] = []) -> Expansion {
   claim result.period.end == office.zone.instant_of((period.last + 1) * 86_400)
   claim result.known.start == result.period.start - 31 * 86_400
   claim result.known.end == result.period.end + 31 * 86_400
+
+  claim every key: Text {
+    result.skipped.has(key) == skip.any(title => unicode.name_key(title) == key)
+  }
+
+  // A meeting keeps a title to skip only if all its copies have one.
+  claim hides_none(result.meetings, office.meetings_in(result.known), result.skipped)
 
   // No occurrence of the calendars' series is lost, and none is added.
   claim stands_for(result.meetings, office.meetings_in(result.known))
