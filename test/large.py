@@ -69,6 +69,17 @@ save("bookings.ics", (event(room, MONDAY, hour, rule) for room in range(ROOMS) f
 text = report("2027-01-01", "2027-12-31", "--rooms", "rooms.txt", "--strict", "--list")
 assert text.count(" once released\n") == 208_000 and text.count("; no room is free\n") == 2_080
 
+# Each room's booking hides behind a lunch, and as many other meetings want a room then. Only the
+# last of 1,000 titles to skip matches anything.
+save("meetings.ics", ([f"UID:{title}-{n}-{hour}", f"SUMMARY:{title}", f"DTSTART:{MONDAY:%Y%m%d}T{hour:02}0000Z",
+                       f"DURATION:PT{minutes}M", rule]
+                      for title, minutes in [("Lunch", 60), ("Sales", 30)] for n in range(ROOMS) for hour in HOURS[:4]))
+skips = [word for title in [*range(999), "lunch"] for word in ["--skip", str(title)]]
+text = report("2027-01-01", "2027-12-31", "--rooms", "rooms.txt", *skips)
+assert "Compared 104,000 meetings with 208,000 bookings.\nSkipped 104,000 meetings by title.\n" in text, text[:500]
+assert "no meeting uses (208,000)" in text and "have no room (104,000)" in text, text[:500]
+assert "Lunch" not in text and "no room is free" not in text
+
 # A series with no end, over every date there is.
 save("meetings.ics", [])
 save("bookings.ics", [event(1, MONDAY, 9, "RRULE:FREQ=WEEKLY")])
