@@ -34,6 +34,7 @@ Give one export of meetings, and then one or more of bookings. Make sure that th
 | `--from DATE`, `--to DATE` | The period, with both days included. |
 | `--zone NAME` | The office's time zone, as the exports name it. By default it's the one that most bookings use. |
 | `--rooms FILE` | Offer a free room from this list to each meeting that lacks one. |
+| `--skip TITLE` | Skip the meetings with this title, which want no room. Give it once for each title. |
 | `--strict` | Don't pair by equal times alone. |
 | `--list` | Print a line for each mismatched occurrence, in place of patterns. |
 
@@ -41,7 +42,7 @@ The exit code is 0 if the calendars agree, 1 if they don't, and 2 for trouble.
 
 ## Reading the report
 
-A meeting is paired with a booking that overlaps it and has the same UID, room or title. Failing that, it's paired with one at exactly the same times, unless it names another room. What's left over comes under five headings, each with its number of occurrences:
+A meeting is paired with a booking that overlaps it and has the same UID, room or title. Failing that, it's paired with one at exactly the same times, unless it names another room or is skipped. What's left over comes under five headings, each with its number of occurrences:
 
 - **RELEASE:** no meeting is paired with the booking.
 - **EXTEND:** the booking's series ran out before the meeting's, or it covers only part of the meeting.
@@ -50,6 +51,20 @@ A meeting is paired with a booking that overlaps it and has the same UID, room o
 - **CHECK:** the booking seems to be the meeting's, but the meeting names another room.
 
 Advice is only for the dates shown, and "since" means up to the end of the period. "Every second Tuesday" is fortnightly, and "the 2nd Tuesday of every month" is monthly. Weeks start on Monday, and a "weekday" is Monday to Friday.
+
+## Skipping meetings that want no room
+
+Name lunch, leave and online calls by their titles, as in `--skip lunch --skip "Annual leave"`. The whole title has to match, in any case, so that doesn't skip "Lunch and learn". A changed occurrence goes by its own title. A title that matches nothing is fine, but a blank one is refused.
+
+Add `--skip "New starters"` to the example, and BOOK is gone. Its report then begins like this:
+
+```
+From 1 January 2027 to 30 June 2027, in the time zone Europe/London.
+Compared 163 meetings with 159 bookings.
+Skipped 5 meetings by title.
+```
+
+A skipped meeting is never under BOOK or EXTEND, and gets no offer. A booking that merely has its times goes to another meeting, or is released. One that has its UID, room or title is paired with it as usual, so a lunch that did book a room keeps it. Bookings are never skipped, and an unused one called "Lunch" is still released.
 
 ## Finding free rooms
 
@@ -89,7 +104,7 @@ The file is refused if it has no rooms, if a line lacks its seats or its name, i
 - **A booking in several rooms' calendars counts once** only if its title, place and times are the same in each, and the place lists each calendar's name. So name each calendar after its room, and write "Oak, Elm" in both. Two in one calendar are a double: release the extra one from that calendar alone.
 - **Equal times alone pair,** so an abandoned booking can hide behind a meeting with no room. Use `--strict` to see it.
 - **A mere overlap doesn't pair, and any overlap with a shared title beats equal times alone.** Name the room in the meeting, and give it and its booking a title of their own.
-- **Every meeting needs a room.** Leave online and all-day events out of the export if they don't.
+- **Every meeting needs a room,** even if it's online or all day. Use `--skip` for those that don't. If copies of an invitation have different titles, skip each of them.
 - **One room is enough.** A missing second room isn't reported, and an overflow room that shares only the title is released. To keep it, name both rooms in the meeting.
 - **A cancelled series' changed occurrence stands,** and so does an older version in another VCALENDAR. Cancel the occurrence too, and don't paste old exports in with new ones.
 - **Only 31 days around the period are looked at.** A longer unused hold is under SHORTEN, and a meeting whose booking ran out earlier is under BOOK. No room is free beyond them. Choose a longer period.
@@ -104,15 +119,15 @@ Proved of the pairs:
 - A meeting and a booking are paired only as "Reading the report" says. No second of a booking is given to two meetings, or to a meeting that isn't on.
 - No possible pair is passed over, unless one with evidence at least as strong has the booking or gives the meeting its room.
 - So if a meeting and a booking could be paired, and every rival has weaker evidence, the booking isn't released and the meeting isn't said to have no room. If their times are equal too, and the meeting doesn't name another room, nothing is said of either.
-- Calendars that expand to the same occurrences in the same order have no mismatch, without `--strict`, if no booking's place lists two calendars' names. Nor do those whose sorted occurrences have the same times and could be paired one for one, if no meeting names another room than its partner's, and none shares a kind of name with another's booking that the two don't each share with their own partners.
+- Calendars that expand to the same occurrences in the same order have no mismatch, without `--strict`, if no booking's place lists two calendars' names and no invitation has only some of its copies skipped. Nor do those whose sorted occurrences have the same times and could be paired one for one, if no meeting names another room than its partner's, and none shares a kind of name with another's booking that the two don't each share with their own partners.
 
 Proved of the advice:
 
 - No second of a booking is released or shortened while a meeting that's paired with it is on.
 - If a booking has a meeting's UID, room or title, then for each second that they share, the advice leaves it or another such booking in place. For a UID it's that very booking, and for a room it's one with each of its rooms that the meeting names. Another meeting may have first claim on it.
-- A booking is released exactly when no meeting is paired with it and it lies within 31 days of the period. A meeting is said to have no room exactly when no booking is paired with it.
+- A booking is released exactly when no meeting is paired with it and it lies within 31 days of the period. A meeting is said to have no room exactly when no booking is paired with it and it isn't skipped.
 - A booking is under CHECK exactly when a paired meeting names another room, and the meeting that's named is such a one.
-- Any other booking is under SHORTEN for exactly its time with no paired meeting. Any other meeting is said to be short of exactly its time with no room, and the booking that's named is one of its own.
+- Any other booking is under SHORTEN for exactly its time with no paired meeting. Any other meeting that isn't skipped is said to be short of exactly its time with no room, and the booking that's named is one of its own.
 - A meeting isn't told to extend a booking over time that its bookings already have. Nor is a booking said to have run out while one with its title and room overlaps the meeting.
 
 Proved of the offers, taking as given which rooms each booking has and each meeting's size:
@@ -123,22 +138,28 @@ Proved of the offers, taking as given which rooms each booking has and each meet
 - An offer is marked "once released" exactly when it uses time that's listed to release or shorten in its rooms.
 - With `--rooms`, the same occurrences have the same mismatches. Each under BOOK or EXTEND gets an answer, and no other does.
 
+Proved of skipping:
+
+- A meeting with a title to skip is never under BOOK or EXTEND, and gets no offer.
+- Any other meeting in the period that no booking could be paired with is reported.
+- Copies of an invitation are skipped only if each has a title to skip.
+
 Proved of the report:
 
 - Each occurrence that takes any time is compared once, except that copies of an invitation count as one, and so may bookings whose place lists two calendars' names. Each of those is still compared, as part of a booking with its times, its rooms and its UID.
-- Every mismatch that reaches into the period is reported, and no other, under the day on which it starts.
+- Every mismatch that reaches into the period is reported, and no other, under the day on which it starts. The exception is a skipped meeting's lack of a room.
 - Expanding the patterns and dates under the headings gives exactly those mismatches, with none added, lost or repeated. `--list` has each of them once.
-- Once the exports and any list of rooms have been read, the command prints that report, for those and for the period and the `--strict` that were asked for. It exits with 0 if there's no mismatch and with 1 if there is, or with 2 if reading or printing failed.
+- Once the exports and any list of rooms have been read, the command prints that report, for those and for the period, the `--skip` and the `--strict` that were asked for. It exits with 0 if there's no mismatch and with 1 if there is, or with 2 if reading or printing failed.
 
 Only tested:
 
 - Reading the exports, refusing damaged ones, leaving out declined bookings, time zones and expanding series. So it's only tested that differently written series expand to the same times.
-- Which names match, which places are rooms, and which bookings of several rooms count as one.
-- Who wins between equal claims, and so that simultaneous occurrences agree in the cases that the proofs leave out. Also that the order of an export's events doesn't matter.
+- Which names match, refusing a blank title to skip, which places are rooms, and which bookings of several rooms count as one.
+- Who wins between equal claims, and so that simultaneous occurrences agree in the cases that the proofs leave out. Also that the order of an export's events doesn't matter, and that skipping a meeting changes no pair that shares a name.
 - Whether a meeting with no room is under BOOK or EXTEND, and which booking is named as having run out, or as the one of a double to keep.
 - Reading the list of rooms, meetings' sizes, which rooms a booking has or a meeting owns, and that each booking is handed to the offers with its rooms and its advice. Also who chooses first, and which of the free rooms is offered.
 - That the printed names, times, dates and patterns say what the findings do, that the counts are right, and that the patterns are short.
 
 It's checked on every run, and not proved, that the lists are sorted by start when they're paired, and that no index or sum is out of range.
 
-Three scripts make random offices, and expand the printed English to compare it with their true mismatches. test/read_back.py tries series that are written in many ways. test/read_back_rooms.py tries all five headings and `--list`, with and without `--strict`, for teams that don't compete for a room. test/read_back_offers.py works out the offers for teams that do, and follows the printed advice to look for clashes. They need only Python, and where dateutil is installed, it checks their own expansion of the rules. test/large.py compares 124,000 meetings with 208,000 bookings, which takes about 2 seconds and 500 MB. It also offers 100 rooms to 210,000 meetings, which takes about 6 seconds.
+Three scripts make random offices, and expand the printed English to compare it with their true mismatches. test/read_back.py tries series that are written in many ways. test/read_back_rooms.py tries all five headings and `--list`, with `--strict`, `--skip` or neither, for teams that don't compete for a room. test/read_back_offers.py works out the offers for teams that do, and follows the printed advice to look for clashes. They need only Python, and where dateutil is installed, it checks their own expansion of the rules. test/large.py compares 124,000 meetings with 208,000 bookings, which takes about 2 seconds and 500 MB. It also offers 100 rooms to 210,000 meetings, which takes about 6 seconds, and skips 104,000 lunches among as many other meetings, which takes about 3.

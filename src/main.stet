@@ -24,7 +24,7 @@ data Options {
   to: Date,            // the period's last day
   zone: Text?,         // the office's time zone, as the exports name it (default: the commonest)
   rooms: cli.File?,    // offer free rooms from this list, which has lines such as "8 Oak"
-  skip: Titles,        // meetings with this whole title want no room (may be given several times)
+  skip: Titles,        // skip the meetings with this whole title, which want no room
   strict: Bool,        // don't pair by equal times alone, without a shared UID, title or room
   list: Bool,          // print a line for each mismatched occurrence, in place of patterns
 } where from <= to, "--from is after --to"

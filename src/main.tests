@@ -148,6 +148,16 @@ test "the README shows the example's rooms and offers" with scenarios {
   })
 }
 
+test "the README shows the example's summary with a meeting skipped" with scenarios {
+  with_tool(() => {
+    write_file("m.ics", example_meetings)
+    write_file("b.ics", example_bookings)
+    result = run_command("m.ics b.ics --from 2027-01-01 --to 2027-06-30 --skip 'New starters'")
+    (summary, _) = result.stdout.cut_text("\n\n")
+    expect readme.contains("```\n{summary}\n```") and not result.stdout.contains("BOOK")
+  })
+}
+
 test "a damaged export is refused or compared, and never crashes" (position: u16, new_byte: u8) {
   var bytes = copy example_meetings
   at = Int(position) * 37 % bytes.size
