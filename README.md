@@ -114,21 +114,24 @@ The file is refused if it has no rooms, if a line lacks its seats or its name, i
 
 The proofs start from the occurrences that the series expand to, and end at the findings that are put into words. They hold for all inputs, in any run that finishes. They take as given whether two UIDs, titles or rooms match, and they say nothing of time that's more than 31 days outside the period.
 
+Copies of an invitation, with the same UID, place and times, count as one, and the proofs know only one of their titles. That goes for meetings and for bookings. So a booking that's in use can be released if all that it shares with its meeting is another copy's title. Copies that list their rooms in different orders may count as two. REVIEWS.md has examples.
+
 Proved of the pairs:
 
 - A meeting and a booking are paired only as "Reading the report" says. No second of a booking is given to two meetings, or to a meeting that isn't on.
-- No possible pair is passed over, unless one with evidence at least as strong has the booking or gives the meeting its room.
+- No possible pair is passed over, unless one with evidence at least as strong has the booking or gives the meeting its room. A UID is strongest, then a room and title together, then one of those, and then equal times alone. Unless the times are equal, a title beats a room. If the meeting names another room, its title counts for less than a room.
 - So if a meeting and a booking could be paired, and every rival has weaker evidence, the booking isn't released and the meeting isn't said to have no room. If their times are equal too, and the meeting doesn't name another room, nothing is said of either.
-- Calendars that expand to the same occurrences in the same order have no mismatch, without `--strict`, if no booking's place lists two calendars' names and no invitation has only some of its copies skipped. Nor do those whose sorted occurrences have the same times and could be paired one for one, if no meeting names another room than its partner's, and none shares a kind of name with another's booking that the two don't each share with their own partners.
+- Without `--strict`, calendars agree if they expand to the same occurrences in the same order. This leaves out those in which a booking's place lists two calendars' names, or only some copies of an invitation are skipped.
+- Calendars also agree if, once they're sorted, each meeting has the same times as the booking in its position, and could be paired with it. No name may point elsewhere: a meeting mustn't name another room, and if it shares a UID, room or title with another's booking at that time, each of the two has to share that kind of name with its own partner too.
 
 Proved of the advice:
 
 - No second of a booking is released or shortened while a meeting that's paired with it is on.
 - If a booking has a meeting's UID, room or title, then for each second that they share, the advice leaves it or another such booking in place. For a UID it's that very booking, and for a room it's one with each of its rooms that the meeting names. Another meeting may have first claim on it.
-- A booking is released exactly when no meeting is paired with it and it lies within 31 days of the period. A meeting is said to have no room exactly when no booking is paired with it and it isn't skipped.
+- A booking is released exactly when no meeting is paired with it and it lies within 31 days of the period. A meeting is reported as having no booking at all, under BOOK or EXTEND, exactly when none is paired with it and it isn't skipped.
 - A booking is under CHECK exactly when a paired meeting names another room, and the meeting that's named is such a one.
 - Any other booking is under SHORTEN for exactly its time with no paired meeting. Any other meeting that isn't skipped is said to be short of exactly its time with no room, and the booking that's named is one of its own.
-- A meeting isn't told to extend a booking over time that its bookings already have. Nor is a booking said to have run out while one with its title and room overlaps the meeting.
+- A meeting isn't told to extend a booking over time that its bookings already have. Nor is a booking said to have run out while one with its title and its whole place overlaps the meeting. A booking of "Oak; tea" doesn't count as "Oak" for this.
 
 Proved of the offers, taking as given which rooms each booking has and each meeting's size:
 
@@ -142,11 +145,11 @@ Proved of skipping:
 
 - A meeting with a title to skip is never under BOOK or EXTEND, and gets no offer.
 - Any other meeting in the period that no booking could be paired with is reported.
-- Copies of an invitation are skipped only if each has a title to skip.
+- Copies of an invitation are skipped only if each has a title to skip. Otherwise the meeting goes by a title that isn't skipped, and may still be under BOOK or EXTEND.
 
 Proved of the report:
 
-- Each occurrence that takes any time is compared once, except that copies of an invitation count as one, and so may bookings whose place lists two calendars' names. Each of those is still compared, as part of a booking with its times, its rooms and its UID.
+- Each occurrence that takes any time is compared once, except that copies of an invitation count as one, and so may bookings whose place lists two calendars' names. Each of those is still compared, as part of a booking with its times, its rooms and its UID, but perhaps another title.
 - Every mismatch that reaches into the period is reported, and no other, under the day on which it starts. The exception is a skipped meeting's lack of a room.
 - Expanding the patterns and dates under the headings gives exactly those mismatches, with none added, lost or repeated. `--list` has each of them once.
 - Once the exports and any list of rooms have been read, the command prints that report, for those and for the period, the `--skip` and the `--strict` that were asked for. It exits with 0 if there's no mismatch and with 1 if there is, or with 2 if reading or printing failed.
@@ -155,7 +158,7 @@ Only tested:
 
 - Reading the exports, refusing damaged ones, leaving out declined bookings, time zones and expanding series. So it's only tested that differently written series expand to the same times.
 - Which names match, refusing a blank title to skip, which places are rooms, and which bookings of several rooms count as one.
-- Who wins between equal claims, and so that simultaneous occurrences agree in the cases that the proofs leave out. Also that the order of an export's events doesn't matter, and that skipping a meeting changes no pair that shares a name.
+- Who wins between equal claims, and so that simultaneous occurrences agree in the cases that the proofs leave out. Also that the order of an export's events doesn't matter, and that skipping a meeting changes no pair that shares a name, unless its copies have different titles.
 - Whether a meeting with no room is under BOOK or EXTEND, and which booking is named as having run out, or as the one of a double to keep.
 - Reading the list of rooms, meetings' sizes, which rooms a booking has or a meeting owns, and that each booking is handed to the offers with its rooms and its advice. Also who chooses first, and which of the free rooms is offered.
 - That the printed names, times, dates and patterns say what the findings do, that the counts are right, and that the patterns are short.
