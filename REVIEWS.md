@@ -74,3 +74,86 @@ A room is asked for or offered wrongly:
 - **A skipped invitation comes back under another title** (the second open question). With copies "Lunch" and "Busy", `--skip lunch` gives `BOOK "Busy"; take Oak`. A lunch also comes back as Untitled if a move that doesn't restate the title is both beside its series and alone in another VCALENDAR of that name.
 - **A booking with no place or calendar name holds nothing,** so its room is offered to another meeting.
 - **A cancelled series** still has its moved occurrence under BOOK. A cancellation with a higher SEQUENCE, in a VCALENDAR of its own, cancels nothing.
+
+## 7 January 2027, a second review, at f6549a7
+
+The code hasn't changed since the review above, so its bugs stand, and the numbers here go on from them. I read the code and claims for what it left alone, and ran the built program on:
+
+- About 50 small offices, with places that name a site, meetings that change rooms, the choice of the office's zone, rooms' names in declines, and changes that lack their series or their start.
+- 5,000 pairs of exports with random extreme numbers, lost or repeated lines and stray characters, of which 3,752 were refused. Nothing panicked or took over 5 s.
+- 600 plain daily, weekly and monthly series. Each came out as one pattern with no exceptions.
+- Large offices of other shapes. 260,000 all-day events beside 208,000 meetings took 7 s. A series with 100 attendees and 50 changes, in 100 copies with a VCALENDAR for each event, took 3 s but 2 GB. 209,000 unused bookings on irregular days over five years took 73 s, against 2 s with `--list`.
+
+The period, the times and the UIDs are as above.
+
+### Bugs, worst first
+
+**6. One meeting at "Zoom" or "London" takes every room whose place includes that word.** No booking has the word as its whole place, so README.md's warning about plain "Floor 2" doesn't cover this.
+
+- Input: the meetings are "Call" at `Zoom` and "Sales" with no place. Oak's calendar has "Sales" at `Oak; Zoom`, and Elm's has "Old project" at `Elm; Zoom`. All are 10:00-11:00.
+- Right: "Call" has one room at most, since NOTES.md says that a meeting uses one at a time unless it names more or shares their UID. So "Sales" has a room. With `--skip call`, "Old project" should be released, as it is when "Call" isn't in the export.
+- Got: `BOOK "Sales", 10:00-11:00`, and nothing to release. It's the same with `--strict` or `--skip call`.
+- It can hide everything. Take one meeting at `London`, and abandoned bookings at `Oak, London`, `Elm, London` and `Ash, London`, all 10:00-11:00. The calendars agree, against rule 4. A skipped all-day "In the office" at `London` hides abandoned bookings at both 10:00 and 14:00.
+- Offers do it too. List those three rooms, with empty calendars of their names, and have "Visit" at `London` and "Sales" with no place. "Visit" gets `take Oak, London, Elm, London and Ash, London`, and "Sales" gets `no room is free`.
+
+**7. A meeting with two bookings is told to extend the wrong one, through someone else's time.**
+
+- Input: "Workshop" is 09:00-12:00 and "Board" is 10:00-11:00, with no places. "Workshop" is booked in Oak's calendar for 09:00-10:00, and in Elm's for 10:00-11:00. `--rooms` lists both.
+- Right: extend the booking in Elm, which ends at 11:00, or make a new one. The one in Oak can't reach 11:00 without taking 10:00-11:00, and rule 7 says that all the advice can be followed with no clash.
+- Got: `extend "Workshop" (Oak) to cover 11:00-12:00; take Oak`, and also `BOOK "Board", 10:00-11:00; take Oak`. "Workshop" gets the same advice if "Board" has already booked Oak for that hour.
+- Without `--rooms`, take "Workshop" in Oak, with Oak booked as "Setup", 09:00-10:00, and "Talks", 10:00-11:00. It says to extend "Setup" to cover 11:00-12:00, across the meeting's own next booking.
+
+**8. Cancelled bookings, and the order of events, choose the office's zone.** It matters for all-day events and times with no zone. The report's first line does name the zone, but `--list` doesn't.
+
+- Input: "Sales" in Oak is weekly at 10:00-11:00, with no zone. Its booking is the same, in Europe/London. The bookings also have two cancelled events from 2019, in America/New_York. Both zones have tables.
+- Right: London, and the calendars agree, as they do without those two. README.md takes the zone that most bookings use, and NOTES.md says that cancelled events don't count.
+- Got: New York. All five bookings are released, and all five meetings are under BOOK.
+- With just one of the two, the calendars agree if it comes after "Sales" in the file, and all five are released if it comes before. README.md says that the order of an export's events doesn't matter. A tie between bookings that stand goes by their order too.
+
+**9. A declined booking counts if the room's name is written another way in its CN.**
+
+- Input: "Sales" in `Oak, Floor 2`, 10:00-11:00. A calendar of that name has the same event, with `ATTENDEE;CUTYPE=ROOM;PARTSTAT=DECLINED;CN="Floor 2, Oak":mailto:o@x`.
+- Right: "Sales" is under BOOK, by rule 6. NOTES.md says that a CN is compared as a place is, and those two match as places.
+- Got: the calendars agree. Without the meeting, the declined booking is listed to release.
+- They also agree for a room called `The "Oak"` with `CN=The ^'Oak^'`, which is how RFC 6868 writes quotes there, and for `Oak, Floor 2` with `CN=Oak\, Floor 2`, which isn't standard.
+
+**10. A change to "this and later" occurrences counts once if the export lacks its series.**
+
+- Input: the only meeting is "Sales" in Oak, 10:00-11:00, with `RECURRENCE-ID;RANGE=THISANDFUTURE:20270302T090000Z`. Oak has "Sales" weekly at 10:00-11:00 from that day.
+- Right: refuse it, by rule 5, since it says that there are later meetings and nothing says when. A change that has an RRULE and no series is refused for that reason.
+- Got: `Compared 1 meeting`, and `RELEASE "Sales" (Oak)`, `every Tuesday since 9 March 2027`, with no warning.
+
+**11. Many meetings with one title and time lose their short pattern.** The dates are still right.
+
+- Input: 30 meetings titled "Busy", every weekday at 09:00-10:00 from 4 January 2027, and no bookings. The period is 2027.
+- Right: `every weekday since 4 January 2027`, as for seven such meetings. SPEC.md asks for short patterns.
+- Got: 30 lines of `every day since 4 January 2027, except 9 January, 10 January, …`, each of which lists every weekend of the year, 35 KB in all. With eight meetings, some are already split into Fridays and Mondays to Thursdays.
+
+**12. A change that gives only its end can get the wrong end.** The input is odd, but NOTES.md lets a change keep its series' start.
+
+- Input: a weekly meeting at 10:00-11:00, and a change with its UID that has just `RECURRENCE-ID;VALUE=DATE:20270309` and `DTEND:20270309T120000Z`.
+- Right: 10:00-12:00 on 9 March, or else a refusal.
+- Got: `10:00-22:00`.
+
+### For the owner to decide
+
+README.md or NOTES.md allows each of these, or is silent. I tried each, and it could hurt.
+
+A booking that's in use is given up:
+
+- **The meetings' export is among the bookings,** as with `meetings.ics *.ics`. Each meeting pairs with itself, so none lacks a room, and a real booking with another UID gets `RELEASE "Alice" (Oak) …: a double, so keep "Sales" (Oak)`. Nothing warns of it.
+- **Occurrences written as events with one UID** and no RECURRENCE-ID. If one has a higher SEQUENCE, the others are dropped without a word, and their bookings are released.
+- **A cancelled booking makes a room.** One at "Zoom" in 2019 stops a meeting at "Zoom" from pairing by equal times, and its booking in Oak is released.
+- **A no-break space** in one of two titles keeps them from matching, though they look the same in the report.
+
+A mismatch isn't reported:
+
+- **A decline that names the room more fully,** as `CN="Oak, Floor 2"` in the calendar "Oak", or that has no CUTYPE. The meeting keeps the booking, and the calendars agree.
+- **A meeting that's off still holds its booking,** if its VCALENDAR has `METHOD:CANCEL` and it has no STATUS, or if its UNTIL is before its start.
+
+The advice misleads:
+
+- **Someone else's series "has run out".** Weekly "Sales" in Oak, 10:00-11:00, has no booking. Oak's weekly "Board" is at 11:00, but on 2 March it starts at 10:55. For every later week, "Sales" is told to `extend "Board" (Oak), which has run out`, though that series goes on.
+- **Two rooms are called a double.** Oak's and Elm's calendars each have a booking at `Head office` at one time. One is released as a double of the other, and the report names neither room.
+- **Copies whose places differ by a link,** as `Oak` and `Oak; https://x.example/1`, count twice. The meeting has Oak, and is told to take Elm as well.
+- **A group is one seat, and the organizer is none** unless listed as an attendee. So a meeting with an organizer, a mailing list and one more person is offered a booth for two.
