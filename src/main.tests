@@ -201,16 +201,21 @@ test "a booking that's still there isn't said to have run out" with scenarios {
   })
 }
 
-// Lists the mismatches in March 2027, between these meetings and these exports of bookings.
-fn list_march(meetings: [Text], exports: [Text], options: Str = "") -> CommandResult {
-  write_file("m.ics", samples.named("", meetings))
+// Reports on March 2027, for this export of meetings and these of bookings.
+fn run_march(meetings: Str, exports: [Text], options: Str = "") -> CommandResult {
+  write_file("m.ics", meetings)
   var files = "m.ics"
   for at, export in exports {
     write_file("b{at}.ics", export)
     files += " b{at}.ics"
   }
 
-  run_command("{files} --from 2027-03-01 --to 2027-03-31 --list {options}")
+  run_command("{files} --from 2027-03-01 --to 2027-03-31 {options}")
+}
+
+// Lists the mismatches in March 2027, between these meetings and these exports of bookings.
+fn list_march(meetings: [Text], exports: [Text], options: Str = "") -> CommandResult {
+  run_march(samples.named("", meetings), exports, "--list {options}")
 }
 
 fn found(lines: [Str]) -> CommandResult {
@@ -825,5 +830,46 @@ test "a title to skip is compared as titles are, and isn't a list" with scenario
     meetings = ["SUMMARY:Café\\, cake | {on(2)}", "SUMMARY:Cake | {on(3)}", on(4)]
     expect list_march(meetings, empty_rooms(["Oak"]), "--skip ' CAFE\u{301}, cake '")
       == found([`2027-03-03 book "Cake", 10:00-11:00`, "2027-03-04 book Untitled, 10:00-11:00"])
+  })
+}
+
+const march_heading = "From 1 March 2027 to 31 March 2027, in the time zone UTC."
+
+// A calendar of this name for each title, with a copy of the event under that title.
+fn copies(name: Str, event: Str, titles: [Str]) -> Text {
+  titles.map(title => samples.named(name, ["{event} | SUMMARY:{title}"])).join("")
+}
+
+test "any copy's title pairs a meeting or a booking, even if it's skipped" with scenarios {
+  with_tool(() => {
+    (meeting, early) = ("UID:s | {on(2)}", "UID:b | {from("02T0945", "75M")}")
+    (both, sales) = (copies("", meeting, ["Sales", "Busy"]), copies("Oak", early, ["Sales"]))
+    for options in ["", "--skip Busy", "--skip Sales"] {
+      expect run_march(both, [sales], options) == found([
+        march_heading,
+        "Compared 1 meeting with 1 booking.",
+        "",
+        "SHORTEN: bookings to keep, which are longer than their meetings (1)",
+        `  "Sales" (Oak), 09:45-11:00: unused 09:45-10:00`,
+        "      on 2 March 2027",
+      ])
+    }
+
+    expect list_march(["{meeting} | SUMMARY:Sales"], [sales, copies("Oak", early, ["Alice"])])
+      == found([`2027-03-02 shorten "Alice" (Oak), 09:45-11:00: unused 09:45-10:00`])
+    expect run_march(both, empty_rooms(["Oak"]), "--list")
+      == found([`2027-03-02 book "Busy", 10:00-11:00`])
+  })
+}
+
+test "a booking of two rooms is paired by its title in either calendar" with scenarios {
+  with_tool(() => {
+    meetings = samples.named("", ["UID:t | SUMMARY:Town hall | {on(2)}"])
+    oak = samples.named("Oak", [town_hall("b", 2)])
+    for place in [`Oak\, Elm`, `Elm\, Oak`] {
+      elm = samples.named("Elm", ["UID:b | SUMMARY:Busy | LOCATION:{place} | {on(2)}"])
+      stdout = "{march_heading}\nCompared 1 meeting with 1 booking.\n\nThe calendars agree.\n"
+      expect run_march(meetings, [oak, elm], "--strict") == CommandResult { stdout }
+    }
   })
 }
