@@ -1,7 +1,7 @@
 import ./findings { Action }
 import ./office { Export }
 import ./samples { at, day }
-import ./sketches { Sketch }
+import ./sketches { Name, Sketch }
 
 fn compared(meetings: [Text], bookings: [Text]) -> Comparison {
   both = office.read(
@@ -137,6 +137,26 @@ test "an invitation is skipped only if all its copies are" {
   expect mismatches_of(copies, [], [skipped]).map(it => copy it.occurrence.label.title) == [other]
   result = comparison_of(copies, [], ["a", "b"])
   expect result.mismatches == [] and result.meeting_count == 0 and result.skipped_count == 1
+}
+
+type Titles = List<Name> where 1 <= it.size <= 3
+
+fn copies_of(original: Sketch, titles: [Name]) -> List<Sketch> {
+  titles.map(title => Sketch { ..original, title })
+}
+
+test "a meeting and a booking pair just when some copies of them share a title" (
+  of_meeting: Titles,
+  of_booking: Titles,
+  skip: Name,
+) {
+  meeting = Sketch { start: 1, length: 1, title: :missing, place: :missing, uid: :first }
+  booking = Sketch { ..meeting, length: 2, uid: :second }
+  result =
+    comparison_of(copies_of(meeting, of_meeting), copies_of(booking, of_booking), [copy skip.text])
+  expect result.meeting_count + result.skipped_count == 1 and result.booking_count == 1
+  expect result.mismatches.any(it => it.problem is :unused)
+    != of_meeting.any(title => title != :missing and of_booking.has(title))
 }
 
 test "skipping loses no other meeting, and equal calendars still agree" (drawn: Sketches) {
@@ -410,4 +430,18 @@ test "a copy in another calendar, with another title, doesn't keep two rooms' bo
     ("All rooms", hall(each("o", "e"), "Busy")),
   ].map(((name, event)) => Export { name, bytes: samples.named(name, [event]).into_bytes() })
   expect in_march(without_zones("m", []), exports).booking_count == 1
+}
+
+test "a meeting with only a booking's title keeps it, whichever copy has that" (all: Holds) {
+  // Each is a copy of one invitation, so those that list the same rooms count as one.
+  exports = all.map(it => {
+    event = hall("b", if it.is_party { "Party" } else { "Talk" }, it.hall.text)
+    Export { name: it.desk.name, bytes: samples.named(it.desk.title, [event]).into_bytes() }
+  })
+
+  parties = Set.of(all.filter(it => it.is_party).map(it => copy it.hall.rooms)).size
+  meetings = List.filled(parties, hall("", "Party", ""))
+  both = office.read(without_zones("m", meetings), exports, none)
+  result = compare(both, Period { first: day("20270309"), last: day("20270309") }, false)
+  expect not result.mismatches.any(it => it.problem is :no_room)
 }

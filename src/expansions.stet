@@ -33,6 +33,7 @@ pub spec fn are_copies(a: Occurrence, b: Occurrence) -> Bool {
 }
 
 // `kept` has each of `all` that takes any time, in some order, but only one of a set of copies.
+// That one goes by the titles of them all.
 pub spec fn stands_for(kept: [Occurrence], all: [Occurrence]) -> Bool {
   (every it in kept { all.has(it) and not it.span.is_empty() })
     and (every it in all {
@@ -40,7 +41,7 @@ pub spec fn stands_for(kept: [Occurrence], all: [Occurrence]) -> Bool {
         or if it.label.uid.is_empty() {
           kept.count_of(it) == all.count_of(it)
         } else {
-          kept.any(other => are_copies(it, other))
+          kept.any(other => are_copies(it, other) and other.label.has_titles_of(it.label))
         }
     })
     and every a in 0..kept.size {

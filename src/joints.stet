@@ -63,10 +63,11 @@ pub spec fn are_absent(bookings: [Occurrence], names: Set<Text>) -> Bool {
   every it in bookings { not it.label.lists_several(names) }
 }
 
-// Whether `kept` has the booking's times, its rooms and its UID.
+// Whether `kept` has the booking's times, its rooms, its titles and its UID.
 pub spec fn includes(kept: Occurrence, booking: Occurrence) -> Bool {
   kept.span == booking.span
     and kept.label.place_names == booking.label.place_names
+    and kept.label.has_titles_of(booking.label)
     and (booking.label.uid.is_empty() or booking.label.shares_uid(kept.label))
 }
 

@@ -88,8 +88,23 @@ pub fn Label.shares_uid(self, booking: Label) -> Bool {
   not @uid.is_empty() and (@uid == booking.uid or booking.other_uids.has(@uid))
 }
 
+// Whether this is a title that can pair it.
+pub fn Label.goes_by(self, title_key: Str) -> Bool {
+  not title_key.is_empty() and @title_key == title_key
+}
+
+pub spec fn Label.has_titles_of(self, other: Label) -> Bool {
+  every key: Text {
+    if other.goes_by(key) { @goes_by(key) }
+  }
+}
+
 pub fn Label.shares_title(self, other: Label) -> Bool {
-  not @title_key.is_empty() and @title_key == other.title_key
+  claim every key: Text {
+    if @goes_by(key) and other.goes_by(key) { result }
+  }
+
+  other.goes_by(@title_key)
 }
 
 pub fn Label.has_title_in(self, title_keys: Set<Text>) -> Bool {
