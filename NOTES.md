@@ -1,8 +1,7 @@
 # Notes
 
 ## Open questions
-- **Does a skipped meeting keep a booking that has its UID, room or title?** It does, since it only loses one that "merely has the same times", and rule 2 protects the rest. So a lunch that's booked in Oak isn't released, and Oak isn't offered for that time. The booking may still be under SHORTEN or CHECK, and another meeting with no better claim to it may still be under BOOK.
-- **Is an invitation skipped if only some of its copies have a skipped title?** It isn't, so that `--skip Busy` can't hide a real meeting. It's paired and reported by a title that isn't skipped.
+None.
 
 ## Rules that must always hold
 1. The dates in the findings are exactly the mismatched occurrences. None is added, lost or told twice.
@@ -15,6 +14,7 @@
 8. I'm told that no room is free only if, after all the offers, no listed room with enough seats is free for that time.
 9. `--rooms` changes no pairing. The same occurrences are reported as without it, and RELEASE, SHORTEN and CHECK are unchanged.
 10. I'm never told to book or extend a room for a skipped meeting, and it's never offered one.
+11. Another copy of an invitation, under any title, never takes away a title that could pair it.
 
 ## Other rules
 Reading:
@@ -31,9 +31,10 @@ Reading:
 - A change whose own VCALENDAR lacks its series applies to that series in the export's other calendars of the same name, unless they change that occurrence themselves.
 - Of events with the same UID and RECURRENCE-ID in one calendar, the highest SEQUENCE counts. A tie between two that differ is refused. Their attendees may differ, so long as both are declined or neither is.
 - A booking that its room declined counts as cancelled. The room is the attendee with a CUTYPE of ROOM or RESOURCE whose CN is the calendar's name or, failing that, the booking's whole place. A CN is compared as a place is. If the room is listed twice, one DECLINED is enough. Nobody else's answer cancels anything, and nor does any in the meetings' export.
-- Occurrences with the same UID, place and times count once. Cancelled events don't count, and those of no length are left out, with a line in the report.
+- Occurrences with the same UID, place and times are copies, and count once. The report shows the one that comes first by its place as written and then by its title, but any copy's title pairs them.
+- Cancelled events don't count, and those of no length are left out, with a line in the report.
 - An export of bookings needn't be one room's. A booking's room is its LOCATION, or else its calendar's name (X-WR-CALNAME).
-- Bookings with the same title, place and times count once if they're in differently named calendars and the place lists each of those names, in any order. A meeting with any of their UIDs keeps that booking. Two in one calendar, or in calendars of one name, are still a double. They also stay apart if each has its own meeting, with its UID and exactly its times.
+- Bookings with the same title, place and times count once if they're in differently named calendars and the place lists each of those names, in any order. A meeting with any of their UIDs or their copies' titles keeps that booking. Two in one calendar, or in calendars of one name, are still a double. They also stay apart if each has its own meeting, with its UID and exactly its times.
 - These parts of a place are ignored: Microsoft Teams Meeting, Skype Meeting, Zoom Meeting, Webex Meeting and Google Meet.
 
 Pairing:
@@ -58,6 +59,8 @@ Advice:
 
 Skipping, with `--skip`:
 - An occurrence of a meeting is skipped if its own whole title matches one that's given, as titles match in pairing. Bookings are never skipped.
+- An invitation is skipped only if all its copies have skipped titles, so that `--skip Busy` can't hide a real meeting. Otherwise it's reported by a title that isn't skipped, and paired by any.
+- A skipped meeting keeps a booking that has its UID, room or title, so that room isn't offered for that time. The booking may still be under SHORTEN or CHECK, and another meeting with no better claim to it may still be under BOOK.
 - A title that matches nothing is fine. A blank one is refused, so an untitled meeting can't be skipped.
 - The "Compared" line leaves out skipped meetings. If it would have counted any, the summary's last line counts them. One of no length is only counted as left out.
 

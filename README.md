@@ -42,7 +42,7 @@ The exit code is 0 if the calendars agree, 1 if they don't, and 2 for trouble.
 
 ## Reading the report
 
-A meeting is paired with a booking that overlaps it and has the same UID, room or title. Failing that, it's paired with one at exactly the same times, unless it names another room or is skipped. What's left over comes under five headings, each with its number of occurrences:
+A meeting is paired with a booking that overlaps it and has the same UID, room or title. Failing that, it's paired with one at exactly the same times, unless it names another room or is skipped. Copies of an invitation count once, and any copy's title can pair them. What's left over comes under five headings, each with its number of occurrences:
 
 - **RELEASE:** no meeting is paired with the booking.
 - **EXTEND:** the booking's series ran out before the meeting's, or it covers only part of the meeting.
@@ -114,7 +114,7 @@ The file is refused if it has no rooms, if a line lacks its seats or its name, i
 
 The proofs start from the occurrences that the series expand to, and end at the findings that are put into words. They hold for all inputs, in any run that finishes. They take as given whether two UIDs, titles or rooms match, and they say nothing of time that's more than 31 days outside the period.
 
-Copies of an invitation, with the same UID, place and times, count as one, and the proofs know only one of their titles. That goes for meetings and for bookings. So a booking that's in use can be released if all that it shares with its meeting is another copy's title. Copies that list their rooms in different orders may count as two. REVIEWS.md has examples.
+Copies of an invitation are occurrences with the same UID, place and times. It's proved that the one that stands for them, whether it's a meeting or a booking, keeps the title of each for pairing.
 
 Proved of the pairs:
 
@@ -145,11 +145,11 @@ Proved of skipping:
 
 - A meeting with a title to skip is never under BOOK or EXTEND, and gets no offer.
 - Any other meeting in the period that no booking could be paired with is reported.
-- Copies of an invitation are skipped only if each has a title to skip. Otherwise the meeting goes by a title that isn't skipped, and may still be under BOOK or EXTEND.
+- Copies of an invitation are skipped only if each has a title to skip. Otherwise the meeting is shown by a title that isn't skipped, and may still be under BOOK or EXTEND.
 
 Proved of the report:
 
-- Each occurrence that takes any time is compared once, except that copies of an invitation count as one, and so may bookings whose place lists two calendars' names. Each of those is still compared, as part of a booking with its times, its rooms and its UID, but perhaps another title.
+- Each occurrence that takes any time is compared once, except that copies of an invitation count as one, and so may bookings whose place lists two calendars' names. Each of those is still compared, as part of a booking with its times, its rooms, its UID and its titles, though that may show another title.
 - Every mismatch that reaches into the period is reported, and no other, under the day on which it starts. The exception is a skipped meeting's lack of a room.
 - Expanding the patterns and dates under the headings gives exactly those mismatches, with none added, lost or repeated. `--list` has each of them once.
 - Once the exports and any list of rooms have been read, the command prints that report, for those and for the period, the `--skip` and the `--strict` that were asked for. It exits with 0 if there's no mismatch and with 1 if there is, or with 2 if reading or printing failed.

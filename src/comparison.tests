@@ -1,4 +1,5 @@
 import ./findings { Action }
+import ./labels { Label }
 import ./office { Export }
 import ./samples { at, day }
 import ./sketches { Name, Sketch }
@@ -159,14 +160,23 @@ test "a meeting and a booking pair just when some copies of them share a title" 
     != of_meeting.any(title => title != :missing and of_booking.has(title))
 }
 
+// The same mismatches, without the titles of their occurrences' other copies.
+fn as_shown(all: [Mismatch]) -> List<Mismatch> {
+  all.map(it => {
+    own = it.occurrence.label
+    label = Frozen.of(Label(own.uid, own.title, own.place))
+    Mismatch { ..it, occurrence: Occurrence { ..it.occurrence, label } }
+  })
+}
+
 test "skipping loses no other meeting, and equal calendars still agree" (drawn: Sketches) {
   // Some of the invitations get a copy under another title.
   all = drawn + drawn.filter(it => it.uid == :first).map(it => Sketch { ..it, title: :second })
   others = all.filter(it => it.title != :first)
   result = comparison_of(all, [], ["a"])
-  expected = mismatches_of(others, [])
-  expect (result.mismatches + expected).all(it => {
-    result.mismatches.count(other => other == it) == expected.count(other => other == it)
+  (told, expected) = (as_shown(result.mismatches), as_shown(mismatches_of(others, [])))
+  expect (told + expected).all(it => {
+    told.count(other => other == it) == expected.count(other => other == it)
   })
 
   expect result.meeting_count == result.mismatches.size

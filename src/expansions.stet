@@ -32,10 +32,21 @@ pub spec fn are_copies(a: Occurrence, b: Occurrence) -> Bool {
     and a.label.place_key == b.label.place_key
 }
 
+// Whether it's one of `all`, apart from any titles that it has from its copies there.
+pub spec fn is_among(it: Occurrence, all: [Occurrence]) -> Bool {
+  all.has(it)
+    or (all.any(other => are_copies(it, other) and it.label.looks_like(other.label))
+      and every key: Text {
+        if it.label.goes_by(key) {
+          all.any(other => are_copies(it, other) and other.label.goes_by(key))
+        }
+      })
+}
+
 // `kept` has each of `all` that takes any time, in some order, but only one of a set of copies.
 // That one goes by the titles of them all.
 pub spec fn stands_for(kept: [Occurrence], all: [Occurrence]) -> Bool {
-  (every it in kept { all.has(it) and not it.span.is_empty() })
+  (every it in kept { is_among(it, all) and not it.span.is_empty() })
     and (every it in all {
       it.span.is_empty()
         or if it.label.uid.is_empty() {
@@ -51,18 +62,28 @@ pub spec fn stands_for(kept: [Occurrence], all: [Occurrence]) -> Bool {
 
 fn copy_key(it: Occurrence) -> (Span, Text, Text) { (it.span, it.label.uid, it.label.place_key) }
 
+fn with_titles_of(it: Occurrence, other: Occurrence) -> Occurrence {
+  if it.label == other.label { return it }
+  Occurrence { ..it, label: Frozen.of(it.label.with_titles_of(other.label)) }
+}
+
 fn without_copies(all: [Occurrence]) -> List<Occurrence> {
   claim stands_for(result, all)
 
-  var kept = List<Occurrence>(), seen = Set<(Span, Text, Text)>()
+  var kept = List<Occurrence>(), seen = Map<(Span, Text, Text), Size>()
   for at, it in all {
     invariant stands_for(kept, all[..at])
     invariant every other in kept { other.label.uid.is_empty() or seen.has(copy_key(other)) }
-    invariant every key in seen { kept.any(other => copy_key(other) == key) }
+    invariant every key, first in seen { first < kept.size and copy_key(kept[first]) == key }
 
-    if not it.span.is_empty() and (it.label.uid.is_empty() or seen.put(copy_key(it))) {
-      kept.push(it)
+    if it.span.is_empty() { continue }
+    first = if it.label.uid.is_empty() {
+      kept.size
+    } else {
+      seen.get_or_insert(copy_key(it), kept.size)
     }
+
+    if first == kept.size { kept.push(it) } else { kept[first] = with_titles_of(kept[first], it) }
   }
 
   kept
@@ -101,7 +122,7 @@ pub spec fn hides_none(kept: [Occurrence], all: [Occurrence], skipped: Set<Text>
 }
 
 // Copies of an invitation may have different titles. One that isn't skipped takes the place of one
-// that is, so that skipping "Busy" can't hide a real meeting.
+// that is, so that skipping "Busy" can't hide a real meeting. Both titles can still pair it.
 fn with_wanted_copies(
   take kept: List<Occurrence>,
   all: [Occurrence],
@@ -116,7 +137,31 @@ fn with_wanted_copies(
 
   invitations = all.filter(it => it.label.uid != "" and not it.label.has_title_in(skipped))
   wanted = Map.of(arranged(invitations, rooms), it => (copy_key(it), copy it))
-  kept.map(it => if it.label.has_title_in(skipped) { wanted.get(copy_key(it)) else it } else { it })
+  found = kept.map(it => {
+    if it.label.has_title_in(skipped) and wanted.get(copy_key(it)) is some(other) {
+      with_titles_of(other, it)
+    } else {
+      it
+    }
+  })
+
+  prove every _, it in wanted {
+    is_among(it, all) and it.label.uid != "" and not it.label.has_title_in(skipped)
+  }
+
+  prove every at, it in kept { can_replace(found[at], it, all) }
+  proof replacements_stand_for(found, kept, all)
+  found
+}
+
+spec fn can_replace(it: Occurrence, kept: Occurrence, all: [Occurrence]) -> Bool {
+  it == kept or (are_copies(it, kept) and it.label.has_titles_of(kept.label) and is_among(it, all))
+}
+
+proof fn replacements_stand_for(found: [Occurrence], kept: [Occurrence], all: [Occurrence]) {
+  require stands_for(kept, all), found.size == kept.size
+  require every at, it in kept { can_replace(found[at], it, all) }
+  claim stands_for(found, all)
 }
 
 // Whether the copies of each invitation are all skipped, or none is.

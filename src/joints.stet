@@ -1,5 +1,5 @@
 // One booking of several rooms may be in each room's calendar, under a different UID in each. This
-// joins such bookings into one, which has all their UIDs.
+// joins such bookings into one, which has all their UIDs and titles.
 import ./office { Diary }
 import ./series { Occurrence }
 import ./spans { Span }
@@ -129,7 +129,8 @@ pub fn joined(
       joint.entries.extend(own.entries)
       joint.has_own_meeting = joint.has_own_meeting or own.has_own_meeting
       calendars = joint.entries.map(it => it.calendar)
-      kept[joint.position].label = Frozen.of(kept[joint.position].label.joined(uid, calendars))
+      label = kept[joint.position].label.joined(uid, calendars)
+      kept[joint.position].label = Frozen.of(label.with_titles_of(booking.label))
     } else {
       alike.push(own)
       kept.push(booking)

@@ -10,6 +10,7 @@ pub type Label {
   pub readonly title: Text,
   pub readonly place: Text,
   pub readonly title_key: Text,
+  other_titles: List<Text> = [],  // The keys of its copies' titles, which can pair it too.
   pub readonly place_key: Text,
   pub readonly place_names: List<Text>,  // What stands between its separators, sorted.
   place_parts: List<Text>,               // The key of each place that this one may list.
@@ -84,13 +85,29 @@ pub fn Label.joined(self, uid: Str, take joined_calendars: List<Text>) -> Label 
   Label { ..self, other_uids: @other_uids + [copy uid], joined_calendars }
 }
 
+// It still shows its own title.
+pub fn Label.with_titles_of(self, other: Label) -> Label {
+  claim result.looks_like(self)
+  claim every key: Text { result.goes_by(key) == (@goes_by(key) or other.goes_by(key)) }
+
+  keys = other.other_titles + [copy other.title_key]
+  Label {
+    ..self,
+    other_titles: @other_titles + keys.filter(key => key != "" and not @goes_by(key)),
+  }
+}
+
+pub spec fn Label.looks_like(self, other: Label) -> Bool {
+  Label { ..self, other_titles: other.other_titles } == other
+}
+
 pub fn Label.shares_uid(self, booking: Label) -> Bool {
   not @uid.is_empty() and (@uid == booking.uid or booking.other_uids.has(@uid))
 }
 
 // Whether this is a title that can pair it.
 pub fn Label.goes_by(self, title_key: Str) -> Bool {
-  not title_key.is_empty() and @title_key == title_key
+  not title_key.is_empty() and (@title_key == title_key or @other_titles.has(title_key))
 }
 
 pub spec fn Label.has_titles_of(self, other: Label) -> Bool {
@@ -104,9 +121,10 @@ pub fn Label.shares_title(self, other: Label) -> Bool {
     if @goes_by(key) and other.goes_by(key) { result }
   }
 
-  other.goes_by(@title_key)
+  other.goes_by(@title_key) or @other_titles.any(key => other.goes_by(key))
 }
 
+// This goes by the title that it shows.
 pub fn Label.has_title_in(self, title_keys: Set<Text>) -> Bool {
   not @title_key.is_empty() and title_keys.has(@title_key)
 }
