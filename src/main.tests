@@ -873,3 +873,15 @@ test "a booking of two rooms is paired by its title in either calendar" with sce
     }
   })
 }
+
+test "the meetings' export is refused among the bookings" with scenarios {
+  with_tool(() => {
+    write_file("meetings.ics", samples.named("", [
+      "UID:s | SUMMARY:Sales | LOCATION:Oak | {on(2)}",
+      "UID:t | SUMMARY:Board | {from("02T1400")}",
+    ]))
+    write_file("oak.ics", samples.named("Oak", ["UID:b | SUMMARY:Alice | {on(2)}"]))
+    expect run_command("meetings.ics meetings.ics oak.ics --from 2027-03-01 --to 2027-03-31")
+      == trouble(`"meetings.ics" is given as both the meetings and the bookings`)
+  })
+}
