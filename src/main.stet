@@ -94,6 +94,11 @@ fn run(options: Options) -> Bool {
     }
   }
 
+  // The meetings are never compared with their own file, wherever it is among the bookings.
+  claim if options.bookings.any(file => file.text() == options.meetings.text()) {
+    fails and io.with_stdout never called
+  }
+
   // If an export or the list of rooms is refused, nothing is printed.
   claim before io.with_stdout(_) { read_office returned _ and read_rooms returned _ }
 
