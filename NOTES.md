@@ -19,6 +19,7 @@ None.
 ## Other rules
 Reading:
 - Exports are iCalendar (.ics), whose VTIMEZONE blocks are the offset tables.
+- The meetings' file name is refused among the bookings, before any file is read, if it's spelled exactly the same.
 - These are refused: hourly and finer rules, BYWEEKNO, EXRULE, RSCALE, free/busy exports, text that isn't UTF-8, a property whose name has a space or another stray character, an event that isn't directly inside an outermost VCALENDAR, an unknown block that has a DTSTART and no X- name, and a time zone with no table in its calendar, other than UTC.
 - A carriage return inside a line is refused, with its line, if it's directly followed by BEGIN, END or the name of a property that the program reads, in any case, and then a colon or semicolon. That goes for the line once it's unfolded, in any block. Any other stays text.
 - All-day events and times with no zone are in the office's zone. If no booking has a zone, the office's is the one that most meetings use, or else UTC.

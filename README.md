@@ -27,7 +27,7 @@ BOOK: meetings that have no room (5)
 
 The stand-up isn't mentioned, since its two booking series add up to the same times.
 
-Give one export of meetings, and then one or more of bookings. Make sure that they cover the whole period. A booking that its room declined counts as cancelled.
+Give one export of meetings, and then one or more of bookings. Make sure that they cover the whole period. The meetings' file is refused among the bookings, as in `meetings.ics *.ics`, but only if its name is spelled the same. A booking that its room declined counts as cancelled.
 
 | Option | Meaning |
 |-|-|
@@ -153,6 +153,7 @@ Proved of the report:
 - Every mismatch that reaches into the period is reported, and no other, under the day on which it starts. The exception is a skipped meeting's lack of a room.
 - Expanding the patterns and dates under the headings gives exactly those mismatches, with none added, lost or repeated. `--list` has each of them once.
 - Once the exports and any list of rooms have been read, the command prints that report, for those and for the period, the `--skip` and the `--strict` that were asked for. It exits with 0 if there's no mismatch and with 1 if there is, or with 2 if reading or printing failed.
+- If the meetings' file name is among the bookings, spelled the same, it prints no report and exits with 2.
 
 Only tested:
 

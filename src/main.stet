@@ -102,6 +102,12 @@ fn run(options: Options) -> Bool {
   // If an export or the list of rooms is refused, nothing is printed.
   claim before io.with_stdout(_) { read_office returned _ and read_rooms returned _ }
 
+  // Each meeting would be paired with itself, and its real booking released as a double.
+  name = options.meetings.text()
+  if options.bookings.any(file => file.text() == name) {
+    fail Trouble { message: "\"{name}\" is given as both the meetings and the bookings" }
+  }
+
   both = read_office(options)
   listed = read_rooms(options, both)
   period = Period { first: options.from.day_number(), last: options.to.day_number() }

@@ -28,8 +28,9 @@ calendar() {
 
 calendar > empty.ics
 calendar 20270309T100000Z > one.ics
+cp one.ics same.ics
 
-expect_exit 0 "$PROGRAM" one.ics one.ics --from 2027-01-01 --to 2027-12-31
+expect_exit 0 "$PROGRAM" same.ics one.ics --from 2027-01-01 --to 2027-12-31
 expect_text out 'The calendars agree.'
 
 expect_exit 1 "$PROGRAM" empty.ics one.ics --from 2027-01-01 --to 2027-12-31
@@ -38,9 +39,12 @@ expect_text out 'on 9 March 2027'
 expect_exit 2 "$PROGRAM" missing.ics one.ics --from 2027-01-01 --to 2027-12-31
 expect_text err 'no such file or folder'
 
+expect_exit 2 "$PROGRAM" one.ics *.ics --from 2027-01-01 --to 2027-12-31
+expect_text err '"one.ics" is given as both'
+
 # A report that couldn't be written mustn't pass for one in which the calendars agree.
 if [ -w /dev/full ]; then
-  expect_exit 2 sh -c '"$PROGRAM" one.ics one.ics --from 2027-01-01 --to 2027-12-31 > /dev/full'
+  expect_exit 2 sh -c '"$PROGRAM" same.ics one.ics --from 2027-01-01 --to 2027-12-31 > /dev/full'
   expect_text err 'the report is incomplete'
 fi
 
