@@ -885,3 +885,62 @@ test "the meetings' export is refused among the bookings" with scenarios {
       == trouble(`"meetings.ics" is given as both the meetings and the bookings`)
   })
 }
+
+test "a call at Zoom or Teams takes no room whose booking is online too" with scenarios {
+  with_tool(() => {
+    for service in ["Zoom", "Teams"] {
+      meetings = samples.named("", [
+        "UID:c | SUMMARY:Call | LOCATION:{service} | {on(2)}",
+        "UID:s | SUMMARY:Sales | {on(2)}",
+      ])
+      exports = [
+        samples.named("Oak", ["UID:b1 | SUMMARY:Sales | LOCATION:Oak\\; {service} | {on(2)}"]),
+        samples.named("Elm", [
+          "UID:b2 | SUMMARY:Old project | LOCATION:Elm\\; {service} | {on(2)}",
+        ]),
+      ]
+
+      expect run_march(meetings, exports, "--skip call") == found([
+        march_heading,
+        "Compared 1 meeting with 2 bookings.",
+        "Skipped 1 meeting by title.",
+        "",
+        "RELEASE: bookings that no meeting uses (1)",
+        "  \"Old project\" (Elm; {service}), 10:00-11:00",
+        "      on 2 March 2027",
+      ])
+    }
+  })
+}
+
+test "a meeting at a site keeps the bookings with its title, and is offered one room"
+    with scenarios {
+  with_tool(() => {
+    meetings = samples.named("", [
+      "UID:v | SUMMARY:Visit | LOCATION:London | {on(2)}",
+      "UID:t | SUMMARY:Tour | LOCATION:London | {on(3)}",
+      "UID:h | SUMMARY:All hands | LOCATION:London | {on(4)}",
+    ])
+    oak = samples.named(`Oak\, London`, [
+      "UID:b1 | SUMMARY:Visit | {on(2)}",
+      "UID:b3 | SUMMARY:All hands | {on(4)}",
+    ])
+    elm = samples.named(`Elm\, London`, [
+      "UID:b2 | SUMMARY:Old project | {on(2)}",
+      "UID:b4 | SUMMARY:All hands | {on(4)}",
+    ])
+    write_file("rooms.txt", "8 Oak, London\n4 Elm, London\n")
+    expect run_march(meetings, [oak, elm], "--rooms rooms.txt") == found([
+      march_heading,
+      "Compared 3 meetings with 4 bookings.",
+      "",
+      "RELEASE: bookings that no meeting uses (1)",
+      `  "Old project" (Elm, London), 10:00-11:00`,
+      "      on 2 March 2027",
+      "",
+      "BOOK: meetings that have no room (1)",
+      `  "Tour" (London), 10:00-11:00; take Elm, London`,
+      "      on 3 March 2027",
+    ])
+  })
+}

@@ -126,3 +126,11 @@ test "a meeting takes the booking that covers it, and not an earlier one that ov
   bookings = [held(8, 11, "Plan", "Oak"), held(9, 13, "Plan", "Elm")]
   expect paired([held(10, 12, "Plan")], bookings) == [(0, 1)]
 }
+
+test "a booking that shares only a place is a second room just if it adds a part of that place" {
+  (oak, elm) = (held(9, 10, "Old", "Oak, London"), held(9, 10, "Old", "Elm, London"))
+  expect paired([held(9, 10, "Visit", "London")], [oak, elm]) == [(0, 0)]
+
+  bookings = ["Oak", "Elm", "Oak; Elm"].map(place => held(9, 10, "Ann", place))
+  expect paired([held(9, 10, "Visit", "Oak; Elm")], bookings) == [(0, 0), (0, 1)]
+}
