@@ -221,7 +221,7 @@ fn found_with(words: Str, meetings: [Sketch], bookings: [Sketch]) -> List<(Span,
 }
 
 test "holding every meeting online too changes nothing" (meetings: Sketches, bookings: Sketches) {
-  words = each("Microsoft Teams Meeting; ", "zoom meeting, ")
+  words = each("Microsoft Teams Meeting; ", "zoom meeting, ", "Zoom; ", "TEAMS, ")
   expect found_with(words, meetings, bookings) == found_with("", meetings, bookings)
 }
 
@@ -454,4 +454,53 @@ test "a meeting with only a booking's title keeps it, whichever copy has that" (
   both = office.read(without_zones("m", meetings), exports, none)
   result = compare(both, Period { first: day("20270309"), last: day("20270309") }, false)
   expect not result.mismatches.any(it => it.problem is :no_room)
+}
+
+// What the London rooms' names have in common.
+table Site | text: Str {
+  city     | "London"
+  floor    | "floor 2"
+  both     | "Floor 2; London"
+}
+
+const london_rooms: List<Text> = [
+  "Oak, Floor 2, London",
+  "Elm, Floor 2, London",
+  "Ash, Floor 2, London",
+]
+
+fn Sketch.times(self) -> Text { "DTSTART:20270309T0{@start}0000Z | DURATION:PT{@length}H" }
+
+// Compares meetings at this place with bookings that share no UID or title with them. A booking's
+// place says which of the London rooms has it.
+fn in_london(place: Str, meetings: [Sketch], bookings: [Sketch]) -> List<Mismatch> {
+  exports = Name.all.map(room => {
+    name = london_rooms[Int(room)]
+    events = bookings.filter(it => it.place == room).map(it => it.times())
+    Export { name, bytes: samples.named(name, events).into_bytes() }
+  })
+
+  events = meetings.map(it => "LOCATION:{place} | {it.times()}")
+  both = office.read(without_zones("m", events), exports, none)
+  listed = rooms.read(london_rooms.map(name => "4 {name}\n").join(""), both)
+  compare(both, Period { first: day("20270309"), last: day("20270309") }, true, listed).mismatches
+}
+
+test "meetings at a site keep one of its rooms each" (
+  site: Site,
+  meetings: Sketches,
+  bookings: Sketches,
+) {
+  (wanted, booked) =
+    (meetings.map(it => Sketch { ..it, length: 1 }), bookings.map(it => Sketch { ..it, length: 1 }))
+  unused = in_london(site.text, wanted, booked).filter(it => it.problem is :unused)
+  for hour in 0..=4 {
+    expect unused.count(it => it.occurrence.span.start == at("20270309T0{hour}0000"))
+      == max(booked.count(it => it.start == hour) - wanted.count(it => it.start == hour), 0)
+  }
+}
+
+test "meetings at a site are offered rooms as if they had no place" (site: Site, all: Sketches) {
+  expect in_london(site.text, all, []).map(it => it.offer)
+    == in_london("", all, []).map(it => it.offer)
 }

@@ -59,6 +59,36 @@ pub spec fn wants_too(meeting: Label, had: Label, other: Label) -> Bool {
   meeting.shares_uid(other) or (meeting.shares_room(other) and adds_room)
 }
 
+// Whether the pair gives the meeting at `m` a booking for this second that lists this part.
+pub spec fn provides(pair: Pair, m: Int, second: Int, part: Text, contest: Contest) -> Bool {
+  pair.meeting == m
+    and pair.holds(second)
+    and contest.bookings.get(pair.booking) is some(booking)
+    and booking.label.place_names.has(part)
+}
+
+// A booking that shares no UID or title is only given to a meeting that has another by the
+// `earlier` pairs if it adds a part of the meeting's place to them all.
+pub spec fn is_needed(pair: Pair, earlier: [Pair], contest: Contest) -> Bool {
+  meeting = contest.meetings.get(pair.meeting) else return false
+  booking = contest.bookings.get(pair.booking) else return false
+  meeting.label.shares_uid(booking.label)
+    or meeting.label.shares_title(booking.label)
+    or every second: Int {
+      if pair.holds(second) and earlier.any(it => it.meeting == pair.meeting and it.holds(second)) {
+        any part in meeting.label.place_names {
+          booking.label.place_names.has(part)
+            and not earlier.any(it => provides(it, pair.meeting, second, part, contest))
+        }
+      }
+    }
+}
+
+pub spec fn are_needed(pairs: [Pair], contest: Contest) -> Bool {
+  opaque
+  every at, pair in pairs { is_needed(pair, pairs[..at], contest) }
+}
+
 // Whether `pair` settles what the meeting at `m` and the booking at `b` could do with this second.
 // It's their own pair, or one that's as strong and has the booking, or gives the meeting its room.
 // If they share no name, it's enough that the pair has either of them.

@@ -248,6 +248,7 @@ pub fn pair_up(meetings: [Occurrence], bookings: [Occurrence], policy: Policy) -
 
   claim are_within_bounds(result, meetings, bookings) and are_exclusive(result)
   claim evidence.supports(result, Contest { meetings, bookings, policy })
+  claim evidence.are_needed(result, Contest { meetings, bookings, policy })
   claim evidence.passes_none_over(result, Contest { meetings, bookings, policy })
   claim if evidence.line_up(Contest { meetings, bookings, policy }) {
     evidence.pair_off(result, Contest { meetings, bookings, policy })
