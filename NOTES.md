@@ -36,7 +36,7 @@ Reading:
 - Cancelled events don't count, and those of no length are left out, with a line in the report.
 - An export of bookings needn't be one room's. A booking's room is its LOCATION, or else its calendar's name (X-WR-CALNAME).
 - Bookings with the same title, place and times count once if they're in differently named calendars and the place lists each of those names, in any order. A meeting with any of their UIDs or their copies' titles keeps that booking. Two in one calendar, or in calendars of one name, are still a double. They also stay apart if each has its own meeting, with its UID and exactly its times.
-- These parts of a place are ignored: Microsoft Teams Meeting, Skype Meeting, Zoom Meeting, Webex Meeting and Google Meet.
+- These parts of a place are ignored: Microsoft Teams Meeting, Skype Meeting, Zoom Meeting, Webex Meeting, Google Meet, Zoom and Teams.
 
 Pairing:
 - Every meeting that isn't skipped needs a room, even if it's online or all day.

@@ -29,13 +29,16 @@ const separators = ascii_set(";,\n")
 // long list would take memory by the cube of its length.
 const max_room_names = 8
 
-// Calendar programs put these in the place of every online meeting, so they tell nothing.
+// People and calendar programs put these in the place of every online meeting, so they tell
+// nothing.
 const online_names: List<Text> = [
   "microsoft teams meeting",
   "skype meeting",
   "zoom meeting",
   "webex meeting",
   "google meet",
+  "zoom",
+  "teams",
 ]
 
 fn names_in(place: Str) -> List<Text> {
