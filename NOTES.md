@@ -1,7 +1,7 @@
 # Notes
 
 ## Open questions
-None.
+- **Should a meeting that moves from one booking to an overlapping one keep the overlap?** It does, since rule 2 outranks rule 12. Say that a meeting at "London" is 10:00-12:00, and is paired with "Oak, London" until 11:30 and then with "Elm, London", which starts at 10:30. It's given one at a time, but Elm isn't shortened by 10:30-11:30.
 
 ## Rules that must always hold
 1. The dates in the findings are exactly the mismatched occurrences. None is added, lost or told twice.
@@ -15,6 +15,7 @@ None.
 9. `--rooms` changes no pairing. The same occurrences are reported as without it, and RELEASE, SHORTEN and CHECK are unchanged.
 10. I'm never told to book or extend a room for a skipped meeting, and it's never offered one.
 11. Another copy of an invitation, under any title, never takes away a title that could pair it.
+12. A meeting never keeps two bookings at once only because both list the same part of its place.
 
 ## Other rules
 Reading:
@@ -47,7 +48,8 @@ Pairing:
 - Names are compared without regard to case. A place may list rooms, with commas or semicolons, in any order, and a listed room's own name may have up to eight such parts. A place that the bookings never mention isn't taken for a room, and nor is the name of a calendar whose bookings are all elsewhere.
 - Two places also share a room when both list one that's the whole place of some booking, at any date: its LOCATION, or else its calendar's name. A cancelled or declined booking doesn't count for this.
 - A meeting uses one room at a time, unless it names more or shares their UID. It isn't reported while it has any room, even if it names others too. An overflow room that shares only its title is released.
-- A second booking of a room is kept if it adds any part of the meeting's place, as "Oak, Elm" or "Oak, Floor 2" may add to "Oak".
+- A second booking of a room, with the meeting's title, is kept if it adds any part of the meeting's place, as "Oak, Elm" or "Oak, Floor 2" may add to "Oak".
+- A booking that shares only a place with a meeting, and no UID or title, isn't given to it while it has another, unless it adds a part of the meeting's place that none of its bookings has then. So a meeting in "Oak; Elm" keeps Oak and Elm, but not a third booking of them both.
 - An occurrence is reported if any of it is in the period, under the day that it starts.
 - The calendars are expanded 31 days beyond each end of the period. An unused booking that runs past that is listed to shorten, and not to release. A meeting whose booking ran out before that is listed to book.
 

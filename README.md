@@ -101,6 +101,7 @@ The file is refused if it has no rooms, if a line lacks its seats or its name, i
 - **Offers know only the bookings that you exported.** A room looks free wherever its bookings are missing, so export each listed room's whole calendar, afresh.
 - **A booking with no place or calendar name holds nothing,** and nor does one whose place and calendar match no listed room. Its room may be offered to another meeting, so name the room in the booking, or name its calendar after the room.
 - **Rooms are guessed from the bookings.** "Oak; catering" matches "Oak; bring laptop" only if something is booked in plain "Oak", at any date, so book each room once under its name alone. Don't book plain "Floor 2", or "Oak, Floor 2" will match "Elm, Floor 2".
+- **A meeting at "London" may still keep one London booking** at a time, such as an abandoned one of "Oak, London", and any that have its UID or title. Name its room, or give it no place. Plain "Zoom" and "Teams" are ignored in a place.
 - **A booking in several rooms' calendars counts once** only if its title, place and times are the same in each, and the place lists each calendar's name. So name each calendar after its room, and write "Oak, Elm" in both. Two in one calendar are a double: release the extra one from that calendar alone.
 - **Equal times alone pair,** so an abandoned booking can hide behind a meeting with no room. Use `--strict` to see it.
 - **A mere overlap doesn't pair, and any overlap with a shared title beats equal times alone.** Name the room in the meeting, and give it and its booking a title of their own.
@@ -119,7 +120,8 @@ Copies of an invitation are occurrences with the same UID, place and times. It's
 Proved of the pairs:
 
 - A meeting and a booking are paired only as "Reading the report" says. No second of a booking is given to two meetings, or to a meeting that isn't on.
-- No possible pair is passed over, unless one with evidence at least as strong has the booking or gives the meeting its room. A UID is strongest, then a room and title together, then one of those, and then equal times alone. Unless the times are equal, a title beats a room. If the meeting names another room, its title counts for less than a room.
+- A booking that shares no UID or title with a meeting is never given to it for a second in which it has a room already, unless it lists a part of the meeting's place that none of its bookings then has.
+- No possible pair is passed over, unless others with evidence at least as strong have the booking or give the meeting its rooms. A UID is strongest, then a room and title together, then one of those, and then equal times alone. Unless the times are equal, a title beats a room. If the meeting names another room, its title counts for less than a room.
 - So if a meeting and a booking could be paired, and every rival has weaker evidence, the booking isn't released and the meeting isn't said to have no room. If their times are equal too, and the meeting doesn't name another room, nothing is said of either.
 - Without `--strict`, calendars agree if they expand to the same occurrences in the same order. This leaves out those in which a booking's place lists two calendars' names, or only some copies of an invitation are skipped.
 - Calendars also agree if, once they're sorted, each meeting has the same times as the booking in its position, and could be paired with it. No name may point elsewhere: a meeting mustn't name another room, and if it shares a UID, room or title with another's booking at that time, each of the two has to share that kind of name with its own partner too.
@@ -127,7 +129,7 @@ Proved of the pairs:
 Proved of the advice:
 
 - No second of a booking is released or shortened while a meeting that's paired with it is on.
-- If a booking has a meeting's UID, room or title, then for each second that they share, the advice leaves it or another such booking in place. For a UID it's that very booking, and for a room it's one with each of its rooms that the meeting names. Another meeting may have first claim on it.
+- If a booking has a meeting's UID, room or title, then for each second that they share, the advice leaves it or another such booking in place. For a UID it's that very booking, and for a room, each of its rooms that the meeting names stays booked. Another meeting may have first claim on it.
 - A booking is released exactly when no meeting is paired with it and it lies within 31 days of the period. A meeting is reported as having no booking at all, under BOOK or EXTEND, exactly when none is paired with it and it isn't skipped.
 - A booking is under CHECK exactly when a paired meeting names another room, and the meeting that's named is such a one.
 - Any other booking is under SHORTEN for exactly its time with no paired meeting. Any other meeting that isn't skipped is said to be short of exactly its time with no room, and the booking that's named is one of its own.

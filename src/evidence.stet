@@ -49,14 +49,23 @@ pub spec fn strength(meeting: Occurrence, booking: Occurrence, policy: Policy) -
   if is_exact { 8 } else { 6 + for_times }
 }
 
-// A meeting that has one booking still wants another that has its UID, or another room that it
-// names.
+// A meeting that has one booking still wants another that has its UID, or that has its title and
+// is of another room that it names.
 pub spec fn wants_too(meeting: Label, had: Label, other: Label) -> Bool {
   adds_room = not had.shares_room(other) or any name in other.place_names {
     meeting.place_names.has(name) and not had.place_names.has(name)
   }
 
-  meeting.shares_uid(other) or (meeting.shares_room(other) and adds_room)
+  meeting.shares_uid(other)
+    or (meeting.shares_title(other) and meeting.shares_room(other) and adds_room)
+}
+
+// Whether the other booking is of the meeting's place, and has a part of it that `had` lacks.
+pub spec fn adds(meeting: Label, had: Label, other: Label, part: Text) -> Bool {
+  meeting.shares_room(other)
+    and meeting.place_names.has(part)
+    and other.place_names.has(part)
+    and not had.place_names.has(part)
 }
 
 // Whether the pair gives the meeting at `m` a booking for this second that lists this part.
@@ -90,9 +99,10 @@ pub spec fn are_needed(pairs: [Pair], contest: Contest) -> Bool {
 }
 
 // Whether `pair` settles what the meeting at `m` and the booking at `b` could do with this second.
-// It's their own pair, or one that's as strong and has the booking, or gives the meeting its room.
-// If they share no name, it's enough that the pair has either of them.
-pub spec fn settles(pair: Pair, m: Int, b: Int, second: Int, contest: Contest) -> Bool {
+// It's their own pair, or one that's as strong and has the booking, or gives the meeting its room,
+// as far as `part` of its place goes. If they share no name, it's enough that the pair has either
+// of them.
+pub spec fn settles(pair: Pair, m: Int, b: Int, second: Int, part: Text, contest: Contest) -> Bool {
   opaque
   meeting = contest.meetings.get(m) else return false
   booking = contest.bookings.get(b) else return false
@@ -108,13 +118,17 @@ pub spec fn settles(pair: Pair, m: Int, b: Int, second: Int, contest: Contest) -
 
   pair.holds(second)
     and (pair.booking == b
-      or (pair.meeting == m and not wants_too(meeting.label, used.label, booking.label)))
+      or (pair.meeting == m
+        and not wants_too(meeting.label, used.label, booking.label)
+        and not adds(meeting.label, used.label, booking.label, part)))
 }
 
 pub spec fn is_settled(pairs: [Pair], m: Int, b: Int, contest: Contest) -> Bool {
   every second: Int {
     if contest.meetings[m].span.has(second) and contest.bookings[b].span.has(second) {
-      any pair in pairs { settles(pair, m, b, second, contest) }
+      every part: Text {
+        any pair in pairs { settles(pair, m, b, second, part, contest) }
+      }
     }
   }
 }

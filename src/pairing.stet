@@ -143,6 +143,86 @@ fn Ledger.add(edit self, candidate: Candidate, take spans: List<Span>) {
   @pairs.push(Pair { meeting, booking, tie, spans })
 }
 
+// The time in which the meeting has a room, and no UID or title calls for this booking too.
+fn Ledger.time_housed(
+  self,
+  candidate: Candidate,
+  allows_extra_room: Bool,
+  contest: Contest,
+) -> List<Span> {
+  proved require @is_sound(contest) and contest.admits(candidate)
+  claim every second: Int {
+    result.any(span => span.has(second))
+      == @pairs.any(pair => pair.houses(candidate, second, allows_extra_room, contest))
+  }
+
+  meeting = contest.meetings[candidate.meeting]
+  booking = contest.bookings[candidate.booking]
+  held = @by_meeting[candidate.meeting]
+  var found = List<Span>()
+  for done, position in held {
+    invariant every second: Int {
+      found.any(span => span.has(second))
+        == held[..done].any(at => @pairs[at].houses(candidate, second, allows_extra_room, contest))
+    }
+
+    // A meeting has one room at a time, unless it was invited to more or names more.
+    is_enough = match candidate.tie {
+      :uid => false
+      :title_and_room =>
+        contest.bookings[@pairs[position].booking].label.stands_in_for(booking.label, meeting.label)
+      :room | :title | :title_elsewhere | :time_alone => true
+    }
+
+    if is_enough or not allows_extra_room { found.extend(@pairs[position].spans) }
+  }
+
+  found
+}
+
+// The time in which the meeting has a booking that lists this part.
+fn Ledger.time_with(self, part: Text, meeting: Size, contest: Contest) -> List<Span> {
+  proved require @is_sound(contest) and meeting < contest.meetings.size
+  claim every second: Int {
+    result.any(span => span.has(second))
+      == @pairs.any(pair => evidence.provides(pair, meeting, second, part, contest))
+  }
+
+  held = @by_meeting[meeting]
+  var found = List<Span>()
+  for done, position in held {
+    invariant every second: Int {
+      found.any(span => span.has(second))
+        == held[..done].any(at => evidence.provides(@pairs[at], meeting, second, part, contest))
+    }
+
+    pair = @pairs[position]
+    if contest.bookings[pair.booking].label.place_names.has(part) { found.extend(pair.spans) }
+  }
+
+  found
+}
+
+// The time in which the meeting lacks a part of its place that this booking lists.
+fn Ledger.time_lacking(self, candidate: Candidate, contest: Contest) -> List<Span> {
+  proved require @is_sound(contest) and contest.admits(candidate)
+  claim every second: Int {
+    result.any(span => span.has(second))
+      == (contest.meetings[candidate.meeting].span.has(second)
+        and @lacks_part(candidate, second, contest))
+  }
+
+  meeting = contest.meetings[candidate.meeting]
+  var found = List<Span>()
+  for part in meeting.label.place_names {
+    if contest.bookings[candidate.booking].label.place_names.has(part) {
+      found.extend(meeting.span.without(@time_with(part, candidate.meeting, contest)))
+    }
+  }
+
+  found
+}
+
 // The time in which the meeting still wants this booking's room, and nobody else has it.
 fn Ledger.available(
   self,
@@ -155,7 +235,7 @@ fn Ledger.available(
   claim every second: Int {
     result.any(span => span.has(second))
       == (contest.has_both(candidate, second)
-        and not @pairs.any(pair => pair.blocks(candidate, second, allows_extra_room, contest)))
+        and not @blocks(candidate, second, allows_extra_room, contest))
   }
 
   meeting = contest.meetings[candidate.meeting]
@@ -164,27 +244,33 @@ fn Ledger.available(
   given = @by_booking[candidate.booking]
   if candidate.tie is :time_alone and not (held.is_empty() and given.is_empty()) { return [] }
 
-  var taken = List<Span>()
-  for position in given { taken.extend(@pairs[position].spans) }
+  var taken = @time_housed(candidate, allows_extra_room, contest)
 
-  for done, position in held {
+  // A place alone may be a site that many rooms list, so another booking has to add a part of it.
+  if allows_extra_room and candidate.tie is :room {
+    taken = spans.difference(taken, @time_lacking(candidate, contest))
+  }
+
+  spec housed = taken
+  for done, position in given {
     invariant every second: Int {
       taken.any(span => span.has(second))
-        == (given.any(at => @pairs[at].holds(second))
-          or held[..done].any(
-            at => @pairs[at].blocks(candidate, second, allows_extra_room, contest)
-          ))
+        == (housed.any(span => span.has(second))
+          or given[..done].any(at => @pairs[at].holds(second)))
     }
 
-    // A meeting has one room at a time, unless it was invited to more or names more.
-    is_enough = match candidate.tie {
-      :uid => false
-      :title_and_room | :room =>
-        contest.bookings[@pairs[position].booking].label.stands_in_for(booking.label, meeting.label)
-      :title | :title_elsewhere | :time_alone => true
-    }
+    taken.extend(@pairs[position].spans)
+  }
 
-    if is_enough or not allows_extra_room { taken.extend(@pairs[position].spans) }
+  prove every second: Int {
+    given.any(at => @pairs[at].holds(second))
+      == @pairs.any(pair => pair.booking == candidate.booking and pair.holds(second))
+  }
+
+  prove every second: Int {
+    if contest.has_both(candidate, second) {
+      taken.any(span => span.has(second)) == @blocks(candidate, second, allows_extra_room, contest)
+    }
   }
 
   wanted = meeting.span.shared_with(booking.span)

@@ -46,3 +46,15 @@ pub fn Span.without(self, others: [Span]) -> List<Span> {
   if from < @end { parts.push(Span { start: from, end: @end }) }
   parts
 }
+
+// The parts of these spans that are in none of the others.
+pub fn difference(all: [Span], others: [Span]) -> List<Span> {
+  claim every second: Int {
+    result.any(part => part.has(second))
+      == (all.any(it => it.has(second)) and not others.any(it => it.has(second)))
+  }
+
+  var parts = List<Span>()
+  for span in all { parts.extend(span.without(others)) }
+  parts
+}

@@ -20,19 +20,17 @@ pub spec fn Verdict.keeps(self, b: Int, second: Int, contest: Contest) -> Bool {
     and not gives_up(@of_bookings[b], contest.bookings[b].span, second)
 }
 
-// Whether the meeting at `m` keeps some booking for this second that does in place of the one at
-// `b`, and so has each of its rooms that the meeting names.
+// Whether the meeting at `m` keeps bookings for this second that do in place of the one at `b`, and
+// so have each of its rooms that the meeting names.
 pub spec fn Verdict.leaves_room(self, m: Int, b: Int, second: Int, contest: Contest) -> Bool {
   (meeting, booking) = (contest.meetings[m].label, contest.bookings[b].label)
-  @keeps(b, second, contest) or any at, other in contest.bookings {
-    @keeps(at, second, contest)
-      and share_a_name(meeting, other.label)
-      and not evidence.wants_too(meeting, other.label, booking)
-      and every room in booking.place_names {
-        if meeting.shares_room(booking) and meeting.place_names.has(room) {
-          other.label.place_names.has(room)
-        }
-      }
+  @keeps(b, second, contest) or every part: Text {
+    any at, other in contest.bookings {
+      @keeps(at, second, contest)
+        and share_a_name(meeting, other.label)
+        and not evidence.wants_too(meeting, other.label, booking)
+        and not evidence.adds(meeting, other.label, booking, part)
+    }
   }
 }
 

@@ -73,6 +73,7 @@ spec fn Ledger.is_sound(self, contest: Contest) -> Bool {
     and are_within_bounds(@pairs, contest.meetings, contest.bookings)
     and are_exclusive(@pairs)
     and evidence.supports(@pairs, contest)
+    and evidence.are_needed(@pairs, contest)
 }
 
 spec fn Contest.strength(self, meeting: Int, booking: Int) -> Int {
@@ -90,24 +91,48 @@ spec fn Ledger.is_as_strong_as(self, round: Int, contest: Contest) -> Bool {
   }
 }
 
-// Whether this pair keeps the candidate from having this second.
-spec fn Pair.blocks(
+// Whether this pair gives the candidate's meeting a room for this second, and no UID or title calls
+// for another.
+spec fn Pair.houses(
   self,
   it: Candidate,
   second: Int,
   allows_extra_room: Bool,
   contest: Contest,
 ) -> Bool {
-  if it.tie is :time_alone { return @meeting == it.meeting or @booking == it.booking }
-  @holds(second)
-    and (@booking == it.booking
-      or (@meeting == it.meeting
-        and not (allows_extra_room
-          and evidence.wants_too(
-            contest.meetings[it.meeting].label,
-            contest.bookings[@booking].label,
-            contest.bookings[it.booking].label,
-          ))))
+  @meeting == it.meeting
+    and @holds(second)
+    and not (allows_extra_room
+      and evidence.wants_too(
+        contest.meetings[it.meeting].label,
+        contest.bookings[@booking].label,
+        contest.bookings[it.booking].label,
+      ))
+}
+
+// Whether the candidate's booking lists a part of its meeting's place that no pair provides.
+spec fn Ledger.lacks_part(self, it: Candidate, second: Int, contest: Contest) -> Bool {
+  any part in contest.meetings[it.meeting].label.place_names {
+    contest.bookings[it.booking].label.place_names.has(part)
+      and not @pairs.any(pair => evidence.provides(pair, it.meeting, second, part, contest))
+  }
+}
+
+// Whether the pairs keep the candidate from having this second.
+spec fn Ledger.blocks(
+  self,
+  it: Candidate,
+  second: Int,
+  allows_extra_room: Bool,
+  contest: Contest,
+) -> Bool {
+  if it.tie is :time_alone {
+    return @pairs.any(pair => pair.meeting == it.meeting or pair.booking == it.booking)
+  }
+
+  @pairs.any(pair => pair.booking == it.booking and pair.holds(second))
+    or (@pairs.any(pair => pair.houses(it, second, allows_extra_room, contest))
+      and not (allows_extra_room and it.tie is :room and @lacks_part(it, second, contest)))
 }
 
 spec fn Contest.has_both(self, it: Candidate, second: Int) -> Bool {
@@ -117,9 +142,7 @@ spec fn Contest.has_both(self, it: Candidate, second: Int) -> Bool {
 // Whether the candidate has had its turn, so that there's no time left for it.
 spec fn Ledger.has_served(self, it: Candidate, allows_extra_room: Bool, contest: Contest) -> Bool {
   every second: Int {
-    if contest.has_both(it, second) {
-      any pair in @pairs { pair.blocks(it, second, allows_extra_room, contest) }
-    }
+    if contest.has_both(it, second) { @blocks(it, second, allows_extra_room, contest) }
   }
 }
 
