@@ -75,7 +75,7 @@ Offers, with `--rooms`:
 - An occurrence under BOOK or EXTEND needs all the time that it lacks, without changing rooms. If it has a room for part of its time, that's just the parts that the report lists, which stop at the 31 days. With no booking at all, it's the whole meeting.
 - Its size is its number of ATTENDEE lines, less rooms, resources and those who declined. Where copies or tied versions differ, the largest counts. Of meetings with no UID and the same title, place and times, the largest are taken to be the ones that lack a room.
 - The findings are served as they'd be without the option: the one with the largest meeting first, then the one with the earliest start, then by text, in code point order. A finding's occurrences go by start, then largest first.
-- The first round offers each occurrence its own rooms, whatever their seats, if it has any and all are free. Under EXTEND they're the named booking's, and under BOOK those that match the meeting's place.
+- The first round offers each occurrence its own rooms, whatever their seats, if it has any and all are free. Under EXTEND they're the named booking's, and under BOOK those that match the meeting's place. But it has none under BOOK if its whole place is a part, or a run of parts, of several listed rooms' names.
 - The second round chooses the room that's free and big enough for the most of a finding's remaining occurrences, then the one with fewer seats, then the earlier line. That's offered to each that it can still serve, and so on until no room helps.
 - An offer says "once released" if it uses any time that's listed to release or shorten in its rooms.
 - An occurrence that the first round doesn't serve goes under BOOK, and loses its advice to extend.

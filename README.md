@@ -91,7 +91,7 @@ BOOK: meetings that have no room (5)
 
 An offer is for all the time that the meeting lacks. "Take Oak once released" means that it uses time under RELEASE or SHORTEN, so do that first. If no listed room will do, the text ends with "no room is free".
 
-Meetings are first offered their own rooms, whatever their seats: those of the booking to extend, or else those that the meeting names. The rest go under BOOK, and are offered a room with a seat for each attendee, less rooms, resources and those who declined. The largest meetings choose first, and a series is kept in one room where it can be. NOTES.md has the exact rules.
+Meetings are first offered their own rooms, whatever their seats: those of the booking to extend, or else those that the meeting names. A place such as "London" names none if it's a part of several listed rooms' names. The rest go under BOOK, and are offered a room with a seat for each attendee, less rooms, resources and those who declined. The largest meetings choose first, and a series is kept in one room where it can be. NOTES.md has the exact rules.
 
 The file is refused if it has no rooms, if a line lacks its seats or its name, if two rooms match, or if a room matches no place or calendar name in the bookings. For a room that has never been booked, export its empty calendar.
 

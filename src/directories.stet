@@ -31,8 +31,14 @@ pub fn Directory.new(listed: [Room], office: Office, window: Span) -> Directory 
   Directory { rooms: listed, by_place, by_calendars }
 }
 
-pub fn Directory.rooms_at(self, place: Label) -> List<Size> {
+fn Directory.rooms_at(self, place: Label) -> List<Size> {
   if @by_place.get(place.place_key) is some(found) { copy found } else { matching(@rooms, place) }
+}
+
+// A place that's a part of several rooms' names, such as "London", doesn't say which room it means.
+pub fn Directory.rooms_named_by(self, meeting: Label) -> List<Size> {
+  found = @rooms_at(meeting)
+  if found.count(at => @rooms[at].label.lists(meeting.place_key)) > 1 { [] } else { found }
 }
 
 // The rooms that match its place, or the name of any calendar that has it.

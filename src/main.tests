@@ -944,3 +944,19 @@ test "a meeting at a site keeps the bookings with its title, and is offered one 
     ])
   })
 }
+
+test "a site is a meeting's own room if just one listed room is there" with scenarios {
+  with_tool(() => {
+    meetings = [
+      "SUMMARY:Tour | LOCATION:Leeds | {on(2)}",
+      "SUMMARY:Talk | LOCATION:Oak, London; Elm, London | {on(3)}",
+    ]
+
+    exports = empty_rooms(["Oak, London", "Elm, London", "Ash, Leeds"])
+    expect offer_march(meetings, exports, "4 Oak, London\n4 Elm, London\n8 Ash, Leeds") == found([
+      `2027-03-02 book "Tour" (Leeds), 10:00-11:00; take Ash, Leeds`,
+      `2027-03-03 book "Talk" (Oak, London; Elm, London), 10:00-11:00; `
+        + "take Oak, London and Elm, London",
+    ])
+  })
+}

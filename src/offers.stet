@@ -34,7 +34,8 @@ fn booking_to_extend(lacking: Mismatch) -> Occurrence? {
 }
 
 fn own_rooms(lacking: Mismatch, directory: Directory) -> List<Size> {
-  booking = booking_to_extend(lacking) else return directory.rooms_at(lacking.occurrence.label)
+  booking =
+    booking_to_extend(lacking) else return directory.rooms_named_by(lacking.occurrence.label)
   directory.rooms_of(booking)
 }
 
