@@ -960,3 +960,38 @@ test "a site is a meeting's own room if just one listed room is there" with scen
     ])
   })
 }
+
+test "a booking that all its rooms declined is cancelled, however they're ordered" with scenarios {
+  with_tool(() => {
+    (oak, elm) = (attendee("ROOM", "Oak", "DECLINED"), attendee("ROOM", "Elm", "DECLINED"))
+    sales = "UID:a | SUMMARY:Sales | LOCATION:Oak\\; Elm | {on(2)}"
+    board = "UID:b | SUMMARY:Board | LOCATION:Ash\\, Floor 2 | {on(3)}"
+    review = "UID:c | SUMMARY:Review | LOCATION:Oak\\; Elm | {on(4)}"
+    training = "UID:d | SUMMARY:Training | LOCATION:Oak\\; Elm | {on(5)}"
+    lunch = "UID:e | SUMMARY:Lunch | LOCATION:Oak\\; catering | {on(6)}"
+    bookings = samples.named("Rooms", [
+      "{sales} | {oak} | {elm}",
+      "{board} | {attendee("ROOM", "Floor 2, Ash", "DECLINED")}",
+      "{review} | {oak} | {attendee("ROOM", "Elm", "ACCEPTED")}",
+      "{training} | {oak}",
+      "{lunch} | {oak}",
+    ])
+    expect list_march([sales, board, review, training, lunch], [bookings]) == found([
+      `2027-03-02 book "Sales" (Oak; Elm), 10:00-11:00`,
+      `2027-03-03 book "Board" (Ash, Floor 2), 10:00-11:00`,
+    ])
+  })
+}
+
+test "a booking with no place of its own is declined by its calendar's parts" with scenarios {
+  with_tool(() => {
+    (sales, declined) = ("SUMMARY:Sales | {on(2)}", attendee("ROOM", "Floor 2, Ash", "DECLINED"))
+    for place in ["", "Zoom"] {
+      held = ["{sales} | LOCATION:{place} | {declined}"]
+      expect list_march([sales], [samples.named("Ash, Floor 2", held)])
+        == found([`2027-03-02 book "Sales", 10:00-11:00`])
+      expect list_march([sales], [samples.named("Oak, Floor 2", held)]) == CommandResult {}
+      expect list_march([sales], [samples.named("", held)]) == CommandResult {}
+    }
+  })
+}
