@@ -24,12 +24,14 @@ const daily = "UID:p | DTSTART:20270301T100000Z | DURATION:PT1H | RRULE:FREQ=DAI
 
 fn change_of(day: Int) -> Text { "UID:p | RECURRENCE-ID:2027030{day}T100000Z" }
 
-// A name as a calendar or a place has it, and as an attendee does.
-table Name | text: Str      | invited: Str {
-  missing  | ""             | ""
-  oak      | "Oak"          | "OAK"
-  elm      | "Elm, Floor 2" | "elm, floor 2"
-  list     | "Oak, Ash"     | "Oak, Ash"
+// A name as a calendar or a place has it, and as an attendee does. Each part has a letter.
+table Name | text: Str      | invited: Str   | parts: Str {
+  missing  | ""             | ""             | ""
+  oak      | "Oak"          | "OAK"          | "o"
+  elm      | "Elm, Floor 2" | "elm, floor 2" | "ef"
+  list     | "Oak, Ash"     | "Oak, Ash"     | "oa"
+  ash      | "Ash, Floor 2" | "Ash; Floor 2" | "af"
+  turned   | "Floor 2, Elm" | "Floor 2, Elm" | "fe"
 }
 
 table Kind | text: Str {
@@ -67,7 +69,16 @@ fn Invitation.plain_lines(self, whole: Invitation, calendar: Name) -> Text {
   rooms = guests.filter(it => it.kind != :person and it.name != :missing)
   place = if @place is :missing { whole.place } else { @place }
   room = if rooms.any(it => it.name == calendar) { calendar } else { place }
-  is_declined = rooms.any(it => it.name == room and it.answer == :declined)
+  parts = if place is :missing { calendar.parts } else { place.parts }
+  is_declined = if rooms.any(it => it.name == room) {
+    rooms.any(it => it.name == room and it.answer == :declined)
+  } else {
+    parts != "" and parts.bytes.all(part => {
+      rooms.any(it => it.name.parts.has(part) and it.answer == :declined)
+        and not rooms.any(it => it.name.parts.has(part) and it.answer != :declined)
+    })
+  }
+
   @place_line() + if is_declined { " | STATUS:CANCELLED" } else { "" }
 }
 
@@ -94,6 +105,24 @@ test "a booking is as if cancelled just when its own room declined, and a meetin
   export = laid_out(calendar.text, invited, are_apart)
   expect bookings_in(export) == bookings_in(laid_out(calendar.text, plain, are_apart))
   expect meetings_in(export) == meetings_in(laid_out(calendar.text, bare, are_apart))
+}
+
+type Names = List<Name> where 1 <= it.size <= 3
+
+test "a booking of several rooms stands unless they all decline it" (
+  names: Names,
+  accepts: Size,
+  is_turned: Bool,
+) {
+  rooms = names.filter(it => it != :missing)
+  place = (if is_turned { rooms.reversed() } else { rooms }).map(it => it.text).join("; ")
+  others = if accepts < rooms.size { rooms.filter(it => it != rooms[accepts]) } else { rooms }
+  answers = rooms.map(it => {
+    " | {attendee("ROOM", it.invited, if others.has(it) { "DECLINED" } else { "ACCEPTED" })}"
+  })
+
+  export = samples.named("Rooms", ["{daily} | LOCATION:{place}{answers.join("")}"])
+  expect bookings_in(export).is_empty() == (not rooms.is_empty() and others == rooms)
 }
 
 // An answer doesn't raise an event's SEQUENCE, so such ties are common.
