@@ -32,7 +32,8 @@ Reading:
 - If a changed occurrence stands, and has an RRULE or RDATE that its series doesn't also have, or the export lacks the series, the export is refused with that property's line. A mere copy is ignored, in whatever order its parts are written, and so are some of the series' own dates. If the change's VCALENDAR lacks the series, a copy from any other in the export will do. RANGE=THISANDFUTURE is refused with any RRULE.
 - A change whose own VCALENDAR lacks its series applies to that series in the export's other calendars of the same name, unless they change that occurrence themselves.
 - Of events with the same UID and RECURRENCE-ID in one calendar, the highest SEQUENCE counts. A tie between two that differ is refused. Their attendees may differ, so long as both are declined or neither is.
-- A booking that its room declined counts as cancelled. The room is the attendee with a CUTYPE of ROOM or RESOURCE whose CN is the calendar's name or, failing that, the booking's whole place. A CN is compared as a place is. If the room is listed twice, one DECLINED is enough. Nobody else's answer cancels anything, and nor does any in the meetings' export.
+- A booking that its room declined counts as cancelled. The room is the attendee with a CUTYPE of ROOM or RESOURCE whose CN is the calendar's name or, failing that, the booking's whole place. A CN has to have the same parts in the same order for that. If the room is listed twice, one DECLINED is enough.
+- If no attendee is the booking's room, it counts as cancelled if its place has parts, and each is a part of the CN of a room or resource that declined, and of none that didn't. A booking with no place of its own has its calendar's name for this. Nobody else's answer cancels anything, and nor does any in the meetings' export.
 - Occurrences with the same UID, place and times are copies, and count once. The report shows the one that comes first by its place as written and then by its title, but any copy's title pairs them.
 - Cancelled events don't count, and those of no length are left out, with a line in the report.
 - An export of bookings needn't be one room's. A booking's room is its LOCATION, or else its calendar's name (X-WR-CALNAME).

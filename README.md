@@ -103,6 +103,7 @@ The file is refused if it has no rooms, if a line lacks its seats or its name, i
 - **Rooms are guessed from the bookings.** "Oak; catering" matches "Oak; bring laptop" only if something is booked in plain "Oak", at any date, so book each room once under its name alone. Don't book plain "Floor 2", or "Oak, Floor 2" will match "Elm, Floor 2".
 - **A meeting at "London" may still keep one London booking** at a time, such as an abandoned one of "Oak, London", and any that have its UID or title. Name its room, or give it no place. Plain "Zoom" and "Teams" are ignored in a place.
 - **A booking in several rooms' calendars counts once** only if its title, place and times are the same in each, and the place lists each calendar's name. So name each calendar after its room, and write "Oak, Elm" in both. Two in one calendar are a double: release the extra one from that calendar alone.
+- **A decline has to cover the booking's whole place,** unless it's from the room that the calendar is named after. In a calendar named "Rooms", "Oak; Elm" is cancelled when both rooms decline, but "Oak; catering" still stands when only Oak declines. Keep notes out of the place.
 - **Equal times alone pair,** so an abandoned booking can hide behind a meeting with no room. Use `--strict` to see it.
 - **A mere overlap doesn't pair, and any overlap with a shared title beats equal times alone.** Name the room in the meeting, and give it and its booking a title of their own.
 - **Every meeting needs a room,** even if it's online or all day. Use `--skip` for those that don't. If copies of an invitation have different titles, skip each of them.

@@ -30,7 +30,14 @@ pub fn headcount(event: Component) -> Size {
   event.properties.count(it => it.name == "ATTENDEE" and not is_room(it) and not has_declined(it))
 }
 
+// Whether some room has this part in its name, and each that has it declined.
+fn is_part_declined(all: [Attendee], part: Str) -> Bool {
+  answers = all.filter(it => it.room.split(',').has(part))
+  not answers.is_empty() and answers.all(it => it.has_declined)
+}
+
 // The room that answers for a booking is its calendar's, if that's invited, or else its place.
+// Failing those, each part of its place has to be declined.
 pub fn has_room_declined(all: [Attendee], calendar_name: Str, place: Str) -> Bool {
   if not all.any(it => it.has_declined) { return false }
   for name in [calendar_name, place] {
@@ -39,5 +46,8 @@ pub fn has_room_declined(all: [Attendee], calendar_name: Str, place: Str) -> Boo
     if not answers.is_empty() { return answers.any(it => it.has_declined) }
   }
 
-  false
+  // A booking that names no place is in its calendar's room.
+  var whole = labels.place_key_of(place)
+  if whole.is_empty() { whole = labels.place_key_of(calendar_name) }
+  not whole.is_empty() and whole.split(',').all(part => is_part_declined(all, part))
 }
