@@ -995,3 +995,49 @@ test "a booking with no place of its own is declined by its calendar's parts" wi
     }
   })
 }
+
+const workshop = "UID:w | SUMMARY:Workshop | {from("02T0900", "3H")}"
+
+test "the booking to extend is the one next to the missing time" with scenarios {
+  with_tool(() => {
+    meetings = samples.named("", [workshop, "UID:b | SUMMARY:Board | {on(2)}"])
+    oak = samples.named("Oak", ["UID:b1 | SUMMARY:Workshop | {from("02T0900")}"])
+    elm = samples.named("Elm", ["UID:b2 | SUMMARY:Workshop | {on(2)}"])
+    write_file("rooms.txt", "8 Oak\n4 Elm\n")
+    expect run_march(meetings, [oak, elm], "--rooms rooms.txt") == found([
+      march_heading,
+      "Compared 2 meetings with 2 bookings.",
+      "",
+      "EXTEND: bookings that fall short of their meetings (1)",
+      `  "Workshop", 09:00-12:00: extend "Workshop" (Elm) to cover 11:00-12:00; take Elm`,
+      "      on 2 March 2027",
+      "",
+      "BOOK: meetings that have no room (1)",
+      `  "Board", 10:00-11:00; take Oak`,
+      "      on 2 March 2027",
+    ])
+  })
+}
+
+test "a meeting is to be booked if no booking is next to all its missing time" with scenarios {
+  with_tool(() => {
+    meetings = ["{workshop} | LOCATION:Oak"]
+    oak = samples.named("Oak", [
+      "UID:b1 | SUMMARY:Setup | {from("02T0930", "30M")}",
+      "UID:b2 | SUMMARY:Talks | {on(2)}",
+    ])
+    advice = `"Workshop" (Oak), 09:00-12:00: no room for 09:00-09:30 and 11:00-12:00`
+    expect run_march(samples.named("", meetings), [oak]) == found([
+      march_heading,
+      "Compared 1 meeting with 2 bookings.",
+      "",
+      "BOOK: meetings that have no room (1)",
+      "  {advice}",
+      "      on 2 March 2027",
+    ])
+
+    // Its own room comes first, as for any meeting that's to be booked.
+    expect offer_march(meetings, [oak, samples.named("Elm", [])], "4 Elm\n8 Oak")
+      == found(["2027-03-02 book {advice}; take Oak"])
+  })
+}
