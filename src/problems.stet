@@ -27,6 +27,15 @@ spec fn are_real(parts: [Span]) -> Bool {
   parts.size > 0 and every part in parts { part.start < part.end }
 }
 
+// Whether these spans make one stretch of time, with no hole in it.
+spec fn are_unbroken(all: [Span]) -> Bool {
+  every second: Int {
+    if all.any(it => it.start <= second) and all.any(it => second < it.end) {
+      all.any(it => it.has(second))
+    }
+  }
+}
+
 // Whether the meeting at this position has a room throughout.
 pub spec fn is_housed(at: Int, meeting: Span, pairs: [Pair]) -> Bool {
   meeting.start < meeting.end and every second: Int {
@@ -284,6 +293,11 @@ pub fn of_meetings(
     if result[pair.meeting] is some(:short(parts, _)) {
       not parts.any(part => part.overlaps(bookings[pair.booking].span))
     }
+  }
+
+  // A booking can be extended as told, by adding just the time that's listed.
+  claim every problem in result {
+    if problem is some(:short(parts, booking)) { are_unbroken(parts + [booking.span]) }
   }
 
   claim every at, meeting in meetings {
