@@ -16,6 +16,7 @@
 10. I'm never told to book or extend a room for a skipped meeting, and it's never offered one.
 11. Another copy of an invitation, under any title, never takes away a title that could pair it.
 12. A meeting never keeps two bookings at once only because both list the same part of its place.
+13. I can extend a booking as I'm told by adding just the time that's listed.
 
 ## Other rules
 Reading:
@@ -56,6 +57,7 @@ Pairing:
 
 Advice:
 - A meeting with no room is listed under EXTEND if an earlier one with its title, place, time of day and length had a room, no later one has, and that booking isn't still on at the meeting's time. Only the expanded time is searched.
+- A booking that's named to cover missing time adjoins every stretch of it, and is the first such one to have been paired. If none does, the meeting is under BOOK, with "no room for" and those times.
 - Without `--rooms`, advice to extend or book doesn't check that the room is free.
 - An unused booking with the same room and times as one in use is called a double, and the report names the one to keep.
 - A booking under CHECK isn't also listed under SHORTEN.

@@ -45,8 +45,8 @@ The exit code is 0 if the calendars agree, 1 if they don't, and 2 for trouble.
 A meeting is paired with a booking that overlaps it and has the same UID, room or title. Failing that, it's paired with one at exactly the same times, unless it names another room or is skipped. Copies of an invitation count once, and any copy's title can pair them. What's left over comes under five headings, each with its number of occurrences:
 
 - **RELEASE:** no meeting is paired with the booking.
-- **EXTEND:** the booking's series ran out before the meeting's, or it covers only part of the meeting.
-- **BOOK:** the meeting has no room, or another meeting has its booking for part of the time.
+- **EXTEND:** the booking's series ran out before the meeting's, or it covers only part of the meeting and adjoins all that's missing.
+- **BOOK:** the meeting has no room, or lacks one for times that none of its bookings can be extended to cover, or another meeting has its booking for part of the time.
 - **SHORTEN:** part of the booking is unused. Keep the rest.
 - **CHECK:** the booking seems to be the meeting's, but the meeting names another room.
 
@@ -133,7 +133,8 @@ Proved of the advice:
 - If a booking has a meeting's UID, room or title, then for each second that they share, the advice leaves it or another such booking in place. For a UID it's that very booking, and for a room, each of its rooms that the meeting names stays booked. Another meeting may have first claim on it.
 - A booking is released exactly when no meeting is paired with it and it lies within 31 days of the period. A meeting is reported as having no booking at all, under BOOK or EXTEND, exactly when none is paired with it and it isn't skipped.
 - A booking is under CHECK exactly when a paired meeting names another room, and the meeting that's named is such a one.
-- Any other booking is under SHORTEN for exactly its time with no paired meeting. Any other meeting that isn't skipped is said to be short of exactly its time with no room, and the booking that's named is one of its own.
+- Any other booking is under SHORTEN for exactly its time with no paired meeting. Any other meeting that isn't skipped is said to be short of exactly its time with no room, and any booking that's named is one of its own.
+- A booking that's named to cover missing time adjoins every stretch of it, so adding just that time leaves no hole. If none of the meeting's bookings does, it's under BOOK.
 - A meeting isn't told to extend a booking over time that its bookings already have. Nor is a booking said to have run out while one with its title and its whole place overlaps the meeting. A booking of "Oak; tea" doesn't count as "Oak" for this.
 
 Proved of the offers, taking as given which rooms each booking has and each meeting's size:
@@ -163,7 +164,7 @@ Only tested:
 - Reading the exports, refusing damaged ones, leaving out declined bookings, time zones and expanding series. So it's only tested that differently written series expand to the same times.
 - Which names match, refusing a blank title to skip, which places are rooms, and which bookings of several rooms count as one.
 - Who wins between equal claims, and so that simultaneous occurrences agree in the cases that the proofs leave out. Also that the order of an export's events doesn't matter, and that skipping a meeting changes no pair that shares a name, unless its copies have different titles.
-- Whether a meeting with no room is under BOOK or EXTEND, and which booking is named as having run out, or as the one of a double to keep.
+- Whether a meeting with no room is under BOOK or EXTEND, and which booking is named as having run out, as the one to extend of several that adjoin, or as the one of a double to keep.
 - Reading the list of rooms, meetings' sizes, which rooms a booking has or a meeting owns, and that each booking is handed to the offers with its rooms and its advice. Also who chooses first, and which of the free rooms is offered.
 - That the printed names, times, dates and patterns say what the findings do, that the counts are right, and that the patterns are short.
 

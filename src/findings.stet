@@ -46,7 +46,7 @@ pub fn action_for(mismatch: Mismatch) -> Action {
   claim (result == :shorten) == (mismatch.problem is :spare(_))
   claim (result == :check) == (mismatch.problem is :elsewhere(_))
   claim (result == :book)
-    == (mismatch.problem is :crowded(_, _)
+    == (mismatch.problem is :crowded(_, _) | :short(_, none)
       or (mismatch.problem is :no_room and mismatch.related is none)
       or (mismatch.problem is :no_room | :short(_, _)
         and mismatch.offer is some(offer)
@@ -57,8 +57,8 @@ pub fn action_for(mismatch: Mismatch) -> Action {
     :spare(_) => :shorten
     :elsewhere(_) => :check
     :no_room => if mismatch.related is not none and may_extend(mismatch) { :extend } else { :book }
-    :short(_, _) => if may_extend(mismatch) { :extend } else { :book }
-    :crowded(_, _) => :book
+    :short(_, some(_)) => if may_extend(mismatch) { :extend } else { :book }
+    :short(_, none) | :crowded(_, _) => :book
   }
 }
 
@@ -91,9 +91,9 @@ pub fn entry_for(mismatch: Mismatch, zone: Zone) -> Entry {
     }
     :spare(spans) => ": unused {parts_of(spans, zone, day)}"
     :elsewhere(meeting) => ": the meeting is {named(meeting)}"
-    :short(spans, _) if not may_extend(mismatch) => ": no room for {parts_of(spans, zone, day)}"
-    :short(spans, booking) =>
+    :short(spans, some(booking)) if may_extend(mismatch) =>
       ": extend {named(booking.label)} to cover {parts_of(spans, zone, day)}"
+    :short(spans, _) => ": no room for {parts_of(spans, zone, day)}"
     :crowded(spans, booking) =>
       ": no room for {parts_of(spans, zone, day)}, and another meeting uses {named(booking)}"
   }

@@ -5,12 +5,13 @@ import ./pairing { Pair }
 import ./series { Occurrence }
 import ./spans { Span }
 
+// A meeting that's short names the booking to extend, unless none adjoins all the parts.
 pub type Problem =
   | unused                                              // No meeting uses this booking.
   | spare(spans: List<Span>)                            // Its meetings leave these parts unused.
   | elsewhere(meeting: Frozen<Label>)                   // Its meeting names another room.
   | no_room                                             // This meeting has no booking.
-  | short(spans: List<Span>, booking: Occurrence)       // It has no room for these parts.
+  | short(spans: List<Span>, booking: Occurrence?)      // It has no room for these parts.
   | crowded(spans: List<Span>, booking: Frozen<Label>)  // The same, as others use its booking.
 
 // Whether the report would have the manager give up this second of a booking.
@@ -208,7 +209,12 @@ fn meeting_problem(
   claim (result is some(:no_room)) == pairs.is_empty()
   claim match result {
     some(:short(parts, booking)) => are_real(parts)
-      and booking == bookings[pairs[0].booking]
+      and match booking {
+        some(named) =>
+          named.span.adjoins_all(parts) and pairs.any(it => bookings.get(it.booking) == named)
+        none =>
+          not pairs.any(it => bookings.get(it.booking) is some(own) and own.span.adjoins_all(parts))
+      }
       and not pairs.any(
         it => bookings.get(it.booking) is some(own) and own.span.overlaps_any(parts)
       )
@@ -228,13 +234,15 @@ fn meeting_problem(
           and not pairs.any(it => it.holds(second)))
   }
 
-  first = pairs.first() else return :no_room
+  if pairs.is_empty() { return :no_room }
   missing = meeting.span.shared_with(known).without(pairs.flat_map(pair => pair.spans))
   if pairs.first_where(it => bookings[it.booking].span.overlaps_any(missing)) is some(shared) {
     return :crowded(missing, bookings[shared.booking].label)
   }
 
-  if missing.is_empty() { none } else { :short(missing, bookings[first.booking]) }
+  if missing.is_empty() { return none }
+  adjoining = pairs.first_where(it => bookings[it.booking].span.adjoins_all(missing))
+  :short(missing, adjoining.map(it => bookings[it.booking]))
 }
 
 // Each meeting's problem, if it has one.
@@ -272,11 +280,18 @@ pub fn of_meetings(
     }
   }
 
-  // The booking that's named is one of the meeting's own. A meeting never gets a booking's problem.
+  // The booking that's named is one of the meeting's own. One is named to extend just if one
+  // adjoins all the parts. A meeting never gets a booking's problem.
   claim every at in 0..meetings.size {
     match result[at] {
-      some(:short(parts, booking)) => are_real(parts)
+      some(:short(parts, some(booking))) => are_real(parts)
+        and booking.span.adjoins_all(parts)
         and pairs.any(pair => pair.meeting == at and bookings.get(pair.booking) == booking)
+      some(:short(parts, none)) => are_real(parts) and not pairs.any(pair => {
+        pair.meeting == at
+          and bookings.get(pair.booking) is some(own)
+          and own.span.adjoins_all(parts)
+      })
       some(:crowded(parts, label)) => are_real(parts) and pairs.any(pair => {
         pair.meeting == at
           and bookings.get(pair.booking) is some(own)
@@ -297,7 +312,9 @@ pub fn of_meetings(
 
   // A booking can be extended as told, by adding just the time that's listed.
   claim every problem in result {
-    if problem is some(:short(parts, booking)) { are_unbroken(parts + [booking.span]) }
+    if problem is some(:short(parts, some(booking))) and not booking.span.is_empty() {
+      are_unbroken(parts + [booking.span])
+    }
   }
 
   claim every at, meeting in meetings {

@@ -73,3 +73,11 @@ test "a booking of two rooms is kept, though the meeting has one of them already
   bookings = [held(9, 10, "Plan", "Oak"), held(9, 10, "Plan", "Oak, Elm")]
   expect judged([held(9, 10, "Plan", "Oak, Elm")], bookings).1[1] is none
 }
+
+test "of the bookings that adjoin the missing time, the one that was paired first is named" {
+  (by_title, by_uid) = (held(9, 10, "Plan", "Oak"), held(11, 12, "Ann", "Elm", "1"))
+  expect judged([held(9, 12, "Plan", uid: "1")], [by_title, by_uid]).0[0]
+    == :short([hours(10, 11)], by_uid)
+  expect judged([held(8, 12, "Plan", uid: "1")], [by_title, by_uid]).0[0]
+    == :short([hours(8, 9), hours(10, 11)], by_title)
+}

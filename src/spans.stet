@@ -7,6 +7,10 @@ pub fn Span.overlaps(self, other: Span) -> Bool { @start < other.end and other.s
 
 pub fn Span.overlaps_any(self, others: [Span]) -> Bool { others.any(other => other.overlaps(self)) }
 
+pub fn Span.adjoins_all(self, others: [Span]) -> Bool {
+  others.all(other => other.end == @start or other.start == @end)
+}
+
 pub fn Span.shifted(self, by_seconds: Int) -> Span {
   Span { start: @start + by_seconds, end: @end + by_seconds }
 }

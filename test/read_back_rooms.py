@@ -24,6 +24,7 @@ KNOWN = Span(PERIOD.start - timedelta(31), PERIOD.end + timedelta(31))
 SHAPES = [
     ([(0, 2)], [(0, 2)]), ([(0, 1)], [(0, 1)]), ([(0, 3)], [(0, 2)]), ([(0, 6)], [(1, 5)]),
     ([(0, 2)], [(1, 3)]), ([(0, 2)], [(2, 4)]), ([(0, 4)], [(0, 1), (1, 4)]), ([(0, 5)], [(0, 1), (2, 4)]),
+    ([(0, 4)], [(1, 2), (2, 3)]),
 ]
 
 
@@ -64,15 +65,19 @@ def named(label):
     return (f'"{label.title}"' if label.title else "Untitled") + (f" ({label.place})" if label.place else "")
 
 
-def uncovered(span, others):
-    """The words for the half hours of the span that are in none of the others."""
+def gaps(span, others):
+    """The stretches of the span that are in none of the others."""
     parts, at = [], span.start
     while at < span.end:
         if not any(other.start <= at < other.end for other in others):
             start = parts.pop().start if parts and parts[-1].end == at else at
             parts.append(Span(start, at + HALF_HOUR))
         at += HALF_HOUR
-    return " and ".join(stamp(*part) for part in parts)
+    return parts
+
+
+def uncovered(span, others):
+    return " and ".join(stamp(*part) for part in gaps(span, others))
 
 
 def advice_for(team, meetings, bookings, is_doubled, is_strict, is_skipped):
@@ -93,7 +98,9 @@ def advice_for(team, meetings, bookings, is_doubled, is_strict, is_skipped):
     rooms = {span: partners(span, bookings) for span in meetings if overlap(span, KNOWN)}
     last_housed = {slot(span): span for span in sorted(rooms) if rooms[span]}
     for span, own in rooms.items():
-        if own and uncovered(span, own):
+        if own and not any(all(gap.end == it.start or gap.start == it.end for gap in gaps(span, own)) for it in own):
+            say("BOOK", meeting, span, f": no room for {uncovered(span, own)}")
+        elif own and uncovered(span, own):
             say("EXTEND", meeting, span, f": extend {named(booking)} to cover {uncovered(span, own)}")
         elif not own and meeting.title and last_housed.get(slot(span), span) < span:
             say("EXTEND", meeting, span, f": extend {named(booking)}, which has run out")
@@ -161,5 +168,6 @@ for seed in range(int(os.environ.get("OFFICES", 8))):
     check(teams, [word for n in range(1, 30, 2) for word in ["--skip", f"TEAM {n}"]])
 
 # The offices have to go on reaching each kind of advice.
-for kind in ["RELEASE", "a double", "BOOK", "has run out", "to cover", "SHORTEN", "CHECK", "> and <", "by time alone"]:
+for kind in ["RELEASE", "a double", "BOOK", "has run out", "to cover", "no room for", "SHORTEN", "CHECK", "> and <",
+             "by time alone"]:
     assert sum(count for words, count in seen.items() if kind in words) >= 20, kind
