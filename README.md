@@ -170,4 +170,4 @@ Only tested:
 
 It's checked on every run, and not proved, that the lists are sorted by start when they're paired, and that no index or sum is out of range.
 
-Three scripts make random offices, and expand the printed English to compare it with their true mismatches. test/read_back.py tries series that are written in many ways. test/read_back_rooms.py tries all five headings and `--list`, with `--strict`, `--skip` or neither, for teams that don't compete for a room. test/read_back_offers.py works out the offers for teams that do, and follows the printed advice to look for clashes. They need only Python, and where dateutil is installed, it checks their own expansion of the rules. test/large.py compares 124,000 meetings with 208,000 bookings, which takes about 2 seconds and 500 MB. It also offers 100 rooms to 210,000 meetings, which takes about 6 seconds, and skips 104,000 lunches among as many other meetings, which takes about 3.
+Three scripts make random offices, and expand the printed English to compare it with their true mismatches. test/read_back.py tries series that are written in many ways. test/read_back_rooms.py tries all five headings and `--list`, with `--strict`, `--skip` or neither, for teams that don't compete for a room. test/read_back_offers.py works out the offers for teams that do, and follows the printed advice to look for clashes. They need only Python, and where dateutil is installed, it checks their own expansion of the rules. test/large.py compares 124,000 meetings with 208,000 bookings, which takes about 2 seconds and 500 MB. It also offers 100 rooms to 210,000 meetings, which takes about 6 seconds, and skips 104,000 lunches among as many other meetings, which takes about 3. Three copies each of 208,000 meetings take about 2 seconds, and 20,800 meetings at a site of 100 rooms about 1.

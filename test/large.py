@@ -80,6 +80,23 @@ assert "Compared 104,000 meetings with 208,000 bookings.\nSkipped 104,000 meetin
 assert "no meeting uses (208,000)" in text and "have no room (104,000)" in text, text[:500]
 assert "Lunch" not in text and "no room is free" not in text
 
+# Each meeting has three copies, and only the last title pairs it with its longer booking.
+save("meetings.ics", [])
+for title in ["Busy", "FW: Team {} at {}", "Team {} at {}"]:
+    save("meetings.ics", ([f"UID:{n}-{hour}", f"SUMMARY:{title.format(n, hour)}", "DURATION:PT45M",
+                           f"DTSTART:{MONDAY:%Y%m%d}T{hour:02}0000Z", rule]
+                          for n in range(ROOMS) for hour in HOURS), "Somebody")
+text = report("2027-01-01", "2027-12-31")
+assert "Compared 208,000 meetings with 208,000 bookings." in text, text[:500]
+assert "longer than their meetings (208,000)" in text and "RELEASE" not in text, text[:500]
+
+# Ten meetings at a time name only the site that all the rooms are at.
+save("meetings.ics", ([f"UID:{n}-{hour}", "LOCATION:London", f"DTSTART:{MONDAY:%Y%m%d}T{hour:02}0000Z",
+                       "DURATION:PT1H", rule] for n in range(10) for hour in HOURS))
+save("bookings.ics", (event(f"{room}, London", MONDAY, hour, rule) for room in range(ROOMS) for hour in HOURS))
+text = report("2027-01-01", "2027-12-31")
+assert "no meeting uses (187,200)" in text and "BOOK" not in text, text[:500]
+
 # A series with no end, over every date there is.
 save("meetings.ics", [])
 save("bookings.ics", [event(1, MONDAY, 9, "RRULE:FREQ=WEEKLY")])
