@@ -4,6 +4,8 @@
 - **Should a meeting that moves from one booking to an overlapping one keep the overlap?** It does, since rule 2 outranks rule 12. Say that a meeting at "London" is 10:00-12:00, and is paired with "Oak, London" until 11:30 and then with "Elm, London", which starts at 10:30. It's given one at a time, but Elm isn't shortened by 10:30-11:30.
 
 ## Rules that must always hold
+The known bugs among README.md's limits break some of these.
+
 1. The dates in the findings are exactly the mismatched occurrences. None is added, lost or told twice.
 2. I'm never told to release a booking, or any part of one, that a paired meeting uses.
 3. Series that produce the same times agree, however they're written or split, and in whichever time zone, unless their rooms, titles or UIDs say that they belong to others, or a skipped meeting has nothing but its times in common with the booking.
@@ -35,7 +37,7 @@ Reading:
 - Of events with the same UID and RECURRENCE-ID in one calendar, the highest SEQUENCE counts. A tie between two that differ is refused. Their attendees may differ, so long as both are declined or neither is.
 - A booking that its room declined counts as cancelled. The room is the attendee with a CUTYPE of ROOM or RESOURCE whose CN is the calendar's name or, failing that, the booking's whole place. A CN has to have the same parts in the same order for that. If the room is listed twice, one DECLINED is enough.
 - If no attendee is the booking's room, it counts as cancelled if its place has parts, and each is a part of the CN of a room or resource that declined, and of none that didn't. A booking with no place of its own has its calendar's name for this. Nobody else's answer cancels anything, and nor does any in the meetings' export.
-- Occurrences with the same UID, place and times are copies, and count once. The report shows the one that comes first by its place as written and then by its title, but any copy's title pairs them.
+- Occurrences with the same UID, place and times are copies, and count once. The place's parts have to be in the same order for that. The report shows the one that comes first by its place as written and then by its title, but any copy's title pairs them.
 - Cancelled events don't count, and those of no length are left out, with a line in the report.
 - An export of bookings needn't be one room's. A booking's room is its LOCATION, or else its calendar's name (X-WR-CALNAME).
 - Bookings with the same title, place and times count once if they're in differently named calendars and the place lists each of those names, in any order. A meeting with any of their UIDs or their copies' titles keeps that booking. Two in one calendar, or in calendars of one name, are still a double. They also stay apart if each has its own meeting, with its UID and exactly its times.
@@ -45,7 +47,7 @@ Pairing:
 - Every meeting that isn't skipped needs a room, even if it's online or all day.
 - Rooms are guessed from the bookings' places. So a meeting in "Elm" can be paired with Oak by equal times, if Elm is only ever booked as "Elm, Floor 2".
 - Equal times alone pair, unless the meeting names another room, it's skipped or `--strict` is given, and the report counts such pairs. A mere overlap doesn't pair, and any overlap with a shared title beats equal times alone.
-- A shared UID pairs first, then a shared room and title, then either of those. For each, equal times come first, then a booking that covers the meeting, and then one that only overlaps it.
+- A shared UID pairs first, then a shared room and title, then a room with equal times, then a title, then a room with other times, then a title whose meeting names another room, and last equal times alone. Within each, equal times come first, then a booking that covers the meeting, and then one that only overlaps it.
 - Between equal claims, the earlier occurrence wins, then the shorter, and then one that names a room.
 - Names are compared without regard to case. A place may list rooms, with commas or semicolons, in any order, and a listed room's own name may have up to eight such parts. A place that the bookings never mention isn't taken for a room, and nor is the name of a calendar whose bookings are all elsewhere.
 - Two places also share a room when both list one that's the whole place of some booking, at any date: its LOCATION, or else its calendar's name. A cancelled or declined booking doesn't count for this.
@@ -56,7 +58,7 @@ Pairing:
 - The calendars are expanded 31 days beyond each end of the period. An unused booking that runs past that is listed to shorten, and not to release. A meeting whose booking ran out before that is listed to book.
 
 Advice:
-- A meeting with no room is listed under EXTEND if an earlier one with its title, place, time of day and length had a room, no later one has, and that booking isn't still on at the meeting's time. Only the expanded time is searched.
+- A meeting with no room is listed under EXTEND if an earlier one with its title, place, time of day and length had a room, no later one has, and that booking isn't still on at the meeting's time. Only the expanded time is searched, and only the titles that the report shows.
 - A booking that's named to cover missing time adjoins every stretch of it, and is the first such one to have been paired. If none does, the meeting is under BOOK, with "no room for" and those times.
 - Without `--rooms`, advice to extend or book doesn't check that the room is free.
 - An unused booking with the same room and times as one in use is called a double, and the report names the one to keep.

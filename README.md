@@ -27,12 +27,12 @@ BOOK: meetings that have no room (5)
 
 The stand-up isn't mentioned, since its two booking series add up to the same times.
 
-Give one export of meetings, and then one or more of bookings. Make sure that they cover the whole period. The meetings' file is refused among the bookings, as in `meetings.ics *.ics`, but only if its name is spelled the same. A booking that its room declined counts as cancelled.
+Give one export of meetings, and then one or more of bookings. Make sure that they cover the whole period. The meetings' file is refused among the bookings, as in `meetings.ics *.ics`, but only if its name is spelled the same. A booking that its room declined counts as cancelled, within the limits below.
 
 | Option | Meaning |
 |-|-|
 | `--from DATE`, `--to DATE` | The period, with both days included. |
-| `--zone NAME` | The office's time zone, as the exports name it. By default it's the one that most bookings use. |
+| `--zone NAME` | The office's time zone, as the exports name it. By default it's the one that most events in the bookings' exports use, even cancelled ones. |
 | `--rooms FILE` | Offer a free room from this list to each meeting that lacks one. |
 | `--skip TITLE` | Skip the meetings with this title, which want no room. Give it once for each title. |
 | `--strict` | Don't pair by equal times alone. |
@@ -97,12 +97,12 @@ The file is refused if it has no rooms, if a line lacks its seats or its name, i
 
 ## Limits, and what to do about them
 
-- **Only iCalendar is read,** and an export is read whole or refused with its line. If a changed occurrence has repeats of its own, make them a new series. If a lone carriage return hides a property, make it a line break. An export needn't be one room's.
+- **Only iCalendar is read,** and an export that can't be understood is refused with its line, apart from the bugs below. If a changed occurrence has repeats of its own, make them a new series. If a lone carriage return hides a property, make it a line break. An export needn't be one room's.
 - **Offers know only the bookings that you exported.** A room looks free wherever its bookings are missing, so export each listed room's whole calendar, afresh.
 - **A booking with no place or calendar name holds nothing,** and nor does one whose place and calendar match no listed room. Its room may be offered to another meeting, so name the room in the booking, or name its calendar after the room.
 - **Rooms are guessed from the bookings.** "Oak; catering" matches "Oak; bring laptop" only if something is booked in plain "Oak", at any date, so book each room once under its name alone. Don't book plain "Floor 2", or "Oak, Floor 2" will match "Elm, Floor 2".
 - **A meeting at "London" may still keep one London booking** at a time, such as an abandoned one of "Oak, London", and any that have its UID or title. Name its room, or give it no place. Plain "Zoom" and "Teams" are ignored in a place.
-- **A booking in several rooms' calendars counts once** only if its title, place and times are the same in each, and the place lists each calendar's name. So name each calendar after its room, and write "Oak, Elm" in both. Two in one calendar are a double: release the extra one from that calendar alone.
+- **A booking in several rooms' calendars, under different UIDs, counts once** only if its title, place and times are the same in each, and the place lists each calendar's name. So name each calendar after its room, and write "Oak, Elm" in both. Two in one calendar are a double: release the extra one from that calendar alone.
 - **A decline has to cover the booking's whole place,** unless it's from the room that the calendar is named after. In a calendar named "Rooms", "Oak; Elm" is cancelled when both rooms decline, but "Oak; catering" still stands when only Oak declines. Keep notes out of the place.
 - **Equal times alone pair,** so an abandoned booking can hide behind a meeting with no room. Use `--strict` to see it.
 - **A mere overlap doesn't pair, and any overlap with a shared title beats equal times alone.** Name the room in the meeting, and give it and its booking a title of their own.
@@ -112,16 +112,27 @@ The file is refused if it has no rooms, if a line lacks its seats or its name, i
 - **Only 31 days around the period are looked at.** A longer unused hold is under SHORTEN, and a meeting whose booking ran out earlier is under BOOK. No room is free beyond them. Choose a longer period.
 - **The tables for the office's zone are combined,** even if they contradict each other. If times are an hour out, export all the calendars afresh.
 
+These are known bugs, with their numbers in REVIEWS.md, which has examples:
+
+- **Copies that list their rooms in different orders may count twice** (2), so a meeting that has a room is told to book, or its booking is released. Write the place the same way in each.
+- **An event that has lost its BEGIN and END lines is dropped without a word** (4), and its booking is released. Check the counts in the report.
+- **Thousands of time zone tables that differ only in their stamps take minutes and gigabytes** (5). Export each calendar as one VCALENDAR.
+- **Cancelled bookings, and in a tie the order of the events, can choose the office's zone** (8), which moves all-day events and times with no zone. Give `--zone`.
+- **A decline is missed if the room's name is escaped in its CN** (9), as with `^'` or `\,`, so the booking still counts.
+- **A change to "this and later" occurrences counts once if the export lacks its series** (10), and the later bookings are released with no warning. Export the series too.
+- **Eight or more meetings with one title and time may lose their short pattern** (11). The dates are still right.
+- **A change with a date for its RECURRENCE-ID and only a DTEND can get the wrong end** (12). Give it a DTSTART.
+
 ## What's proved, and what's tested
 
 The proofs start from the occurrences that the series expand to, and end at the findings that are put into words. They hold for all inputs, in any run that finishes. They take as given whether two UIDs, titles or rooms match, and they say nothing of time that's more than 31 days outside the period.
 
-Copies of an invitation are occurrences with the same UID, place and times. It's proved that the one that stands for them, whether it's a meeting or a booking, keeps the title of each for pairing.
+Copies of an invitation are occurrences with the same UID, times and place, with its parts in the same order. It's proved that the one that stands for them, whether it's a meeting or a booking, keeps the title of each for pairing.
 
 Proved of the pairs:
 
 - A meeting and a booking are paired only as "Reading the report" says. No second of a booking is given to two meetings, or to a meeting that isn't on.
-- A booking that shares no UID or title with a meeting is never given to it for a second in which it has a room already, unless it lists a part of the meeting's place that none of its bookings then has.
+- A booking that shares no UID or title with a meeting is never given to it for a second in which it has a room already, unless it lists a part of the meeting's place that none of its bookings for that second has.
 - No possible pair is passed over, unless others with evidence at least as strong have the booking or give the meeting its rooms. A UID is strongest, then a room and title together, then one of those, and then equal times alone. Unless the times are equal, a title beats a room. If the meeting names another room, its title counts for less than a room.
 - So if a meeting and a booking could be paired, and every rival has weaker evidence, the booking isn't released and the meeting isn't said to have no room. If their times are equal too, and the meeting doesn't name another room, nothing is said of either.
 - Without `--strict`, calendars agree if they expand to the same occurrences in the same order. This leaves out those in which a booking's place lists two calendars' names, or only some copies of an invitation are skipped.
@@ -159,14 +170,14 @@ Proved of the report:
 - Once the exports and any list of rooms have been read, the command prints that report, for those and for the period, the `--skip` and the `--strict` that were asked for. It exits with 0 if there's no mismatch and with 1 if there is, or with 2 if reading or printing failed.
 - If the meetings' file name is among the bookings, spelled the same, it prints no report and exits with 2.
 
-Only tested:
+Only tested, and subject to the known bugs above:
 
 - Reading the exports, refusing damaged ones, leaving out declined bookings, time zones and expanding series. So it's only tested that differently written series expand to the same times.
 - Which names match, refusing a blank title to skip, which places are rooms, and which bookings of several rooms count as one.
-- Who wins between equal claims, and so that simultaneous occurrences agree in the cases that the proofs leave out. Also that the order of an export's events doesn't matter, and that skipping a meeting changes no pair that shares a name, unless its copies have different titles.
+- Who wins between equal claims, and so that simultaneous occurrences agree in the cases that the proofs leave out. Also that the order of an export's events doesn't matter once the office's zone is chosen, and that skipping a meeting changes no pair that shares a name, unless its copies have different titles.
 - Whether a meeting with no room is under BOOK or EXTEND, and which booking is named as having run out, as the one to extend of several that adjoin, or as the one of a double to keep.
 - Reading the list of rooms, meetings' sizes, which rooms a booking has or a meeting owns, and that each booking is handed to the offers with its rooms and its advice. Also who chooses first, and which of the free rooms is offered.
-- That the printed names, times, dates and patterns say what the findings do, that the counts are right, and that the patterns are short.
+- That the printed names, times, dates and patterns say what the findings do, that the counts are right, and that a plain series gets a short pattern.
 
 It's checked on every run, and not proved, that the lists are sorted by start when they're paired, and that no index or sum is out of range.
 
