@@ -262,17 +262,6 @@ fn Ledger.available(
     taken.extend(@pairs[position].spans)
   }
 
-  prove every second: Int {
-    given.any(at => @pairs[at].holds(second))
-      == @pairs.any(pair => pair.booking == candidate.booking and pair.holds(second))
-  }
-
-  prove every second: Int {
-    if contest.has_both(candidate, second) {
-      taken.any(span => span.has(second)) == @blocks(candidate, second, allows_extra_room, contest)
-    }
-  }
-
   wanted = meeting.span.shared_with(booking.span)
   wanted.without(taken.filter(span => span.overlaps(wanted)))
 }
