@@ -112,16 +112,16 @@ The file is refused if it has no rooms, if a line lacks its seats or its name, i
 - **Only 31 days around the period are looked at.** A longer unused hold is under SHORTEN, and a meeting whose booking ran out earlier is under BOOK. No room is free beyond them. Choose a longer period.
 - **The tables for the office's zone are combined,** even if they contradict each other. If times are an hour out, export all the calendars afresh.
 
-These are known bugs, with their numbers in REVIEWS.md, which has examples:
+## Known bugs
 
-- **Copies that list their rooms in different orders may count twice** (2), so a meeting that has a room is told to book, or its booking is released. Write the place the same way in each.
-- **An event that has lost its BEGIN and END lines is dropped without a word** (4), and its booking is released. Check the counts in the report.
-- **Thousands of time zone tables that differ only in their stamps take minutes and gigabytes** (5). Export each calendar as one VCALENDAR.
-- **Cancelled bookings, and in a tie the order of the events, can choose the office's zone** (8), which moves all-day events and times with no zone. Give `--zone`.
-- **A decline is missed if the room's name is escaped in its CN** (9), as with `^'` or `\,`, so the booking still counts.
-- **A change to "this and later" occurrences counts once if the export lacks its series** (10), and the later bookings are released with no warning. Export the series too.
-- **Eight or more meetings with one title and time may lose their short pattern** (11). The dates are still right.
-- **A change with a date for its RECURRENCE-ID and only a DTEND can get the wrong end** (12). Give it a DTSTART.
+- **Copies of an invitation may count twice if they list their rooms in different orders,** as "Oak; Elm" and "Elm; Oak" do. A meeting that has a room is then told to book, or its booking is released. Write the place the same way in each.
+- **An event that has lost its BEGIN and END lines is dropped without a word,** so a meeting that's damaged in that way has its booking released. Check the counts in the report.
+- **Thousands of time zone tables that differ only in their LAST-MODIFIED lines take minutes and gigabytes.** That can happen if each event has a VCALENDAR of its own, so export each calendar as one.
+- **Cancelled bookings help to choose the office's time zone,** and in a tie, so does the order of the events. The wrong zone moves all-day events and times with no zone. Give `--zone`.
+- **A decline is missed if the attendee's name has an escape in it,** as `CN=Oak\, Floor 2` and `CN=The ^'Oak^'` do, so the booking still counts.
+- **A change to "this and later" occurrences counts only once if the export lacks its series,** and the later bookings are released with no warning. Export the series too.
+- **Eight or more meetings with one title and time may lose their short pattern,** so that "every weekday" becomes "every day" with each weekend as an exception. The dates are still right.
+- **A changed occurrence can get the wrong end** if its RECURRENCE-ID is a date, and it has a DTEND but no DTSTART. Give it a DTSTART.
 
 ## What's proved, and what's tested
 
