@@ -6,8 +6,8 @@ import ./sketches { Name, Sketch }
 
 fn compared(meetings: [Text], bookings: [Text]) -> Comparison {
   both = office.read(
-    Export { name: "m", bytes: samples.calendar(meetings).into_bytes() },
-    [Export { name: "b", bytes: samples.calendar(bookings).into_bytes() }],
+    Export { name: "m", bytes: samples.zoned(meetings).into_bytes() },
+    [Export { name: "b", bytes: samples.zoned(bookings).into_bytes() }],
     "London",
   )
   compare(both, Period { first: day("20270301"), last: day("20270430") }, true)
@@ -71,7 +71,7 @@ test "a room is known even if it has no booking near the period" {
 
 test "copies of an invitation count once, and a reminder doesn't count" {
   start = from("20270309T100000")
-  meetings = samples.calendar(["UID:a | {start}", "DTSTART:20270309T100000Z"]).repeat(2)
+  meetings = samples.zoned(["UID:a | {start}", "DTSTART:20270309T100000Z"]).repeat(2)
   both = office.read(Export { name: "m", bytes: meetings.into_bytes() }, [], none)
   result = compare(both, Period { first: day("20270309"), last: day("20270309") }, true)
   expect result.meeting_count == 1 and result.mismatches.size == 1 and result.left_out == 2

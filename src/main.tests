@@ -1,15 +1,9 @@
 // These tests run the real main on a simulated machine.
 import server/scenarios { CommandResult, run_command, write_file }
-import ./samples { attendee, people }
+import ./command { found, march_heading, roomcheck, trouble, with_tool }
+import ./samples { attendee, named, people, unnamed, zoned }
 
-// Runs the command on exports of these events, over March and April 2027.
-fn run_on(meetings: [Text], bookings: [Text], options: Str = "") -> CommandResult {
-  write_file("m.ics", samples.calendar(meetings))
-  write_file("b.ics", samples.calendar(bookings))
-  run_command("m.ics b.ics --from 2027-03-01 --to 2027-04-30 {options}")
-}
-
-fn with_tool(scene: fn()) { scenarios.run(main, autostart: false, scene) }
+const april_30 = "2027-04-30"
 
 const tuesdays =
   "DTSTART;TZID=London:20270112T100000 | DURATION:PT1H | RRULE:FREQ=WEEKLY;INTERVAL=2"
@@ -28,14 +22,17 @@ test "a room that's still held for a meeting that ended is to be released" with 
             every second Tuesday since 9 March 2027
 
       """
-    expect run_on([meeting], [booking]) == CommandResult { exit_code: 1, stdout }
+    result = roomcheck(zoned([meeting]), [zoned([booking])], to: april_30)
+    expect result == CommandResult { exit_code: 1, stdout }
   })
 }
 
 test "a booking that ran out is to be extended, and a hole in one is to be booked" with scenarios {
   with_tool(() => {
     ended = "{booking};UNTIL=20270401 | EXDATE:20270309T100000Z"
-    expect run_on(["SUMMARY:Design | {tuesdays}"], [ended], "--list").stdout.lines() == [
+    meetings = zoned(["SUMMARY:Design | {tuesdays}"])
+    result = roomcheck(meetings, [zoned([ended])], "--list", to: april_30)
+    expect result.stdout.lines() == [
       `2027-03-09 book "Design", 10:00-11:00`,
       `2027-04-06 extend "Design", 10:00-11:00: extend "Review" (Oak), which has run out`,
       `2027-04-20 extend "Design", 10:00-11:00: extend "Review" (Oak), which has run out`,
@@ -45,21 +42,23 @@ test "a booking that ran out is to be extended, and a hole in one is to be booke
 
 test "of a room that's booked twice over, one booking is to be kept" with scenarios {
   with_tool(() => {
-    expect run_on([booking], [booking, booking], "--list").stdout.lines()[0]
+    result = roomcheck(zoned([booking]), [zoned([booking, booking])], "--list", to: april_30)
+    expect result.stdout.lines()[0]
       == `2027-03-09 release "Review" (Oak), 10:00-11:00: a double, so keep "Review" (Oak)`
   })
 }
 
 test "a meeting that moved by half an hour, or to another room, keeps its booking" with scenarios {
   with_tool(() => {
-    later = booking.replace("T100000", "T103000")
-    expect run_on([later], [booking], "--list").stdout.lines()[..2] == [
+    later = zoned([booking.replace("T100000", "T103000")])
+    expect roomcheck(later, [zoned([booking])], "--list", to: april_30).stdout.lines()[..2] == [
       `2027-03-09 extend "Review" (Oak), 10:30-11:30: extend "Review" (Oak) to cover 11:00-11:30`,
       `2027-03-09 shorten "Review" (Oak), 10:00-11:00: unused 10:00-10:30`,
     ]
 
-    elm = "LOCATION:Elm | DTSTART:20200101"
-    expect run_on([booking.replace("Oak", "Elm")], [booking, elm], "--list").stdout.lines()[0]
+    moved = zoned([booking.replace("Oak", "Elm")])
+    bookings = zoned([booking, "LOCATION:Elm | DTSTART:20200101"])
+    expect roomcheck(moved, [bookings], "--list", to: april_30).stdout.lines()[0]
       == `2027-03-09 check "Review" (Oak), 10:00-11:00: the meeting is "Review" (Elm)`
   })
 }
@@ -74,50 +73,45 @@ test "equal times agree, unless --strict is given" with scenarios {
       The calendars agree.
 
       """
-    expect run_on([tuesdays], [booking]) == CommandResult { stdout }
-    expect run_on([tuesdays], [booking], "--strict --list").stdout.lines()[..2]
+    (meetings, bookings) = (zoned([tuesdays]), zoned([booking]))
+    expect roomcheck(meetings, [bookings], to: april_30) == CommandResult { stdout }
+    expect roomcheck(meetings, [bookings], "--strict --list", to: april_30).stdout.lines()[..2]
       == ["2027-03-09 book Untitled, 10:00-11:00", `2027-03-09 release "Review" (Oak), 10:00-11:00`]
   })
 }
 
 test "--zone chooses the clock that the report uses" with scenarios {
   with_tool(() => {
-    expect run_on([], [booking], "--zone UTC").stdout
+    expect roomcheck(zoned([]), [zoned([booking])], "--zone UTC", to: april_30).stdout
       .contains("09:00-10:00\n      on 6 April and 20")
   })
 }
 
 test "each room may have its own export" with scenarios {
   with_tool(() => {
-    write_file("elm.ics", samples.export([
-      "X-WR-CALNAME:Elm\n",
-      samples.event(tuesdays),
-      samples.london(),
-    ]))
-    expect run_on([booking], [booking], "elm.ics --list").stdout.lines()[0]
+    exports = [zoned([booking]), zoned([tuesdays], "Elm")]
+    expect roomcheck(zoned([booking]), exports, "--list", to: april_30).stdout.lines()[0]
       == "2027-03-09 release Untitled (Elm), 10:00-11:00"
   })
 }
 
 test "a title can't send the terminal commands, or add lines" with scenarios {
   with_tool(() => {
-    expect run_on(["SUMMARY:a\u{1b}[2J\\nb | {tuesdays}"], [], "--list").stdout.lines()[0]
-      == "2027-03-09 book \"a\u{fffd}[2J b\", 10:00-11:00"
+    meetings = zoned(["SUMMARY:a\u{1b}[2J\\nb | {tuesdays}"])
+    result = roomcheck(meetings, [zoned([])], "--list", to: april_30)
+    expect result.stdout.lines()[0] == "2027-03-09 book \"a\u{fffd}[2J b\", 10:00-11:00"
   })
-}
-
-fn trouble(message: Str) -> CommandResult {
-  CommandResult { exit_code: 2, stderr: "roomcheck: {message}\n" }
 }
 
 test "trouble prints no findings, and exits with 2" with scenarios {
   with_tool(() => {
-    expect run_on(["{tuesdays};BYWEEKNO=3"], [booking])
+    expect roomcheck(zoned(["{tuesdays};BYWEEKNO=3"]), [zoned([booking])], to: april_30)
       == trouble("m.ics, line 5: RRULE has BYWEEKNO=3, which is malformed or not supported")
-    expect run_on([], [], "--zone Paris")
+    expect roomcheck(zoned([]), [zoned([])], "--zone Paris", to: april_30)
       == trouble(`no export has a table for the time zone "Paris"`)
-    expect run_on([], [], "x.ics") == trouble(`"x.ics": no such file or folder`)
-    backward = run_command("m.ics b.ics --from 2027-03-02 --to 2027-03-01")
+    expect roomcheck(zoned([]), [zoned([])], "x.ics", to: april_30)
+      == trouble(`"x.ics": no such file or folder`)
+    backward = run_command("m.ics b0.ics --from 2027-03-02 --to 2027-03-01")
     expect backward.exit_code == 2 and backward.stderr.contains("--from is after --to")
   })
 }
@@ -174,19 +168,18 @@ test "a damaged export is refused or compared, and never crashes" (position: u16
 
 test "the name of a calendar of other rooms isn't taken for a room" with scenarios {
   with_tool(() => {
-    write_file("all.ics", samples.export([
-      "X-WR-CALNAME:Head office\n",
-      samples.event(booking),
-      samples.london(),
-    ]))
-    expect run_on(["LOCATION:Head office | {tuesdays}"], [], "all.ics --list") == CommandResult {}
+    meetings = zoned(["LOCATION:Head office | {tuesdays}"])
+    exports = [zoned([]), zoned([booking], "Head office")]
+    expect roomcheck(meetings, exports, "--list", to: april_30) == CommandResult {}
   })
 }
 
 test "a meeting that's crowded out of its booking isn't told to extend it" with scenarios {
   with_tool(() => {
     later = "SUMMARY:Plan | LOCATION:Oak | {tuesdays.replace("T100000", "T103000")}"
-    expect run_on([booking, later], [booking.replace("PT1H", "PT90M")], "--list").stdout.lines()[0]
+    bookings = zoned([booking.replace("PT1H", "PT90M")])
+    result = roomcheck(zoned([booking, later]), [bookings], "--list", to: april_30)
+    expect result.stdout.lines()[0]
       == `2027-03-09 book "Plan" (Oak), 10:30-11:30: no room for 10:30-11:00, `
         + `and another meeting uses "Review" (Oak)`
   })
@@ -195,31 +188,10 @@ test "a meeting that's crowded out of its booking isn't told to extend it" with 
 test "a booking that's still there isn't said to have run out" with scenarios {
   with_tool(() => {
     // The review takes one day off, so the call has its room that once.
-    meetings = ["{booking} | EXDATE:20270309T100000Z", "SUMMARY:Call | {tuesdays}"]
-    expect run_on(meetings, [booking], "--list").stdout.lines()[0]
-      == `2027-03-23 book "Call", 10:00-11:00`
+    meetings = zoned(["{booking} | EXDATE:20270309T100000Z", "SUMMARY:Call | {tuesdays}"])
+    result = roomcheck(meetings, [zoned([booking])], "--list", to: april_30)
+    expect result.stdout.lines()[0] == `2027-03-23 book "Call", 10:00-11:00`
   })
-}
-
-// Reports on March 2027, for this export of meetings and these of bookings.
-fn run_march(meetings: Str, exports: [Text], options: Str = "") -> CommandResult {
-  write_file("m.ics", meetings)
-  var files = "m.ics"
-  for at, export in exports {
-    write_file("b{at}.ics", export)
-    files += " b{at}.ics"
-  }
-
-  run_command("{files} --from 2027-03-01 --to 2027-03-31 {options}")
-}
-
-// Lists the mismatches in March 2027, between these meetings and these exports of bookings.
-fn list_march(meetings: [Text], exports: [Text], options: Str = "") -> CommandResult {
-  run_march(samples.named("", meetings), exports, "--list {options}")
-}
-
-fn found(lines: [Str]) -> CommandResult {
-  CommandResult { exit_code: 1, stdout: "{lines.join("\n")}\n" }
 }
 
 // From 10:00 to 11:00 on this day of March 2027.
@@ -238,8 +210,8 @@ test "a week that the room declined is to be booked, whatever others answer" wit
 
     second = "UID:p | SUMMARY:Plan | {on(9)} | RECURRENCE-ID:20270309T100000Z"
     declined = attendee("ROOM", "oak", "DECLINED")
-    oak = samples.named("Oak", ["{plan} | {answers.join(" | ")}", "{second} | {declined}"])
-    expect list_march(["{plan} | LOCATION:Oak | {declined}"], [oak])
+    oak = named("Oak", ["{plan} | {answers.join(" | ")}", "{second} | {declined}"])
+    expect roomcheck(unnamed(["{plan} | LOCATION:Oak | {declined}"]), [oak], "--list")
       == found([`2027-03-09 book "Plan" (Oak), 10:00-11:00`])
   })
 }
@@ -248,12 +220,13 @@ test "of a series that the room declined, only a week that it accepted is booked
   with_tool(() => {
     sales = "SUMMARY:Sales | LOCATION:Elm"
     (no, yes) = (attendee("RESOURCE", "Elm", "DECLINED"), attendee("RESOURCE", "Elm", "ACCEPTED"))
-    bookings = samples.named("", [
+    bookings = unnamed([
       "UID:b | {sales} | {on(2)} | {weekly(4)} | {no}",
       "UID:b | {sales} | {on(9)} | RECURRENCE-ID:20270309T100000Z",
       "UID:b | {sales} | {on(16)} | RECURRENCE-ID:20270316T100000Z | {yes}",
     ])
-    expect list_march(["UID:s | {sales} | {on(2)} | {weekly(3)}"], [bookings]) == found([
+    result = roomcheck(unnamed(["UID:s | {sales} | {on(2)} | {weekly(3)}"]), [bookings], "--list")
+    expect result == found([
       `2027-03-02 book "Sales" (Elm), 10:00-11:00`,
       `2027-03-09 book "Sales" (Elm), 10:00-11:00`,
     ])
@@ -262,19 +235,19 @@ test "of a series that the room declined, only a week that it accepted is booked
 
 test "two lists share a room that's booked by itself, and not a floor" with scenarios {
   with_tool(() => {
-    meetings: List<Text> = [
+    meetings = unnamed([
       "UID:m1 | SUMMARY:Plan | LOCATION:Oak\\; catering | {on(2)}",
       "UID:m2 | SUMMARY:Review | LOCATION:Oak\\; Video call | {on(3)}",
       "UID:m3 | SUMMARY:Sales | LOCATION:Oak\\, Floor 2 | {on(4)}",
-    ]
+    ])
 
-    bookings = samples.named("", [
+    bookings = unnamed([
       "UID:b0 | SUMMARY:Induction | LOCATION:Oak | DTSTART:20260105T100000Z | DURATION:PT1H",
       "UID:b1 | SUMMARY:Pat | LOCATION:Oak\\; bring laptop | {on(2)}",
       "UID:b2 | SUMMARY:Sam | LOCATION:Elm\\; Oak | {on(3)}",
       "UID:b3 | SUMMARY:Old project | LOCATION:Elm\\, Floor 2 | {on(4)}",
     ])
-    expect list_march(meetings, [bookings]) == found([
+    expect roomcheck(meetings, [bookings], "--list") == found([
       `2027-03-04 book "Sales" (Oak, Floor 2), 10:00-11:00`,
       `2027-03-04 release "Old project" (Elm, Floor 2), 10:00-11:00`,
     ])
@@ -287,19 +260,19 @@ fn town_hall(uid: Str, day: Int) -> Text {
 
 test "one booking in two rooms' calendars counts once, under either UID" with scenarios {
   with_tool(() => {
-    meetings = [town_hall("m1", 2), "UID:e3 | SUMMARY:All hands | {on(16)}"]
-    oak = samples.named("Oak", [town_hall("o1", 2), town_hall("o2", 9), town_hall("a3", 16)])
-    elm = samples.named("Elm", [town_hall("e1", 2), town_hall("e2", 9), town_hall("e3", 16)])
-    expect list_march(meetings, [oak, elm], "--strict")
+    meetings = unnamed([town_hall("m1", 2), "UID:e3 | SUMMARY:All hands | {on(16)}"])
+    oak = named("Oak", [town_hall("o1", 2), town_hall("o2", 9), town_hall("a3", 16)])
+    elm = named("Elm", [town_hall("e1", 2), town_hall("e2", 9), town_hall("e3", 16)])
+    expect roomcheck(meetings, [oak, elm], "--list --strict")
       == found([`2027-03-09 release "Town hall" (Oak, Elm), 10:00-11:00`])
   })
 }
 
 test "two bookings of two rooms in one calendar are still a double" with scenarios {
   with_tool(() => {
-    oak = samples.named("Oak", [town_hall("o1", 2), town_hall("o2", 2)])
-    elm = samples.named("Elm", [town_hall("e1", 2)])
-    expect list_march([town_hall("m1", 2)], [oak, elm]) == found([
+    oak = named("Oak", [town_hall("o1", 2), town_hall("o2", 2)])
+    elm = named("Elm", [town_hall("e1", 2)])
+    expect roomcheck(unnamed([town_hall("m1", 2)]), [oak, elm], "--list") == found([
       `2027-03-02 release "Town hall" (Oak, Elm), 10:00-11:00: `
         + `a double, so keep "Town hall" (Oak, Elm)`,
     ])
@@ -311,13 +284,13 @@ const plan_in_oak = "SUMMARY:Plan | LOCATION:Oak"
 test "a changed occurrence with a rule of its own is refused" with scenarios {
   with_tool(() => {
     own_rule = "RRULE:FREQ=WEEKLY;BYDAY=WE;COUNT=3"
-    meetings = [
+    meetings = unnamed([
       "UID:m | {plan_in_oak} | {on(2)} | {weekly(2)}",
       "UID:m | {plan_in_oak} | {on(10)} | RECURRENCE-ID:20270309T100000Z | {own_rule}",
-    ]
+    ])
 
     bookings = ["UID:a | {plan_in_oak} | {on(2)}", "UID:b | {plan_in_oak} | {on(10)} | {own_rule}"]
-    expect list_march(meetings, [samples.named("", bookings)])
+    expect roomcheck(meetings, [unnamed(bookings)], "--list")
       == trouble("m.ics, line 17: RRULE repeats a changed occurrence, and isn't its series' own")
   })
 }
@@ -325,45 +298,39 @@ test "a changed occurrence with a rule of its own is refused" with scenarios {
 test "a carriage return that would swallow a rule is refused" with scenarios {
   with_tool(() => {
     meeting = "UID:m | {plan_in_oak} | {on(2)} | DESCRIPTION:Agenda\r{weekly(4)}"
-    bookings = samples.named("", ["UID:b | {plan_in_oak} | {on(2)} | {weekly(4)}"])
-    expect list_march([meeting], [bookings])
+    bookings = unnamed(["UID:b | {plan_in_oak} | {on(2)} | {weekly(4)}"])
+    expect roomcheck(unnamed([meeting]), [bookings], "--list")
       == trouble("m.ics, line 8: RRULE comes after a carriage return with no line feed")
   })
 }
 
 test "a carriage return in a text, and a copy of a series' rule, are harmless" with scenarios {
   with_tool(() => {
-    meetings = [
+    meetings = unnamed([
       "UID:m | {plan_in_oak} | {on(2)} | {weekly(4)} | DESCRIPTION:Agenda\rFirst item: budget",
       "UID:m | {plan_in_oak} | {on(10)} | RECURRENCE-ID:20270309T100000Z | {weekly(4)}",
-    ]
+    ])
 
-    bookings = samples.named("", ["UID:b | {plan_in_oak} | {on(2)} | {weekly(4)}"])
-    expect list_march(meetings, [bookings]) == found([
+    bookings = unnamed(["UID:b | {plan_in_oak} | {on(2)} | {weekly(4)}"])
+    expect roomcheck(meetings, [bookings], "--list") == found([
       `2027-03-09 release "Plan" (Oak), 10:00-11:00`,
       `2027-03-10 book "Plan" (Oak), 10:00-11:00`,
     ])
   })
 }
 
-// The same as `list_march`, with this list of rooms.
-fn offer_march(meetings: [Text], exports: [Text], listed: Str) -> CommandResult {
-  write_file("rooms.txt", listed)
-  list_march(meetings, exports, "--rooms rooms.txt")
-}
-
 test "a list of rooms is refused with its line" with scenarios {
   with_tool(() => {
-    meetings = ["UID:p | SUMMARY:Plan | {on(2)}"]
-    bookings = samples.named("", [
+    meetings = unnamed(["UID:p | SUMMARY:Plan | {on(2)}"])
+    bookings = unnamed([
       "UID:o | SUMMARY:Old | LOCATION:Oak\\, Floor 2 | {on(3)}",
       "UID:e | SUMMARY:Old | LOCATION:Elm | {on(3)}",
     ])
-    expect offer_march(meetings, [bookings], "8 Oak\n\n4 Elk\n")
+    expect roomcheck(meetings, [bookings], "--list", rooms: "8 Oak\n\n4 Elk\n")
       == trouble(`rooms.txt, line 3: "Elk" matches no place or calendar name in the bookings`)
-    expect offer_march(meetings, [bookings], "8 Oak\n4 Elm\n8 oak, Floor 2\n")
+    expect roomcheck(meetings, [bookings], "--list", rooms: "8 Oak\n4 Elm\n8 oak, Floor 2\n")
       == trouble(`rooms.txt, line 3: "oak, Floor 2" matches the earlier room "Oak"`)
-    expect list_march(meetings, [bookings], "--rooms x.txt")
+    expect roomcheck(meetings, [bookings], "--list --rooms x.txt")
       == trouble(`"x.txt": no such file or folder`)
   })
 }
@@ -379,16 +346,8 @@ test "a booking is extended while its room is free, and then another is offered"
   with_tool(() => {
     sales = "SUMMARY:Sales | {from("04T1400")}"
     hiring = "SUMMARY:Hiring | DTSTART:20270408T140000Z | DURATION:PT1H | {weekly(4)}"
-    write_file("m.ics", samples.named("", [
-      "UID:s | {sales} | {weekly(9)}",
-      "UID:h | {hiring} | LOCATION:Elm",
-    ]))
-    write_file("elm.ics", samples.named("Elm", [
-      "UID:bs | {sales} | {weekly(2)}",
-      "UID:bh | {hiring}",
-    ]))
-    write_file("ash.ics", samples.named("Ash", []))
-    write_file("rooms.txt", "8 Elm\n4 Ash\n")
+    meetings = unnamed(["UID:s | {sales} | {weekly(9)}", "UID:h | {hiring} | LOCATION:Elm"])
+    elm = named("Elm", ["UID:bs | {sales} | {weekly(2)}", "UID:bh | {hiring}"])
     stdout = """
       From 1 March 2027 to 30 April 2027, in the time zone UTC.
       Compared 13 meetings with 6 bookings.
@@ -402,7 +361,7 @@ test "a booking is extended while its room is free, and then another is offered"
             every Thursday since 8 April 2027
 
       """
-    expect run_command("m.ics elm.ics ash.ics --from 2027-03-01 --to 2027-04-30 --rooms rooms.txt")
+    expect roomcheck(meetings, [elm, named("Ash", [])], rooms: "8 Elm\n4 Ash\n", to: april_30)
       == CommandResult { exit_code: 1, stdout }
   })
 }
@@ -410,7 +369,7 @@ test "a booking is extended while its room is free, and then another is offered"
 test "meetings get their own rooms first, and then the largest chooses first" with scenarios {
   with_tool(() => {
     absent = "{attendee("INDIVIDUAL", "Pat", "DECLINED")} | ATTENDEE;CUTYPE=RESOURCE;CN=Screen:s"
-    meetings: List<Text> = [
+    meetings = unnamed([
       "UID:a | SUMMARY:Chat | {on(2)}{people(2)}",
       "UID:b | SUMMARY:Review | {from("02T1030")}{people(5)}",
       "UID:c | SUMMARY:Audit | {from("02T1000", "45M")}{people(2)}",
@@ -420,10 +379,10 @@ test "meetings get their own rooms first, and then the largest chooses first" wi
       "UID:e | SUMMARY:Plan | {on(16)}{people(5)}",
       "UID:f | SUMMARY:Demo | LOCATION:oak | {from("16T1030")}{people(2)}",
       "UID:g | SUMMARY:Class | LOCATION:Ash | {on(17)}{people(6)}",
-    ]
+    ])
 
-    bookings = samples.named("", [long_ago("Oak"), long_ago("Ash\\, Floor 2")])
-    expect offer_march(meetings, [bookings], "8 Oak\r\n\r\n4 Ash\r\n") == found([
+    bookings = unnamed([long_ago("Oak"), long_ago("Ash\\, Floor 2")])
+    expect roomcheck(meetings, [bookings], "--list", rooms: "8 Oak\r\n\r\n4 Ash\r\n") == found([
       `2027-03-02 book "Audit", 10:00-10:45; take Ash`,
       `2027-03-02 book "Chat", 10:00-11:00; no room is free`,
       `2027-03-02 book "Review", 10:30-11:30; take Oak`,
@@ -452,28 +411,33 @@ test "a series stays together in the room that's free for the most of it" with s
     ]
 
     meetings = courses + ["UID:p | SUMMARY:Plan | {on(2)} | {weekly(5)}{people(3)}"]
-    expect offer_march(meetings, [samples.named("", courses)], "12 Oak\n4 Fir\n4 Ash\n8 Elm\n")
-      == found([
-        `2027-03-02 book "Plan", 10:00-11:00; take Fir`,
-        `2027-03-09 book "Plan", 10:00-11:00; take Elm`,
-        `2027-03-16 book "Plan", 10:00-11:00; take Elm`,
-        `2027-03-23 book "Plan", 10:00-11:00; take Elm`,
-        `2027-03-30 book "Plan", 10:00-11:00; no room is free`,
-      ])
+    result = roomcheck(
+      unnamed(meetings),
+      [unnamed(courses)],
+      "--list",
+      rooms: "12 Oak\n4 Fir\n4 Ash\n8 Elm\n",
+    )
+    expect result == found([
+      `2027-03-02 book "Plan", 10:00-11:00; take Fir`,
+      `2027-03-09 book "Plan", 10:00-11:00; take Elm`,
+      `2027-03-16 book "Plan", 10:00-11:00; take Elm`,
+      `2027-03-23 book "Plan", 10:00-11:00; take Elm`,
+      `2027-03-30 book "Plan", 10:00-11:00; no room is free`,
+    ])
   })
 }
 
 test "time to release or shorten is offered, unless a double or a check holds it" with scenarios {
   with_tool(() => {
     twice = "SUMMARY:Twice | LOCATION:Oak | {on(3)}"
-    meetings: List<Text> = [
+    meetings = unnamed([
       "UID:n | SUMMARY:New | {from("01T1030", "30M")} | RRULE:FREQ=DAILY;COUNT=5",
       "UID:m2 | SUMMARY:Short | LOCATION:Oak | {from("02T1000", "30M")}",
       "UID:m3 | {twice}",
       "UID:m4 | SUMMARY:Away | LOCATION:Elm | {from("04T1000", "30M")}",
-    ]
+    ])
 
-    bookings = samples.named("", [
+    bookings = unnamed([
       "UID:b1 | SUMMARY:Ended | LOCATION:Oak | {on(1)}",
       "UID:m2 | SUMMARY:Short | LOCATION:Oak | {on(2)}",
       "UID:m3 | {twice}",
@@ -482,7 +446,7 @@ test "time to release or shorten is offered, unless a double or a check holds it
       "UID:b5 | SUMMARY:Refused | LOCATION:Oak | {on(5)} | {attendee("ROOM", "Oak", "DECLINED")}",
       long_ago("Elm"),
     ])
-    expect offer_march(meetings, [bookings], "8 Oak\n") == found([
+    expect roomcheck(meetings, [bookings], "--list", rooms: "8 Oak\n") == found([
       `2027-03-01 book "New", 10:30-11:00; take Oak once released`,
       `2027-03-01 release "Ended" (Oak), 10:00-11:00`,
       `2027-03-02 book "New", 10:30-11:00; take Oak once released`,
@@ -503,10 +467,10 @@ test "a booking isn't extended into another that one of its rooms' calendars has
     hall = "SUMMARY:Town hall | LOCATION:Elm\\, Oak | {from("09T1000", "2H")}"
     board = "UID:b | SUMMARY:Board | {from("04T1500", "2H")} | {weekly(2)}"
     longer = "{board.replace("PT2H", "PT3H")} | LOCATION:Oak"
-    meetings = [longer, party, "UID:t | {hall} | {weekly(3)}", talk]
-    oak = samples.named("Oak", [board, party, "UID:o | {hall}", talk])
-    elm = samples.named("Elm", ["UID:e | {hall}"])
-    expect offer_march(meetings, [oak, elm], "12 Oak\n8 Elm\n") == found([
+    meetings = unnamed([longer, party, "UID:t | {hall} | {weekly(3)}", talk])
+    oak = named("Oak", [board, party, "UID:o | {hall}", talk])
+    elm = named("Elm", ["UID:e | {hall}"])
+    expect roomcheck(meetings, [oak, elm], "--list", rooms: "12 Oak\n8 Elm\n") == found([
       `2027-03-04 extend "Board" (Oak), 15:00-18:00: `
         + `extend "Board" (Oak) to cover 17:00-18:00; take Oak`,
       `2027-03-11 book "Board" (Oak), 15:00-18:00: no room for 17:00-18:00; take Elm`,
@@ -519,26 +483,27 @@ test "a booking isn't extended into another that one of its rooms' calendars has
 
 test "an unused booking just outside the period still holds its room" with scenarios {
   with_tool(() => {
-    meetings = ["UID:h | SUMMARY:Hackathon | {from("31T2200", "4H")}"]
-    oak = samples.named("Oak", ["SUMMARY:Cleaning | DTSTART:20270401T010000Z | DURATION:PT1H"])
-    elm = samples.named("Elm", ["SUMMARY:Cleaning | DTSTART:20270401T020000Z | DURATION:PT1H"])
-    expect offer_march(meetings, [oak, elm], "4 Oak\n8 Elm\n")
+    meetings = unnamed(["UID:h | SUMMARY:Hackathon | {from("31T2200", "4H")}"])
+    oak = named("Oak", ["SUMMARY:Cleaning | DTSTART:20270401T010000Z | DURATION:PT1H"])
+    elm = named("Elm", ["SUMMARY:Cleaning | DTSTART:20270401T020000Z | DURATION:PT1H"])
+    expect roomcheck(meetings, [oak, elm], "--list", rooms: "4 Oak\n8 Elm\n")
       == found([`2027-03-31 book "Hackathon", 22:00-02:00 (+1 day); take Elm`])
   })
 }
 
-fn empty_rooms(names: [Str]) -> List<Text> { names.map(name => samples.named(name, [])) }
+fn empty_rooms(names: [Str]) -> List<Text> { names.map(name => named(name, [])) }
 
 test "no room is free beyond the 31 days" with scenarios {
   with_tool(() => {
-    meetings: List<Text> = [
+    meetings = unnamed([
       "SUMMARY:Fits | DTSTART:20270331 | DTEND:20270502",
       "SUMMARY:Late | DTSTART:20270331 | DTEND:20270502T000001Z",
       "SUMMARY:Early | DTSTART:20270128T235959Z | DTEND:20270302T000000Z",
       "SUMMARY:In time | DTSTART:20270129 | DTEND:20270302",
-    ]
+    ])
 
-    lines = offer_march(meetings, empty_rooms(["Oak", "Elm"]), "4 Oak\n4 Elm").stdout.lines()
+    lines = roomcheck(meetings, empty_rooms(["Oak", "Elm"]), "--list", rooms: "4 Oak\n4 Elm").stdout
+      .lines()
     expect lines.map(line => copy line.cut(';').1 else "")
       == [" no room is free", " take Oak", " take Oak", " no room is free"]
   })
@@ -554,7 +519,9 @@ test "a meeting needs one room for all the parts that it lacks, and no more" wit
     bookings =
       busy + ["UID:p | {plan_in_oak} | {on(2)}", "UID:a | SUMMARY:Ended | LOCATION:Ash | {on(2)}"]
     meetings = busy + ["UID:p | SUMMARY:Plan | {from("02T0900", "3H")}"]
-    expect offer_march(meetings, [samples.named("", bookings)], "4 Oak\n4 Elm\n9 Ash") == found([
+    result =
+      roomcheck(unnamed(meetings), [unnamed(bookings)], "--list", rooms: "4 Oak\n4 Elm\n9 Ash")
+    expect result == found([
       `2027-03-02 book "Plan", 09:00-12:00: no room for 09:00-10:00 and 11:00-12:00; take Ash`,
       `2027-03-02 release "Ended" (Ash), 10:00-11:00`,
     ])
@@ -564,9 +531,9 @@ test "a meeting needs one room for all the parts that it lacks, and no more" wit
 test "a meeting that's crowded out keeps its words, and gets an offer" with scenarios {
   with_tool(() => {
     review = "SUMMARY:Review | LOCATION:Oak"
-    meetings = ["{review} | {on(2)}", "{plan_in_oak} | {from("02T1030")}"]
-    oak = samples.named("", ["{review} | {from("02T1000", "90M")}", long_ago("Elm")])
-    expect offer_march(meetings, [oak], "4 Oak\n4 Elm") == found([
+    meetings = unnamed(["{review} | {on(2)}", "{plan_in_oak} | {from("02T1030")}"])
+    oak = unnamed(["{review} | {from("02T1000", "90M")}", long_ago("Elm")])
+    expect roomcheck(meetings, [oak], "--list", rooms: "4 Oak\n4 Elm") == found([
       `2027-03-02 book "Plan" (Oak), 10:30-11:30: no room for 10:30-11:00, `
         + `and another meeting uses "Review" (Oak); take Elm`,
     ])
@@ -575,9 +542,14 @@ test "a meeting that's crowded out keeps its words, and gets an offer" with scen
 
 test "a booking of no listed room isn't to be extended" with scenarios {
   with_tool(() => {
-    bookings = samples.named("", ["SUMMARY:Plan | {on(2)}", long_ago("Oak")])
-    expect offer_march(["{plan_in_oak} | {on(2)} | {weekly(2)}"], [bookings], "4 Oak")
-      == found([`2027-03-09 book "Plan" (Oak), 10:00-11:00; take Oak`])
+    bookings = unnamed(["SUMMARY:Plan | {on(2)}", long_ago("Oak")])
+    result = roomcheck(
+      unnamed(["{plan_in_oak} | {on(2)} | {weekly(2)}"]),
+      [bookings],
+      "--list",
+      rooms: "4 Oak",
+    )
+    expect result == found([`2027-03-09 book "Plan" (Oak), 10:00-11:00; take Oak`])
   })
 }
 
@@ -586,14 +558,14 @@ test "rooms are spelled and ordered as in the file, but can't send commands" wit
     exports = empty_rooms(["Oak", "Elm", "Ash"])
     listed = "4 OAK\n4 elm\n4 Ash, \u{1b}[2J"
     place = "Ash, \u{1b}[2J, Elm, Oak"
-    expect offer_march(["LOCATION:{place} | {on(2)}"], exports, listed).stdout
-      .ends_with("; take OAK, elm and Ash, \u{fffd}[2J\n")
+    result = roomcheck(unnamed(["LOCATION:{place} | {on(2)}"]), exports, "--list", rooms: listed)
+    expect result.stdout.ends_with("; take OAK, elm and Ash, \u{fffd}[2J\n")
   })
 }
 
 test "a finding goes by its largest meeting, its first start and then its text" with scenarios {
   with_tool(() => {
-    meetings: List<Text> = [
+    meetings = unnamed([
       "SUMMARY:a | {on(2)}",
       "SUMMARY:Z | {on(2)}",
       "SUMMARY:Early | {on(3)} | {weekly(2)}",
@@ -601,9 +573,9 @@ test "a finding goes by its largest meeting, its first start and then its text" 
       "SUMMARY:Grows | {on(18)}{people(1)}",
       "SUMMARY:Grows | {on(25)}{people(3)}",
       "SUMMARY:First | {from("18T0930")}{people(2)}",
-    ]
+    ])
 
-    expect offer_march(meetings, empty_rooms(["Oak"]), "4 Oak") == found([
+    expect roomcheck(meetings, empty_rooms(["Oak"]), "--list", rooms: "4 Oak") == found([
       `2027-03-02 book "Z", 10:00-11:00; take Oak`,
       `2027-03-02 book "a", 10:00-11:00; no room is free`,
       `2027-03-03 book "Early", 10:00-11:00; take Oak`,
@@ -620,12 +592,12 @@ test "of a finding's meetings at one time, the largest goes first" with scenario
   with_tool(() => {
     // If the small one took Oak, the large one would have no room.
     (small, large) = each(("a", "b"), ("b", "a"), ("", ""))
-    meetings = [
+    meetings = unnamed([
       "UID:{small} | {plan_in_oak} | {on(2)}{people(2)}",
       "UID:{large} | {plan_in_oak} | {on(2)}{people(6)}",
-    ]
+    ])
 
-    expect offer_march(meetings, empty_rooms(["Oak", "Elm"]), "8 Oak\n4 Elm").stdout
+    expect roomcheck(meetings, empty_rooms(["Oak", "Elm"]), "--list", rooms: "8 Oak\n4 Elm").stdout
         .lines()
         .sorted()
       == [
@@ -638,13 +610,6 @@ test "of a finding's meetings at one time, the largest goes first" with scenario
 const lunches = "UID:l | SUMMARY:Lunch | DTSTART:20270301T120000Z | DURATION:PT1H | "
   + "RRULE:FREQ=WEEKLY;BYDAY=MO,TU,WE,TH,FR"
 
-// Compares these meetings with Oak's calendar, from 1 March 2027 to this day of that month.
-fn run_until(last: Int, meetings: [Text], oak: [Text], options: Str) -> CommandResult {
-  write_file("m.ics", samples.named("", meetings))
-  write_file("oak.ics", samples.named("Oak", oak))
-  run_command("m.ics oak.ics --from 2027-03-01 --to 2027-03-{last.zero_pad(2)} {options}")
-}
-
 test "the calendars agree if only skipped meetings lack a room" with scenarios {
   with_tool(() => {
     sales = "SUMMARY:Sales | {from("04T1400")} | RRULE:FREQ=WEEKLY"
@@ -656,20 +621,30 @@ test "the calendars agree if only skipped meetings lack a room" with scenarios {
       The calendars agree.
 
       """
-    expect run_until(31, [lunches, "UID:s | {sales}"], ["UID:bs | {sales}"], "--skip Lunch")
-      == CommandResult { stdout }
+    result = roomcheck(
+      unnamed([lunches, "UID:s | {sales}"]),
+      [named("Oak", ["UID:bs | {sales}"])],
+      "--skip Lunch",
+    )
+    expect result == CommandResult { stdout }
   })
 }
 
 test "whole titles are skipped, in any case" with scenarios {
   with_tool(() => {
-    meetings: List<Text> = [
+    meetings = unnamed([
       lunches,
       "UID:ll | SUMMARY:Lunch and learn | {from("03T1230")}",
       "UID:a | SUMMARY:ANNUAL LEAVE | DTSTART;VALUE=DATE:20270304 | DURATION:P2D",
-    ]
+    ])
 
-    expect run_until(5, meetings, [], "--skip lunch --skip 'Annual leave'") == found([
+    result = roomcheck(
+      meetings,
+      [named("Oak", [])],
+      "--skip lunch --skip 'Annual leave'",
+      to: "2027-03-05",
+    )
+    expect result == found([
       "From 1 March 2027 to 5 March 2027, in the time zone UTC.",
       "Compared 1 meeting with 0 bookings.",
       "Skipped 6 meetings by title.",
@@ -683,13 +658,13 @@ test "whole titles are skipped, in any case" with scenarios {
 
 test "a skipped meeting doesn't hide a booking that merely has its times" with scenarios {
   with_tool(() => {
-    meetings: List<Text> = [lunches, "UID:s | SUMMARY:Sales | {from("02T1200")}"]
-    oak = [
+    meetings = unnamed([lunches, "UID:s | SUMMARY:Sales | {from("02T1200")}"])
+    oak = named("Oak", [
       "UID:b | SUMMARY:Old project | {from("01T1200")}",
       "UID:c | SUMMARY:Pat | {from("02T1200")}",
-    ]
+    ])
 
-    expect run_until(5, meetings, oak, "--skip Lunch") == found([
+    expect roomcheck(meetings, [oak], "--skip Lunch", to: "2027-03-05") == found([
       "From 1 March 2027 to 5 March 2027, in the time zone UTC.",
       "Compared 1 meeting with 2 bookings.",
       "Paired 1 meeting by equal times alone, which --strict doesn't do.",
@@ -704,14 +679,19 @@ test "a skipped meeting doesn't hide a booking that merely has its times" with s
 
 test "a skipped meeting isn't offered a room that another needs" with scenarios {
   with_tool(() => {
-    meetings = [
+    meetings = unnamed([
       "UID:c | SUMMARY:Online call | {from("02T1000", "30M")} | RRULE:FREQ=DAILY;COUNT=3{people(5)}",
       "UID:i | SUMMARY:Interview | {on(2)}{people(2)}",
-    ]
+    ])
 
-    write_file("rooms.txt", "6 Oak\n")
-    expect run_until(5, meetings, [], "--skip 'Online call' --rooms rooms.txt --list")
-      == found([`2027-03-02 book "Interview", 10:00-11:00; take Oak`])
+    result = roomcheck(
+      meetings,
+      [named("Oak", [])],
+      "--skip 'Online call' --list",
+      rooms: "6 Oak\n",
+      to: "2027-03-05",
+    )
+    expect result == found([`2027-03-02 book "Interview", 10:00-11:00; take Oak`])
   })
 }
 
@@ -719,7 +699,13 @@ test "a change goes by its own title, and a booking is never skipped" with scena
   with_tool(() => {
     change = "UID:l | RECURRENCE-ID:20270303T120000Z | SUMMARY:Client lunch | {from("03T1200")}"
     unused = "UID:b | SUMMARY:Lunch | {from("06T1200")}"
-    expect run_until(7, [lunches, change], [unused], "--skip Lunch") == found([
+    result = roomcheck(
+      unnamed([lunches, change]),
+      [named("Oak", [unused])],
+      "--skip Lunch",
+      to: "2027-03-07",
+    )
+    expect result == found([
       "From 1 March 2027 to 7 March 2027, in the time zone UTC.",
       "Compared 1 meeting with 1 booking.",
       "Skipped 4 meetings by title.",
@@ -747,15 +733,20 @@ test "a skipped meeting is counted once, and not if it has no length" with scena
       The calendars agree.
 
       """
-    expect run_until(1, [lunches, reminder], [], "--skip Lunch --skip lunch")
-      == CommandResult { stdout }
+    result = roomcheck(
+      unnamed([lunches, reminder]),
+      [named("Oak", [])],
+      "--skip Lunch --skip lunch",
+      to: "2027-03-01",
+    )
+    expect result == CommandResult { stdout }
   })
 }
 
 test "a title to skip may match nothing, but can't be blank" with scenarios {
   with_tool(() => {
-    meetings = ["UID:s | SUMMARY:Sales | {from("04T1400")} | RRULE:FREQ=WEEKLY"]
-    expect run_until(5, meetings, [], "--skip Lunch") == found([
+    meetings = unnamed(["UID:s | SUMMARY:Sales | {from("04T1400")} | RRULE:FREQ=WEEKLY"])
+    expect roomcheck(meetings, [named("Oak", [])], "--skip Lunch", to: "2027-03-05") == found([
       "From 1 March 2027 to 5 March 2027, in the time zone UTC.",
       "Compared 1 meeting with 0 bookings.",
       "",
@@ -765,7 +756,8 @@ test "a title to skip may match nothing, but can't be blank" with scenarios {
     ])
 
     for blank in [" ", "", "\t\u{a0}"] {
-      refused = run_until(5, meetings, [], "--skip Lunch --skip '{blank}'")
+      refused =
+        roomcheck(meetings, [named("Oak", [])], "--skip Lunch --skip '{blank}'", to: "2027-03-05")
       expect refused.exit_code == 2 and refused.stdout == ""
       expect refused.stderr.contains("--skip: can't be blank")
     }
@@ -774,20 +766,19 @@ test "a title to skip may match nothing, but can't be blank" with scenarios {
 
 test "a skipped meeting keeps a booking that has its UID, title or room" with scenarios {
   with_tool(() => {
-    meetings: List<Text> = [
+    meetings = unnamed([
       "UID:a | SUMMARY:Lunch | {on(1)}",
       "UID:b | SUMMARY:Lunch | {on(2)}",
       "UID:c | SUMMARY:Lunch | LOCATION:Oak | {on(3)}",
       "UID:s | SUMMARY:Sales | {on(1)} | RRULE:FREQ=DAILY;COUNT=3",
-    ]
+    ])
 
-    oak = samples.named("Oak", [
+    oak = named("Oak", [
       "UID:a | SUMMARY:Pat | {on(1)}",
       "SUMMARY:lunch | {on(2)}",
       "SUMMARY:Pat | {on(3)}",
     ])
-    write_file("rooms.txt", "6 Oak")
-    expect list_march(meetings, [oak], "--skip Lunch --rooms rooms.txt") == found([
+    expect roomcheck(meetings, [oak], "--list --skip Lunch", rooms: "6 Oak") == found([
       `2027-03-01 book "Sales", 10:00-11:00; no room is free`,
       `2027-03-02 book "Sales", 10:00-11:00; no room is free`,
       `2027-03-03 book "Sales", 10:00-11:00; no room is free`,
@@ -797,16 +788,16 @@ test "a skipped meeting keeps a booking that has its UID, title or room" with sc
 
 test "a skipped meeting's booking may be shortened or checked, but not extended" with scenarios {
   with_tool(() => {
-    meetings: List<Text> = [
+    meetings = unnamed([
       "SUMMARY:Lunch | {from("01T1000", "30M")}",
       "SUMMARY:Lunch | LOCATION:Elm | {on(2)}",
       "SUMMARY:Lunch | {from("03T1000", "2H")} | {weekly(2)}",
-    ]
+    ])
 
     booked = "SUMMARY:Lunch | {on(1)} | RRULE:FREQ=DAILY;COUNT=3"
-    oak = samples.named("Oak", [booked, long_ago("Elm")])
-    expect list_march(meetings, [oak]).stdout.count(" extend \"Lunch\", ") == 2
-    expect list_march(meetings, [oak], "--skip Lunch") == found([
+    oak = named("Oak", [booked, long_ago("Elm")])
+    expect roomcheck(meetings, [oak], "--list").stdout.count(" extend \"Lunch\", ") == 2
+    expect roomcheck(meetings, [oak], "--list --skip Lunch") == found([
       `2027-03-01 shorten "Lunch" (Oak), 10:00-11:00: unused 10:30-11:00`,
       `2027-03-02 check "Lunch" (Oak), 10:00-11:00: the meeting is "Lunch" (Elm)`,
     ])
@@ -815,10 +806,9 @@ test "a skipped meeting's booking may be shortened or checked, but not extended"
 
 test "a booking that a skipped meeting hid is offered, once it's released" with scenarios {
   with_tool(() => {
-    meetings = ["SUMMARY:Lunch | {on(2)}", "SUMMARY:Sales | {from("02T1030")}"]
-    oak = samples.named("Oak", ["SUMMARY:Ended | {on(2)}"])
-    write_file("rooms.txt", "6 Oak")
-    expect list_march(meetings, [oak], "--skip Lunch --rooms rooms.txt") == found([
+    meetings = unnamed(["SUMMARY:Lunch | {on(2)}", "SUMMARY:Sales | {from("02T1030")}"])
+    oak = named("Oak", ["SUMMARY:Ended | {on(2)}"])
+    expect roomcheck(meetings, [oak], "--list --skip Lunch", rooms: "6 Oak") == found([
       `2027-03-02 book "Sales", 10:30-11:30; take Oak once released`,
       `2027-03-02 release "Ended" (Oak), 10:00-11:00`,
     ])
@@ -827,17 +817,15 @@ test "a booking that a skipped meeting hid is offered, once it's released" with 
 
 test "a title to skip is compared as titles are, and isn't a list" with scenarios {
   with_tool(() => {
-    meetings = ["SUMMARY:Café\\, cake | {on(2)}", "SUMMARY:Cake | {on(3)}", on(4)]
-    expect list_march(meetings, empty_rooms(["Oak"]), "--skip ' CAFE\u{301}, cake '")
+    meetings = unnamed(["SUMMARY:Café\\, cake | {on(2)}", "SUMMARY:Cake | {on(3)}", on(4)])
+    expect roomcheck(meetings, empty_rooms(["Oak"]), "--list --skip ' CAFE\u{301}, cake '")
       == found([`2027-03-03 book "Cake", 10:00-11:00`, "2027-03-04 book Untitled, 10:00-11:00"])
   })
 }
 
-const march_heading = "From 1 March 2027 to 31 March 2027, in the time zone UTC."
-
 // A calendar of this name for each title, with a copy of the event under that title.
 fn copies(name: Str, event: Str, titles: [Str]) -> Text {
-  titles.map(title => samples.named(name, ["{event} | SUMMARY:{title}"])).join("")
+  titles.map(title => named(name, ["{event} | SUMMARY:{title}"])).join("")
 }
 
 test "any copy's title pairs a meeting or a booking, even if it's skipped" with scenarios {
@@ -845,7 +833,7 @@ test "any copy's title pairs a meeting or a booking, even if it's skipped" with 
     (meeting, early) = ("UID:s | {on(2)}", "UID:b | {from("02T0945", "75M")}")
     (both, sales) = (copies("", meeting, ["Sales", "Busy"]), copies("Oak", early, ["Sales"]))
     for options in ["", "--skip Busy", "--skip Sales"] {
-      expect run_march(both, [sales], options) == found([
+      expect roomcheck(both, [sales], options) == found([
         march_heading,
         "Compared 1 meeting with 1 booking.",
         "",
@@ -855,32 +843,36 @@ test "any copy's title pairs a meeting or a booking, even if it's skipped" with 
       ])
     }
 
-    expect list_march(["{meeting} | SUMMARY:Sales"], [sales, copies("Oak", early, ["Alice"])])
-      == found([`2027-03-02 shorten "Alice" (Oak), 09:45-11:00: unused 09:45-10:00`])
-    expect run_march(both, empty_rooms(["Oak"]), "--list")
+    result = roomcheck(
+      unnamed(["{meeting} | SUMMARY:Sales"]),
+      [sales, copies("Oak", early, ["Alice"])],
+      "--list",
+    )
+    expect result == found([`2027-03-02 shorten "Alice" (Oak), 09:45-11:00: unused 09:45-10:00`])
+    expect roomcheck(both, empty_rooms(["Oak"]), "--list")
       == found([`2027-03-02 book "Busy", 10:00-11:00`])
   })
 }
 
 test "a booking of two rooms is paired by its title in either calendar" with scenarios {
   with_tool(() => {
-    meetings = samples.named("", ["UID:t | SUMMARY:Town hall | {on(2)}"])
-    oak = samples.named("Oak", [town_hall("b", 2)])
+    meetings = unnamed(["UID:t | SUMMARY:Town hall | {on(2)}"])
+    oak = named("Oak", [town_hall("b", 2)])
     for place in [`Oak\, Elm`, `Elm\, Oak`] {
-      elm = samples.named("Elm", ["UID:b | SUMMARY:Busy | LOCATION:{place} | {on(2)}"])
+      elm = named("Elm", ["UID:b | SUMMARY:Busy | LOCATION:{place} | {on(2)}"])
       stdout = "{march_heading}\nCompared 1 meeting with 1 booking.\n\nThe calendars agree.\n"
-      expect run_march(meetings, [oak, elm], "--strict") == CommandResult { stdout }
+      expect roomcheck(meetings, [oak, elm], "--strict") == CommandResult { stdout }
     }
   })
 }
 
 test "the meetings' export is refused among the bookings" with scenarios {
   with_tool(() => {
-    write_file("meetings.ics", samples.named("", [
+    write_file("meetings.ics", unnamed([
       "UID:s | SUMMARY:Sales | LOCATION:Oak | {on(2)}",
       "UID:t | SUMMARY:Board | {from("02T1400")}",
     ]))
-    write_file("oak.ics", samples.named("Oak", ["UID:b | SUMMARY:Alice | {on(2)}"]))
+    write_file("oak.ics", named("Oak", ["UID:b | SUMMARY:Alice | {on(2)}"]))
     expect run_command("meetings.ics meetings.ics oak.ics --from 2027-03-01 --to 2027-03-31")
       == trouble(`"meetings.ics" is given as both the meetings and the bookings`)
   })
@@ -889,18 +881,16 @@ test "the meetings' export is refused among the bookings" with scenarios {
 test "a call at Zoom or Teams takes no room whose booking is online too" with scenarios {
   with_tool(() => {
     for service in ["Zoom", "Teams"] {
-      meetings = samples.named("", [
+      meetings = unnamed([
         "UID:c | SUMMARY:Call | LOCATION:{service} | {on(2)}",
         "UID:s | SUMMARY:Sales | {on(2)}",
       ])
       exports = [
-        samples.named("Oak", ["UID:b1 | SUMMARY:Sales | LOCATION:Oak\\; {service} | {on(2)}"]),
-        samples.named("Elm", [
-          "UID:b2 | SUMMARY:Old project | LOCATION:Elm\\; {service} | {on(2)}",
-        ]),
+        named("Oak", ["UID:b1 | SUMMARY:Sales | LOCATION:Oak\\; {service} | {on(2)}"]),
+        named("Elm", ["UID:b2 | SUMMARY:Old project | LOCATION:Elm\\; {service} | {on(2)}"]),
       ]
 
-      expect run_march(meetings, exports, "--skip call") == found([
+      expect roomcheck(meetings, exports, "--skip call") == found([
         march_heading,
         "Compared 1 meeting with 2 bookings.",
         "Skipped 1 meeting by title.",
@@ -916,21 +906,20 @@ test "a call at Zoom or Teams takes no room whose booking is online too" with sc
 test "a meeting at a site keeps the bookings with its title, and is offered one room"
     with scenarios {
   with_tool(() => {
-    meetings = samples.named("", [
+    meetings = unnamed([
       "UID:v | SUMMARY:Visit | LOCATION:London | {on(2)}",
       "UID:t | SUMMARY:Tour | LOCATION:London | {on(3)}",
       "UID:h | SUMMARY:All hands | LOCATION:London | {on(4)}",
     ])
-    oak = samples.named(`Oak\, London`, [
+    oak = named(`Oak\, London`, [
       "UID:b1 | SUMMARY:Visit | {on(2)}",
       "UID:b3 | SUMMARY:All hands | {on(4)}",
     ])
-    elm = samples.named(`Elm\, London`, [
+    elm = named(`Elm\, London`, [
       "UID:b2 | SUMMARY:Old project | {on(2)}",
       "UID:b4 | SUMMARY:All hands | {on(4)}",
     ])
-    write_file("rooms.txt", "8 Oak, London\n4 Elm, London\n")
-    expect run_march(meetings, [oak, elm], "--rooms rooms.txt") == found([
+    expect roomcheck(meetings, [oak, elm], rooms: "8 Oak, London\n4 Elm, London\n") == found([
       march_heading,
       "Compared 3 meetings with 4 bookings.",
       "",
@@ -947,13 +936,15 @@ test "a meeting at a site keeps the bookings with its title, and is offered one 
 
 test "a site is a meeting's own room if just one listed room is there" with scenarios {
   with_tool(() => {
-    meetings = [
+    meetings = unnamed([
       "SUMMARY:Tour | LOCATION:Leeds | {on(2)}",
       "SUMMARY:Talk | LOCATION:Oak, London; Elm, London | {on(3)}",
-    ]
+    ])
 
     exports = empty_rooms(["Oak, London", "Elm, London", "Ash, Leeds"])
-    expect offer_march(meetings, exports, "4 Oak, London\n4 Elm, London\n8 Ash, Leeds") == found([
+    result =
+      roomcheck(meetings, exports, "--list", rooms: "4 Oak, London\n4 Elm, London\n8 Ash, Leeds")
+    expect result == found([
       `2027-03-02 book "Tour" (Leeds), 10:00-11:00; take Ash, Leeds`,
       `2027-03-03 book "Talk" (Oak, London; Elm, London), 10:00-11:00; `
         + "take Oak, London and Elm, London",
@@ -969,14 +960,15 @@ test "a booking that all its rooms declined is cancelled, however they're ordere
     review = "UID:c | SUMMARY:Review | LOCATION:Oak\\; Elm | {on(4)}"
     training = "UID:d | SUMMARY:Training | LOCATION:Oak\\; Elm | {on(5)}"
     lunch = "UID:e | SUMMARY:Lunch | LOCATION:Oak\\; catering | {on(6)}"
-    bookings = samples.named("Rooms", [
+    bookings = named("Rooms", [
       "{sales} | {oak} | {elm}",
       "{board} | {attendee("ROOM", "Floor 2, Ash", "DECLINED")}",
       "{review} | {oak} | {attendee("ROOM", "Elm", "ACCEPTED")}",
       "{training} | {oak}",
       "{lunch} | {oak}",
     ])
-    expect list_march([sales, board, review, training, lunch], [bookings]) == found([
+    result = roomcheck(unnamed([sales, board, review, training, lunch]), [bookings], "--list")
+    expect result == found([
       `2027-03-02 book "Sales" (Oak; Elm), 10:00-11:00`,
       `2027-03-03 book "Board" (Ash, Floor 2), 10:00-11:00`,
     ])
@@ -988,10 +980,11 @@ test "a booking with no place of its own is declined by its calendar's parts" wi
     (sales, declined) = ("SUMMARY:Sales | {on(2)}", attendee("ROOM", "Floor 2, Ash", "DECLINED"))
     for place in ["", "Zoom"] {
       held = ["{sales} | LOCATION:{place} | {declined}"]
-      expect list_march([sales], [samples.named("Ash, Floor 2", held)])
+      expect roomcheck(unnamed([sales]), [named("Ash, Floor 2", held)], "--list")
         == found([`2027-03-02 book "Sales", 10:00-11:00`])
-      expect list_march([sales], [samples.named("Oak, Floor 2", held)]) == CommandResult {}
-      expect list_march([sales], [samples.named("", held)]) == CommandResult {}
+      result = roomcheck(unnamed([sales]), [named("Oak, Floor 2", held)], "--list")
+      expect result == CommandResult {}
+      expect roomcheck(unnamed([sales]), [unnamed(held)], "--list") == CommandResult {}
     }
   })
 }
@@ -1000,11 +993,10 @@ const workshop = "UID:w | SUMMARY:Workshop | {from("02T0900", "3H")}"
 
 test "the booking to extend is the one next to the missing time" with scenarios {
   with_tool(() => {
-    meetings = samples.named("", [workshop, "UID:b | SUMMARY:Board | {on(2)}"])
-    oak = samples.named("Oak", ["UID:b1 | SUMMARY:Workshop | {from("02T0900")}"])
-    elm = samples.named("Elm", ["UID:b2 | SUMMARY:Workshop | {on(2)}"])
-    write_file("rooms.txt", "8 Oak\n4 Elm\n")
-    expect run_march(meetings, [oak, elm], "--rooms rooms.txt") == found([
+    meetings = unnamed([workshop, "UID:b | SUMMARY:Board | {on(2)}"])
+    oak = named("Oak", ["UID:b1 | SUMMARY:Workshop | {from("02T0900")}"])
+    elm = named("Elm", ["UID:b2 | SUMMARY:Workshop | {on(2)}"])
+    expect roomcheck(meetings, [oak, elm], rooms: "8 Oak\n4 Elm\n") == found([
       march_heading,
       "Compared 2 meetings with 2 bookings.",
       "",
@@ -1021,13 +1013,13 @@ test "the booking to extend is the one next to the missing time" with scenarios 
 
 test "a meeting is to be booked if no booking is next to all its missing time" with scenarios {
   with_tool(() => {
-    meetings = ["{workshop} | LOCATION:Oak"]
-    oak = samples.named("Oak", [
+    meetings = unnamed(["{workshop} | LOCATION:Oak"])
+    oak = named("Oak", [
       "UID:b1 | SUMMARY:Setup | {from("02T0930", "30M")}",
       "UID:b2 | SUMMARY:Talks | {on(2)}",
     ])
     advice = `"Workshop" (Oak), 09:00-12:00: no room for 09:00-09:30 and 11:00-12:00`
-    expect run_march(samples.named("", meetings), [oak]) == found([
+    expect roomcheck(meetings, [oak]) == found([
       march_heading,
       "Compared 1 meeting with 2 bookings.",
       "",
@@ -1037,7 +1029,7 @@ test "a meeting is to be booked if no booking is next to all its missing time" w
     ])
 
     // Its own room comes first, as for any meeting that's to be booked.
-    expect offer_march(meetings, [oak, samples.named("Elm", [])], "4 Elm\n8 Oak")
+    expect roomcheck(meetings, [oak, named("Elm", [])], "--list", rooms: "4 Elm\n8 Oak")
       == found(["2027-03-02 book {advice}; take Oak"])
   })
 }

@@ -30,18 +30,23 @@ pub fn at(text: Str) -> Int { (values.parse_stamp(text) else panic("that's a tim
 // An event's lines may be separated by " | ".
 pub fn event(lines: Str) -> Text { block("VEVENT", lines) }
 
+fn name_line(name: Str) -> Text {
+  if name.is_empty() { "" } else { "X-WR-CALNAME:{name}\n" }
+}
+
 // An export of these events, with the tables for London and New York.
-pub fn calendar(events: [Text]) -> Text {
-  export(events.map(lines => event(lines)) + [london(), new_york()])
+pub fn zoned(events: [Text], name: Str = "") -> Text {
+  export([name_line(name)] + events.map(lines => event(lines)) + [london(), new_york()])
 }
 
 pub fn day(text: Str) -> Int { at(text) / 86_400 }
 
 // An export of these events with no tables, which is much quicker to read. It may have a name.
 pub fn named(name: Str, events: [Text]) -> Text {
-  heading = if name.is_empty() { "" } else { "X-WR-CALNAME:{name}\n" }
-  export([heading] + events.map(lines => event(lines)))
+  export([name_line(name)] + events.map(lines => event(lines)))
 }
+
+pub fn unnamed(events: [Text]) -> Text { named("", events) }
 
 // An attendee's line. Its answer is a PARTSTAT.
 pub fn attendee(kind: Str, name: Str, answer: Str) -> Text {
