@@ -15,7 +15,7 @@ fn Wish.own_rooms(self) -> List<Size> {
 
 fn hour(start: Int) -> Span { Span { start, end: start + 1 } }
 
-// The ticket's two rounds, with a list of the hours that are taken in each room.
+// The two rounds of offers as NOTES.md gives them, with a list of the hours that are taken.
 fn plainly(wishes: [Wish], findings: [List<Size>], seats: [Few], holds: Holds) -> List<Grant> {
   var taken = holds.map(((room, start)) => (Int(room), Int(start)))
   var grants = List.filled(wishes.size, Grant {})

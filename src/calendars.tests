@@ -1,23 +1,19 @@
 // These read whole exports, since a change may be in another VCALENDAR than its series.
-import ./office { Export }
+import ./office { Refusal }
+import ./offices { office_of }
 import ./samples { at, attendee }
 
 const march = Span { start: at("20270301"), end: at("20270401") }
 
-fn exported(text: Str) -> Export { Export { name: "x", bytes: copy text.bytes } }
-
-fn meetings_in(text: Str) -> List<Occurrence> {
-  office.read(exported(text), [], none).meetings_in(march)
-}
+fn meetings_in(text: Str) -> List<Occurrence> { office_of(text).meetings_in(march) }
 
 fn bookings_in(text: Str) -> List<Occurrence> {
-  office.read(exported(samples.export([])), [exported(text)], none).bookings_in(march)
+  office_of(samples.unnamed([]), [text]).bookings_in(march)
 }
 
 // The events in one VCALENDAR, or in one each.
 fn laid_out(name: Str, events: [Text], are_apart: Bool) -> Text {
-  if not are_apart { return samples.named(name, events) }
-  events.map(lines => samples.named(name, [lines])).join("")
+  if are_apart { samples.one_by_one(events, name) } else { samples.named(name, events) }
 }
 
 const daily = "UID:p | DTSTART:20270301T100000Z | DURATION:PT1H | RRULE:FREQ=DAILY;COUNT=5"
@@ -152,7 +148,7 @@ test "tied versions of a booking are refused just when one is declined and the o
   if versions[0].plain_lines(series, calendar) == versions[1].plain_lines(series, calendar) {
     expect bookings_in(export) == bookings_in(samples.named(calendar.text, before + [tied[0]]))
   } else {
-    expect bookings_in(export) fails office.Refusal.invalid("x", Invalid { .. })
+    expect bookings_in(export) fails Refusal.invalid("b0", Invalid { .. })
   }
 }
 
@@ -169,7 +165,7 @@ test "a tie is refused if it decides whether a change to another room was declin
   expect bookings_in(samples.named("Oak", versions)).size == 5
   expect bookings_in(
     samples.named("Oak", versions + ["{change_of(2)} | LOCATION:Elm"])
-  ) fails office.Refusal.invalid("x", Invalid { line: 10, .. })
+  ) fails Refusal.invalid("b0", Invalid { line: 10, .. })
 }
 
 // A line that makes an event repeat, and the same in other words.
@@ -239,21 +235,21 @@ fn refused_line(export: Str, are_bookings: Bool = false) -> Int? {
 
 test "a change may be given twice with a copy of its series' rule" {
   change = "{change_of(2)} | RRULE:FREQ=DAILY;COUNT=5"
-  expect meetings_in(samples.named("", [daily, change, change])).size == 5
+  expect meetings_in(samples.unnamed([daily, change, change])).size == 5
 }
 
 test "a change's rule isn't a copy for being in another version of its series" {
   shorter = daily.replace("COUNT=5", "COUNT=3")
-  own = samples.named("", ["RRULE:FREQ=DAILY;COUNT=5 | {change_of(2)}", shorter])
-  expect refused_line(own + samples.named("", [daily])) == 3
+  own = samples.unnamed(["RRULE:FREQ=DAILY;COUNT=5 | {change_of(2)}", shorter])
+  expect refused_line(own + samples.unnamed([daily])) == 3
 }
 
 test "a change to this and later occurrences is refused for dates or a rule of its own" {
   range = change_of(2).replace("-ID", "-ID;RANGE=THISANDFUTURE")
-  expect refused_line(samples.named("", ["RDATE:20270320 | {range}", daily])) == 3
+  expect refused_line(samples.unnamed(["RDATE:20270320 | {range}", daily])) == 3
   reason = "RECURRENCE-ID has RANGE=THISANDFUTURE, which can't go with the RRULE at line 3"
-  expect meetings_in(samples.named("", [
-    "RRULE:FREQ=WEEKLY | {range}",
-    daily,
-  ])) fails office.Refusal.invalid("x", Invalid { line: 5, reason })
+  expect meetings_in(samples.unnamed(["RRULE:FREQ=WEEKLY | {range}", daily])) fails Refusal.invalid(
+    "m",
+    Invalid { line: 5, reason },
+  )
 }

@@ -1,22 +1,21 @@
 import ./findings { Action }
 import ./labels { Label }
-import ./office { Export }
-import ./samples { at, day }
-import ./sketches { Name, Sketch }
+import ./offices { compared, march_9, office_of }
+import ./samples { at, day, long_ago, named, on, one_by_one, unnamed, zoned }
+import ./sketches { Name, Sketch, Sketches, export_of }
 
-fn compared(meetings: [Text], bookings: [Text]) -> Comparison {
-  both = office.read(
-    Export { name: "m", bytes: samples.zoned(meetings).into_bytes() },
-    [Export { name: "b", bytes: samples.zoned(bookings).into_bytes() }],
-    "London",
-  )
+// Compares these events over March and April 2027, when the clocks change, for an office in London.
+fn in_spring(meetings: [Text], bookings: [Text]) -> Comparison {
+  both = office_of(zoned(meetings), [zoned(bookings)], "London")
   compare(both, Period { first: day("20270301"), last: day("20270430") }, true)
 }
 
-fn from(start: Str, zone: Str = "London") -> Text { "DTSTART;TZID={zone}:{start} | DURATION:PT1H" }
+fn local_hour(start: Str, zone: Str = "London") -> Text {
+  "DTSTART;TZID={zone}:{start} | DURATION:PT1H"
+}
 
 test "differently written series agree" {
-  first = from("20270309T100000")
+  first = local_hour("20270309T100000")
   in_utc = "DTSTART:20270309T100000Z | DTEND:20270309T110000Z"
   weekly = "{first} | RRULE:FREQ=WEEKLY"
 
@@ -24,62 +23,56 @@ test "differently written series agree" {
   ways: List<List<Text>> = [
     ["{weekly};INTERVAL=2"],
     [
-      "{from("20200107T100000")} | RRULE:FREQ=DAILY;INTERVAL=14;UNTIL=20270101",
+      "{local_hour("20200107T100000")} | RRULE:FREQ=DAILY;INTERVAL=14;UNTIL=20270101",
       "{first} | RRULE:FREQ=DAILY;INTERVAL=14",
     ],
     ["{weekly};COUNT=7 | EXDATE:20270316T100000Z,20270330T090000Z,20270413T090000Z"],
     ["{in_utc} | RDATE:20270323T100000Z,20270406T090000Z,20270420T090000Z"],
     [
       "{first} | RRULE:FREQ=MONTHLY;BYDAY=2TU,4TU;COUNT=2",
-      "{from("20270406T050000", "New York")} | RRULE:FREQ=MONTHLY;BYMONTHDAY=6,20",
+      "{local_hour("20270406T050000", "New York")} | RRULE:FREQ=MONTHLY;BYMONTHDAY=6,20",
     ],
     [
       "UID:a | {weekly};INTERVAL=3;COUNT=3",
-      "UID:a | RECURRENCE-ID:20270330T090000Z | {from("20270323T100000")}",
-      from("20270406T100000"),
+      "UID:a | RECURRENCE-ID:20270330T090000Z | {local_hour("20270323T100000")}",
+      local_hour("20270406T100000"),
     ],
   ]
 
   meetings = ways[each(0..ways.size)]
   bookings = ways[each(0..ways.size)]
-  result = compared(meetings, bookings)
+  result = in_spring(meetings, bookings)
   expect result.mismatches.is_empty() and result.meeting_count == 4 and result.booking_count == 4
 }
 
 test "series in two zones part for the weeks between their clock changes" {
-  result = compared(
-    ["{from("20270302T050000", "New York")} | RRULE:FREQ=WEEKLY"],
-    ["{from("20270302T100000")} | RRULE:FREQ=WEEKLY"],
+  result = in_spring(
+    ["{local_hour("20270302T050000", "New York")} | RRULE:FREQ=WEEKLY"],
+    ["{local_hour("20270302T100000")} | RRULE:FREQ=WEEKLY"],
   )
   starts = ["20270316T090000", "20270323T090000", "20270316T100000", "20270323T100000"]
   expect result.mismatches.map(it => it.occurrence.span.start) == starts.map(start => at(start))
 }
 
 test "a booking isn't released when its meeting is just outside the period" {
-  result = compared(
-    ["SUMMARY:Launch | {from("20270501T000000")}"],
+  result = in_spring(
+    ["SUMMARY:Launch | {local_hour("20270501T000000")}"],
     ["SUMMARY:Launch | DTSTART:20270430T230000 | DURATION:PT2H"],
   )
   expect result.mismatches.size == 1 and result.mismatches[0].problem is :spare(_)
 }
 
 test "a room is known even if it has no booking near the period" {
-  start = from("20270309T100000")
-  bookings = ["LOCATION:Elm | {start}", "LOCATION:Oak | {from("20200107T100000")}"]
-  expect compared(["LOCATION:Oak | {start}"], bookings).mismatches.size == 2
+  start = local_hour("20270309T100000")
+  bookings = ["LOCATION:Elm | {start}", "LOCATION:Oak | {local_hour("20200107T100000")}"]
+  expect in_spring(["LOCATION:Oak | {start}"], bookings).mismatches.size == 2
 }
 
 test "copies of an invitation count once, and a reminder doesn't count" {
-  start = from("20270309T100000")
-  meetings = samples.zoned(["UID:a | {start}", "DTSTART:20270309T100000Z"]).repeat(2)
-  both = office.read(Export { name: "m", bytes: meetings.into_bytes() }, [], none)
-  result = compare(both, Period { first: day("20270309"), last: day("20270309") }, true)
+  start = local_hour("20270309T100000")
+  meetings = zoned(["UID:a | {start}", "DTSTART:20270309T100000Z"]).repeat(2)
+  result = compared(meetings, [], march_9)
   expect result.meeting_count == 1 and result.mismatches.size == 1 and result.left_out == 2
-}
-
-// This is much quicker to read than an export with tables.
-fn without_zones(name: Str, events: [Text]) -> Export {
-  Export { name, bytes: samples.export(events.map(lines => samples.event(lines))).into_bytes() }
 }
 
 // A meeting's place and its booking's, which don't contradict each other.
@@ -94,35 +87,15 @@ table Places | meeting: Str | booking: Str {
 test "simultaneous meetings agree with their bookings, whichever of them say the room" {
   all = [each(Places.all), each(Places.all), each(Places.all)]
   title = each("", "Plan")
-  start = "SUMMARY:{title} | DTSTART:20270309T100000Z | DURATION:PT1H"
-  long_ago = "LOCATION:Oak | DTSTART:20200107T100000Z"
+  start = "SUMMARY:{title} | {on(9)}"
   meetings = all.map(it => "LOCATION:{it.meeting} | {start}")
-  bookings = all.map(it => "LOCATION:{it.booking} | {start}") + [long_ago]
-  both = office.read(without_zones("m", meetings), [without_zones("b", bookings)], none)
-  result = compare(both, Period { first: day("20270309"), last: day("20270309") }, true)
+  bookings = all.map(it => "LOCATION:{it.booking} | {start}") + [long_ago("Oak")]
+  result = compared(unnamed(meetings), [unnamed(bookings)], march_9)
   expect result.mismatches == [] and result.meeting_count == 3
 }
 
-type Sketches = List<Sketch> where it.size <= 8
-
-// Each is in its own calendar, since they may share a UID.
-fn export_of(name: Str, all: [Sketch]) -> Export {
-  calendars = all.map(it => {
-    names = "SUMMARY:{it.title.text} | LOCATION:{it.place.room} | UID:{it.uid.text}"
-    times = "DTSTART:20270309T0{it.start}0000Z | DURATION:PT{it.length}H"
-    samples.export([samples.event("{names} | {times}")])
-  })
-
-  Export { name, bytes: (samples.export([]) + calendars.join("")).into_bytes() }
-}
-
-fn comparison_of(meetings: [Sketch], bookings: [Sketch], skip: [Text]) -> Comparison {
-  both = office.read(export_of("m", meetings), [export_of("b", bookings)], none)
-  compare(both, Period { first: day("20270309"), last: day("20270309") }, true, skip: skip)
-}
-
 fn mismatches_of(meetings: [Sketch], bookings: [Sketch], skip: [Text] = []) -> List<Mismatch> {
-  comparison_of(meetings, bookings, skip).mismatches
+  compared(export_of(meetings), [export_of(bookings)], march_9, skip: skip).mismatches
 }
 
 test "the order of the events changes nothing" (meetings: Sketches, bookings: Sketches) {
@@ -136,7 +109,7 @@ test "an invitation is skipped only if all its copies are" {
   copies = [busy, Sketch { ..busy, title: :second }]
   (skipped, other) = each(("a", "b"), ("b", "a"))
   expect mismatches_of(copies, [], [skipped]).map(it => copy it.occurrence.label.title) == [other]
-  result = comparison_of(copies, [], ["a", "b"])
+  result = compared(export_of(copies), [export_of([])], march_9, skip: ["a", "b"])
   expect result.mismatches == [] and result.meeting_count == 0 and result.skipped_count == 1
 }
 
@@ -153,8 +126,12 @@ test "a meeting and a booking pair just when some copies of them share a title" 
 ) {
   meeting = Sketch { start: 1, length: 1, title: :missing, place: :missing, uid: :first }
   booking = Sketch { ..meeting, length: 2, uid: :second }
-  result =
-    comparison_of(copies_of(meeting, of_meeting), copies_of(booking, of_booking), [copy skip.text])
+  result = compared(
+    export_of(copies_of(meeting, of_meeting)),
+    [export_of(copies_of(booking, of_booking))],
+    march_9,
+    skip: [copy skip.text],
+  )
   expect result.meeting_count + result.skipped_count == 1 and result.booking_count == 1
   expect result.mismatches.any(it => it.problem is :unused)
     != of_meeting.any(title => title != :missing and of_booking.has(title))
@@ -173,33 +150,34 @@ test "skipping loses no other meeting, and equal calendars still agree" (drawn: 
   // Some of the invitations get a copy under another title.
   all = drawn + drawn.filter(it => it.uid == :first).map(it => Sketch { ..it, title: :second })
   others = all.filter(it => it.title != :first)
-  result = comparison_of(all, [], ["a"])
+  result = compared(export_of(all), [export_of([])], march_9, skip: ["a"])
   (told, expected) = (as_shown(result.mismatches), as_shown(mismatches_of(others, [])))
   expect (told + expected).all(it => {
     told.count(other => other == it) == expected.count(other => other == it)
   })
 
   expect result.meeting_count == result.mismatches.size
-  expect result.meeting_count + result.skipped_count == comparison_of(all, [], []).meeting_count
+  expect result.meeting_count + result.skipped_count
+    == compared(export_of(all), [export_of([])], march_9).meeting_count
   expect mismatches_of(all, all.reversed(), ["a"]) == []
 }
 
 test "a booking of no length is counted as left out, if it's in the period" {
-  result = compared([], ["DTSTART:20270309T100000Z", "DTSTART:20270228T100000Z"])
+  result = in_spring([], ["DTSTART:20270309T100000Z", "DTSTART:20270228T100000Z"])
   expect result.mismatches.is_empty() and result.booking_count == 0 and result.left_out == 1
 }
 
-fn held_in(place: Str) -> Text { "LOCATION:{place} | {from("20270309T100000")}" }
+fn held_in(place: Str) -> Text { "LOCATION:{place} | {local_hour("20270309T100000")}" }
 
 test "a meeting keeps the rooms that it lists, with commas in their names or in another order" {
   both = held_in("Oak, Floor 2; Elm, Floor 2")
-  expect compared([both], [held_in("Oak, Floor 2"), held_in("Elm, Floor 2")]).mismatches == []
-  expect compared([held_in("Oak, Elm")], [held_in("Elm; Oak")]).paired_by_time_alone == 0
+  expect in_spring([both], [held_in("Oak, Floor 2"), held_in("Elm, Floor 2")]).mismatches == []
+  expect in_spring([held_in("Oak, Elm")], [held_in("Elm; Oak")]).paired_by_time_alone == 0
 }
 
 test "an online meeting doesn't use a room whose booking is online too" {
-  call = "LOCATION:Microsoft Teams Meeting | {from("20270309T103000")}"
-  result = compared([call], [held_in("Microsoft Teams Meeting; Oak")])
+  call = "LOCATION:Microsoft Teams Meeting | {local_hour("20270309T103000")}"
+  result = in_spring([call], [held_in("Microsoft Teams Meeting; Oak")])
   expect result.mismatches.map(it => it.problem) == [:no_room, :unused]
 }
 
@@ -207,16 +185,12 @@ test "an online meeting doesn't use a room whose booking is online too" {
 // Ash's own calendar.
 fn found_with(words: Str, meetings: [Sketch], bookings: [Sketch]) -> List<(Span, Action)> {
   exports = [meetings, bookings].map(all => {
-    events = all.map(it => {
-      times = "DTSTART:20270309T0{it.start}0000Z | DURATION:PT{it.length}H"
-      samples.event("SUMMARY:{it.title.text} | LOCATION:{words}{it.place.room} | {times}")
-    })
-
-    Export { name: "", bytes: samples.export(events + ["X-WR-CALNAME:Ash\n"]).into_bytes() }
+    named("Ash", all.map(it => {
+      "SUMMARY:{it.title.text} | LOCATION:{words}{it.place.room} | {it.times()}"
+    }))
   })
 
-  both = office.read(exports[0], [exports[1]], none)
-  result = compare(both, Period { first: day("20270309"), last: day("20270309") }, true)
+  result = compared(exports[0], [exports[1]], march_9)
   result.mismatches.map(it => (it.occurrence.span, findings.action_for(it)))
 }
 
@@ -228,19 +202,9 @@ test "holding every meeting online too changes nothing" (meetings: Sketches, boo
 const plans =
   "UID:p | LOCATION:Oak | DTSTART:20270301T100000Z | DURATION:PT1H | RRULE:FREQ=DAILY;COUNT=5"
 
-// An export with a VCALENDAR for each event.
-fn one_by_one(events: [Text]) -> Export {
-  Export { name: "apart", bytes: events.flat_map(lines => without_zones("", [lines]).bytes) }
-}
-
-fn in_march(meetings: Export, bookings: [Export]) -> Comparison {
-  both = office.read(meetings, bookings, none)
-  compare(both, Period { first: day("20270301"), last: day("20270331") }, true)
-}
-
 test "an occurrence may be cancelled in a VCALENDAR of its own" {
   meetings = one_by_one([plans, "UID:p | RECURRENCE-ID:20270302T100000Z | STATUS:CANCELLED"])
-  result = in_march(meetings, [without_zones("b", [plans])])
+  result = compared(meetings, [unnamed([plans])])
   expect result.mismatches.map(it => it.problem) == [:unused]
 }
 
@@ -259,23 +223,20 @@ test "a series is the same in one VCALENDAR as in one for each event" (changes: 
     events.push("UID:p | RECURRENCE-ID:2027030{index + 1}T100000Z | {change.lines}")
   }
 
-  (together, apart) =
-    (without_zones("together", events), one_by_one(each(events, events.reversed())))
-  result = if each(true, false) { in_march(together, [apart]) } else { in_march(apart, [together]) }
+  (together, apart) = (unnamed(events), one_by_one(each(events, events.reversed())))
+  result = if each(true, false) { compared(together, [apart]) } else { compared(apart, [together]) }
   expect result.mismatches == [] and result.meeting_count == result.booking_count
 }
 
 test "a change in one room's calendar leaves another room's booking alone" {
   moved = "UID:p | RECURRENCE-ID:20270302T100000Z | DURATION:PT1H | LOCATION:Elm"
-  named = samples.export(["X-WR-CALNAME:Oak\n", samples.event(plans)])
-    + samples.export(["X-WR-CALNAME:Elm\n", samples.event(moved)])
-  bookings: List<Export> = if each(true, false) {
-    [Export { name: "both", bytes: named.into_bytes() }]
+  bookings: List<Text> = if each(true, false) {
+    [named("Oak", [plans]) + named("Elm", [moved])]
   } else {
-    [without_zones("oak", [plans]), without_zones("elm", [moved])]
+    [unnamed([plans]), unnamed([moved])]
   }
 
-  result = in_march(without_zones("m", [plans, moved]), bookings)
+  result = compared(unnamed([plans, moved]), bookings)
   expect result.mismatches.map(it => (findings.action_for(it), copy it.occurrence.label.place))
     == [(:check, "Oak")]
 }
@@ -302,18 +263,17 @@ table Mention    | is_booked: Bool {
 }
 
 fn Mention.export(self, place: Str) -> Text {
-  long_ago = "UID:old | DTSTART:20200107T100000Z | DURATION:PT1H"
+  past = "UID:old | DTSTART:20200107T100000Z | DURATION:PT1H"
   change = "UID:old | RECURRENCE-ID:20200107T100000Z"
   match self {
-    :location => samples.named("", ["{long_ago} | LOCATION:{place.upper_ascii()}"])
-    :calendar => samples.named(place, [long_ago])
-    :moved_to => samples.named("", ["{long_ago} | LOCATION:Yew", "{change} | LOCATION:{place}"])
-    :moved_alone => samples.named("", ["{long_ago} | LOCATION:{place} | STATUS:CANCELLED", change])
-    :in_list => samples.named(place, ["{long_ago} | LOCATION:{place}; tea"])
-    :empty_calendar => samples.named(place, [])
-    :cancelled => samples.named(place, ["{long_ago} | STATUS:CANCELLED"])
-    :declined =>
-      samples.named(place, ["{long_ago} | {samples.attendee("ROOM", place, "DECLINED")}"])
+    :location => unnamed(["{past} | LOCATION:{place.upper_ascii()}"])
+    :calendar => named(place, [past])
+    :moved_to => unnamed(["{past} | LOCATION:Yew", "{change} | LOCATION:{place}"])
+    :moved_alone => unnamed(["{past} | LOCATION:{place} | STATUS:CANCELLED", change])
+    :in_list => named(place, ["{past} | LOCATION:{place}; tea"])
+    :empty_calendar => named(place, [])
+    :cancelled => named(place, ["{past} | STATUS:CANCELLED"])
+    :declined => named(place, ["{past} | {samples.attendee("ROOM", place, "DECLINED")}"])
   }
 }
 
@@ -327,15 +287,10 @@ test "two lists agree just when both have some booking's whole place" (
   mentions: Mentions,
 ) {
   // Neither place is the other's, or a part of it.
-  start = "DTSTART:20270309T100000Z | DURATION:PT1H"
-  meetings = without_zones("m", ["LOCATION:{listed(wanted)}; catering | {start}"])
-  var bookings: List<Export> = [without_zones("b", ["LOCATION:laptop; {listed(booked)} | {start}"])]
-  for at, (part, mention) in mentions {
-    bookings.push(Export { name: "{at}", bytes: mention.export(part.text).into_bytes() })
-  }
-
-  both = office.read(meetings, bookings, none)
-  result = compare(both, Period { first: day("20270309"), last: day("20270309") }, false)
+  meetings = unnamed(["LOCATION:{listed(wanted)}; catering | {on(9)}"])
+  var bookings: List<Text> = [unnamed(["LOCATION:laptop; {listed(booked)} | {on(9)}"])]
+  for (part, mention) in mentions { bookings.push(mention.export(part.text)) }
+  result = compared(meetings, bookings, march_9, is_strict: true)
   is_shared = mentions.any(((part, how)) => how.is_booked and wanted.has(part) and booked.has(part))
   expect result.mismatches.size == if is_shared { 0 } else { 2 }
 }
@@ -364,7 +319,7 @@ type Holds = List<Held> where it.size <= 8
 fn Held.times(self) -> Text { "DTSTART:20270309T100000Z | DURATION:PT{1 + Int(@is_long)}H" }
 
 // Each booking's UID is its position, if it has one.
-fn by_desk(all: [Held]) -> List<Export> {
+fn by_desk(all: [Held]) -> List<Text> {
   Desk.all.map(desk => {
     var events = List<Text>()
     for at, it in all {
@@ -373,7 +328,7 @@ fn by_desk(all: [Held]) -> List<Export> {
       events.push("{names} | {it.times()}{if it.has_uid { " | UID:{at}" } else { "" }}")
     }
 
-    Export { name: desk.name, bytes: samples.named(desk.title, events).into_bytes() }
+    named(desk.title, events)
   })
 }
 
@@ -387,16 +342,15 @@ fn bookings_among(all: [Held]) -> Int {
 }
 
 test "a booking counts once however many of its rooms' calendars have it" (all: Holds) {
-  result = in_march(without_zones("m", []), by_desk(all))
+  result = compared(unnamed([]), by_desk(all))
   expect result.booking_count == bookings_among(all)
-  expect in_march(without_zones("m", []), by_desk(all).reversed()) == result
+  expect compared(unnamed([]), by_desk(all).reversed()) == result
 }
 
 test "a meeting with only a booking's UID keeps it, whichever calendar that's from" (all: Holds) {
   for at, it in all {
     if not it.has_uid { continue }
-    both = office.read(without_zones("m", ["UID:{at} | {it.times()}"]), by_desk(all), none)
-    result = compare(both, Period { first: day("20270309"), last: day("20270309") }, false)
+    result = compared(unnamed(["UID:{at} | {it.times()}"]), by_desk(all), march_9, is_strict: true)
     expect result.mismatches.map(other => other.problem)
       == List.filled(bookings_among(all) - 1, Problem.unused)
   }
@@ -408,11 +362,8 @@ fn hall(uid: Str, title: Str = "Town hall", place: Str = "Oak, Elm") -> Text {
 
 // The problems with these meetings, and these bookings in Oak's and Elm's calendars.
 fn in_halls(meetings: [Text], oak: [Text], elm: [Text]) -> List<Problem> {
-  exports = [("Oak", oak), ("Elm", elm)].map(((name, events)) => {
-    Export { name, bytes: samples.named(name, events).into_bytes() }
-  })
-
-  in_march(without_zones("m", meetings), exports).mismatches.map(it => it.problem)
+  exports = [named("Oak", oak), named("Elm", elm)]
+  compared(unnamed(meetings), exports).mismatches.map(it => it.problem)
 }
 
 test "a booking of two rooms serves meetings in turn, each by another of its UIDs" {
@@ -435,24 +386,23 @@ test "an invitation that both rooms have doesn't hide a double in one of them" {
 
 test "a copy in another calendar, with another title, doesn't keep two rooms' bookings apart" {
   exports = [
-    ("Oak", hall("o")),
-    ("Elm", hall("e")),
-    ("All rooms", hall(each("o", "e"), "Busy")),
-  ].map(((name, event)) => Export { name, bytes: samples.named(name, [event]).into_bytes() })
-  expect in_march(without_zones("m", []), exports).booking_count == 1
+    named("Oak", [hall("o")]),
+    named("Elm", [hall("e")]),
+    named("All rooms", [hall(each("o", "e"), "Busy")]),
+  ]
+  expect compared(unnamed([]), exports).booking_count == 1
 }
 
 test "a meeting with only a booking's title keeps it, whichever copy has that" (all: Holds) {
   // Each is a copy of one invitation, so those that list the same rooms count as one.
   exports = all.map(it => {
     event = hall("b", if it.is_party { "Party" } else { "Talk" }, it.hall.text)
-    Export { name: it.desk.name, bytes: samples.named(it.desk.title, [event]).into_bytes() }
+    named(it.desk.title, [event])
   })
 
   parties = Set.of(all.filter(it => it.is_party).map(it => copy it.hall.rooms)).size
   meetings = List.filled(parties, hall("", "Party", ""))
-  both = office.read(without_zones("m", meetings), exports, none)
-  result = compare(both, Period { first: day("20270309"), last: day("20270309") }, false)
+  result = compared(unnamed(meetings), exports, march_9, is_strict: true)
   expect not result.mismatches.any(it => it.problem is :no_room)
 }
 
@@ -469,21 +419,17 @@ const london_rooms: List<Text> = [
   "Ash, Floor 2, London",
 ]
 
-fn Sketch.times(self) -> Text { "DTSTART:20270309T0{@start}0000Z | DURATION:PT{@length}H" }
-
 // Compares meetings at this place with bookings that share no UID or title with them. A booking's
 // place says which of the London rooms has it.
 fn in_london(place: Str, meetings: [Sketch], bookings: [Sketch]) -> List<Mismatch> {
   exports = Name.all.map(room => {
-    name = london_rooms[Int(room)]
-    events = bookings.filter(it => it.place == room).map(it => it.times())
-    Export { name, bytes: samples.named(name, events).into_bytes() }
+    named(london_rooms[Int(room)], bookings.filter(it => it.place == room).map(it => it.times()))
   })
 
   events = meetings.map(it => "LOCATION:{place} | {it.times()}")
-  both = office.read(without_zones("m", events), exports, none)
+  both = office_of(unnamed(events), exports)
   listed = rooms.read(london_rooms.map(name => "4 {name}\n").join(""), both)
-  compare(both, Period { first: day("20270309"), last: day("20270309") }, true, listed).mismatches
+  compare(both, march_9, true, listed).mismatches
 }
 
 test "meetings at a site keep one of its rooms each" (

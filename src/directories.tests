@@ -1,14 +1,13 @@
-import ./expansions { Period }
-import ./office { Export }
-import ./samples { day }
+import ./expansions
+import ./offices { march, office_of }
+import ./samples
 
 // The rooms of each booking in March 2027, in order. Each calendar has a name and one booking.
 fn rooms_among(calendars: [(Str, Text)], file: Str = "4 Oak\n4 Elm\n4 Ash") -> List<Text> {
   text = calendars.map(((name, event)) => samples.named(name, [event])).join("")
-    + ["Oak", "Elm", "Ash"].map(name => samples.named(name, [])).join("")
-  meetings = Export { name: "m", bytes: samples.export([]).into_bytes() }
-  both = office.read(meetings, [Export { name: "b", bytes: text.into_bytes() }], none)
-  all = expansions.expand(both, Period { first: day("20270301"), last: day("20270331") })
+    + samples.empty_rooms(["Oak", "Elm", "Ash"]).join("")
+  both = office_of(samples.unnamed([]), [text])
+  all = expansions.expand(both, march)
   listed = rooms.read(file, both)
   directory = Directory(listed, both, all.known)
   all.bookings.map(it => directory.rooms_of(it).map(at => listed[at].label.place).join(" + "))

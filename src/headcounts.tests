@@ -1,12 +1,11 @@
-import ./expansions { Period }
-import ./office { Export }
-import ./samples { attendee, day }
+import ./expansions
+import ./offices { march, office_of }
+import ./samples { attendee }
 
 // The size of each meeting in March 2027, in order. Each list of events is a VCALENDAR.
 fn sizes_in(calendars: [List<Text>]) -> List<Int> {
-  text = calendars.map(events => samples.named("", events)).join("")
-  both = office.read(Export { name: "m", bytes: text.into_bytes() }, [], none)
-  all = expansions.expand(both, Period { first: day("20270301"), last: day("20270331") })
+  both = office_of(calendars.map(events => samples.unnamed(events)).join(""))
+  all = expansions.expand(both, march)
   of(all.meetings, both.gatherings_in(all.known)).map(count => Int(count))
 }
 

@@ -1,7 +1,10 @@
 // These tests run the real main on a simulated machine.
 import server/scenarios { CommandResult, run_command, write_file }
 import ./command { found, march_heading, roomcheck, trouble, with_tool }
-import ./samples { attendee, named, people, unnamed, zoned }
+import ./offices { office_of }
+import ./samples {
+  attendee, empty_rooms, from, long_ago, named, on, people, unnamed, weekly, zoned,
+}
 
 const april_30 = "2027-04-30"
 
@@ -158,8 +161,7 @@ test "a damaged export is refused or compared, and never crashes" (position: u16
 
   // A digit that becomes another usually leaves the file valid, and so reaches further in.
   bytes[at] = if bytes[at].is_digit() { '0' + new_byte % 10 } else { new_byte }
-  bookings = Export { name: "b", bytes: copy example_bookings }
-  both = office.read(Export { name: "m", bytes }, [bookings], none) catch _ { return }
+  both = office_of(bytes, [example_bookings.utf8_lossy()]) catch _ { return }
   period = Period { first: samples.day("20270101"), last: samples.day("20270630") }
   result = comparison.compare(both, period, allows_time_alone: true)
   expect report.as_list(result, both.zone).lines().size == result.mismatches.size
@@ -193,11 +195,6 @@ test "a booking that's still there isn't said to have run out" with scenarios {
     expect result.stdout.lines()[0] == `2027-03-23 book "Call", 10:00-11:00`
   })
 }
-
-// From 10:00 to 11:00 on this day of March 2027.
-fn on(day: Int) -> Text { "DTSTART:202703{day.zero_pad(2)}T100000Z | DURATION:PT1H" }
-
-fn weekly(count: Int) -> Text { "RRULE:FREQ=WEEKLY;COUNT={count}" }
 
 test "a week that the room declined is to be booked, whatever others answer" with scenarios {
   with_tool(() => {
@@ -333,13 +330,6 @@ test "a list of rooms is refused with its line" with scenarios {
     expect roomcheck(meetings, [bookings], "--list --rooms x.txt")
       == trouble(`"x.txt": no such file or folder`)
   })
-}
-
-// From this day and time of March 2027, as in "02T1030", and for this long.
-fn from(start: Str, length: Str = "1H") -> Text { "DTSTART:202703{start}00Z | DURATION:PT{length}" }
-
-fn long_ago(place: Str) -> Text {
-  "SUMMARY:Old | LOCATION:{place} | DTSTART:20260601T100000Z | DURATION:PT1H"
 }
 
 test "a booking is extended while its room is free, and then another is offered" with scenarios {
@@ -490,8 +480,6 @@ test "an unused booking just outside the period still holds its room" with scena
       == found([`2027-03-31 book "Hackathon", 22:00-02:00 (+1 day); take Elm`])
   })
 }
-
-fn empty_rooms(names: [Str]) -> List<Text> { names.map(name => named(name, [])) }
 
 test "no room is free beyond the 31 days" with scenarios {
   with_tool(() => {

@@ -1,19 +1,14 @@
+import ./offices { office_of }
 import ./samples
-
-fn export_of(name: Str, starts: [Str]) -> Export {
-  blocks = starts.map(start => samples.event("DTSTART{start}"))
-  Export {
-    name,
-    bytes: samples.export(blocks + [samples.london(), samples.new_york()]).into_bytes(),
-  }
-}
 
 const in_london = ";TZID=London:20270105T090000"
 const in_new_york = ";TZID=New York:20270105T090000"
 const in_utc = ":20270105T090000Z"
 
+fn starting(starts: [Str]) -> Text { samples.zoned(starts.map(start => "DTSTART{start}")) }
+
 fn zone_for(meetings: [Str], bookings: [Str], given: Str? = none) -> Text {
-  read(export_of("m", meetings), [export_of("b", bookings)], given).zone.name
+  office_of(starting(meetings), [starting(bookings)], given).zone.name
 }
 
 test "the office is where most bookings are, or else most meetings, or else in UTC" {
@@ -28,36 +23,30 @@ test "a zone that's asked for needs a table" {
 }
 
 test "a refusal names the export" {
-  expect zone_for([in_utc], [":soon"]) fails Refusal.invalid("b", Invalid { line: 3, .. })
+  expect zone_for([in_utc], [":soon"]) fails Refusal.invalid("b0", Invalid { line: 3, .. })
 }
 
 test "an export of free and busy times isn't taken for an empty calendar" {
-  bytes = samples.export(["BEGIN:VFREEBUSY\nEND:VFREEBUSY\n"]).into_bytes()
-  expect read(Export { name: "m", bytes }, [], none) fails Refusal.invalid("m", Invalid {
-    line: 2,
-    ..,
-  })
+  export = samples.export(["BEGIN:VFREEBUSY\nEND:VFREEBUSY\n"])
+  expect office_of(export) fails Refusal.invalid("m", Invalid { line: 2, .. })
 }
 
 type Place = missing | oak | elm
 
 test "a calendar is a room's own unless it has bookings, and all are elsewhere" (all: List<Place>) {
   events = all.map(it => {
-    samples.event(
-      "DTSTART:20270105{if it is :missing { "" } else { " | LOCATION:{it.name}, Floor 2" }}"
-    )
+    "DTSTART:20270105{if it is :missing { "" } else { " | LOCATION:{it.name}, Floor 2" }}"
   })
 
-  bytes = samples.export(events + ["X-WR-CALNAME:Oak\n"]).into_bytes()
-  export = Export { name: "b", bytes }
-  expect read(export, [export], none).rooms().has("oak")
+  export = samples.named("Oak", events)
+  expect office_of(export, [export]).rooms().has("oak")
     == (all.is_empty() or all.any(it => it != :elm))
 }
 
 // London's table for one year, as programs write it that only cover their own events.
-fn london_in(year: Int) -> Export {
+fn london_in(year: Int) -> Text {
   table = samples.london().replace("1601", "{year}").replace("YEARLY", "YEARLY;UNTIL={year}1231")
-  Export { name: "{year}", bytes: samples.export([table]).into_bytes() }
+  samples.export([table])
 }
 
 fn summer_offset(office: Office, year: Int) -> Int {
@@ -66,8 +55,8 @@ fn summer_offset(office: Office, year: Int) -> Int {
 }
 
 test "the office's clocks still change if the first export's table ended years ago" {
-  whole = export_of("b", [in_london])
-  expect summer_offset(read(whole, [london_in(2020), whole], none), 2027) == 3600
+  whole = starting([in_london])
+  expect summer_offset(office_of(whole, [london_in(2020), whole]), 2027) == 3600
 }
 
 type Year = Int where 2020 <= it <= 2030
@@ -77,13 +66,13 @@ test "the office's clock is right in each year that any export has a table for" 
   of_meetings: Year,
   of_bookings: Years,
 ) {
-  office = read(london_in(of_meetings), of_bookings.map(year => london_in(year)), "London")
+  office = office_of(london_in(of_meetings), of_bookings.map(year => london_in(year)), "London")
   for year in of_bookings + [of_meetings] { expect summer_offset(office, year) == 3600 }
 }
 
 fn read_block(name: Str) -> Office {
   block = samples.event("DTSTART{in_utc}").replace("VEVENT", name)
-  read(Export { name: "m", bytes: samples.export([block]).into_bytes() }, [], none)
+  office_of(samples.export([block]))
 }
 
 test "an event whose block has a damaged name is refused, and isn't skipped" {

@@ -1,14 +1,11 @@
-import ./office { Export }
-import ./samples
-
-fn long_ago(place: Str) -> Text { "LOCATION:{place} | DTSTART:20200107T100000Z" }
+import ./offices { office_of }
+import ./samples { long_ago }
 
 fn read_file(file: [u8]) -> List<(Int, Text)> {
   bookings = samples.named("Ash", [])
     + samples.named("Fir", [long_ago("Oak"), long_ago("Elm, Floor 2"), long_ago("Room 1")])
-    + samples.named("", ["{long_ago("Yew")} | STATUS:CANCELLED"])
-  meetings = Export { name: "m", bytes: samples.named("Pine", [long_ago("Pine")]).into_bytes() }
-  both = office.read(meetings, [Export { name: "b", bytes: bookings.into_bytes() }], none)
+    + samples.unnamed(["{long_ago("Yew")} | STATUS:CANCELLED"])
+  both = office_of(samples.named("Pine", [long_ago("Pine")]), [bookings])
   read(file, both).map(room => (Int(room.seats), copy room.label.place))
 }
 

@@ -1,5 +1,36 @@
-// Pieces of exports, for the tests of several modules.
+// Pieces of exports, for the tests of several modules. An event is written as its lines, with " | "
+// between them.
 import ./values
+
+// The seconds since 1970 of a time such as 20270105T100000.
+pub fn at(text: Str) -> Int { (values.parse_stamp(text) else panic("that's a time")).wall }
+
+pub fn day(text: Str) -> Int { at(text) / 86_400 }
+
+// From this day and time of March 2027, as in "02T1030", and for this long.
+pub fn from(start: Str, length: Str = "1H") -> Text {
+  "DTSTART:202703{start}00Z | DURATION:PT{length}"
+}
+
+// From 10:00 to 11:00 on this day of March 2027.
+pub fn on(date: Int) -> Text { from("{date.zero_pad(2)}T1000") }
+
+pub fn weekly(count: Int) -> Text { "RRULE:FREQ=WEEKLY;COUNT={count}" }
+
+// A booking that only shows that the office has this room.
+pub fn long_ago(place: Str) -> Text {
+  "SUMMARY:Old | LOCATION:{place} | DTSTART:20260601T100000Z | DURATION:PT1H"
+}
+
+// An attendee's line. Its answer is a PARTSTAT.
+pub fn attendee(kind: Str, name: Str, answer: Str) -> Text {
+  "ATTENDEE;CUTYPE={kind};CN=\"{name}\";PARTSTAT={answer}:mailto:someone@example.com"
+}
+
+// The lines of this many people who haven't answered, to add to an event's.
+pub fn people(count: Int) -> Text {
+  List.filled_by(count, at => " | ATTENDEE:mailto:p{at}@example.com").join("")
+}
 
 fn block(name: Str, lines: Str) -> Text {
   "BEGIN:{name}\n{lines.replace(" | ", "\n")}\nEND:{name}\n"
@@ -22,38 +53,28 @@ pub fn new_york() -> Text {
   block("VTIMEZONE", "TZID:New York\n{summer}{winter}")
 }
 
-pub fn export(blocks: [Text]) -> Text { block("VCALENDAR", blocks.join("")) }
-
-// The seconds since 1970 of a time such as 20270105T100000.
-pub fn at(text: Str) -> Int { (values.parse_stamp(text) else panic("that's a time")).wall }
-
-// An event's lines may be separated by " | ".
 pub fn event(lines: Str) -> Text { block("VEVENT", lines) }
 
-fn name_line(name: Str) -> Text {
-  if name.is_empty() { "" } else { "X-WR-CALNAME:{name}\n" }
+pub fn export(blocks: [Text]) -> Text { block("VCALENDAR", blocks.join("")) }
+
+fn calendar(name: Str, events: [Text], tables: [Text]) -> Text {
+  heading = if name.is_empty() { "" } else { "X-WR-CALNAME:{name}\n" }
+  export([heading] + events.map(lines => event(lines)) + tables)
 }
 
-// An export of these events, with the tables for London and New York.
-pub fn zoned(events: [Text], name: Str = "") -> Text {
-  export([name_line(name)] + events.map(lines => event(lines)) + [london(), new_york()])
-}
-
-pub fn day(text: Str) -> Int { at(text) / 86_400 }
-
-// An export of these events with no tables, which is much quicker to read. It may have a name.
-pub fn named(name: Str, events: [Text]) -> Text {
-  export([name_line(name)] + events.map(lines => event(lines)))
-}
+// A VCALENDAR of these events. An export is one of those, or several joined together.
+pub fn named(name: Str, events: [Text]) -> Text { calendar(name, events, []) }
 
 pub fn unnamed(events: [Text]) -> Text { named("", events) }
 
-// An attendee's line. Its answer is a PARTSTAT.
-pub fn attendee(kind: Str, name: Str, answer: Str) -> Text {
-  "ATTENDEE;CUTYPE={kind};CN=\"{name}\";PARTSTAT={answer}:mailto:someone@example.com"
+// The same with the tables for London and New York, which take much longer to read.
+pub fn zoned(events: [Text], name: Str = "") -> Text {
+  calendar(name, events, [london(), new_york()])
 }
 
-// The lines of this many people who haven't answered, to add to an event's.
-pub fn people(count: Int) -> Text {
-  List.filled_by(count, at => " | ATTENDEE:mailto:p{at}@example.com").join("")
+// A VCALENDAR for each event, as some programs write an export.
+pub fn one_by_one(events: [Text], name: Str = "") -> Text {
+  events.map(lines => named(name, [lines])).join("")
 }
+
+pub fn empty_rooms(names: [Str]) -> List<Text> { names.map(name => named(name, [])) }

@@ -1,5 +1,6 @@
 // Occurrences that are short to write, or to generate. Their times are whole hours of one day.
 import ./labels { Label }
+import ./samples
 import ./series { Occurrence }
 import ./spans { Span }
 
@@ -27,4 +28,18 @@ pub fn drawn(sketches: [Sketch]) -> List<Occurrence> {
   sketches
     .sorted_by(it => it.start)
     .map(it => held(it.start, it.start + it.length, it.title.text, it.place.room, it.uid.text))
+}
+
+pub type Sketches = List<Sketch> where it.size <= 8
+
+// The lines that put an event at these times on 9 March 2027.
+pub fn Sketch.times(self) -> Text { samples.from("09T0{@start}00", "{@length}H") }
+
+// Each is in its own calendar, since they may share a UID.
+pub fn export_of(all: [Sketch]) -> Text {
+  events = all.map(it => {
+    "SUMMARY:{it.title.text} | LOCATION:{it.place.room} | UID:{it.uid.text} | {it.times()}"
+  })
+
+  samples.unnamed([]) + samples.one_by_one(events)
 }
