@@ -1,9 +1,9 @@
 // An event's attendees, which say whether a room turned its booking down, and how many are coming.
 import ./ics { Component, Property }
-import ./labels
+import ./places
 
-// `room` is the place key of a room's or a resource's name. For anyone else, it's empty.
-pub data Attendee { room: Text, has_declined: Bool }
+// `room` has the parts of a room's or a resource's name, in order. For anyone else, it's empty.
+pub data Attendee { room: List<Text>, has_declined: Bool }
 
 fn is_room(property: Property) -> Bool {
   (property.parameters.get("CUTYPE") else "").upper_ascii() is "ROOM" | "RESOURCE"
@@ -14,9 +14,9 @@ fn has_declined(property: Property) -> Bool {
 }
 
 fn attendee_in(property: Property) -> Attendee {
-  if not is_room(property) { return Attendee { room: "", has_declined: false } }
+  if not is_room(property) { return Attendee { room: [], has_declined: false } }
   Attendee {
-    room: labels.place_key_of(property.parameters.get("CN") else ""),
+    room: places.parts_in(property.parameters.get("CN") else ""),
     has_declined: has_declined(property),
   }
 }
@@ -32,7 +32,7 @@ pub fn headcount(event: Component) -> Size {
 
 // Whether some room has this part in its name, and each that has it declined.
 fn is_part_declined(all: [Attendee], part: Str) -> Bool {
-  answers = all.filter(it => it.room.split(',').has(part))
+  answers = all.filter(it => it.room.has(part))
   not answers.is_empty() and answers.all(it => it.has_declined)
 }
 
@@ -41,13 +41,11 @@ fn is_part_declined(all: [Attendee], part: Str) -> Bool {
 pub fn has_room_declined(all: [Attendee], calendar_name: Str, place: Str) -> Bool {
   if not all.any(it => it.has_declined) { return false }
   for name in [calendar_name, place] {
-    room = labels.place_key_of(name)
+    room = places.parts_in(name)
     answers = all.filter(it => not room.is_empty() and it.room == room)
     if not answers.is_empty() { return answers.any(it => it.has_declined) }
   }
 
-  // A booking that names no place is in its calendar's room.
-  var whole = labels.place_key_of(place)
-  if whole.is_empty() { whole = labels.place_key_of(calendar_name) }
-  not whole.is_empty() and whole.split(',').all(part => is_part_declined(all, part))
+  parts = places.parts_in(places.of_booking(place, calendar_name))
+  not parts.is_empty() and parts.all(part => is_part_declined(all, part))
 }

@@ -2,7 +2,7 @@
 import ./attendees { Attendee }
 import ./events { Clocks, Event }
 import ./ics { Component, Invalid }
-import ./labels { Label }
+import ./places { Place }
 import ./series { Gathering, Occurrence, Series }
 import ./spans { Span }
 
@@ -192,7 +192,7 @@ pub fn Calendar.refuse_own_repeats(self) {
   }
 }
 
-pub fn Calendar.name_key(self) -> Text { labels.place_key_of(@name) }
+pub fn Calendar.name_key(self) -> Text { places.key_of(@name) }
 
 pub fn Calendar.meetings(self, window: Span, booked: Set<Text>) -> List<Occurrence> {
   @series.flat_map(each => each.occurrences(window, "", booked))
@@ -203,39 +203,36 @@ pub fn Calendar.gatherings(self, window: Span, booked: Set<Text>) -> List<Gather
 }
 
 // Whether a booking with this place is in the room that the calendar is named after.
-fn Calendar.is_named_after(self, place: Str) -> Bool {
-  label = Label("", "", place)
-  label.place_key.is_empty() or label.shares_room(Label("", "", @name))
+fn Calendar.is_named_after(self, written: Str) -> Bool {
+  Place(places.of_booking(written, @name)).shares_room(Place(@name))
 }
 
 // Every place that the calendar's bookings are in, whenever that is. Its name is one too, unless it
 // only has bookings of other rooms.
 pub fn Calendar.places(self) -> List<Text> {
-  var places = Set<Text>()
+  var written = Set<Text>()
   for each in @series {
-    if each.main is some(main) { places.add(main.place else "") }
-    for change in each.changes { places.add(change.place else each.main?.place else "") }
+    if each.main is some(main) { written.add(main.place else "") }
+    for change in each.changes { written.add(change.place else each.main?.place else "") }
   }
 
-  if places.is_empty() or places.any(place => @is_named_after(place)) { places.add(@name) }
-  places.keys()
+  if written.is_empty() or written.any(place => @is_named_after(place)) { written.add(@name) }
+  written.keys()
 }
 
 // The key of the whole place of each booking that stands, whenever that is.
 pub fn Calendar.booked_places(self) -> List<Text> {
-  var places = Set<Text>()
+  var written = Set<Text>()
   for each in @series {
-    if each.main is some(main) and not main.is_cancelled { places.add(main.place else "") }
+    if each.main is some(main) and not main.is_cancelled { written.add(main.place else "") }
     for change in each.changes {
-      if not change.is_cancelled { places.add(change.place else each.main?.place else "") }
+      if not change.is_cancelled { written.add(change.place else each.main?.place else "") }
     }
   }
 
-  keys = places.map(place => labels.place_key_of(place))
-  keys.map(key => if key.is_empty() { @name_key() } else { key })
+  written.map(place => places.key_of(places.of_booking(place, @name)))
 }
 
-// A room's own calendar is named after it, and needn't repeat that in each booking.
 pub fn Calendar.bookings(self, window: Span, booked: Set<Text>) -> List<Occurrence> {
   @series.flat_map(each => each.occurrences(window, @name, booked))
 }

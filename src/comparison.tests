@@ -141,7 +141,7 @@ test "a meeting and a booking pair just when some copies of them share a title" 
 fn as_shown(all: [Mismatch]) -> List<Mismatch> {
   all.map(it => {
     own = it.occurrence.label
-    label = Frozen.of(Label(own.uid, own.title, own.place))
+    label = Frozen.of(Label(own.uid, own.title, own.place.text))
     Mismatch { ..it, occurrence: Occurrence { ..it.occurrence, label } }
   })
 }
@@ -237,7 +237,7 @@ test "a change in one room's calendar leaves another room's booking alone" {
   }
 
   result = compared(unnamed([plans, moved]), bookings)
-  expect result.mismatches.map(it => (findings.action_for(it), copy it.occurrence.label.place))
+  expect result.mismatches.map(it => (findings.action_for(it), copy it.occurrence.label.place.text))
     == [(:check, "Oak")]
 }
 

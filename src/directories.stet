@@ -1,7 +1,7 @@
 // Looks up which of the listed rooms a place or a booking has. It gives their positions, in order.
 import ./joints { Identity }
-import ./labels { Label }
 import ./office { Office }
+import ./places { Place }
 import ./rooms { Room }
 import ./series { Occurrence }
 import ./spans { Span }
@@ -12,13 +12,13 @@ pub type Directory {
   by_calendars: Map<Identity, List<Size>>,  // Those of the calendars that have each booking.
 }
 
-fn matching(listed: [Room], place: Label) -> List<Size> {
-  List.filled_by(listed.size, at => Size(at)).filter(at => listed[at].label.shares_room(place))
+fn matching(listed: [Room], place: Place) -> List<Size> {
+  List.filled_by(listed.size, at => Size(at)).filter(at => listed[at].name.shares_room(place))
 }
 
 // It knows the bookings that reach into `window`.
 pub fn Directory.new(listed: [Room], office: Office, window: Span) -> Directory {
-  by_place = Map.of(office.booking_places(), it => (copy it.place_key, matching(listed, it)))
+  by_place = Map.of(office.booking_places(), it => (copy it.key, matching(listed, it)))
   var by_calendars = Map<Identity, List<Size>>()
   for diary in office.diaries_in(window) {
     named = by_place[diary.name_key]
@@ -31,19 +31,19 @@ pub fn Directory.new(listed: [Room], office: Office, window: Span) -> Directory 
   Directory { rooms: listed, by_place, by_calendars }
 }
 
-fn Directory.rooms_at(self, place: Label) -> List<Size> {
-  if @by_place.get(place.place_key) is some(found) { copy found } else { matching(@rooms, place) }
+fn Directory.rooms_at(self, place: Place) -> List<Size> {
+  if @by_place.get(place.key) is some(found) { copy found } else { matching(@rooms, place) }
 }
 
-// A place that's a part of several rooms' names, such as "London", doesn't say which room it means.
-pub fn Directory.rooms_named_by(self, meeting: Label) -> List<Size> {
-  found = @rooms_at(meeting)
-  if found.count(at => @rooms[at].label.lists(meeting.place_key)) > 1 { [] } else { found }
+// A place that several rooms' names list, such as "London", doesn't say which room it means.
+pub fn Directory.rooms_named_by(self, place: Place) -> List<Size> {
+  found = @rooms_at(place)
+  if found.count(at => @rooms[at].name.lists(place.key)) > 1 { [] } else { found }
 }
 
 // The rooms that match its place, or the name of any calendar that has it.
 pub fn Directory.rooms_of(self, booking: Occurrence) -> List<Size> {
-  var found = @rooms_at(booking.label)
+  var found = @rooms_at(booking.label.place)
   for name in booking.label.joined_calendars { found.extend(@by_place[name]) }
   for identity in joints.identities_of(booking) {
     if @by_calendars.get(identity) is some(named) { found.extend(named) }

@@ -10,7 +10,7 @@ fn rooms_among(calendars: [(Str, Text)], file: Str = "4 Oak\n4 Elm\n4 Ash") -> L
   all = expansions.expand(both, march)
   listed = rooms.read(file, both)
   directory = Directory(listed, both, all.known)
-  all.bookings.map(it => directory.rooms_of(it).map(at => listed[at].label.place).join(" + "))
+  all.bookings.map(it => directory.rooms_of(it).map(at => listed[at].name.text).join(" + "))
 }
 
 fn held(place: Str, uid: Str = "a", title: Str = "Talk") -> Text {

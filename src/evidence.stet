@@ -52,8 +52,8 @@ pub spec fn strength(meeting: Occurrence, booking: Occurrence, policy: Policy) -
 // A meeting that has one booking still wants another that has its UID, or that has its title and
 // is of another room that it names.
 pub spec fn wants_too(meeting: Label, had: Label, other: Label) -> Bool {
-  adds_room = not had.shares_room(other) or any name in other.place_names {
-    meeting.place_names.has(name) and not had.place_names.has(name)
+  adds_room = not had.shares_room(other) or any part in other.place.parts {
+    meeting.place.parts.has(part) and not had.place.parts.has(part)
   }
 
   meeting.shares_uid(other)
@@ -63,9 +63,9 @@ pub spec fn wants_too(meeting: Label, had: Label, other: Label) -> Bool {
 // Whether the other booking is of the meeting's place, and has a part of it that `had` lacks.
 pub spec fn adds(meeting: Label, had: Label, other: Label, part: Text) -> Bool {
   meeting.shares_room(other)
-    and meeting.place_names.has(part)
-    and other.place_names.has(part)
-    and not had.place_names.has(part)
+    and meeting.place.parts.has(part)
+    and other.place.parts.has(part)
+    and not had.place.parts.has(part)
 }
 
 // Whether the pair gives the meeting at `m` a booking for this second that lists this part.
@@ -73,7 +73,7 @@ pub spec fn provides(pair: Pair, m: Int, second: Int, part: Text, contest: Conte
   pair.meeting == m
     and pair.holds(second)
     and contest.bookings.get(pair.booking) is some(booking)
-    and booking.label.place_names.has(part)
+    and booking.label.place.parts.has(part)
 }
 
 // A booking that shares no UID or title is only given to a meeting that has another by the
@@ -85,8 +85,8 @@ pub spec fn is_needed(pair: Pair, earlier: [Pair], contest: Contest) -> Bool {
     or meeting.label.shares_title(booking.label)
     or every second: Int {
       if pair.holds(second) and earlier.any(it => it.meeting == pair.meeting and it.holds(second)) {
-        any part in meeting.label.place_names {
-          booking.label.place_names.has(part)
+        any part in meeting.label.place.parts {
+          booking.label.place.parts.has(part)
             and not earlier.any(it => provides(it, pair.meeting, second, part, contest))
         }
       }
@@ -201,7 +201,7 @@ pub spec fn are_pairable(all: [Occurrence], policy: Policy) -> Bool {
       and (policy.allows_time_alone
         or it.label.uid != ""
         or it.label.title_key != ""
-        or it.label.place_key != "")
+        or it.label.place.key != "")
   }
 }
 

@@ -29,7 +29,7 @@ pub spec fn are_copies(a: Occurrence, b: Occurrence) -> Bool {
   a.label.uid != ""
     and a.label.uid == b.label.uid
     and a.span == b.span
-    and a.label.place_key == b.label.place_key
+    and a.label.place.key == b.label.place.key
 }
 
 // Whether it's one of `all`, apart from any titles that it has from its copies there.
@@ -60,7 +60,7 @@ pub spec fn stands_for(kept: [Occurrence], all: [Occurrence]) -> Bool {
     }
 }
 
-fn copy_key(it: Occurrence) -> (Span, Text, Text) { (it.span, it.label.uid, it.label.place_key) }
+fn copy_key(it: Occurrence) -> (Span, Text, Text) { (it.span, it.label.uid, it.label.place.key) }
 
 fn with_titles_of(it: Occurrence, other: Occurrence) -> Occurrence {
   if it.label == other.label { return it }
@@ -100,8 +100,8 @@ fn arranged(take all: List<Occurrence>, rooms: Set<Text>) -> List<Occurrence> {
     it => (
       it.span.start,
       it.span.end,
-      not it.label.names_room(rooms),
-      it.label.place[..],
+      not it.label.place.names_room(rooms),
+      it.label.place.text[..],
       it.label.title[..],
       it.label.uid[..],
     )

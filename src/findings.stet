@@ -35,7 +35,7 @@ pub fn printable(text: Str) -> Text { printf.replace_control_chars(text.replace(
 
 fn named(label: Label) -> Text {
   title = if label.title.is_empty() { "Untitled" } else { "\"{printable(label.title)}\"" }
-  if label.place.is_empty() { title } else { "{title} ({printable(label.place)})" }
+  if label.place.text.is_empty() { title } else { "{title} ({printable(label.place.text)})" }
 }
 
 // A meeting isn't told to extend a booking unless that booking's rooms are free, or nobody looked.

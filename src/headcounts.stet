@@ -8,10 +8,10 @@ data Key { span: Span, uid: Text, place: Text, title: Text }
 fn key_of(meeting: Occurrence) -> Key {
   (span, label) = (meeting.span, meeting.label)
   if label.uid.is_empty() {
-    return Key { span, uid: "", place: label.place, title: label.title }
+    return Key { span, uid: "", place: label.place.text, title: label.title }
   }
 
-  Key { span, uid: label.uid, place: label.place_key, title: "" }
+  Key { span, uid: label.uid, place: label.place.key, title: "" }
 }
 
 // The headcount of each of the meetings, which are some of `all`. Of copies, the largest counts.

@@ -12,7 +12,7 @@ data Slot { title: Text, place: Text, time_of_day: Int, length: Int }
 fn slot_of(meeting: Occurrence, zone: Zone) -> Slot {
   Slot {
     title: meeting.label.title_key,
-    place: meeting.label.place_key,
+    place: meeting.label.place.key,
     time_of_day: zone.wall_of(meeting.span.start).floor_mod(day_seconds),
     length: meeting.span.end - meeting.span.start,
   }
@@ -33,7 +33,7 @@ pub fn lapsed_bookings(
     meetings.get(at) is some(meeting) and not bookings.any(it => {
       it.span.overlaps(meeting.span)
         and it.label.title_key == named.label.title_key
-        and it.label.place_key == named.label.place_key
+        and it.label.place.key == named.label.place.key
     })
   }
 
@@ -56,7 +56,7 @@ pub fn lapsed_bookings(
     label = bookings[booking].label
     is_still_on = sweep.overlapping(meeting.span, bookings).any(other => {
       bookings[other].label.title_key == label.title_key
-        and bookings[other].label.place_key == label.place_key
+        and bookings[other].label.place.key == label.place.key
     })
 
     if not is_still_on { lapsed[at] = bookings[booking] }
@@ -71,13 +71,13 @@ pub fn twins_in_use(bookings: [Occurrence], pairs: [Pair]) -> Map<Int, Occurrenc
   used = Set.of(pairs.map(pair => Int(pair.booking)))
   by_slot = Map.of(pairs, pair => {
     booking = bookings[pair.booking]
-    ((booking.span, copy booking.label.place_key), pair.booking)
+    ((booking.span, copy booking.label.place.key), pair.booking)
   })
 
   var twins = Map<Int, Occurrence>()
   for at, booking in bookings {
-    if used.has(at) or booking.label.place_key.is_empty() { continue }
-    twin = by_slot.get((booking.span, booking.label.place_key)) else continue
+    if used.has(at) or booking.label.place.key.is_empty() { continue }
+    twin = by_slot.get((booking.span, booking.label.place.key)) else continue
     twins[at] = bookings[twin]
   }
 

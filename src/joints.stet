@@ -15,7 +15,7 @@ pub data Identity { span: Span, place: List<Text>, uid: Text, title: Text }
 pub fn identity_of(booking: Occurrence) -> Identity {
   label = booking.label
   title: Text = if label.uid.is_empty() { label.title_key } else { "" }
-  Identity { span: booking.span, place: label.place_names, uid: label.uid, title }
+  Identity { span: booking.span, place: label.place.parts, uid: label.uid, title }
 }
 
 // One for each UID of a booking that may have been joined.
@@ -30,7 +30,7 @@ fn entries_in(diaries: [Diary], names: Set<Text>) -> Map<Identity, List<Entry>> 
   var entries = Map<Identity, List<Entry>>()
   for diary in diaries {
     for it in diary.bookings {
-      if it.label.lists_several(names) and it.label.lists(diary.name_key) {
+      if it.label.place.lists_several(names) and it.label.place.lists(diary.name_key) {
         entry = Entry { calendar: diary.name_key, title: it.label.title_key }
         entries.get_or_insert(identity_of(it), []).push(entry)
       }
@@ -60,13 +60,13 @@ fn Joint.can_take(self, other: Joint) -> Bool {
 
 // Whether no booking's place lists several of the calendars' names, so that none can be joined.
 pub spec fn are_absent(bookings: [Occurrence], names: Set<Text>) -> Bool {
-  every it in bookings { not it.label.lists_several(names) }
+  every it in bookings { not it.label.place.lists_several(names) }
 }
 
 // Whether `kept` has the booking's times, its rooms, its titles and its UID.
 pub spec fn includes(kept: Occurrence, booking: Occurrence) -> Bool {
   kept.span == booking.span
-    and kept.label.place_names == booking.label.place_names
+    and kept.label.place.parts == booking.label.place.parts
     and kept.label.has_titles_of(booking.label)
     and (booking.label.uid.is_empty() or booking.label.shares_uid(kept.label))
 }
@@ -77,7 +77,7 @@ pub spec fn stands_for(kept: [Occurrence], all: [Occurrence], names: Set<Text>) 
     and (every it in all { kept.any(other => includes(other, it)) })
     and (every it in kept { all.any(other => includes(it, other)) })
     and every it: Occurrence {
-      it.label.lists_several(names) or kept.count_of(it) == all.count_of(it)
+      it.label.place.lists_several(names) or kept.count_of(it) == all.count_of(it)
     }
 }
 
@@ -91,7 +91,7 @@ pub fn joined(
   claim stands_for(result, bookings, names)
   claim if are_absent(bookings, names) { result == bookings }
 
-  if not bookings.any(it => it.label.lists_several(names)) { return copy bookings }
+  if not bookings.any(it => it.label.place.lists_several(names)) { return copy bookings }
 
   var entries = entries_in(diaries, names)
   invited = Set.of(meetings.map(it => (it.span, copy it.label.uid)))
@@ -102,12 +102,12 @@ pub fn joined(
       every it in alike {
         kept.get(it.position) is some(first)
           and first.span == span
-          and first.label.place_names == place
-          and first.label.lists_several(names)
+          and first.label.place.parts == place
+          and first.label.place.lists_several(names)
       }
     }
 
-    if not booking.label.lists_several(names) {
+    if not booking.label.place.lists_several(names) {
       kept.push(booking)
       continue
     }
@@ -119,7 +119,7 @@ pub fn joined(
       has_own_meeting: uid != "" and invited.has((booking.span, uid)),
     }
 
-    edit alike = joints.get_or_insert((booking.span, booking.label.place_names), [])
+    edit alike = joints.get_or_insert((booking.span, booking.label.place.parts), [])
     found = alike.find_where(it => {
       it.can_take(own) or booking.label.shares_uid(kept[it.position].label)
     })

@@ -35,7 +35,7 @@ fn booking_to_extend(lacking: Mismatch) -> Occurrence? {
 
 fn own_rooms(lacking: Mismatch, directory: Directory) -> List<Size> {
   booking =
-    booking_to_extend(lacking) else return directory.rooms_named_by(lacking.occurrence.label)
+    booking_to_extend(lacking) else return directory.rooms_named_by(lacking.occurrence.label.place)
   directory.rooms_of(booking)
 }
 
@@ -128,7 +128,7 @@ fn usage_of(room: Size, holds: [Hold], period: Span, known: Span) -> Usage {
 fn offer_of(grant: Grant, need: Need, listed: [Room], usages: [Usage]) -> Offer {
   Offer {
     rooms: grant.rooms,
-    names: grant.rooms.map(room => listed[room].label.place),
+    names: grant.rooms.map(room => listed[room].name.text),
     is_own: grant.is_own,
     awaits_release: grant.rooms.any(
       room => need.spans.any(span => usages[room].released.overlaps(span))

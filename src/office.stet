@@ -2,7 +2,7 @@
 import ./calendars { Calendar }
 import ./events { Clocks }
 import ./ics { Component, Invalid }
-import ./labels { Label }
+import ./places { Place }
 import ./series { Gathering, Occurrence }
 import ./spans { Span }
 import ./zones { Zone }
@@ -45,13 +45,13 @@ pub fn Office.calendar_names(self) -> Set<Text> { Set.of(@bookings.map(it => it.
 
 // The key of each place that the bookings mention, whenever that is.
 pub fn Office.rooms(self) -> Set<Text> {
-  Set.of(@bookings.flat_map(calendar => calendar.places()).map(place => labels.place_key_of(place)))
+  Set.of(@bookings.flat_map(calendar => calendar.places()).map(place => places.key_of(place)))
 }
 
 // Each place that the bookings mention, whenever that is, and each of their calendars' names.
-pub fn Office.booking_places(self) -> List<Label> {
-  places = Set.of(@bookings.flat_map(calendar => calendar.places() + [copy calendar.name]))
-  places.map(place => Label("", "", place, @booked))
+pub fn Office.booking_places(self) -> List<Place> {
+  texts = Set.of(@bookings.flat_map(calendar => calendar.places() + [copy calendar.name]))
+  texts.map(text => Place(text, @booked))
 }
 
 // A VCALENDAR whose events can't be read until the office's zone is known.

@@ -31,9 +31,11 @@ test "an export of free and busy times isn't taken for an empty calendar" {
   expect office_of(export) fails Refusal.invalid("m", Invalid { line: 2, .. })
 }
 
-type Place = missing | oak | elm
+type Location = missing | oak | elm
 
-test "a calendar is a room's own unless it has bookings, and all are elsewhere" (all: List<Place>) {
+test "a calendar is a room's own unless it has bookings, and all are elsewhere" (
+  all: List<Location>,
+) {
   events = all.map(it => {
     "DTSTART:20270105{if it is :missing { "" } else { " | LOCATION:{it.name}, Floor 2" }}"
   })

@@ -197,7 +197,7 @@ fn Ledger.time_with(self, part: Text, meeting: Size, contest: Contest) -> List<S
     }
 
     pair = @pairs[position]
-    if contest.bookings[pair.booking].label.place_names.has(part) { found.extend(pair.spans) }
+    if contest.bookings[pair.booking].label.place.parts.has(part) { found.extend(pair.spans) }
   }
 
   found
@@ -214,8 +214,8 @@ fn Ledger.time_lacking(self, candidate: Candidate, contest: Contest) -> List<Spa
 
   meeting = contest.meetings[candidate.meeting]
   var found = List<Span>()
-  for part in meeting.label.place_names {
-    if contest.bookings[candidate.booking].label.place_names.has(part) {
+  for part in meeting.label.place.parts {
+    if contest.bookings[candidate.booking].label.place.parts.has(part) {
       found.extend(meeting.span.without(@time_with(part, candidate.meeting, contest)))
     }
   }

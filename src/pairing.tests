@@ -85,10 +85,12 @@ test "an hour goes to one meeting, and isn't left over while one wants it" (
         if not meeting.span.has(hour * 3600) { continue }
         rooms = pairs
           .filter(pair => pair.meeting == m and pair.has_hour(hour))
-          .map(pair => bookings[pair.booking].label.place)
+          .map(pair => bookings[pair.booking].label.place.text)
         (ours, theirs) = (meeting.label, booking.label)
         expect ours.uid == "" or ours.uid != theirs.uid
-        expect ours.place == "" or ours.place != theirs.place or rooms.has(ours.place)
+        expect ours.place.text == ""
+          or ours.place.text != theirs.place.text
+          or rooms.has(ours.place.text)
         expect ours.title == "" or ours.title != theirs.title or not rooms.is_empty()
       }
     }

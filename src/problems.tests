@@ -61,10 +61,13 @@ test "a room that a meeting names is still held after the advice is followed" (
 ) {
   (meetings, bookings) = (drawn(wanted), drawn(booked))
   kept = after_advice(bookings, judged(meetings, bookings).1)
-  for meeting in meetings.filter(meeting => meeting.label.place != "") {
+  for meeting in meetings.filter(meeting => meeting.label.place.text != "") {
     for second in meeting.span.start..meeting.span.end by 3600 {
-      had = bookings.any(it => it.label.place == meeting.label.place and it.span.has(second))
-      expect had == kept.any(it => it.label.place == meeting.label.place and it.span.has(second))
+      had = bookings.any(
+        it => it.label.place.text == meeting.label.place.text and it.span.has(second)
+      )
+      expect had
+        == kept.any(it => it.label.place.text == meeting.label.place.text and it.span.has(second))
     }
   }
 }

@@ -1,13 +1,12 @@
 // The file that lists the rooms to offer, with a line such as "8 Oak" for each.
 import unicode
 import ./ics { Invalid }
-import ./labels { Label }
 import ./office { Office }
+import ./places { Place }
 
 pub type Seats = Int where it > 0
 
-// The label's place is the room's name, so that it matches as a place does.
-pub data Room { seats: Seats, label: Label }
+pub data Room { seats: Seats, name: Place }
 
 fn room_in(text: Str, line: Int, booked: Set<Text>) -> Room {
   digits = text.words().first() else panic("the line isn't blank")
@@ -15,7 +14,7 @@ fn room_in(text: Str, line: Int, booked: Set<Text>) -> Room {
   seats = Seats.of(number) else fail no_seats(line)
   name = unicode.trim(text[digits.size..])
   if name.is_empty() { fail Invalid { line, reason: "the room has no name" } }
-  Room { seats, label: Label("", "", name, booked) }
+  Room { seats, name: Place(name, booked) }
 }
 
 fn no_seats(line: Int) -> Invalid {
@@ -25,7 +24,7 @@ fn no_seats(line: Int) -> Invalid {
 pub fn read(file: [u8], office: Office) -> List<Room> {
   claim if succeeds { not result.is_empty() }
 
-  places = office.booking_places()
+  mentioned = office.booking_places()
   var all = List<Room>(), line = 0
   for bytes in (file.strip_prefix("\u{feff}") else file).split('\n') {
     line += 1
@@ -33,13 +32,13 @@ pub fn read(file: [u8], office: Office) -> List<Room> {
     if text.is_empty() { continue }
 
     room = room_in(text, line, office.booked)
-    name = room.label.place
-    if all.first_where(it => it.label.shares_room(room.label)) is some(earlier) {
-      fail Invalid { line, reason: "\"{name}\" matches the earlier room \"{earlier.label.place}\"" }
+    name = room.name.text
+    if all.first_where(it => it.name.shares_room(room.name)) is some(earlier) {
+      fail Invalid { line, reason: "\"{name}\" matches the earlier room \"{earlier.name.text}\"" }
     }
 
     // It would always look free.
-    if not places.any(place => place.shares_room(room.label)) {
+    if not mentioned.any(place => place.shares_room(room.name)) {
       fail Invalid { line, reason: "\"{name}\" matches no place or calendar name in the bookings" }
     }
 

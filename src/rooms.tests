@@ -6,7 +6,7 @@ fn read_file(file: [u8]) -> List<(Int, Text)> {
     + samples.named("Fir", [long_ago("Oak"), long_ago("Elm, Floor 2"), long_ago("Room 1")])
     + samples.unnamed(["{long_ago("Yew")} | STATUS:CANCELLED"])
   both = office_of(samples.named("Pine", [long_ago("Pine")]), [bookings])
-  read(file, both).map(room => (Int(room.seats), copy room.label.place))
+  read(file, both).map(room => (Int(room.seats), copy room.name.text))
 }
 
 test "a room has its seats and then its name, and blank lines are skipped" {

@@ -2,6 +2,7 @@
 import ./days { day_of, day_seconds }
 import ./events { Event, Extra, Time }
 import ./labels { Label }
+import ./places
 import ./spans { Span }
 import ./values { Length, Stamp }
 
@@ -14,10 +15,8 @@ pub data Gathering { occurrence: Occurrence, headcount: Size }
 // apply to the later ones too. An export may have the changes alone.
 pub data Series { main: Event?, changes: List<Event> }
 
-fn label_of(event: Event, default_place: Str, booked: Set<Text>) -> Frozen<Label> {
-  named: Str = event.place else ""
-  is_default = not default_place.is_empty() and labels.place_key_of(named).is_empty()
-  place = if is_default { default_place } else { named }
+fn label_of(event: Event, calendar_name: Str, booked: Set<Text>) -> Frozen<Label> {
+  place = places.of_booking(event.place else "", calendar_name)
   Frozen.of(Label(event.uid else "", event.title else "", place, booked))
 }
 
@@ -96,7 +95,7 @@ fn Series.regular(
   self,
   main: Event,
   window: Span,
-  default_place: Str,
+  calendar_name: Str,
   booked: Set<Text>,
 ) -> List<Gathering> {
   exceptions = main.exceptions + @changes.filter_map(change => change.replaces?.start)
@@ -105,7 +104,7 @@ fn Series.regular(
   for index, stretch in stretches {
     if stretch.model.is_cancelled { continue }
     until = stretches.get(index + 1)?.from else Int.max_value()
-    label = label_of(stretch.model, default_place, booked)
+    label = label_of(stretch.model, calendar_name, booked)
     length = length_of(stretch.model)
     walls = possible_starts(window, length).shifted(-stretch.shift)
     for extra in starts_of(main, exceptions, walls) {
@@ -119,20 +118,21 @@ fn Series.regular(
   found
 }
 
-// The occurrences that reach into `window`. Those that name no place are at `default_place`.
+// The occurrences that reach into `window`. `calendar_name` is empty for meetings, since only a
+// booking is in its calendar's room.
 pub fn Series.gatherings(
   self,
   window: Span,
-  default_place: Str,
+  calendar_name: Str,
   booked: Set<Text>,
 ) -> List<Gathering> {
   var found = List<Gathering>()
-  if @main is some(main) { found = @regular(main, window, default_place, booked) }
+  if @main is some(main) { found = @regular(main, window, calendar_name, booked) }
   for change in @changes {
     if change.is_cancelled { continue }
     event = @completed(change)
     span = event.start.lasting(length_of(event))
-    occurrence = Occurrence { span, label: label_of(event, default_place, booked) }
+    occurrence = Occurrence { span, label: label_of(event, calendar_name, booked) }
     found.push(Gathering { occurrence, headcount: event.headcount })
   }
 
@@ -143,8 +143,8 @@ pub fn Series.gatherings(
 pub fn Series.occurrences(
   self,
   window: Span,
-  default_place: Str,
+  calendar_name: Str,
   booked: Set<Text>,
 ) -> List<Occurrence> {
-  @gatherings(window, default_place, booked).map(it => it.occurrence)
+  @gatherings(window, calendar_name, booked).map(it => it.occurrence)
 }

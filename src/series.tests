@@ -88,7 +88,7 @@ const second_review = "UID:r | RECURRENCE-ID:20270326T090000Z"
 test "a moved occurrence keeps what it doesn't restate" {
   moved = "{second_review} | DTSTART:20270325T150000Z | LOCATION:Elm || {review}"
   expect times(moved) == "03-19T09:00 60, 03-25T15:00 60, 04-02T08:00 60"
-  expect expand(moved).map(each => "{each.label.title} {each.label.place}")
+  expect expand(moved).map(each => "{each.label.title} {each.label.place.text}")
     == ["Review Oak", "Review Elm", "Review Oak"]
 }
 

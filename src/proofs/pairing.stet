@@ -112,8 +112,8 @@ spec fn Pair.houses(
 
 // Whether the candidate's booking lists a part of its meeting's place that no pair provides.
 spec fn Ledger.lacks_part(self, it: Candidate, second: Int, contest: Contest) -> Bool {
-  any part in contest.meetings[it.meeting].label.place_names {
-    contest.bookings[it.booking].label.place_names.has(part)
+  any part in contest.meetings[it.meeting].label.place.parts {
+    contest.bookings[it.booking].label.place.parts.has(part)
       and not @pairs.any(pair => evidence.provides(pair, it.meeting, second, part, contest))
   }
 }
