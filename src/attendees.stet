@@ -29,23 +29,3 @@ pub fn read(event: Component) -> List<Attendee> {
 pub fn headcount(event: Component) -> Size {
   event.properties.count(it => it.name == "ATTENDEE" and not is_room(it) and not has_declined(it))
 }
-
-// Whether some room has this part in its name, and each that has it declined.
-fn is_part_declined(all: [Attendee], part: Str) -> Bool {
-  answers = all.filter(it => it.room.has(part))
-  not answers.is_empty() and answers.all(it => it.has_declined)
-}
-
-// The room that answers for a booking is its calendar's, if that's invited, or else its place.
-// Failing those, each part of its place has to be declined.
-pub fn has_room_declined(all: [Attendee], calendar_name: Str, place: Str) -> Bool {
-  if not all.any(it => it.has_declined) { return false }
-  for name in [calendar_name, place] {
-    room = places.parts_in(name)
-    answers = all.filter(it => not room.is_empty() and it.room == room)
-    if not answers.is_empty() { return answers.any(it => it.has_declined) }
-  }
-
-  parts = places.parts_in(places.of_booking(place, calendar_name))
-  not parts.is_empty() and parts.all(part => is_part_declined(all, part))
-}

@@ -1,13 +1,12 @@
 // One VCALENDAR, with its events gathered into series.
-import ./attendees { Attendee }
 import ./events { Clocks, Event }
 import ./ics { Component, Invalid }
 import ./places { Place }
 import ./series { Gathering, Occurrence, Series }
 import ./spans { Span }
-import ./versions { replaced_instant, series_of, tie_between }
+import ./versions { replaced_instant, series_of }
 
-pub type Calendar { pub readonly name: Text, series: List<Series> }
+pub data Calendar { name: Text, series: List<Series> }
 
 fn may_be_damaged_event(other: Component) -> Bool {
   is_known = other.name is "VTODO" | "VJOURNAL" | "VAVAILABILITY" or other.name.starts_with("X-")
@@ -36,11 +35,6 @@ pub fn read(block: Component, clocks: Clocks) -> Calendar {
 
   for _, members in by_uid { all_series.push(series_of(members)) }
   Calendar { name: events.text_in(block, "X-WR-CALNAME") else "", series: all_series }
-}
-
-// A change has its series' attendees, unless it lists any itself.
-fn attendees_of(event: Event, main: Event?) -> List<Attendee> {
-  if event.attendees.is_empty() { main?.attendees else [] } else { event.attendees }
 }
 
 // Whether this is a whole series that has no change of its own for the same occurrence.
@@ -88,44 +82,13 @@ pub fn with_changes_joined(all: [Calendar]) -> List<Calendar> {
         }
 
         main = possible.first().map(((c, s)) => all[c].series[s].main) else none
-        alone = Event { ..change, attendees: attendees_of(change, main) }
+        alone = Event { ..change, attendees: change.attendees_under(main) }
         joined[at].series[index].changes.push(alone)
       }
     }
   }
 
   joined
-}
-
-// Whether this booking's room declined it. `main` is its series, if it's a change. Tied versions
-// that would give different answers are refused.
-fn is_declined(event: Event, main: Event?, calendar_name: Str) -> Bool {
-  place: Str = event.place else main?.place else ""
-  answer = attendees.has_room_declined(attendees_of(event, main), calendar_name, place)
-  for rival in event.rivals {
-    if is_declined(rival, main, calendar_name) != answer { fail tie_between(rival, event) }
-  }
-
-  if main is some(whole) {
-    for rival in whole.rivals {
-      if is_declined(event, rival, calendar_name) != answer { fail tie_between(rival, whole) }
-    }
-  }
-
-  answer
-}
-
-// Cancels each booking that its room declined. The changes have to be joined first.
-pub fn Calendar.cancel_declined(edit self) {
-  for edit each in @series {
-    if edit each.main is some(main) {
-      main.is_cancelled = main.is_cancelled or is_declined(main, none, @name)
-    }
-
-    for edit change in each.changes {
-      change.is_cancelled = change.is_cancelled or is_declined(change, each.main, @name)
-    }
-  }
 }
 
 // A change is one occurrence, so any repeats of its own would be lost. This comes last, when it's

@@ -79,6 +79,14 @@ pub data Event {
   rivals: List<Event> = [],  // Versions with the same SEQUENCE that differ only in their attendees.
 }
 
+// `main` is its series, if it's a change. That has its series' place, unless it gives one itself.
+pub fn Event.place_under(self, main: Event?) -> Str { @place else main?.place else "" }
+
+// A change has its series' attendees, unless it lists any itself.
+pub fn Event.attendees_under(self, main: Event?) -> List<Attendee> {
+  if @attendees.is_empty() { main?.attendees else [] } else { @attendees }
+}
+
 // The headcount of a change to `main`. Any version that lists no attendees has the series'.
 pub fn Event.headcount_under(self, main: Event) -> Size {
   inherits = @attendees.is_empty() or @rivals.any(rival => rival.attendees.is_empty())

@@ -196,40 +196,6 @@ test "a booking that's still there isn't said to have run out" with scenarios {
   })
 }
 
-test "a week that the room declined is to be booked, whatever others answer" with scenarios {
-  with_tool(() => {
-    plan = "UID:p | SUMMARY:Plan | {on(2)} | {weekly(4)}"
-    answers = [
-      attendee("ROOM", "Oak", "ACCEPTED"),
-      attendee("INDIVIDUAL", "Pat", "DECLINED"),
-      attendee("RESOURCE", "Projector", "DECLINED"),
-    ]
-
-    second = "UID:p | SUMMARY:Plan | {on(9)} | RECURRENCE-ID:20270309T100000Z"
-    declined = attendee("ROOM", "oak", "DECLINED")
-    oak = named("Oak", ["{plan} | {answers.join(" | ")}", "{second} | {declined}"])
-    expect roomcheck(unnamed(["{plan} | LOCATION:Oak | {declined}"]), [oak], "--list")
-      == found([`2027-03-09 book "Plan" (Oak), 10:00-11:00`])
-  })
-}
-
-test "of a series that the room declined, only a week that it accepted is booked" with scenarios {
-  with_tool(() => {
-    sales = "SUMMARY:Sales | LOCATION:Elm"
-    (no, yes) = (attendee("RESOURCE", "Elm", "DECLINED"), attendee("RESOURCE", "Elm", "ACCEPTED"))
-    bookings = unnamed([
-      "UID:b | {sales} | {on(2)} | {weekly(4)} | {no}",
-      "UID:b | {sales} | {on(9)} | RECURRENCE-ID:20270309T100000Z",
-      "UID:b | {sales} | {on(16)} | RECURRENCE-ID:20270316T100000Z | {yes}",
-    ])
-    result = roomcheck(unnamed(["UID:s | {sales} | {on(2)} | {weekly(3)}"]), [bookings], "--list")
-    expect result == found([
-      `2027-03-02 book "Sales" (Elm), 10:00-11:00`,
-      `2027-03-09 book "Sales" (Elm), 10:00-11:00`,
-    ])
-  })
-}
-
 test "two lists share a room that's booked by itself, and not a floor" with scenarios {
   with_tool(() => {
     meetings = unnamed([
@@ -937,43 +903,6 @@ test "a site is a meeting's own room if just one listed room is there" with scen
       `2027-03-03 book "Talk" (Oak, London; Elm, London), 10:00-11:00; `
         + "take Oak, London and Elm, London",
     ])
-  })
-}
-
-test "a booking that all its rooms declined is cancelled, however they're ordered" with scenarios {
-  with_tool(() => {
-    (oak, elm) = (attendee("ROOM", "Oak", "DECLINED"), attendee("ROOM", "Elm", "DECLINED"))
-    sales = "UID:a | SUMMARY:Sales | LOCATION:Oak\\; Elm | {on(2)}"
-    board = "UID:b | SUMMARY:Board | LOCATION:Ash\\, Floor 2 | {on(3)}"
-    review = "UID:c | SUMMARY:Review | LOCATION:Oak\\; Elm | {on(4)}"
-    training = "UID:d | SUMMARY:Training | LOCATION:Oak\\; Elm | {on(5)}"
-    lunch = "UID:e | SUMMARY:Lunch | LOCATION:Oak\\; catering | {on(6)}"
-    bookings = named("Rooms", [
-      "{sales} | {oak} | {elm}",
-      "{board} | {attendee("ROOM", "Floor 2, Ash", "DECLINED")}",
-      "{review} | {oak} | {attendee("ROOM", "Elm", "ACCEPTED")}",
-      "{training} | {oak}",
-      "{lunch} | {oak}",
-    ])
-    result = roomcheck(unnamed([sales, board, review, training, lunch]), [bookings], "--list")
-    expect result == found([
-      `2027-03-02 book "Sales" (Oak; Elm), 10:00-11:00`,
-      `2027-03-03 book "Board" (Ash, Floor 2), 10:00-11:00`,
-    ])
-  })
-}
-
-test "a booking with no place of its own is declined by its calendar's parts" with scenarios {
-  with_tool(() => {
-    (sales, declined) = ("SUMMARY:Sales | {on(2)}", attendee("ROOM", "Floor 2, Ash", "DECLINED"))
-    for place in ["", "Zoom"] {
-      held = ["{sales} | LOCATION:{place} | {declined}"]
-      expect roomcheck(unnamed([sales]), [named("Ash, Floor 2", held)], "--list")
-        == found([`2027-03-02 book "Sales", 10:00-11:00`])
-      result = roomcheck(unnamed([sales]), [named("Oak, Floor 2", held)], "--list")
-      expect result == CommandResult {}
-      expect roomcheck(unnamed([sales]), [unnamed(held)], "--list") == CommandResult {}
-    }
   })
 }
 

@@ -1,5 +1,6 @@
 // Reads all the exports of an office, and settles which time zone the office is in.
 import ./calendars { Calendar }
+import ./declines
 import ./events { Clocks }
 import ./ics { Component, Invalid }
 import ./places { Place }
@@ -93,7 +94,7 @@ fn calendars_of_export(
   var all = sources.map(it => calendars.read(it.block, Clocks { by_name: it.zones, home }))
   if all.size > 1 { all = calendars.with_changes_joined(all) }
   for edit calendar in all {
-    if are_bookings { calendar.cancel_declined() }
+    if are_bookings { declines.cancel(edit calendar) }
     calendar.refuse_own_repeats()
   }
 

@@ -17,6 +17,11 @@ pub fn on(date: Int) -> Text { from("{date.zero_pad(2)}T1000") }
 
 pub fn weekly(count: Int) -> Text { "RRULE:FREQ=WEEKLY;COUNT={count}" }
 
+// A series on the first five days of March, and the head of a change to one of them.
+pub const daily = "UID:p | {on(1)} | RRULE:FREQ=DAILY;COUNT=5"
+
+pub fn change_of(date: Int) -> Text { "UID:p | RECURRENCE-ID:2027030{date}T100000Z" }
+
 // A booking that only shows that the office has this room.
 pub fn long_ago(place: Str) -> Text {
   "SUMMARY:Old | LOCATION:{place} | DTSTART:20260601T100000Z | DURATION:PT1H"

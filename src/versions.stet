@@ -3,7 +3,7 @@ import ./events { Event }
 import ./ics { Invalid }
 import ./series { Series }
 
-// An answer doesn't raise the SEQUENCE, so the attendees are left to `cancel_declined`. The repeats
+// An answer doesn't raise the SEQUENCE, so the attendees are left to declines.stet. The repeats
 // have their lines, so they're compared as rules and extras.
 fn says_the_same(a: Event, b: Event) -> Bool {
   a.line == b.line
