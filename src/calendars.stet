@@ -4,7 +4,7 @@ import ./ics { Component, Invalid }
 import ./places { Place }
 import ./series { Gathering, Occurrence, Series }
 import ./spans { Span }
-import ./versions { replaced_instant, series_of }
+import ./versions { series_of }
 
 pub data Calendar { name: Text, series: List<Series> }
 
@@ -35,60 +35,6 @@ pub fn read(block: Component, clocks: Clocks) -> Calendar {
 
   for _, members in by_uid { all_series.push(series_of(members)) }
   Calendar { name: events.text_in(block, "X-WR-CALNAME") else "", series: all_series }
-}
-
-// Whether this is a whole series that has no change of its own for the same occurrence.
-fn can_adopt(whole: Series, change: Event) -> Bool {
-  instant = replaced_instant(change, whole.main)
-  whole.main is not none
-    and not whole.changes.any(own => replaced_instant(own, whole.main) == instant)
-}
-
-// Some exports have a VCALENDAR for each event, which parts a change from its series. This gives
-// such a change to the series with its UID, in those of one export's calendars that have its name.
-pub fn with_changes_joined(all: [Calendar]) -> List<Calendar> {
-  var homes = Map<Text, List<(Size, Size)>>()
-  for at, calendar in all {
-    for index, each in calendar.series {
-      if each.main?.uid is some(uid) and not uid.is_empty() {
-        homes.get_or_insert(uid, []).push((at, index))
-      }
-    }
-  }
-
-  var joined = copy all
-  for at, calendar in all {
-    for index, each in calendar.series {
-      if each.main is not none { continue }
-      joined[at].series[index].changes.clear()
-      for stray in each.changes {
-        // A repeat is a mere copy if the series has it anywhere in the export.
-        anywhere = homes.get(stray.uid else "") else []
-        var change = copy stray
-        for (c, s) in anywhere {
-          if all[c].series[s].main is some(whole) { change.drop_copied_repeats(whole) }
-        }
-
-        possible = anywhere.filter(((c, _)) => all[c].name == calendar.name)
-        takers = possible.filter(((c, s)) => can_adopt(all[c].series[s], change))
-        for (c, s) in takers { joined[c].series[s].changes.push(change) }
-        if not takers.is_empty() { continue }
-
-        // It stands alone, but has its series' attendees, so a room that declined still has.
-        for (c, s) in possible {
-          if all[c].series[s].main is some(whole) {
-            change.headcount = change.headcount_under(whole)
-          }
-        }
-
-        main = possible.first().map(((c, s)) => all[c].series[s].main) else none
-        alone = Event { ..change, attendees: change.attendees_under(main) }
-        joined[at].series[index].changes.push(alone)
-      }
-    }
-  }
-
-  joined
 }
 
 // A change is one occurrence, so any repeats of its own would be lost. This comes last, when it's

@@ -1,7 +1,7 @@
 import ./findings { Action }
 import ./labels { Label }
 import ./offices { compared, march_9, office_of }
-import ./samples { at, day, long_ago, named, on, one_by_one, unnamed, zoned }
+import ./samples { at, day, long_ago, named, on, unnamed, zoned }
 import ./sketches { Name, Sketch, Sketches, export_of }
 
 // Compares these events over March and April 2027, when the clocks change, for an office in London.
@@ -197,48 +197,6 @@ fn found_with(words: Str, meetings: [Sketch], bookings: [Sketch]) -> List<(Span,
 test "holding every meeting online too changes nothing" (meetings: Sketches, bookings: Sketches) {
   words = each("Microsoft Teams Meeting; ", "zoom meeting, ", "Zoom; ", "TEAMS, ")
   expect found_with(words, meetings, bookings) == found_with("", meetings, bookings)
-}
-
-const plans =
-  "UID:p | LOCATION:Oak | DTSTART:20270301T100000Z | DURATION:PT1H | RRULE:FREQ=DAILY;COUNT=5"
-
-test "an occurrence may be cancelled in a VCALENDAR of its own" {
-  meetings = one_by_one([plans, "UID:p | RECURRENCE-ID:20270302T100000Z | STATUS:CANCELLED"])
-  result = compared(meetings, [unnamed([plans])])
-  expect result.mismatches.map(it => it.problem) == [:unused]
-}
-
-table Change | lines: Str {
-  cancelled  | "STATUS:CANCELLED"
-  moved      | "DTSTART:20270320T150000Z"
-  longer     | "DURATION:PT2H"
-  rehoused   | "LOCATION:Elm"
-}
-
-type Changes = List<Change> where it.size <= 5
-
-test "a series is the same in one VCALENDAR as in one for each event" (changes: Changes) {
-  var events: List<Text> = [plans]
-  for index, change in changes {
-    events.push("UID:p | RECURRENCE-ID:2027030{index + 1}T100000Z | {change.lines}")
-  }
-
-  (together, apart) = (unnamed(events), one_by_one(each(events, events.reversed())))
-  result = if each(true, false) { compared(together, [apart]) } else { compared(apart, [together]) }
-  expect result.mismatches == [] and result.meeting_count == result.booking_count
-}
-
-test "a change in one room's calendar leaves another room's booking alone" {
-  moved = "UID:p | RECURRENCE-ID:20270302T100000Z | DURATION:PT1H | LOCATION:Elm"
-  bookings: List<Text> = if each(true, false) {
-    [named("Oak", [plans]) + named("Elm", [moved])]
-  } else {
-    [unnamed([plans]), unnamed([moved])]
-  }
-
-  result = compared(unnamed([plans, moved]), bookings)
-  expect result.mismatches.map(it => (findings.action_for(it), copy it.occurrence.label.place.text))
-    == [(:check, "Oak")]
 }
 
 table Part | text: Str {

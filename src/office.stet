@@ -6,6 +6,7 @@ import ./ics { Component, Invalid }
 import ./places { Place }
 import ./series { Gathering, Occurrence }
 import ./spans { Span }
+import ./strays
 import ./zones { Zone }
 
 pub data Export { name: Text, bytes: List<u8> }
@@ -92,7 +93,7 @@ fn calendars_of_export(
   are_bookings: Bool,
 ) -> List<Calendar> {
   var all = sources.map(it => calendars.read(it.block, Clocks { by_name: it.zones, home }))
-  if all.size > 1 { all = calendars.with_changes_joined(all) }
+  if all.size > 1 { all = strays.joined(all) }
   for edit calendar in all {
     if are_bookings { declines.cancel(edit calendar) }
     calendar.refuse_own_repeats()
