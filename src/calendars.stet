@@ -1,7 +1,7 @@
 // One VCALENDAR, with its events gathered into series.
 import ./events { Clocks, Event }
 import ./ics { Component, Invalid }
-import ./places { Place }
+import ./places
 import ./series { Gathering, Occurrence, Series }
 import ./spans { Span }
 import ./versions { series_of }
@@ -57,37 +57,6 @@ pub fn Calendar.meetings(self, window: Span, booked: Set<Text>) -> List<Occurren
 
 pub fn Calendar.gatherings(self, window: Span, booked: Set<Text>) -> List<Gathering> {
   @series.flat_map(each => each.gatherings(window, "", booked))
-}
-
-// Whether a booking with this place is in the room that the calendar is named after.
-fn Calendar.is_named_after(self, written: Str) -> Bool {
-  Place(places.of_booking(written, @name)).shares_room(Place(@name))
-}
-
-// Every place that the calendar's bookings are in, whenever that is. Its name is one too, unless it
-// only has bookings of other rooms.
-pub fn Calendar.places(self) -> List<Text> {
-  var written = Set<Text>()
-  for each in @series {
-    if each.main is some(main) { written.add(main.place else "") }
-    for change in each.changes { written.add(change.place else each.main?.place else "") }
-  }
-
-  if written.is_empty() or written.any(place => @is_named_after(place)) { written.add(@name) }
-  written.keys()
-}
-
-// The key of the whole place of each booking that stands, whenever that is.
-pub fn Calendar.booked_places(self) -> List<Text> {
-  var written = Set<Text>()
-  for each in @series {
-    if each.main is some(main) and not main.is_cancelled { written.add(main.place else "") }
-    for change in each.changes {
-      if not change.is_cancelled { written.add(change.place else each.main?.place else "") }
-    }
-  }
-
-  written.map(place => places.key_of(places.of_booking(place, @name)))
 }
 
 pub fn Calendar.bookings(self, window: Span, booked: Set<Text>) -> List<Occurrence> {

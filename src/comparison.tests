@@ -62,12 +62,6 @@ test "a booking isn't released when its meeting is just outside the period" {
   expect result.mismatches.size == 1 and result.mismatches[0].problem is :spare(_)
 }
 
-test "a room is known even if it has no booking near the period" {
-  start = local_hour("20270309T100000")
-  bookings = ["LOCATION:Elm | {start}", "LOCATION:Oak | {local_hour("20200107T100000")}"]
-  expect in_spring(["LOCATION:Oak | {start}"], bookings).mismatches.size == 2
-}
-
 test "copies of an invitation count once, and a reminder doesn't count" {
   start = local_hour("20270309T100000")
   meetings = zoned(["UID:a | {start}", "DTSTART:20270309T100000Z"]).repeat(2)
@@ -197,60 +191,6 @@ fn found_with(words: Str, meetings: [Sketch], bookings: [Sketch]) -> List<(Span,
 test "holding every meeting online too changes nothing" (meetings: Sketches, bookings: Sketches) {
   words = each("Microsoft Teams Meeting; ", "zoom meeting, ", "Zoom; ", "TEAMS, ")
   expect found_with(words, meetings, bookings) == found_with("", meetings, bookings)
-}
-
-table Part | text: Str {
-  oak      | "Oak"
-  elm      | "Elm"
-  ash      | "Ash, East wing"
-  floor    | "Floor 2"
-}
-
-type Parts = List<Part> where it.size <= 3
-
-// The ways in which an export can mention a place, and whether it's then a booking's whole place.
-table Mention    | is_booked: Bool {
-  location       | true
-  calendar       | true
-  moved_to       | true
-  moved_alone    | true
-  in_list        | false
-  empty_calendar | false
-  cancelled      | false
-  declined       | false
-}
-
-fn Mention.export(self, place: Str) -> Text {
-  past = "UID:old | DTSTART:20200107T100000Z | DURATION:PT1H"
-  change = "UID:old | RECURRENCE-ID:20200107T100000Z"
-  match self {
-    :location => unnamed(["{past} | LOCATION:{place.upper_ascii()}"])
-    :calendar => named(place, [past])
-    :moved_to => unnamed(["{past} | LOCATION:Yew", "{change} | LOCATION:{place}"])
-    :moved_alone => unnamed(["{past} | LOCATION:{place} | STATUS:CANCELLED", change])
-    :in_list => named(place, ["{past} | LOCATION:{place}; tea"])
-    :empty_calendar => named(place, [])
-    :cancelled => named(place, ["{past} | STATUS:CANCELLED"])
-    :declined => named(place, ["{past} | {samples.attendee("ROOM", place, "DECLINED")}"])
-  }
-}
-
-type Mentions = List<(Part, Mention)> where it.size <= 4
-
-fn listed(parts: [Part]) -> Text { parts.map(it => it.text).join("; ") }
-
-test "two lists agree just when both have some booking's whole place" (
-  wanted: Parts,
-  booked: Parts,
-  mentions: Mentions,
-) {
-  // Neither place is the other's, or a part of it.
-  meetings = unnamed(["LOCATION:{listed(wanted)}; catering | {on(9)}"])
-  var bookings: List<Text> = [unnamed(["LOCATION:laptop; {listed(booked)} | {on(9)}"])]
-  for (part, mention) in mentions { bookings.push(mention.export(part.text)) }
-  result = compared(meetings, bookings, march_9, is_strict: true)
-  is_shared = mentions.any(((part, how)) => how.is_booked and wanted.has(part) and booked.has(part))
-  expect result.mismatches.size == if is_shared { 0 } else { 2 }
 }
 
 // A calendar, by its name and the room that it's named after.

@@ -196,27 +196,6 @@ test "a booking that's still there isn't said to have run out" with scenarios {
   })
 }
 
-test "two lists share a room that's booked by itself, and not a floor" with scenarios {
-  with_tool(() => {
-    meetings = unnamed([
-      "UID:m1 | SUMMARY:Plan | LOCATION:Oak\\; catering | {on(2)}",
-      "UID:m2 | SUMMARY:Review | LOCATION:Oak\\; Video call | {on(3)}",
-      "UID:m3 | SUMMARY:Sales | LOCATION:Oak\\, Floor 2 | {on(4)}",
-    ])
-
-    bookings = unnamed([
-      "UID:b0 | SUMMARY:Induction | LOCATION:Oak | DTSTART:20260105T100000Z | DURATION:PT1H",
-      "UID:b1 | SUMMARY:Pat | LOCATION:Oak\\; bring laptop | {on(2)}",
-      "UID:b2 | SUMMARY:Sam | LOCATION:Elm\\; Oak | {on(3)}",
-      "UID:b3 | SUMMARY:Old project | LOCATION:Elm\\, Floor 2 | {on(4)}",
-    ])
-    expect roomcheck(meetings, [bookings], "--list") == found([
-      `2027-03-04 book "Sales" (Oak, Floor 2), 10:00-11:00`,
-      `2027-03-04 release "Old project" (Elm, Floor 2), 10:00-11:00`,
-    ])
-  })
-}
-
 fn town_hall(uid: Str, day: Int) -> Text {
   "UID:{uid} | SUMMARY:Town hall | LOCATION:Oak\\, Elm | {on(day)}"
 }

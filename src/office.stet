@@ -1,4 +1,5 @@
 // Reads all the exports of an office, and settles which time zone the office is in.
+import ./booking_places
 import ./calendars { Calendar }
 import ./declines
 import ./events { Clocks }
@@ -45,14 +46,16 @@ pub fn Office.bookings_in(self, window: Span) -> List<Occurrence> {
 // The key of each name that a calendar of bookings has.
 pub fn Office.calendar_names(self) -> Set<Text> { Set.of(@bookings.map(it => it.name_key())) }
 
+fn keys_of(all: [Text]) -> Set<Text> { Set.of(all.map(place => places.key_of(place))) }
+
 // The key of each place that the bookings mention, whenever that is.
 pub fn Office.rooms(self) -> Set<Text> {
-  Set.of(@bookings.flat_map(calendar => calendar.places()).map(place => places.key_of(place)))
+  keys_of(@bookings.flat_map(calendar => booking_places.mentioned(calendar)))
 }
 
 // Each place that the bookings mention, whenever that is, and each of their calendars' names.
 pub fn Office.booking_places(self) -> List<Place> {
-  texts = Set.of(@bookings.flat_map(calendar => calendar.places() + [copy calendar.name]))
+  texts = Set.of(@bookings.flat_map(it => booking_places.mentioned(it) + [copy it.name]))
   texts.map(text => Place(text, @booked))
 }
 
@@ -127,7 +130,7 @@ pub fn read(meetings: Export, bookings: [Export], zone_name: Str?) -> Office {
   booking_calendars = calendars_in(of_bookings, zone, are_bookings: true)
   Office {
     zone,
-    booked: Set.of(booking_calendars.flat_map(calendar => calendar.booked_places())),
+    booked: keys_of(booking_calendars.flat_map(calendar => booking_places.booked(calendar))),
     meetings: meeting_calendars,
     bookings: booking_calendars,
   }

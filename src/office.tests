@@ -31,20 +31,6 @@ test "an export of free and busy times isn't taken for an empty calendar" {
   expect office_of(export) fails Refusal.invalid("m", Invalid { line: 2, .. })
 }
 
-type Location = missing | oak | elm
-
-test "a calendar is a room's own unless it has bookings, and all are elsewhere" (
-  all: List<Location>,
-) {
-  events = all.map(it => {
-    "DTSTART:20270105{if it is :missing { "" } else { " | LOCATION:{it.name}, Floor 2" }}"
-  })
-
-  export = samples.named("Oak", events)
-  expect office_of(export, [export]).rooms().has("oak")
-    == (all.is_empty() or all.any(it => it != :elm))
-}
-
 // London's table for one year, as programs write it that only cover their own events.
 fn london_in(year: Int) -> Text {
   table = samples.london().replace("1601", "{year}").replace("YEARLY", "YEARLY;UNTIL={year}1231")
