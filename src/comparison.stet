@@ -1,5 +1,6 @@
 // Compares an office's calendars over a period, occurrence by occurrence.
 import unicode
+import ./copies
 import ./evidence
 import ./expansions { Expansion, Period }
 import ./hints
@@ -147,7 +148,7 @@ pub fn compare(
     if (allows_time_alone
           and office.meetings_in(all.known) == office.bookings_in(all.known)
           and joints.are_absent(office.bookings_in(all.known), office.calendar_names())
-          and expansions.are_skipped_alike(office.meetings_in(all.known), all.skipped))
+          and copies.are_skipped_alike(office.meetings_in(all.known), all.skipped))
         or evidence.line_up(contest_in(all, allows_time_alone)) {
       result.mismatches.is_empty()
     }

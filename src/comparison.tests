@@ -1,8 +1,7 @@
 import ./findings { Action }
-import ./labels { Label }
-import ./offices { compared, march_9, office_of }
+import ./offices { compared, march_9, office_of, sketched }
 import ./samples { at, day, long_ago, named, on, unnamed, zoned }
-import ./sketches { Name, Sketch, Sketches, export_of }
+import ./sketches { Name, Sketch, Sketches }
 
 // Compares these events over March and April 2027, when the clocks change, for an office in London.
 fn in_spring(meetings: [Text], bookings: [Text]) -> Comparison {
@@ -62,13 +61,6 @@ test "a booking isn't released when its meeting is just outside the period" {
   expect result.mismatches.size == 1 and result.mismatches[0].problem is :spare(_)
 }
 
-test "copies of an invitation count once, and a reminder doesn't count" {
-  start = local_hour("20270309T100000")
-  meetings = zoned(["UID:a | {start}", "DTSTART:20270309T100000Z"]).repeat(2)
-  result = compared(meetings, [], march_9)
-  expect result.meeting_count == 1 and result.mismatches.size == 1 and result.left_out == 2
-}
-
 // A meeting's place and its booking's, which don't contradict each other.
 table Places | meeting: Str | booking: Str {
   neither    | ""           | ""
@@ -88,72 +80,10 @@ test "simultaneous meetings agree with their bookings, whichever of them say the
   expect result.mismatches == [] and result.meeting_count == 3
 }
 
-fn mismatches_of(meetings: [Sketch], bookings: [Sketch], skip: [Text] = []) -> List<Mismatch> {
-  compared(export_of(meetings), [export_of(bookings)], march_9, skip: skip).mismatches
-}
-
 test "the order of the events changes nothing" (meetings: Sketches, bookings: Sketches) {
-  expect mismatches_of(meetings.reversed(), bookings.reversed())
-    == mismatches_of(meetings, bookings)
-  expect mismatches_of(meetings, meetings.reversed()) == []
-}
-
-test "an invitation is skipped only if all its copies are" {
-  busy = Sketch { start: 1, length: 1, title: :first, place: :missing, uid: :first }
-  copies = [busy, Sketch { ..busy, title: :second }]
-  (skipped, other) = each(("a", "b"), ("b", "a"))
-  expect mismatches_of(copies, [], [skipped]).map(it => copy it.occurrence.label.title) == [other]
-  result = compared(export_of(copies), [export_of([])], march_9, skip: ["a", "b"])
-  expect result.mismatches == [] and result.meeting_count == 0 and result.skipped_count == 1
-}
-
-type Titles = List<Name> where 1 <= it.size <= 3
-
-fn copies_of(original: Sketch, titles: [Name]) -> List<Sketch> {
-  titles.map(title => Sketch { ..original, title })
-}
-
-test "a meeting and a booking pair just when some copies of them share a title" (
-  of_meeting: Titles,
-  of_booking: Titles,
-  skip: Name,
-) {
-  meeting = Sketch { start: 1, length: 1, title: :missing, place: :missing, uid: :first }
-  booking = Sketch { ..meeting, length: 2, uid: :second }
-  result = compared(
-    export_of(copies_of(meeting, of_meeting)),
-    [export_of(copies_of(booking, of_booking))],
-    march_9,
-    skip: [copy skip.text],
-  )
-  expect result.meeting_count + result.skipped_count == 1 and result.booking_count == 1
-  expect result.mismatches.any(it => it.problem is :unused)
-    != of_meeting.any(title => title != :missing and of_booking.has(title))
-}
-
-// The same mismatches, without the titles of their occurrences' other copies.
-fn as_shown(all: [Mismatch]) -> List<Mismatch> {
-  all.map(it => {
-    own = it.occurrence.label
-    label = Frozen.of(Label(own.uid, own.title, own.place.text))
-    Mismatch { ..it, occurrence: Occurrence { ..it.occurrence, label } }
-  })
-}
-
-test "skipping loses no other meeting, and equal calendars still agree" (drawn: Sketches) {
-  // Some of the invitations get a copy under another title.
-  all = drawn + drawn.filter(it => it.uid == :first).map(it => Sketch { ..it, title: :second })
-  others = all.filter(it => it.title != :first)
-  result = compared(export_of(all), [export_of([])], march_9, skip: ["a"])
-  (told, expected) = (as_shown(result.mismatches), as_shown(mismatches_of(others, [])))
-  expect (told + expected).all(it => {
-    told.count(other => other == it) == expected.count(other => other == it)
-  })
-
-  expect result.meeting_count == result.mismatches.size
-  expect result.meeting_count + result.skipped_count
-    == compared(export_of(all), [export_of([])], march_9).meeting_count
-  expect mismatches_of(all, all.reversed(), ["a"]) == []
+  expect sketched(meetings.reversed(), bookings.reversed()).mismatches
+    == sketched(meetings, bookings).mismatches
+  expect sketched(meetings, meetings.reversed()).mismatches == []
 }
 
 test "a booking of no length is counted as left out, if it's in the period" {

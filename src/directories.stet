@@ -1,5 +1,5 @@
 // Looks up which of the listed rooms a place or a booking has. It gives their positions, in order.
-import ./joints { Identity }
+import ./copies { Key, calendar_key }
 import ./office { Office }
 import ./places { Place }
 import ./rooms { Room }
@@ -8,8 +8,8 @@ import ./spans { Span }
 
 pub type Directory {
   pub readonly rooms: List<Room>,
-  by_place: Map<Text, List<Size>>,  // By the key of a booking's place, or a calendar's name.
-  by_calendars: Map<Identity, List<Size>>,  // Those of the calendars that have each booking.
+  by_place: Map<Text, List<Size>>,     // By the key of a booking's place, or a calendar's name.
+  by_calendars: Map<Key, List<Size>>,  // Those of the calendars that have each booking.
 }
 
 fn matching(listed: [Room], place: Place) -> List<Size> {
@@ -19,12 +19,12 @@ fn matching(listed: [Room], place: Place) -> List<Size> {
 // It knows the bookings that reach into `window`.
 pub fn Directory.new(listed: [Room], office: Office, window: Span) -> Directory {
   by_place = Map.of(office.booking_places(), it => (copy it.key, matching(listed, it)))
-  var by_calendars = Map<Identity, List<Size>>()
+  var by_calendars = Map<Key, List<Size>>()
   for diary in office.diaries_in(window) {
     named = by_place[diary.name_key]
     if named.is_empty() { continue }
     for booking in diary.bookings {
-      by_calendars.get_or_insert(joints.identity_of(booking), []).extend(named)
+      by_calendars.get_or_insert(calendar_key(booking), []).extend(named)
     }
   }
 
@@ -41,12 +41,19 @@ pub fn Directory.rooms_named_by(self, place: Place) -> List<Size> {
   if found.count(at => @rooms[at].name.lists(place.key)) > 1 { [] } else { found }
 }
 
+// One for each UID of a booking that may have been joined.
+fn calendar_keys(booking: Occurrence) -> List<Key> {
+  first = calendar_key(booking)
+  others = booking.label.other_uids.filter(uid => not uid.is_empty())
+  others.map(uid => Key { ..first, uid }) + [first]
+}
+
 // The rooms that match its place, or the name of any calendar that has it.
 pub fn Directory.rooms_of(self, booking: Occurrence) -> List<Size> {
   var found = @rooms_at(booking.label.place)
   for name in booking.label.joined_calendars { found.extend(@by_place[name]) }
-  for identity in joints.identities_of(booking) {
-    if @by_calendars.get(identity) is some(named) { found.extend(named) }
+  for key in calendar_keys(booking) {
+    if @by_calendars.get(key) is some(named) { found.extend(named) }
   }
 
   found.sort()

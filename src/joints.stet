@@ -1,5 +1,6 @@
 // One booking of several rooms may be in each room's calendar, under a different UID in each. This
 // joins such bookings into one, which has all their UIDs and titles.
+import ./copies { Key, calendar_key }
 import ./office { Diary }
 import ./series { Occurrence }
 import ./spans { Span }
@@ -8,31 +9,14 @@ import ./spans { Span }
 // keys.
 data Entry { calendar: Text, title: Text }
 
-// Copies of an invitation have the same identity, whatever their titles or the order of their
-// rooms.
-pub data Identity { span: Span, place: List<Text>, uid: Text, title: Text }
-
-pub fn identity_of(booking: Occurrence) -> Identity {
-  label = booking.label
-  title: Text = if label.uid.is_empty() { label.title_key } else { "" }
-  Identity { span: booking.span, place: label.place.parts, uid: label.uid, title }
-}
-
-// One for each UID of a booking that may have been joined.
-pub fn identities_of(booking: Occurrence) -> List<Identity> {
-  first = identity_of(booking)
-  others = booking.label.other_uids.filter(uid => not uid.is_empty())
-  others.map(uid => Identity { ..first, uid }) + [first]
-}
-
 // The entries of the bookings that list several calendars' names, in an order of their own.
-fn entries_in(diaries: [Diary], names: Set<Text>) -> Map<Identity, List<Entry>> {
-  var entries = Map<Identity, List<Entry>>()
+fn entries_in(diaries: [Diary], names: Set<Text>) -> Map<Key, List<Entry>> {
+  var entries = Map<Key, List<Entry>>()
   for diary in diaries {
     for it in diary.bookings {
       if it.label.place.lists_several(names) and it.label.place.lists(diary.name_key) {
         entry = Entry { calendar: diary.name_key, title: it.label.title_key }
-        entries.get_or_insert(identity_of(it), []).push(entry)
+        entries.get_or_insert(calendar_key(it), []).push(entry)
       }
     }
   }
@@ -42,8 +26,8 @@ fn entries_in(diaries: [Diary], names: Set<Text>) -> Map<Identity, List<Entry>> 
 }
 
 // The first of an invitation's copies takes the entries of all. A booking with no UID takes one.
-fn take_entries(edit entries: Map<Identity, List<Entry>>, booking: Occurrence) -> List<Entry> {
-  edit all = entries.get(identity_of(booking)) else return []
+fn take_entries(edit entries: Map<Key, List<Entry>>, booking: Occurrence) -> List<Entry> {
+  edit all = entries.get(calendar_key(booking)) else return []
   all.split_off(if booking.label.uid.is_empty() { max(all.size - 1, 0) } else { 0 })
 }
 

@@ -756,37 +756,6 @@ test "a title to skip is compared as titles are, and isn't a list" with scenario
   })
 }
 
-// A calendar of this name for each title, with a copy of the event under that title.
-fn copies(name: Str, event: Str, titles: [Str]) -> Text {
-  titles.map(title => named(name, ["{event} | SUMMARY:{title}"])).join("")
-}
-
-test "any copy's title pairs a meeting or a booking, even if it's skipped" with scenarios {
-  with_tool(() => {
-    (meeting, early) = ("UID:s | {on(2)}", "UID:b | {from("02T0945", "75M")}")
-    (both, sales) = (copies("", meeting, ["Sales", "Busy"]), copies("Oak", early, ["Sales"]))
-    for options in ["", "--skip Busy", "--skip Sales"] {
-      expect roomcheck(both, [sales], options) == found([
-        march_heading,
-        "Compared 1 meeting with 1 booking.",
-        "",
-        "SHORTEN: bookings to keep, which are longer than their meetings (1)",
-        `  "Sales" (Oak), 09:45-11:00: unused 09:45-10:00`,
-        "      on 2 March 2027",
-      ])
-    }
-
-    result = roomcheck(
-      unnamed(["{meeting} | SUMMARY:Sales"]),
-      [sales, copies("Oak", early, ["Alice"])],
-      "--list",
-    )
-    expect result == found([`2027-03-02 shorten "Alice" (Oak), 09:45-11:00: unused 09:45-10:00`])
-    expect roomcheck(both, empty_rooms(["Oak"]), "--list")
-      == found([`2027-03-02 book "Busy", 10:00-11:00`])
-  })
-}
-
 test "a booking of two rooms is paired by its title in either calendar" with scenarios {
   with_tool(() => {
     meetings = unnamed(["UID:t | SUMMARY:Town hall | {on(2)}"])

@@ -4,6 +4,7 @@ import ./expansions { Period }
 import ./office { Export, Office }
 import ./samples { at, day }
 import ./series { Occurrence }
+import ./sketches { Sketch, export_of }
 import ./spans { Span }
 
 pub const march = Period { first: day("20270301"), last: day("20270331") }
@@ -35,4 +36,9 @@ pub fn meetings_in(export: Str) -> List<Occurrence> { office_of(export).meetings
 // The same, if it's read as bookings.
 pub fn bookings_in(export: Str) -> List<Occurrence> {
   office_of(samples.unnamed([]), [export]).bookings_in(march_in_utc)
+}
+
+// Compares sketches, on the day that they're all on.
+pub fn sketched(meetings: [Sketch], bookings: [Sketch], skip: [Text] = []) -> Comparison {
+  compared(export_of(meetings), [export_of(bookings)], march_9, skip: skip)
 }

@@ -79,6 +79,8 @@ pub fn Place.new(text: Str, booked: Set<Text> = Set()) -> Place {
   Place { text, booked_runs: runs.filter(run => run != key and booked.has(run)), key, parts, runs }
 }
 
+pub fn Place.key_in_any_order(self) -> Text { key_from(@parts) }
+
 pub fn Place.lists(self, key: Str) -> Bool { @runs.has(key) }
 
 // Either place may be a list, such as "Oak; Video call". Two lists match in any order, or by a run
