@@ -91,93 +91,39 @@ pub spec fn are_skipped_alike(all: [Occurrence], skipped: Set<Text>) -> Bool {
   }
 }
 
-fn with_titles_of(it: Occurrence, other: Occurrence) -> Occurrence {
-  if it.label == other.label { return it }
-  Occurrence { ..it, label: Frozen.of(it.label.with_titles_of(other.label)) }
-}
-
-fn without_copies(all: [Occurrence]) -> List<Occurrence> {
-  claim stands_for(result, all)
-
-  var kept = List<Occurrence>(), seen = Map<Key, Size>()
-  for at, it in all {
-    invariant stands_for(kept, all[..at])
-    invariant every other in kept { other.label.uid.is_empty() or seen.has(count_key(other)) }
-    invariant every key, first in seen { first < kept.size and count_key(kept[first]) == key }
-
+// Those that take any time, with each invitation's copies together where the first of them was.
+fn grouped(all: [Occurrence]) -> List<List<Occurrence>> {
+  var groups = List<List<Occurrence>>(), seen = Map<Key, Size>()
+  for it in all {
     if it.span.is_empty() { continue }
-    first = if it.label.uid.is_empty() {
-      kept.size
+    position = if it.label.uid.is_empty() {
+      groups.size
     } else {
-      seen.get_or_insert(count_key(it), kept.size)
+      seen.get_or_insert(count_key(it), groups.size)
     }
 
-    if first == kept.size { kept.push(it) } else { kept[first] = with_titles_of(kept[first], it) }
+    if position == groups.size { groups.push([it]) } else { groups[position].push(it) }
   }
 
-  kept
+  groups
 }
 
-// Sorts by what the occurrences are, so that ties don't depend on how the exports were written.
-//
-// Those that name a room come first. Otherwise a meeting that could have any booking might take the
-// one with no room, which is the only one that suits a meeting that names a room.
-pub fn arranged(take all: List<Occurrence>, rooms: Set<Text>) -> List<Occurrence> {
-  claim stands_for(result, old all)
+// The one that stands for these copies. It's the first that isn't skipped, if there is one, so that
+// skipping "Busy" can't hide a real meeting. Any of their titles can pair it.
+fn chosen(group: [Occurrence], skipped: Set<Text>) -> Occurrence {
+  shown = group.first_where(it => not it.label.has_title_in(skipped)) else group[0]
+  if group.size == 1 or group.all(it => it.label == shown.label) { return shown }
 
-  all.sort_by(
-    it => (
-      it.span.start,
-      it.span.end,
-      not it.label.place.names_room(rooms),
-      it.label.place.text[..],
-      it.label.title[..],
-      it.label.uid[..],
-    )
-  )
-
-  without_copies(all)
+  var label = copy shown.label.value
+  for it in group { label.add_titles_of(it.label) }
+  Occurrence { ..shown, label: Frozen.of(label) }
 }
 
-// Copies of an invitation may have different titles. One that isn't skipped takes the place of one
-// that is, so that skipping "Busy" can't hide a real meeting. Both titles can still pair it.
-pub fn with_wanted_copies(
-  take kept: List<Occurrence>,
-  all: [Occurrence],
-  skipped: Set<Text>,
-  rooms: Set<Text>,
-) -> List<Occurrence> {
-  proved require stands_for(kept, all)
+// Those that take any time, in the same order, with one in place of each invitation's copies.
+// `skipped` has the key of each title to skip.
+pub fn merged(all: [Occurrence], skipped: Set<Text>) -> List<Occurrence> {
   claim stands_for(result, all) and hides_none(result, all, skipped)
-  claim if are_skipped_alike(all, skipped) { result == old kept }
+  claim if are_skipped_alike(all, skipped) { result == grouped(all).map(it => chosen(it, Set())) }
 
-  if skipped.is_empty() { return kept }
-
-  invitations = all.filter(it => it.label.uid != "" and not it.label.has_title_in(skipped))
-  wanted = Map.of(arranged(invitations, rooms), it => (count_key(it), copy it))
-  found = kept.map(it => {
-    if it.label.has_title_in(skipped) and wanted.get(count_key(it)) is some(other) {
-      with_titles_of(other, it)
-    } else {
-      it
-    }
-  })
-
-  prove every _, it in wanted {
-    is_among(it, all) and it.label.uid != "" and not it.label.has_title_in(skipped)
-  }
-
-  prove every at, it in kept { can_replace(found[at], it, all) }
-  proof replacements_stand_for(found, kept, all)
-  found
-}
-
-spec fn can_replace(it: Occurrence, kept: Occurrence, all: [Occurrence]) -> Bool {
-  it == kept or (are_copies(it, kept) and it.label.has_titles_of(kept.label) and is_among(it, all))
-}
-
-proof fn replacements_stand_for(found: [Occurrence], kept: [Occurrence], all: [Occurrence]) {
-  require stands_for(kept, all), found.size == kept.size
-  require every at, it in kept { can_replace(found[at], it, all) }
-  claim stands_for(found, all)
+  grouped(all).map(group => chosen(group, skipped))
 }

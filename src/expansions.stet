@@ -25,6 +25,28 @@ pub data Expansion {
 // may be paired with one outside it.
 const margin = 31 * day_seconds
 
+// Sorts by what the occurrences are, so that ties don't depend on how the exports were written, and
+// counts copies once.
+//
+// Those that name a room come first. Otherwise a meeting that could have any booking might take the
+// one with no room, which is the only one that suits a meeting that names a room.
+fn arranged(take all: List<Occurrence>, rooms: Set<Text>, skipped: Set<Text>) -> List<Occurrence> {
+  claim copies.stands_for(result, old all) and copies.hides_none(result, old all, skipped)
+
+  all.sort_by(
+    it => (
+      it.span.start,
+      it.span.end,
+      not it.label.place.names_room(rooms),
+      it.label.place.text[..],
+      it.label.title[..],
+      it.label.uid[..],
+    )
+  )
+
+  copies.merged(all, skipped)
+}
+
 pub fn expand(office: Office, period: Period, skip: [Text] = []) -> Expansion {
   claim result.period.start == office.zone.instant_of(period.first * 86_400)
   claim result.period.end == office.zone.instant_of((period.last + 1) * 86_400)
@@ -40,7 +62,7 @@ pub fn expand(office: Office, period: Period, skip: [Text] = []) -> Expansion {
 
   // No occurrence of the calendars' series is lost, and none is added.
   claim copies.stands_for(result.meetings, office.meetings_in(result.known))
-  claim if copies.arranged(office.bookings_in(result.known), result.rooms) returns apart {
+  claim if arranged(office.bookings_in(result.known), result.rooms, Set()) returns apart {
     copies.stands_for(apart, office.bookings_in(result.known))
       and joints.stands_for(result.bookings, apart, office.calendar_names())
   }
@@ -67,16 +89,12 @@ pub fn expand(office: Office, period: Period, skip: [Text] = []) -> Expansion {
 
   rooms = office.rooms()
   skipped = Set.of(skip.map(title => unicode.name_key(title)))
-  in_order = copies.with_wanted_copies(copies.arranged(meetings, rooms), meetings, skipped, rooms)
+  in_order = arranged(meetings, rooms, skipped)
+  unjoined = arranged(bookings, rooms, skipped: Set())
   Expansion {
     period: span,
     known,
-    bookings: joints.joined(
-      copies.arranged(bookings, rooms),
-      diaries,
-      office.calendar_names(),
-      in_order,
-    ),
+    bookings: joints.joined(unjoined, diaries, office.calendar_names(), in_order),
     meetings: in_order,
     rooms,
     skipped,

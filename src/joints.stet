@@ -113,8 +113,9 @@ pub fn joined(
       joint.entries.extend(own.entries)
       joint.has_own_meeting = joint.has_own_meeting or own.has_own_meeting
       calendars = joint.entries.map(it => it.calendar)
-      label = kept[joint.position].label.joined(uid, calendars)
-      kept[joint.position].label = Frozen.of(label.with_titles_of(booking.label))
+      var label = kept[joint.position].label.joined(uid, calendars)
+      label.add_titles_of(booking.label)
+      kept[joint.position].label = Frozen.of(label)
     } else {
       alike.push(own)
       kept.push(booking)

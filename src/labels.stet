@@ -30,15 +30,15 @@ pub fn Label.joined(self, uid: Str, take joined_calendars: List<Text>) -> Label 
 }
 
 // It still shows its own title.
-pub fn Label.with_titles_of(self, other: Label) -> Label {
-  claim result.looks_like(self)
-  claim every key: Text { result.goes_by(key) == (@goes_by(key) or other.goes_by(key)) }
+pub fn Label.add_titles_of(edit self, other: Label) {
+  claim @looks_like(old self)
+  claim every key: Text {
+    @goes_by(key) == ((old self).goes_by(key) or other.goes_by(key))
+  }
 
   keys = other.other_titles + [copy other.title_key]
-  Label {
-    ..self,
-    other_titles: @other_titles + keys.filter(key => key != "" and not @goes_by(key)),
-  }
+  added = keys.filter(key => key != "" and not @goes_by(key))
+  @other_titles.append(added)
 }
 
 pub spec fn Label.looks_like(self, other: Label) -> Bool {
