@@ -51,14 +51,10 @@ pub fn Calendar.refuse_own_repeats(self) {
 
 pub fn Calendar.name_key(self) -> Text { places.key_of(@name) }
 
-pub fn Calendar.meetings(self, window: Span, booked: Set<Text>) -> List<Occurrence> {
-  @series.flat_map(each => each.occurrences(window, "", booked))
-}
-
 pub fn Calendar.gatherings(self, window: Span, booked: Set<Text>) -> List<Gathering> {
   @series.flat_map(each => each.gatherings(window, "", booked))
 }
 
 pub fn Calendar.bookings(self, window: Span, booked: Set<Text>) -> List<Occurrence> {
-  @series.flat_map(each => each.occurrences(window, @name, booked))
+  @series.flat_map(each => each.gatherings(window, @name, booked).map(it => it.occurrence))
 }

@@ -155,7 +155,7 @@ pub fn compare(
   }
 
   all = expansions.expand(office, period, skip)
-  Expansion { period: span, known, meetings, bookings, rooms, skipped, left_out } = all
+  Expansion { period: span, known, meetings, bookings, rooms, skipped, left_out, .. } = all
   policy = Policy { rooms, allows_time_alone, skipped }
   Verdict { pairs, of_meetings, of_bookings } =
     verdicts.reach(Contest { meetings, bookings, policy }, known)

@@ -1,10 +1,9 @@
 // Looks up which of the listed rooms a place or a booking has. It gives their positions, in order.
 import ./copies { Key, calendar_key }
-import ./office { Office }
+import ./office { Diary }
 import ./places { Place }
 import ./rooms { Room }
 import ./series { Occurrence }
-import ./spans { Span }
 
 pub type Directory {
   pub readonly rooms: List<Room>,
@@ -16,11 +15,11 @@ fn matching(listed: [Room], place: Place) -> List<Size> {
   List.filled_by(listed.size, at => Size(at)).filter(at => listed[at].name.shares_room(place))
 }
 
-// It knows the bookings that reach into `window`.
-pub fn Directory.new(listed: [Room], office: Office, window: Span) -> Directory {
-  by_place = Map.of(office.booking_places(), it => (copy it.key, matching(listed, it)))
+// `mentioned` has the bookings' places, and each diary's name.
+pub fn Directory.new(listed: [Room], mentioned: [Place], diaries: [Diary]) -> Directory {
+  by_place = Map.of(mentioned, it => (copy it.key, matching(listed, it)))
   var by_calendars = Map<Key, List<Size>>()
-  for diary in office.diaries_in(window) {
+  for diary in diaries {
     named = by_place[diary.name_key]
     if named.is_empty() { continue }
     for booking in diary.bookings {

@@ -9,7 +9,7 @@ fn rooms_among(calendars: [(Str, Text)], file: Str = "4 Oak\n4 Elm\n4 Ash") -> L
   both = office_of(samples.unnamed([]), [text])
   all = expansions.expand(both, march)
   listed = rooms.read(file, both)
-  directory = Directory(listed, both, all.known)
+  directory = Directory(listed, both.booking_places(), all.diaries)
   all.bookings.map(it => directory.rooms_of(it).map(at => listed[at].name.text).join(" + "))
 }
 

@@ -1,10 +1,10 @@
-// An office's meetings and bookings around a period, as two plain lists.
+// An office's meetings and bookings around a period, as two plain lists to compare.
 import unicode
 import ./copies
 import ./days { Day, day_seconds, midnight }
 import ./joints
-import ./office { Office, bookings_of }
-import ./series { Occurrence }
+import ./office { Diary, Office, bookings_of, meetings_of }
+import ./series { Gathering, Occurrence }
 import ./spans { Span }
 
 // Both days are included. They're days in the office's time zone.
@@ -19,6 +19,11 @@ pub data Expansion {
   rooms: Set<Text>,
   skipped: Set<Text>,  // The key of each title to skip. Those meetings are still in the list.
   left_out: Size,      // Those in the period that take no time, such as reminders.
+
+  // What the two lists were made from, with every copy. Offers need each meeting's size and each
+  // booking's calendar, which are kept out of an Occurrence so that they can't affect pairing.
+  gatherings: List<Gathering>,
+  diaries: List<Diary>,
 }
 
 // The calendars are expanded this far around the period, since an occurrence that crosses its edge
@@ -81,8 +86,9 @@ pub fn expand(office: Office, period: Period, skip: [Text] = []) -> Expansion {
   }
 
   known = Span { start: span.start - margin, end: span.end + margin }
-  meetings = office.meetings_in(known)
+  gatherings = office.gatherings_in(known)
   diaries = office.diaries_in(known)
+  meetings = meetings_of(gatherings)
   bookings = bookings_of(diaries)
   left_out = meetings.count(it => it.span.is_empty() and span.has(it.span.start))
     + bookings.count(it => it.span.is_empty() and span.has(it.span.start))
@@ -99,5 +105,7 @@ pub fn expand(office: Office, period: Period, skip: [Text] = []) -> Expansion {
     rooms,
     skipped,
     left_out,
+    gatherings,
+    diaries,
   }
 }

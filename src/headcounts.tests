@@ -1,19 +1,21 @@
+import server/scenarios
 import ./expansions
+import ./command { found, roomcheck, with_tool }
 import ./offices { march, office_of }
-import ./samples { attendee }
+import ./samples { attendee, empty_rooms, named, on, people }
 
 // The size of each meeting in March 2027, in order. Each list of events is a VCALENDAR.
 fn sizes_in(calendars: [List<Text>]) -> List<Int> {
   both = office_of(calendars.map(events => samples.unnamed(events)).join(""))
   all = expansions.expand(both, march)
-  of(all.meetings, both.gatherings_in(all.known)).map(count => Int(count))
+  of(all.meetings, all.gatherings).map(count => Int(count))
 }
 
 const once = "DTSTART:20270301T100000Z | DURATION:PT1H"
 const daily = "UID:p | {once} | RRULE:FREQ=DAILY;COUNT=3"
 const change = "UID:p | RECURRENCE-ID:20270302T100000Z | DURATION:PT2H"
 
-fn with_people(event: Str, count: Int) -> Text { "{event}{samples.people(count)}" }
+fn with_people(event: Str, count: Int) -> Text { "{event}{people(count)}" }
 
 test "rooms, resources and those who declined don't count" {
   others = [
@@ -74,4 +76,21 @@ test "the largest tied version counts, and one with no attendees has the series'
     :older => expect sizes_in([wholes + [change.replace("PT2H", "PT1H")], changes])
       == [whole, whole, changed, whole]
   }
+}
+
+test "an offer goes by the largest copy, even a skipped one, and by each look-alike"
+    with scenarios {
+  with_tool(() => {
+    meetings = named("Bob", ["UID:s | SUMMARY:Busy | {on(2)}{people(6)}"]) + named("Alice", [
+      "UID:s | SUMMARY:Sales | {on(2)}{people(2)}",
+      "SUMMARY:Interview | {on(3)}{people(2)}",
+      "SUMMARY:Interview | {on(3)}{people(9)}",
+    ])
+    exports = empty_rooms(["Oak", "Elm"])
+    expect roomcheck(meetings, exports, "--skip Busy --list", rooms: "4 Elm\n8 Oak\n") == found([
+      `2027-03-02 book "Sales", 10:00-11:00; take Oak`,
+      `2027-03-03 book "Interview", 10:00-11:00; no room is free`,
+      `2027-03-03 book "Interview", 10:00-11:00; take Elm`,
+    ])
+  })
 }

@@ -230,8 +230,8 @@ pub fn added_to(
     it.offer is not none and it == Mismatch { ..lacking[at], offer: it.offer }
   }
 
-  directory = Directory(listed, office, all.known)
-  sizes = headcounts.of(lacking.map(it => it.occurrence), office.gatherings_in(all.known))
+  directory = Directory(listed, office.booking_places(), all.diaries)
+  sizes = headcounts.of(lacking.map(it => it.occurrence), all.gatherings)
   holds = List.filled_by(all.bookings.size, at => Hold {
     span: all.bookings[at].span,
     rooms: directory.rooms_of(all.bookings[at]),

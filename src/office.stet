@@ -21,13 +21,15 @@ pub data Office {
   booked: Set<Text>,  // The key of each place that's the whole of some booking's.
 }
 
-pub fn Office.meetings_in(self, window: Span) -> List<Occurrence> {
-  @meetings.flat_map(calendar => calendar.meetings(window, @booked))
-}
-
-// The same meetings, with their sizes.
+// The meetings, with their sizes.
 pub fn Office.gatherings_in(self, window: Span) -> List<Gathering> {
   @meetings.flat_map(calendar => calendar.gatherings(window, @booked))
+}
+
+pub fn meetings_of(all: [Gathering]) -> List<Occurrence> { all.map(it => it.occurrence) }
+
+pub fn Office.meetings_in(self, window: Span) -> List<Occurrence> {
+  meetings_of(@gatherings_in(window))
 }
 
 // What one calendar of bookings expands to.

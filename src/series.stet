@@ -139,12 +139,3 @@ pub fn Series.gatherings(
   found.retain(it => it.occurrence.span.overlaps(window))
   found
 }
-
-pub fn Series.occurrences(
-  self,
-  window: Span,
-  calendar_name: Str,
-  booked: Set<Text>,
-) -> List<Occurrence> {
-  @gatherings(window, calendar_name, booked).map(it => it.occurrence)
-}

@@ -13,7 +13,7 @@ fn expand(lines: Str, window: Span = year, home: Str = "London") -> List<Occurre
   var cache = zones.Cache()
   by_name = cache.zones_in(block)
   calendar = calendars.read(block, events.Clocks { by_name, home: by_name[home] })
-  calendar.meetings(window, Set()).sorted_by(occurrence => occurrence.span.start)
+  calendar.gatherings(window, Set()).map(it => it.occurrence).sorted_by(it => it.span.start)
 }
 
 // Each occurrence's start in UTC and its minutes, as in "03-26T09:00 60".
