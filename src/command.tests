@@ -40,3 +40,5 @@ pub fn trouble(message: Str) -> CommandResult {
 }
 
 pub const march_heading = "From 1 March 2027 to 31 March 2027, in the time zone UTC."
+
+pub const april_30 = "2027-04-30"

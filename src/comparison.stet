@@ -3,9 +3,10 @@ import unicode
 import ./copies
 import ./evidence
 import ./expansions { Expansion, Period }
-import ./hints
+import ./hints { Hint }
 import ./joints
-import ./offers { Offer }
+import ./mismatches { Mismatch }
+import ./offers
 import ./office { Office }
 import ./pairing { Contest, Policy }
 import ./problems { Problem }
@@ -13,15 +14,6 @@ import ./rooms { Room }
 import ./series { Occurrence }
 import ./spans { Span }
 import ./verdicts { Verdict }
-
-// `related` is a booking that changes the advice. See hints.stet. Only a meeting has an `offer`,
-// and only if there's a list of rooms.
-pub data Mismatch {
-  occurrence: Occurrence,
-  problem: Problem,
-  related: Occurrence?,
-  offer: Offer? = none,
-}
 
 // These are about the occurrences that reach into the period.
 pub data Comparison {
@@ -53,8 +45,8 @@ pub spec fn marked(
   }
 }
 
-pub spec fn without_hints(mismatches: [Mismatch]) -> [(Occurrence, Problem)] {
-  mismatches.map(it => (it.occurrence, it.problem))
+pub spec fn without_hints(all: [Mismatch]) -> [(Occurrence, Problem)] {
+  all.map(it => (it.occurrence, it.problem))
 }
 
 pub spec fn contest_in(all: Expansion, allows_time_alone: Bool) -> Contest {
@@ -69,7 +61,7 @@ fn mismatches_in(
   period: Span,
   occurrences: [Occurrence],
   found: [Problem?],
-  related: Map<Int, Occurrence>,
+  hints_by_position: Map<Int, Hint>,
   skipped: Set<Text>,
 ) -> List<Mismatch> {
   claim without_hints(result) == marked(occurrences, found, period, skipped)
@@ -85,15 +77,15 @@ fn mismatches_in(
     }
   }
 
-  var mismatches = List<Mismatch>()
+  var reported = List<Mismatch>()
   for at, occurrence in occurrences {
     problem = found[at] else continue
     if occurrence.span.overlaps(period) and not occurrence.label.has_title_in(skipped) {
-      mismatches.push(Mismatch { occurrence, problem, related: related.get(at) })
+      reported.push(Mismatch { occurrence, problem, hint: hints_by_position.get(at) })
     }
   }
 
-  mismatches
+  reported
 }
 
 // `listed` has the rooms to offer, if there are to be offers. `skip` has the titles of the meetings

@@ -1,7 +1,7 @@
 import server/scenarios
 import ./command { found, march_heading, roomcheck, with_tool }
-import ./comparison { Mismatch }
 import ./labels { Label }
+import ./mismatches { Mismatch }
 import ./offices { compared, march_9, sketched }
 import ./samples { empty_rooms, from, named, on, unnamed, zoned }
 import ./sketches { Name, Sketch, Sketches }

@@ -1,9 +1,8 @@
 // Gathers the mismatches that differ only in their day.
 import printf
-import ./comparison { Mismatch }
 import ./days { Day }
 import ./labels { Label }
-import ./offers { Offer }
+import ./mismatches { Mismatch, Offer }
 import ./schedules { Schedule }
 import ./spans { Span }
 import ./wording
@@ -38,16 +37,13 @@ fn named(label: Label) -> Text {
   if label.place.text.is_empty() { title } else { "{title} ({printable(label.place.text)})" }
 }
 
-// A meeting isn't told to extend a booking unless that booking's rooms are free, or nobody looked.
-fn may_extend(mismatch: Mismatch) -> Bool { mismatch.offer?.is_own else true }
-
 pub fn action_for(mismatch: Mismatch) -> Action {
   claim (result == :release) == (mismatch.problem is :unused)
   claim (result == :shorten) == (mismatch.problem is :spare(_))
   claim (result == :check) == (mismatch.problem is :elsewhere(_))
   claim (result == :book)
     == (mismatch.problem is :crowded(_, _) | :short(_, none)
-      or (mismatch.problem is :no_room and mismatch.related is none)
+      or (mismatch.problem is :no_room and mismatch.hint is not some(:lapsed(_)))
       or (mismatch.problem is :no_room | :short(_, _)
         and mismatch.offer is some(offer)
         and not offer.is_own))
@@ -56,13 +52,15 @@ pub fn action_for(mismatch: Mismatch) -> Action {
     :unused => :release
     :spare(_) => :shorten
     :elsewhere(_) => :check
-    :no_room => if mismatch.related is not none and may_extend(mismatch) { :extend } else { :book }
-    :short(_, some(_)) => if may_extend(mismatch) { :extend } else { :book }
-    :short(_, none) | :crowded(_, _) => :book
+    :no_room | :short(_, _) | :crowded(_, _) => if mismatch.booking_to_extend() is none {
+      :book
+    } else {
+      :extend
+    }
   }
 }
 
-fn parts_of(spans: [Span], zone: Zone, day: Day) -> Text {
+fn times_of(spans: [Span], zone: Zone, day: Day) -> Text {
   wording.list(spans.map(span => wording.times(zone, span, day)))
 }
 
@@ -72,33 +70,30 @@ fn offer_text(offer: Offer) -> Text {
   "; take {names}{if offer.awaits_release { " once released" } else { "" }}"
 }
 
+// What's said after the occurrence's name and times.
+fn detail_of(mismatch: Mismatch, zone: Zone, day: Day) -> Text {
+  to_extend = mismatch.booking_to_extend()
+  match mismatch.problem {
+    :unused if mismatch.hint is some(:twin(twin)) => ": a double, so keep {named(twin.label)}"
+    :no_room if to_extend is some(booking) => ": extend {named(booking.label)}, which has run out"
+    :unused | :no_room => ""
+    :spare(spans) => ": unused {times_of(spans, zone, day)}"
+    :elsewhere(meeting) => ": the meeting is {named(meeting)}"
+    :short(spans, _) if to_extend is some(booking) =>
+      ": extend {named(booking.label)} to cover {times_of(spans, zone, day)}"
+    :short(spans, _) => ": no room for {times_of(spans, zone, day)}"
+    :crowded(spans, booking) =>
+      ": no room for {times_of(spans, zone, day)}, and another meeting uses {named(booking)}"
+  }
+}
+
 pub fn entry_for(mismatch: Mismatch, zone: Zone) -> Entry {
   claim result.subject.action == action_for(mismatch)
   claim 0 <= zone.wall_of(mismatch.occurrence.span.start) - result.day * 86_400 < 86_400
 
   (span, label) = (mismatch.occurrence.span, mismatch.occurrence.label)
   day = Day(days.day_of(zone.wall_of(span.start)))
-  detail = match mismatch.problem {
-    :unused => if mismatch.related is some(twin) {
-      ": a double, so keep {named(twin.label)}"
-    } else {
-      ""
-    }
-    :no_room => if mismatch.related is some(lapsed) and may_extend(mismatch) {
-      ": extend {named(lapsed.label)}, which has run out"
-    } else {
-      ""
-    }
-    :spare(spans) => ": unused {parts_of(spans, zone, day)}"
-    :elsewhere(meeting) => ": the meeting is {named(meeting)}"
-    :short(spans, some(booking)) if may_extend(mismatch) =>
-      ": extend {named(booking.label)} to cover {parts_of(spans, zone, day)}"
-    :short(spans, _) => ": no room for {parts_of(spans, zone, day)}"
-    :crowded(spans, booking) =>
-      ": no room for {parts_of(spans, zone, day)}, and another meeting uses {named(booking)}"
-  }
-
-  var text = "{named(label)}, {wording.times(zone, span, day)}{detail}"
+  var text = "{named(label)}, {wording.times(zone, span, day)}{detail_of(mismatch, zone, day)}"
   if mismatch.offer is some(offer) { text += offer_text(offer) }
   Entry { subject: Subject { action: action_for(mismatch), text }, day }
 }

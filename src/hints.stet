@@ -1,10 +1,14 @@
-// Bookings that are worth naming beside a mismatch. They change its wording, and never whether it's
-// reported. Each function maps the position of an unpaired occurrence to such a booking.
+// Bookings that are worth naming beside a mismatch. They change its advice, and never whether it's
+// reported. Each function maps the position of an unpaired occurrence to its hint.
 import ./days { day_seconds }
 import ./pairing { Pair }
 import ./series { Occurrence }
 import ./sweeps { Sweep }
 import ./zones { Zone }
+
+pub type Hint =
+  | lapsed(Occurrence)  // This meeting's series had that booking, which has run out.
+  | twin(Occurrence)    // This booking is a double of that one, which is in use.
 
 // Meetings with the same slot are one series to their users, however the export splits them.
 data Slot { title: Text, place: Text, time_of_day: Int, length: Int }
@@ -24,13 +28,13 @@ pub fn lapsed_bookings(
   bookings: [Occurrence],
   pairs: [Pair],
   zone: Zone,
-) -> Map<Int, Occurrence> {
+) -> Map<Int, Hint> {
   require meetings.is_sorted_by(meeting => meeting.span.start)
   require bookings.is_sorted_by(booking => booking.span.start)
 
   // No booking is said to have run out while one with its title and room is on.
-  claim every at, named in result {
-    meetings.get(at) is some(meeting) and not bookings.any(it => {
+  claim every at, hint in result {
+    hint is :lapsed(named) and meetings.get(at) is some(meeting) and not bookings.any(it => {
       it.span.overlaps(meeting.span)
         and it.label.title_key == named.label.title_key
         and it.label.place.key == named.label.place.key
@@ -45,7 +49,7 @@ pub fn lapsed_bookings(
     if meeting.span.start > last.0 { last = (meeting.span.start, pair.booking) }
   }
 
-  var lapsed = Map<Int, Occurrence>(), sweep = Sweep()
+  var lapsed = Map<Int, Hint>(), sweep = Sweep()
   for at, meeting in meetings {
     invariant at == meetings.size or sweep.can_serve(meetings[at].span.start, bookings)
 
@@ -59,7 +63,7 @@ pub fn lapsed_bookings(
         and bookings[other].label.place.key == label.place.key
     })
 
-    if not is_still_on { lapsed[at] = bookings[booking] }
+    if not is_still_on { lapsed[at] = :lapsed(bookings[booking]) }
   }
 
   lapsed
@@ -67,18 +71,18 @@ pub fn lapsed_bookings(
 
 // For an unused booking, one of the same room and times that's in use. The two may look alike, so
 // a bare "release" could cost the meeting both.
-pub fn twins_in_use(bookings: [Occurrence], pairs: [Pair]) -> Map<Int, Occurrence> {
+pub fn twins_in_use(bookings: [Occurrence], pairs: [Pair]) -> Map<Int, Hint> {
   used = Set.of(pairs.map(pair => Int(pair.booking)))
   by_slot = Map.of(pairs, pair => {
     booking = bookings[pair.booking]
     ((booking.span, copy booking.label.place.key), pair.booking)
   })
 
-  var twins = Map<Int, Occurrence>()
+  var twins = Map<Int, Hint>()
   for at, booking in bookings {
     if used.has(at) or booking.label.place.key.is_empty() { continue }
     twin = by_slot.get((booking.span, booking.label.place.key)) else continue
-    twins[at] = bookings[twin]
+    twins[at] = :twin(bookings[twin])
   }
 
   twins

@@ -1,20 +1,16 @@
 // Offers a free room to each meeting that lacks one.
 import ./allotment { Grant, Need }
-import ./comparison { Mismatch }
 import ./directories { Directory }
 import ./expansions { Expansion }
 import ./findings
 import ./headcounts
+import ./mismatches { Mismatch, Offer }
 import ./office { Office }
 import ./problems { Problem, gives_up }
 import ./rooms { Room }
-import ./series { Occurrence }
 import ./spans { Span }
 import ./timetables { Timetable }
 import ./zones { Zone }
-
-// The rooms to take, by their positions in the list and by name. There are none if none is free.
-pub data Offer { rooms: List<Size>, names: List<Text>, is_own: Bool, awaits_release: Bool }
 
 // Whether the report says that this meeting has no room for this second.
 spec fn lacks(mismatch: Mismatch, second: Int) -> Bool {
@@ -24,19 +20,12 @@ spec fn lacks(mismatch: Mismatch, second: Int) -> Bool {
   }
 }
 
-// The booking that the meeting would be told to extend, if there were no offers.
-fn booking_to_extend(lacking: Mismatch) -> Occurrence? {
-  match lacking.problem {
-    :short(_, booking) => booking
-    :no_room => lacking.related
-    :crowded(_, _) | :unused | :spare(_) | :elsewhere(_) => none
-  }
-}
-
+// The rooms that a meeting is offered first. It has no offer yet.
 fn own_rooms(lacking: Mismatch, directory: Directory) -> List<Size> {
-  booking =
-    booking_to_extend(lacking) else return directory.rooms_named_by(lacking.occurrence.label.place)
-  directory.rooms_of(booking)
+  match lacking.booking_to_extend() {
+    some(booking) => directory.rooms_of(booking)
+    none => directory.rooms_named_by(lacking.occurrence.label.place)
+  }
 }
 
 fn time_lacked(lacking: Mismatch) -> List<Span> {
@@ -49,6 +38,10 @@ fn time_lacked(lacking: Mismatch) -> List<Span> {
 }
 
 // The positions of each finding's occurrences, all in the order in which they choose.
+//
+// A series is kept in one room where it can be, and to the manager a series is what the report
+// without offers shows as one finding. That's all the occurrences that are worded the same, so this
+// has to word them. The words also break the last tie, so that she can tell who went first.
 fn in_turn(lacking: [Mismatch], sizes: [Size], zone: Zone) -> List<List<Size>> {
   claim every at in 0..lacking.size { result.any(finding => finding.has(at)) }
 

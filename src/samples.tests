@@ -17,6 +17,8 @@ pub fn on(date: Int) -> Text { from("{date.zero_pad(2)}T1000") }
 
 pub fn weekly(count: Int) -> Text { "RRULE:FREQ=WEEKLY;COUNT={count}" }
 
+pub const plan_in_oak = "SUMMARY:Plan | LOCATION:Oak"
+
 // A series on the first five days of March, and the head of a change to one of them.
 pub const daily = "UID:p | {on(1)} | RRULE:FREQ=DAILY;COUNT=5"
 
