@@ -75,12 +75,6 @@ pub fn Label.has_title_in(self, title_keys: Set<Text>) -> Bool {
 
 pub fn Label.shares_room(self, other: Label) -> Bool { @place.shares_room(other.place) }
 
-// Whether this booking gives the meeting every room that the other one would.
-pub fn Label.stands_in_for(self, other: Label, meeting: Label) -> Bool {
-  @shares_room(other)
-    and other.place.parts.all(part => @place.parts.has(part) or not meeting.place.parts.has(part))
-}
-
 // Whether this meeting names one of the office's rooms, but not the booking's.
 pub fn Label.is_elsewhere_than(self, booking: Label, rooms: Set<Text>) -> Bool {
   not booking.place.key.is_empty() and not @shares_room(booking) and @place.names_room(rooms)

@@ -2,6 +2,7 @@
 // with the best evidence, so a booking may serve several meetings in turn, and a meeting may move
 // through several bookings.
 import ./evidence
+import ./places { Place }
 import ./series { Occurrence }
 import ./spans { Span }
 import ./sweeps { Sweep }
@@ -35,6 +36,9 @@ table round_of(tie: Tie, fit: Fit) -> Size {
   :title_elsewhere | :partial => 14
   :time_alone      | _        => 15
 }
+
+// Each round is played twice, so that every meeting in it gets one room before any gets a second.
+type Pass = first_rooms | second_rooms
 
 pub data Policy {
   rooms: Set<Text>,  // The place key of each of the office's rooms.
@@ -143,99 +147,82 @@ fn Ledger.add(edit self, candidate: Candidate, take spans: List<Span>) {
   @pairs.push(Pair { meeting, booking, tie, spans })
 }
 
-// The time in which the meeting has a room, and no UID or title calls for this booking too.
-fn Ledger.time_housed(
-  self,
-  candidate: Candidate,
-  allows_extra_room: Bool,
-  contest: Contest,
-) -> List<Span> {
-  proved require @is_sound(contest) and contest.admits(candidate)
-  claim every second: Int {
-    result.any(span => span.has(second))
-      == @pairs.any(pair => pair.houses(candidate, second, allows_extra_room, contest))
-  }
-
-  meeting = contest.meetings[candidate.meeting]
-  booking = contest.bookings[candidate.booking]
-  held = @by_meeting[candidate.meeting]
-  var found = List<Span>()
-  for done, position in held {
-    invariant every second: Int {
-      found.any(span => span.has(second))
-        == held[..done].any(at => @pairs[at].houses(candidate, second, allows_extra_room, contest))
-    }
-
-    // A meeting has one room at a time, unless it was invited to more or names more.
-    is_enough = match candidate.tie {
-      :uid => false
-      :title_and_room =>
-        contest.bookings[@pairs[position].booking].label.stands_in_for(booking.label, meeting.label)
-      :room | :title | :title_elsewhere | :time_alone => true
-    }
-
-    if is_enough or not allows_extra_room { found.extend(@pairs[position].spans) }
-  }
-
-  found
-}
-
-// The time in which the meeting has a booking that lists this part.
-fn Ledger.time_with(self, part: Text, meeting: Size, contest: Contest) -> List<Span> {
+// The time in which the meeting has a booking whose place suits.
+fn Ledger.time_with(self, meeting: Size, contest: Contest, suits: fn(Place) -> Bool) -> List<Span> {
   proved require @is_sound(contest) and meeting < contest.meetings.size
   claim every second: Int {
-    result.any(span => span.has(second))
-      == @pairs.any(pair => evidence.provides(pair, meeting, second, part, contest))
+    result.any(span => span.has(second)) == @pairs.any(pair => {
+      pair.meeting == meeting
+        and pair.holds(second)
+        and suits(contest.bookings[pair.booking].label.place)
+    })
   }
 
   held = @by_meeting[meeting]
   var found = List<Span>()
   for done, position in held {
     invariant every second: Int {
-      found.any(span => span.has(second))
-        == held[..done].any(at => evidence.provides(@pairs[at], meeting, second, part, contest))
+      found.any(span => span.has(second)) == held[..done].any(at => {
+        @pairs[at].holds(second) and suits(contest.bookings[@pairs[at].booking].label.place)
+      })
     }
 
     pair = @pairs[position]
-    if contest.bookings[pair.booking].label.place.parts.has(part) { found.extend(pair.spans) }
+    if suits(contest.bookings[pair.booking].label.place) { found.extend(pair.spans) }
   }
 
   found
 }
 
-// The time in which the meeting lacks a part of its place that this booking lists.
-fn Ledger.time_lacking(self, candidate: Candidate, contest: Contest) -> List<Span> {
+// The rule for a second room. This is the time in which the meeting's bookings so far are enough,
+// so that it doesn't get the candidate's too.
+fn Ledger.time_housed(self, candidate: Candidate, pass: Pass, contest: Contest) -> List<Span> {
   proved require @is_sound(contest) and contest.admits(candidate)
   claim every second: Int {
-    result.any(span => span.has(second))
-      == (contest.meetings[candidate.meeting].span.has(second)
-        and @lacks_part(candidate, second, contest))
+    result.any(span => span.has(second)) == @has_enough(candidate, second, pass, contest)
   }
+
+  with_any_room = @time_with(candidate.meeting, contest, _ => true)
+  if pass is :first_rooms or with_any_room.is_empty() { return with_any_room }
 
   meeting = contest.meetings[candidate.meeting]
-  var found = List<Span>()
-  for part in meeting.label.place.parts {
-    if contest.bookings[candidate.booking].label.place.parts.has(part) {
-      found.extend(meeting.span.without(@time_with(part, candidate.meeting, contest)))
-    }
-  }
+  offered = contest.bookings[candidate.booking].label.place
 
-  found
+  // These are the parts of the meeting's place that this booking would give it.
+  parts = meeting.label.place.parts.filter(part => offered.parts.has(part))
+  match candidate.tie {
+    // It keeps every room that it was invited to.
+    :uid => []
+
+    // The booking was made for it, so it's only spare if a single other one can stand in for it.
+    :title_and_room => @time_with(candidate.meeting, contest, had => {
+      had.shares_room(offered) and parts.all(part => had.parts.has(part))
+    })
+
+    // A place alone may be a site that many rooms list, so the booking has to add a part that none
+    // of the others has.
+    :room => {
+      var lacking_a_part = List<Span>()
+      for part in parts {
+        with_part = @time_with(candidate.meeting, contest, had => had.parts.has(part))
+        lacking_a_part.append(meeting.span.without(with_part))
+      }
+
+      spans.difference(with_any_room, lacking_a_part)
+    }
+
+    // It doesn't name this room, so one is enough.
+    :title | :title_elsewhere | :time_alone => with_any_room
+  }
 }
 
 // The time in which the meeting still wants this booking's room, and nobody else has it.
-fn Ledger.available(
-  self,
-  candidate: Candidate,
-  allows_extra_room: Bool,
-  contest: Contest,
-) -> List<Span> {
+fn Ledger.available(self, candidate: Candidate, pass: Pass, contest: Contest) -> List<Span> {
   proved require @is_sound(contest) and contest.admits(candidate)
   claim every span in result { span.start < span.end }
   claim every second: Int {
     result.any(span => span.has(second))
-      == (contest.has_both(candidate, second)
-        and not @blocks(candidate, second, allows_extra_room, contest))
+      == (contest.has_both(candidate, second) and not @blocks(candidate, second, pass, contest))
   }
 
   meeting = contest.meetings[candidate.meeting]
@@ -244,13 +231,7 @@ fn Ledger.available(
   given = @by_booking[candidate.booking]
   if candidate.tie is :time_alone and not (held.is_empty() and given.is_empty()) { return [] }
 
-  var taken = @time_housed(candidate, allows_extra_room, contest)
-
-  // A place alone may be a site that many rooms list, so another booking has to add a part of it.
-  if allows_extra_room and candidate.tie is :room {
-    taken = spans.difference(taken, @time_lacking(candidate, contest))
-  }
-
+  var taken = @time_housed(candidate, pass, contest)
   spec housed = taken
   for done, position in given {
     invariant every second: Int {
@@ -267,16 +248,16 @@ fn Ledger.available(
 }
 
 // Gives the candidate the time that's available to it.
-fn Ledger.serve(edit self, candidate: Candidate, allows_extra_room: Bool, contest: Contest) {
+fn Ledger.serve(edit self, candidate: Candidate, pass: Pass, contest: Contest) {
   proved require @is_sound(contest) and contest.admits(candidate)
-  claim @is_sound(contest) and @has_served(candidate, allows_extra_room, contest)
+  claim @is_sound(contest) and @has_served(candidate, pass, contest)
   claim (old @pairs).is_prefix_of(@pairs)
-  claim if (old self).has_served(candidate, allows_extra_room, contest) { @pairs == old @pairs }
+  claim if (old self).has_served(candidate, pass, contest) { @pairs == old @pairs }
   claim every pair in @pairs[old @pairs.size..] {
     pair.meeting == candidate.meeting and pair.booking == candidate.booking
   }
 
-  spans = @available(candidate, allows_extra_room, contest)
+  spans = @available(candidate, pass, contest)
   prove if spans.first() is some(first) {
     first.has(first.start) and contest.has_both(candidate, first.start)
   }
@@ -284,35 +265,29 @@ fn Ledger.serve(edit self, candidate: Candidate, allows_extra_room: Bool, contes
   if not spans.is_empty() { @add(candidate, spans) }
 }
 
-fn Ledger.play(
-  edit self,
-  round: [Candidate],
-  number: Int,
-  allows_extra_room: Bool,
-  contest: Contest,
-) {
+fn Ledger.play(edit self, round: [Candidate], number: Int, pass: Pass, contest: Contest) {
   proved require @is_sound(contest)
     and contest.is_round(round, number)
     and @is_as_strong_as(number, contest)
   proved require is_in_order(round)
     and contest.has_own_pairs(round, number)
-    and @is_in_step(number + Int(allows_extra_room), contest)
+    and @is_in_step(rounds_with_own_rooms(number, pass), contest)
   claim @is_sound(contest)
     and @is_as_strong_as(number, contest)
     and @is_in_step(number + 1, contest)
   claim (old @pairs).is_prefix_of(@pairs)
-  claim every it in round { @has_served(it, allows_extra_room, contest) }
+  claim every it in round { @has_served(it, pass, contest) }
 
   for done, candidate in round {
-    invariant every it in round[..done] { @has_served(it, allows_extra_room, contest) }
+    invariant every it in round[..done] { @has_served(it, pass, contest) }
 
     prove if evidence.line_up(contest) and candidate.meeting != candidate.booking {
-      @has_served(candidate, allows_extra_room, contest)
+      @has_served(candidate, pass, contest)
     } by {
-      strangers_come_too_late(self, round, done, number, allows_extra_room, contest)
+      strangers_come_too_late(self, round, done, number, pass, contest)
     }
 
-    @serve(candidate, allows_extra_room, contest)
+    @serve(candidate, pass, contest)
   }
 }
 
@@ -343,9 +318,8 @@ pub fn pair_up(meetings: [Occurrence], bookings: [Occurrence], policy: Policy) -
     invariant ledger.is_sound(contest) and ledger.is_as_strong_as(number, contest)
     invariant every earlier in rounds[..number] { ledger.has_settled(earlier, contest) }
 
-    // In a round, each meeting gets one room before any gets a second.
-    ledger.play(round, number, allows_extra_room: false, contest)
-    ledger.play(round, number, allows_extra_room: true, contest)
+    ledger.play(round, number, :first_rooms, contest)
+    ledger.play(round, number, :second_rooms, contest)
     prove every it in round {
       evidence.is_settled(ledger.pairs, it.meeting, it.booking, contest)
     } by {

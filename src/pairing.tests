@@ -136,3 +136,9 @@ test "a booking that shares only a place is a second room just if it adds a part
   bookings = ["Oak", "Elm", "Oak; Elm"].map(place => held(9, 10, "Ann", place))
   expect paired([held(9, 10, "Visit", "Oak; Elm")], bookings) == [(0, 0), (0, 1)]
 }
+
+test "a meeting that moves to an overlapping booking has one at a time" {
+  bookings = [held(9, 12, "Alice", "Oak, London"), held(10, 14, "Bob", "Elm, London")]
+  expect pair_up([held(9, 13, "Visit", "London")], bookings, office()).map(pair => pair.spans)
+    == [[hours(9, 12)], [hours(12, 13)]]
+}

@@ -22,6 +22,15 @@ spec fn Ledger.is_in_step(self, round: Int, contest: Contest) -> Bool {
   }
 }
 
+// How many rounds have given each meeting its own booking when this pass begins. A round does that
+// in its first pass, so by its second it's one of them.
+spec fn rounds_with_own_rooms(round: Int, pass: Pass) -> Int {
+  match pass {
+    :first_rooms => round
+    :second_rooms => round + 1
+  }
+}
+
 proof fn own_rounds_come_first(contest: Contest, it: Candidate, number: Int) {
   require evidence.line_up(contest),
     contest.admits(it),
@@ -36,15 +45,15 @@ proof fn strangers_come_too_late(
   round: [Candidate],
   turn: Int,
   number: Int,
-  allows_extra_room: Bool,
+  pass: Pass,
   contest: Contest,
 ) {
   require evidence.line_up(contest), ledger.is_sound(contest)
   require contest.is_round(round, number), is_in_order(round), contest.has_own_pairs(round, number)
-  require ledger.is_in_step(number + Int(allows_extra_room), contest)
+  require ledger.is_in_step(rounds_with_own_rooms(number, pass), contest)
   require 0 <= turn < round.size, round[turn].meeting != round[turn].booking
-  require every it in round[..turn] { ledger.has_served(it, allows_extra_room, contest) }
-  claim ledger.has_served(round[turn], allows_extra_room, contest)
+  require every it in round[..turn] { ledger.has_served(it, pass, contest) }
+  claim ledger.has_served(round[turn], pass, contest)
 
   it = round[turn]
   if contest.meetings[it.meeting].span.overlaps(contest.bookings[it.booking].span) {
@@ -53,7 +62,7 @@ proof fn strangers_come_too_late(
 
     // In a round's first pass, whichever is earlier in its list has had its own turn. By the
     // second, the booking has.
-    first = if allows_extra_room { it.booking } else { min(it.meeting, it.booking) }
+    first = if pass is :second_rooms { it.booking } else { min(it.meeting, it.booking) }
 
     // So it has no time left to give.
     prove evidence.has_own_room(ledger.pairs, first, contest)

@@ -80,9 +80,11 @@ spec fn Contest.strength(self, meeting: Int, booking: Int) -> Int {
   evidence.strength(@meetings[meeting], @bookings[booking], @policy)
 }
 
-// The strength of the candidates in a round.
+// The strength of the candidates in a round. That's 0 in the last, and one more in each earlier
+// round, except that with equal times a room is no stronger than a title, though it chooses first.
 spec fn strength_in(round: Int) -> Int {
-  if round <= 6 { 14 - round } else { 15 - round }
+  later_rounds = round_count - 1 - round
+  if round <= round_of(:room, :exact) { later_rounds - 1 } else { later_rounds }
 }
 
 spec fn Ledger.is_as_strong_as(self, round: Int, contest: Contest) -> Bool {
@@ -93,16 +95,10 @@ spec fn Ledger.is_as_strong_as(self, round: Int, contest: Contest) -> Bool {
 
 // Whether this pair gives the candidate's meeting a room for this second, and no UID or title calls
 // for another.
-spec fn Pair.houses(
-  self,
-  it: Candidate,
-  second: Int,
-  allows_extra_room: Bool,
-  contest: Contest,
-) -> Bool {
+spec fn Pair.houses(self, it: Candidate, second: Int, pass: Pass, contest: Contest) -> Bool {
   @meeting == it.meeting
     and @holds(second)
-    and not (allows_extra_room
+    and not (pass is :second_rooms
       and evidence.wants_too(
         contest.meetings[it.meeting].label,
         contest.bookings[@booking].label,
@@ -118,21 +114,20 @@ spec fn Ledger.lacks_part(self, it: Candidate, second: Int, contest: Contest) ->
   }
 }
 
+// Whether the pairs give the candidate's meeting all the rooms that it may have for this second.
+spec fn Ledger.has_enough(self, it: Candidate, second: Int, pass: Pass, contest: Contest) -> Bool {
+  @pairs.any(pair => pair.houses(it, second, pass, contest))
+    and not (pass is :second_rooms and it.tie is :room and @lacks_part(it, second, contest))
+}
+
 // Whether the pairs keep the candidate from having this second.
-spec fn Ledger.blocks(
-  self,
-  it: Candidate,
-  second: Int,
-  allows_extra_room: Bool,
-  contest: Contest,
-) -> Bool {
+spec fn Ledger.blocks(self, it: Candidate, second: Int, pass: Pass, contest: Contest) -> Bool {
   if it.tie is :time_alone {
     return @pairs.any(pair => pair.meeting == it.meeting or pair.booking == it.booking)
   }
 
   @pairs.any(pair => pair.booking == it.booking and pair.holds(second))
-    or (@pairs.any(pair => pair.houses(it, second, allows_extra_room, contest))
-      and not (allows_extra_room and it.tie is :room and @lacks_part(it, second, contest)))
+    or @has_enough(it, second, pass, contest)
 }
 
 spec fn Contest.has_both(self, it: Candidate, second: Int) -> Bool {
@@ -140,16 +135,16 @@ spec fn Contest.has_both(self, it: Candidate, second: Int) -> Bool {
 }
 
 // Whether the candidate has had its turn, so that there's no time left for it.
-spec fn Ledger.has_served(self, it: Candidate, allows_extra_room: Bool, contest: Contest) -> Bool {
+spec fn Ledger.has_served(self, it: Candidate, pass: Pass, contest: Contest) -> Bool {
   every second: Int {
-    if contest.has_both(it, second) { @blocks(it, second, allows_extra_room, contest) }
+    if contest.has_both(it, second) { @blocks(it, second, pass, contest) }
   }
 }
 
 proof fn served_is_settled(ledger: Ledger, it: Candidate, round: Int, contest: Contest) {
   require ledger.is_sound(contest), ledger.is_as_strong_as(round, contest)
   require contest.admits(it), contest.round_for(it.meeting, it.booking) == round
-  require ledger.has_served(it, true, contest)
+  require ledger.has_served(it, :second_rooms, contest)
   claim evidence.is_settled(ledger.pairs, it.meeting, it.booking, contest)
 }
 
