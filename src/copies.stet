@@ -93,8 +93,12 @@ pub spec fn are_skipped_alike(all: [Occurrence], skipped: Set<Text>) -> Bool {
 
 // Those that take any time, with each invitation's copies together where the first of them was.
 fn grouped(all: [Occurrence]) -> List<List<Occurrence>> {
+  proved require all.is_sorted_by(it => it.span.start)
+
   var groups = List<List<Occurrence>>(), seen = Map<Key, Size>()
-  for it in all {
+  for at, it in all {
+    // Copies start together, so there's no need to remember the earlier ones.
+    if at > 0 and all[at - 1].span.start != it.span.start { seen.clear() }
     if it.span.is_empty() { continue }
     position = if it.label.uid.is_empty() {
       groups.size
@@ -122,6 +126,7 @@ fn chosen(group: [Occurrence], skipped: Set<Text>) -> Occurrence {
 // Those that take any time, in the same order, with one in place of each invitation's copies.
 // `skipped` has the key of each title to skip.
 pub fn merged(all: [Occurrence], skipped: Set<Text>) -> List<Occurrence> {
+  require all.is_sorted_by(it => it.span.start)
   claim stands_for(result, all) and hides_none(result, all, skipped)
   claim if are_skipped_alike(all, skipped) { result == grouped(all).map(it => chosen(it, Set())) }
 

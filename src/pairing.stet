@@ -186,24 +186,24 @@ fn Ledger.time_housed(self, candidate: Candidate, pass: Pass, contest: Contest) 
   if pass is :first_rooms or with_any_room.is_empty() { return with_any_room }
 
   meeting = contest.meetings[candidate.meeting]
+  wanted = meeting.label.place
   offered = contest.bookings[candidate.booking].label.place
-
-  // These are the parts of the meeting's place that this booking would give it.
-  parts = meeting.label.place.parts.filter(part => offered.parts.has(part))
   match candidate.tie {
     // It keeps every room that it was invited to.
     :uid => []
 
     // The booking was made for it, so it's only spare if a single other one can stand in for it.
     :title_and_room => @time_with(candidate.meeting, contest, had => {
-      had.shares_room(offered) and parts.all(part => had.parts.has(part))
+      had.shares_room(offered)
+        and wanted.parts.all(part => had.parts.has(part) or not offered.parts.has(part))
     })
 
     // A place alone may be a site that many rooms list, so the booking has to add a part that none
     // of the others has.
     :room => {
       var lacking_a_part = List<Span>()
-      for part in parts {
+      for part in wanted.parts {
+        if not offered.parts.has(part) { continue }
         with_part = @time_with(candidate.meeting, contest, had => had.parts.has(part))
         lacking_a_part.append(meeting.span.without(with_part))
       }
