@@ -8,6 +8,8 @@
 import ./series { Occurrence }
 import ./spans { Span }
 
+part proofs/copies
+
 // What a key leaves out is empty.
 pub data Key { span: Span, uid: Text = "", place: Text, title: Text = "" }
 
@@ -94,9 +96,23 @@ pub spec fn are_skipped_alike(all: [Occurrence], skipped: Set<Text>) -> Bool {
 // Those that take any time, with each invitation's copies together where the first of them was.
 fn grouped(all: [Occurrence]) -> List<List<Occurrence>> {
   proved require all.is_sorted_by(it => it.span.start)
+  claim are_groups_of(result, all)
 
   var groups = List<List<Occurrence>>(), seen = Map<Key, Size>()
   for at, it in all {
+    invariant are_groups_of(groups, all[..at])
+    invariant every key, position in seen {
+      position < groups.size and count_key(groups[position][0]) == key and key.uid != ""
+    }
+
+    invariant every group in groups {
+      at > 0
+        and group[0].span.start <= all[at - 1].span.start
+        and (group[0].label.uid.is_empty()
+          or group[0].span.start < all[at - 1].span.start
+          or seen.has(count_key(group[0])))
+    }
+
     // Copies start together, so there's no need to remember the earlier ones.
     if at > 0 and all[at - 1].span.start != it.span.start { seen.clear() }
     if it.span.is_empty() { continue }
@@ -112,14 +128,30 @@ fn grouped(all: [Occurrence]) -> List<List<Occurrence>> {
   groups
 }
 
-// The one that stands for these copies. It's the first that isn't skipped, if there is one, so that
-// skipping "Busy" can't hide a real meeting. Any of their titles can pair it.
-fn chosen(group: [Occurrence], skipped: Set<Text>) -> Occurrence {
-  shown = group.first_where(it => not it.label.has_title_in(skipped)) else group[0]
+// The copy that's shown is the first that isn't skipped, if there is one, so that skipping "Busy"
+// can't hide a real meeting.
+fn shown_of(group: [Occurrence], skipped: Set<Text>) -> Occurrence {
+  group.first_where(it => not it.label.has_title_in(skipped)) else group[0]
+}
+
+// Any copy's title can pair the one that's shown.
+fn with_titles_of(group: [Occurrence], shown: Occurrence) -> Occurrence {
+  claim if group.has(shown) { represents(result, group) }
+  claim result.label.title_key == shown.label.title_key
+
   if group.size == 1 or group.all(it => it.label == shown.label) { return shown }
 
   var label = copy shown.label.value
-  for it in group { label.add_titles_of(it.label) }
+  for at, it in group {
+    invariant label.looks_like(shown.label)
+    invariant every key: Text {
+      label.goes_by(key)
+        == (shown.label.goes_by(key) or group[..at].any(other => other.label.goes_by(key)))
+    }
+
+    label.add_titles_of(it.label)
+  }
+
   Occurrence { ..shown, label: Frozen.of(label) }
 }
 
@@ -128,7 +160,19 @@ fn chosen(group: [Occurrence], skipped: Set<Text>) -> Occurrence {
 pub fn merged(all: [Occurrence], skipped: Set<Text>) -> List<Occurrence> {
   require all.is_sorted_by(it => it.span.start)
   claim stands_for(result, all) and hides_none(result, all, skipped)
-  claim if are_skipped_alike(all, skipped) { result == grouped(all).map(it => chosen(it, Set())) }
 
-  grouped(all).map(group => chosen(group, skipped))
+  // The titles to skip only matter if some copies have one and others don't.
+  claim if are_skipped_alike(all, skipped) {
+    result == grouped(all).map(group => with_titles_of(group, group[0]))
+  }
+
+  groups = grouped(all)
+  kept = groups.map(group => with_titles_of(group, shown_of(group, skipped)))
+  proof representatives_stand_for(kept, groups, all)
+  proof copies_share_a_group(groups, all)
+  prove if are_skipped_alike(all, skipped) {
+    every group in groups { shown_of(group, skipped) == group[0] }
+  }
+
+  kept
 }

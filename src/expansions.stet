@@ -30,13 +30,12 @@ pub data Expansion {
 // may be paired with one outside it.
 const margin = 31 * day_seconds
 
-// Sorts by what the occurrences are, so that ties don't depend on how the exports were written, and
-// counts copies once.
+// Sorts by what the occurrences are, so that ties don't depend on how the exports were written.
 //
 // Those that name a room come first. Otherwise a meeting that could have any booking might take the
 // one with no room, which is the only one that suits a meeting that names a room.
-fn arranged(take all: List<Occurrence>, rooms: Set<Text>, skipped: Set<Text>) -> List<Occurrence> {
-  claim copies.stands_for(result, old all) and copies.hides_none(result, old all, skipped)
+fn in_order(take all: List<Occurrence>, rooms: Set<Text>) -> List<Occurrence> {
+  claim is_permutation(result, old all)
 
   all.sort_by(
     it => (
@@ -49,7 +48,17 @@ fn arranged(take all: List<Occurrence>, rooms: Set<Text>, skipped: Set<Text>) ->
     )
   )
 
-  copies.merged(all, skipped)
+  all
+}
+
+// In order, and with each invitation's copies counted once.
+fn arranged(take all: List<Occurrence>, rooms: Set<Text>, skipped: Set<Text>) -> List<Occurrence> {
+  claim copies.stands_for(result, old all) and copies.hides_none(result, old all, skipped)
+  claim if copies.merged(in_order(old all, rooms), Set()) returns unskipped {
+    if copies.are_skipped_alike(old all, skipped) { result == unskipped }
+  }
+
+  copies.merged(in_order(all, rooms), skipped)
 }
 
 pub fn expand(office: Office, period: Period, skip: [Text] = []) -> Expansion {
@@ -95,13 +104,13 @@ pub fn expand(office: Office, period: Period, skip: [Text] = []) -> Expansion {
 
   rooms = office.rooms()
   skipped = Set.of(skip.map(title => unicode.name_key(title)))
-  in_order = arranged(meetings, rooms, skipped)
+  distinct = arranged(meetings, rooms, skipped)
   unjoined = arranged(bookings, rooms, skipped: Set())
   Expansion {
     period: span,
     known,
-    bookings: joints.joined(unjoined, diaries, office.calendar_names(), in_order),
-    meetings: in_order,
+    bookings: joints.joined(unjoined, diaries, office.calendar_names(), distinct),
+    meetings: distinct,
     rooms,
     skipped,
     left_out,

@@ -202,7 +202,13 @@ fn Ledger.time_housed(self, candidate: Candidate, pass: Pass, contest: Contest) 
     // of the others has.
     :room => {
       var lacking_a_part = List<Span>()
-      for part in wanted.parts {
+      for done, part in wanted.parts {
+        invariant every second: Int {
+          lacking_a_part.any(span => span.has(second))
+            == (meeting.span.has(second)
+              and wanted.parts[..done].any(it => @lacks(it, candidate, second, contest)))
+        }
+
         if not offered.parts.has(part) { continue }
         with_part = @time_with(candidate.meeting, contest, had => had.parts.has(part))
         lacking_a_part.append(meeting.span.without(with_part))

@@ -106,12 +106,15 @@ spec fn Pair.houses(self, it: Candidate, second: Int, pass: Pass, contest: Conte
       ))
 }
 
-// Whether the candidate's booking lists a part of its meeting's place that no pair provides.
+// Whether the candidate's booking has this part, and no pair provides its meeting with it.
+spec fn Ledger.lacks(self, part: Text, it: Candidate, second: Int, contest: Contest) -> Bool {
+  contest.bookings[it.booking].label.place.parts.has(part)
+    and not @pairs.any(pair => evidence.provides(pair, it.meeting, second, part, contest))
+}
+
+// Whether that's so of any part of the meeting's place.
 spec fn Ledger.lacks_part(self, it: Candidate, second: Int, contest: Contest) -> Bool {
-  any part in contest.meetings[it.meeting].label.place.parts {
-    contest.bookings[it.booking].label.place.parts.has(part)
-      and not @pairs.any(pair => evidence.provides(pair, it.meeting, second, part, contest))
-  }
+  any part in contest.meetings[it.meeting].label.place.parts { @lacks(part, it, second, contest) }
 }
 
 // Whether the pairs give the candidate's meeting all the rooms that it may have for this second.
