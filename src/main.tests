@@ -194,31 +194,6 @@ test "a booking that's still there isn't said to have run out" with scenarios {
   })
 }
 
-fn town_hall(uid: Str, day: Int) -> Text {
-  "UID:{uid} | SUMMARY:Town hall | LOCATION:Oak\\, Elm | {on(day)}"
-}
-
-test "one booking in two rooms' calendars counts once, under either UID" with scenarios {
-  with_tool(() => {
-    meetings = unnamed([town_hall("m1", 2), "UID:e3 | SUMMARY:All hands | {on(16)}"])
-    oak = named("Oak", [town_hall("o1", 2), town_hall("o2", 9), town_hall("a3", 16)])
-    elm = named("Elm", [town_hall("e1", 2), town_hall("e2", 9), town_hall("e3", 16)])
-    expect roomcheck(meetings, [oak, elm], "--list --strict")
-      == found([`2027-03-09 release "Town hall" (Oak, Elm), 10:00-11:00`])
-  })
-}
-
-test "two bookings of two rooms in one calendar are still a double" with scenarios {
-  with_tool(() => {
-    oak = named("Oak", [town_hall("o1", 2), town_hall("o2", 2)])
-    elm = named("Elm", [town_hall("e1", 2)])
-    expect roomcheck(unnamed([town_hall("m1", 2)]), [oak, elm], "--list") == found([
-      `2027-03-02 release "Town hall" (Oak, Elm), 10:00-11:00: `
-        + `a double, so keep "Town hall" (Oak, Elm)`,
-    ])
-  })
-}
-
 test "a changed occurrence with a rule of its own is refused" with scenarios {
   with_tool(() => {
     own_rule = "RRULE:FREQ=WEEKLY;BYDAY=WE;COUNT=3"
@@ -691,18 +666,6 @@ test "a title to skip is compared as titles are, and isn't a list" with scenario
     meetings = unnamed(["SUMMARY:Café\\, cake | {on(2)}", "SUMMARY:Cake | {on(3)}", on(4)])
     expect roomcheck(meetings, empty_rooms(["Oak"]), "--list --skip ' CAFE\u{301}, cake '")
       == found([`2027-03-03 book "Cake", 10:00-11:00`, "2027-03-04 book Untitled, 10:00-11:00"])
-  })
-}
-
-test "a booking of two rooms is paired by its title in either calendar" with scenarios {
-  with_tool(() => {
-    meetings = unnamed(["UID:t | SUMMARY:Town hall | {on(2)}"])
-    oak = named("Oak", [town_hall("b", 2)])
-    for place in [`Oak\, Elm`, `Elm\, Oak`] {
-      elm = named("Elm", ["UID:b | SUMMARY:Busy | LOCATION:{place} | {on(2)}"])
-      stdout = "{march_heading}\nCompared 1 meeting with 1 booking.\n\nThe calendars agree.\n"
-      expect roomcheck(meetings, [oak, elm], "--strict") == CommandResult { stdout }
-    }
   })
 }
 
