@@ -1,11 +1,13 @@
+import server/scenarios
+import ./command { roomcheck, trouble, with_tool }
 import ./offices { office_of }
-import ./samples { long_ago }
+import ./samples { long_ago, named, on, unnamed }
 
 fn read_file(file: [u8]) -> List<(Int, Text)> {
-  bookings = samples.named("Ash", [])
-    + samples.named("Fir", [long_ago("Oak"), long_ago("Elm, Floor 2"), long_ago("Room 1")])
-    + samples.unnamed(["{long_ago("Yew")} | STATUS:CANCELLED"])
-  both = office_of(samples.named("Pine", [long_ago("Pine")]), [bookings])
+  bookings = named("Ash", [])
+    + named("Fir", [long_ago("Oak"), long_ago("Elm, Floor 2"), long_ago("Room 1")])
+    + unnamed(["{long_ago("Yew")} | STATUS:CANCELLED"])
+  both = office_of(named("Pine", [long_ago("Pine")]), [bookings])
   read(file, both).map(room => (Int(room.seats), copy room.name.text))
 }
 
@@ -43,4 +45,20 @@ test "a room that the bookings never mention is refused" {
   name = each("Elk", "Pine", "Room 2, Floor 2", "Zoom Meeting")
   reason = "\"{name}\" matches no place or calendar name in the bookings"
   expect read_file("8 Oak\n4 {name}") fails Invalid { line: 2, reason }
+}
+
+test "a list of rooms is refused with its line" with scenarios {
+  with_tool(() => {
+    meetings = unnamed(["UID:p | SUMMARY:Plan | {on(2)}"])
+    bookings = unnamed([
+      "UID:o | SUMMARY:Old | LOCATION:Oak\\, Floor 2 | {on(3)}",
+      "UID:e | SUMMARY:Old | LOCATION:Elm | {on(3)}",
+    ])
+    expect roomcheck(meetings, [bookings], "--list", rooms: "8 Oak\n\n4 Elk\n")
+      == trouble(`rooms.txt, line 3: "Elk" matches no place or calendar name in the bookings`)
+    expect roomcheck(meetings, [bookings], "--list", rooms: "8 Oak\n4 Elm\n8 oak, Floor 2\n")
+      == trouble(`rooms.txt, line 3: "oak, Floor 2" matches the earlier room "Oak"`)
+    expect roomcheck(meetings, [bookings], "--list --rooms x.txt")
+      == trouble(`"x.txt": no such file or folder`)
+  })
 }
