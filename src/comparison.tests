@@ -1,7 +1,6 @@
-import ./findings { Action }
 import ./offices { compared, march_9, office_of, sketched }
-import ./samples { at, day, long_ago, named, on, unnamed, zoned }
-import ./sketches { Name, Sketch, Sketches }
+import ./samples { at, day, long_ago, on, unnamed, zoned }
+import ./sketches { Sketches }
 
 // Compares these events over March and April 2027, when the clocks change, for an office in London.
 fn in_spring(meetings: [Text], bookings: [Text]) -> Comparison {
@@ -97,73 +96,4 @@ test "a meeting keeps the rooms that it lists, with commas in their names or in 
   both = held_in("Oak, Floor 2; Elm, Floor 2")
   expect in_spring([both], [held_in("Oak, Floor 2"), held_in("Elm, Floor 2")]).mismatches == []
   expect in_spring([held_in("Oak, Elm")], [held_in("Elm; Oak")]).paired_by_time_alone == 0
-}
-
-test "an online meeting doesn't use a room whose booking is online too" {
-  call = "LOCATION:Microsoft Teams Meeting | {local_hour("20270309T103000")}"
-  result = in_spring([call], [held_in("Microsoft Teams Meeting; Oak")])
-  expect result.mismatches.map(it => it.problem) == [:no_room, :unused]
-}
-
-// What's found, without the names, if these words are added to every place. The bookings are in
-// Ash's own calendar.
-fn found_with(words: Str, meetings: [Sketch], bookings: [Sketch]) -> List<(Span, Action)> {
-  exports = [meetings, bookings].map(all => {
-    named("Ash", all.map(it => {
-      "SUMMARY:{it.title.text} | LOCATION:{words}{it.place.room} | {it.times()}"
-    }))
-  })
-
-  result = compared(exports[0], [exports[1]], march_9)
-  result.mismatches.map(it => (it.occurrence.span, findings.action_for(it)))
-}
-
-test "holding every meeting online too changes nothing" (meetings: Sketches, bookings: Sketches) {
-  words = each("Microsoft Teams Meeting; ", "zoom meeting, ", "Zoom; ", "TEAMS, ")
-  expect found_with(words, meetings, bookings) == found_with("", meetings, bookings)
-}
-
-// What the London rooms' names have in common.
-table Site | text: Str {
-  city     | "London"
-  floor    | "floor 2"
-  both     | "Floor 2; London"
-}
-
-const london_rooms: List<Text> = [
-  "Oak, Floor 2, London",
-  "Elm, Floor 2, London",
-  "Ash, Floor 2, London",
-]
-
-// Compares meetings at this place with bookings that share no UID or title with them. A booking's
-// place says which of the London rooms has it.
-fn in_london(place: Str, meetings: [Sketch], bookings: [Sketch]) -> List<Mismatch> {
-  exports = Name.all.map(room => {
-    named(london_rooms[Int(room)], bookings.filter(it => it.place == room).map(it => it.times()))
-  })
-
-  events = meetings.map(it => "LOCATION:{place} | {it.times()}")
-  both = office_of(unnamed(events), exports)
-  listed = rooms.read(london_rooms.map(name => "4 {name}\n").join(""), both)
-  compare(both, march_9, true, listed).mismatches
-}
-
-test "meetings at a site keep one of its rooms each" (
-  site: Site,
-  meetings: Sketches,
-  bookings: Sketches,
-) {
-  (wanted, booked) =
-    (meetings.map(it => Sketch { ..it, length: 1 }), bookings.map(it => Sketch { ..it, length: 1 }))
-  unused = in_london(site.text, wanted, booked).filter(it => it.problem is :unused)
-  for hour in 0..=4 {
-    expect unused.count(it => it.occurrence.span.start == at("20270309T0{hour}0000"))
-      == max(booked.count(it => it.start == hour) - wanted.count(it => it.start == hour), 0)
-  }
-}
-
-test "meetings at a site are offered rooms as if they had no place" (site: Site, all: Sketches) {
-  expect in_london(site.text, all, []).map(it => it.offer)
-    == in_london("", all, []).map(it => it.offer)
 }

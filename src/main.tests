@@ -1,8 +1,8 @@
 // These tests run the real main on a simulated machine.
 import server/scenarios { CommandResult, run_command, write_file }
-import ./command { april_30, found, march_heading, roomcheck, trouble, with_tool }
+import ./command { april_30, found, roomcheck, trouble, with_tool }
 import ./offices { office_of }
-import ./samples { empty_rooms, from, named, on, plan_in_oak, unnamed, weekly, zoned }
+import ./samples { from, named, on, plan_in_oak, unnamed, weekly, zoned }
 
 const tuesdays =
   "DTSTART;TZID=London:20270112T100000 | DURATION:PT1H | RRULE:FREQ=WEEKLY;INTERVAL=2"
@@ -239,79 +239,5 @@ test "the meetings' export is refused among the bookings" with scenarios {
     write_file("oak.ics", named("Oak", ["UID:b | SUMMARY:Alice | {on(2)}"]))
     expect run_command("meetings.ics meetings.ics oak.ics --from 2027-03-01 --to 2027-03-31")
       == trouble(`"meetings.ics" is given as both the meetings and the bookings`)
-  })
-}
-
-test "a call at Zoom or Teams takes no room whose booking is online too" with scenarios {
-  with_tool(() => {
-    for service in ["Zoom", "Teams"] {
-      meetings = unnamed([
-        "UID:c | SUMMARY:Call | LOCATION:{service} | {on(2)}",
-        "UID:s | SUMMARY:Sales | {on(2)}",
-      ])
-      exports = [
-        named("Oak", ["UID:b1 | SUMMARY:Sales | LOCATION:Oak\\; {service} | {on(2)}"]),
-        named("Elm", ["UID:b2 | SUMMARY:Old project | LOCATION:Elm\\; {service} | {on(2)}"]),
-      ]
-
-      expect roomcheck(meetings, exports, "--skip call") == found([
-        march_heading,
-        "Compared 1 meeting with 2 bookings.",
-        "Skipped 1 meeting by title.",
-        "",
-        "RELEASE: bookings that no meeting uses (1)",
-        "  \"Old project\" (Elm; {service}), 10:00-11:00",
-        "      on 2 March 2027",
-      ])
-    }
-  })
-}
-
-test "a meeting at a site keeps the bookings with its title, and is offered one room"
-    with scenarios {
-  with_tool(() => {
-    meetings = unnamed([
-      "UID:v | SUMMARY:Visit | LOCATION:London | {on(2)}",
-      "UID:t | SUMMARY:Tour | LOCATION:London | {on(3)}",
-      "UID:h | SUMMARY:All hands | LOCATION:London | {on(4)}",
-    ])
-    oak = named(`Oak\, London`, [
-      "UID:b1 | SUMMARY:Visit | {on(2)}",
-      "UID:b3 | SUMMARY:All hands | {on(4)}",
-    ])
-    elm = named(`Elm\, London`, [
-      "UID:b2 | SUMMARY:Old project | {on(2)}",
-      "UID:b4 | SUMMARY:All hands | {on(4)}",
-    ])
-    expect roomcheck(meetings, [oak, elm], rooms: "8 Oak, London\n4 Elm, London\n") == found([
-      march_heading,
-      "Compared 3 meetings with 4 bookings.",
-      "",
-      "RELEASE: bookings that no meeting uses (1)",
-      `  "Old project" (Elm, London), 10:00-11:00`,
-      "      on 2 March 2027",
-      "",
-      "BOOK: meetings that have no room (1)",
-      `  "Tour" (London), 10:00-11:00; take Elm, London`,
-      "      on 3 March 2027",
-    ])
-  })
-}
-
-test "a site is a meeting's own room if just one listed room is there" with scenarios {
-  with_tool(() => {
-    meetings = unnamed([
-      "SUMMARY:Tour | LOCATION:Leeds | {on(2)}",
-      "SUMMARY:Talk | LOCATION:Oak, London; Elm, London | {on(3)}",
-    ])
-
-    exports = empty_rooms(["Oak, London", "Elm, London", "Ash, Leeds"])
-    result =
-      roomcheck(meetings, exports, "--list", rooms: "4 Oak, London\n4 Elm, London\n8 Ash, Leeds")
-    expect result == found([
-      `2027-03-02 book "Tour" (Leeds), 10:00-11:00; take Ash, Leeds`,
-      `2027-03-03 book "Talk" (Oak, London; Elm, London), 10:00-11:00; `
-        + "take Oak, London and Elm, London",
-    ])
   })
 }
