@@ -1,7 +1,7 @@
-import server/scenarios
-import ./command { found, roomcheck, with_tool }
+import server/scenarios { CommandResult }
+import ./command { april_30, found, roomcheck, with_tool }
 import ./offices { compared, march_9, office_of }
-import ./samples { attendee, from, long_ago, named, on, unnamed }
+import ./samples { attendee, from, long_ago, named, oak_review, on, tuesdays, unnamed, zoned }
 
 table Part | text: Str {
   oak      | "Oak"
@@ -116,5 +116,13 @@ test "a booking with no place is in its calendar's room, for every purpose" with
       `2027-03-03 shorten "Sam" (Oak; laptop), 09:45-11:00: unused 09:45-10:00`,
       `2027-03-04 book "Board", 10:00-11:00`,
     ])
+  })
+}
+
+test "the name of a calendar of other rooms isn't taken for a room" with scenarios {
+  with_tool(() => {
+    meetings = zoned(["LOCATION:Head office | {tuesdays}"])
+    exports = [zoned([]), zoned([oak_review], "Head office")]
+    expect roomcheck(meetings, exports, "--list", to: april_30) == CommandResult {}
   })
 }

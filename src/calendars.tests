@@ -1,7 +1,9 @@
 // These read whole exports, since a change may be in another VCALENDAR than its series.
+import server/scenarios
+import ./command { found, roomcheck, trouble, with_tool }
 import ./office { Refusal }
 import ./offices { bookings_in, meetings_in }
-import ./samples { attendee, change_of, daily, named, unnamed }
+import ./samples { attendee, change_of, daily, named, on, plan_in_oak, unnamed, weekly }
 
 // A line that makes an event repeat, and the same in other words.
 table Repeat | line: Str                                 | restated: Str {
@@ -87,4 +89,42 @@ test "a change to this and later occurrences is refused for dates or a rule of i
     "m",
     Invalid { line: 5, reason },
   )
+}
+
+test "a changed occurrence with a rule of its own is refused" with scenarios {
+  with_tool(() => {
+    own_rule = "RRULE:FREQ=WEEKLY;BYDAY=WE;COUNT=3"
+    meetings = unnamed([
+      "UID:m | {plan_in_oak} | {on(2)} | {weekly(2)}",
+      "UID:m | {plan_in_oak} | {on(10)} | RECURRENCE-ID:20270309T100000Z | {own_rule}",
+    ])
+
+    bookings = ["UID:a | {plan_in_oak} | {on(2)}", "UID:b | {plan_in_oak} | {on(10)} | {own_rule}"]
+    expect roomcheck(meetings, [unnamed(bookings)], "--list")
+      == trouble("m.ics, line 17: RRULE repeats a changed occurrence, and isn't its series' own")
+  })
+}
+
+test "a carriage return that would swallow a rule is refused" with scenarios {
+  with_tool(() => {
+    meeting = "UID:m | {plan_in_oak} | {on(2)} | DESCRIPTION:Agenda\r{weekly(4)}"
+    bookings = unnamed(["UID:b | {plan_in_oak} | {on(2)} | {weekly(4)}"])
+    expect roomcheck(unnamed([meeting]), [bookings], "--list")
+      == trouble("m.ics, line 8: RRULE comes after a carriage return with no line feed")
+  })
+}
+
+test "a carriage return in a text, and a copy of a series' rule, are harmless" with scenarios {
+  with_tool(() => {
+    meetings = unnamed([
+      "UID:m | {plan_in_oak} | {on(2)} | {weekly(4)} | DESCRIPTION:Agenda\rFirst item: budget",
+      "UID:m | {plan_in_oak} | {on(10)} | RECURRENCE-ID:20270309T100000Z | {weekly(4)}",
+    ])
+
+    bookings = unnamed(["UID:b | {plan_in_oak} | {on(2)} | {weekly(4)}"])
+    expect roomcheck(meetings, [bookings], "--list") == found([
+      `2027-03-09 release "Plan" (Oak), 10:00-11:00`,
+      `2027-03-10 book "Plan" (Oak), 10:00-11:00`,
+    ])
+  })
 }

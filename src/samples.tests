@@ -17,6 +17,12 @@ pub fn on(date: Int) -> Text { from("{date.zero_pad(2)}T1000") }
 
 pub fn weekly(count: Int) -> Text { "RRULE:FREQ=WEEKLY;COUNT={count}" }
 
+// Every second Tuesday on London's clock, and a series of them in Oak.
+pub const tuesdays =
+  "DTSTART;TZID=London:20270112T100000 | DURATION:PT1H | RRULE:FREQ=WEEKLY;INTERVAL=2"
+
+pub const oak_review = "SUMMARY:Review | LOCATION:Oak | {tuesdays}"
+
 pub const plan_in_oak = "SUMMARY:Plan | LOCATION:Oak"
 
 // A series on the first five days of March, and the head of a change to one of them.
