@@ -5,13 +5,14 @@ import ./main
 // The command can only be run inside this.
 pub fn with_tool(scene: fn()) { scenarios.run(main.main, autostart: false, scene) }
 
-// Runs the command on these exports, from 1 March 2027. They're saved as m.ics, b0.ics, b1.ics and
-// so on, and any list of rooms as rooms.txt.
+// Runs the command on these exports. They're saved as m.ics, b0.ics, b1.ics and so on, and any list
+// of rooms as rooms.txt.
 pub fn roomcheck(
   meetings: Str,
   bookings: [Text],
   options: Str = "",
   rooms: Str? = none,
+  from: Str = "2027-03-01",
   to: Str = "2027-03-31",
 ) -> CommandResult {
   write_file("m.ics", meetings)
@@ -26,7 +27,7 @@ pub fn roomcheck(
     line += " --rooms rooms.txt"
   }
 
-  run_command("{line} --from 2027-03-01 --to {to} {options}")
+  run_command("{line} --from {from} --to {to} {options}")
 }
 
 // A run that found mismatches, and printed these lines.

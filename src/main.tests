@@ -1,6 +1,6 @@
 // The command line, and the exit codes. --rooms is in offers.tests, and --skip in skipping.tests.
 import server/scenarios { CommandResult, run_command, write_file }
-import ./command { april_30, roomcheck, trouble, with_tool }
+import ./command { april_30, found, roomcheck, trouble, with_tool }
 import ./samples { from, named, oak_review, on, tuesdays, unnamed, zoned }
 
 test "equal times agree, unless --strict is given" with scenarios {
@@ -24,6 +24,20 @@ test "--zone chooses the clock that the report uses" with scenarios {
   with_tool(() => {
     expect roomcheck(zoned([]), [zoned([oak_review])], "--zone UTC", to: april_30).stdout
       .contains("09:00-10:00\n      on 6 April and 20")
+  })
+}
+
+test "--zone lists the weeks in which two zones part, on its own clock" with scenarios {
+  with_tool(() => {
+    sync = "SUMMARY:Sync | DURATION:PT1H | RRULE:FREQ=WEEKLY"
+    meetings = zoned(["UID:s | {sync} | DTSTART;TZID=New York:20270302T100000"])
+    oak = zoned(["UID:b | {sync} | DTSTART;TZID=London:20270302T150000"], "Oak")
+    expect roomcheck(meetings, [oak], "--zone 'New York' --list", to: april_30) == found([
+      `2027-03-16 book "Sync", 10:00-11:00`,
+      `2027-03-16 release "Sync" (Oak), 11:00-12:00`,
+      `2027-03-23 book "Sync", 10:00-11:00`,
+      `2027-03-23 release "Sync" (Oak), 11:00-12:00`,
+    ])
   })
 }
 

@@ -90,6 +90,18 @@ test "a meeting at a site keeps the bookings with its title, and is offered one 
   })
 }
 
+test "a meeting that moves to an overlapping booking keeps the overlap" with scenarios {
+  with_tool(() => {
+    meetings = unnamed(["UID:v | SUMMARY:Visit | LOCATION:London | {from("02T1000", "2H")}"])
+    bookings = unnamed([
+      "UID:b1 | SUMMARY:Alice | LOCATION:Oak\\, London | {from("02T1000", "90M")}",
+      "UID:b2 | SUMMARY:Bob | LOCATION:Elm\\, London | {from("02T1030", "2H")}",
+    ])
+    expect roomcheck(meetings, [bookings], "--list")
+      == found([`2027-03-02 shorten "Bob" (Elm, London), 10:30-12:30: unused 12:00-12:30`])
+  })
+}
+
 test "a site is a meeting's own room if just one listed room is there" with scenarios {
   with_tool(() => {
     meetings = unnamed([
