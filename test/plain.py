@@ -1,4 +1,4 @@
-"""Time zones and repeat rules, worked out slowly and plainly, and exports that use those zones.
+"""Time zones and repeat rules, worked out slowly and plainly.
 
 This needs nothing but Python. Where dateutil or the system's time zone data is there, it checks
 these answers too, since they could share a misreading with the program.
@@ -20,22 +20,6 @@ TABLES = {
     "America/New_York": [(3, 2, 2, "-0500", "-0400"), (11, 1, 2, "-0400", "-0500")],
     "Australia/Sydney": [(10, 1, 2, "+1000", "+1100"), (4, 1, 3, "+1100", "+1000")],
 }
-
-
-def save(path, events):
-    lines = ["BEGIN:VCALENDAR"]
-    for name, changes in TABLES.items():
-        lines += ["BEGIN:VTIMEZONE", f"TZID:{name}"]
-        for month, sunday, hour, before, after in changes:
-            kind = "DAYLIGHT" if int(after) > int(before) else "STANDARD"
-            lines += [f"BEGIN:{kind}", f"DTSTART:2010{month:02}01T{hour:02}0000",
-                      f"RRULE:FREQ=YEARLY;BYMONTH={month};BYDAY={sunday}SU",
-                      f"TZOFFSETFROM:{before}", f"TZOFFSETTO:{after}", f"END:{kind}"]
-        lines.append("END:VTIMEZONE")
-    for event in events:
-        lines += ["BEGIN:VEVENT", *event, "END:VEVENT"]
-    with open(path, "w") as file:
-        file.write("\r\n".join(lines + ["END:VCALENDAR", ""]))
 
 
 class Zone(tzinfo):

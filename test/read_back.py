@@ -8,7 +8,8 @@ import os
 import random
 from datetime import datetime, timedelta
 
-from plain import TABLES, ZONES, check_zones, expand, random_rule, save
+from exports import calendar, save
+from plain import TABLES, ZONES, check_zones, expand, random_rule
 from reading import FIRST, LAST, OFFICE, differences, in_utc, read_report, report, stamp
 
 
@@ -65,7 +66,7 @@ def make_office(rng):
                 mismatches.append(("booking" if start in booked else "meeting", words))
     for path, events in [("meetings.ics", meetings), ("bookings.ics", bookings)]:
         rng.shuffle(events)
-        save(path, [event + ["DURATION:PT45M"] for event in events])
+        save(path, calendar((event + ["DURATION:PT45M"] for event in events), tables=TABLES))
     return mismatches
 
 

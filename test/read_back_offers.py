@@ -10,7 +10,8 @@ import re
 from collections import Counter, defaultdict, namedtuple
 from datetime import datetime, timedelta
 
-from plain import save
+from exports import calendar, save
+from plain import TABLES
 from reading import differences, read_list, read_report, report
 
 Booking = namedtuple("Booking", "title times rooms")
@@ -31,11 +32,6 @@ def stamped(text):
 
 def slots(rooms, times):
     return {(room, time) for room in rooms for time in times}
-
-
-def calendar(name, events):
-    lines = [line for event in events for line in ["BEGIN:VEVENT", *event, "END:VEVENT"]]
-    return "\n".join(["BEGIN:VCALENDAR", f"X-WR-CALNAME:{name}", *lines, "END:VCALENDAR\n"])
 
 
 def event(uid, title, place, start, length, *more):
@@ -70,9 +66,8 @@ def make_office(rng):
                 for name in names:
                     diaries[name].append(event(uid, f"Host {team}", booked, start, booked_length))
 
-    save("meetings.ics", meeting_events)
-    with open("bookings.ics", "w") as file:
-        file.writelines(calendar(name, events) for name, events in diaries.items())
+    save("meetings.ics", calendar(meeting_events, tables=TABLES))
+    save("bookings.ics", *(calendar(events, name) for name, events in diaries.items()))
     with open("rooms.txt", "w") as file:
         file.writelines(f"{count} {room}\n" for room, count in seats.items())
     return seats, meetings, bookings

@@ -9,7 +9,8 @@ import random
 from collections import Counter, namedtuple
 from datetime import datetime, time, timedelta
 
-from plain import ZONES, expand, random_rule, save
+from exports import calendar, save
+from plain import TABLES, ZONES, expand, random_rule
 from reading import FIRST, LAST, OFFICE, differences, in_utc, read_list, read_report, report, stamp
 
 Span = namedtuple("Span", "start end")
@@ -134,7 +135,7 @@ def make_office(rng):
         booking_events += events_for(team.booking, bookings) * (1 + is_doubled)
     for path, events in [("meetings.ics", meeting_events), ("bookings.ics", booking_events)]:
         rng.shuffle(events)
-        save(path, events)
+        save(path, calendar(events, tables=TABLES))
     return teams
 
 

@@ -18,16 +18,9 @@ expect_text() {
   grep -qF -- "$2" "$1" || { echo "expected '$2' in $1, but got: $(cat "$1")"; exit 1; }
 }
 
-calendar() {
-  printf 'BEGIN:VCALENDAR\r\n'
-  for start in "$@"; do
-    printf 'BEGIN:VEVENT\r\nDTSTART:%s\r\nDURATION:PT1H\r\nEND:VEVENT\r\n' "$start"
-  done
-  printf 'END:VCALENDAR\r\n'
-}
-
-calendar > empty.ics
-calendar 20270309T100000Z > one.ics
+exports="$(dirname "$0")/exports.py"
+python3 "$exports" empty.ics
+python3 "$exports" one.ics 'DTSTART:20270309T100000Z DURATION:PT1H'
 cp one.ics same.ics
 
 expect_exit 0 "$PROGRAM" same.ics one.ics --from 2027-01-01 --to 2027-12-31
