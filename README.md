@@ -1,9 +1,12 @@
 # roomcheck
 
-Compares a meeting calendar with room bookings, occurrence by occurrence, and describes the mismatches as short recurring patterns. It reads iCalendar (.ics) exports, with their repeating series, exceptions and time zone tables, and changes nothing.
+roomcheck helps an office manager to find rooms that are held for meetings that have ended, and meetings that have no room. It compares a meeting calendar with the room bookings, occurrence by occurrence, and describes the mismatches as short recurring patterns. It reads iCalendar (.ics) exports, with their repeating series, exceptions and time zone tables, and changes nothing.
 
-Build it with `stet build`, which writes tmp/main, and try the example:
+## Running it
 
+Build it, and try the example:
+
+    stet build
     tmp/main examples/meetings.ics examples/bookings.ics --from 2027-01-01 --to 2027-06-30
 
 ```
@@ -27,12 +30,12 @@ BOOK: meetings that have no room (5)
 
 The stand-up isn't mentioned, since its two booking series add up to the same times.
 
-Give one export of meetings, and then one or more of bookings. Make sure that they cover the whole period. The meetings' file is refused among the bookings, as in `meetings.ics *.ics`, but only if its name is spelled the same. A booking that its room declined counts as cancelled, within the limits below.
+Give one export of meetings, and then one or more of bookings. Make sure that they cover the whole period. The meetings' file is refused among the bookings, as in `meetings.ics *.ics`, before any file is read, but only if its name is spelled the same. A booking that its room declined counts as cancelled, within the limits below.
 
 | Option | Meaning |
 |-|-|
-| `--from DATE`, `--to DATE` | The period, with both days included. |
-| `--zone NAME` | The office's time zone, as the exports name it. By default it's the one that most events in the bookings' exports use, even cancelled ones. |
+| `--from DATE`, `--to DATE` | Compare this period, with both days included. |
+| `--zone NAME` | Use this time zone for the office, as the exports name it. By default it's the one that most events in the bookings' exports use, even cancelled ones. |
 | `--rooms FILE` | Offer a free room from this list to each meeting that lacks one. |
 | `--skip TITLE` | Skip the meetings with this title, which want no room. Give it once for each title. |
 | `--strict` | Don't pair by equal times alone. |
@@ -42,7 +45,7 @@ The exit code is 0 if the calendars agree, 1 if they don't, and 2 for trouble.
 
 ## Reading the report
 
-A meeting is paired with a booking that overlaps it and has the same UID, room or title. Failing that, it's paired with one at exactly the same times, unless it names another room or is skipped. Copies of an invitation count once, and any copy's title can pair them. What's left over comes under five headings, each with its number of occurrences:
+A meeting is paired with a booking that overlaps it and has the same room, title or UID, which is the identifier that a calendar gives an event. Rooms and titles match in any case. Failing that, it's paired with one at exactly the same times, unless it names another room or is skipped. Copies of an invitation, as in two people's calendars, count once, and any copy's title can pair them. What's left over comes under five headings, each with its number of occurrences:
 
 - **RELEASE:** no meeting is paired with the booking.
 - **EXTEND:** the booking's series ran out before the meeting's, or it covers only part of the meeting and adjoins all that's missing.
@@ -125,60 +128,41 @@ The file is refused if it has no rooms, if a line lacks its seats or its name, i
 
 ## What's proved, and what's tested
 
-The proofs start from the occurrences that the series expand to, and end at the findings that are put into words. They hold for all inputs, in any run that finishes. They take as given whether two UIDs, titles or rooms match, and they say nothing of time that's more than 31 days outside the period.
+### What you can count on
 
-Copies of an invitation are occurrences with the same UID, times and place, with its parts in the same order. It's proved that the one that stands for them, whether it's a meeting or a booking, keeps the title of each for pairing.
+These are proved for all inputs, in any run that finishes.
 
-Proved of the pairs:
+- **You keep the bookings that are in use.** No part of a booking is listed to release or shorten while a meeting that's paired with it is on.
+- **Nothing that's unpaired goes unreported.** Each booking in the period that no meeting is paired with is reported. So is each meeting that's paired with no booking, unless it's skipped.
+- **Pairs follow the rules above.** A booking serves one meeting at a time, and a possible pair is passed over only for others whose evidence is at least as strong. Any copy's title can pair an invitation.
+- **The dates are exact.** Expanding the patterns gives just the mismatched occurrences, with none added, lost or repeated.
+- **You can extend a booking as you're told.** If it's named to cover some missing time, adding just that time leaves no hole.
+- **Offers don't clash** with each other, or with a booking that you keep. You're told that no room is free only if no listed room with enough seats is free for all the time that's needed.
+- **A skipped meeting** is never under BOOK or EXTEND, and gets no offer.
+- **Calendars that expand to the same occurrences, in the same order, agree** without `--strict`. The proof leaves out offices in which a booking's place lists two calendars' names, or only some copies of an invitation are skipped.
 
-- A meeting and a booking are paired only as "Reading the report" says. No second of a booking is given to two meetings, or to a meeting that isn't on.
-- A booking that shares no UID or title with a meeting is never given to it for a second in which it has a room already, unless it lists a part of the meeting's place that none of its bookings for that second has.
-- No possible pair is passed over, unless others with evidence at least as strong have the booking or give the meeting its rooms. A UID is strongest, then a room and title together, then one of those, and then equal times alone. Unless the times are equal, a title beats a room. If the meeting names another room, its title counts for less than a room.
-- So if a meeting and a booking could be paired, and every rival has weaker evidence, the booking isn't released and the meeting isn't said to have no room. If their times are equal too, and the meeting doesn't name another room, nothing is said of either.
-- Without `--strict`, calendars agree if they expand to the same occurrences in the same order. This leaves out those in which a booking's place lists two calendars' names, or only some copies of an invitation are skipped.
-- Calendars also agree if, once they're sorted, each meeting has the same times as the booking in its position, and could be paired with it. No name may point elsewhere: a meeting mustn't name another room, and if it shares a UID, room or title with another's booking at that time, each of the two has to share that kind of name with its own partner too.
+The proofs begin once the series have been expanded, and end before the findings are put into words. They take as given which UIDs, titles and rooms match, which rooms each booking holds and how large each meeting is. They say nothing of time that's more than 31 days outside the period. `stet prove --list-claims` lists all the claims, including finer ones.
 
-Proved of the advice:
+### What's only tested
 
-- No second of a booking is released or shortened while a meeting that's paired with it is on.
-- If a booking has a meeting's UID, room or title, then for each second that they share, the advice leaves it or another such booking in place. For a UID it's that very booking, and for a room, each of its rooms that the meeting names stays booked. Another meeting may have first claim on it.
-- A booking is released exactly when no meeting is paired with it and it lies within 31 days of the period. A meeting is reported as having no booking at all, under BOOK or EXTEND, exactly when none is paired with it and it isn't skipped.
-- A booking is under CHECK exactly when a paired meeting names another room, and the meeting that's named is such a one.
-- Any other booking is under SHORTEN for exactly its time with no paired meeting. Any other meeting that isn't skipped is said to be short of exactly its time with no room, and any booking that's named is one of its own.
-- A booking that's named to cover missing time adjoins every stretch of it, so adding just that time leaves no hole. If none of the meeting's bookings does, it's under BOOK.
-- A meeting isn't told to extend a booking over time that its bookings already have. Nor is a booking said to have run out while one with its title and its whole place overlaps the meeting. A booking of "Oak; tea" doesn't count as "Oak" for this.
+The known bugs above are in these parts.
 
-Proved of the offers, taking as given which rooms each booking has and each meeting's size:
+- Reading the exports and the list of rooms is only tested. That includes refusing damaged files, time zones, declines and expanding series, so it's only tested that differently written series expand to the same times.
+- So is all that the proofs take as given, and which bookings of several rooms count as one.
+- So are the choices among fair answers: who wins between equal claims, whether a booking has run out, which booking is named to extend or to keep, who chooses a room first and which free room is offered.
+- So are the words and counts that are printed, and that a plain series gets a short pattern.
 
-- No offer shares a second of a room with another offer, or with a booking's time that isn't listed to release or shorten. Nor does one go beyond the 31 days.
-- A meeting is told that no room is free only if each listed room with enough seats is kept, offered or beyond the 31 days for some of the time that it lacks.
-- Unless it's offered its own rooms, a meeting is offered at most one room, which has enough seats, and it's under BOOK.
-- An offer is marked "once released" exactly when it uses time that's listed to release or shorten in its rooms.
-- With `--rooms`, the same occurrences have the same mismatches. Each under BOOK or EXTEND gets an answer, and no other does.
+That the lists are sorted when they're compared, and that no index or sum is out of range, is checked on every run.
 
-Proved of skipping:
+## Working on it
 
-- A meeting with a title to skip is never under BOOK or EXTEND, and gets no offer.
-- Any other meeting in the period that no booking could be paired with is reported.
-- Copies of an invitation are skipped only if each has a title to skip. Otherwise the meeting is shown by a title that isn't skipped, and may still be under BOOK or EXTEND.
+`stet test --scripts` runs the tests, and `stet prove` the proofs. NOTES.md has the finer rules. A run goes through these modules in src/:
 
-Proved of the report:
+1. office.stet reads the exports into calendars. It chooses among versions (versions.stet), gives stray changes back to their series (strays.stet) and cancels declined bookings (declines.stet).
+2. expansions.stet expands the series. It counts an invitation's copies once (copies.stet), and a booking of several rooms too (joints.stet).
+3. pairing.stet pairs the meetings with the bookings, by their labels and places, and problems.stet says what's wrong with each. comparison.stet makes mismatches of those, and offers.stet adds the free rooms.
+4. findings.stet gathers the mismatches into patterns, and report.stet prints them.
 
-- Each occurrence that takes any time is compared once, except that copies of an invitation count as one, and so may bookings whose place lists two calendars' names. Each of those is still compared, as part of a booking with its times, its rooms, its UID and its titles, though that may show another title.
-- Every mismatch that reaches into the period is reported, and no other, under the day on which it starts. The exception is a skipped meeting's lack of a room.
-- Expanding the patterns and dates under the headings gives exactly those mismatches, with none added, lost or repeated. `--list` has each of them once.
-- Once the exports and any list of rooms have been read, the command prints that report, for those and for the period, the `--skip` and the `--strict` that were asked for. It exits with 0 if there's no mismatch and with 1 if there is, or with 2 if reading or printing failed.
-- If the meetings' file name is among the bookings, spelled the same, it prints no report and exits with 2.
+Most tests are beside their modules. They write events with samples.tests, read them with offices.tests, and run the whole command with command.tests.
 
-Only tested, and subject to the known bugs above:
-
-- Reading the exports, refusing damaged ones, leaving out declined bookings, time zones and expanding series. So it's only tested that differently written series expand to the same times.
-- Which names match, refusing a blank title to skip, which places are rooms, and which bookings of several rooms count as one.
-- Who wins between equal claims, and so that simultaneous occurrences agree in the cases that the proofs leave out. Also that the order of an export's events doesn't matter once the office's zone is chosen, and that skipping a meeting changes no pair that shares a name, unless its copies have different titles.
-- Whether a meeting with no room is under BOOK or EXTEND, and which booking is named as having run out, as the one to extend of several that adjoin, or as the one of a double to keep.
-- Reading the list of rooms, meetings' sizes, which rooms a booking has or a meeting owns, and that each booking is handed to the offers with its rooms and its advice. Also who chooses first, and which of the free rooms is offered.
-- That the printed names, times, dates and patterns say what the findings do, that the counts are right, and that a plain series gets a short pattern.
-
-It's checked on every run, and not proved, that the lists are sorted by start when they're paired, and that no index or sum is out of range.
-
-Three scripts make random offices, and expand the printed English to compare it with their true mismatches. test/read_back.py tries series that are written in many ways. test/read_back_rooms.py tries all five headings and `--list`, with `--strict`, `--skip` or neither, for teams that don't compete for a room. test/read_back_offers.py works out the offers for teams that do, and follows the printed advice to look for clashes. They need only Python, and where dateutil is installed, it checks their own expansion of the rules. test/large.py compares 124,000 meetings with 208,000 bookings, which takes about 2 seconds and 500 MB. It also offers 100 rooms to 210,000 meetings, which takes about 6 seconds, and skips 104,000 lunches among as many other meetings, which takes about 3. Three copies each of 208,000 meetings take about 2 seconds, and 20,800 meetings at a site of 100 rooms about 1.
+The scripts in test/ run the built program, and need only Python and a shell. The three read_back scripts make random offices, and expand the printed English to compare it with their true mismatches and offers. test/large.py tries offices of some 200,000 bookings, each of which takes a few seconds and up to 500 MB.

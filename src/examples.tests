@@ -1,5 +1,5 @@
 // The files in examples/, and what README.md shows of them.
-import server/scenarios { run_command, write_file }
+import server/scenarios { CommandResult, run_command, write_file }
 import ./command { with_tool }
 import ./comparison
 import ./expansions { Period }
@@ -12,21 +12,26 @@ const example_bookings: [u8] = embed "../examples/bookings.ics"
 const example_rooms: [u8] = embed "../examples/rooms.txt"
 const readme: [u8] = embed "../README.md"
 
+// Runs the README's own command line, with these options added.
+fn run_example(options: Str) -> CommandResult {
+  write_file("examples/meetings.ics", example_meetings)
+  write_file("examples/bookings.ics", example_bookings)
+  write_file("examples/rooms.txt", example_rooms)
+  line = "examples/meetings.ics examples/bookings.ics --from 2027-01-01 --to 2027-06-30"
+  expect readme.contains("tmp/main {line}\n")
+  run_command("{line} {options}")
+}
+
 test "the README shows the example's report" with scenarios {
   with_tool(() => {
-    write_file("m.ics", example_meetings)
-    write_file("b.ics", example_bookings)
-    result = run_command("m.ics b.ics --from 2027-01-01 --to 2027-06-30")
+    result = run_example("")
     expect result.exit_code == 1 and readme.contains("```\n{result.stdout}```")
   })
 }
 
 test "the README shows the example's rooms and offers" with scenarios {
   with_tool(() => {
-    write_file("m.ics", example_meetings)
-    write_file("b.ics", example_bookings)
-    write_file("rooms.txt", example_rooms)
-    result = run_command("m.ics b.ics --from 2027-01-01 --to 2027-06-30 --rooms rooms.txt")
+    result = run_example("--rooms examples/rooms.txt")
     expect result.stdout.cut_text("\nEXTEND").1 is some(rest)
       and readme.contains("```\nEXTEND{rest}```")
     expect readme.contains(concat(["```\n", example_rooms, "```"]))
@@ -35,9 +40,7 @@ test "the README shows the example's rooms and offers" with scenarios {
 
 test "the README shows the example's summary with a meeting skipped" with scenarios {
   with_tool(() => {
-    write_file("m.ics", example_meetings)
-    write_file("b.ics", example_bookings)
-    result = run_command("m.ics b.ics --from 2027-01-01 --to 2027-06-30 --skip 'New starters'")
+    result = run_example("--skip 'New starters'")
     (summary, _) = result.stdout.cut_text("\n\n")
     expect readme.contains("```\n{summary}\n```") and not result.stdout.contains("BOOK")
   })
