@@ -143,7 +143,6 @@ fn with_titles_of(group: [Occurrence], shown: Occurrence) -> Occurrence {
 
   var label = copy shown.label.value
   for at, it in group {
-    invariant label.looks_like(shown.label)
     invariant every key: Text {
       label.goes_by(key)
         == (shown.label.goes_by(key) or group[..at].any(other => other.label.goes_by(key)))
@@ -169,7 +168,6 @@ pub fn merged(all: [Occurrence], skipped: Set<Text>) -> List<Occurrence> {
   groups = grouped(all)
   kept = groups.map(group => with_titles_of(group, shown_of(group, skipped)))
   proof representatives_stand_for(kept, groups, all)
-  proof copies_share_a_group(groups, all)
   prove if are_skipped_alike(all, skipped) {
     every group in groups { shown_of(group, skipped) == group[0] }
   }

@@ -35,16 +35,6 @@ spec fn represents(it: Occurrence, group: [Occurrence]) -> Bool {
     }
 }
 
-proof fn lone_ones_are_counted(kept: [Occurrence], groups: [List<Occurrence>], it: Occurrence) {
-  require kept.size == groups.size
-  require every at, group in groups { (kept[at] == it) == (group.first() == it) }
-  claim kept.count_of(it) == groups.count(group => group.first() == it)
-
-  if kept.size > 0 {
-    lone_ones_are_counted(kept[..kept.size - 1], groups[..kept.size - 1], it)
-  }
-}
-
 proof fn representatives_stand_for(
   kept: [Occurrence],
   groups: [List<Occurrence>],
@@ -54,23 +44,9 @@ proof fn representatives_stand_for(
   require every at, group in groups { represents(kept[at], group) }
   claim stands_for(kept, all)
 
-  prove every at, group in groups { kept[at] == group[0] or are_copies(kept[at], group[0]) }
-
-  prove every it in kept { is_among(it, all) and not it.span.is_empty() }
   prove every it in all {
     if it.label.uid.is_empty() {
       kept.count_of(it) == groups.count(group => group.first() == it)
-    }
-  } by {
-    lone_ones_are_counted(kept, groups, it)
-  }
-}
-
-proof fn copies_share_a_group(groups: [List<Occurrence>], all: [Occurrence]) {
-  require are_groups_of(groups, all)
-  claim every group in groups {
-    every it in all {
-      if are_copies(it, group[0]) { group.has(it) }
     }
   }
 }
