@@ -235,6 +235,8 @@ fn Ledger.available(self, candidate: Candidate, pass: Pass, contest: Contest) ->
   booking = contest.bookings[candidate.booking]
   held = @by_meeting[candidate.meeting]
   given = @by_booking[candidate.booking]
+
+  // Equal times alone only pair a meeting and a booking that have nothing else.
   if candidate.tie is :time_alone and not (held.is_empty() and given.is_empty()) { return [] }
 
   var taken = @time_housed(candidate, pass, contest)
@@ -250,7 +252,8 @@ fn Ledger.available(self, candidate: Candidate, pass: Pass, contest: Contest) ->
   }
 
   wanted = meeting.span.shared_with(booking.span)
-  wanted.without(taken.filter(span => span.overlaps(wanted)))
+  taken.retain(span => span.overlaps(wanted))
+  wanted.without(taken)
 }
 
 // Gives the candidate the time that's available to it.

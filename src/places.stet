@@ -1,8 +1,8 @@
 // Where an event is, and whether two such places share a room.
 //
-// A place's parts are the names between its commas and semicolons. It may be a list of rooms, as
-// "Oak; Elm" is, but one room may have several parts too, as "Oak, Floor 2" does. Nothing says
-// which, so a place is taken to list every run of its parts.
+// A place's parts are the names between its commas, semicolons and line breaks, and a run is some
+// parts in a row. A place may be a list of rooms, as "Oak; Elm" is, but one room may have several
+// parts too, as "Oak, Floor 2" does. Nothing says which, so a place is taken to list all its runs.
 import unicode
 
 // A key is some parts in one text, for comparing. It's empty if there are none.

@@ -64,19 +64,19 @@ fn put(edit all: List<Calendar>, address: Address, take change: Event) {
 pub fn joined(all: [Calendar]) -> List<Calendar> {
   homes = homes_by_uid(all)
   var found = copy all
-  for stray in take_strays(edit found) {
-    var change = copy stray.change
+  var strays = take_strays(edit found)
+  for stray in take strays {
+    address = stray.address
+    var change = take stray.change
 
     // A repeat is a mere copy if the series has it anywhere in the export.
     anywhere = homes.get(change.uid else "") else []
     for home in anywhere { change.drop_copied_repeats(home.main) }
 
-    own = anywhere.filter(home => home.calendar_name == all[stray.address.calendar].name)
+    own = anywhere.filter(home => home.calendar_name == all[address.calendar].name)
     takers = own.filter(home => home.can_adopt(change))
     for home in takers { put(edit found, home.address, change) }
-    if takers.is_empty() {
-      put(edit found, stray.address, with_attendees_from(own, change))
-    }
+    if takers.is_empty() { put(edit found, address, with_attendees_from(own, change)) }
   }
 
   found
