@@ -40,7 +40,7 @@ These are the ones that neither SPEC.md nor README.md gives.
 ### Places
 - A place's parts are the names between its commas, semicolons and line breaks, in any case. These parts are ignored: Microsoft Teams Meeting, Skype Meeting, Zoom Meeting, Webex Meeting, Google Meet, Zoom and Teams.
 - A booking's place is its LOCATION, or if that has no parts, its calendar's name (X-WR-CALNAME).
-- A place lists each run of up to eight of its parts, and its whole self. Two places share a room if one lists the other, if they have the same parts in any order, or if both list the whole place of some booking, at any date, that isn't cancelled or declined.
+- A place lists itself, and each run of up to eight of its parts in a row. Two places share a room if one lists the other, if they have the same parts in any order, or if both list the whole place of some booking, at any date, that isn't cancelled or declined.
 - The office's rooms are the places that the bookings mention, and their calendars' names, apart from a calendar whose bookings are all elsewhere. A meeting names another room only if it lists one of them. So a meeting in "Elm" can be paired with Oak by equal times, if Elm is only ever booked as "Elm, Floor 2".
 
 ### Declines

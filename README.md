@@ -134,14 +134,14 @@ These are proved for all inputs, in any run that finishes.
 
 - **You keep the bookings that are in use.** No part of a booking is listed to release or shorten while a meeting that's paired with it is on.
 - **Nothing that's unpaired goes unreported.** Each booking in the period that no meeting is paired with is reported. So is each meeting that's paired with no booking, unless it's skipped.
-- **Pairs follow the rules above.** A booking serves one meeting at a time, and a possible pair is passed over only for others whose evidence is at least as strong. Any copy's title can pair an invitation.
+- **Pairs are made only as "Reading the report" says.** A booking serves one meeting at a time, and a possible pair is passed over only for others whose evidence is at least as strong. Any copy's title can pair an invitation.
 - **The dates are exact.** Expanding the patterns gives just the mismatched occurrences, with none added, lost or repeated.
 - **You can extend a booking as you're told.** If it's named to cover some missing time, adding just that time leaves no hole.
 - **Offers don't clash** with each other, or with a booking that you keep. You're told that no room is free only if no listed room with enough seats is free for all the time that's needed.
 - **A skipped meeting** is never under BOOK or EXTEND, and gets no offer.
 - **Calendars that expand to the same occurrences, in the same order, agree** without `--strict`. The proof leaves out offices in which a booking's place lists two calendars' names, or only some copies of an invitation are skipped.
 
-The proofs begin once the series have been expanded, and end before the findings are put into words. They take as given which UIDs, titles and rooms match, which rooms each booking holds and how large each meeting is. They say nothing of time that's more than 31 days outside the period. `stet prove --list-claims` lists all the claims, including finer ones.
+The proofs begin once the series have been expanded, and end before the findings are put into words. They take as given which UIDs, titles and rooms match, and for offers, each meeting's size and that each booking is handed over with the right rooms and advice. They say nothing of time that's more than 31 days outside the period. `stet prove --list-claims` lists all the claims, including finer ones.
 
 ### What's only tested
 
